@@ -1,0 +1,3 @@
+# Surf heat judging
+
+An HTTP service for judging surf heats. SPEC.md says what it has to do.
