@@ -1,0 +1,36 @@
+// The arithmetic of judging. It knows nothing of callers or of the store.
+
+pub type Points = Decimal(2)
+
+// What one judge gives a ride. A ride's score has the same range.
+pub type Mark = Points where 0 <= it <= 10
+
+// It takes three marks for one to be left once the highest and the lowest are dropped.
+pub const min_panel = 3
+pub const max_panel = 9
+
+// The average of the marks less one highest and one lowest, to the nearest hundredth. A half is
+// rounded up.
+pub fn ride_score(marks: [Mark]) -> Mark {
+  require min_panel <= marks.size <= max_panel
+
+  claim marks.min() is some(low)
+    and marks.max() is some(high)
+    and is_rounded_mean(
+      result.units,
+      marks.sum(mark => mark.units) - low.units - high.units,
+      marks.size - 2,
+    )
+
+  // However wild one judge's mark is, another judge gave at least the score, and another at most.
+  claim marks.count(mark => mark >= result) >= 2 and marks.count(mark => mark <= result) >= 2
+
+  kept = marks.sorted()[1..marks.size - 1]
+  sum: Points = kept.sum(mark => mark)
+  sum.div(kept.size, :half_up)
+}
+
+// Whether `mean` is the whole number nearest to `sum / count`, or the higher of two that are.
+spec fn is_rounded_mean(mean: Int, sum: Int, count: Int) -> Bool {
+  (2 * mean - 1) * count <= 2 * sum < (2 * mean + 1) * count
+}

@@ -1,0 +1,17 @@
+test "the highest and lowest marks are dropped, wherever they are" {
+  expect ride_score([7, 10, 6, 0, 8]) == 7
+  expect ride_score([9, 1, 4.5]) == 4.5
+}
+
+test "only one of several equal marks is dropped" {
+  expect ride_score([8, 8, 8, 5, 5]) == 7
+  expect ride_score([9, 9, 3]) == 9
+  expect ride_score([3, 9, 3]) == 3
+  expect ride_score([6.5, 6.5, 6.5, 6.5, 6.5]) == 6.5
+}
+
+test "a score is rounded to the nearest hundredth, and a half goes up" {
+  expect ride_score([0, 7, 7, 7.1, 10]) == 7.03
+  expect ride_score([0, 7, 7.1, 7.1, 10]) == 7.07
+  expect ride_score([0, 7, 7.01, 10]) == 7.01
+}
