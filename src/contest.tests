@@ -1,6 +1,6 @@
 // Helpers for the tests that run the real server on a simulated network, disk and clock.
 import json
-import server/scenarios { TestClient, as_user }
+import server/scenarios { Reply, TestClient, as_user }
 import ./main
 
 pub fn with_server(scene: fn()) {
@@ -18,3 +18,27 @@ pub fn new_judge(name: Str) -> Judge {
   expect added.status() == 201
   Judge { id: added.text_at("id"), client: as_user(name).with_login(added) }
 }
+
+// The body that plans a 20-minute heat for Kai and Leo.
+pub fn plan(panel: [Judge], head: Judge, penalty_percent: Int = 50) -> Text {
+  json.object()
+    .put("name", "Final")
+    .put("surfers", ["Kai", "Leo"])
+    .put("panel", panel.map(judge => judge.id))
+    .put("head_judge", head.id)
+    .put("minutes", 20)
+    .put("penalty_percent", penalty_percent)
+    .finish()
+}
+
+pub data TestHeat { path: Text, panel: List<Judge>, head: Judge }
+
+pub fn planned_heat(panel_size: Int = 3, penalty_percent: Int = 50) -> TestHeat {
+  (panel, head) = (List.filled_by(panel_size, seat => new_judge("Judge {seat}")), new_judge("Head"))
+  added = organizer().post("/heats", plan(panel, head, penalty_percent))
+  expect added.status() == 201
+  TestHeat { path: "/heats/{added.text_at("id")}", panel, head }
+}
+
+// Such as "409 not_started".
+pub fn refusal(reply: Reply) -> Text { "{reply.status()} {reply.text_at("error")}" }

@@ -7,11 +7,13 @@ import server/config
 import server/http
 import server/saved_state
 import ./access
+import ./heat_routes
 import ./judge_routes
 import ./state { database }
 
 fn add_routes(edit router: http.Router<Text>) {
   judge_routes.add(edit router)
+  heat_routes.add(edit router)
   router.health("/healthz", () => true)
 }
 
