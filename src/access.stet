@@ -1,8 +1,11 @@
 // Who a caller is, and what they may do.
 import codec
+import error
 import server/auth
 import server/config
-import server/http
+import server/http { Request, Response, SignedIn }
+import server/saved_state { Tx }
+import ./heat { Heat, Plan }
 import ./state { database, judge_role, organizer_role }
 
 // Organizers' tokens come from a setting, and judges' from the store. An organizer's id has a
@@ -16,5 +19,34 @@ pub fn sign_in(request: http.SignInRequest, organizers: config.Tokens) -> auth.S
     (id, _) =
       database.state().judges.find(it => it.token_hash, codec.hex(hash)) else return :unknown
     :found(id, judge_role)
+  })
+}
+
+// What a caller wants to do to a heat. To `run` it is to work its clock.
+pub type Action = run
+
+fn may(user_id: Str, role: Int, plan: Plan, action: Action) -> Bool {
+  is_organizer = role >= organizer_role
+  is_head_judge = user_id == plan.head_judge
+  match action {
+    :run => is_organizer or is_head_judge
+  }
+}
+
+// Checks that the caller may do `action`, and saves what `change` does to the heat, all in one
+// transaction.
+pub inline fn change_heat(
+  caller: SignedIn<Text>,
+  request: Request,
+  id: Str,
+  action: Action,
+  change: fn(edit Heat, Tx) -> Response fails error.Error,
+) -> Response {
+  database.write(request, caller, (state, tx) => {
+    var heat = error.found(state.heats.get(id))
+    if not may(tx.user_id, tx.role, heat.plan, action) { fail error.forbidden(code: "not_allowed") }
+    response = change(edit heat, tx)
+    state.heats.put(id, heat)
+    response
   })
 }

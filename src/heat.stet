@@ -24,7 +24,10 @@ pub data Plan is Json {
   penalty_percent: Percent,  // how much of the second-best wave one penalty removes
 }
 
-pub type Heat { pub readonly plan: Plan }
+// When the surfers are in the water.
+pub data Period { started_at: Moment, ends_at: Moment }
+
+pub type Heat { pub readonly plan: Plan, pub readonly period: Period? = none }
 
 pub Heat is store.Row
 
@@ -38,4 +41,39 @@ pub fn Heat.new(plan: Plan) -> Heat {
   }
 
   Heat { plan }
+}
+
+// ## The clock
+
+// A heat has `ended` once its time is up, though its judging may go on.
+pub type Status = planned | running | ended
+
+pub fn Heat.status(self, now: Moment) -> Status {
+  period = @period else return :planned
+  if now < period.ends_at { :running } else { :ended }
+}
+
+pub fn Heat.check_not_started(self) {
+  if @period is not none {
+    fail error.conflict("The heat has already started.", code: "already_started")
+  }
+}
+
+pub fn Heat.start(edit self, now: Moment) {
+  @check_not_started()
+  @period = Period { started_at: now, ends_at: now + 1m * @plan.minutes }
+}
+
+// Ends the heat before its time is up.
+pub fn Heat.stop(edit self, now: Moment) {
+  period = @started_period()
+  if now >= period.ends_at {
+    fail error.conflict("The heat has already ended.", code: "already_ended")
+  }
+
+  @period = Period { ..period, ends_at: now }
+}
+
+fn Heat.started_period(self) -> Period {
+  @period else fail error.conflict("The heat hasn't started.", code: "not_started")
 }

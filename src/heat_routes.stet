@@ -1,8 +1,9 @@
-// Setting heats up.
+// Planning heats, and running them.
 import error
 import json { Json }
 import server/http { Request, Response, SignedIn, Staff }
 import server/verbs { Verbs }
+import ./access { change_heat }
 import ./heat { Heat, Plan }
 import ./paging { Wanted }
 import ./state { database }
@@ -12,6 +13,9 @@ pub fn add(edit router: http.Router<Text>) {
   router.write("POST /heats", add_heat)
   router.read("GET /heats", list_heats)
   router.read("GET /heats/:id", show_heat)
+  router.write("DELETE /heats/:id", remove_heat)
+  router.write("POST /heats/:id/start", start_heat)
+  router.write("POST /heats/:id/stop", stop_heat)
 }
 
 fn add_heat(caller: Staff<Text>, request: Request, plan: Plan) -> Response {
@@ -20,19 +24,44 @@ fn add_heat(caller: Staff<Text>, request: Request, plan: Plan) -> Response {
     state.check_judge(plan.head_judge)
     (id, heat) = (tx.new_id(), Heat(plan))
     state.heats.insert(id, heat)
-    http.json_of(201, heat_view(id, heat))
+    http.json_of(201, heat_view(id, heat, tx.now))
   })
 }
 
 data HeatList is Json { heats: List<HeatView>, next: Text? }
 
 fn list_heats(_: SignedIn<Text>, request: Request, wanted: Wanted) -> HeatList {
+  now = Clock.now()
   database.read(request, state => {
-    page = state.heats.all().page(wanted.from, wanted.limit, (id, heat) => heat_view(id, heat))
+    page = state.heats.all().page(wanted.from, wanted.limit, (id, heat) => heat_view(id, heat, now))
     HeatList { heats: page.items, next: page.next }
   })
 }
 
 fn show_heat(_: SignedIn<Text>, request: Request, id: Str) -> HeatView {
-  database.read(request, state => heat_view(id, error.found(state.heats.get(id))))
+  now = Clock.now()
+  database.read(request, state => heat_view(id, error.found(state.heats.get(id)), now))
+}
+
+// For a plan that has a mistake in it.
+fn remove_heat(caller: Staff<Text>, request: Request, id: Str) -> Response {
+  database.write(request, caller, (state, _) => {
+    error.found(state.heats.get(id)).check_not_started()
+    state.heats.remove(id)
+    http.empty(204)
+  })
+}
+
+fn start_heat(caller: SignedIn<Text>, request: Request, id: Str) -> Response {
+  change_heat(caller, request, id, :run, (heat, tx) => {
+    heat.start(tx.now)
+    http.json_of(200, heat_view(id, heat, tx.now))
+  })
+}
+
+fn stop_heat(caller: SignedIn<Text>, request: Request, id: Str) -> Response {
+  change_heat(caller, request, id, :run, (heat, tx) => {
+    heat.stop(tx.now)
+    http.json_of(200, heat_view(id, heat, tx.now))
+  })
 }

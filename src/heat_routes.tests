@@ -1,4 +1,4 @@
-import server/scenarios { Reply }
+import server/scenarios { Reply, wait }
 import ./contest { TestHeat, organizer, plan, planned_heat, refusal, with_server }
 
 with scenarios
@@ -34,3 +34,40 @@ test "a plan that can't be judged is refused" {
 }
 
 fn post_plan(body: Str) -> Reply { organizer().post("/heats", body) }
+
+test "a heat runs for its minutes from when an official starts it" {
+  with_server(() => {
+    TestHeat { path, panel, head } = planned_heat()
+    wait(1h)
+    expect head.client.get(path).text_at("status") == "planned"
+    expect refusal(panel[0].client.post("{path}/start", "")) == "403 not_allowed"
+    expect head.client.post("{path}/start", "").is_time_near("ends_at", 20m)
+    wait(19m + 59s)
+    expect head.client.get(path).text_at("status") == "running"
+    wait(1s)
+    expect head.client.get(path).text_at("status") == "ended"
+    expect refusal(organizer().post("{path}/start", "")) == "409 already_started"
+    expect refusal(organizer().post("{path}/stop", "")) == "409 already_ended"
+  })
+}
+
+test "an official can stop a heat early" {
+  with_server(() => {
+    TestHeat { path, panel, head } = planned_heat()
+    expect refusal(head.client.post("{path}/stop", "")) == "409 not_started"
+    expect organizer().post("{path}/start", "").status() == 200
+    expect refusal(panel[0].client.post("{path}/stop", "")) == "403 not_allowed"
+    expect head.client.post("{path}/stop", "").text_at("status") == "ended"
+  })
+}
+
+test "an organizer can remove a heat until it starts" {
+  with_server(() => {
+    (unwanted, started) = (planned_heat(), planned_heat())
+    expect unwanted.head.client.delete(unwanted.path).status() == 403
+    expect organizer().delete(unwanted.path).status() == 204
+    expect organizer().get(unwanted.path).status() == 404
+    expect organizer().post("{started.path}/start", "").status() == 200
+    expect refusal(organizer().delete(started.path)) == "409 already_started"
+  })
+}

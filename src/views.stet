@@ -1,9 +1,9 @@
 // What callers are sent about a heat. These have their own types, so that a field that's added to
 // a stored row isn't sent by accident.
 import json { Json }
-import ./heat { Heat }
+import ./heat { Heat, Status }
 
-pub data HeatView is Json {
+pub data HeatView {
   id: Text,
   name: Text,
   surfers: List<Text>,
@@ -11,9 +11,14 @@ pub data HeatView is Json {
   head_judge: Text,
   minutes: Int,
   penalty_percent: Int,
+  status: Status,
+  started_at: Moment?,
+  ends_at: Moment?,
 }
 
-pub fn heat_view(id: Str, heat: Heat) -> HeatView {
+pub HeatView is Json { writes_null = true }
+
+pub fn heat_view(id: Str, heat: Heat, now: Moment) -> HeatView {
   plan = heat.plan
   HeatView {
     id,
@@ -23,5 +28,8 @@ pub fn heat_view(id: Str, heat: Heat) -> HeatView {
     head_judge: plan.head_judge,
     minutes: plan.minutes,
     penalty_percent: plan.penalty_percent,
+    status: heat.status(now),
+    started_at: heat.period?.started_at,
+    ends_at: heat.period?.ends_at,
   }
 }
