@@ -22,7 +22,7 @@ pub fn sign_in(request: http.SignInRequest, organizers: config.Tokens) -> auth.S
   })
 }
 
-// What a caller wants to do to a heat. To `run` it is to work its clock.
+// What a caller wants to do to a heat. To `run` it is to work its clock and log its rides.
 pub type Action = run
 
 fn may(user_id: Str, role: Int, plan: Plan, action: Action) -> Bool {

@@ -40,5 +40,11 @@ pub fn planned_heat(panel_size: Int = 3, penalty_percent: Int = 50) -> TestHeat 
   TestHeat { path: "/heats/{added.text_at("id")}", panel, head }
 }
 
+pub fn running_heat(panel_size: Int = 3, penalty_percent: Int = 50) -> TestHeat {
+  heat = planned_heat(panel_size, penalty_percent)
+  expect organizer().post("{heat.path}/start", "").status() == 200
+  heat
+}
+
 // Such as "409 not_started".
 pub fn refusal(reply: Reply) -> Text { "{reply.status()} {reply.text_at("error")}" }

@@ -4,6 +4,7 @@ import json { Json }
 import unicode
 import server/store
 import ./names { Name }
+import ./ride { Ride, Seat }
 import ./scoring { max_panel, min_panel }
 
 pub type Surfers = List<Name> where 2 <= it.size <= 8, "must have 2 to 8 surfers"
@@ -27,7 +28,15 @@ pub data Plan is Json {
 // When the surfers are in the water.
 pub data Period { started_at: Moment, ends_at: Moment }
 
-pub type Heat { pub readonly plan: Plan, pub readonly period: Period? = none }
+// A heat is saved as one row, so it has a quota, far above what a real one needs.
+const max_rides = 300
+
+// Rides are numbered from 1, and are never removed.
+pub type Heat {
+  pub readonly plan: Plan,
+  pub readonly period: Period? = none,
+  pub readonly rides: List<Ride> = [],
+}
 
 pub Heat is store.Row
 
@@ -76,4 +85,39 @@ pub fn Heat.stop(edit self, now: Moment) {
 
 fn Heat.started_period(self) -> Period {
   @period else fail error.conflict("The heat hasn't started.", code: "not_started")
+}
+
+// ## Rides
+
+pub fn Heat.ride(self, number: Int) -> Ride { @rides[index_of(number, @rides.size)] }
+
+// Fails with 404 unless one of `count` items has this number.
+fn index_of(number: Int, count: Size) -> Size {
+  claim succeeds == (1 <= number <= count)
+  claim if succeeds { result == number - 1 }
+
+  if not (1 <= number <= count) { fail error.not_found() }
+  number - 1
+}
+
+fn Heat.check_surfer(self, surfer: Str) {
+  if not @plan.surfers.any(name => name == surfer) {
+    fail error.bad_request("That surfer isn't in this heat.", code: "unknown_surfer")
+  }
+}
+
+// Returns the ride's number.
+pub fn Heat.add_ride(edit self, surfer: Str, caught_at: Moment, now: Moment) -> Int {
+  @check_surfer(surfer)
+  period = @started_period()
+  if not (period.started_at <= caught_at < period.ends_at and caught_at <= now) {
+    fail error.conflict("A wave has to have been caught during the heat.", code: "outside_heat")
+  }
+
+  if @rides.size >= max_rides {
+    fail error.conflict("A heat can have {max_rides} rides.", code: "too_many_rides")
+  }
+
+  @rides.push(Ride { surfer, caught_at, judging: :open(@plan.panel.map(judge => Seat { judge })) })
+  @rides.size
 }

@@ -9,11 +9,13 @@ import server/saved_state
 import ./access
 import ./heat_routes
 import ./judge_routes
+import ./ride_routes
 import ./state { database }
 
 fn add_routes(edit router: http.Router<Text>) {
   judge_routes.add(edit router)
   heat_routes.add(edit router)
+  ride_routes.add(edit router)
   router.health("/healthz", () => true)
 }
 

@@ -33,3 +33,11 @@ pub fn heat_view(id: Str, heat: Heat, now: Moment) -> HeatView {
     ends_at: heat.period?.ends_at,
   }
 }
+
+pub data RideView { number: Int, surfer: Text, caught_at: Moment, awaiting: List<Text> }
+pub RideView is Json { writes_null = true }
+
+pub fn ride_view(heat: Heat, number: Int) -> RideView {
+  ride = heat.ride(number)
+  RideView { number, surfer: ride.surfer, caught_at: ride.caught_at, awaiting: ride.awaited() }
+}

@@ -1,0 +1,37 @@
+// Logging rides, and marking them.
+import error
+import json { Json }
+import server/http { Request, Response, SignedIn }
+import server/verbs { Verbs }
+import ./access { change_heat }
+import ./state { database }
+import ./views { RideView, ride_view }
+
+pub fn add(edit router: http.Router<Text>) {
+  router.write("POST /heats/:id/rides", add_ride)
+  router.read("GET /heats/:id/rides", list_rides)
+  router.read("GET /heats/:id/rides/:ride", show_ride)
+}
+
+// A ride that's logged after the heat has ended needs its `caught_at`.
+data NewRide is Json { surfer: Text, caught_at: Moment? }
+
+fn add_ride(caller: SignedIn<Text>, request: Request, id: Str, new: NewRide) -> Response {
+  change_heat(caller, request, id, :run, (heat, tx) => {
+    number = heat.add_ride(new.surfer, new.caught_at else tx.now, tx.now)
+    http.json_of(201, ride_view(heat, number))
+  })
+}
+
+data RideList is Json { rides: List<RideView> }
+
+fn list_rides(_: SignedIn<Text>, request: Request, id: Str) -> RideList {
+  database.read(request, state => {
+    heat = error.found(state.heats.get(id))
+    RideList { rides: List.filled_by(heat.rides.size, at => ride_view(heat, at + 1)) }
+  })
+}
+
+fn show_ride(_: SignedIn<Text>, request: Request, id: Str, ride: Int) -> RideView {
+  database.read(request, state => ride_view(error.found(state.heats.get(id)), ride))
+}
