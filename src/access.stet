@@ -6,7 +6,7 @@ import server/config
 import server/http { Request, Response, SignedIn }
 import server/saved_state { Tx }
 import ./heat { Heat, Plan }
-import ./state { database, judge_role, organizer_role }
+import ./state { State, database, judge_role, organizer_role }
 
 // Organizers' tokens come from a setting, and judges' from the store. An organizer's id has a
 // prefix, so that it can never be a judge's.
@@ -23,14 +23,22 @@ pub fn sign_in(request: http.SignInRequest, organizers: config.Tokens) -> auth.S
 }
 
 // What a caller wants to do to a heat. To `run` it is to work its clock and log its rides.
-pub type Action = run
+pub type Action = run | mark
 
 fn may(user_id: Str, role: Int, plan: Plan, action: Action) -> Bool {
   is_organizer = role >= organizer_role
   is_head_judge = user_id == plan.head_judge
   match action {
     :run => is_organizer or is_head_judge
+    :mark => plan.panel.has(user_id)
   }
+}
+
+// Returns the heat, or fails unless the caller may do `action` to it.
+pub fn heat_to_change(state: State, tx: Tx, id: Str, action: Action) -> Heat {
+  heat = error.found(state.heats.get(id))
+  if not may(tx.user_id, tx.role, heat.plan, action) { fail error.forbidden(code: "not_allowed") }
+  heat
 }
 
 // Checks that the caller may do `action`, and saves what `change` does to the heat, all in one
@@ -43,8 +51,7 @@ pub inline fn change_heat(
   change: fn(edit Heat, Tx) -> Response fails error.Error,
 ) -> Response {
   database.write(request, caller, (state, tx) => {
-    var heat = error.found(state.heats.get(id))
-    if not may(tx.user_id, tx.role, heat.plan, action) { fail error.forbidden(code: "not_allowed") }
+    var heat = heat_to_change(state, tx, id, action)
     response = change(edit heat, tx)
     state.heats.put(id, heat)
     response

@@ -46,5 +46,17 @@ pub fn running_heat(panel_size: Int = 3, penalty_percent: Int = 50) -> TestHeat 
   heat
 }
 
+// Logs a ride, and returns its path.
+pub fn TestHeat.ride(self, surfer: Str) -> Text {
+  added = organizer().post("{@path}/rides", json.object().put("surfer", surfer).finish())
+  expect added.status() == 201
+  "{@path}/rides/{added.int_at("number")}"
+}
+
+// `mark` is JSON.
+pub fn Judge.mark(self, ride: Str, mark: Str) -> Reply {
+  @client.put("{ride}/mark", "\{\"mark\":{mark}}")
+}
+
 // Such as "409 not_started".
 pub fn refusal(reply: Reply) -> Text { "{reply.status()} {reply.text_at("error")}" }

@@ -5,7 +5,7 @@ import unicode
 import server/store
 import ./names { Name }
 import ./ride { Ride, Seat }
-import ./scoring { max_panel, min_panel }
+import ./scoring { Mark, max_panel, min_panel }
 
 pub type Surfers = List<Name> where 2 <= it.size <= 8, "must have 2 to 8 surfers"
 
@@ -120,4 +120,9 @@ pub fn Heat.add_ride(edit self, surfer: Str, caught_at: Moment, now: Moment) -> 
 
   @rides.push(Ride { surfer, caught_at, judging: :open(@plan.panel.map(judge => Seat { judge })) })
   @rides.size
+}
+
+// See `Ride.note_mark`.
+pub fn Heat.note_mark(edit self, number: Int, judge: Str, sealed_mark: fn(Str) -> Mark) {
+  @rides[index_of(number, @rides.size)].note_mark(judge, sealed_mark)
 }

@@ -1,15 +1,49 @@
 // One wave that a surfer rode, and how far its judging has got.
-import ./scoring { max_panel, min_panel }
+import error
+import ./scoring { Mark, max_panel, min_panel, ride_score }
 
 pub data Seat { judge: Text, has_marked: Bool = false }
 pub type Seats = List<Seat> where min_panel <= it.size <= max_panel
 
-pub type Judging = open(Seats)
+pub data GivenMark { judge: Text, mark: Mark }
+pub type Scorecard = List<GivenMark> where min_panel <= it.size <= max_panel
+
+// An open ride knows who has marked it, but not what they gave. So whatever is worked out from a
+// ride can be shown to anyone.
+pub type Judging = open(Seats) | scored(Scorecard)
 
 pub data Ride { surfer: Text, caught_at: Moment, judging: Judging }
 
 // The judges whose marks are outstanding.
 pub fn Ride.awaited(self) -> List<Text> {
-  :open(seats) = @judging
+  :open(seats) = @judging else return []
   seats.filter(seat => not seat.has_marked).map(seat => seat.judge)
+}
+
+pub fn Ride.score(self) -> Mark? {
+  :scored(card) = @judging else return none
+  ride_score(card.map(given => given.mark))
+}
+
+// Notes that `judge` has given a mark, or corrected one. If that was the last to come in, the ride
+// is scored, and only then is `sealed_mark` asked what each judge gave.
+pub fn Ride.note_mark(edit self, judge: Str, sealed_mark: fn(Str) -> Mark) {
+  seats = @open_seats()
+  if not seats.any(seat => seat.judge == judge) {
+    fail error.conflict("Another judge has marked this ride from your seat.", code: "not_your_ride")
+  }
+
+  noted = seats.map(seat => Seat { ..seat, has_marked: seat.has_marked or seat.judge == judge })
+  @judging = if noted.all(seat => seat.has_marked) {
+    :scored(noted.map(seat => GivenMark { judge: seat.judge, mark: sealed_mark(seat.judge) }))
+  } else {
+    :open(noted)
+  }
+}
+
+fn Ride.open_seats(self) -> Seats {
+  match @judging {
+    :open(seats) => seats
+    :scored(_) => fail error.conflict("All of this ride's marks are in.", code: "already_scored")
+  }
 }

@@ -3,7 +3,8 @@ import error
 import json { Json }
 import server/http { Request, Response, SignedIn }
 import server/verbs { Verbs }
-import ./access { change_heat }
+import ./access { change_heat, heat_to_change }
+import ./scoring { Mark }
 import ./state { database }
 import ./views { RideView, ride_view }
 
@@ -11,6 +12,8 @@ pub fn add(edit router: http.Router<Text>) {
   router.write("POST /heats/:id/rides", add_ride)
   router.read("GET /heats/:id/rides", list_rides)
   router.read("GET /heats/:id/rides/:ride", show_ride)
+  router.write("PUT /heats/:id/rides/:ride/mark", give_mark)
+  router.read("GET /heats/:id/rides/:ride/mark", show_own_mark)
 }
 
 // A ride that's logged after the heat has ended needs its `caught_at`.
@@ -34,4 +37,23 @@ fn list_rides(_: SignedIn<Text>, request: Request, id: Str) -> RideList {
 
 fn show_ride(_: SignedIn<Text>, request: Request, id: Str, ride: Int) -> RideView {
   database.read(request, state => ride_view(error.found(state.heats.get(id)), ride))
+}
+
+data OwnMark is Json { mark: Mark }
+
+fn give_mark(
+  caller: SignedIn<Text>,
+  request: Request,
+  id: Str,
+  ride: Int,
+  given: OwnMark,
+) -> Response {
+  database.write(request, caller, (state, tx) => {
+    _ = heat_to_change(state, tx, id, :mark)
+    http.json_of(200, ride_view(state.give_mark(tx, id, ride, given.mark), ride))
+  })
+}
+
+fn show_own_mark(caller: SignedIn<Text>, id: Str, ride: Int) -> OwnMark {
+  OwnMark { mark: error.found(database.state().own_mark(caller, id, ride)) }
 }

@@ -1,9 +1,11 @@
 // The stored data, and the rules that every change to it has to follow.
 import error
+import server/http { SignedIn }
 import server/saved_state { Tx }
 import server/store
 import ./heat { Heat }
 import ./names { Name }
+import ./scoring { Mark }
 
 pub const judge_role = 0
 pub const organizer_role = 1
@@ -20,6 +22,10 @@ pub JudgeIndexes is store.Indexes<Text, Judge> {
 pub type State {
   pub judges: store.Table<Text, Judge, store.InMemory, JudgeIndexes> = store.Table(),
   pub heats: store.Table<Text, Heat> = store.Table(),
+
+  // What each judge gave, by heat, ride number and judge. This is the only secret about a heat, so
+  // it's private, and only `own_mark` and `give_mark` read it.
+  marks: store.Table<(Text, Int, Text), Mark> = store.Table(),
 }
 
 pub State is store.Tables
@@ -33,6 +39,23 @@ pub fn State.check_judge(self, id: Str) {
   }
 }
 
+pub fn State.own_mark(self, caller: SignedIn<Text>, heat_id: Str, ride: Int) -> Mark? {
+  @marks.get((heat_id, ride, caller.id))
+}
+
+// Saves or corrects the caller's mark. If it's the last to come in, the ride gets them all.
+pub fn State.give_mark(edit self, tx: Tx, heat_id: Str, ride: Int, mark: Mark) -> Heat {
+  var heat = error.found(@heats.get(heat_id))
+  heat.note_mark(ride, tx.user_id, judge => {
+    if judge == tx.user_id { return mark }
+    @marks.get((heat_id, ride, judge)) else panic("a judge who has marked has a saved mark")
+  })
+
+  @marks.put((heat_id, ride, tx.user_id), mark)
+  @heats.put(heat_id, heat)
+  heat
+}
+
 pub State is saved_state.Stored {
   // Stops a request whose token was replaced after it had signed in.
   fn check_caller(self, user: saved_state.AppUser, _now: Moment) {
@@ -42,7 +65,7 @@ pub State is saved_state.Stored {
 
   fn rules(before: State, after: State, edit tx: Tx) {
     // A new table won't compile until it's listed here.
-    State { judges, heats } = after
+    State { judges, heats, marks } = after
 
     is_organizer = tx.role >= organizer_role
     by_organizer = judges.all_changes(before.judges, (_, _, _) => is_organizer)
@@ -53,5 +76,18 @@ pub State is saved_state.Stored {
       heats.all_changes(before.heats, (_, was, now) => is_organizer or was?.plan == now?.plan)
     kept_planned = tx.keeps_rule("only an organizer plans a heat", planned)
     proved require kept_planned
+
+    own_marks = marks.all_changes(before.marks, ((_, _, judge), _, _) => judge == tx.user_id)
+    kept_own_marks = tx.keeps_rule("only its judge gives or changes a mark", own_marks)
+    proved require kept_own_marks
+
+    while_open = marks.all_changes(before.marks, ((heat_id, number, _), _, _) => {
+      before.heats.get(heat_id) is some(heat)
+        and 1 <= number <= heat.rides.size
+        and heat.rides[number - 1].judging is :open(_)
+    })
+
+    kept_while_open = tx.keeps_rule("a mark changes only while its ride is open", while_open)
+    proved require kept_while_open
   }
 }

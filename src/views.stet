@@ -2,6 +2,7 @@
 // a stored row isn't sent by accident.
 import json { Json }
 import ./heat { Heat, Status }
+import ./scoring { Mark }
 
 pub data HeatView {
   id: Text,
@@ -34,10 +35,34 @@ pub fn heat_view(id: Str, heat: Heat, now: Moment) -> HeatView {
   }
 }
 
-pub data RideView { number: Int, surfer: Text, caught_at: Moment, awaiting: List<Text> }
+pub data MarkView { judge: Text, mark: Mark }
+
+// `marks` and `score` are null until the whole panel has marked the ride.
+pub data RideView {
+  number: Int,
+  surfer: Text,
+  caught_at: Moment,
+  awaiting: List<Text>,
+  marks: List<MarkView>?,
+  score: Mark?,
+}
+
 pub RideView is Json { writes_null = true }
 
 pub fn ride_view(heat: Heat, number: Int) -> RideView {
   ride = heat.ride(number)
-  RideView { number, surfer: ride.surfer, caught_at: ride.caught_at, awaiting: ride.awaited() }
+  marks = if ride.judging is :scored(card) {
+    some(card.map(given => MarkView { judge: given.judge, mark: given.mark }))
+  } else {
+    none
+  }
+
+  RideView {
+    number,
+    surfer: ride.surfer,
+    caught_at: ride.caught_at,
+    awaiting: ride.awaited(),
+    marks,
+    score: ride.score(),
+  }
 }
