@@ -58,5 +58,23 @@ pub fn Judge.mark(self, ride: Str, mark: Str) -> Reply {
   @client.put("{ride}/mark", "\{\"mark\":{mark}}")
 }
 
+// Logs a ride, to which the whole panel gives the same mark, and returns its path.
+pub fn TestHeat.scored_ride(self, surfer: Str, mark: Str) -> Text {
+  ride = @ride(surfer)
+  for judge in @panel { expect judge.mark(ride, mark).status() == 200 }
+  ride
+}
+
+// Such as "1 Leo 9.00, 2 Kai 8.50".
+pub fn TestHeat.standings(self) -> Text {
+  shown = @head.client.get("{@path}/standings")
+  rows = List.filled_by(shown.int_at("standings.size"), at => {
+    row = "standings.{at}"
+    "{shown.int_at("{row}.place")} {shown.text_at("{row}.surfer")} {shown.json_at("{row}.total")}"
+  })
+
+  rows.join(", ")
+}
+
 // Such as "409 not_started".
 pub fn refusal(reply: Reply) -> Text { "{reply.status()} {reply.text_at("error")}" }

@@ -7,12 +7,13 @@ import ./access { change_heat }
 import ./heat { Heat, Plan }
 import ./paging { Wanted }
 import ./state { database }
-import ./views { HeatView, heat_view }
+import ./views { HeatView, StandingsView, heat_view, standings_view }
 
 pub fn add(edit router: http.Router<Text>) {
   router.write("POST /heats", add_heat)
   router.read("GET /heats", list_heats)
   router.read("GET /heats/:id", show_heat)
+  router.read("GET /heats/:id/standings", show_standings)
   router.write("DELETE /heats/:id", remove_heat)
   router.write("POST /heats/:id/start", start_heat)
   router.write("POST /heats/:id/stop", stop_heat)
@@ -41,6 +42,11 @@ fn list_heats(_: SignedIn<Text>, request: Request, wanted: Wanted) -> HeatList {
 fn show_heat(_: SignedIn<Text>, request: Request, id: Str) -> HeatView {
   now = Clock.now()
   database.read(request, state => heat_view(id, error.found(state.heats.get(id)), now))
+}
+
+fn show_standings(_: SignedIn<Text>, request: Request, id: Str) -> StandingsView {
+  now = Clock.now()
+  database.read(request, state => standings_view(error.found(state.heats.get(id)), now))
 }
 
 // For a plan that has a mistake in it.

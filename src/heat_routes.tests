@@ -1,5 +1,5 @@
 import server/scenarios { Reply, wait }
-import ./contest { TestHeat, organizer, plan, planned_heat, refusal, with_server }
+import ./contest { TestHeat, organizer, plan, planned_heat, refusal, running_heat, with_server }
 
 with scenarios
 
@@ -69,5 +69,21 @@ test "an organizer can remove a heat until it starts" {
     expect organizer().get(unwanted.path).status() == 404
     expect organizer().post("{started.path}/start", "").status() == 200
     expect refusal(organizer().delete(started.path)) == "409 already_started"
+  })
+}
+
+test "the standings count each surfer's best two scored waves" {
+  with_server(() => {
+    heat = running_heat()
+    expect heat.standings() == "1 Kai 0.00, 1 Leo 0.00"
+    for mark in ["3", "6.5", "4"] { _ = heat.scored_ride("Kai", mark) }
+    _ = heat.scored_ride("Leo", "8")
+    ride = heat.ride("Leo")
+    for judge in heat.panel {
+      expect heat.standings() == "1 Kai 10.50, 2 Leo 8.00"
+      expect judge.mark(ride, "2.5").status() == 200
+    }
+
+    expect heat.standings() == "1 Leo 10.50, 2 Kai 10.50"
   })
 }

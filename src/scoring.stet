@@ -34,3 +34,26 @@ pub fn ride_score(marks: [Mark]) -> Mark {
 spec fn is_rounded_mean(mean: Int, sum: Int, count: Int) -> Bool {
   (2 * mean - 1) * count <= 2 * sum < (2 * mean + 1) * count
 }
+
+// What a surfer's scored waves come to. A wave that they don't have is 0.
+pub data Tally {
+  best: Mark,
+  second: Mark,
+  other_waves: List<Mark>,  // the highest first
+  total: Points,
+}
+
+pub fn tally(scores: [Mark]) -> Tally {
+  claim is_nth_best(result.best, 1, scores) and is_nth_best(result.second, 2, scores)
+  claim result.total == result.best + result.second
+
+  ranked = scores.sorted().reversed()
+  best: Mark = ranked.get(0) else 0
+  second: Mark = ranked.get(1) else 0
+  Tally { best, second, other_waves: ranked[min(2, ranked.size)..], total: best + second }
+}
+
+pub spec fn is_nth_best(score: Mark, n: Int, scores: [Mark]) -> Bool {
+  if scores.size < n { return score == 0 }
+  scores.count(other => other > score) < n <= scores.count(other => other >= score)
+}

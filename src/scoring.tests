@@ -15,3 +15,10 @@ test "a score is rounded to the nearest hundredth, and a half goes up" {
   expect ride_score([0, 7, 7.1, 7.1, 10]) == 7.07
   expect ride_score([0, 7, 7.01, 10]) == 7.01
 }
+
+test "a total is the best two waves, even if they're equal" {
+  expect tally([3, 8.5, 1, 6.25]).total == 14.75
+  expect tally([7, 2, 7, 7]).total == 14
+  expect tally([4.1]).total == 4.1
+  expect tally([]).total == 0
+}

@@ -2,7 +2,8 @@
 // a stored row isn't sent by accident.
 import json { Json }
 import ./heat { Heat, Status }
-import ./scoring { Mark }
+import ./scoring { Mark, Points }
+import ./standings { standings }
 
 pub data HeatView {
   id: Text,
@@ -65,4 +66,19 @@ pub fn ride_view(heat: Heat, number: Int) -> RideView {
     marks,
     score: ride.score(),
   }
+}
+
+pub data StandingView { place: Int, surfer: Text, best: Mark, second: Mark, total: Points }
+pub data StandingsView is Json { status: Status, standings: List<StandingView> }
+
+pub fn standings_view(heat: Heat, now: Moment) -> StandingsView {
+  rows = standings(heat).map(row => StandingView {
+    place: row.place,
+    surfer: row.surfer,
+    best: row.tally.best,
+    second: row.tally.second,
+    total: row.tally.total,
+  })
+
+  StandingsView { status: heat.status(now), standings: rows }
 }

@@ -1,0 +1,20 @@
+// Returns the places of surfers who have these scores.
+fn places(field: List<List<Mark>>) -> List<Int> {
+  tallies = field.map(scores => tally(scores))
+  tallies.map(own => place(own, tallies))
+}
+
+test "the higher total wins, however many waves the other has" {
+  expect places([[4, 4, 4, 4], [8.01], []]) == [2, 1, 3]
+}
+
+test "equal totals are split by the best wave, and then by the waves that don't count" {
+  expect places([[5, 5, 5], [6, 4]]) == [2, 1]
+  expect places([[6, 4, 1, 1], [2, 6, 4], [6, 4]]) == [2, 1, 3]
+  expect places([[6, 4, 2], [6, 4, 2, 0.1]]) == [2, 1]
+}
+
+test "surfers who can't be separated share a place" {
+  expect places([[6, 4], [1], [4, 6, 0]]) == [1, 3, 1]
+  expect places([[], [0]]) == [1, 1]
+}
