@@ -23,7 +23,7 @@ pub fn sign_in(request: http.SignInRequest, organizers: config.Tokens) -> auth.S
 }
 
 // What a caller wants to do to a heat. To `run` it is to work its clock and log its rides.
-pub type Action = run | mark
+pub type Action = run | mark | flag
 
 fn may(user_id: Str, role: Int, plan: Plan, action: Action) -> Bool {
   is_organizer = role >= organizer_role
@@ -31,6 +31,7 @@ fn may(user_id: Str, role: Int, plan: Plan, action: Action) -> Bool {
   match action {
     :run => is_organizer or is_head_judge
     :mark => plan.panel.has(user_id)
+    :flag => plan.panel.has(user_id) or is_head_judge
   }
 }
 

@@ -28,14 +28,28 @@ pub data Plan is Json {
 // When the surfers are in the water.
 pub data Period { started_at: Moment, ends_at: Moment }
 
-// A heat is saved as one row, so it has a quota, far above what a real one needs.
-const max_rides = 300
+pub type Note = Text where it.char_count() <= 200, "can have up to 200 characters"
+pub type Ruling = pending | upheld | dismissed
 
-// Rides are numbered from 1, and are never removed.
+// A judge's report that `surfer` hindered one who had the right of way.
+pub data Flag {
+  surfer: Text,
+  note: Note,
+  raised_by: Text,
+  raised_at: Moment,
+  ruling: Ruling = :pending,
+}
+
+// A heat is saved as one row, so it has quotas, far above what a real one needs.
+const max_rides = 300
+const max_flags_per_judge = 20
+
+// Rides and flags are numbered from 1, and are never removed.
 pub type Heat {
   pub readonly plan: Plan,
   pub readonly period: Period? = none,
   pub readonly rides: List<Ride> = [],
+  pub readonly flags: List<Flag> = [],
 }
 
 pub Heat is store.Row
@@ -125,4 +139,23 @@ pub fn Heat.add_ride(edit self, surfer: Str, caught_at: Moment, now: Moment) -> 
 // See `Ride.note_mark`.
 pub fn Heat.note_mark(edit self, number: Int, judge: Str, sealed_mark: fn(Str) -> Mark) {
   @rides[index_of(number, @rides.size)].note_mark(judge, sealed_mark)
+}
+
+// ## Interference
+
+pub fn Heat.flag(self, number: Int) -> Flag { @flags[index_of(number, @flags.size)] }
+
+// Returns the flag's number.
+pub fn Heat.add_flag(edit self, judge: Str, surfer: Str, note: Note, now: Moment) -> Int {
+  @check_surfer(surfer)
+  _ = @started_period()
+  if @flags.count(flag => flag.raised_by == judge) >= max_flags_per_judge {
+    fail error.conflict(
+      "A judge can raise {max_flags_per_judge} flags in a heat.",
+      code: "too_many_flags",
+    )
+  }
+
+  @flags.push(Flag { surfer, note, raised_by: judge, raised_at: now })
+  @flags.size
 }

@@ -7,6 +7,7 @@ import server/config
 import server/http
 import server/saved_state
 import ./access
+import ./flag_routes
 import ./heat_routes
 import ./judge_routes
 import ./ride_routes
@@ -16,6 +17,7 @@ fn add_routes(edit router: http.Router<Text>) {
   judge_routes.add(edit router)
   heat_routes.add(edit router)
   ride_routes.add(edit router)
+  flag_routes.add(edit router)
   router.health("/healthz", () => true)
 }
 

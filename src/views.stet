@@ -1,7 +1,7 @@
 // What callers are sent about a heat. These have their own types, so that a field that's added to
 // a stored row isn't sent by accident.
 import json { Json }
-import ./heat { Heat, Status }
+import ./heat { Flag, Heat, Ruling, Status }
 import ./scoring { Mark, Points }
 import ./standings { standings }
 
@@ -66,6 +66,20 @@ pub fn ride_view(heat: Heat, number: Int) -> RideView {
     marks,
     score: ride.score(),
   }
+}
+
+pub data FlagView is Json {
+  number: Int,
+  surfer: Text,
+  note: Text,
+  raised_by: Text,
+  raised_at: Moment,
+  ruling: Ruling,
+}
+
+pub fn flag_view(heat: Heat, number: Int) -> FlagView {
+  Flag { surfer, note, raised_by, raised_at, ruling } = heat.flag(number)
+  FlagView { number, surfer, note, raised_by, raised_at, ruling }
 }
 
 pub data StandingView { place: Int, surfer: Text, best: Mark, second: Mark, total: Points }
