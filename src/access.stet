@@ -3,7 +3,7 @@ import codec
 import error
 import server/auth
 import server/config
-import server/http { Request, Response, SignedIn }
+import server/http
 import server/saved_state { Tx }
 import ./heat { Heat, Plan }
 import ./state { State, database, judge_role, organizer_role }
@@ -23,7 +23,7 @@ pub fn sign_in(request: http.SignInRequest, organizers: config.Tokens) -> auth.S
 }
 
 // What a caller wants to do to a heat. To `run` it is to work its clock and log its rides.
-pub type Action = run | mark | flag
+pub type Action = run | mark | flag | rule
 
 fn may(user_id: Str, role: Int, plan: Plan, action: Action) -> Bool {
   is_organizer = role >= organizer_role
@@ -32,6 +32,7 @@ fn may(user_id: Str, role: Int, plan: Plan, action: Action) -> Bool {
     :run => is_organizer or is_head_judge
     :mark => plan.panel.has(user_id)
     :flag => plan.panel.has(user_id) or is_head_judge
+    :rule => is_head_judge
   }
 }
 
@@ -42,19 +43,16 @@ pub fn heat_to_change(state: State, tx: Tx, id: Str, action: Action) -> Heat {
   heat
 }
 
-// Checks that the caller may do `action`, and saves what `change` does to the heat, all in one
-// transaction.
-pub inline fn change_heat(
-  caller: SignedIn<Text>,
-  request: Request,
+// Does `change` to the heat if the caller may do `action`, and returns the changed heat.
+pub fn change_heat(
+  edit state: State,
+  tx: Tx,
   id: Str,
   action: Action,
-  change: fn(edit Heat, Tx) -> Response fails error.Error,
-) -> Response {
-  database.write(request, caller, (state, tx) => {
-    var heat = heat_to_change(state, tx, id, action)
-    response = change(edit heat, tx)
-    state.heats.put(id, heat)
-    response
-  })
+  change: fn(edit Heat) fails error.Error,
+) -> Heat {
+  var heat = heat_to_change(state, tx, id, action)
+  change(edit heat)
+  state.heats.put(id, heat)
+  heat
 }

@@ -65,6 +65,17 @@ pub fn TestHeat.scored_ride(self, surfer: Str, mark: Str) -> Text {
   ride
 }
 
+// Has the first of the panel flag a surfer, and returns the flag's path.
+pub fn TestHeat.flag(self, surfer: Str) -> Text {
+  added = @panel[0].client.post("{@path}/flags", json.object().put("surfer", surfer).finish())
+  expect added.status() == 201
+  "{@path}/flags/{added.int_at("number")}"
+}
+
+pub fn Judge.rule(self, flag: Str, ruling: Str) -> Reply {
+  @client.put("{flag}/ruling", json.object().put("ruling", ruling).finish())
+}
+
 // Such as "1 Leo 9.00, 2 Kai 8.50".
 pub fn TestHeat.standings(self) -> Text {
   shown = @head.client.get("{@path}/standings")

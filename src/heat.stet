@@ -5,7 +5,7 @@ import unicode
 import server/store
 import ./names { Name }
 import ./ride { Ride, Seat }
-import ./scoring { Mark, max_panel, min_panel }
+import ./scoring { Mark, Percent, max_panel, min_panel }
 
 pub type Surfers = List<Name> where 2 <= it.size <= 8, "must have 2 to 8 surfers"
 
@@ -13,7 +13,6 @@ pub type Surfers = List<Name> where 2 <= it.size <= 8, "must have 2 to 8 surfers
 pub type Panel = List<Text> where min_panel <= it.size <= max_panel, "must have 3 to 9 judges"
 
 pub type Minutes = Int where 1 <= it <= 240
-pub type Percent = Int where 0 <= it <= 100
 
 // What the organizer decides. The head judge may have a seat on the panel, but needn't.
 pub data Plan is Json {
@@ -51,6 +50,8 @@ pub type Heat {
   pub readonly rides: List<Ride> = [],
   pub readonly flags: List<Flag> = [],
 }
+  // So removing a heat that hasn't started loses nobody's work.
+  claim if @period is none { @rides.is_empty() and @flags.is_empty() }
 
 pub Heat is store.Row
 
@@ -120,8 +121,7 @@ fn Heat.check_surfer(self, surfer: Str) {
   }
 }
 
-// Returns the ride's number.
-pub fn Heat.add_ride(edit self, surfer: Str, caught_at: Moment, now: Moment) -> Int {
+pub fn Heat.add_ride(edit self, surfer: Str, caught_at: Moment, now: Moment) {
   @check_surfer(surfer)
   period = @started_period()
   if not (period.started_at <= caught_at < period.ends_at and caught_at <= now) {
@@ -133,7 +133,6 @@ pub fn Heat.add_ride(edit self, surfer: Str, caught_at: Moment, now: Moment) -> 
   }
 
   @rides.push(Ride { surfer, caught_at, judging: :open(@plan.panel.map(judge => Seat { judge })) })
-  @rides.size
 }
 
 // See `Ride.note_mark`.
@@ -145,8 +144,7 @@ pub fn Heat.note_mark(edit self, number: Int, judge: Str, sealed_mark: fn(Str) -
 
 pub fn Heat.flag(self, number: Int) -> Flag { @flags[index_of(number, @flags.size)] }
 
-// Returns the flag's number.
-pub fn Heat.add_flag(edit self, judge: Str, surfer: Str, note: Note, now: Moment) -> Int {
+pub fn Heat.add_flag(edit self, judge: Str, surfer: Str, note: Note, now: Moment) {
   @check_surfer(surfer)
   _ = @started_period()
   if @flags.count(flag => flag.raised_by == judge) >= max_flags_per_judge {
@@ -157,5 +155,8 @@ pub fn Heat.add_flag(edit self, judge: Str, surfer: Str, note: Note, now: Moment
   }
 
   @flags.push(Flag { surfer, note, raised_by: judge, raised_at: now })
-  @flags.size
+}
+
+pub fn Heat.rule(edit self, number: Int, ruling: Ruling) {
+  @flags[index_of(number, @flags.size)].ruling = ruling
 }

@@ -59,15 +59,15 @@ fn remove_heat(caller: Staff<Text>, request: Request, id: Str) -> Response {
 }
 
 fn start_heat(caller: SignedIn<Text>, request: Request, id: Str) -> Response {
-  change_heat(caller, request, id, :run, (heat, tx) => {
-    heat.start(tx.now)
+  database.write(request, caller, (state, tx) => {
+    heat = change_heat(edit state, tx, id, :run, it => it.start(tx.now))
     http.json_of(200, heat_view(id, heat, tx.now))
   })
 }
 
 fn stop_heat(caller: SignedIn<Text>, request: Request, id: Str) -> Response {
-  change_heat(caller, request, id, :run, (heat, tx) => {
-    heat.stop(tx.now)
+  database.write(request, caller, (state, tx) => {
+    heat = change_heat(edit state, tx, id, :run, it => it.stop(tx.now))
     http.json_of(200, heat_view(id, heat, tx.now))
   })
 }

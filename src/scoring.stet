@@ -5,6 +5,8 @@ pub type Points = Decimal(2)
 // What one judge gives a ride. A ride's score has the same range.
 pub type Mark = Points where 0 <= it <= 10
 
+pub type Percent = Int where 0 <= it <= 100
+
 // It takes three marks for one to be left once the highest and the lowest are dropped.
 pub const min_panel = 3
 pub const max_panel = 9
@@ -40,17 +42,32 @@ pub data Tally {
   best: Mark,
   second: Mark,
   other_waves: List<Mark>,  // the highest first
+  penalty: Mark,            // what the penalties take from the second wave
   total: Points,
 }
 
-pub fn tally(scores: [Mark]) -> Tally {
+// Each of the `penalties` removes `percent` of the second-best wave, until none of it is left. What
+// they remove is rounded down, in the surfer's favor.
+pub fn tally(scores: [Mark], penalties: Size, percent: Percent) -> Tally {
   claim is_nth_best(result.best, 1, scores) and is_nth_best(result.second, 2, scores)
-  claim result.total == result.best + result.second
+  claim result.penalty.units == result.second.units * min(penalties * percent, 100) / 100
+  claim result.total == result.best + result.second - result.penalty
+
+  // No penalty touches the best wave or helps a surfer, and a clean surfer loses nothing.
+  claim result.best <= result.total <= result.best + result.second
+  claim if penalties == 0 { result.total == result.best + result.second }
 
   ranked = scores.sorted().reversed()
   best: Mark = ranked.get(0) else 0
   second: Mark = ranked.get(1) else 0
-  Tally { best, second, other_waves: ranked[min(2, ranked.size)..], total: best + second }
+  penalty: Mark = Points.units(second.units * min(penalties * percent, 100) / 100)
+  Tally {
+    best,
+    second,
+    other_waves: ranked[min(2, ranked.size)..],
+    penalty,
+    total: best + second - penalty,
+  }
 }
 
 pub spec fn is_nth_best(score: Mark, n: Int, scores: [Mark]) -> Bool {

@@ -16,9 +16,11 @@ pub fn standings(heat: Heat) -> List<Standing> {
   unsorted.sorted_by(standing => standing.place)
 }
 
-// A ride counts for nothing until it's scored.
+// A ride counts for nothing until it's scored, and nor does a flag until it's upheld.
 fn tally_of(heat: Heat, surfer: Str) -> Tally {
-  tally(heat.rides.filter(ride => ride.surfer == surfer).filter_map(ride => ride.score()))
+  scores = heat.rides.filter(ride => ride.surfer == surfer).filter_map(ride => ride.score())
+  penalties = heat.flags.count(flag => flag.surfer == surfer and flag.ruling is :upheld)
+  tally(scores, penalties, heat.plan.penalty_percent)
 }
 
 fn place(own: Tally, field: [Tally]) -> Int { 1 + field.count(other => beats(other, own)) }

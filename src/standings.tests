@@ -1,6 +1,6 @@
 // Returns the places of surfers who have these scores.
 fn places(field: List<List<Mark>>) -> List<Int> {
-  tallies = field.map(scores => tally(scores))
+  tallies = field.map(scores => tally(scores, 0, 50))
   tallies.map(own => place(own, tallies))
 }
 
@@ -17,4 +17,9 @@ test "equal totals are split by the best wave, and then by the waves that don't 
 test "surfers who can't be separated share a place" {
   expect places([[6, 4], [1], [4, 6, 0]]) == [1, 3, 1]
   expect places([[], [0]]) == [1, 1]
+}
+
+test "a wave that was penalized doesn't win a tie" {
+  expect not beats(tally([8, 6], 1, 50), tally([8, 3], 0, 50))
+  expect beats(tally([8, 3, 1], 0, 50), tally([8, 6], 1, 50))
 }

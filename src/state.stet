@@ -3,7 +3,7 @@ import error
 import server/http { SignedIn }
 import server/saved_state { Tx }
 import server/store
-import ./heat { Heat }
+import ./heat { Flag, Heat }
 import ./names { Name }
 import ./scoring { Mark }
 
@@ -89,5 +89,17 @@ pub State is saved_state.Stored {
 
     kept_while_open = tx.keeps_rule("a mark changes only while its ride is open", while_open)
     proved require kept_while_open
+
+    by_head_judge = heats.all_changes(before.heats, (_, was, now) => {
+      was?.plan.head_judge == tx.user_id or ruled_flags(was) == ruled_flags(now)
+    })
+
+    kept_by_head_judge = tx.keeps_rule("only a heat's head judge rules on its flags", by_head_judge)
+    proved require kept_by_head_judge
   }
+}
+
+fn ruled_flags(row: Heat?) -> List<Flag> {
+  heat = row else return []
+  heat.flags.filter(flag => flag.ruling is not :pending)
 }

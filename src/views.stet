@@ -82,7 +82,15 @@ pub fn flag_view(heat: Heat, number: Int) -> FlagView {
   FlagView { number, surfer, note, raised_by, raised_at, ruling }
 }
 
-pub data StandingView { place: Int, surfer: Text, best: Mark, second: Mark, total: Points }
+pub data StandingView {
+  place: Int,
+  surfer: Text,
+  best: Mark,
+  second: Mark,
+  penalty: Mark,
+  total: Points,
+}
+
 pub data StandingsView is Json { status: Status, standings: List<StandingView> }
 
 pub fn standings_view(heat: Heat, now: Moment) -> StandingsView {
@@ -91,6 +99,7 @@ pub fn standings_view(heat: Heat, now: Moment) -> StandingsView {
     surfer: row.surfer,
     best: row.tally.best,
     second: row.tally.second,
+    penalty: row.tally.penalty,
     total: row.tally.total,
   })
 
