@@ -22,7 +22,8 @@ pub fn sign_in(request: http.SignInRequest, organizers: config.Tokens) -> auth.S
   })
 }
 
-// What a caller wants to do to a heat. To `run` it is to work its clock and log its rides.
+// What a caller wants to do to a heat. To `run` it is to work its clock, log its rides and
+// make it final.
 pub type Action = run | mark | flag | rule
 
 fn may(user_id: Str, role: Int, plan: Plan, action: Action) -> Bool {

@@ -87,5 +87,7 @@ pub fn TestHeat.standings(self) -> Text {
   rows.join(", ")
 }
 
+pub fn TestHeat.finalize(self) -> Reply { @head.client.post("{@path}/finalize", "") }
+
 // Such as "409 not_started".
 pub fn refusal(reply: Reply) -> Text { "{reply.status()} {reply.text_at("error")}" }

@@ -49,9 +49,18 @@ pub type Heat {
   pub readonly period: Period? = none,
   pub readonly rides: List<Ride> = [],
   pub readonly flags: List<Flag> = [],
+  pub readonly is_final: Bool = false,
 }
   // So removing a heat that hasn't started loses nobody's work.
-  claim if @period is none { @rides.is_empty() and @flags.is_empty() }
+  claim if @period is none { @rides.is_empty() and @flags.is_empty() and not @is_final }
+
+  // Nothing is outstanding in a final heat.
+  claim if @is_final {
+    every ride in @rides { ride.judging is not :open(_) }
+  }
+  claim if @is_final {
+    every flag in @flags { flag.ruling is not :pending }
+  }
 
 pub Heat is store.Row
 
@@ -70,9 +79,10 @@ pub fn Heat.new(plan: Plan) -> Heat {
 // ## The clock
 
 // A heat has `ended` once its time is up, though its judging may go on.
-pub type Status = planned | running | ended
+pub type Status = planned | running | ended | final
 
 pub fn Heat.status(self, now: Moment) -> Status {
+  if @is_final { return :final }
   period = @period else return :planned
   if now < period.ends_at { :running } else { :ended }
 }
@@ -90,6 +100,7 @@ pub fn Heat.start(edit self, now: Moment) {
 
 // Ends the heat before its time is up.
 pub fn Heat.stop(edit self, now: Moment) {
+  @check_not_final()
   period = @started_period()
   if now >= period.ends_at {
     fail error.conflict("The heat has already ended.", code: "already_ended")
@@ -122,6 +133,7 @@ fn Heat.check_surfer(self, surfer: Str) {
 }
 
 pub fn Heat.add_ride(edit self, surfer: Str, caught_at: Moment, now: Moment) {
+  @check_not_final()
   @check_surfer(surfer)
   period = @started_period()
   if not (period.started_at <= caught_at < period.ends_at and caught_at <= now) {
@@ -137,6 +149,7 @@ pub fn Heat.add_ride(edit self, surfer: Str, caught_at: Moment, now: Moment) {
 
 // See `Ride.note_mark`.
 pub fn Heat.note_mark(edit self, number: Int, judge: Str, sealed_mark: fn(Str) -> Mark) {
+  @check_not_final()
   @rides[index_of(number, @rides.size)].note_mark(judge, sealed_mark)
 }
 
@@ -145,6 +158,7 @@ pub fn Heat.note_mark(edit self, number: Int, judge: Str, sealed_mark: fn(Str) -
 pub fn Heat.flag(self, number: Int) -> Flag { @flags[index_of(number, @flags.size)] }
 
 pub fn Heat.add_flag(edit self, judge: Str, surfer: Str, note: Note, now: Moment) {
+  @check_not_final()
   @check_surfer(surfer)
   _ = @started_period()
   if @flags.count(flag => flag.raised_by == judge) >= max_flags_per_judge {
@@ -158,5 +172,39 @@ pub fn Heat.add_flag(edit self, judge: Str, surfer: Str, note: Note, now: Moment
 }
 
 pub fn Heat.rule(edit self, number: Int, ruling: Ruling) {
+  @check_not_final()
   @flags[index_of(number, @flags.size)].ruling = ruling
+}
+
+// ## The result
+
+pub fn Heat.finalize(edit self, now: Moment) {
+  claim succeeds
+    == (not old @is_final
+      and old @period is some(period)
+      and now >= period.ends_at
+      and (old @rides).all(ride => ride.judging is not :open(_))
+      and (old @flags).all(flag => flag.ruling is not :pending))
+  claim if succeeds { self == Heat { ..old self, is_final: true } }
+
+  @check_not_final()
+  if @status(now) is not :ended {
+    fail error.conflict("The heat hasn't ended.", code: "not_ended")
+  }
+
+  if @rides.find_where(ride => ride.judging is :open(_)) is some(at) {
+    fail error.conflict("Ride {at + 1} awaits a mark.", code: "marks_outstanding")
+  }
+
+  if @flags.find_where(flag => flag.ruling is :pending) is some(at) {
+    fail error.conflict("Flag {at + 1} awaits a ruling.", code: "rulings_outstanding")
+  }
+
+  @is_final = true
+}
+
+fn Heat.check_not_final(self) {
+  if @is_final {
+    fail error.conflict("The heat is final.", code: "heat_final")
+  }
 }

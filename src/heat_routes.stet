@@ -17,6 +17,7 @@ pub fn add(edit router: http.Router<Text>) {
   router.write("DELETE /heats/:id", remove_heat)
   router.write("POST /heats/:id/start", start_heat)
   router.write("POST /heats/:id/stop", stop_heat)
+  router.write("POST /heats/:id/finalize", finalize_heat)
 }
 
 fn add_heat(caller: Staff<Text>, request: Request, plan: Plan) -> Response {
@@ -69,5 +70,12 @@ fn stop_heat(caller: SignedIn<Text>, request: Request, id: Str) -> Response {
   database.write(request, caller, (state, tx) => {
     heat = change_heat(edit state, tx, id, :run, it => it.stop(tx.now))
     http.json_of(200, heat_view(id, heat, tx.now))
+  })
+}
+
+fn finalize_heat(caller: SignedIn<Text>, request: Request, id: Str) -> Response {
+  database.write(request, caller, (state, tx) => {
+    heat = change_heat(edit state, tx, id, :run, it => it.finalize(tx.now))
+    http.json_of(200, standings_view(heat, tx.now))
   })
 }

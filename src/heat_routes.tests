@@ -1,3 +1,4 @@
+import tasks
 import server/scenarios { Reply, wait }
 import ./contest { TestHeat, organizer, plan, planned_heat, refusal, running_heat, with_server }
 
@@ -85,5 +86,60 @@ test "the standings count each surfer's best two scored waves" {
     }
 
     expect heat.standings() == "1 Leo 10.50, 2 Kai 10.50"
+  })
+}
+
+test "a heat can't be final until it has ended and every mark and ruling is in" {
+  with_server(() => {
+    expect refusal(planned_heat().finalize()) == "409 not_ended"
+    heat = running_heat()
+    expect refusal(heat.finalize()) == "409 not_ended"
+    (ride, flag) = (heat.ride("Leo"), heat.flag("Kai"))
+    wait(20m)
+    for judge in heat.panel {
+      expect refusal(heat.finalize()) == "409 marks_outstanding"
+      expect judge.mark(ride, "4").status() == 200
+    }
+
+    expect refusal(heat.finalize()) == "409 rulings_outstanding"
+    expect heat.head.rule(flag, "dismissed").status() == 200
+    expect refusal(heat.panel[0].client.post("{heat.path}/finalize", "")) == "403 not_allowed"
+    result = heat.finalize()
+    expect result.text_at("status") == "final" and result.text_at("standings.0.surfer") == "Leo"
+  })
+}
+
+test "a final heat refuses every change" {
+  with_server(() => {
+    heat = running_heat()
+    (ride, flag) = (heat.scored_ride("Kai", "5"), heat.flag("Kai"))
+    expect heat.head.rule(flag, "upheld").status() == 200
+    wait(20m)
+    expect heat.finalize().status() == 200
+    replies = [
+      heat.head.client.post("{heat.path}/rides", `{"surfer":"Kai"}`),
+      heat.head.client.post("{heat.path}/flags", `{"surfer":"Kai"}`),
+      heat.head.client.post("{heat.path}/stop", ""),
+      heat.head.rule(flag, "dismissed"),
+      heat.panel[0].mark(ride, "6"),
+      heat.finalize(),
+    ]
+
+    for reply in replies { expect refusal(reply) == "409 heat_final" }
+  })
+}
+
+test "when a flag races with making the heat final, only one of them happens" {
+  with_server(() => {
+    heat = running_heat()
+    wait(20m)
+    (flagged, finalized) = simulate(
+      only: [],
+      () => tasks.all(
+        () => heat.panel[0].client.post("{heat.path}/flags", `{"surfer":"Kai"}`),
+        () => heat.finalize(),
+      ),
+    )
+    expect (flagged.status(), finalized.status()) is (201, 409) | (409, 200)
   })
 }

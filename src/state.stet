@@ -96,6 +96,10 @@ pub State is saved_state.Stored {
 
     kept_by_head_judge = tx.keeps_rule("only a heat's head judge rules on its flags", by_head_judge)
     proved require kept_by_head_judge
+
+    final_is_fixed = heats.all_old_rows(before.heats, heat => not heat.is_final)
+    kept_final_is_fixed = tx.keeps_rule("a final heat never changes", final_is_fixed)
+    proved require kept_final_is_fixed
   }
 }
 
