@@ -153,6 +153,13 @@ pub fn Heat.note_mark(edit self, number: Int, judge: Str, sealed_mark: fn(Str) -
   @rides[index_of(number, @rides.size)].note_mark(judge, sealed_mark)
 }
 
+// For a ride that was logged by mistake. It counts for nothing, and if it was open, its marks stay
+// sealed for good.
+pub fn Heat.void_ride(edit self, number: Int) {
+  @check_not_final()
+  @rides[index_of(number, @rides.size)].judging = :void
+}
+
 // ## Interference
 
 pub fn Heat.flag(self, number: Int) -> Flag { @flags[index_of(number, @flags.size)] }

@@ -10,7 +10,7 @@ pub type Scorecard = List<GivenMark> where min_panel <= it.size <= max_panel
 
 // An open ride knows who has marked it, but not what they gave. So whatever is worked out from a
 // ride can be shown to anyone.
-pub type Judging = open(Seats) | scored(Scorecard)
+pub type Judging = open(Seats) | scored(Scorecard) | void
 
 pub data Ride { surfer: Text, caught_at: Moment, judging: Judging }
 
@@ -45,5 +45,6 @@ fn Ride.open_seats(self) -> Seats {
   match @judging {
     :open(seats) => seats
     :scored(_) => fail error.conflict("All of this ride's marks are in.", code: "already_scored")
+    :void => fail error.conflict("The ride is void.", code: "ride_void")
   }
 }

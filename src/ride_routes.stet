@@ -12,6 +12,7 @@ pub fn add(edit router: http.Router<Text>) {
   router.write("POST /heats/:id/rides", add_ride)
   router.read("GET /heats/:id/rides", list_rides)
   router.read("GET /heats/:id/rides/:ride", show_ride)
+  router.write("POST /heats/:id/rides/:ride/void", void_ride)
   router.write("PUT /heats/:id/rides/:ride/mark", give_mark)
   router.read("GET /heats/:id/rides/:ride/mark", show_own_mark)
 }
@@ -43,6 +44,13 @@ fn list_rides(_: SignedIn<Text>, request: Request, id: Str) -> RideList {
 
 fn show_ride(_: SignedIn<Text>, request: Request, id: Str, ride: Int) -> RideView {
   database.read(request, state => ride_view(error.found(state.heats.get(id)), ride))
+}
+
+fn void_ride(caller: SignedIn<Text>, request: Request, id: Str, ride: Int) -> Response {
+  database.write(request, caller, (state, tx) => {
+    heat = change_heat(edit state, tx, id, :rule, it => it.void_ride(ride))
+    http.json_of(200, ride_view(heat, ride))
+  })
 }
 
 data OwnMark is Json { mark: Mark }

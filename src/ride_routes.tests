@@ -124,3 +124,24 @@ test "when the panel marks at once, no mark is lost and only the last judge is s
     expect organizer().get(ride).json_at("score") == "5.00"
   })
 }
+
+test "a ride that the head judge voids counts for nothing, and its sealed marks stay sealed" {
+  with_server(() => {
+    heat = running_heat()
+    (scored, open) = (heat.scored_ride("Kai", "9"), heat.ride("Leo"))
+    for judge in heat.panel[..2] { expect judge.mark(open, "7").text_at("status") == "open" }
+    for client in [organizer(), heat.panel[0].client] {
+      expect refusal(client.post("{scored}/void", "")) == "403 not_allowed"
+    }
+
+    for ride in [scored, open] {
+      voided = heat.head.client.post("{ride}/void", "")
+      expect voided.text_at("status") == "void" and voided.json_at("marks") == "null"
+    }
+
+    expect refusal(heat.panel[2].mark(open, "7")) == "409 ride_void"
+    expect heat.standings() == "1 Kai 0.00, 1 Leo 0.00"
+    wait(20m)
+    expect heat.finalize().status() == 200
+  })
+}

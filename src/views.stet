@@ -36,6 +36,7 @@ pub fn heat_view(id: Str, heat: Heat, now: Moment) -> HeatView {
   }
 }
 
+pub type RideStatus = open | scored | void
 pub data MarkView { judge: Text, mark: Mark }
 
 // `marks` and `score` are null until the whole panel has marked the ride.
@@ -43,6 +44,7 @@ pub data RideView {
   number: Int,
   surfer: Text,
   caught_at: Moment,
+  status: RideStatus,
   awaiting: List<Text>,
   marks: List<MarkView>?,
   score: Mark?,
@@ -52,6 +54,12 @@ pub RideView is Json { writes_null = true }
 
 pub fn ride_view(heat: Heat, number: Int) -> RideView {
   ride = heat.ride(number)
+  status: RideStatus = match ride.judging {
+    :open(_) => :open
+    :scored(_) => :scored
+    :void => :void
+  }
+
   marks = if ride.judging is :scored(card) {
     some(card.map(given => MarkView { judge: given.judge, mark: given.mark }))
   } else {
@@ -62,6 +70,7 @@ pub fn ride_view(heat: Heat, number: Int) -> RideView {
     number,
     surfer: ride.surfer,
     caught_at: ride.caught_at,
+    status,
     awaiting: ride.awaited(),
     marks,
     score: ride.score(),
