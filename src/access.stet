@@ -24,12 +24,13 @@ pub fn sign_in(request: http.SignInRequest, organizers: config.Tokens) -> auth.S
 
 // What a caller wants to do to a heat. To `run` it is to work its clock, log its rides and
 // make it final. To `rule` is to decide a flag or void a ride.
-pub type Action = run | mark | flag | rule
+pub type Action = change_judges | run | mark | flag | rule
 
 fn may(user_id: Str, role: Int, plan: Plan, action: Action) -> Bool {
   is_organizer = role >= organizer_role
   is_head_judge = user_id == plan.head_judge
   match action {
+    :change_judges => is_organizer
     :run => is_organizer or is_head_judge
     :mark => plan.panel.has(user_id)
     :flag => plan.panel.has(user_id) or is_head_judge

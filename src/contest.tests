@@ -87,6 +87,15 @@ pub fn TestHeat.standings(self) -> Text {
   rows.join(", ")
 }
 
+pub fn TestHeat.substitute(self, leaving: Judge, joining: Judge) -> Reply {
+  body = json.object().put("leaving", leaving.id).put("joining", joining.id).finish()
+  organizer().post("{@path}/substitutions", body)
+}
+
+pub fn TestHeat.set_head_judge(self, judge: Judge) -> Reply {
+  organizer().put("{@path}/head-judge", json.object().put("judge", judge.id).finish())
+}
+
 pub fn TestHeat.finalize(self) -> Reply { @head.client.post("{@path}/finalize", "") }
 
 // Such as "409 not_started".

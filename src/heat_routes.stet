@@ -15,6 +15,8 @@ pub fn add(edit router: http.Router<Text>) {
   router.read("GET /heats/:id", show_heat)
   router.read("GET /heats/:id/standings", show_standings)
   router.write("DELETE /heats/:id", remove_heat)
+  router.write("POST /heats/:id/substitutions", substitute)
+  router.write("PUT /heats/:id/head-judge", set_head_judge)
   router.write("POST /heats/:id/start", start_heat)
   router.write("POST /heats/:id/stop", stop_heat)
   router.write("POST /heats/:id/finalize", finalize_heat)
@@ -56,6 +58,27 @@ fn remove_heat(caller: Staff<Text>, request: Request, id: Str) -> Response {
     error.found(state.heats.get(id)).check_not_started()
     state.heats.remove(id)
     http.empty(204)
+  })
+}
+
+data Substitution is Json { leaving: Text, joining: Text }
+
+fn substitute(caller: Staff<Text>, request: Request, id: Str, new: Substitution) -> Response {
+  database.write(request, caller, (state, tx) => {
+    state.check_judge(new.joining)
+    heat =
+      change_heat(edit state, tx, id, :change_judges, it => it.substitute(new.leaving, new.joining))
+    http.json_of(200, heat_view(id, heat, tx.now))
+  })
+}
+
+data NewHeadJudge is Json { judge: Text }
+
+fn set_head_judge(caller: Staff<Text>, request: Request, id: Str, new: NewHeadJudge) -> Response {
+  database.write(request, caller, (state, tx) => {
+    state.check_judge(new.judge)
+    heat = change_heat(edit state, tx, id, :change_judges, it => it.set_head_judge(new.judge))
+    http.json_of(200, heat_view(id, heat, tx.now))
   })
 }
 

@@ -1,6 +1,8 @@
 import tasks
 import server/scenarios { Reply, wait }
-import ./contest { TestHeat, organizer, plan, planned_heat, refusal, running_heat, with_server }
+import ./contest {
+  Judge, TestHeat, new_judge, organizer, plan, planned_heat, refusal, running_heat, with_server,
+}
 
 with scenarios
 
@@ -123,6 +125,8 @@ test "a final heat refuses every change" {
       heat.head.client.post("{ride}/void", ""),
       heat.head.rule(flag, "dismissed"),
       heat.panel[0].mark(ride, "6"),
+      heat.substitute(heat.panel[0], heat.head),
+      heat.set_head_judge(heat.panel[0]),
       heat.finalize(),
     ]
 
@@ -142,5 +146,53 @@ test "when a flag races with making the heat final, only one of them happens" {
       ),
     )
     expect (flagged.status(), finalized.status()) is (201, 409) | (409, 200)
+  })
+}
+
+test "a substitute owes the marks that an absent judge hadn't given, and can't see the others" {
+  with_server(() => {
+    heat = running_heat()
+    (absent, spare) = (heat.panel[0], new_judge("Spare"))
+    (marked, owed) = (heat.ride("Kai"), heat.ride("Leo"))
+    expect absent.mark(marked, "5").status() == 200
+    expect heat.substitute(absent, spare).text_at("panel.0") == spare.id
+
+    expect refusal(absent.mark(owed, "1")) == "403 not_allowed"
+    expect refusal(spare.mark(marked, "1")) == "409 not_your_ride"
+    expect spare.client.get("{marked}/mark").status() == 404
+    for ride in [marked, owed] {
+      expect heat.panel[1].mark(ride, "2").status() == 200
+      expect heat.panel[2].mark(ride, "9").status() == 200
+    }
+
+    expect spare.mark(owed, "6").text_at("marks.0.judge") == spare.id
+    expect spare.client.get(marked).text_at("marks.0.judge") == absent.id
+    expect heat.standings() == "1 Leo 6.00, 2 Kai 5.00"
+  })
+}
+
+test "no substitution gives a judge two marks on one ride" {
+  with_server(() => {
+    heat = running_heat()
+    (ann, bo) = (heat.panel[0], heat.panel[1])
+    expect refusal(heat.substitute(ann, bo)) == "409 already_on_panel"
+    expect refusal(heat.substitute(heat.head, new_judge("Spare"))) == "409 not_on_panel"
+    expect refusal(heat.substitute(ann, Judge { ..bo, id: "nobody" })) == "400 unknown_judge"
+
+    expect ann.mark(heat.ride("Kai"), "5").status() == 200
+    expect heat.substitute(ann, heat.head).status() == 200
+    expect refusal(heat.substitute(bo, ann)) == "409 would_mark_twice"
+    expect heat.substitute(heat.head, ann).status() == 200
+  })
+}
+
+test "a new head judge takes over the rulings" {
+  with_server(() => {
+    heat = running_heat()
+    (flag, next) = (heat.flag("Kai"), heat.panel[1])
+    expect refusal(heat.set_head_judge(Judge { ..next, id: "nobody" })) == "400 unknown_judge"
+    expect heat.set_head_judge(next).text_at("head_judge") == next.id
+    expect refusal(heat.head.rule(flag, "upheld")) == "403 not_allowed"
+    expect next.rule(flag, "upheld").status() == 200
   })
 }

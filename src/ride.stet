@@ -41,6 +41,26 @@ pub fn Ride.note_mark(edit self, judge: Str, sealed_mark: fn(Str) -> Mark) {
   }
 }
 
+pub fn Ride.awaits(self, judge: Str) -> Bool {
+  @judging is :open(seats) and seats.any(seat => seat.judge == judge and not seat.has_marked)
+}
+
+pub fn Ride.has_seat_for(self, judge: Str) -> Bool {
+  @judging is :open(seats) and seats.any(seat => seat.judge == judge)
+}
+
+// The same ride, but `joining` owes the mark if `leaving` did.
+pub fn Ride.handed_over(self, leaving: Str, joining: Str) -> Ride {
+  :open(seats) = @judging else return self
+  handed = seats.map(seat => if seat.judge == leaving and not seat.has_marked {
+    Seat { judge: joining }
+  } else {
+    seat
+  })
+
+  Ride { ..self, judging: :open(handed) }
+}
+
 fn Ride.open_seats(self) -> Seats {
   match @judging {
     :open(seats) => seats
