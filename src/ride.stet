@@ -28,6 +28,20 @@ pub fn Ride.score(self) -> Mark? {
 // Notes that `judge` has given a mark, or corrected one. If that was the last to come in, the ride
 // is scored, and only then is `sealed_mark` asked what each judge gave.
 pub fn Ride.note_mark(edit self, judge: Str, sealed_mark: fn(Str) -> Mark) {
+  claim succeeds == (old @judging is :open(before) and before.any(seat => seat.judge == judge))
+  claim if succeeds and old @judging is :open(before) {
+    if before.all(seat => seat.has_marked or seat.judge == judge) {
+      @judging is :scored(card) and card.size == before.size and every at, seat in before {
+        card[at].judge == seat.judge and card[at].mark == sealed_mark(seat.judge)
+      }
+    } else {
+      @judging is :open(after) and after.size == before.size and every at, seat in before {
+        after[at].judge == seat.judge
+          and after[at].has_marked == (seat.has_marked or seat.judge == judge)
+      }
+    }
+  }
+
   seats = @open_seats()
   if not seats.any(seat => seat.judge == judge) {
     fail error.conflict("Another judge has marked this ride from your seat.", code: "not_your_ride")

@@ -1,4 +1,6 @@
 // The stored data, and the rules that every change to it has to follow.
+part blindness
+
 import error
 import server/http { SignedIn }
 import server/saved_state { Tx }
@@ -45,6 +47,15 @@ pub fn State.own_mark(self, caller: SignedIn<Text>, heat_id: Str, ride: Int) -> 
 
 // Saves or corrects the caller's mark. If it's the last to come in, the ride gets them all.
 pub fn State.give_mark(edit self, tx: Tx, heat_id: Str, ride: Int, mark: Mark) -> Heat {
+  claim if succeeds {
+    @marks.row((heat_id, ride, tx.user_id)) == mark and @heats.row(heat_id) == result
+  }
+
+  // The marks that are shown are the ones that the judges gave.
+  claim if succeeds and result.rides[ride - 1].judging is :scored(card) {
+    every given in card { @marks.row((heat_id, ride, given.judge)) == given.mark }
+  }
+
   var heat = error.found(@heats.get(heat_id))
   heat.note_mark(ride, tx.user_id, judge => {
     if judge == tx.user_id { return mark }

@@ -1,0 +1,73 @@
+// Proves that a sealed mark gives nothing away. Nothing calls this code.
+//
+// Every reply about a heat is made from its stored row, and only `own_mark` and `give_mark` read
+// the table of marks. So these run each of the two twice, with one mark changed, and compare. If
+// you add a function that reads that table, add a proof for it here.
+part of state
+
+pub data MarkKey { heat_id: Text, ride: Int, judge: Text }
+
+fn State.with_mark(self, key: MarkKey, mark: Mark) -> State {
+  var state = copy self
+  state.marks.put((key.heat_id, key.ride, key.judge), mark)
+  state
+}
+
+// Whatever a caller asks `own_mark` for, a colleague's mark makes no difference.
+pub fn colleague_is_not_shown_mark(
+  state: State,
+  secret: MarkKey,
+  one: Mark,
+  other: Mark,
+  caller: SignedIn<Text>,
+  heat_id: Str,
+  ride: Int,
+) -> Bool fails nothing {
+  claim result
+
+  caller.id == secret.judge
+    or state.with_mark(secret, one).own_mark(caller, heat_id, ride)
+      == state.with_mark(secret, other).own_mark(caller, heat_id, ride)
+}
+
+type Outcome = given(Heat) | refused(error.Error)
+
+fn State.try_mark(edit self, tx: Tx, heat_id: Str, ride: Int, mark: Mark) -> Outcome {
+  :given(@give_mark(tx, heat_id, ride, mark) catch refusal { return :refused(refusal) })
+}
+
+// When anyone marks any ride, neither the answer nor any stored heat depends on the secret mark,
+// unless theirs is the last mark that its ride awaits. That includes giving the secret mark itself.
+pub fn sealed_mark_changes_no_heat(
+  state: State,
+  secret: MarkKey,
+  one: Mark,
+  other: Mark,
+  tx: Tx,
+  heat_id: Str,
+  ride: Int,
+  mark: Mark,
+  any_heat_id: Str,
+) -> ProofOnly<Bool> fails nothing {
+  claim result
+
+  is_same_ride = heat_id == secret.heat_id and ride == secret.ride
+  is_last = state.heats.get(heat_id) is some(heat)
+    and 1 <= ride <= heat.rides.size
+    and heat.rides[ride - 1].judging is :open(seats)
+    and seats.all(seat => seat.has_marked or seat.judge == tx.user_id)
+  if is_same_ride and is_last { return proof_only(true) }
+
+  is_secret = is_same_ride and tx.user_id == secret.judge
+  var first = state.with_mark(secret, one), second = state.with_mark(secret, other)
+
+  // allow(lost-edit): the two runs are only compared
+  first_outcome = first.try_mark(tx, heat_id, ride, if is_secret { one } else { mark })
+
+  // allow(lost-edit): as above
+  second_outcome = second.try_mark(tx, heat_id, ride, if is_secret { other } else { mark })
+  proof_only(
+    identical(first_outcome, second_outcome)
+      and identical(first.heats.row(any_heat_id), second.heats.row(any_heat_id)),
+  )
+}
