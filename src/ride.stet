@@ -21,6 +21,12 @@ pub fn Ride.awaited(self) -> List<Text> {
 }
 
 pub fn Ride.score(self) -> Mark? {
+  claim if @judging is :scored(card) {
+    result == ride_score(card.map(given => given.mark))
+  } else {
+    result is none
+  }
+
   :scored(card) = @judging else return none
   ride_score(card.map(given => given.mark))
 }
