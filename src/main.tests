@@ -1,0 +1,96 @@
+// Tests of the whole server: faults, who may call each route, and a search for bad requests.
+import tasks
+import server/access_test { Customer }
+import server/request_search
+import server/scenarios
+import ./contest { TestHeat, new_judge, organizer, plan, running_heat, with_server }
+
+with scenarios
+
+// Each run has a different fault inside `simulate`: a crash, a power loss, a full disk or a failed
+// sync.
+test "whatever fails, an acknowledged mark is kept, and the ride can still be scored" {
+  with_server(() => {
+    heat = running_heat()
+    ride = heat.ride("Kai")
+    marks = ["4.00", "5.50", "9.00"]
+    replies = simulate(() => tasks.map_index(3, seat => heat.panel[seat].mark(ride, marks[seat])))
+
+    for seat, judge in heat.panel {
+      saved = judge.client.get("{ride}/mark")
+      if replies[seat].end is :status(200) or saved.status() != 404 {
+        expect saved.json_at("mark") == marks[seat]
+      } else {
+        expect judge.mark(ride, marks[seat]).status() == 200
+      }
+    }
+
+    expect heat.standings() == "1 Kai 5.50, 2 Leo 0.00"
+  })
+}
+
+test "whatever fails, a ride that's sent again with its idempotency key is logged once" {
+  with_server(() => {
+    rides = "{running_heat().path}/rides"
+    client = organizer().with_header("idempotency-key", "first-wave")
+    _ = simulate(() => client.post(rides, `{"surfer":"Kai"}`))
+    expect client.post(rides, `{"surfer":"Kai"}`).int_at("number") == 1
+    expect organizer().get(rides).int_at("rides.size") == 1
+  })
+}
+
+// Leaves a heat at each stage, so that every route has something to work on.
+fn set_up(name: Str) -> Customer {
+  panel = List.filled_by(3, seat => new_judge("{name} {seat}"))
+  (head, spare, leaver) =
+    (new_judge("{name} head"), new_judge("{name} spare"), new_judge("{name} leaver"))
+  heats = List.filled_by(3, _ => {
+    id = organizer().post("/heats", plan(panel, head)).text_at("id")
+    TestHeat { path: "/heats/{id}", panel, head }
+  })
+
+  (finished, running) = (heats[1], heats[2])
+  for heat in [finished, running] {
+    expect organizer().post("{heat.path}/start", "").status() == 200
+  }
+
+  _ = finished.scored_ride("Kai", "6")
+  expect head.client.post("{finished.ride("Leo")}/void", "").status() == 200
+  expect head.rule(finished.flag("Kai"), "upheld").status() == 200
+  expect finished.substitute(panel[2], spare).status() == 200
+  expect finished.set_head_judge(head).status() == 200
+  expect organizer().post("{finished.path}/stop", "").status() == 200
+  expect finished.finalize().status() == 200
+
+  expect panel[0].mark(running.ride("Leo"), "7").status() == 200
+  _ = running.flag("Leo")
+
+  expect organizer().post("/judges/{leaver.id}/token", "").status() == 200
+
+  organizers_only = "/judges/:id/token /heats/:id/substitutions /heats/:id/head-judge"
+  Customer {
+    people: [organizer(), head.client, panel[0].client, spare.client],
+    refused: [
+      (head.client, "POST /judges /heats"),
+      (head.client, "DELETE /heats/:id"),
+      (head.client, "POST PUT {organizers_only}"),
+      (head.client, "PUT /heats/:id/rides/:ride/mark"),
+      (panel[0].client, "POST PUT DELETE /* except /heats/:id/rides/:ride/mark /heats/:id/flags"),
+      (organizer(), "POST PUT /heats/:id/rides/:ride/* /heats/:id/flags/*"),
+      (leaver.client, "/heats/*"),
+      (leaver.client, "/judges/*"),
+    ],
+  }
+}
+
+// A server holds one contest, so all of its users share it.
+test "each route refuses strangers, and the roles that may not use it" {
+  set_time_limit(5m)
+  access_test.run(with_server, set_up, [:shared("/*")])
+}
+
+// This fails if a generated request breaks a rule in state.stet, causes a panic or gets a 500.
+test "no sequence of requests breaks a rule" (seed: request_search.Seed) {
+  set_time_limit(5m)
+  request_search.run(with_server, seed, set_up)
+}

@@ -1,0 +1,78 @@
+// These break each rule in `State.rules` on purpose. The routes never do, so nothing else would
+// notice if a rule were weakened or removed.
+import ./heat { Plan }
+
+const panel: List<Text> = ["ann", "bo", "cy"]
+
+fn tx_for(user_id: Str) -> Tx {
+  saved_state.fake_tx(
+    user_id,
+    Moment.epoch(),
+    if user_id == "olga" { organizer_role } else { judge_role },
+  )
+}
+
+// Heat "live" has a scored ride, an open one and a pending flag. Heat "done" is final.
+fn sample_state() -> State {
+  now = Moment.epoch()
+  var state = State {}
+  var live = Heat(Plan {
+    name: "Final",
+    surfers: ["Kai", "Leo"],
+    panel,
+    head_judge: "hal",
+    minutes: 20,
+    penalty_percent: 50,
+  })
+
+  live.start(now)
+  var done = copy live
+  done.finalize(now + 20m)
+  for _ in 0..2 { live.add_ride("Kai", now, now) }
+  live.add_flag("ann", "Kai", "", now)
+  state.heats.put("live", live)
+  state.heats.put("done", done)
+  for judge in panel { _ = state.give_mark(tx_for(judge), "live", 1, 5) }
+  state
+}
+
+// Returns the name of the rule that `user_id` would break by making this edit.
+fn broken_by(user_id: Str, make_edit: fn(edit State)) -> Text? {
+  before = sample_state()
+  var after = copy before, tx = tx_for(user_id)
+  make_edit(edit after)
+  saved_state.run_rules(before, after, edit tx)
+  tx.broken_rule.map(rule => "{rule.text()}")
+}
+
+test "only an organizer changes the judges or a plan" {
+  judge = Judge { name: "Dee", token_hash: "" }
+  expect broken_by("olga", state => state.judges.put("dee", judge)) is none
+  expect broken_by("hal", state => state.judges.put("dee", judge))
+    == "only an organizer changes the judges"
+  expect broken_by("ann", state => {
+    _ = state.heats.update("live", heat => heat.set_head_judge("ann"))
+  }) == "only an organizer plans a heat"
+}
+
+test "only its judge changes a mark, and only while the ride is open" {
+  expect broken_by("ann", state => state.marks.put(("live", 2, "ann"), 6)) is none
+  expect broken_by("olga", state => state.marks.put(("live", 2, "ann"), 6))
+    == "only its judge gives or changes a mark"
+  expect broken_by("ann", state => state.marks.put(("live", 1, "ann"), 6))
+    == "a mark changes only while its ride is open"
+}
+
+test "only the head judge rules" {
+  user_id = each("hal", "ann", "olga")
+  broken = broken_by(user_id, state => {
+    _ = state.heats.update("live", heat => heat.rule(1, :upheld))
+  })
+
+  expect broken
+    == if user_id == "hal" { none } else { some("only a heat's head judge rules on its flags") }
+}
+
+test "a final heat can't even be removed" {
+  expect broken_by("olga", state => state.heats.remove("done")) == "a final heat never changes"
+}
