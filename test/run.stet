@@ -1,13 +1,26 @@
-// Runs the built server, with real sockets and files. It starts in an empty folder, with the
-// program's path in PROGRAM, a free port in PORT, and its address in URL.
+// Judges the largest heat that the limits allow on the built server, with real sockets and files.
+// It starts in an empty folder, with the program's path in PROGRAM, a free port in PORT, and its
+// address in URL.
 import exec
 import json { Json }
 import settings
+import tasks
 import web
 
 const organizer_token: Literal = "a-long-token-for-the-tests"
 
+const max_rides = 300
+const max_flags_per_judge = 20
+
 data AddedJudge is Json { id: Text, token: Text }
+data Added is Json { id: Text }
+
+type Points = Decimal(2)
+data Standing { total: Points }
+data Result is Json { status: Text, standings: List<Standing> }
+data Ride { score: Points }
+data Rides is Json { rides: List<Ride> }
+data Flags is Json { flags: List<json.RawJson> }
 
 // Starts the server, and waits until it says that it's ready.
 fn start() -> exec.Child {
@@ -29,8 +42,71 @@ fn client(token: Str) -> web.Client {
   web.Client { site: web.site(url), auth: web.bearer_from_secret(copy token, url) }
 }
 
+// Fails unless the server answers with a 2xx status.
+fn send(api: web.Client, method: Literal, path: Url, body: Str) {
+  _ = api.request(path, web.Request { method, body: :bytes("application/json", body) })
+}
+
+fn check(holds: Bool, what: Literal) {
+  if not holds { panic("it isn't so that {what}") }
+}
+
 fn main() {
+  var server = start()
+  organizer = client(organizer_token)
+  judges = List.filled_by(10, _ => organizer.post_json<AddedJudge>("/judges", `{"name":"Ann"}`))
+  clients = judges.map(judge => client(judge.token))
+  (panel, head) = (clients[..9], clients[9])
+  surfers = List.filled_by(8, at => "{at}{"🏄".repeat(79)}")
+  plan = json.object()
+    .put("name", "Final")
+    .put("surfers", surfers)
+    .put("panel", judges[..9].map(judge => judge.id))
+    .put("head_judge", judges[9].id)
+    .put("minutes", 240)
+    .put("penalty_percent", 100)
+  id = organizer.post_json<Added>("/heats", plan.finish()).id
+  send(head, "POST", "/heats/{id}/start", "")
+
+  // The panel's marks are 1 to 9, so each ride scores 5.
+  ride = json.object().put("surfer", surfers[0]).finish()
+  for number in 1..=max_rides {
+    send(head, "POST", "/heats/{id}/rides", ride)
+    _ = tasks.map_index(
+      panel.size,
+      seat => send(panel[seat], "PUT", "/heats/{id}/rides/{number}/mark", "\{\"mark\":{seat + 1}}"),
+    )
+  }
+
+  extra = head.send("/heats/{id}/rides", web.Request {
+    method: "POST",
+    body: :bytes("application/json", ride),
+  })
+
+  check(extra is :response(refused) and refused.status == 409, "one more ride is refused")
+
+  flag = json.object().put("surfer", surfers[0]).put("note", "🌊".repeat(200)).finish()
+  for judge in clients {
+    for _ in 0..max_flags_per_judge { send(judge, "POST", "/heats/{id}/flags", flag) }
+  }
+
+  flag_count = clients.size * max_flags_per_judge
+  for number in 1..=flag_count {
+    send(head, "PUT", "/heats/{id}/flags/{number}/ruling", `{"ruling":"upheld"}`)
+  }
+
+  send(head, "POST", "/heats/{id}/stop", "")
+  send(head, "POST", "/heats/{id}/finalize", "")
+
+  // It's all really on the disk.
+  _ = exec.stop(server, :kill, 0s)
   server = start()
-  _ = client(organizer_token).post_json<AddedJudge>("/judges", `{"name":"Ann"}`)
-  if exec.stop(server, :term, 10s) is not :exited(0) { panic("the server didn't stop cleanly") }
+  result = head.get_json<Result>("/heats/{id}/standings")
+  check(result.status == "final" and result.standings[0].total == 5, "the result is kept")
+  check(
+    head.get_json<Rides>("/heats/{id}/rides").rides.count(kept => kept.score == 5) == max_rides,
+    "the rides are kept",
+  )
+  check(head.get_json<Flags>("/heats/{id}/flags").flags.size == flag_count, "the flags are kept")
+  check(exec.stop(server, :term, 10s) is :exited(0), "the server stops cleanly")
 }
