@@ -174,3 +174,23 @@ test "nobody can tell a low mark from a high one while the ride is open" {
     worlds.also_get([ride, "{ride}/mark", "{heat.path}/standings"])
   })
 }
+
+test "a mark that's on its way when its judge's token is replaced isn't saved" {
+  // The store's `check_caller` refuses a quick one. The library gives up on a slow one before its
+  // handler runs, and has the client try again.
+  (sending, expected) = each((200ms, "401 token_replaced"), (5s, "503 unavailable"))
+  with_server(() => {
+    heat = running_heat()
+    (ride, judge) = (heat.ride("Kai"), heat.panel[0])
+    (marked, _) = tasks.all(
+      () => judge.client.with_slow_body(sending).put("{ride}/mark", `{"mark":5}`),
+      () => {
+        wait(50ms)
+        organizer().post("/judges/{judge.id}/token", "")
+      },
+    )
+
+    expect refusal(marked) == expected
+    expect organizer().get(ride).int_at("awaiting.size") == 3
+  })
+}
