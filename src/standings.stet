@@ -7,6 +7,10 @@ pub data Standing { place: Int, surfer: Text, tally: Tally }
 // The leader comes first. Surfers who can't be separated share a place, in the plan's order.
 pub fn standings(heat: Heat) -> List<Standing> {
   claim result.size == heat.plan.surfers.size
+  claim every surfer in heat.plan.surfers {
+    any row in result { row.surfer == surfer }
+  }
+
   claim every row in result { row.tally == tally_of(heat, row.surfer) }
 
   // Nobody is placed level with, or below, a surfer who has a lower total.
@@ -45,6 +49,7 @@ fn tally_of(heat: Heat, surfer: Str) -> Tally {
         heat.plan.penalty_percent
           * heat.flags.count(flag => flag.ruling == :upheld and flag.surfer == surfer),
       ) / 100
+  claim result.total == result.best + result.second - result.penalty
 
   // A surfer loses nothing unless a flag against them has been upheld.
   claim result.total == result.best + result.second

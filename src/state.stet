@@ -101,6 +101,10 @@ pub State is saved_state.Stored {
     kept_while_open = tx.keeps_rule("a mark changes only while its ride is open", while_open)
     proved require kept_while_open
 
+    scores_stand = heats.all_changes(before.heats, (_, was, now) => keeps_scores(was, now))
+    kept_scores_stand = tx.keeps_rule("a scored ride can only be voided", scores_stand)
+    proved require kept_scores_stand
+
     by_head_judge = heats.all_changes(before.heats, (_, was, now) => {
       was?.plan.head_judge == tx.user_id or ruled_flags(was) == ruled_flags(now)
     })
@@ -117,4 +121,12 @@ pub State is saved_state.Stored {
 fn ruled_flags(row: Heat?) -> List<Flag> {
   heat = row else return []
   heat.flags.filter(flag => flag.ruling is not :pending)
+}
+
+fn keeps_scores(was: Heat?, now: Heat?) -> Bool {
+  earlier = was else return true
+  later = now else return earlier.rides.is_empty()
+  later.rides.size >= earlier.rides.size and every at, ride in earlier.rides {
+    ride.judging is not :scored(_) or later.rides[at] == ride or later.rides[at].judging is :void
+  }
 }

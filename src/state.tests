@@ -13,7 +13,7 @@ fn tx_for(user_id: Str) -> Tx {
 }
 
 // Heat "live" has a scored ride, an open one and a pending flag. Heat "done" is final.
-fn sample_state() -> State {
+fn sample_state(mark: Mark = 5) -> State {
   now = Moment.epoch()
   var state = State {}
   var live = Heat(Plan {
@@ -32,7 +32,7 @@ fn sample_state() -> State {
   live.add_flag("ann", "Kai", "", now)
   state.heats.put("live", live)
   state.heats.put("done", done)
-  for judge in panel { _ = state.give_mark(tx_for(judge), "live", 1, 5) }
+  for judge in panel { _ = state.give_mark(tx_for(judge), "live", 1, mark) }
   state
 }
 
@@ -61,6 +61,14 @@ test "only its judge changes a mark, and only while the ride is open" {
     == "only its judge gives or changes a mark"
   expect broken_by("ann", state => state.marks.put(("live", 1, "ann"), 6))
     == "a mark changes only while its ride is open"
+}
+
+test "a scored ride can only be voided" {
+  expect broken_by("hal", state => { _ = state.heats.update("live", heat => heat.void_ride(1)) })
+    is none
+  rescored = sample_state(mark: 6).heats.get("live") else panic("the sample has it")
+  expect broken_by("hal", state => state.heats.put("live", rescored))
+    == "a scored ride can only be voided"
 }
 
 test "only the head judge rules" {
