@@ -8,6 +8,8 @@
   incident, the head judge should uphold one flag and dismiss the other.
 - **Does "any judge" include one who isn't working that heat?** Today only its panel and its head
   judge may flag.
+- **Can organizers be trusted not to judge?** No reply shows them a sealed mark, but they hand out
+  the judges' tokens, so one could sign in as a judge. Don't give a judge an organizer's token.
 - **Is one server one contest?** Today it is: all organizers share all judges and heats.
 
 ## Rules that must always hold
@@ -21,3 +23,27 @@
 5. A heat isn't final while a mark or a ruling is outstanding, and a final heat never changes.
 6. Only I can give or change my mark, and nobody can change it once the marks are shown.
 7. Whatever the service has acknowledged survives a crash.
+
+## Other rules
+- Sealed marks are hidden from the head judge and the organizers too. Who has marked isn't hidden.
+- Once a ride is scored, everyone who's signed in sees which judge gave which mark.
+- The head judge doesn't mark, unless the organizer also puts them on the panel.
+- A score is rounded to the nearest hundredth, with a half going up. A penalty is rounded down.
+- A missing wave counts as 0.
+- A penalty follows whichever wave is second best, and the third doesn't replace a penalized one.
+- Ties: equal totals are split by the best wave, then the third best, the fourth and so on. Surfers
+  who are still level share a place.
+- Corrections: a judge can change their mark until the ride's last is in. After that, or for a ride
+  that was logged by mistake, the head judge voids it, and it can be logged and marked again.
+- Voiding can't be undone. A void ride shows no marks, and doesn't hold up the final result.
+- Absent judges: a panel never shrinks. The organizer names a substitute, who may be the head judge.
+  The marks already given stand, and the substitute owes the rest. A substitution is refused if it
+  would give one judge two marks on a ride.
+- A wave counts if it was caught from the start up to, but not at, the end. Rides can be logged,
+  marked and flagged after the end, until the heat is final.
+- A heat that was stopped can't be started again, and a heat can't be final before it has ended.
+- The head judge can reverse a ruling until the heat is final.
+- A heat's surfers, length and penalty are fixed when it's planned. To mend them, remove the heat
+  before it starts, and plan another.
+- Two surfers in a heat can't have names that differ only in case or in spaces at either end. A ride
+  or a flag has to spell the name as the plan does.
