@@ -42,13 +42,7 @@ pub fn standings(heat: Heat) -> List<Standing> {
 fn tally_of(heat: Heat, surfer: Str) -> Tally {
   claim is_nth_best(result.best, 1, scores_of(heat, surfer))
   claim is_nth_best(result.second, 2, scores_of(heat, surfer))
-  claim result.penalty.units
-    == result.second.units
-      * min(
-        100,
-        heat.plan.penalty_percent
-          * heat.flags.count(flag => flag.ruling == :upheld and flag.surfer == surfer),
-      ) / 100
+  claim result.penalty.units == result.second.units * percent_lost(heat, surfer) / 100
   claim result.total == result.best + result.second - result.penalty
 
   // A surfer loses nothing unless a flag against them has been upheld.
@@ -62,6 +56,11 @@ fn tally_of(heat: Heat, surfer: Str) -> Tally {
 
 spec fn scores_of(heat: Heat, surfer: Str) -> [Mark] {
   heat.rides.filter(ride => ride.surfer == surfer).filter_map(ride => ride.score())
+}
+
+spec fn percent_lost(heat: Heat, surfer: Str) -> Int {
+  upheld = heat.flags.count(flag => flag.ruling == :upheld and flag.surfer == surfer)
+  min(100, upheld * heat.plan.penalty_percent)
 }
 
 fn place(own: Tally, field: [Tally]) -> Int { 1 + field.count(other => beats(other, own)) }
