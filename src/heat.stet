@@ -4,7 +4,7 @@ import json { Json }
 import unicode
 import server/store
 import ./names { Name }
-import ./ride { Ride, Seat }
+import ./ride { Ride, Seat, is_judged_by }
 import ./scoring { Mark, Percent, max_panel, min_panel }
 
 pub type Surfers = List<Name> where 2 <= it.size <= 8, "must have 2 to 8 surfers"
@@ -61,6 +61,15 @@ pub type Heat {
   claim if @is_final {
     every flag in @flags { flag.ruling is not :pending }
   }
+
+  // No judge has two seats, and every ride is judged by the whole panel.
+  claim every at, judge in @plan.panel { not @plan.panel[..at].has(judge) }
+  claim every ride in @rides { is_judged_by(ride, @plan.panel) }
+
+  // Every ride and every flag counts for just one surfer.
+  claim every at, surfer in @plan.surfers { not @plan.surfers[..at].has(surfer) }
+  claim every ride in @rides { @plan.surfers.any(surfer => surfer == ride.surfer) }
+  claim every flag in @flags { @plan.surfers.any(surfer => surfer == flag.surfer) }
 
 pub Heat is store.Row
 
@@ -188,6 +197,16 @@ pub fn Heat.rule(edit self, number: Int, ruling: Ruling) {
 // `joining` takes the seat, and the marks that are owed from it. The marks that `leaving` has given
 // stand, since the substitute may not have seen those waves.
 pub fn Heat.substitute(edit self, leaving: Str, joining: Str) {
+  // An absent judge needn't hold up a heat, since anyone who is new to it can take their seat.
+  claim if not old @is_final
+      and (old @plan.panel).has(leaving)
+      and not (old @plan.panel).has(joining)
+      and not (old @rides).any(ride => ride.has_seat_for(joining)) {
+    succeeds
+  }
+
+  claim if succeeds { @plan.panel.has(joining) and not @plan.panel.has(leaving) }
+
   @check_not_final()
   if not @plan.panel.has(leaving) {
     fail error.conflict("The judge who is leaving isn't on the panel.", code: "not_on_panel")

@@ -14,6 +14,24 @@ pub type Judging = open(Seats) | scored(Scorecard) | void
 
 pub data Ride { surfer: Text, caught_at: Moment, judging: Judging }
 
+// Whether the ride has one judge for each of the panel's seats, and no judge twice. A judge who has
+// marked it may since have left. But an open ride awaits somebody, and only those who have the
+// seats now, so it can always be finished.
+pub spec fn is_judged_by(ride: Ride, panel: [Text]) -> Bool {
+  match ride.judging {
+    :open(seats) => seats.size == panel.size
+      and (every at, seat in seats {
+        every earlier in 0..at { seats[earlier].judge != seat.judge }
+      })
+      and (any seat in seats { not seat.has_marked })
+      and every at, seat in seats { seat.has_marked or seat.judge == panel[at] }
+    :scored(card) => card.size == panel.size and every at, given in card {
+      every earlier in 0..at { card[earlier].judge != given.judge }
+    }
+    :void => true
+  }
+}
+
 // The judges whose marks are outstanding.
 pub fn Ride.awaited(self) -> List<Text> {
   :open(seats) = @judging else return []
