@@ -5,7 +5,8 @@ import error
 import server/http { SignedIn }
 import server/saved_state { Tx }
 import server/store
-import ./heat { Flag, Heat }
+import ./heat { Heat }
+import ./heat_changes
 import ./names { Name }
 import ./scoring { Mark }
 
@@ -105,8 +106,20 @@ pub State is saved_state.Stored {
     kept_scores_stand = tx.keeps_rule("a scored ride can only be voided", scores_stand)
     proved require kept_scores_stand
 
+    flags_stay =
+      heats.all_changes(before.heats, (_, was, now) => heat_changes.keeps_flags(was, now))
+    kept_flags_stay = tx.keeps_rule("a flag is never dropped or rewritten", flags_stay)
+    proved require kept_flags_stay
+
+    own_flags = heats.all_changes(
+      before.heats,
+      (_, was, now) => heat_changes.adds_only_own_flags(was, now, tx.user_id),
+    )
+    kept_own_flags = tx.keeps_rule("only a heat's judges flag, each in their own name", own_flags)
+    proved require kept_own_flags
+
     by_head_judge = heats.all_changes(before.heats, (_, was, now) => {
-      was?.plan.head_judge == tx.user_id or ruled_flags(was) == ruled_flags(now)
+      was?.plan.head_judge == tx.user_id or heat_changes.keeps_rulings(was, now)
     })
 
     kept_by_head_judge = tx.keeps_rule("only a heat's head judge rules on its flags", by_head_judge)
@@ -116,11 +129,6 @@ pub State is saved_state.Stored {
     kept_final_is_fixed = tx.keeps_rule("a final heat never changes", final_is_fixed)
     proved require kept_final_is_fixed
   }
-}
-
-fn ruled_flags(row: Heat?) -> List<Flag> {
-  heat = row else return []
-  heat.flags.filter(flag => flag.ruling is not :pending)
 }
 
 fn keeps_scores(was: Heat?, now: Heat?) -> Bool {

@@ -1,6 +1,6 @@
 // These break each rule in `State.rules` on purpose. The routes never do, so nothing else would
 // notice if a rule were weakened or removed.
-import ./heat { Plan }
+import ./heat { Forgery, Plan, forged }
 
 const panel: List<Text> = ["ann", "bo", "cy"]
 
@@ -45,6 +45,15 @@ fn broken_by(user_id: Str, make_edit: fn(edit State)) -> Text? {
   tx.broken_rule.map(rule => "{rule.text()}")
 }
 
+fn State.forge(edit self, tamper: fn(edit Forgery)) {
+  @heats.put("live", forged(@heats.get("live") else panic("the sample has it"), tamper))
+}
+
+// The same, for an edit to the fields of heat "live".
+fn broken_by_forging(user_id: Str, tamper: fn(edit Forgery)) -> Text? {
+  broken_by(user_id, state => state.forge(tamper))
+}
+
 test "only an organizer changes the judges or a plan" {
   judge = Judge { name: "Dee", token_hash: "" }
   expect broken_by("olga", state => state.judges.put("dee", judge)) is none
@@ -69,6 +78,32 @@ test "a scored ride can only be voided" {
   rescored = sample_state(mark: 6).heats.get("live") else panic("the sample has it")
   expect broken_by("hal", state => state.heats.put("live", rescored))
     == "a scored ride can only be voided"
+}
+
+test "nobody can drop a flag, or change what it says" {
+  user_id = each("ann", "hal", "olga")
+  broken = [
+    broken_by_forging(user_id, heat => heat.flags.clear()),
+    broken_by_forging(user_id, heat => heat.flags[0].surfer = "Leo"),
+    broken_by_forging(user_id, heat => heat.flags[0].note = "It was nothing"),
+    broken_by_forging(user_id, heat => heat.flags[0].raised_by = "bo"),
+    broken_by_forging(user_id, heat => heat.flags[0].raised_at += 1s),
+  ]
+
+  for rule in broken { expect rule == "a flag is never dropped or rewritten" }
+}
+
+fn broken_by_flagging(user_id: Str, in_name_of: Str) -> Text? {
+  broken_by(user_id, state => {
+    _ = state.heats.update("live", heat => heat.add_flag(in_name_of, "Leo", "", Moment.epoch()))
+  })
+}
+
+test "only a heat's judges flag, and not in each other's names" {
+  for judge in ["bo", "hal"] { expect broken_by_flagging(judge, judge) is none }
+  (user_id, in_name_of) = each(("bo", "cy"), ("dee", "dee"), ("olga", "olga"))
+  expect broken_by_flagging(user_id, in_name_of)
+    == "only a heat's judges flag, each in their own name"
 }
 
 test "only the head judge rules" {
