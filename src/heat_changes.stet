@@ -4,6 +4,7 @@
 // These don't call the code that makes the changes or access.stet, so that a slip there isn't
 // repeated here.
 import ./heat { Flag, Heat }
+import ./ride { Judging, Ride }
 
 // ## Flags
 
@@ -35,4 +36,42 @@ pub fn keeps_rulings(was: Heat?, now: Heat?) -> Bool { ruled_flags(was) == ruled
 
 fn ruled_flags(row: Heat?) -> List<Flag> {
   flags_of(row).filter(flag => flag.ruling is not :pending)
+}
+
+// ## Rides
+
+fn rides_of(row: Heat?) -> [Ride] {
+  heat = row else return []
+  heat.rides
+}
+
+// Whether `rule` holds of each ride, given its number, how its judging stood and how it stands now.
+// A ride that's new stood at none.
+fn all_judging(was: Heat?, now: Heat?, rule: fn(Int, Judging?, Judging) -> Bool) -> Bool {
+  earlier = rides_of(was)
+  every at, ride in rides_of(now) { rule(at + 1, earlier.get(at)?.judging, ride.judging) }
+}
+
+// Every ride is still there, for the same surfer and the same wave.
+pub fn keeps_rides(was: Heat?, now: Heat?) -> Bool {
+  (earlier, later) = (rides_of(was), rides_of(now))
+  later.size >= earlier.size and every at, ride in earlier {
+    later[at].surfer == ride.surfer and later[at].caught_at == ride.caught_at
+  }
+}
+
+pub fn voids_no_ride(was: Heat?, now: Heat?) -> Bool {
+  all_judging(was, now, (_, earlier, later) => later is not :void or earlier is some(:void))
+}
+
+pub fn keeps_void_rides(was: Heat?, now: Heat?) -> Bool {
+  all_judging(was, now, (_, earlier, later) => earlier is not some(:void) or later is :void)
+}
+
+pub fn keeps_scores(was: Heat?, now: Heat?) -> Bool {
+  all_judging(
+    was,
+    now,
+    (_, earlier, later) => earlier is not some(:scored(_)) or earlier == later or later is :void,
+  )
 }

@@ -102,7 +102,25 @@ pub State is saved_state.Stored {
     kept_while_open = tx.keeps_rule("a mark changes only while its ride is open", while_open)
     proved require kept_while_open
 
-    scores_stand = heats.all_changes(before.heats, (_, was, now) => keeps_scores(was, now))
+    rides_stay =
+      heats.all_changes(before.heats, (_, was, now) => heat_changes.keeps_rides(was, now))
+    kept_rides_stay = tx.keeps_rule("a ride is never dropped or rewritten", rides_stay)
+    proved require kept_rides_stay
+
+    head_voids = heats.all_changes(before.heats, (_, was, now) => {
+      was?.plan.head_judge == tx.user_id or heat_changes.voids_no_ride(was, now)
+    })
+
+    kept_head_voids = tx.keeps_rule("only a heat's head judge voids a ride", head_voids)
+    proved require kept_head_voids
+
+    void_stays =
+      heats.all_changes(before.heats, (_, was, now) => heat_changes.keeps_void_rides(was, now))
+    kept_void_stays = tx.keeps_rule("a void ride stays void", void_stays)
+    proved require kept_void_stays
+
+    scores_stand =
+      heats.all_changes(before.heats, (_, was, now) => heat_changes.keeps_scores(was, now))
     kept_scores_stand = tx.keeps_rule("a scored ride can only be voided", scores_stand)
     proved require kept_scores_stand
 
@@ -128,13 +146,5 @@ pub State is saved_state.Stored {
     final_is_fixed = heats.all_old_rows(before.heats, heat => not heat.is_final)
     kept_final_is_fixed = tx.keeps_rule("a final heat never changes", final_is_fixed)
     proved require kept_final_is_fixed
-  }
-}
-
-fn keeps_scores(was: Heat?, now: Heat?) -> Bool {
-  earlier = was else return true
-  later = now else return earlier.rides.is_empty()
-  later.rides.size >= earlier.rides.size and every at, ride in earlier.rides {
-    ride.judging is not :scored(_) or later.rides[at] == ride or later.rides[at].judging is :void
   }
 }

@@ -12,7 +12,7 @@ fn tx_for(user_id: Str) -> Tx {
   )
 }
 
-// Heat "live" has a scored ride, an open one and a pending flag. Heat "done" is final.
+// Heat "live" has a scored ride, an open one, a void one and a pending flag. Heat "done" is final.
 fn sample_state(mark: Mark = 5) -> State {
   now = Moment.epoch()
   var state = State {}
@@ -28,7 +28,8 @@ fn sample_state(mark: Mark = 5) -> State {
   live.start(now)
   var done = copy live
   done.finalize(now + 20m)
-  for _ in 0..2 { live.add_ride("Kai", now, now) }
+  for _ in 0..3 { live.add_ride("Kai", now, now) }
+  live.void_ride(3)
   live.add_flag("ann", "Kai", "", now)
   state.heats.put("live", live)
   state.heats.put("done", done)
@@ -72,11 +73,40 @@ test "only its judge changes a mark, and only while the ride is open" {
     == "a mark changes only while its ride is open"
 }
 
+test "nobody can drop a ride, or give it to another surfer or another wave" {
+  (user_id, at) = (each("ann", "hal", "olga"), each(0..3))
+  broken = [
+    broken_by_forging(user_id, heat => heat.rides.truncate(at)),
+    broken_by_forging(user_id, heat => heat.rides[at].surfer = "Leo"),
+    broken_by_forging(user_id, heat => heat.rides[at].caught_at += 1s),
+  ]
+
+  for rule in broken { expect rule == "a ride is never dropped or rewritten" }
+}
+
+test "only the head judge voids a ride, whether it's open or scored" {
+  (user_id, number) = (each("hal", "ann", "olga"), each(1, 2))
+  broken = broken_by(user_id, state => {
+    _ = state.heats.update("live", heat => heat.void_ride(number))
+  })
+
+  expect broken
+    == if user_id == "hal" { none } else { some("only a heat's head judge voids a ride") }
+}
+
+test "a void ride can't be opened or scored again" {
+  at = each(0, 1)
+  expect broken_by_forging("hal", heat => heat.rides[2].judging = heat.rides[at].judging)
+    == "a void ride stays void"
+}
+
 test "a scored ride can only be voided" {
   expect broken_by("hal", state => { _ = state.heats.update("live", heat => heat.void_ride(1)) })
     is none
   rescored = sample_state(mark: 6).heats.get("live") else panic("the sample has it")
   expect broken_by("hal", state => state.heats.put("live", rescored))
+    == "a scored ride can only be voided"
+  expect broken_by_forging("hal", heat => heat.rides[0].judging = heat.rides[1].judging)
     == "a scored ride can only be voided"
 }
 
