@@ -5,6 +5,7 @@
 // repeated here.
 import ./heat { Flag, Heat }
 import ./ride { Judging, Ride }
+import ./scoring { Mark }
 
 // ## Flags
 
@@ -74,4 +75,47 @@ pub fn keeps_scores(was: Heat?, now: Heat?) -> Bool {
     now,
     (_, earlier, later) => earlier is not some(:scored(_)) or earlier == later or later is :void,
   )
+}
+
+// ## Marks
+// `saved_mark` is what a judge has given the ride with that number, after the change.
+
+// On an open ride, a judge who has marked keeps their seat. Nobody but `user_id` comes to count as
+// having marked, and they only do if their mark is saved.
+pub fn notes_only_own_marks(
+  was: Heat?,
+  now: Heat?,
+  user_id: Str,
+  saved_mark: fn(Int, Str) -> Mark?,
+) -> Bool {
+  all_judging(was, now, (number, earlier, later) => {
+    :open(seats) = later else return true
+    every at, seat in seats {
+      if earlier is some(:open(before))
+          and before.get(at) is some(same_seat)
+          and same_seat.has_marked {
+        seat == same_seat
+      } else {
+        not seat.has_marked or (seat.judge == user_id and saved_mark(number, user_id) is not none)
+      }
+    }
+  })
+}
+
+// A ride that has just been scored awaited nobody but `user_id`, and shows each judge's own mark.
+pub fn scores_only_given_marks(
+  was: Heat?,
+  now: Heat?,
+  user_id: Str,
+  saved_mark: fn(Int, Str) -> Mark?,
+) -> Bool {
+  all_judging(was, now, (number, earlier, later) => {
+    :scored(card) = later else return true
+    some(:open(seats)) = earlier else return earlier == later
+    card.size == seats.size and every at, seat in seats {
+      (seat.has_marked or seat.judge == user_id)
+        and card[at].judge == seat.judge
+        and card[at].mark == saved_mark(number, seat.judge)
+    }
+  })
 }

@@ -102,6 +102,17 @@ pub State is saved_state.Stored {
     kept_while_open = tx.keeps_rule("a mark changes only while its ride is open", while_open)
     proved require kept_while_open
 
+    by_panel = marks.all_changes(before.marks, ((heat_id, _, judge), _, _) => {
+      before.heats.get(heat_id) is some(heat) and heat.plan.panel.has(judge)
+    })
+
+    kept_by_panel = tx.keeps_rule("only the panel marks", by_panel)
+    proved require kept_by_panel
+
+    marks_stay = marks.all_changes(before.marks, (_, _, now) => now is not none)
+    kept_marks_stay = tx.keeps_rule("a mark is never withdrawn", marks_stay)
+    proved require kept_marks_stay
+
     rides_stay =
       heats.all_changes(before.heats, (_, was, now) => heat_changes.keeps_rides(was, now))
     kept_rides_stay = tx.keeps_rule("a ride is never dropped or rewritten", rides_stay)
@@ -123,6 +134,30 @@ pub State is saved_state.Stored {
       heats.all_changes(before.heats, (_, was, now) => heat_changes.keeps_scores(was, now))
     kept_scores_stand = tx.keeps_rule("a scored ride can only be voided", scores_stand)
     proved require kept_scores_stand
+
+    truly_marked = heats.all_changes(before.heats, (id, was, now) => {
+      heat_changes.notes_only_own_marks(
+        was,
+        now,
+        tx.user_id,
+        (ride, judge) => marks.get((id, ride, judge)),
+      )
+    })
+
+    kept_truly_marked = tx.keeps_rule("a ride records just who has marked it", truly_marked)
+    proved require kept_truly_marked
+
+    truly_scored = heats.all_changes(before.heats, (id, was, now) => {
+      heat_changes.scores_only_given_marks(
+        was,
+        now,
+        tx.user_id,
+        (ride, judge) => marks.get((id, ride, judge)),
+      )
+    })
+
+    kept_truly_scored = tx.keeps_rule("a ride is scored only with its judges' marks", truly_scored)
+    proved require kept_truly_scored
 
     flags_stay =
       heats.all_changes(before.heats, (_, was, now) => heat_changes.keeps_flags(was, now))

@@ -1,6 +1,7 @@
 // These break each rule in `State.rules` on purpose. The routes never do, so nothing else would
 // notice if a rule were weakened or removed.
 import ./heat { Forgery, Plan, forged }
+import ./ride { GivenMark, Judging, Seat }
 
 const panel: List<Text> = ["ann", "bo", "cy"]
 
@@ -12,7 +13,8 @@ fn tx_for(user_id: Str) -> Tx {
   )
 }
 
-// Heat "live" has a scored ride, an open one, a void one and a pending flag. Heat "done" is final.
+// Heat "live" has a pending flag and four rides. The first is scored, nobody has marked the second,
+// the third is void, and the fourth awaits only Cy. Heat "done" is final.
 fn sample_state(mark: Mark = 5) -> State {
   now = Moment.epoch()
   var state = State {}
@@ -28,12 +30,13 @@ fn sample_state(mark: Mark = 5) -> State {
   live.start(now)
   var done = copy live
   done.finalize(now + 20m)
-  for _ in 0..3 { live.add_ride("Kai", now, now) }
+  for _ in 0..4 { live.add_ride("Kai", now, now) }
   live.void_ride(3)
   live.add_flag("ann", "Kai", "", now)
   state.heats.put("live", live)
   state.heats.put("done", done)
   for judge in panel { _ = state.give_mark(tx_for(judge), "live", 1, mark) }
+  for judge in panel[..2] { _ = state.give_mark(tx_for(judge), "live", 4, 7) }
   state
 }
 
@@ -71,6 +74,62 @@ test "only its judge changes a mark, and only while the ride is open" {
     == "only its judge gives or changes a mark"
   expect broken_by("ann", state => state.marks.put(("live", 1, "ann"), 6))
     == "a mark changes only while its ride is open"
+}
+
+test "only the panel marks, and a mark can't be withdrawn" {
+  expect broken_by("hal", state => state.marks.put(("live", 2, "hal"), 6)) == "only the panel marks"
+  expect broken_by("ann", state => state.marks.remove(("live", 4, "ann")))
+    == "a mark is never withdrawn"
+}
+
+// Has `user_id` save a mark of 9 for a ride, and leave its judging like this.
+fn broken_by_marking(user_id: Str, number: Int, judging: Judging) -> Text? {
+  broken_by(user_id, state => {
+    state.marks.put(("live", number, user_id), 9)
+    state.forge(heat => heat.rides[number - 1].judging = judging)
+  })
+}
+
+fn marked_by(judges: [Text]) -> Judging {
+  :open(panel.map(judge => Seat { judge, has_marked: judges.has(judge) }))
+}
+
+test "a judge counts as having marked once their mark is saved, and from then on" {
+  expect broken_by_marking("ann", 2, marked_by(["ann"])) is none
+  unseated: Judging = :open([
+    Seat { judge: "dee", has_marked: true },
+    Seat { judge: "bo", has_marked: true },
+    Seat { judge: "cy" },
+  ])
+  broken = [
+    broken_by_marking("ann", 2, marked_by(["ann", "bo"])),
+    broken_by_forging("ann", heat => heat.rides[1].judging = marked_by(["ann"])),
+    broken_by_forging("hal", heat => heat.rides.push(heat.rides[3])),
+    broken_by_forging("hal", heat => heat.rides[3].judging = marked_by(["ann"])),
+    broken_by_forging("olga", heat => heat.rides[3].judging = unseated),
+  ]
+
+  for rule in broken { expect rule == "a ride records just who has marked it" }
+}
+
+fn scored(judges: [Text], marks: [Mark]) -> Judging {
+  :scored(List.filled_by(3, at => GivenMark { judge: judges[at], mark: marks[at] }))
+}
+
+test "a ride is scored only by its last mark, and with the marks that were given" {
+  expect broken_by_marking("cy", 4, scored(panel, [7, 7, 9])) is none
+  broken = [
+    broken_by_marking("cy", 4, scored(panel, [7, 8, 9])),
+    broken_by_marking("cy", 4, scored(panel, [7, 7, 8])),
+    broken_by_marking("cy", 4, scored(["ann", "dee", "cy"], [7, 7, 9])),
+    broken_by_marking("ann", 4, scored(panel, [9, 7, 7])),
+    broken_by_forging("cy", heat => heat.rides[3].judging = scored(panel, [7, 7, 9])),
+    broken_by_forging("hal", heat => heat.rides.push(heat.rides[0])),
+  ]
+
+  for rule in broken {
+    expect rule == "a ride is scored only with its judges' marks"
+  }
 }
 
 test "nobody can drop a ride, or give it to another surfer or another wave" {
