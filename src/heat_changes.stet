@@ -7,6 +7,39 @@ import ./heat { Flag, Heat }
 import ./ride { Judging, Ride }
 import ./scoring { Mark }
 
+// ## The plan and the clock
+
+// A heat's format is its surfers, its length, its penalty and the size of its panel.
+pub fn keeps_format(was: Heat?, now: Heat?) -> Bool {
+  (some(earlier), some(later)) = (was?.plan, now?.plan) else return true
+  later.surfers == earlier.surfers
+    and later.minutes == earlier.minutes
+    and later.penalty_percent == earlier.penalty_percent
+    and later.panel.size == earlier.panel.size
+}
+
+// A heat starts at the time of the change, and runs for its minutes unless it's stopped. Once it
+// has started, it can't be removed, started again or made longer.
+pub fn keeps_time(was: Heat?, now: Heat?, time: Moment) -> Bool {
+  if was?.period == now?.period { return true }
+  heat = now else return false
+  later = heat.period else return false
+  if was?.period is some(earlier) {
+    later.started_at == earlier.started_at and later.ends_at == time and time < earlier.ends_at
+  } else {
+    later.started_at == time and later.ends_at == time + 1m * heat.plan.minutes
+  }
+}
+
+// Whether the change works the clock, logs a ride or makes the heat final.
+pub fn runs_heat(was: Heat?, now: Heat?) -> Bool {
+  was?.period != now?.period
+    or rides_of(was).size < rides_of(now).size
+    or is_final(was) != is_final(now)
+}
+
+fn is_final(row: Heat?) -> Bool { row?.is_final else false }
+
 // ## Flags
 
 fn flags_of(row: Heat?) -> [Flag] {

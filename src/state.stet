@@ -79,6 +79,21 @@ pub State is saved_state.Stored {
     // A new table won't compile until it's listed here.
     State { judges, heats, marks } = after
 
+    // ## Final heats
+
+    final_is_fixed = heats.all_old_rows(before.heats, heat => not heat.is_final)
+    kept_final_is_fixed = tx.keeps_rule("a final heat never changes", final_is_fixed)
+    proved require kept_final_is_fixed
+
+    has_ended = heats.all_changes(before.heats, (_, _, now) => {
+      now?.is_final != true or (now?.period is some(period) and period.ends_at <= tx.now)
+    })
+
+    kept_has_ended = tx.keeps_rule("a heat isn't final before it has ended", has_ended)
+    proved require kept_has_ended
+
+    // ## Judges, plans and the clock
+
     is_organizer = tx.role >= organizer_role
     by_organizer = judges.all_changes(before.judges, (_, _, _) => is_organizer)
     kept_by_organizer = tx.keeps_rule("only an organizer changes the judges", by_organizer)
@@ -88,6 +103,25 @@ pub State is saved_state.Stored {
       heats.all_changes(before.heats, (_, was, now) => is_organizer or was?.plan == now?.plan)
     kept_planned = tx.keeps_rule("only an organizer plans a heat", planned)
     proved require kept_planned
+
+    format_stays =
+      heats.all_changes(before.heats, (_, was, now) => heat_changes.keeps_format(was, now))
+    kept_format_stays = tx.keeps_rule("a heat's format stays as it was planned", format_stays)
+    proved require kept_format_stays
+
+    by_official = heats.all_changes(before.heats, (_, was, now) => {
+      is_organizer or was?.plan.head_judge == tx.user_id or not heat_changes.runs_heat(was, now)
+    })
+
+    kept_by_official = tx.keeps_rule("only an official runs a heat", by_official)
+    proved require kept_by_official
+
+    on_time =
+      heats.all_changes(before.heats, (_, was, now) => heat_changes.keeps_time(was, now, tx.now))
+    kept_on_time = tx.keeps_rule("a heat starts once, and can only be cut short", on_time)
+    proved require kept_on_time
+
+    // ## Marks
 
     own_marks = marks.all_changes(before.marks, ((_, _, judge), _, _) => judge == tx.user_id)
     kept_own_marks = tx.keeps_rule("only its judge gives or changes a mark", own_marks)
@@ -112,6 +146,8 @@ pub State is saved_state.Stored {
     marks_stay = marks.all_changes(before.marks, (_, _, now) => now is not none)
     kept_marks_stay = tx.keeps_rule("a mark is never withdrawn", marks_stay)
     proved require kept_marks_stay
+
+    // ## Rides
 
     rides_stay =
       heats.all_changes(before.heats, (_, was, now) => heat_changes.keeps_rides(was, now))
@@ -159,6 +195,8 @@ pub State is saved_state.Stored {
     kept_truly_scored = tx.keeps_rule("a ride is scored only with its judges' marks", truly_scored)
     proved require kept_truly_scored
 
+    // ## Flags
+
     flags_stay =
       heats.all_changes(before.heats, (_, was, now) => heat_changes.keeps_flags(was, now))
     kept_flags_stay = tx.keeps_rule("a flag is never dropped or rewritten", flags_stay)
@@ -177,9 +215,5 @@ pub State is saved_state.Stored {
 
     kept_by_head_judge = tx.keeps_rule("only a heat's head judge rules on its flags", by_head_judge)
     proved require kept_by_head_judge
-
-    final_is_fixed = heats.all_old_rows(before.heats, heat => not heat.is_final)
-    kept_final_is_fixed = tx.keeps_rule("a final heat never changes", final_is_fixed)
-    proved require kept_final_is_fixed
   }
 }

@@ -1,6 +1,6 @@
 // These break each rule in `State.rules` on purpose. The routes never do, so nothing else would
 // notice if a rule were weakened or removed.
-import ./heat { Forgery, Plan, forged }
+import ./heat { Forgery, Period, Plan, forged }
 import ./ride { GivenMark, Judging, Seat }
 
 const panel: List<Text> = ["ann", "bo", "cy"]
@@ -14,7 +14,8 @@ fn tx_for(user_id: Str) -> Tx {
 }
 
 // Heat "live" has a pending flag and four rides. The first is scored, nobody has marked the second,
-// the third is void, and the fourth awaits only Cy. Heat "done" is final.
+// the third is void, and the fourth awaits only Cy. Heat "next" hasn't started, "over" has ended,
+// and "done" is final.
 fn sample_state(mark: Mark = 5) -> State {
   now = Moment.epoch()
   var state = State {}
@@ -27,9 +28,13 @@ fn sample_state(mark: Mark = 5) -> State {
     penalty_percent: 50,
   })
 
+  var over = copy live
+  state.heats.put("next", live)
+  over.start(now - 1h)
+  state.heats.put("over", over)
+  var done = copy over
+  done.finalize(now)
   live.start(now)
-  var done = copy live
-  done.finalize(now + 20m)
   for _ in 0..4 { live.add_ride("Kai", now, now) }
   live.void_ride(3)
   live.add_flag("ann", "Kai", "", now)
@@ -66,6 +71,60 @@ test "only an organizer changes the judges or a plan" {
   expect broken_by("ann", state => {
     _ = state.heats.update("live", heat => heat.set_head_judge("ann"))
   }) == "only an organizer plans a heat"
+}
+
+test "not even an organizer changes a heat's surfers, length, penalty or number of judges" {
+  broken = [
+    broken_by_forging("olga", heat => heat.plan.surfers = ["Kai", "Max"]),
+    broken_by_forging("olga", heat => heat.plan.minutes = 30),
+    broken_by_forging("olga", heat => heat.plan.penalty_percent = 100),
+    broken_by_forging("olga", heat => {
+      heat.plan.panel.push("dee")
+      heat.rides.clear()
+    }),
+  ]
+
+  for rule in broken { expect rule == "a heat's format stays as it was planned" }
+}
+
+test "only an official stops a heat, logs a ride or makes it final" {
+  (user_id, now) = (each("hal", "olga", "ann"), Moment.epoch())
+  broken = [
+    broken_by(user_id, state => { _ = state.heats.update("live", heat => heat.stop(now)) }),
+    broken_by(user_id, state => {
+      _ = state.heats.update("live", heat => heat.add_ride("Leo", now, now))
+    }),
+    broken_by(user_id, state => { _ = state.heats.update("over", heat => heat.finalize(now)) }),
+  ]
+
+  for rule in broken {
+    expect rule == if user_id == "ann" { some("only an official runs a heat") } else { none }
+  }
+}
+
+fn broken_by_timing(id: Str, start: Duration, end: Duration) -> Text? {
+  period = Period { started_at: Moment.epoch() + start, ends_at: Moment.epoch() + end }
+  broken_by("olga", state => {
+    _ = state.heats.update(id, heat => heat = forged(heat, it => it.period = period))
+  })
+}
+
+test "a heat's clock can't be moved, and a heat that has started can't be removed" {
+  expect broken_by_timing("next", 0s, 20m) is none
+  expect broken_by("olga", state => state.heats.remove("next")) is none
+  broken = [
+    broken_by_timing("next", 0s, 21m),
+    broken_by_timing("next", 1m, 20m),
+    broken_by_timing("live", 0s, 21m),
+    broken_by_timing("live", 0s, 19m),
+    broken_by_timing("live", -1m, 0s),
+    broken_by_timing("over", -1h, 0s),
+    broken_by("olga", state => state.heats.remove("over")),
+  ]
+
+  for rule in broken {
+    expect rule == "a heat starts once, and can only be cut short"
+  }
 }
 
 test "only its judge changes a mark, and only while the ride is open" {
@@ -207,4 +266,16 @@ test "only the head judge rules" {
 
 test "a final heat can't even be removed" {
   expect broken_by("olga", state => state.heats.remove("done")) == "a final heat never changes"
+}
+
+test "a heat can't be final while its clock runs" {
+  now = Moment.epoch()
+  broken = broken_by("olga", state => {
+    _ = state.heats.update("next", heat => {
+      heat.start(now)
+      heat.finalize(now + 20m)
+    })
+  })
+
+  expect broken == "a heat isn't final before it has ended"
 }
