@@ -1,8 +1,9 @@
 // Proves that a sealed mark gives nothing away. Nothing calls this code.
 //
-// Every reply about a heat is made from its stored row, and only `own_mark` and `give_mark` read
-// the table of marks. So these run each of the two twice, with one mark changed, and compare. If
-// you add a function that reads that table, add a proof for it here.
+// The table of marks is private, so a route can only learn of one through the functions that
+// package.stet lets out of state.stet. These run each of them twice, with one mark changed, and
+// compare. That leaves out `add_keys`, which isn't given the State, and `rules`, which is proved
+// never to refuse a change.
 part of state
 
 pub data MarkKey { heat_id: Text, ride: Int, judge: Text }
@@ -70,4 +71,27 @@ pub fn sealed_mark_changes_no_heat(
     identical(first_outcome, second_outcome)
       and identical(first.heats.row(any_heat_id), second.heats.row(any_heat_id)),
   )
+}
+
+fn refusal_of(check: fn() fails error.Error) -> error.Error? {
+  check() catch refusal { return refusal }
+  none
+}
+
+// Neither of the checks that a write makes depends on a mark.
+pub fn sealed_mark_changes_no_check(
+  state: State,
+  secret: MarkKey,
+  one: Mark,
+  other: Mark,
+  judge: Str,
+  user: saved_state.AppUser,
+) -> ProofOnly<Bool> fails nothing {
+  claim result
+
+  (first, second) = (state.with_mark(secret, one), state.with_mark(secret, other))
+  of_judge =
+    (refusal_of(() => first.check_judge(judge)), refusal_of(() => second.check_judge(judge)))
+  of_token = (refusal_of(() => first.check_token(user)), refusal_of(() => second.check_token(user)))
+  proof_only(identical(of_judge.0, of_judge.1) and identical(of_token.0, of_token.1))
 }

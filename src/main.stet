@@ -11,7 +11,11 @@ import ./flag_routes
 import ./heat_routes
 import ./judge_routes
 import ./ride_routes
-import ./state { database }
+import ./state { State, database }
+
+// Only two routes can reach a sealed mark, each by a function that blindness.stet covers.
+claim never uses State.own_mark except [ride_routes.show_own_mark]
+claim never uses State.give_mark except [ride_routes.give_mark]
 
 fn add_routes(edit router: http.Router<Text>) {
   judge_routes.add(edit router)

@@ -5,7 +5,7 @@ import server/http { Request, Response, SignedIn }
 import server/verbs { Verbs }
 import ./access { change_heat, heat_to_change }
 import ./scoring { Mark }
-import ./state { database }
+import ./state { State, database }
 import ./views { RideView, ride_view }
 
 pub fn add(edit router: http.Router<Text>) {
@@ -69,5 +69,7 @@ fn give_mark(
 }
 
 fn show_own_mark(caller: SignedIn<Text>, id: Str, ride: Int) -> OwnMark {
+  claim before State.own_mark(_, whose, _, _) { whose.id == caller.id }
+
   OwnMark { mark: error.found(database.state().own_mark(caller, id, ride)) }
 }

@@ -27,7 +27,7 @@ pub type State {
   pub heats: store.Table<Text, Heat> = store.Table(),
 
   // What each judge gave, by heat, ride number and judge. This is the only secret about a heat, so
-  // it's private, and only `own_mark` and `give_mark` read it.
+  // it's private, and blindness.stet covers each function that could read it.
   marks: store.Table<(Text, Int, Text), Mark> = store.Table(),
 }
 
@@ -43,6 +43,8 @@ pub fn State.check_judge(self, id: Str) {
 }
 
 pub fn State.own_mark(self, caller: SignedIn<Text>, heat_id: Str, ride: Int) -> Mark? {
+  claim result == @marks.row((heat_id, ride, caller.id))
+
   @marks.get((heat_id, ride, caller.id))
 }
 
@@ -51,6 +53,9 @@ pub fn State.give_mark(edit self, tx: Tx, heat_id: Str, ride: Int, mark: Mark) -
   claim if succeeds {
     @marks.row((heat_id, ride, tx.user_id)) == mark and @heats.row(heat_id) == result
   }
+
+  // So a colleague's mark isn't copied to where the caller could look it up.
+  claim @marks.differs_only_at(old @marks, (heat_id, ride, tx.user_id))
 
   // The marks that are shown are the ones that the judges gave.
   claim if succeeds and result.rides[ride - 1].judging is :scored(card) {
@@ -68,12 +73,15 @@ pub fn State.give_mark(edit self, tx: Tx, heat_id: Str, ride: Int, mark: Mark) -
   heat
 }
 
+// Stops a request whose token was replaced after it had signed in.
+fn State.check_token(self, user: saved_state.AppUser) {
+  hash = user.key_hash else return
+  if @judges.get(user.id)?.token_hash != hash { fail error.new(401, code: "token_replaced") }
+}
+
 pub State is saved_state.Stored {
-  // Stops a request whose token was replaced after it had signed in.
-  fn check_caller(self, user: saved_state.AppUser, _now: Moment) {
-    hash = user.key_hash else return
-    if @judges.get(user.id)?.token_hash != hash { fail error.new(401, code: "token_replaced") }
-  }
+  // Only the library can call this, so it leaves its work to a function that blindness.stet can.
+  fn check_caller(self, user: saved_state.AppUser, _now: Moment) { @check_token(user) }
 
   fn rules(before: State, after: State, edit tx: Tx) {
     // A new table won't compile until it's listed here.
