@@ -1,7 +1,6 @@
 import tasks
 import time
 import server/scenarios { Reply, wait }
-import server/two_worlds
 import ./contest {
   Judge, TestHeat, new_judge, organizer, planned_heat, refusal, running_heat, with_server,
 }
@@ -144,34 +143,6 @@ test "a ride that the head judge voids counts for nothing, and its sealed marks 
     expect heat.standings() == "1 Kai 0.00, 1 Leo 0.00"
     wait(20m)
     expect heat.finalize().status() == 200
-  })
-}
-
-// The scene runs twice, with a different mark from the first judge, and then everyone else tries
-// every route. The fifth judge's mark is still to come, so no one request can complete the ride.
-test "nobody can tell a low mark from a high one while the ride is open" {
-  set_time_limit(5m)
-  two_worlds.run(with_server, worlds => {
-    heat = running_heat(panel_size: 5)
-    _ = heat.scored_ride("Leo", "5")
-    (ride, judge) = (heat.ride("Kai"), heat.panel[0])
-    expect heat.panel[1].mark(ride, "5").status() == 200
-    outsiders = [heat.panel[1].client, heat.panel[3].client, heat.head.client, organizer()]
-    _ = worlds.secretly_either(
-      owner: judge.client,
-      outsiders,
-      () => judge.mark(ride, "1"),
-      () => judge.mark(ride, "9"),
-    )
-
-    expect heat.panel[2].mark(ride, "6").status() == 200
-    expect heat.head.rule(heat.flag("Kai"), "upheld").status() == 200
-    expect organizer().post("{heat.path}/stop", "").status() == 200
-    for client in outsiders {
-      expect client.post("{heat.path}/finalize", "").status() is 403 | 409
-    }
-
-    worlds.also_get([ride, "{ride}/mark", "{heat.path}/standings"])
   })
 }
 

@@ -1,0 +1,135 @@
+// Each `two_worlds` scene runs twice, with a different mark from one judge. Then the outsiders try
+// every route, and have to be sent the same in both.
+import tasks
+import server/scenarios { TestClient, power_loss, start }
+import server/two_worlds { Worlds }
+import ./contest { Judge, new_judge, organizer, refusal, running_heat, with_server }
+
+with scenarios
+
+fn mark_secretly(edit worlds: Worlds, judge: Judge, ride: Str, outsiders: [TestClient]) {
+  _ = worlds.secretly_either(
+    owner: judge.client,
+    outsiders,
+    () => judge.mark(ride, "1"),
+    () => judge.mark(ride, "9"),
+  )
+}
+
+// The fifth judge's mark is still to come, so no one request can complete the ride.
+test "nobody can tell a low mark from a high one while the ride is open" {
+  set_time_limit(5m)
+  two_worlds.run(with_server, worlds => {
+    heat = running_heat(panel_size: 5)
+    _ = heat.scored_ride("Leo", "5")
+    (ride, judge) = (heat.ride("Kai"), heat.panel[0])
+    expect heat.panel[1].mark(ride, "5").status() == 200
+    outsiders = [heat.panel[1].client, heat.panel[3].client, heat.head.client, organizer()]
+    mark_secretly(edit worlds, judge, ride, outsiders)
+    expect heat.panel[2].mark(ride, "6").status() == 200
+    expect heat.head.rule(heat.flag("Kai"), "upheld").status() == 200
+    expect organizer().post("{heat.path}/stop", "").status() == 200
+    for client in outsiders {
+      expect client.post("{heat.path}/finalize", "").status() is 403 | 409
+    }
+
+    worlds.also_get([ride, "{ride}/mark", "{heat.path}/standings"])
+  })
+}
+
+// The last judge's mark is meant to show the others, so that route is only called in the scene.
+test "a mark is still hidden when only one more is to come" {
+  set_time_limit(5m)
+  two_worlds.run(
+    with_server,
+    worlds => {
+      heat = running_heat()
+      (ride, other_ride) = (heat.ride("Kai"), heat.ride("Kai"))
+      (colleague, last) = (heat.panel[1], heat.panel[2])
+      mark_secretly(edit worlds, heat.panel[0], ride, [colleague.client, last.client, organizer()])
+
+      // A colleague probes with marks below, at, between and above the two.
+      for mark in ["0", "1", "9", "10", "5"] {
+        expect colleague.mark(ride, mark).int_at("awaiting.size") == 1
+        expect colleague.client.get("{heat.path}/standings").status() == 200
+      }
+
+      expect last.mark(ride, "10.01").status() == 400
+      expect last.mark(other_ride, "5").status() == 200
+      expect organizer().post("{heat.path}/stop", "").status() == 200
+      expect refusal(organizer().post("{heat.path}/finalize", "")) == "409 marks_outstanding"
+      worlds.also_get([ride, "{ride}/mark", "{other_ride}/mark", "{heat.path}/standings"])
+    },
+    except: ["PUT /heats/:id/rides/:ride/mark"],
+  )
+}
+
+test "a mark is hidden from the substitute in its judge's seat, and from a judge who has left" {
+  set_time_limit(5m)
+  two_worlds.run(with_server, worlds => {
+    heat = running_heat(panel_size: 4)
+    (judge, leaver) = (heat.panel[0], heat.panel[1])
+    (heir, spare) = (new_judge("Heir"), new_judge("Spare"))
+    ride = heat.ride("Kai")
+    mark_secretly(edit worlds, judge, ride, [heir.client, leaver.client])
+    expect leaver.mark(ride, "5").status() == 200
+    expect heat.substitute(judge, heir).status() == 200
+    expect heat.substitute(leaver, spare).status() == 200
+    expect refusal(heir.mark(ride, "5")) == "409 not_your_ride"
+    expect refusal(leaver.mark(ride, "6")) == "403 not_allowed"
+    worlds.also_get([ride, "{ride}/mark", "{heat.path}/standings"])
+  })
+}
+
+test "a mark is hidden from a head judge who is on the panel" {
+  set_time_limit(5m)
+  two_worlds.run(with_server, worlds => {
+    heat = running_heat()
+    head = heat.head
+    expect heat.substitute(heat.panel[1], head).status() == 200
+    ride = heat.ride("Kai")
+    mark_secretly(edit worlds, heat.panel[0], ride, [head.client])
+    expect head.mark(ride, "5").int_at("awaiting.size") == 1
+    expect head.rule(heat.flag("Kai"), "upheld").status() == 200
+    expect head.client.post("{heat.path}/stop", "").status() == 200
+    expect refusal(heat.finalize()) == "409 marks_outstanding"
+    worlds.also_get([ride, "{ride}/mark", "{heat.path}/standings"])
+  })
+}
+
+test "a mark for a ride that was voided while open is hidden even once the heat is final" {
+  set_time_limit(5m)
+  two_worlds.run(with_server, worlds => {
+    heat = running_heat()
+    (ride, last) = (heat.ride("Kai"), heat.panel[2])
+    mark_secretly(edit worlds, heat.panel[0], ride, [last.client, heat.head.client])
+    expect heat.panel[1].mark(ride, "5").status() == 200
+    expect heat.head.client.post("{ride}/void", "").status() == 200
+    expect refusal(last.mark(ride, "5")) == "409 ride_void"
+    expect heat.head.rule(heat.flag("Kai"), "upheld").status() == 200
+    again = heat.scored_ride("Kai", "6")
+    expect heat.head.client.post("{heat.path}/stop", "").status() == 200
+    expect heat.finalize().status() == 200
+    worlds.also_get([ride, "{ride}/mark", again, "{heat.path}/standings"])
+  })
+}
+
+// Otherwise the ride would be open again, and a judge who had seen the marks could change theirs.
+test "whatever fails, nobody is shown the marks unless the last one is saved" {
+  with_server(() => {
+    heat = running_heat()
+    ride = heat.ride("Kai")
+    for judge in heat.panel[..2] { expect judge.mark(ride, "7.77").status() == 200 }
+    (marked, shown) = simulate(
+      () => tasks.all(
+        () => heat.panel[2].mark(ride, "5"),
+        () => List.filled_by(4, _ => heat.panel[0].client.get(ride)),
+      )
+    )
+
+    power_loss()
+    start([])
+    is_scored = organizer().get(ride).text_at("status") == "scored"
+    for reply in shown + [marked] { expect is_scored or not reply.body.contains("7.77") }
+  })
+}
