@@ -50,6 +50,7 @@ pub data Tally {
 // they remove is rounded down, in the surfer's favor.
 pub fn tally(scores: [Mark], penalties: Size, percent: Percent) -> Tally {
   claim is_nth_best(result.best, 1, scores) and is_nth_best(result.second, 2, scores)
+  claim are_other_waves(result.other_waves, scores) and is_descending(result.other_waves)
   claim result.penalty.units == result.second.units * min(penalties * percent, 100) / 100
   claim result.total == result.best + result.second - result.penalty
 
@@ -58,6 +59,11 @@ pub fn tally(scores: [Mark], penalties: Size, percent: Percent) -> Tally {
   claim if penalties == 0 { result.total == result.best + result.second }
 
   ranked = scores.sorted().reversed()
+  prove every at, score in ranked { is_nth_best(score, at + 1, ranked) } by {
+    rank_is_position(ranked, at)
+  }
+
+  prove every at, score in ranked { is_nth_best(score, at + 1, scores) }
   best: Mark = ranked.get(0) else 0
   second: Mark = ranked.get(1) else 0
   penalty: Mark = Points.units(second.units * min(penalties * percent, 100) / 100)
@@ -73,4 +79,24 @@ pub fn tally(scores: [Mark], penalties: Size, percent: Percent) -> Tally {
 pub spec fn is_nth_best(score: Mark, n: Int, scores: [Mark]) -> Bool {
   if scores.size < n { return score == 0 }
   scores.count(other => other > score) < n <= scores.count(other => other >= score)
+}
+
+// Whether `waves` are the third best of the scores, the fourth, and so on to the last.
+pub spec fn are_other_waves(waves: [Mark], scores: [Mark]) -> Bool {
+  waves.size == max(scores.size - 2, 0)
+    and every at, wave in waves { is_nth_best(wave, at + 3, scores) }
+}
+
+pub spec fn is_descending(waves: [Mark]) -> Bool {
+  every low in 0..waves.size {
+    every high in 0..low { waves[high] >= waves[low] }
+  }
+}
+
+proof fn rank_is_position(ranked: [Mark], at: Int) {
+  require is_descending(ranked), 0 <= at < ranked.size
+  claim is_nth_best(ranked[at], at + 1, ranked)
+
+  prove ranked[at..].count(other => other > ranked[at]) == 0
+  prove ranked[..at + 1].count(other => other >= ranked[at]) == at + 1
 }

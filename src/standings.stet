@@ -1,6 +1,8 @@
 // Who is winning a heat.
+part standings_lemmas
+
 import ./heat { Heat }
-import ./scoring { Mark, Points, Tally, is_nth_best, tally }
+import ./scoring { Mark, Points, Tally, are_other_waves, is_descending, is_nth_best, tally }
 
 pub data Standing { place: Int, surfer: Text, tally: Tally }
 
@@ -12,6 +14,23 @@ pub fn standings(heat: Heat) -> List<Standing> {
   }
 
   claim every row in result { row.tally == tally_of(heat, row.surfer) }
+
+  // A place is one more than the number of surfers who are ahead.
+  claim every row in result {
+    row.place == 1 + result.count(other => is_ahead(other.tally, row.tally))
+  }
+
+  // The rows are in the order of their places, and then of the plan.
+  claim every at in 1..result.size {
+    (above, below) = (result[at - 1], result[at])
+    above.place < below.place
+      or (above.place == below.place and is_listed_before(heat, above.surfer, below.surfer))
+  }
+
+  // No place is skipped, except after one that's shared.
+  claim every at, row in result {
+    row.place == at + 1 or (at > 0 and row.place == result[at - 1].place)
+  }
 
   // Nobody is placed level with, or below, a surfer who has a lower total.
   claim every one in result {
@@ -27,21 +46,26 @@ pub fn standings(heat: Heat) -> List<Standing> {
     tally: tallies[at],
   })
 
-  prove every one in 0..tallies.size {
-    every other in 0..tallies.size {
-      if tallies[one].total > tallies[other].total { unsorted[one].place < unsorted[other].place }
-    }
-  } by {
-    higher_total_places_higher(tallies, one, other)
+  prove every own in tallies {
+    place(own, tallies) == 1 + tallies.count(other => is_ahead(other, own))
   }
 
-  unsorted.sorted_by(standing => standing.place)
+  prove every row in unsorted {
+    row.place == 1 + unsorted.count(other => is_ahead(other.tally, row.tally))
+  }
+
+  rows = unsorted.sorted_by(standing => standing.place)
+  prove is_placed(rows)
+  proof places_follow(rows)
+  rows
 }
 
 // A ride counts for nothing until it's scored, and nor does a flag until it's upheld.
 fn tally_of(heat: Heat, surfer: Str) -> Tally {
   claim is_nth_best(result.best, 1, scores_of(heat, surfer))
   claim is_nth_best(result.second, 2, scores_of(heat, surfer))
+  claim are_other_waves(result.other_waves, scores_of(heat, surfer))
+  claim is_descending(result.other_waves)
   claim result.penalty.units == result.second.units * percent_lost(heat, surfer) / 100
   claim result.total == result.best + result.second - result.penalty
 
@@ -63,27 +87,38 @@ spec fn percent_lost(heat: Heat, surfer: Str) -> Int {
   min(100, upheld * heat.plan.penalty_percent)
 }
 
-fn place(own: Tally, field: [Tally]) -> Int { 1 + field.count(other => beats(other, own)) }
-
-proof fn higher_total_places_higher(field: [Tally], one: Int, other: Int) {
-  require 0 <= one < field.size, 0 <= other < field.size
-  claim if field[one].total > field[other].total {
-    place(field[one], field) < place(field[other], field)
-  }
-
-  // Whoever beats the one also beats the other, and so does the one.
-  if field[one].total > field[other].total {
-    rest = field.without(one)
-    prove every rival in rest {
-      if beats(rival, field[one]) { beats(rival, field[other]) }
-    }
-
-    prove rest.count(rival => beats(rival, field[one]))
-      <= rest.count(rival => beats(rival, field[other]))
+spec fn is_listed_before(heat: Heat, one: Str, other: Str) -> Bool {
+  surfers = heat.plan.surfers
+  any at, surfer in surfers {
+    surfer == one and surfers[at + 1..].any(later => later == other)
   }
 }
 
+// The higher total is ahead. If they're equal it's the better best wave, and then the better wave
+// at the first rank where the others differ. A wave that a surfer doesn't have counts as 0.
+spec fn is_ahead(one: Tally, other: Tally) -> Bool {
+  if one.total != other.total { return one.total > other.total }
+  if one.best != other.best { return one.best > other.best }
+  any rank in 0..one.other_waves.size { wins_at(one.other_waves, other.other_waves, rank) }
+}
+
+spec fn wins_at(one: [Mark], other: [Mark], rank: Int) -> Bool {
+  wave_at(one, rank) > wave_at(other, rank)
+    and every better in 0..rank { wave_at(one, better) == wave_at(other, better) }
+}
+
+spec fn wave_at(waves: [Mark], rank: Int) -> Mark {
+  if 0 <= rank < waves.size { waves[rank] } else { 0 }
+}
+
+fn place(own: Tally, field: [Tally]) -> Int { 1 + field.count(other => beats(other, own)) }
+
 fn beats(one: Tally, other: Tally) -> Bool {
+  claim if is_descending(one.other_waves) and is_descending(other.other_waves) {
+    result == is_ahead(one, other)
+  }
+
+  proof tiebreak_is_by_rank(one, other)
   if one.total != other.total { one.total > other.total } else { tiebreak(one) > tiebreak(other) }
 }
 

@@ -1,0 +1,120 @@
+// The steps of the standings' proofs. None of this runs.
+part of standings
+
+// ## Tiebreaks
+
+proof fn tiebreak_is_by_rank(one: Tally, other: Tally) {
+  claim if is_descending(one.other_waves)
+      and is_descending(other.other_waves)
+      and one.total == other.total {
+    (tiebreak(one) > tiebreak(other)) == is_ahead(one, other)
+  }
+
+  if is_descending(one.other_waves)
+      and is_descending(other.other_waves)
+      and one.total == other.total {
+    zeros_come_last(one.other_waves)
+    zeros_come_last(other.other_waves)
+    (first, second) =
+      (one.other_waves.filter(score => score > 0), other.other_waves.filter(score => score > 0))
+    lists_compare_by_rank(first, second)
+    prove (tiebreak(one) > tiebreak(other))
+      == if one.best != other.best { one.best > other.best } else { first > second }
+    prove every rank in 0..one.other_waves.size {
+      wins_at(first, second, rank) == wins_at(one.other_waves, other.other_waves, rank)
+    }
+  }
+}
+
+proof fn zeros_come_last(waves: [Mark]) {
+  require is_descending(waves)
+  claim every rank: Int {
+    wave_at(waves.filter(score => score > 0), rank) == wave_at(waves, rank)
+  }
+
+  end = waves.find_where(score => score == 0) else waves.size
+  filter_all(waves[..end], score => score > 0)
+  filter_none(waves[end..], score => score > 0)
+  filter_join(waves[..end], waves[end..], score => score > 0)
+  prove waves.filter(score => score > 0) == waves[..end]
+}
+
+proof fn lists_compare_by_rank(one: [Mark], other: [Mark]) {
+  require every score in one { score > 0 }, every score in other { score > 0 }
+  claim (one > other) == any rank in 0..one.size { wins_at(one, other, rank) }
+}
+
+// ## Places
+
+spec fn is_placed(rows: [Standing]) -> Bool {
+  every row in rows {
+    row.place == 1 + rows.count(other => is_ahead(other.tally, row.tally))
+  }
+}
+
+proof fn ahead_is_an_order(first: Tally, second: Tally, third: Tally) {
+  claim not (is_ahead(first, second) and is_ahead(second, first))
+  claim if is_ahead(first, third) { is_ahead(first, second) or is_ahead(second, third) }
+}
+
+proof fn ahead_places_higher(rows: [Standing], one: Int, other: Int) {
+  require is_placed(rows), 0 <= one < rows.size, 0 <= other < rows.size
+  claim is_ahead(rows[one].tally, rows[other].tally) == (rows[one].place < rows[other].place)
+
+  (first, second) = (rows[one].tally, rows[other].tally)
+  if is_ahead(first, second) {
+    // Whoever is ahead of the first is also ahead of the second, and so is the first.
+    ahead_is_an_order(first, first, first)
+    rest = rows.without(one)
+    prove every rival in rest {
+      if is_ahead(rival.tally, first) { is_ahead(rival.tally, second) }
+    } by {
+      ahead_is_an_order(rival.tally, second, first)
+      ahead_is_an_order(first, second, first)
+    }
+
+    prove rest.count(rival => is_ahead(rival.tally, first))
+      <= rest.count(rival => is_ahead(rival.tally, second))
+  } else {
+    prove every rival in rows {
+      if is_ahead(rival.tally, second) { is_ahead(rival.tally, first) }
+    } by {
+      ahead_is_an_order(rival.tally, first, second)
+    }
+
+    prove rows.count(rival => is_ahead(rival.tally, second))
+      <= rows.count(rival => is_ahead(rival.tally, first))
+  }
+}
+
+proof fn places_follow(rows: [Standing]) {
+  require is_placed(rows)
+  require every low in 0..rows.size {
+    every high in 0..low { rows[high].place <= rows[low].place }
+  }
+
+  claim every one in rows {
+    every other in rows {
+      is_ahead(one.tally, other.tally) == (one.place < other.place)
+    }
+  }
+
+  claim every at, row in rows {
+    row.place == at + 1 or (at > 0 and row.place == rows[at - 1].place)
+  }
+
+  prove every one in 0..rows.size {
+    every other in 0..rows.size {
+      is_ahead(rows[one].tally, rows[other].tally) == (rows[one].place < rows[other].place)
+    }
+  } by {
+    ahead_places_higher(rows, one, other)
+  }
+
+  prove every at, row in rows {
+    if at == 0 or row.place != rows[at - 1].place { row.place == at + 1 }
+  } by {
+    prove rows[..at].count(other => is_ahead(other.tally, row.tally)) == at
+    prove rows[at..].count(other => is_ahead(other.tally, row.tally)) == 0
+  }
+}
