@@ -19,11 +19,14 @@ pub fn new_judge(name: Str) -> Judge {
   Judge { id: added.text_at("id"), client: as_user(name).with_login(added) }
 }
 
-// The body that plans a 20-minute heat for Kai and Leo.
-pub fn plan(panel: [Judge], head: Judge, penalty_percent: Int = 50) -> Text {
+// These aren't in alphabetical order, so that a test can tell that from the plan's.
+pub const surfers: List<Text> = ["Kai", "Leo", "Zoe", "Ana", "Tom", "Bea", "Ned", "Ivy"]
+
+// The body that plans a 20-minute heat for the first of the surfers.
+pub fn plan(panel: [Judge], head: Judge, penalty_percent: Int = 50, surfer_count: Int = 2) -> Text {
   json.object()
     .put("name", "Final")
-    .put("surfers", ["Kai", "Leo"])
+    .put("surfers", surfers[..surfer_count])
     .put("panel", panel.map(judge => judge.id))
     .put("head_judge", head.id)
     .put("minutes", 20)
@@ -33,15 +36,23 @@ pub fn plan(panel: [Judge], head: Judge, penalty_percent: Int = 50) -> Text {
 
 pub data TestHeat { path: Text, panel: List<Judge>, head: Judge }
 
-pub fn planned_heat(panel_size: Int = 3, penalty_percent: Int = 50) -> TestHeat {
+pub fn planned_heat(
+  panel_size: Int = 3,
+  penalty_percent: Int = 50,
+  surfer_count: Int = 2,
+) -> TestHeat {
   (panel, head) = (List.filled_by(panel_size, seat => new_judge("Judge {seat}")), new_judge("Head"))
-  added = organizer().post("/heats", plan(panel, head, penalty_percent))
+  added = organizer().post("/heats", plan(panel, head, penalty_percent, surfer_count))
   expect added.status() == 201
   TestHeat { path: "/heats/{added.text_at("id")}", panel, head }
 }
 
-pub fn running_heat(panel_size: Int = 3, penalty_percent: Int = 50) -> TestHeat {
-  heat = planned_heat(panel_size, penalty_percent)
+pub fn running_heat(
+  panel_size: Int = 3,
+  penalty_percent: Int = 50,
+  surfer_count: Int = 2,
+) -> TestHeat {
+  heat = planned_heat(panel_size, penalty_percent, surfer_count)
   expect organizer().post("{heat.path}/start", "").status() == 200
   heat
 }

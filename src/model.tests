@@ -2,17 +2,16 @@
 // one. The model counts in hundredths, and calls nothing of the server's.
 import json
 import server/scenarios { Reply, kill, start, wait }
-import ./contest { Judge, TestHeat, new_judge, organizer, running_heat, with_server }
+import ./contest { Judge, TestHeat, new_judge, organizer, running_heat, surfers, with_server }
 
-type Surfer = kai | leo
+type SurferCount = Int where 2 <= it <= 8
+type PanelSize = Int where 3 <= it <= 9
 
-fn Surfer.title(self) -> Str {
-  if self is :kai { "Kai" } else { "Leo" }
-}
-
-// The first four are the panel, the fifth is the head judge, and the sixth is a spare.
-type Person = Int where 0 <= it <= 5
-const head = 4
+// These wrap around, in a heat that has fewer. The first person is the head judge, the second is a
+// spare, and the rest are the panel.
+type Surfer = Int where 0 <= it <= 7
+type Person = Int where 0 <= it <= 10
+const head = 0
 
 type Hundredths = Int where 0 <= it <= 1000
 type Pick = Int where 0 <= it <= 2  // counts back from the latest ride or flag
@@ -20,8 +19,8 @@ type Pick = Int where 0 <= it <= 2  // counts back from the latest ride or flag
 type Step =
   | ride(Surfer)
   | mark(Person, Pick, Hundredths)
-  | mark_owed(Pick, [Hundredths; 4])
-  | scored_ride(Surfer, [Hundredths; 4])
+  | mark_owed(Pick, [Hundredths; 9])
+  | scored_ride(Surfer, [Hundredths; 9])
   | void(Pick)
   | flag(Person, Surfer)
   | rule(Pick, Bool)
@@ -33,47 +32,87 @@ type Steps = List<Step> where it.size <= 20
 type Share = Int where 0 <= it <= 100
 
 data ModelRide {
-  surfer: Surfer,
+  surfer: Text,
   owed_by: List<Int>,
   marks: Map<Int, Int> = Map(),
   is_void: Bool = false,
 }
 
-data ModelFlag { surfer: Surfer, is_upheld: Bool? = none }
+data ModelFlag { surfer: Text, is_upheld: Bool? = none }
 
 data Model {
   heat: TestHeat,
   people: List<Judge>,
   percent: Int,
-  panel: List<Int> = [0, 1, 2, 3],
+  surfers: List<Text>,
+  panel: List<Int>,
   rides: List<ModelRide> = [],
   flags: List<ModelFlag> = [],
   is_final: Bool = false,
 }
+
+fn Model.new(surfer_count: SurferCount, panel_size: PanelSize, percent: Share) -> Model {
+  heat = running_heat(panel_size, percent, surfer_count)
+  wait(1m)
+  Model {
+    heat,
+    people: [heat.head, new_judge("Spare")] + heat.panel,
+    percent,
+    surfers: surfers[..surfer_count],
+    panel: List.filled_by(panel_size, seat => seat + 2),
+  }
+}
+
+fn Model.surfer(self, drawn: Surfer) -> Text { @surfers[drawn % @surfers.size] }
+fn Model.person(self, drawn: Person) -> Int { drawn % @people.size }
 
 fn ModelRide.is_open(self) -> Bool { not @is_void and not @owed_by.is_empty() }
 
 fn ModelRide.score(self) -> Int? {
   if @is_void or @is_open() { return none }
   marks = @marks.values()
-  middle_two = marks.sum() - (try marks.min()) - (try marks.max())
-  (middle_two + 1) / 2
+  (sum, count) = (marks.sum() - (try marks.min()) - (try marks.max()), marks.size - 2)
+  sum / count + Int(2 * (sum % count) >= count)
 }
 
-fn Model.total(self, surfer: Surfer) -> Int {
-  var best = 0, second = 0, lost_percent = 0
-  for ride in @rides {
-    if ride.surfer == surfer and ride.score() is some(score) {
-      second = max(second, min(best, score))
-      best = max(best, score)
+// The surfer's `n`th best wave, or 0 if they haven't that many.
+fn Model.wave(self, surfer: Str, n: Int) -> Int {
+  scores = @rides.filter(ride => ride.surfer == surfer).filter_map(ride => ride.score())
+  scores.filter(score => scores.count(other => other >= score) >= n).max() else 0
+}
+
+fn Model.penalty(self, surfer: Str) -> Int {
+  second = @wave(surfer, 2)
+  upheld = @flags.count(flag => flag.surfer == surfer and flag.is_upheld == true)
+  min(second, second * upheld * @percent / 100)
+}
+
+fn Model.total(self, surfer: Str) -> Int { @wave(surfer, 1) + @wave(surfer, 2) - @penalty(surfer) }
+
+fn Model.is_ahead(self, one: Str, other: Str) -> Bool {
+  if @total(one) != @total(other) { return @total(one) > @total(other) }
+  for n in 1..=@rides.size {
+    if n != 2 and @wave(one, n) != @wave(other, n) { return @wave(one, n) > @wave(other, n) }
+  }
+
+  false
+}
+
+// Each row of the standings, as JSON. It hands out the places from the first down.
+fn Model.standings(self) -> List<Text> {
+  var rows = List<Text>(), left = copy @surfers
+  while not left.is_empty() {
+    place = rows.size + 1
+    leaders = left.filter(surfer => not left.any(other => @is_ahead(other, surfer)))
+    left.retain(surfer => not leaders.has(surfer))
+    for surfer in leaders {
+      waves = "\"best\":{decimal(@wave(surfer, 1))},\"second\":{decimal(@wave(surfer, 2))}"
+      result = "\"penalty\":{decimal(@penalty(surfer))},\"total\":{decimal(@total(surfer))}"
+      rows.push("\{\"place\":{place},\"surfer\":\"{surfer}\",{waves},{result}}")
     }
   }
 
-  for flag in @flags {
-    if flag.surfer == surfer and flag.is_upheld == true { lost_percent += @percent }
-  }
-
-  best + max(0, second - second * lost_percent / 100)
+  rows
 }
 
 fn decimal(hundredths: Int) -> Text { "{hundredths / 100}.{(hundredths % 100).zero_pad(2)}" }
@@ -94,17 +133,19 @@ fn Model.agrees(self, reply: Reply, is_allowed: Bool) -> Bool {
 
 fn Model.take_step(edit self, step: Step) {
   match step {
-    :ride(surfer) => {
+    :ride(drawn) => {
+      surfer = @surfer(drawn)
+
       // The wave was caught as the heat began, so it can be logged after the heat has been stopped.
       body = json.object()
-        .put("surfer", surfer.title())
+        .put("surfer", surfer)
         .put("caught_at", organizer().get(@heat.path).text_at("started_at"))
       if @agrees(organizer().post("{@heat.path}/rides", body.finish()), true) {
         @rides.push(ModelRide { surfer, owed_by: @panel })
       }
     }
-    :mark(person, pick, mark) => {
-      at = @rides.size - 1 - pick
+    :mark(drawn, pick, mark) => {
+      (person, at) = (@person(drawn), @rides.size - 1 - pick)
       may = @panel.has(person)
         and @rides.get(at) is some(ride)
         and ride.is_open()
@@ -127,8 +168,9 @@ fn Model.take_step(edit self, step: Step) {
         @rides[at].is_void = true
       }
     }
-    :flag(person, surfer) => {
-      body = json.object().put("surfer", surfer.title()).finish()
+    :flag(drawn_person, drawn_surfer) => {
+      (person, surfer) = (@person(drawn_person), @surfer(drawn_surfer))
+      body = json.object().put("surfer", surfer).finish()
       may = @panel.has(person) or person == head
       if @agrees(@people[person].client.post("{@heat.path}/flags", body), may) {
         @flags.push(ModelFlag { surfer })
@@ -142,7 +184,8 @@ fn Model.take_step(edit self, step: Step) {
       )
       if @agrees(reply, at >= 0) { @flags[at].is_upheld = is_upheld }
     }
-    :substitute(leaving, joining) => {
+    :substitute(drawn_leaving, drawn_joining) => {
+      (leaving, joining) = (@person(drawn_leaving), @person(drawn_joining))
       may = @panel.has(leaving)
         and not @panel.has(joining)
         and not @rides.any(
@@ -180,31 +223,106 @@ fn Model.compare(self) {
     expect rides.json_at("rides.{at}.score")
       == (ride.score().map(score => decimal(score)) else "null")
     expect (rides.json_at("rides.{at}.marks") == "null") == (ride.score() is none)
+    expect rides.text_at("rides.{at}.surfer") == ride.surfer
+    awaited = ride.owed_by.filter(_ => ride.is_open()).map(person => @people[person].id)
+    expect rides.json_at("rides.{at}.awaiting") == json.encode(awaited)
+    if ride.score() is not none {
+      expect rides.int_at("rides.{at}.marks.size") == @panel.size
+      for person, mark in ride.marks {
+        given = "\"judge\":\"{@people[person].id}\",\"mark\":{decimal(mark)}"
+        expect rides.json_at("rides.{at}.marks").contains(given)
+      }
+    }
   }
 
-  standings = @heat.standings()
-  for surfer in Surfer.all {
-    expect standings.contains("{surfer.title()} {decimal(@total(surfer))}")
-  }
-
-  if @total(:kai) > @total(:leo) {
-    expect standings.starts_with("1 Kai") and standings.contains("2 Leo")
-  }
-
-  if @total(:leo) > @total(:kai) {
-    expect standings.starts_with("1 Leo") and standings.contains("2 Kai")
-  }
+  standings = organizer().get("{@heat.path}/standings")
+  shown =
+    List.filled_by(standings.int_at("standings.size"), at => standings.json_at("standings.{at}"))
+  expect shown == @standings()
 }
 
-test "the server agrees with a plain model" (percent: Share, steps: Steps) with scenarios {
+test "the server agrees with a plain model" (
+  surfer_count: SurferCount,
+  panel_size: PanelSize,
+  percent: Share,
+  steps: Steps,
+) with scenarios {
   set_time_limit(120s)
   with_server(() => {
-    heat = running_heat(panel_size: 4, penalty_percent: percent)
-    var model = Model { heat, people: heat.panel + [heat.head, new_judge("Spare")], percent }
-    wait(1m)
+    var model = Model(surfer_count, panel_size, percent)
     for step in steps {
       model.take_step(step)
       model.compare()
     }
+  })
+}
+
+// Generated marks are seldom equal, so these have few values, and the surfers often tie.
+type WholePoints = Int where 0 <= it <= 3
+data Outing { waves: [WholePoints?; 4], has_penalty: Bool }
+
+fn Model.surf(edit self, surfer: Surfer, outing: Outing) {
+  for wave in outing.waves {
+    if wave is some(points) { @take_step(:scored_ride(surfer, [points * 100; 9])) }
+  }
+
+  if outing.has_penalty {
+    @take_step(:flag(head, surfer))
+    @take_step(:rule(0, true))
+  }
+}
+
+test "the server breaks ties as the model does" (outings: [Outing; 8]) with scenarios {
+  set_time_limit(120s)
+  with_server(() => {
+    var model = Model(surfer_count: 8, panel_size: 3, percent: 50)
+    for surfer, outing in outings { model.surf(surfer, outing) }
+    model.compare()
+  })
+}
+
+test "each step of the tiebreak decides a place, and level surfers keep the plan's order"
+    with scenarios {
+  with_server(() => {
+    var model = Model(surfer_count: 8, panel_size: 3, percent: 50)
+    outings = [
+      Outing { waves: [2, 2, 2, 2], has_penalty: false },
+      Outing { waves: [1, 3, 1, 1], has_penalty: false },
+      Outing { waves: [3, 1, 0, none], has_penalty: false },
+      Outing { waves: [1, 3, none, none], has_penalty: false },
+      Outing { waves: [3, 2, none, none], has_penalty: true },
+      Outing { waves: [3, 1, 1, none], has_penalty: false },
+      Outing { waves: [none; 4], has_penalty: true },
+      Outing { waves: [3, 3, none, none], has_penalty: true },
+    ]
+
+    for surfer, outing in outings { model.surf(surfer, outing) }
+    model.compare()
+    expect model.heat.standings()
+      == "1 Ivy 4.50, 2 Leo 4.00, 3 Bea 4.00, 4 Zoe 4.00, 4 Ana 4.00, "
+        + "4 Tom 4.00, 7 Kai 4.00, 8 Ned 0.00"
+  })
+}
+
+test "a panel of each size scores a ride as the model does, after a substitution" with scenarios {
+  panel_size = each(3..10)
+  with_server(() => {
+    var model = Model(surfer_count: 2, panel_size, percent: 50)
+    marks: [Hundredths; 9] = [701, 1000, 0, 702, 1000, 0, 333, 555, 818]
+    steps: List<Step> = [
+      :ride(0),
+      :mark(2, 0, 450),
+      :ride(1),
+      :substitute(2, 1),
+      :mark_owed(0, marks),
+      :mark_owed(1, marks),
+      :finalize,
+    ]
+    for step in steps {
+      model.take_step(step)
+      model.compare()
+    }
+
+    expect model.is_final
   })
 }
