@@ -74,6 +74,8 @@ pub type Heat {
 pub Heat is store.Row
 
 pub fn Heat.new(plan: Plan) -> Heat {
+  claim if succeeds { result.plan == plan and result.period is none }
+
   if Set.of(plan.surfers.map(surfer => unicode.name_key(surfer))).size < plan.surfers.size {
     fail error.bad_request("Two surfers have the same name.", code: "repeated_surfer")
   }

@@ -1,5 +1,5 @@
-// What one change may do to a heat, for `State.rules`. Each function compares the row as it `was`
-// with the row as it is `now`, either of which is none if the heat didn't or doesn't exist.
+// What one change may do to a heat, for `State.rules`. Each rule compares the row as it `was` with
+// the row as it is `now`, either of which is none if the heat didn't or doesn't exist.
 //
 // These don't call the code that makes the changes or access.stet, so that a slip there isn't
 // repeated here.
@@ -7,10 +7,59 @@ import ./heat { Flag, Heat }
 import ./ride { Judging, Ride }
 import ./scoring { Mark }
 
+// Who makes a change, and when.
+pub data Author { id: Text, is_organizer: Bool, time: Moment }
+
+pub table HeatRule | title: Literal {
+  final_is_fixed   | "a final heat never changes"
+  final_has_ended  | "a heat isn't final before it has ended"
+  organizer_plans  | "only an organizer plans a heat"
+  format_stays     | "a heat's format stays as it was planned"
+  official_runs    | "only an official runs a heat"
+  on_time          | "a heat starts once, and can only be cut short"
+  rides_stay       | "a ride is never dropped or rewritten"
+  head_judge_voids | "only a heat's head judge voids a ride"
+  void_stays       | "a void ride stays void"
+  scores_stand     | "a scored ride can only be voided"
+  truly_marked     | "a ride records just who has marked it"
+  truly_scored     | "a ride is scored only with its judges' marks"
+  flags_stay       | "a flag is never dropped or rewritten"
+  own_flags        | "only a heat's judges flag, each in their own name"
+  head_judge_rules | "only a heat's head judge rules on its flags"
+}
+
+// `saved_mark` is what a judge has given the ride with that number, after the change.
+pub fn HeatRule.allows(
+  self,
+  was: Heat?,
+  now: Heat?,
+  author: Author,
+  saved_mark: fn(Int, Str) -> Mark?,
+) -> Bool {
+  is_head_judge = was?.plan.head_judge == author.id
+  match self {
+    :final_is_fixed => not is_final(was)
+    :final_has_ended => not is_final(now) or has_ended(now, author.time)
+    :organizer_plans => author.is_organizer or was?.plan == now?.plan
+    :format_stays => keeps_format(was, now)
+    :official_runs => author.is_organizer or is_head_judge or not runs_heat(was, now)
+    :on_time => keeps_time(was, now, author.time)
+    :rides_stay => keeps_rides(was, now)
+    :head_judge_voids => is_head_judge or voids_no_ride(was, now)
+    :void_stays => keeps_void_rides(was, now)
+    :scores_stand => keeps_scores(was, now)
+    :truly_marked => notes_only_own_marks(was, now, author.id, saved_mark)
+    :truly_scored => scores_only_given_marks(was, now, author.id, saved_mark)
+    :flags_stay => keeps_flags(was, now)
+    :own_flags => adds_only_own_flags(was, now, author.id)
+    :head_judge_rules => is_head_judge or keeps_rulings(was, now)
+  }
+}
+
 // ## The plan and the clock
 
 // A heat's format is its surfers, its length, its penalty and the size of its panel.
-pub fn keeps_format(was: Heat?, now: Heat?) -> Bool {
+fn keeps_format(was: Heat?, now: Heat?) -> Bool {
   (some(earlier), some(later)) = (was?.plan, now?.plan) else return true
   later.surfers == earlier.surfers
     and later.minutes == earlier.minutes
@@ -20,7 +69,7 @@ pub fn keeps_format(was: Heat?, now: Heat?) -> Bool {
 
 // A heat starts at the time of the change, and runs for its minutes unless it's stopped. Once it
 // has started, it can't be removed, started again or made longer.
-pub fn keeps_time(was: Heat?, now: Heat?, time: Moment) -> Bool {
+fn keeps_time(was: Heat?, now: Heat?, time: Moment) -> Bool {
   if was?.period == now?.period { return true }
   heat = now else return false
   later = heat.period else return false
@@ -32,10 +81,14 @@ pub fn keeps_time(was: Heat?, now: Heat?, time: Moment) -> Bool {
 }
 
 // Whether the change works the clock, logs a ride or makes the heat final.
-pub fn runs_heat(was: Heat?, now: Heat?) -> Bool {
+fn runs_heat(was: Heat?, now: Heat?) -> Bool {
   was?.period != now?.period
     or rides_of(was).size < rides_of(now).size
     or is_final(was) != is_final(now)
+}
+
+fn has_ended(row: Heat?, time: Moment) -> Bool {
+  row?.period is some(period) and period.ends_at <= time
 }
 
 fn is_final(row: Heat?) -> Bool { row?.is_final else false }
@@ -48,7 +101,7 @@ fn flags_of(row: Heat?) -> [Flag] {
 }
 
 // Every flag is still there, and nothing but its ruling has changed.
-pub fn keeps_flags(was: Heat?, now: Heat?) -> Bool {
+fn keeps_flags(was: Heat?, now: Heat?) -> Bool {
   (earlier, later) = (flags_of(was), flags_of(now))
   later.size >= earlier.size and every at, flag in earlier {
     later[at].surfer == flag.surfer
@@ -59,14 +112,14 @@ pub fn keeps_flags(was: Heat?, now: Heat?) -> Bool {
 }
 
 // Any new flag is in the name of `user_id`, who is one of the heat's judges.
-pub fn adds_only_own_flags(was: Heat?, now: Heat?, user_id: Str) -> Bool {
+fn adds_only_own_flags(was: Heat?, now: Heat?, user_id: Str) -> Bool {
   is_judge = was is some(heat) and (heat.plan.panel.has(user_id) or heat.plan.head_judge == user_id)
   every at, flag in flags_of(now) {
     at < flags_of(was).size or (is_judge and flag.raised_by == user_id)
   }
 }
 
-pub fn keeps_rulings(was: Heat?, now: Heat?) -> Bool { ruled_flags(was) == ruled_flags(now) }
+fn keeps_rulings(was: Heat?, now: Heat?) -> Bool { ruled_flags(was) == ruled_flags(now) }
 
 fn ruled_flags(row: Heat?) -> List<Flag> {
   flags_of(row).filter(flag => flag.ruling is not :pending)
@@ -79,30 +132,34 @@ fn rides_of(row: Heat?) -> [Ride] {
   heat.rides
 }
 
+// This borrows, since a copy of every ride for each rule would slow a large heat down.
+fn judging_at(rides: [Ride], at: Size) -> read Judging? {
+  if at < rides.size { rides[at].judging } else { none }
+}
+
 // Whether `rule` holds of each ride, given its number, how its judging stood and how it stands now.
 // A ride that's new stood at none.
-fn all_judging(was: Heat?, now: Heat?, rule: fn(Int, Judging?, Judging) -> Bool) -> Bool {
-  earlier = rides_of(was)
-  every at, ride in rides_of(now) { rule(at + 1, earlier.get(at)?.judging, ride.judging) }
+fn all_judging(was: Heat?, now: Heat?, rule: fn(Int, read Judging?, Judging) -> Bool) -> Bool {
+  every at, ride in rides_of(now) { rule(at + 1, judging_at(rides_of(was), at), ride.judging) }
 }
 
 // Every ride is still there, for the same surfer and the same wave.
-pub fn keeps_rides(was: Heat?, now: Heat?) -> Bool {
+fn keeps_rides(was: Heat?, now: Heat?) -> Bool {
   (earlier, later) = (rides_of(was), rides_of(now))
   later.size >= earlier.size and every at, ride in earlier {
     later[at].surfer == ride.surfer and later[at].caught_at == ride.caught_at
   }
 }
 
-pub fn voids_no_ride(was: Heat?, now: Heat?) -> Bool {
+fn voids_no_ride(was: Heat?, now: Heat?) -> Bool {
   all_judging(was, now, (_, earlier, later) => later is not :void or earlier is some(:void))
 }
 
-pub fn keeps_void_rides(was: Heat?, now: Heat?) -> Bool {
+fn keeps_void_rides(was: Heat?, now: Heat?) -> Bool {
   all_judging(was, now, (_, earlier, later) => earlier is not some(:void) or later is :void)
 }
 
-pub fn keeps_scores(was: Heat?, now: Heat?) -> Bool {
+fn keeps_scores(was: Heat?, now: Heat?) -> Bool {
   all_judging(
     was,
     now,
@@ -111,11 +168,10 @@ pub fn keeps_scores(was: Heat?, now: Heat?) -> Bool {
 }
 
 // ## Marks
-// `saved_mark` is what a judge has given the ride with that number, after the change.
 
 // On an open ride, a judge who has marked keeps their seat. Nobody but `user_id` comes to count as
 // having marked, and they only do if their mark is saved.
-pub fn notes_only_own_marks(
+fn notes_only_own_marks(
   was: Heat?,
   now: Heat?,
   user_id: Str,
@@ -136,7 +192,7 @@ pub fn notes_only_own_marks(
 }
 
 // A ride that has just been scored awaited nobody but `user_id`, and shows each judge's own mark.
-pub fn scores_only_given_marks(
+fn scores_only_given_marks(
   was: Heat?,
   now: Heat?,
   user_id: Str,

@@ -6,7 +6,7 @@ import server/http { SignedIn }
 import server/saved_state { Tx }
 import server/store
 import ./heat { Heat }
-import ./heat_changes
+import ./heat_changes { Author, HeatRule }
 import ./names { Name }
 import ./scoring { Mark }
 
@@ -87,49 +87,10 @@ pub State is saved_state.Stored {
     // A new table won't compile until it's listed here.
     State { judges, heats, marks } = after
 
-    // ## Final heats
-
-    final_is_fixed = heats.all_old_rows(before.heats, heat => not heat.is_final)
-    kept_final_is_fixed = tx.keeps_rule("a final heat never changes", final_is_fixed)
-    proved require kept_final_is_fixed
-
-    has_ended = heats.all_changes(before.heats, (_, _, now) => {
-      now?.is_final != true or (now?.period is some(period) and period.ends_at <= tx.now)
-    })
-
-    kept_has_ended = tx.keeps_rule("a heat isn't final before it has ended", has_ended)
-    proved require kept_has_ended
-
-    // ## Judges, plans and the clock
-
     is_organizer = tx.role >= organizer_role
     by_organizer = judges.all_changes(before.judges, (_, _, _) => is_organizer)
     kept_by_organizer = tx.keeps_rule("only an organizer changes the judges", by_organizer)
     proved require kept_by_organizer
-
-    planned =
-      heats.all_changes(before.heats, (_, was, now) => is_organizer or was?.plan == now?.plan)
-    kept_planned = tx.keeps_rule("only an organizer plans a heat", planned)
-    proved require kept_planned
-
-    format_stays =
-      heats.all_changes(before.heats, (_, was, now) => heat_changes.keeps_format(was, now))
-    kept_format_stays = tx.keeps_rule("a heat's format stays as it was planned", format_stays)
-    proved require kept_format_stays
-
-    by_official = heats.all_changes(before.heats, (_, was, now) => {
-      is_organizer or was?.plan.head_judge == tx.user_id or not heat_changes.runs_heat(was, now)
-    })
-
-    kept_by_official = tx.keeps_rule("only an official runs a heat", by_official)
-    proved require kept_by_official
-
-    on_time =
-      heats.all_changes(before.heats, (_, was, now) => heat_changes.keeps_time(was, now, tx.now))
-    kept_on_time = tx.keeps_rule("a heat starts once, and can only be cut short", on_time)
-    proved require kept_on_time
-
-    // ## Marks
 
     own_marks = marks.all_changes(before.marks, ((_, _, judge), _, _) => judge == tx.user_id)
     kept_own_marks = tx.keeps_rule("only its judge gives or changes a mark", own_marks)
@@ -155,73 +116,23 @@ pub State is saved_state.Stored {
     kept_marks_stay = tx.keeps_rule("a mark is never withdrawn", marks_stay)
     proved require kept_marks_stay
 
-    // ## Rides
+    author = Author { id: tx.user_id, is_organizer, time: tx.now }
 
-    rides_stay =
-      heats.all_changes(before.heats, (_, was, now) => heat_changes.keeps_rides(was, now))
-    kept_rides_stay = tx.keeps_rule("a ride is never dropped or rewritten", rides_stay)
-    proved require kept_rides_stay
-
-    head_voids = heats.all_changes(before.heats, (_, was, now) => {
-      was?.plan.head_judge == tx.user_id or heat_changes.voids_no_ride(was, now)
-    })
-
-    kept_head_voids = tx.keeps_rule("only a heat's head judge voids a ride", head_voids)
-    proved require kept_head_voids
-
-    void_stays =
-      heats.all_changes(before.heats, (_, was, now) => heat_changes.keeps_void_rides(was, now))
-    kept_void_stays = tx.keeps_rule("a void ride stays void", void_stays)
-    proved require kept_void_stays
-
-    scores_stand =
-      heats.all_changes(before.heats, (_, was, now) => heat_changes.keeps_scores(was, now))
-    kept_scores_stand = tx.keeps_rule("a scored ride can only be voided", scores_stand)
-    proved require kept_scores_stand
-
-    truly_marked = heats.all_changes(before.heats, (id, was, now) => {
-      heat_changes.notes_only_own_marks(
-        was,
-        now,
-        tx.user_id,
-        (ride, judge) => marks.get((id, ride, judge)),
+    // Each call of `all_changes` copies the heat twice. So one call tries all of its rules, and
+    // they're only tried singly to find which is broken.
+    keeps_all = heats.all_changes(before.heats, (id, was, now) => {
+      HeatRule.all.all(
+        rule => rule.allows(was, now, author, (ride, judge) => marks.get((id, ride, judge)))
       )
     })
 
-    kept_truly_marked = tx.keeps_rule("a ride records just who has marked it", truly_marked)
-    proved require kept_truly_marked
+    for rule in HeatRule.all {
+      is_allowed = keeps_all or heats.all_changes(before.heats, (id, was, now) => {
+        rule.allows(was, now, author, (ride, judge) => marks.get((id, ride, judge)))
+      })
 
-    truly_scored = heats.all_changes(before.heats, (id, was, now) => {
-      heat_changes.scores_only_given_marks(
-        was,
-        now,
-        tx.user_id,
-        (ride, judge) => marks.get((id, ride, judge)),
-      )
-    })
-
-    kept_truly_scored = tx.keeps_rule("a ride is scored only with its judges' marks", truly_scored)
-    proved require kept_truly_scored
-
-    // ## Flags
-
-    flags_stay =
-      heats.all_changes(before.heats, (_, was, now) => heat_changes.keeps_flags(was, now))
-    kept_flags_stay = tx.keeps_rule("a flag is never dropped or rewritten", flags_stay)
-    proved require kept_flags_stay
-
-    own_flags = heats.all_changes(
-      before.heats,
-      (_, was, now) => heat_changes.adds_only_own_flags(was, now, tx.user_id),
-    )
-    kept_own_flags = tx.keeps_rule("only a heat's judges flag, each in their own name", own_flags)
-    proved require kept_own_flags
-
-    by_head_judge = heats.all_changes(before.heats, (_, was, now) => {
-      was?.plan.head_judge == tx.user_id or heat_changes.keeps_rulings(was, now)
-    })
-
-    kept_by_head_judge = tx.keeps_rule("only a heat's head judge rules on its flags", by_head_judge)
-    proved require kept_by_head_judge
+      kept_rule = tx.keeps_rule(rule.title, is_allowed)
+      proved require kept_rule
+    }
   }
 }
