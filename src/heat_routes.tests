@@ -171,6 +171,27 @@ test "a substitute owes the marks that an absent judge hadn't given, and can't s
   })
 }
 
+test "when a judge's last mark races with their substitution, the seat gives just one mark" {
+  with_server(() => {
+    heat = running_heat()
+    (ride, leaver, spare) = (heat.ride("Kai"), heat.panel[2], new_judge("Spare"))
+    expect heat.panel[0].mark(ride, "0").status() == 200
+    expect heat.panel[1].mark(ride, "10").status() == 200
+    (marked, replaced) = simulate(
+      only: [],
+      () => tasks.all(() => leaver.mark(ride, "4"), () => heat.substitute(leaver, spare)),
+    )
+
+    expect replaced.status() == 200
+    late = spare.mark(ride, "6")
+    expect (marked.status(), late.status(), organizer().get(ride).json_at("score")) is (
+      200,
+      409,
+      "4.00",
+    ) | (403, 200, "6.00")
+  })
+}
+
 test "no substitution gives a judge two marks on one ride" {
   with_server(() => {
     heat = running_heat()
