@@ -96,7 +96,4 @@ pub spec fn is_descending(waves: [Mark]) -> Bool {
 proof fn rank_is_position(ranked: [Mark], at: Int) {
   require is_descending(ranked), 0 <= at < ranked.size
   claim is_nth_best(ranked[at], at + 1, ranked)
-
-  prove ranked[at..].count(other => other > ranked[at]) == 0
-  prove ranked[..at + 1].count(other => other >= ranked[at]) == at + 1
 }

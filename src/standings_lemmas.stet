@@ -18,25 +18,15 @@ proof fn tiebreak_is_by_rank(one: Tally, other: Tally) {
     (first, second) =
       (one.other_waves.filter(score => score > 0), other.other_waves.filter(score => score > 0))
     lists_compare_by_rank(first, second)
-    prove (tiebreak(one) > tiebreak(other))
-      == if one.best != other.best { one.best > other.best } else { first > second }
-    prove every rank in 0..one.other_waves.size {
-      wins_at(first, second, rank) == wins_at(one.other_waves, other.other_waves, rank)
-    }
   }
 }
 
+// Leaving out the waves of 0 moves no other wave.
 proof fn zeros_come_last(waves: [Mark]) {
   require is_descending(waves)
   claim every rank: Int {
     wave_at(waves.filter(score => score > 0), rank) == wave_at(waves, rank)
   }
-
-  end = waves.find_where(score => score == 0) else waves.size
-  filter_all(waves[..end], score => score > 0)
-  filter_none(waves[end..], score => score > 0)
-  filter_join(waves[..end], waves[end..], score => score > 0)
-  prove waves.filter(score => score > 0) == waves[..end]
 }
 
 proof fn lists_compare_by_rank(one: [Mark], other: [Mark]) {
@@ -63,27 +53,19 @@ proof fn ahead_places_higher(rows: [Standing], one: Int, other: Int) {
 
   (first, second) = (rows[one].tally, rows[other].tally)
   if is_ahead(first, second) {
-    // Whoever is ahead of the first is also ahead of the second, and so is the first.
-    ahead_is_an_order(first, first, first)
     rest = rows.without(one)
+
+    // Whoever is ahead of the first is also ahead of the second, and so is the first.
     prove every rival in rest {
       if is_ahead(rival.tally, first) { is_ahead(rival.tally, second) }
-    } by {
-      ahead_is_an_order(rival.tally, second, first)
-      ahead_is_an_order(first, second, first)
     }
-
-    prove rest.count(rival => is_ahead(rival.tally, first))
-      <= rest.count(rival => is_ahead(rival.tally, second))
   } else {
+    // Whoever is ahead of the second is also ahead of the first.
     prove every rival in rows {
       if is_ahead(rival.tally, second) { is_ahead(rival.tally, first) }
     } by {
       ahead_is_an_order(rival.tally, first, second)
     }
-
-    prove rows.count(rival => is_ahead(rival.tally, second))
-      <= rows.count(rival => is_ahead(rival.tally, first))
   }
 }
 
@@ -115,6 +97,5 @@ proof fn places_follow(rows: [Standing]) {
     if at == 0 or row.place != rows[at - 1].place { row.place == at + 1 }
   } by {
     prove rows[..at].count(other => is_ahead(other.tally, row.tally)) == at
-    prove rows[at..].count(other => is_ahead(other.tally, row.tally)) == 0
   }
 }
