@@ -203,7 +203,9 @@ pub fn Heat.substitute(edit self, leaving: Str, joining: Str) {
   claim if not old @is_final
       and (old @plan.panel).has(leaving)
       and not (old @plan.panel).has(joining)
-      and not (old @rides).any(ride => ride.has_seat_for(joining)) {
+      and not (old @rides).any(
+        ride => ride.judging is :open(seats) and seats.any(seat => seat.judge == joining)
+      ) {
     succeeds
   }
 
