@@ -16,11 +16,12 @@
 1. Nobody can see or work out another judge's mark for a ride until the whole panel's are in, not
    even from the standings.
 2. A ride's score is the average of the panel's marks, less exactly one highest and one lowest, even
-   when marks are equal.
+   when marks are equal. Each seat gives one mark and no judge gives two, even after substitutions.
 3. A surfer's total is their best two waves, and a penalty takes only the organizer's share of the
    second.
 4. A flag costs a surfer nothing unless the heat's head judge upholds it.
-5. A heat isn't final while a mark or a ruling is outstanding, and a final heat never changes.
+5. A heat isn't final while a mark or a ruling is outstanding, and a final heat never changes. A
+   ride or a flag is never dropped or moved to another surfer to get round that.
 6. Only I can give or change my mark, and nobody can change it once the marks are shown.
 7. Whatever the service has acknowledged survives a crash.
 

@@ -75,31 +75,50 @@ characters, and a note 200.
 
 ## What's proved
 
-These take the server library's store and sign-in on trust.
+These take the server library's store and sign-in on trust. What they say of stored data is proved
+for every route, including any that's added later. It's checked at run time too: a change that
+breaks a rule isn't saved, and a heat that has a judge in two seats isn't read.
 
-- **Blind marks.** Until a ride's last mark comes in, what a judge gave makes no difference to what
-  a colleague gets by looking up a mark or giving one, or to the heat that's then stored. That
-  nothing else reads a sealed mark, so that the standings and other replies come from the stored
-  heat alone, is only tested.
-- **Scores.** A ride is scored just when the last of its judges marks it, from the marks that they
-  gave. Its score is their average less exactly one highest and one lowest, to the nearest
-  hundredth, so one judge can't take it outside the others' range. That a ride's judges are the
-  whole panel, each once, even after substitutions, is only tested.
+- **Blind marks.** Only the two routes for marks can reach a sealed mark, so the standings and every
+  other reply are made without one. Looking up a mark finds the caller's own. When a judge gives
+  one, a colleague's makes no difference to whether it's refused or to the heat that's stored,
+  unless it's that ride's last. That holds for substitutes, head judges and void rides too. The
+  proof stops at the functions that those two routes call, so how they make their replies is only
+  tested. It says nothing of how long a reply takes.
+- **Panels.** Every ride that isn't void has as many judges as the panel, and none of them twice,
+  even after substitutions. An open ride awaits only judges who are on the panel now. Until a heat
+  is final, a judge who is new to it can take any seat.
+- **Marks.** Only a mark's own judge can give or change it, and only while they're on the panel and
+  the ride is open. Nobody can withdraw it, or replace its judge on that ride.
+- **Scores.** A ride is scored just when the last of its judges marks it, and only with the marks
+  that they gave. Its score is their average less exactly one highest and one lowest, to the nearest
+  hundredth, so one judge can't take it outside the others' range.
+- **Rides and flags.** None is ever dropped or moved to another surfer. A scored ride never changes,
+  unless it's voided, and a void ride stays void. Only a heat's judges can flag, each in their own
+  name, and only its head judge can rule on a flag or void a ride.
 - **Totals.** A total is the surfer's best two scored waves, less the heat's share of the second for
-  each upheld flag against them. Other flags cost nothing, and no penalty touches the best wave. A
-  higher total always has a better place.
-- **Rulings and marks.** Only a heat's head judge can rule on its flags. Only a mark's own judge can
-  give or change it, and only while the ride is open. A scored ride never changes, unless it's
-  voided. Only an organizer can change the judges or a heat's plan.
-- **Final heats.** A final heat has no ride that awaits a mark and no flag that awaits a ruling,
-  and it never changes. Once a heat has ended with nothing outstanding, it can be made final.
+  each upheld flag against them. Other flags cost nothing, and no penalty touches the best wave.
+- **Standings.** Each surfer has one row, and their place is one more than the number who are ahead
+  by total, or else by the tiebreak in NOTES.md. The rows are in the order of their places, and then
+  of the plan. No place is skipped, except after one that's shared. Copying the scores, totals and
+  places into a reply is only tested.
+- **Plans and the clock.** Only an organizer can change the judges or plan a heat. Its surfers,
+  length, penalty and number of judges then stay as they are. Only its officials can work its clock,
+  log a ride or make it final. It starts once, can only be cut short, and can't be removed once it
+  has started.
+- **Final heats.** A final heat has ended, has no ride that awaits a mark and no flag that awaits a
+  ruling, and never changes. Once a heat has ended with nothing outstanding, it can be made final.
 
 ## What's only tested
 
-- Tiebreaks, the order of the standings' rows, the clock, voiding, substitutions, tokens, the rest
-  of who may call each route, and the replies' JSON.
+- That each route accepts a valid request, saves what was asked for, and replies with the right
+  status and JSON. A server that refused everything would keep the rules about stored data too.
+- That a wave has to be caught during the heat, the quotas, tokens, and who may read.
+- That no reply to a colleague, a substitute, a judge who has left, a head judge or an organizer
+  differs with a sealed mark, and that a last mark which fails to save shows nobody the others.
 - That acknowledged marks survive crashes and disk faults, and that callers who act at once lose
   nothing.
-- That the whole server agrees with a plain model of the spec, and handles the largest heat.
+- That the whole server agrees with a plain model of the spec, for 2 to 8 surfers, a panel of 3 to
+  9, and ties, and that it handles the largest heat.
 
 How long a reply takes isn't checked for leaks, and the files in `DATA` aren't encrypted.
