@@ -1,5 +1,5 @@
 import tasks
-import server/scenarios { Reply, wait }
+import server/scenarios { Reply, move_clock, wait }
 import ./contest {
   Judge, TestHeat, new_judge, organizer, plan, planned_heat, refusal, running_heat, with_server,
 }
@@ -61,6 +61,29 @@ test "an official can stop a heat early" {
     expect organizer().post("{path}/start", "").status() == 200
     expect refusal(panel[0].client.post("{path}/stop", "")) == "403 not_allowed"
     expect head.client.post("{path}/stop", "").text_at("status") == "ended"
+  })
+}
+
+test "a heat that was stopped stays ended when the server's clock is set back" {
+  step = each(30s, 5m, 1h)
+  with_server(() => {
+    heat = running_heat()
+    (path, head) = (heat.path, heat.head)
+    wait(10m)
+    missed = json.object().put("surfer", "Kai").put("caught_at", Clock.now()).finish()
+    wait(1s)
+    stopped = head.client.post("{path}/stop", "")
+    move_clock(-step)
+
+    expect head.client.get(path).text_at("status") == "ended"
+    expect refusal(head.client.post("{path}/rides", `{"surfer":"Kai"}`)) == "409 outside_heat"
+    expect refusal(head.client.post("{path}/stop", "")) == "409 already_ended"
+    expect head.client.get(path).body == stopped.body
+
+    // Its judging can still be finished.
+    expect head.client.post("{path}/rides", missed).status() == 201
+    for judge in heat.panel { expect judge.mark("{path}/rides/1", "5").status() == 200 }
+    expect heat.finalize().status() == 200
   })
 }
 
