@@ -111,6 +111,11 @@ pub fn Heat.start(edit self, now: Moment) {
 
 // Ends the heat before its time is up.
 pub fn Heat.stop(edit self, now: Moment) {
+  // It's over for good, whatever the clock says later.
+  claim if succeeds {
+    every time: Moment { @status(time) is :ended }
+  }
+
   @check_not_final()
   period = @started_period()
   if now >= period.ends_at {

@@ -17,6 +17,7 @@ pub table HeatRule | title: Literal {
   format_stays     | "a heat's format stays as it was planned"
   official_runs    | "only an official runs a heat"
   on_time          | "a heat starts once, and can only be cut short"
+  stop_is_final    | "a heat that was stopped stays stopped"
   rides_stay       | "a ride is never dropped or rewritten"
   head_judge_voids | "only a heat's head judge voids a ride"
   void_stays       | "a void ride stays void"
@@ -44,6 +45,7 @@ pub fn HeatRule.allows(
     :format_stays => keeps_format(was, now)
     :official_runs => author.is_organizer or is_head_judge or not runs_heat(was, now)
     :on_time => keeps_time(was, now, author.time)
+    :stop_is_final => not is_stopped(was) or was?.period == now?.period
     :rides_stay => keeps_rides(was, now)
     :head_judge_voids => is_head_judge or voids_no_ride(was, now)
     :void_stays => keeps_void_rides(was, now)
@@ -78,6 +80,12 @@ fn keeps_time(was: Heat?, now: Heat?, time: Moment) -> Bool {
   } else {
     later.started_at == time and later.ends_at == time + 1m * heat.plan.minutes
   }
+}
+
+// Whether the heat was given less than its minutes.
+fn is_stopped(row: Heat?) -> Bool {
+  heat = row else return false
+  heat.period is some(period) and period.ends_at < period.started_at + 1m * heat.plan.minutes
 }
 
 // Whether the change works the clock, logs a ride or makes the heat final.

@@ -15,7 +15,7 @@ fn tx_for(user_id: Str) -> Tx {
 
 // Heat "live" has a pending flag and four rides. The first is scored, nobody has marked the second,
 // the third is void, and the fourth awaits only Cy. Heat "next" hasn't started, "over" has ended,
-// and "done" is final.
+// "cut" was stopped at a time that the clock has since been set back from, and "done" is final.
 fn sample_state(mark: Mark = 5) -> State {
   now = Moment.epoch()
   var state = State {}
@@ -32,6 +32,10 @@ fn sample_state(mark: Mark = 5) -> State {
   state.heats.put("next", live)
   over.start(now - 1h)
   state.heats.put("over", over)
+  var cut = copy live
+  cut.start(now - 5m)
+  cut.stop(now + 5m)
+  state.heats.put("cut", cut)
   var done = copy over
   done.finalize(now)
   live.start(now)
@@ -125,6 +129,10 @@ test "a heat's clock can't be moved, and a heat that has started can't be remove
   for rule in broken {
     expect rule == "a heat starts once, and can only be cut short"
   }
+}
+
+test "a heat can't be stopped twice, even if the clock has been set back" {
+  expect broken_by_timing("cut", -5m, 0s) == "a heat that was stopped stays stopped"
 }
 
 test "only its judge changes a mark, and only while the ride is open" {
