@@ -42,7 +42,8 @@
   would give one judge two marks on a ride.
 - A wave counts if it was caught from the start up to, but not at, the end. Rides can be logged,
   marked and flagged after the end, until the heat is final.
-- A heat that was stopped can't be started again, and a heat can't be final before it has ended.
+- A heat that was stopped can't be started again, and stays ended even if the server's clock is set
+  back. A heat can't be final before it has ended.
 - The head judge can reverse a ruling until the heat is final.
 - A heat's surfers, length and penalty are fixed when it's planned. To mend them, remove the heat
   before it starts, and plan another.

@@ -54,6 +54,9 @@ pub type Heat {
   // So removing a heat that hasn't started loses nobody's work.
   claim if @period is none { @rides.is_empty() and @flags.is_empty() and not @is_final }
 
+  // No heat gets more than its minutes.
+  claim if @period is some(period) { period.ends_at <= period.started_at + 1m * @plan.minutes }
+
   // Nothing is outstanding in a final heat.
   claim if @is_final {
     every ride in @rides { ride.judging is not :open(_) }
@@ -89,13 +92,18 @@ pub fn Heat.new(plan: Plan) -> Heat {
 
 // ## The clock
 
-// A heat has `ended` once its time is up, though its judging may go on.
+// A heat has `ended` once it's stopped or its time is up, though its judging may go on.
 pub type Status = planned | running | ended | final
 
 pub fn Heat.status(self, now: Moment) -> Status {
   if @is_final { return :final }
   period = @period else return :planned
-  if now < period.ends_at { :running } else { :ended }
+  if @was_stopped() or now >= period.ends_at { :ended } else { :running }
+}
+
+// This doesn't ask the clock, which may have been set back since.
+fn Heat.was_stopped(self) -> Bool {
+  @period is some(period) and period.ends_at < period.started_at + 1m * @plan.minutes
 }
 
 pub fn Heat.check_not_started(self) {
@@ -118,7 +126,7 @@ pub fn Heat.stop(edit self, now: Moment) {
 
   @check_not_final()
   period = @started_period()
-  if now >= period.ends_at {
+  if @status(now) is :ended {
     fail error.conflict("The heat has already ended.", code: "already_ended")
   }
 
@@ -148,11 +156,17 @@ fn Heat.check_surfer(self, surfer: Str) {
   }
 }
 
-pub fn Heat.add_ride(edit self, surfer: Str, caught_at: Moment, now: Moment) {
+// If the ride has no `given_time`, its wave was caught just now.
+pub fn Heat.add_ride(edit self, surfer: Str, given_time: Moment?, now: Moment) {
+  // Once a heat has ended, no wave is caught just now.
+  claim if given_time is none and (old self).status(now) is not :running { fails }
+
   @check_not_final()
   @check_surfer(surfer)
   period = @started_period()
-  if not (period.started_at <= caught_at < period.ends_at and caught_at <= now) {
+  caught_at = given_time else now
+  has_happened = if @status(now) is :ended { given_time is not none } else { caught_at <= now }
+  if not (period.started_at <= caught_at < period.ends_at and has_happened) {
     fail error.conflict("A wave has to have been caught during the heat.", code: "outside_heat")
   }
 
@@ -248,7 +262,7 @@ pub fn Heat.finalize(edit self, now: Moment) {
   claim succeeds
     == (not old @is_final
       and old @period is some(period)
-      and now >= period.ends_at
+      and (now >= period.ends_at or (old self).was_stopped())
       and (old @rides).all(ride => ride.judging is not :open(_))
       and (old @flags).all(flag => flag.ruling is not :pending))
   claim if succeeds { self == Heat { ..old self, is_final: true } }

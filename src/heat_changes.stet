@@ -96,7 +96,7 @@ fn runs_heat(was: Heat?, now: Heat?) -> Bool {
 }
 
 fn has_ended(row: Heat?, time: Moment) -> Bool {
-  row?.period is some(period) and period.ends_at <= time
+  is_stopped(row) or (row?.period is some(period) and period.ends_at <= time)
 }
 
 fn is_final(row: Heat?) -> Bool { row?.is_final else false }

@@ -22,13 +22,8 @@ data NewRide is Json { surfer: Text, caught_at: Moment? }
 
 fn add_ride(caller: SignedIn<Text>, request: Request, id: Str, new: NewRide) -> Response {
   database.write(request, caller, (state, tx) => {
-    heat = change_heat(
-      edit state,
-      tx,
-      id,
-      :run,
-      it => it.add_ride(new.surfer, new.caught_at else tx.now, tx.now),
-    )
+    heat =
+      change_heat(edit state, tx, id, :run, it => it.add_ride(new.surfer, new.caught_at, tx.now))
     http.json_of(201, ride_view(heat, heat.rides.size))
   })
 }
