@@ -1,6 +1,6 @@
 import tasks
 import time
-import server/scenarios { Reply, wait }
+import server/scenarios { Reply, move_clock, wait }
 import ./contest {
   Judge, TestHeat, new_judge, organizer, planned_heat, refusal, running_heat, with_server,
 }
@@ -35,8 +35,7 @@ test "only a wave that was caught during the heat counts, but it can be logged a
   with_server(() => {
     heat = planned_heat()
     expect refusal(log_at(heat, Clock.now())) == "409 not_started"
-    started = time.parse(organizer().post("{heat.path}/start", "").text_at("started_at"))
-      else panic("that's a time")
+    started = time_at(organizer().post("{heat.path}/start", ""), "started_at")
     expect refusal(log_at(heat, started + 1m)) == "409 outside_heat"
     wait(21m)
     expect refusal(organizer().post("{heat.path}/rides", `{"surfer":"Kai"}`)) == "409 outside_heat"
@@ -45,6 +44,54 @@ test "only a wave that was caught during the heat counts, but it can be logged a
     }
 
     for offset in [0s, 20m - 1ms] { expect log_at(heat, started + offset).status() == 201 }
+  })
+}
+
+fn time_at(reply: Reply, field: Str) -> Moment {
+  time.parse(reply.text_at(field)) else panic("that's a time")
+}
+
+// A correction needs this: the head judge voids the ride, and its wave is logged again.
+fn expect_can_log_again(heat: TestHeat, logged: Reply) {
+  expect heat.head.client.post("{heat.path}/rides/{logged.int_at("number")}/void", "").status()
+    == 200
+  expect log_at(heat, time_at(logged, "caught_at")).status() == 201
+}
+
+test "a ride that's logged as the heat is stopped is either refused or inside the heat" {
+  with_server(() => {
+    heat = running_heat()
+    wait(1m)
+    (logged, stopped) = simulate(
+      only: [],
+      () => tasks.all(
+        () => organizer().post("{heat.path}/rides", `{"surfer":"Kai"}`),
+        () => heat.head.client.post("{heat.path}/stop", ""),
+      ),
+    )
+
+    if logged.status() == 201 {
+      expect time_at(logged, "caught_at") < time_at(stopped, "ends_at")
+      expect_can_log_again(heat, logged)
+    } else {
+      expect refusal(logged) == "409 outside_heat"
+    }
+  })
+}
+
+test "a stop leaves every ride inside the heat, even if the clock has been set back" {
+  step = each(30s, 5m, 1h)
+  with_server(() => {
+    (heat, empty) = (running_heat(), running_heat())
+    wait(10m)
+    logged = organizer().post("{heat.path}/rides", `{"surfer":"Kai"}`)
+    move_clock(-step)
+    stopped = heat.head.client.post("{heat.path}/stop", "")
+    expect time_at(logged, "caught_at") < time_at(stopped, "ends_at")
+    expect_can_log_again(heat, logged)
+
+    unridden = empty.head.client.post("{empty.path}/stop", "")
+    expect time_at(unridden, "started_at") <= time_at(unridden, "ends_at")
   })
 }
 
