@@ -124,6 +124,13 @@ pub fn Heat.stop(edit self, now: Moment) {
     every time: Moment { @status(time) is :ended }
   }
 
+  // It doesn't end before it started, or cut off a wave that has been logged.
+  claim if succeeds {
+    @period is some(cut)
+      and cut.started_at <= cut.ends_at
+      and every ride in @rides { ride.caught_at < cut.ends_at }
+  }
+
   @check_not_final()
   period = @started_period()
   if @status(now) is :ended {

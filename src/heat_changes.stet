@@ -19,6 +19,7 @@ pub table HeatRule | title: Literal {
   on_time          | "a heat starts once, and can only be cut short"
   stop_is_final    | "a heat that was stopped stays stopped"
   rides_stay       | "a ride is never dropped or rewritten"
+  rides_in_time    | "a ride's wave is inside its heat"
   head_judge_voids | "only a heat's head judge voids a ride"
   void_stays       | "a void ride stays void"
   scores_stand     | "a scored ride can only be voided"
@@ -47,6 +48,7 @@ pub fn HeatRule.allows(
     :on_time => keeps_time(was, now, author.time)
     :stop_is_final => not is_stopped(was) or was?.period == now?.period
     :rides_stay => keeps_rides(was, now)
+    :rides_in_time => keeps_rides_in_time(was, now)
     :head_judge_voids => is_head_judge or voids_no_ride(was, now)
     :void_stays => keeps_void_rides(was, now)
     :scores_stand => keeps_scores(was, now)
@@ -157,6 +159,18 @@ fn keeps_rides(was: Heat?, now: Heat?) -> Bool {
   later.size >= earlier.size and every at, ride in earlier {
     later[at].surfer == ride.surfer and later[at].caught_at == ride.caught_at
   }
+}
+
+// Every wave was caught from the heat's start up to, but not at, its end. One that was already saved
+// outside those times is let be, or nobody could finish judging its heat.
+fn keeps_rides_in_time(was: Heat?, now: Heat?) -> Bool {
+  every at, ride in rides_of(now) {
+    is_during(now, ride.caught_at) or (at < rides_of(was).size and not is_during(was, ride.caught_at))
+  }
+}
+
+fn is_during(row: Heat?, time: Moment) -> Bool {
+  row?.period is some(period) and period.started_at <= time < period.ends_at
 }
 
 fn voids_no_ride(was: Heat?, now: Heat?) -> Bool {

@@ -1,7 +1,7 @@
 // These break each rule in `State.rules` on purpose. The routes never do, so nothing else would
 // notice if a rule were weakened or removed.
 import ./heat { Forgery, Period, Plan, forged }
-import ./ride { GivenMark, Judging, Seat }
+import ./ride { GivenMark, Judging, Ride, Seat }
 
 const panel: List<Text> = ["ann", "bo", "cy"]
 
@@ -38,8 +38,8 @@ fn sample_state(mark: Mark = 5) -> State {
   state.heats.put("cut", cut)
   var done = copy over
   done.finalize(now)
-  live.start(now)
-  for _ in 0..4 { live.add_ride("Kai", now, now) }
+  live.start(now - 1m)
+  for _ in 0..4 { live.add_ride("Kai", now - 1s, now) }
   live.void_ride(3)
   live.add_flag("ann", "Kai", "", now)
   state.heats.put("live", live)
@@ -119,9 +119,9 @@ test "a heat's clock can't be moved, and a heat that has started can't be remove
   broken = [
     broken_by_timing("next", 0s, 21m),
     broken_by_timing("next", 1m, 20m),
-    broken_by_timing("live", 0s, 21m),
-    broken_by_timing("live", 0s, 19m),
-    broken_by_timing("live", -1m, 0s),
+    broken_by_timing("live", -1m, 20m),
+    broken_by_timing("live", -1m, 18m),
+    broken_by_timing("live", -2m, 0s),
     broken_by_timing("over", -1h, 0s),
     broken_by("olga", state => state.heats.remove("over")),
   ]
@@ -208,6 +208,24 @@ test "nobody can drop a ride, or give it to another surfer or another wave" {
   ]
 
   for rule in broken { expect rule == "a ride is never dropped or rewritten" }
+}
+
+// Has the head judge add a void ride, which was caught this long after the time of the change.
+fn broken_by_logging(offset: Duration) -> Text? {
+  ride = Ride { surfer: "Leo", caught_at: Moment.epoch() + offset, judging: :void }
+  broken_by_forging("hal", heat => heat.rides.push(ride))
+}
+
+test "no ride is logged outside its heat, or left outside by a stop" {
+  expect broken_by_logging(-1m) is none
+  cut_off = broken_by_forging("hal", heat => {
+    heat.rides.push(Ride { surfer: "Leo", caught_at: Moment.epoch(), judging: :void })
+    heat.period = Period { started_at: Moment.epoch() - 1m, ends_at: Moment.epoch() }
+  })
+
+  for rule in [broken_by_logging(-1m - 1ms), broken_by_logging(19m), cut_off] {
+    expect rule == "a ride's wave is inside its heat"
+  }
 }
 
 test "only the head judge voids a ride, whether it's open or scored" {
