@@ -41,7 +41,8 @@
   The marks already given stand, and the substitute owes the rest. A substitution is refused if it
   would give one judge two marks on a ride.
 - A wave counts if it was caught from the start up to, but not at, the end. Rides can be logged,
-  marked and flagged after the end, until the heat is final.
+  marked and flagged after the end, until the heat is final. A stop never cuts off a wave that has
+  been logged: if need be, the heat ends a millisecond after it.
 - A heat that was stopped can't be started again, and stays ended even if the server's clock is set
   back. A heat can't be final before it has ended.
 - The head judge can reverse a ruling until the heat is final.

@@ -133,11 +133,15 @@ pub fn Heat.stop(edit self, now: Moment) {
 
   @check_not_final()
   period = @started_period()
-  if @status(now) is :ended {
+
+  // A ride may have been logged in this same millisecond, or before the clock was set back.
+  past_rides = @rides.map(ride => ride.caught_at + 1ms).max() else period.started_at
+  ends_at = max(max(now, period.started_at), past_rides)
+  if @was_stopped() or ends_at >= period.ends_at {
     fail error.conflict("The heat has already ended.", code: "already_ended")
   }
 
-  @period = Period { ..period, ends_at: now }
+  @period = Period { ..period, ends_at }
 }
 
 fn Heat.started_period(self) -> Period {

@@ -71,14 +71,18 @@ fn keeps_format(was: Heat?, now: Heat?) -> Bool {
     and later.panel.size == earlier.panel.size
 }
 
-// A heat starts at the time of the change, and runs for its minutes unless it's stopped. Once it
-// has started, it can't be removed, started again or made longer.
+// A heat starts at the time of the change, and runs for its minutes unless it's stopped. A stop
+// ends it at that time too, or as soon after as takes in its start and its rides. Once it has
+// started, it can't be removed, started again or made longer.
 fn keeps_time(was: Heat?, now: Heat?, time: Moment) -> Bool {
   if was?.period == now?.period { return true }
   heat = now else return false
   later = heat.period else return false
   if was?.period is some(earlier) {
-    later.started_at == earlier.started_at and later.ends_at == time and time < earlier.ends_at
+    later.started_at == earlier.started_at
+      and time <= later.ends_at < earlier.ends_at
+      and (later.ends_at == max(time, later.started_at)
+        or heat.rides.any(ride => later.ends_at == ride.caught_at + 1ms))
   } else {
     later.started_at == time and later.ends_at == time + 1m * heat.plan.minutes
   }
@@ -161,11 +165,12 @@ fn keeps_rides(was: Heat?, now: Heat?) -> Bool {
   }
 }
 
-// Every wave was caught from the heat's start up to, but not at, its end. One that was already saved
-// outside those times is let be, or nobody could finish judging its heat.
+// Every wave was caught from the heat's start up to, but not at, its end. One that was already
+// saved outside those times is let be, or nobody could finish judging its heat.
 fn keeps_rides_in_time(was: Heat?, now: Heat?) -> Bool {
   every at, ride in rides_of(now) {
-    is_during(now, ride.caught_at) or (at < rides_of(was).size and not is_during(was, ride.caught_at))
+    is_during(now, ride.caught_at)
+      or (at < rides_of(was).size and not is_during(was, ride.caught_at))
   }
 }
 

@@ -122,6 +122,7 @@ test "a heat's clock can't be moved, and a heat that has started can't be remove
     broken_by_timing("live", -1m, 20m),
     broken_by_timing("live", -1m, 18m),
     broken_by_timing("live", -2m, 0s),
+    broken_by_timing("live", -1m, -1s + 1ms),
     broken_by_timing("over", -1h, 0s),
     broken_by("olga", state => state.heats.remove("over")),
   ]
