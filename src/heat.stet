@@ -172,6 +172,18 @@ pub fn Heat.add_ride(edit self, surfer: Str, given_time: Moment?, now: Moment) {
   // Once a heat has ended, no wave is caught just now.
   claim if given_time is none and (old self).status(now) is not :running { fails }
 
+  // Any wave that a surfer has caught in the heat can be logged while there's room, and none that's
+  // yet to come. `now` stands for its whole millisecond, since the store gives no finer time.
+  claim if given_time is some(time) {
+    succeeds
+      == (not old @is_final
+        and old @period is some(period)
+        and period.started_at <= time < period.ends_at
+        and (time.ms() <= now.ms() or (old self).status(now) is :ended)
+        and (old @plan.surfers).any(name => name == surfer)
+        and (old @rides).size < max_rides)
+  }
+
   @check_not_final()
   @check_surfer(surfer)
   period = @started_period()
