@@ -188,7 +188,12 @@ pub fn Heat.add_ride(edit self, surfer: Str, given_time: Moment?, now: Moment) {
   @check_surfer(surfer)
   period = @started_period()
   caught_at = given_time else now
-  has_happened = if @status(now) is :ended { given_time is not none } else { caught_at <= now }
+  has_happened = if @status(now) is :ended {
+    given_time is not none
+  } else {
+    caught_at.ms() <= now.ms()
+  }
+
   if not (period.started_at <= caught_at < period.ends_at and has_happened) {
     fail error.conflict("A wave has to have been caught during the heat.", code: "outside_heat")
   }
