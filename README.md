@@ -82,9 +82,10 @@ breaks a rule isn't saved, and a heat that has a judge in two seats isn't read.
 - **Blind marks.** Only the two routes for marks can reach a sealed mark, so the standings and every
   other reply are made without one. Looking up a mark finds the caller's own. When a judge gives
   one, a colleague's makes no difference to whether it's refused or to the heat that's stored,
-  unless it's that ride's last. That holds for substitutes, head judges and void rides too. The
-  proof stops at the functions that those two routes call, so how they make their replies is only
-  tested. It says nothing of how long a reply takes.
+  unless it's that ride's last, and nothing else in the store changes. That holds for substitutes,
+  head judges and void rides too. The proof stops at the functions that those two routes call, so
+  how they make their replies, and that they keep no copy of a mark themselves, is only tested. It
+  says nothing of how long a reply takes.
 - **Panels.** Every ride that isn't void has as many judges as the panel, and none of them twice,
   even after substitutions. An open ride awaits only judges who are on the panel now. Until a heat
   is final, a judge who is new to it can take any seat.

@@ -57,6 +57,9 @@ pub fn State.give_mark(edit self, tx: Tx, heat_id: Str, ride: Int, mark: Mark) -
   // So a colleague's mark isn't copied to where the caller could look it up.
   claim @marks.differs_only_at(old @marks, (heat_id, ride, tx.user_id))
 
+  // Nor to any other part of the State, even one that's added later. blindness.stet has the heats.
+  claim identical(self, State { ..old self, heats: @heats, marks: @marks })
+
   // The marks that are shown are the ones that the judges gave.
   claim if succeeds and result.rides[ride - 1].judging is :scored(card) {
     every given in card { @marks.row((heat_id, ride, given.judge)) == given.mark }
