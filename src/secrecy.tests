@@ -37,6 +37,20 @@ test "nobody can tell a low mark from a high one while the ride is open" {
   })
 }
 
+// Nothing follows the secret here, since a later mark could overwrite a leak of it.
+test "the latest mark is hidden, whether it's a judge's first or a correction" {
+  set_time_limit(5m)
+  is_correction = each(false, true)
+  two_worlds.run(with_server, worlds => {
+    heat = running_heat(panel_size: 4)
+    (ride, judge, colleague) = (heat.ride("Kai"), heat.panel[0], heat.panel[1])
+    expect colleague.mark(ride, "5").status() == 200
+    if is_correction { expect judge.mark(ride, "1").status() == 200 }
+    mark_secretly(edit worlds, judge, ride, [colleague.client, heat.panel[2].client])
+    worlds.also_get([ride, "{ride}/mark", "{heat.path}/standings"])
+  })
+}
+
 // The last judge's mark is meant to show the others, so that route is only called in the scene.
 test "a mark is still hidden when only one more is to come" {
   set_time_limit(5m)
