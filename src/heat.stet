@@ -169,8 +169,15 @@ fn Heat.check_surfer(self, surfer: Str) {
 
 // If the ride has no `given_time`, its wave was caught just now.
 pub fn Heat.add_ride(edit self, surfer: Str, given_time: Moment?, now: Moment) {
-  // Once a heat has ended, no wave is caught just now.
-  claim if given_time is none and (old self).status(now) is not :running { fails }
+  // A wave can be caught just now while the heat runs, and never once it has ended.
+  claim if given_time is none {
+    succeeds
+      == ((old self).status(now) is :running
+        and old @period is some(period)
+        and period.started_at <= now
+        and (old @plan.surfers).any(name => name == surfer)
+        and (old @rides).size < max_rides)
+  }
 
   // Any wave that a surfer has caught in the heat can be logged while there's room, and none that's
   // yet to come. `now` stands for its whole millisecond, since the store gives no finer time.
@@ -182,6 +189,14 @@ pub fn Heat.add_ride(edit self, surfer: Str, given_time: Moment?, now: Moment) {
         and (time.ms() <= now.ms() or (old self).status(now) is :ended)
         and (old @plan.surfers).any(name => name == surfer)
         and (old @rides).size < max_rides)
+  }
+
+  // It adds one ride, for that surfer and that wave.
+  claim if succeeds {
+    @rides.size == (old @rides).size + 1
+      and @rides.last() is some(added)
+      and added.surfer == surfer
+      and added.caught_at == (given_time else now)
   }
 
   @check_not_final()

@@ -14,7 +14,9 @@ test "an official logs a ride, which then awaits the whole panel" {
     expect refusal(panel[0].client.post("{path}/rides", kai)) == "403 not_allowed"
     expect refusal(head.client.post("{path}/rides", `{"surfer":"Max"}`)) == "400 unknown_surfer"
     expect head.client.post("{path}/rides", kai).int_at("number") == 1
+    wait(5m)
     second = organizer().post("{path}/rides", `{"surfer":"Leo"}`)
+    expect second.is_time_near("caught_at", 0s)
     expect second.json_at("awaiting") == json.encode(panel.map(judge => judge.id))
     expect head.client.get("{path}/rides/2").body == second.body
     expect head.client.get("{path}/rides").json_at("rides.1") == second.body
@@ -43,7 +45,10 @@ test "only a wave that was caught during the heat counts, but it can be logged a
       expect refusal(log_at(heat, started + offset)) == "409 outside_heat"
     }
 
-    for offset in [0s, 20m - 1ms] { expect log_at(heat, started + offset).status() == 201 }
+    for offset in [0s, 20m - 1ms] {
+      logged = log_at(heat, started + offset)
+      expect logged.status() == 201 and time_at(logged, "caught_at") == started + offset
+    }
   })
 }
 
