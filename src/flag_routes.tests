@@ -18,6 +18,7 @@ test "any of a heat's judges can flag one of its surfers, once it has started" {
       added = judge.client.post(flags, body)
       expect added.int_at("number") == at + 1 and added.text_at("raised_by") == judge.id
       expect added.text_at("note") == "Dropped in on Leo" and added.text_at("ruling") == "pending"
+      expect added.text_at("surfer") == "Kai" and added.is_time_near("raised_at", 0s)
       expect organizer().get(flags).json_at("flags.{at}") == added.body
     }
   })

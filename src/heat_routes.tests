@@ -10,11 +10,23 @@ test "an organizer plans a heat, and any judge can read it" {
   with_server(() => {
     heat = planned_heat()
     shown = heat.panel[0].client.get(heat.path)
+    expect shown.text_at("name") == "Final" and shown.int_at("minutes") == 20
+    expect shown.json_at("panel") == json.encode(heat.panel.map(judge => judge.id))
     expect shown.json_at("surfers") == `["Kai","Leo"]`
     expect shown.text_at("head_judge") == heat.head.id and shown.int_at("penalty_percent") == 50
     expect heat.head.client.get("/heats").json_at("heats.0") == shown.body
     expect heat.head.client.get("/heats/none").status() == 404
     expect heat.head.client.post("/heats", plan(heat.panel, heat.head)).status() == 403
+  })
+}
+
+test "heats are listed in pages" {
+  with_server(() => {
+    (first, second) = (planned_heat(), planned_heat())
+    page = organizer().get("/heats?limit=1")
+    expect page.json_at("heats") == "[{organizer().get(first.path).body}]"
+    rest = organizer().get("/heats?from={page.text_at("next")}")
+    expect rest.json_at("heats") == "[{organizer().get(second.path).body}]"
   })
 }
 
@@ -38,17 +50,23 @@ test "a plan that can't be judged is refused" {
 
 fn post_plan(body: Str) -> Reply { organizer().post("/heats", body) }
 
+// A heat and its standings each have the status.
+fn expect_status(path: Str, status: Str) {
+  expect organizer().get(path).text_at("status") == status
+  expect organizer().get("{path}/standings").text_at("status") == status
+}
+
 test "a heat runs for its minutes from when an official starts it" {
   with_server(() => {
     TestHeat { path, panel, head } = planned_heat()
     wait(1h)
-    expect head.client.get(path).text_at("status") == "planned"
+    expect_status(path, "planned")
     expect refusal(panel[0].client.post("{path}/start", "")) == "403 not_allowed"
     expect head.client.post("{path}/start", "").is_time_near("ends_at", 20m)
     wait(19m + 59s)
-    expect head.client.get(path).text_at("status") == "running"
+    expect_status(path, "running")
     wait(1s)
-    expect head.client.get(path).text_at("status") == "ended"
+    expect_status(path, "ended")
     expect refusal(organizer().post("{path}/start", "")) == "409 already_started"
     expect refusal(organizer().post("{path}/stop", "")) == "409 already_ended"
   })
