@@ -119,6 +119,13 @@ pub fn Heat.start(edit self, now: Moment) {
 
 // Ends the heat before its time is up.
 pub fn Heat.stop(edit self, now: Moment) {
+  // A heat that's running can be stopped, unless a wave takes up the last of its time.
+  claim succeeds
+    == ((old self).status(now) is :running
+      and old @period is some(full)
+      and full.started_at < full.ends_at
+      and (old @rides).all(ride => ride.caught_at + 1ms < full.ends_at))
+
   // It's over for good, whatever the clock says later.
   claim if succeeds {
     every time: Moment { @status(time) is :ended }
