@@ -44,7 +44,8 @@
   marked and flagged after the end, until the heat is final. A stop never cuts off a wave that has
   been logged: if need be, the heat ends a millisecond after it.
 - A heat that was stopped can't be started again, and stays ended even if the server's clock is set
-  back. A heat can't be final before it has ended.
+  back. Any other heat goes by that clock until it's final, so setting it back gives the heat more
+  time, even if its time had run out. A heat can't be final before it has ended.
 - The head judge can reverse a ruling until the heat is final.
 - A heat's surfers, length and penalty are fixed when it's planned. To mend them, remove the heat
   before it starts, and plan another.

@@ -105,6 +105,21 @@ test "a heat that was stopped stays ended when the server's clock is set back" {
   })
 }
 
+// Nothing is saved as a heat's time runs out, so only the clock says that it has.
+test "a heat whose time ran out goes by the server's clock, until it's final" {
+  with_server(() => {
+    (ended, final) = (running_heat(), running_heat())
+    wait(21m)
+    expect final.finalize().status() == 200
+    move_clock(-5m)
+    expect_status(ended.path, "running")
+    expect_status(final.path, "final")
+
+    expect organizer().post("{ended.path}/stop", "").status() == 200
+    expect ended.finalize().status() == 200
+  })
+}
+
 test "an organizer can remove a heat until it starts" {
   with_server(() => {
     (unwanted, started) = (planned_heat(), planned_heat())
