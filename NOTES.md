@@ -7,9 +7,18 @@
   again, up to the whole second-best wave, and nobody is disqualified. So if two judges flag one
   incident, the head judge should uphold one flag and dismiss the other.
 - **Does "any judge" include one who isn't working that heat?** Today only its panel and its head
-  judge may flag.
+  judge may flag, so a judge who has been substituted can't flag what they saw before they left.
 - **Can organizers be trusted not to judge?** No reply shows them a sealed mark, but they hand out
-  the judges' tokens, so one could sign in as a judge. Don't give a judge an organizer's token.
+  the judges' tokens, so one could sign in as a judge. Even in mid-heat, one can replace a judge's
+  token and use the new one to read or change that judge's sealed mark. Don't give a judge an
+  organizer's token.
+- **May a head judge also be on the panel?** Today they may. A correction can't be blind, since the
+  panel has seen each other's marks for that wave. So a head judge who marks could see the others',
+  void the ride, and have the wave marked again. The alternative is to keep them off the panel.
+- **Should a wave that's logged twice be refused?** Today it's two rides, even with the same surfer
+  and time, and if the panel marks both, it can be the surfer's best two waves. The head judge has
+  to void one. Refusing equal times would catch a repeated request, but not two officials who each
+  log the wave.
 - **Is one server one contest?** Today it is: all organizers share all judges and heats.
 
 ## Rules that must always hold
@@ -36,7 +45,8 @@
   who are still level share a place.
 - Corrections: a judge can change their mark until the ride's last is in. After that, or for a ride
   that was logged by mistake, the head judge voids it, and it can be logged and marked again.
-- Voiding can't be undone. A void ride shows no marks, and doesn't hold up the final result.
+- Voiding can't be undone. A void ride shows no marks, and doesn't hold up the final result. It
+  still counts toward a heat's 300 rides, so in a heat that's full its wave can't be logged again.
 - Absent judges: a panel never shrinks. The organizer names a substitute, who may be the head judge.
   The marks already given stand, and the substitute owes the rest. A substitution is refused if it
   would give one judge two marks on a ride.

@@ -106,7 +106,10 @@ breaks a rule isn't saved, and a heat that has a judge in two seats isn't read.
 - **Plans and the clock.** Only an organizer can change the judges or plan a heat. Its surfers,
   length, penalty and number of judges then stay as they are. Only its officials can work its clock,
   log a ride or make it final. It starts once, can only be cut short, and can't be removed once it
-  has started.
+  has started. A heat that was stopped stays ended, whatever the clock says later.
+- **Waves.** A wave is only logged if its time is inside the heat, and no stop leaves it outside.
+  Any wave that one of its surfers has caught in a heat can be logged, for that surfer and that
+  time, until the heat is full or final.
 - **Final heats.** A final heat has ended, has no ride that awaits a mark and no flag that awaits a
   ruling, and never changes. Once a heat has ended with nothing outstanding, it can be made final.
 
@@ -114,7 +117,9 @@ breaks a rule isn't saved, and a heat that has a judge in two seats isn't read.
 
 - That each route accepts a valid request, saves what was asked for, and replies with the right
   status and JSON. A server that refused everything would keep the rules about stored data too.
-- That a wave has to be caught during the heat, the quotas, tokens, and who may read.
+- The quotas, tokens, who may read, and that a heat's judges exist.
+- That a new flag from the head judge awaits a ruling like any other, and that a ruling or a void
+  changes just the flag or ride that was named, as was asked.
 - That no reply to a colleague, a substitute, a judge who has left, a head judge or an organizer
   differs with a sealed mark, and that a last mark which fails to save shows nobody the others.
 - That acknowledged marks survive crashes and disk faults, and that callers who act at once lose
