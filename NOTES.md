@@ -1,25 +1,7 @@
 # Notes
 
 ## Open questions for the owner
-- **Should a penalty cost anything to a surfer with only one wave?** The spec takes it from the
-  second-best wave, so today it costs nothing until they have a second.
-- **What does a second upheld flag against one surfer do?** Today each takes the organizer's share
-  again, up to the whole second-best wave, and nobody is disqualified. So if two judges flag one
-  incident, the head judge should uphold one flag and dismiss the other.
-- **Does "any judge" include one who isn't working that heat?** Today only its panel and its head
-  judge may flag, so a judge who has been substituted can't flag what they saw before they left.
-- **Can organizers be trusted not to judge?** No reply shows them a sealed mark, but they hand out
-  the judges' tokens, so one could sign in as a judge. Even in mid-heat, one can replace a judge's
-  token and use the new one to read or change that judge's sealed mark. Don't give a judge an
-  organizer's token.
-- **May a head judge also be on the panel?** Today they may. A correction can't be blind, since the
-  panel has seen each other's marks for that wave. So a head judge who marks could see the others',
-  void the ride, and have the wave marked again. The alternative is to keep them off the panel.
-- **Should a wave that's logged twice be refused?** Today it's two rides, even with the same surfer
-  and time, and if the panel marks both, it can be the surfer's best two waves. The head judge has
-  to void one. Refusing equal times would catch a repeated request, but not two officials who each
-  log the wave.
-- **Is one server one contest?** Today it is: all organizers share all judges and heats.
+None.
 
 ## Rules that must always hold
 1. Nobody can see or work out another judge's mark for a ride until the whole panel's are in, not
@@ -33,13 +15,29 @@
    ride or a flag is never dropped or moved to another surfer to get round that.
 6. Only I can give or change my mark, and nobody can change it once the marks are shown.
 7. Whatever the service has acknowledged survives a crash.
+8. One incident costs a surfer one penalty, however many flags for it are upheld, and in whatever
+   order they're ruled on.
+9. A ride is never logged less than 10 seconds from one of the same surfer's that isn't void, unless
+   an official said that it's another wave, even when two officials log it at once.
+10. A heat that was saved before incidents had numbers keeps its penalties, totals and places.
 
 ## Other rules
 - Sealed marks are hidden from the head judge and the organizers too. Who has marked isn't hidden.
 - Once a ride is scored, everyone who's signed in sees which judge gave which mark.
-- The head judge doesn't mark, unless the organizer also puts them on the panel.
+- One server is one contest: all organizers share all judges and heats.
+- The head judge may sit on the panel, and doesn't mark unless the organizer puts them there.
+- Only a heat's present panel and its head judge can flag, so a judge who has been substituted
+  can't.
 - A score is rounded to the nearest hundredth, with a half going up. A penalty is rounded down.
-- A missing wave counts as 0.
+- A missing wave counts as 0, so a penalty costs nothing until the surfer has a second wave.
+- Upheld flags against one surfer that have the same `incident` number are one incident. Each
+  incident takes the organizer's share once, up to the whole second-best wave. Nobody is
+  disqualified.
+- If a flag is upheld with no `incident`, or a null one, it keeps its number if it's already upheld.
+  Any other gets 1 if no flag against that surfer stands upheld, and is otherwise refused with 409
+  `incident_needed`.
+- Flags that were upheld before incidents had numbers are separate incidents, numbered from 1 for
+  each surfer in the flags' order.
 - A penalty follows whichever wave is second best, and the third doesn't replace a penalized one.
 - Ties: equal totals are split by the best wave, then the third best, the fourth and so on. Surfers
   who are still level share a place.
@@ -56,7 +54,14 @@
 - A heat that was stopped can't be started again, and stays ended even if the server's clock is set
   back. Any other heat goes by that clock until it's final, so setting it back gives the heat more
   time, even if its time had run out. A heat can't be final before it has ended.
-- The head judge can reverse a ruling until the heat is final.
+- A ride is refused with 409 `already_logged` if that surfer has one in the heat that isn't void and
+  was caught less than 10 seconds before or after it, unless it's sent with `"another_wave": true`.
+  The message names the lowest-numbered such ride. Rides that were saved before this rule stay.
+- The head judge can reverse a ruling, or change a flag's number by ruling again, until the heat is
+  final. Dismissing a flag clears its number.
+- `already_logged` and `incident_needed` come after every other refusal. An `incident` that isn't a
+  whole number from 1 up, or is sent with "dismissed", makes a bad body. Like any other, that gets
+  400 before the heat is looked at.
 - A heat's surfers, length and penalty are fixed when it's planned. To mend them, remove the heat
   before it starts, and plan another.
 - Two surfers in a heat can't have names that differ only in case or in spaces at either end. A ride
