@@ -15,6 +15,9 @@ the rules for ties, corrections and absent judges.
 (127.0.0.1) and `PORT` (8080), and saves to the folder `DATA` (data). If you deploy it, set `HOSTS`
 to the names that it answers to.
 
+Organizers are trusted. They hand out the judges' tokens, and so could sign in as any judge and read
+or change that judge's sealed marks. So an organizer mustn't judge.
+
 This judges a short heat, in bash:
 
     call() { curl -s -X "$2" "127.0.0.1:8080$3" -H "Authorization: Bearer $1" --json "${4-}"; echo; }
@@ -55,7 +58,7 @@ judge, and "officials" are the organizers and that heat's head judge.
 | `POST /heats/:id/substitutions` | organizers | `{leaving, joining}` replaces a judge on the panel |
 | `PUT /heats/:id/head-judge` | organizers | `{judge}` |
 | `POST /heats/:id/start`, `/stop` | officials | Starts the clock, or ends the heat early |
-| `POST /heats/:id/rides` | officials | `{surfer}`, and `caught_at` (RFC 3339) if that wasn't just now |
+| `POST /heats/:id/rides` | officials | `{surfer}`, `caught_at` (RFC 3339) if that wasn't just now, and an optional `another_wave` |
 | `GET /heats/:id/rides`, `/rides/:n` | anyone | Whose marks a ride is `awaiting`, or its `marks` and `score` |
 | `PUT /heats/:id/rides/:n/mark` | the panel | `{mark}` gives or corrects your mark |
 | `GET /heats/:id/rides/:n/mark` | anyone | Your own mark, or 404 |
@@ -68,6 +71,10 @@ judge, and "officials" are the organizers and that heat's head judge.
 
 A refusal looks like `{"error":"marks_outstanding","message":"Ride 3 awaits a mark."}`. To retry a
 write safely, send it with an `Idempotency-Key` header.
+
+A ride that's less than 10 seconds from one of the same surfer's that isn't void gets 409
+`already_logged`. If you know that it's a different wave, send `"another_wave": true`. A wave that's
+logged twice with times 10 seconds or more apart isn't noticed, and still has to be voided.
 
 A heat has 2 to 8 surfers, a panel of 3 to 9, and 1 to 240 minutes. It can have 300 rides, and 20
 flags from each judge. A mark is 0 to 10, with up to two decimal places. A name has up to 80

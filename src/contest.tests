@@ -57,9 +57,10 @@ pub fn running_heat(
   heat
 }
 
-// Logs a ride, and returns its path.
+// Logs a ride, however soon after the surfer's last, and returns its path.
 pub fn TestHeat.ride(self, surfer: Str) -> Text {
-  added = organizer().post("{@path}/rides", json.object().put("surfer", surfer).finish())
+  body = json.object().put("surfer", surfer).put("another_wave", true).finish()
+  added = organizer().post("{@path}/rides", body)
   expect added.status() == 201
   "{@path}/rides/{added.int_at("number")}"
 }

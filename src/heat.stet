@@ -43,6 +43,9 @@ pub data Flag {
 const max_rides = 300
 const max_flags_per_judge = 20
 
+// Two of a surfer's rides that are closer than this are taken for one wave.
+const min_wave_gap = 10s
+
 // Rides and flags are numbered from 1, and are never removed.
 pub type Heat {
   pub readonly plan: Plan,
@@ -174,20 +177,49 @@ fn Heat.check_surfer(self, surfer: Str) {
   }
 }
 
-// If the ride has no `given_time`, its wave was caught just now.
-pub fn Heat.add_ride(edit self, surfer: Str, given_time: Moment?, now: Moment) {
-  // A wave can be caught just now while the heat runs, and never once it has ended.
+fn Heat.check_not_logged(self, surfer: Str, caught_at: Moment) {
+  same_wave = @rides.find_where(ride => {
+    ride.surfer == surfer
+      and ride.judging is not :void
+      and (ride.caught_at - caught_at).abs() < min_wave_gap
+  })
+
+  if same_wave is some(at) {
+    fail error.conflict("That wave is already logged as ride {at + 1}.", code: "already_logged")
+  }
+}
+
+// Whether each of the surfer's rides is void, or at least 10 seconds from this time.
+spec fn is_clear_of(rides: [Ride], surfer: Str, time: Moment) -> Bool {
+  every ride in rides {
+    if ride.surfer == surfer and ride.judging is not :void {
+      time - ride.caught_at >= 10s or ride.caught_at - time >= 10s
+    }
+  }
+}
+
+// If the ride has no `given_time`, its wave was caught just now. `is_another_wave` is an official's
+// word that it's none of the waves that have been logged.
+pub fn Heat.add_ride(
+  edit self,
+  surfer: Str,
+  given_time: Moment?,
+  now: Moment,
+  is_another_wave: Bool = false,
+) {
+  // A new wave can be caught just now while the heat runs, and never once it has ended.
   claim if given_time is none {
     succeeds
       == ((old self).status(now) is :running
         and old @period is some(period)
         and period.started_at <= now
         and (old @plan.surfers).any(name => name == surfer)
-        and (old @rides).size < max_rides)
+        and (old @rides).size < max_rides
+        and (is_another_wave or is_clear_of(old @rides, surfer, now)))
   }
 
-  // Any wave that a surfer has caught in the heat can be logged while there's room, and none that's
-  // yet to come. `now` stands for its whole millisecond, since the store gives no finer time.
+  // Any new wave that a surfer has caught in the heat can be logged while there's room, and none
+  // that's yet to come. `now` stands for its whole millisecond, as the store gives no finer time.
   claim if given_time is some(time) {
     succeeds
       == (not old @is_final
@@ -195,7 +227,8 @@ pub fn Heat.add_ride(edit self, surfer: Str, given_time: Moment?, now: Moment) {
         and period.started_at <= time < period.ends_at
         and (time.ms() <= now.ms() or (old self).status(now) is :ended)
         and (old @plan.surfers).any(name => name == surfer)
-        and (old @rides).size < max_rides)
+        and (old @rides).size < max_rides
+        and (is_another_wave or is_clear_of(old @rides, surfer, time)))
   }
 
   // It adds one ride, for that surfer and that wave.
@@ -204,6 +237,11 @@ pub fn Heat.add_ride(edit self, surfer: Str, given_time: Moment?, now: Moment) {
       and @rides.last() is some(added)
       and added.surfer == surfer
       and added.caught_at == (given_time else now)
+  }
+
+  // Nobody gets two rides for one wave, unless an official said that they're two.
+  claim if succeeds and not is_another_wave and @rides.last() is some(added) {
+    is_clear_of(@rides[..@rides.size - 1], added.surfer, added.caught_at)
   }
 
   @check_not_final()
@@ -224,6 +262,7 @@ pub fn Heat.add_ride(edit self, surfer: Str, given_time: Moment?, now: Moment) {
     fail error.conflict("A heat can have {max_rides} rides.", code: "too_many_rides")
   }
 
+  if not is_another_wave { @check_not_logged(surfer, caught_at) }
   @rides.push(Ride { surfer, caught_at, judging: :open(@plan.panel.map(judge => Seat { judge })) })
 }
 

@@ -21,8 +21,7 @@ pub fn forged(heat: Heat, tamper: fn(edit Forgery)) -> Heat {
   Heat { plan, period, rides, flags, is_final }
 }
 
-// The store gives the time of a change in whole milliseconds, and many clients send microseconds.
-test "a wave can be logged in the millisecond that it was caught, but no sooner" {
+fn started_heat(started_at: Moment) -> Heat {
   var heat = Heat(Plan {
     name: "Final",
     surfers: ["Kai", "Leo"],
@@ -32,9 +31,25 @@ test "a wave can be logged in the millisecond that it was caught, but no sooner"
     penalty_percent: 50,
   })
 
+  heat.start(started_at)
+  heat
+}
+
+// The store gives the time of a change in whole milliseconds, and many clients send microseconds.
+test "a wave can be logged in the millisecond that it was caught, but no sooner" {
   now = Moment.epoch()
-  heat.start(now - 1m)
+  var heat = started_heat(now - 1m)
   heat.add_ride("Kai", now + each(0us, 1us, 999us), now)
-  expect heat.add_ride("Kai", now + 1ms, now) fails error.Error { status: 409, .. }
+  expect heat.add_ride("Leo", now + 1ms, now) fails error.Error { status: 409, .. }
   expect heat.rides.size == 1
+}
+
+test "a full heat says that it's full, even of a wave that's already logged" {
+  now = Moment.epoch()
+  var heat = started_heat(now - 1m)
+  for _ in 0..max_rides { heat.add_ride("Kai", none, now, is_another_wave: true) }
+  expect heat.add_ride("Kai", none, now, is_another_wave: each(false, true)) fails error.Error {
+    code: "too_many_rides",
+    ..,
+  }
 }

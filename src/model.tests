@@ -1,6 +1,7 @@
 // Runs generated steps on the server and on a plain model of the spec, and compares them after each
 // one. The model counts in hundredths, and calls nothing of the server's.
 import json
+import time
 import server/scenarios { Reply, kill, start, wait }
 import ./contest { Judge, TestHeat, new_judge, organizer, running_heat, surfers, with_server }
 
@@ -16,8 +17,11 @@ const head = 0
 type Hundredths = Int where 0 <= it <= 1000
 type Pick = Int where 0 <= it <= 2  // counts back from the latest ride or flag
 
+// A wave is caught this many times 5 seconds into the heat, so that waves are often close.
+type WaveTime = Int where 0 <= it <= 4
+
 type Step =
-  | ride(Surfer)
+  | ride(Surfer, WaveTime, is_another_wave: Bool)
   | mark(Person, Pick, Hundredths)
   | mark_owed(Pick, [Hundredths; 9])
   | scored_ride(Surfer, [Hundredths; 9])
@@ -33,6 +37,7 @@ type Share = Int where 0 <= it <= 100
 
 data ModelRide {
   surfer: Text,
+  seconds_in: Int,
   owed_by: List<Int>,
   marks: Map<Int, Int> = Map(),
   is_void: Bool = false,
@@ -133,15 +138,23 @@ fn Model.agrees(self, reply: Reply, is_allowed: Bool) -> Bool {
 
 fn Model.take_step(edit self, step: Step) {
   match step {
-    :ride(drawn) => {
-      surfer = @surfer(drawn)
+    :ride(drawn, wave_time, is_another_wave) => {
+      (surfer, seconds_in) = (@surfer(drawn), wave_time * 5)
+      started_at =
+        time.parse(organizer().get(@heat.path).text_at("started_at")) else panic("that's a time")
 
-      // The wave was caught as the heat began, so it can be logged after the heat has been stopped.
+      // The wave was caught in the first minute, so it can be logged after the heat is stopped.
       body = json.object()
         .put("surfer", surfer)
-        .put("caught_at", organizer().get(@heat.path).text_at("started_at"))
-      if @agrees(organizer().post("{@heat.path}/rides", body.finish()), true) {
-        @rides.push(ModelRide { surfer, owed_by: @panel })
+        .put("caught_at", started_at + 1s * seconds_in)
+        .put("another_wave", is_another_wave)
+      is_logged = @rides.any(ride => {
+        ride.surfer == surfer and not ride.is_void and -10 < ride.seconds_in - seconds_in < 10
+      })
+
+      reply = organizer().post("{@heat.path}/rides", body.finish())
+      if @agrees(reply, is_another_wave or not is_logged) {
+        @rides.push(ModelRide { surfer, seconds_in, owed_by: @panel })
       }
     }
     :mark(drawn, pick, mark) => {
@@ -159,7 +172,7 @@ fn Model.take_step(edit self, step: Step) {
       for at, person in copy ride.owed_by { @take_step(:mark(person, pick, marks[at])) }
     }
     :scored_ride(surfer, marks) => {
-      @take_step(:ride(surfer))
+      @take_step(:ride(surfer, 0, true))
       @take_step(:mark_owed(0, marks))
     }
     :void(pick) => {
@@ -310,9 +323,9 @@ test "a panel of each size scores a ride as the model does, after a substitution
     var model = Model(surfer_count: 2, panel_size, percent: 50)
     marks: [Hundredths; 9] = [701, 1000, 0, 702, 1000, 0, 333, 555, 818]
     steps: List<Step> = [
-      :ride(0),
+      :ride(0, 0, false),
       :mark(2, 0, 450),
-      :ride(1),
+      :ride(1, 0, false),
       :substitute(2, 1),
       :mark_owed(0, marks),
       :mark_owed(1, marks),

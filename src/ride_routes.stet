@@ -18,12 +18,17 @@ pub fn add(edit router: http.Router<Text>) {
 }
 
 // A ride that's logged after the heat has ended needs its `caught_at`.
-data NewRide is Json { surfer: Text, caught_at: Moment? }
+data NewRide is Json { surfer: Text, caught_at: Moment?, another_wave: Bool = false }
 
 fn add_ride(caller: SignedIn<Text>, request: Request, id: Str, new: NewRide) -> Response {
   database.write(request, caller, (state, tx) => {
-    heat =
-      change_heat(edit state, tx, id, :run, it => it.add_ride(new.surfer, new.caught_at, tx.now))
+    heat = change_heat(
+      edit state,
+      tx,
+      id,
+      :run,
+      it => it.add_ride(new.surfer, new.caught_at, tx.now, new.another_wave),
+    )
     http.json_of(201, ride_view(heat, heat.rides.size))
   })
 }

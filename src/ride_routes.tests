@@ -26,10 +26,10 @@ test "an official logs a ride, which then awaits the whole panel" {
   })
 }
 
-fn log_at(heat: TestHeat, caught_at: Moment) -> Reply {
+fn log_at(heat: TestHeat, caught_at: Moment, surfer: Str = "Kai") -> Reply {
   organizer().post(
     "{heat.path}/rides",
-    json.object().put("surfer", "Kai").put("caught_at", caught_at).finish(),
+    json.object().put("surfer", surfer).put("caught_at", caught_at).finish(),
   )
 }
 
@@ -61,6 +61,84 @@ fn expect_can_log_again(heat: TestHeat, logged: Reply) {
   expect heat.head.client.post("{heat.path}/rides/{logged.int_at("number")}/void", "").status()
     == 200
   expect log_at(heat, time_at(logged, "caught_at")).status() == 201
+}
+
+fn expect_already_logged(reply: Reply, number: Int) {
+  expect refusal(reply) == "409 already_logged"
+  expect reply.text_at("message") == "That wave is already logged as ride {number}."
+}
+
+test "a ride under 10 seconds from the same surfer's is refused, unless it's another wave" {
+  with_server(() => {
+    heat = running_heat()
+    started = time_at(organizer().get(heat.path), "started_at")
+    wait(2m)
+    expect log_at(heat, started + 60s).int_at("number") == 1
+    for offset in [60s, 69.999s, 50.001s, 70s - 1us, 50s + 1us] {
+      expect_already_logged(log_at(heat, started + offset), 1)
+    }
+
+    expect log_at(heat, started + 60s, "Leo").int_at("number") == 2
+    expect log_at(heat, started + 70s).int_at("number") == 3
+    expect log_at(heat, started + 50s).int_at("number") == 4
+
+    // The lowest number is named, and not the nearest ride or the earliest.
+    for offset in [65s, 69s, 51s] { expect_already_logged(log_at(heat, started + offset), 1) }
+    expect_already_logged(log_at(heat, started + 75s), 3)
+
+    for another_wave in [false, true] {
+      body = json.object()
+        .put("surfer", "Kai")
+        .put("caught_at", started + 65s)
+        .put("another_wave", another_wave)
+      reply = organizer().post("{heat.path}/rides", body.finish())
+      if another_wave {
+        expect reply.int_at("number") == 5
+      } else {
+        expect_already_logged(reply, 1)
+      }
+    }
+
+    // A ride that's scored still stands in the way, but one that's void doesn't.
+    for judge in heat.panel {
+      expect judge.mark("{heat.path}/rides/1", "9").status() == 200
+    }
+
+    expect_already_logged(log_at(heat, started + 60s), 1)
+    expect heat.head.client.post("{heat.path}/rides/1/void", "").status() == 200
+    expect_already_logged(log_at(heat, started + 60s), 5)
+  })
+}
+
+test "when two officials log a wave at once, it's one ride" {
+  with_server(() => {
+    heat = running_heat()
+    (rides, officials) = ("{heat.path}/rides", [organizer(), heat.head.client])
+    replies = simulate(
+      only: [],
+      () => tasks.map_index(2, at => officials[at].post(rides, `{"surfer":"Kai"}`)),
+    ).sorted_by(reply => reply.status())
+
+    expect replies[0].status() == 201
+    expect_already_logged(replies[1], 1)
+    expect organizer().get(rides).int_at("rides.size") == 1
+    expect_can_log_again(heat, replies[0])
+  })
+}
+
+test "any other reason to refuse a ride comes before its wave being logged already" {
+  with_server(() => {
+    heat = running_heat()
+    (rides, kai) = ("{heat.path}/rides", `{"surfer":"Kai"}`)
+    caught_at = time_at(organizer().get(heat.scored_ride("Kai", "9")), "caught_at")
+    expect refusal(heat.panel[0].client.post(rides, kai)) == "403 not_allowed"
+    expect refusal(log_at(heat, caught_at + 5s)) == "409 outside_heat"
+    expect organizer().post("{heat.path}/stop", "").status() == 200
+    expect refusal(organizer().post(rides, kai)) == "409 outside_heat"
+    expect_already_logged(log_at(heat, caught_at), 1)
+    expect heat.finalize().status() == 200
+    expect refusal(log_at(heat, caught_at)) == "409 heat_final"
+  })
 }
 
 test "a ride that's logged as the heat is stopped is either refused or inside the heat" {

@@ -39,7 +39,7 @@ fn sample_state(mark: Mark = 5) -> State {
   var done = copy over
   done.finalize(now)
   live.start(now - 1m)
-  for _ in 0..4 { live.add_ride("Kai", now - 1s, now) }
+  for _ in 0..4 { live.add_ride("Kai", now - 1s, now, is_another_wave: true) }
   live.void_ride(3)
   live.add_flag("ann", "Kai", "", now)
   state.heats.put("live", live)

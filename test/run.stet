@@ -69,7 +69,7 @@ fn main() {
   send(head, "POST", "/heats/{id}/start", "")
 
   // The panel's marks are 1 to 9, so each ride scores 5.
-  ride = json.object().put("surfer", surfers[0]).finish()
+  ride = json.object().put("surfer", surfers[0]).put("another_wave", true).finish()
   for number in 1..=max_rides {
     send(head, "POST", "/heats/{id}/rides", ride)
     _ = tasks.map_index(
