@@ -64,13 +64,17 @@ judge, and "officials" are the organizers and that heat's head judge.
 | `GET /heats/:id/rides/:n/mark` | anyone | Your own mark, or 404 |
 | `POST /heats/:id/rides/:n/void` | head judge | Cancels a ride |
 | `POST /heats/:id/flags` | the panel, head judge | `{surfer}`, who interfered, and an optional `note` |
-| `GET /heats/:id/flags` | anyone | The flags and their rulings |
-| `PUT /heats/:id/flags/:n/ruling` | head judge | `{ruling}` is "upheld" or "dismissed" |
-| `GET /heats/:id/standings` | anyone | Each surfer's `place`, `best`, `second`, `penalty` and `total` |
+| `GET /heats/:id/flags` | anyone | The flags, each with its `ruling` and `incident` |
+| `PUT /heats/:id/flags/:n/ruling` | head judge | `{ruling}` is "upheld" or "dismissed". "upheld" takes an optional `incident` |
+| `GET /heats/:id/standings` | anyone | Each surfer's `place`, `best`, `second`, `incidents`, `penalty` and `total` |
 | `POST /heats/:id/finalize` | officials | Makes the heat final, and returns the standings |
 
 A refusal looks like `{"error":"marks_outstanding","message":"Ride 3 awaits a mark."}`. To retry a
 write safely, send it with an `Idempotency-Key` header.
+
+Several judges may flag one incident. Uphold their flags with the same `incident`, a whole number
+from 1 up, and the surfer gets one penalty. A surfer's first upheld flag needs no number, and gets
+1. While it stands, any other against them needs one, or gets 409 `incident_needed`.
 
 A ride that's less than 10 seconds from one of the same surfer's that isn't void gets 409
 `already_logged`. If you know that it's a different wave, send `"another_wave": true`. A wave that's

@@ -88,6 +88,33 @@ pub fn Judge.rule(self, flag: Str, ruling: Str) -> Reply {
   @client.put("{flag}/ruling", json.object().put("ruling", ruling).finish())
 }
 
+// `incident` is JSON.
+pub fn Judge.uphold(self, flag: Str, incident: Str) -> Reply {
+  @client.put("{flag}/ruling", "\{\"ruling\":\"upheld\",\"incident\":{incident}}")
+}
+
+// Such as "upheld 1, pending null", which is each flag's ruling and incident.
+pub fn TestHeat.rulings(self) -> Text {
+  shown = @head.client.get("{@path}/flags")
+  rows = List.filled_by(shown.int_at("flags.size"), at => {
+    "{shown.text_at("flags.{at}.ruling")} {shown.json_at("flags.{at}.incident")}"
+  })
+
+  rows.join(", ")
+}
+
+// Such as "Leo 0 0.00, Kai 2 6.00", which is each surfer's incidents and penalty.
+pub fn TestHeat.penalties(self) -> Text {
+  shown = @head.client.get("{@path}/standings")
+  rows = List.filled_by(shown.int_at("standings.size"), at => {
+    row = "standings.{at}"
+    surfer = shown.text_at("{row}.surfer")
+    "{surfer} {shown.int_at("{row}.incidents")} {shown.json_at("{row}.penalty")}"
+  })
+
+  rows.join(", ")
+}
+
 // Such as "1 Leo 9.00, 2 Kai 8.50".
 pub fn TestHeat.standings(self) -> Text {
   shown = @head.client.get("{@path}/standings")

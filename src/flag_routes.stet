@@ -4,7 +4,7 @@ import json { Json }
 import server/http { Request, Response, SignedIn }
 import server/verbs { Verbs }
 import ./access { change_heat }
-import ./heat { Note, Ruling }
+import ./heat { Incident, Note }
 import ./state { database }
 import ./views { FlagView, flag_view }
 
@@ -40,7 +40,9 @@ fn list_flags(_: SignedIn<Text>, request: Request, id: Str) -> FlagList {
 
 // A ruling can be reversed, but not put back to pending.
 type Decision = upheld | dismissed
-data NewRuling is Json { ruling: Decision }
+
+data NewRuling is Json { ruling: Decision, incident: Incident? }
+  where ruling is :upheld or incident is none, "only an upheld flag can have an incident"
 
 fn rule_on_flag(
   caller: SignedIn<Text>,
@@ -49,13 +51,12 @@ fn rule_on_flag(
   flag: Int,
   new: NewRuling,
 ) -> Response {
-  ruling: Ruling = match new.ruling {
-    :upheld => :upheld
-    :dismissed => :dismissed
-  }
-
   database.write(request, caller, (state, tx) => {
-    heat = change_heat(edit state, tx, id, :rule, it => it.rule(flag, ruling))
+    heat = change_heat(edit state, tx, id, :rule, it => match new.ruling {
+      :upheld => it.uphold(flag, new.incident)
+      :dismissed => it.dismiss(flag)
+    })
+
     http.json_of(200, flag_view(heat, flag))
   })
 }

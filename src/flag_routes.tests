@@ -1,5 +1,8 @@
+import tasks
 import server/scenarios
-import ./contest { Judge, new_judge, organizer, planned_heat, refusal, running_heat, with_server }
+import ./contest {
+  Judge, TestHeat, new_judge, organizer, planned_heat, refusal, running_heat, with_server,
+}
 
 with scenarios
 
@@ -52,7 +55,8 @@ test "a flag costs the organizer's share of the second wave, only while it's uph
     expect heat.head.rule(flag, "upheld").text_at("ruling") == "upheld"
     expect heat.standings() == "1 Leo 10.00, 2 Kai 9.50"
     expect organizer().get(standings).json_at("standings.1")
-      == `{"place":2,"surfer":"Kai","best":8.00,"second":6.00,"penalty":4.50,"total":9.50}`
+      == `{"place":2,"surfer":"Kai","best":8.00,"second":6.00,"incidents":1,`
+        + `"penalty":4.50,"total":9.50}`
 
     // The same ruling again isn't a second penalty, and the penalty follows the second-best wave.
     expect heat.head.rule(flag, "upheld").status() == 200
@@ -74,5 +78,108 @@ test "only the heat's own head judge rules" {
 
     expect heat.head.rule(flag, "pending").status() == 400
     expect heat.head.rule("{heat.path}/flags/2", "upheld").status() == 404
+  })
+}
+
+// Kai has 8 and 6, and Leo has 5 and 4. Also returns three flags against Kai, which await rulings.
+fn flagged_heat(penalty_percent: Int = 50) -> (TestHeat, List<Text>) {
+  heat = running_heat(penalty_percent: penalty_percent)
+  for (surfer, mark) in [("Kai", "8"), ("Kai", "6"), ("Leo", "5"), ("Leo", "4")] {
+    _ = heat.scored_ride(surfer, mark)
+  }
+
+  (heat, List.filled_by(3, _ => heat.flag("Kai")))
+}
+
+test "an incident costs one penalty, for as long as any of its flags is upheld" {
+  with_server(() => {
+    (heat, flags) = flagged_heat()
+    expect heat.head.rule(flags[0], "upheld").int_at("incident") == 1
+    expect heat.penalties() == "Kai 1 3.00, Leo 0 0.00"
+    expect heat.standings() == "1 Kai 11.00, 2 Leo 9.00"
+    expect refusal(heat.head.rule(flags[1], "upheld")) == "409 incident_needed"
+    expect heat.rulings() == "upheld 1, pending null, pending null"
+
+    for flag in flags[1..] { expect heat.head.uphold(flag, "1").int_at("incident") == 1 }
+    for flag in flags {
+      expect heat.penalties() == "Kai 1 3.00, Leo 0 0.00"
+      expect heat.standings() == "1 Kai 11.00, 2 Leo 9.00"
+      expect heat.head.rule(flag, "dismissed").json_at("incident") == "null"
+    }
+
+    expect heat.penalties() == "Kai 0 0.00, Leo 0 0.00"
+    expect heat.standings() == "1 Kai 14.00, 2 Leo 9.00"
+  })
+}
+
+test "each of a surfer's incidents costs a penalty, and the head judge can renumber a flag" {
+  with_server(() => {
+    (heat, flags) = flagged_heat(penalty_percent: 40)
+    for at, incident in ["1", "5", "5"] {
+      expect heat.head.uphold(flags[at], incident).json_at("incident") == incident
+    }
+
+    expect heat.penalties() == "Kai 2 4.80, Leo 0 0.00"
+    expect heat.head.rule(flags[2], "upheld").int_at("incident") == 5
+    expect heat.standings() == "1 Kai 9.20, 2 Leo 9.00"
+
+    expect heat.head.uphold(flags[2], "2").int_at("incident") == 2
+    expect heat.penalties() == "Leo 0 0.00, Kai 3 6.00"
+    expect heat.standings() == "1 Leo 9.00, 2 Kai 8.00"
+
+    expect heat.head.rule(heat.flag("Leo"), "upheld").int_at("incident") == 1
+    expect heat.penalties() == "Kai 3 6.00, Leo 1 1.60"
+    expect heat.standings() == "1 Kai 8.00, 2 Leo 7.40"
+  })
+}
+
+test "a flag that was dismissed doesn't get its old number back" {
+  with_server(() => {
+    (heat, flags) = flagged_heat()
+    for flag in flags[..2] { expect heat.head.uphold(flag, "7").status() == 200 }
+    expect heat.head.rule(flags[0], "dismissed").status() == 200
+    expect refusal(heat.head.rule(flags[0], "upheld")) == "409 incident_needed"
+    expect heat.head.rule(flags[1], "dismissed").status() == 200
+    expect heat.head.uphold(flags[0], "null").status() == 200
+    expect heat.rulings() == "upheld 1, dismissed null, pending null"
+  })
+}
+
+test "an incident is a whole number from 1 up, and a dismissal can't have one" {
+  with_server(() => {
+    (heat, flags) = flagged_heat()
+    for incident in ["0", "-1", "1.5", `"1"`, "1e99"] {
+      expect heat.head.uphold(flags[0], incident).status() == 400
+    }
+
+    dismissal = `{"ruling":"dismissed","incident":1}`
+    expect heat.head.client.put("{flags[0]}/ruling", dismissal).status() == 400
+    expect heat.rulings() == "pending null, pending null, pending null"
+    expect heat.head.uphold(flags[0], "{Int.max_value()}").int_at("incident") == Int.max_value()
+  })
+}
+
+test "any other reason to refuse a ruling comes before its needing an incident" {
+  with_server(() => {
+    (heat, flags) = flagged_heat()
+    expect heat.head.rule(flags[0], "upheld").status() == 200
+    expect refusal(heat.panel[0].rule(flags[1], "upheld")) == "403 not_allowed"
+    expect heat.head.rule("{heat.path}/flags/4", "upheld").status() == 404
+
+    for flag in flags[1..] { expect heat.head.rule(flag, "dismissed").status() == 200 }
+    expect organizer().post("{heat.path}/stop", "").status() == 200
+    expect heat.finalize().status() == 200
+    expect refusal(heat.head.rule(flags[1], "upheld")) == "409 heat_final"
+    expect refusal(heat.head.uphold(flags[0], "2")) == "409 heat_final"
+  })
+}
+
+test "when flags are upheld at once with no incident, only one of them gets a number" {
+  with_server(() => {
+    (heat, flags) = flagged_heat()
+    replies =
+      simulate(only: [], () => tasks.map_index(3, at => heat.head.rule(flags[at], "upheld")))
+    expect replies.map(reply => reply.status()).sorted() == [200, 409, 409]
+    expect heat.penalties() == "Kai 1 3.00, Leo 0 0.00"
   })
 }

@@ -1,4 +1,6 @@
 // One heat, and the ways in which it can change. It knows nothing of callers or of the store.
+part heat_v1
+
 import error
 import json { Json }
 import unicode
@@ -28,7 +30,10 @@ pub data Plan is Json {
 pub data Period { started_at: Moment, ends_at: Moment }
 
 pub type Note = Text where it.char_count() <= 200, "can have up to 200 characters"
-pub type Ruling = pending | upheld | dismissed
+
+// Upheld flags against one surfer that have the same number are for one incident.
+pub type Incident = Int where it >= 1
+pub type Ruling = pending | upheld(Incident) | dismissed
 
 // A judge's report that `surfer` hindered one who had the right of way.
 pub data Flag {
@@ -37,6 +42,11 @@ pub data Flag {
   raised_by: Text,
   raised_at: Moment,
   ruling: Ruling = :pending,
+}
+
+pub fn Flag.incident(self) -> Incident? {
+  :upheld(incident) = @ruling else return none
+  incident
 }
 
 // A heat is saved as one row, so it has quotas, far above what a real one needs.
@@ -77,7 +87,10 @@ pub type Heat {
   claim every ride in @rides { @plan.surfers.any(surfer => surfer == ride.surfer) }
   claim every flag in @flags { @plan.surfers.any(surfer => surfer == flag.surfer) }
 
-pub Heat is store.Row
+pub Heat is store.Row {
+  version = 2
+  fn upgrade(take old: HeatV1) -> Heat { old.upgraded() }
+}
 
 pub fn Heat.new(plan: Plan) -> Heat {
   claim if succeeds { result.plan == plan and result.period is none }
@@ -297,9 +310,32 @@ pub fn Heat.add_flag(edit self, judge: Str, surfer: Str, note: Note, now: Moment
   @flags.push(Flag { surfer, note, raised_by: judge, raised_at: now })
 }
 
-pub fn Heat.rule(edit self, number: Int, ruling: Ruling) {
+pub fn Heat.uphold(edit self, number: Int, given_incident: Incident?) {
   @check_not_final()
-  @flags[index_of(number, @flags.size)].ruling = ruling
+  at = index_of(number, @flags.size)
+  incident = given_incident else @flags[at].incident() else @first_incident(@flags[at].surfer)
+  @flags[at].ruling = :upheld(incident)
+}
+
+// Once a surfer has an incident, only the head judge knows whether a flag is for the same one.
+fn Heat.first_incident(self, surfer: Str) -> Incident {
+  if @flags.any(flag => flag.surfer == surfer and flag.ruling is :upheld(_)) {
+    fail error.conflict(
+      "A flag against that surfer is already upheld, so say which incident this one is for.",
+      code: "incident_needed",
+    )
+  }
+
+  1
+}
+
+pub fn Heat.dismiss(edit self, number: Int) {
+  @check_not_final()
+  @flags[index_of(number, @flags.size)].ruling = :dismissed
+}
+
+pub fn Heat.incident_count(self, surfer: Str) -> Size {
+  Set.of(@flags.filter(flag => flag.surfer == surfer).filter_map(flag => flag.incident())).size
 }
 
 // ## Absent judges

@@ -20,6 +20,8 @@ type Pick = Int where 0 <= it <= 2  // counts back from the latest ride or flag
 // A wave is caught this many times 5 seconds into the heat, so that waves are often close.
 type WaveTime = Int where 0 <= it <= 4
 
+type Incident = Int where 1 <= it <= 3
+
 type Step =
   | ride(Surfer, WaveTime, is_another_wave: Bool)
   | mark(Person, Pick, Hundredths)
@@ -27,7 +29,8 @@ type Step =
   | scored_ride(Surfer, [Hundredths; 9])
   | void(Pick)
   | flag(Person, Surfer)
-  | rule(Pick, Bool)
+  | uphold(Pick, Incident?)
+  | dismiss(Pick)
   | substitute(Person, Person)
   | finalize
   | crash
@@ -43,7 +46,7 @@ data ModelRide {
   is_void: Bool = false,
 }
 
-data ModelFlag { surfer: Text, is_upheld: Bool? = none }
+data ModelFlag { surfer: Text, is_ruled_on: Bool = false, incident: Int? = none }
 
 data Model {
   heat: TestHeat,
@@ -86,10 +89,13 @@ fn Model.wave(self, surfer: Str, n: Int) -> Int {
   scores.filter(score => scores.count(other => other >= score) >= n).max() else 0
 }
 
+fn Model.incidents(self, surfer: Str) -> Int {
+  [1, 2, 3].count(number => @flags.any(flag => flag.surfer == surfer and flag.incident == number))
+}
+
 fn Model.penalty(self, surfer: Str) -> Int {
   second = @wave(surfer, 2)
-  upheld = @flags.count(flag => flag.surfer == surfer and flag.is_upheld == true)
-  min(second, second * upheld * @percent / 100)
+  min(second, second * @incidents(surfer) * @percent / 100)
 }
 
 fn Model.total(self, surfer: Str) -> Int { @wave(surfer, 1) + @wave(surfer, 2) - @penalty(surfer) }
@@ -113,7 +119,8 @@ fn Model.standings(self) -> List<Text> {
     for surfer in leaders {
       waves = "\"best\":{decimal(@wave(surfer, 1))},\"second\":{decimal(@wave(surfer, 2))}"
       result = "\"penalty\":{decimal(@penalty(surfer))},\"total\":{decimal(@total(surfer))}"
-      rows.push("\{\"place\":{place},\"surfer\":\"{surfer}\",{waves},{result}}")
+      incidents = "\"incidents\":{@incidents(surfer)}"
+      rows.push("\{\"place\":{place},\"surfer\":\"{surfer}\",{waves},{incidents},{result}}")
     }
   }
 
@@ -123,6 +130,7 @@ fn Model.standings(self) -> List<Text> {
 fn decimal(hundredths: Int) -> Text { "{hundredths / 100}.{(hundredths % 100).zero_pad(2)}" }
 
 fn Model.ride_path(self, at: Int) -> Text { "{@heat.path}/rides/{at + 1}" }
+fn Model.flag_path(self, at: Int) -> Text { "{@heat.path}/flags/{at + 1}" }
 
 // Expects the server to have done what was asked just if the model allows it, and returns whether
 // it did.
@@ -189,13 +197,26 @@ fn Model.take_step(edit self, step: Step) {
         @flags.push(ModelFlag { surfer })
       }
     }
-    :rule(pick, is_upheld) => {
+    :uphold(pick, given) => {
       at = @flags.size - 1 - pick
-      reply = @heat.head.rule(
-        "{@heat.path}/flags/{at + 1}",
-        if is_upheld { "upheld" } else { "dismissed" },
-      )
-      if @agrees(reply, at >= 0) { @flags[at].is_upheld = is_upheld }
+      reply = match given {
+        some(number) => @heat.head.uphold(@flag_path(at), "{number}")
+        none => @heat.head.rule(@flag_path(at), "upheld")
+      }
+
+      may = @flags.get(at) is some(flag)
+        and (given is not none or flag.incident is not none or @incidents(flag.surfer) == 0)
+      if @agrees(reply, may) {
+        @flags[at].is_ruled_on = true
+        @flags[at].incident = given else @flags[at].incident else 1
+      }
+    }
+    :dismiss(pick) => {
+      at = @flags.size - 1 - pick
+      if @agrees(@heat.head.rule(@flag_path(at), "dismissed"), at >= 0) {
+        @flags[at].is_ruled_on = true
+        @flags[at].incident = none
+      }
     }
     :substitute(drawn_leaving, drawn_joining) => {
       (leaving, joining) = (@person(drawn_leaving), @person(drawn_joining))
@@ -218,8 +239,7 @@ fn Model.take_step(edit self, step: Step) {
     }
     :finalize => {
       _ = organizer().post("{@heat.path}/stop", "")
-      may = not @rides.any(ride => ride.is_open())
-        and @flags.all(flag => flag.is_upheld is not none)
+      may = not @rides.any(ride => ride.is_open()) and @flags.all(flag => flag.is_ruled_on)
       if @agrees(@heat.finalize(), may) { @is_final = true }
     }
     :crash => {
@@ -248,6 +268,11 @@ fn Model.compare(self) {
     }
   }
 
+  flags = organizer().get("{@heat.path}/flags")
+  for at, flag in @flags {
+    expect flags.json_at("flags.{at}.incident") == json.encode(flag.incident)
+  }
+
   standings = organizer().get("{@heat.path}/standings")
   shown =
     List.filled_by(standings.int_at("standings.size"), at => standings.json_at("standings.{at}"))
@@ -270,6 +295,28 @@ test "the server agrees with a plain model" (
   })
 }
 
+// The steps above seldom uphold several flags against a surfer who has two waves.
+data Ruling { pick: Pick, is_upheld: Bool, incident: Incident? }
+type Rulings = List<Ruling> where it.size <= 12
+
+test "the server counts incidents as the model does, in whatever order they're ruled on" (
+  percent: Share,
+  flagged: [Surfer; 3],
+  rulings: Rulings,
+) with scenarios {
+  set_time_limit(120s)
+  with_server(() => {
+    var model = Model(surfer_count: 2, panel_size: 3, percent)
+    for wave in 0..4 { model.take_step(:scored_ride(wave, [833 - 111 * wave; 9])) }
+    for surfer in flagged { model.take_step(:flag(head, surfer)) }
+    for ruling in rulings {
+      Ruling { pick, is_upheld, incident } = ruling
+      model.take_step(if is_upheld { :uphold(pick, incident) } else { :dismiss(pick) })
+      model.compare()
+    }
+  })
+}
+
 // Generated marks are seldom equal, so these have few values, and the surfers often tie.
 type WholePoints = Int where 0 <= it <= 3
 data Outing { waves: [WholePoints?; 4], has_penalty: Bool }
@@ -281,7 +328,7 @@ fn Model.surf(edit self, surfer: Surfer, outing: Outing) {
 
   if outing.has_penalty {
     @take_step(:flag(head, surfer))
-    @take_step(:rule(0, true))
+    @take_step(:uphold(0, none))
   }
 }
 

@@ -71,11 +71,10 @@ fn tally_of(heat: Heat, surfer: Str) -> Tally {
 
   // A surfer loses nothing unless a flag against them has been upheld.
   claim result.total == result.best + result.second
-    or any flag in heat.flags { flag.surfer == surfer and flag.ruling == :upheld }
+    or any flag in heat.flags { flag.surfer == surfer and flag.ruling is :upheld(_) }
 
   scores = heat.rides.filter(ride => ride.surfer == surfer).filter_map(ride => ride.score())
-  penalties = heat.flags.count(flag => flag.surfer == surfer and flag.ruling is :upheld)
-  tally(scores, penalties, heat.plan.penalty_percent)
+  tally(scores, heat.incident_count(surfer), heat.plan.penalty_percent)
 }
 
 spec fn scores_of(heat: Heat, surfer: Str) -> [Mark] {
@@ -83,8 +82,7 @@ spec fn scores_of(heat: Heat, surfer: Str) -> [Mark] {
 }
 
 spec fn percent_lost(heat: Heat, surfer: Str) -> Int {
-  upheld = heat.flags.count(flag => flag.ruling == :upheld and flag.surfer == surfer)
-  min(100, upheld * heat.plan.penalty_percent)
+  min(100, heat.incident_count(surfer) * heat.plan.penalty_percent)
 }
 
 spec fn is_listed_before(heat: Heat, one: Str, other: Str) -> Bool {

@@ -283,9 +283,8 @@ test "only a heat's judges flag, and not in each other's names" {
 
 test "only the head judge rules" {
   user_id = each("hal", "ann", "olga")
-  broken = broken_by(user_id, state => {
-    _ = state.heats.update("live", heat => heat.rule(1, :upheld))
-  })
+  broken =
+    broken_by(user_id, state => { _ = state.heats.update("live", heat => heat.uphold(1, none)) })
 
   expect broken
     == if user_id == "hal" { none } else { some("only a heat's head judge rules on its flags") }

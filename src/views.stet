@@ -1,7 +1,7 @@
 // What callers are sent about a heat. These have their own types, so that a field that's added to
 // a stored row isn't sent by accident.
 import json { Json }
-import ./heat { Flag, Heat, Ruling, Status }
+import ./heat { Flag, Heat, Status }
 import ./scoring { Mark, Points }
 import ./standings { standings }
 
@@ -77,18 +77,31 @@ pub fn ride_view(heat: Heat, number: Int) -> RideView {
   }
 }
 
-pub data FlagView is Json {
+pub type RulingView = pending | upheld | dismissed
+
+// `incident` is null unless the flag is upheld.
+pub data FlagView {
   number: Int,
   surfer: Text,
   note: Text,
   raised_by: Text,
   raised_at: Moment,
-  ruling: Ruling,
+  ruling: RulingView,
+  incident: Int?,
 }
 
+pub FlagView is Json { writes_null = true }
+
 pub fn flag_view(heat: Heat, number: Int) -> FlagView {
-  Flag { surfer, note, raised_by, raised_at, ruling } = heat.flag(number)
-  FlagView { number, surfer, note, raised_by, raised_at, ruling }
+  flag = heat.flag(number)
+  ruling: RulingView = match flag.ruling {
+    :pending => :pending
+    :upheld(_) => :upheld
+    :dismissed => :dismissed
+  }
+
+  Flag { surfer, note, raised_by, raised_at, .. } = flag
+  FlagView { number, surfer, note, raised_by, raised_at, ruling, incident: flag.incident() }
 }
 
 pub data StandingView {
@@ -96,6 +109,7 @@ pub data StandingView {
   surfer: Text,
   best: Mark,
   second: Mark,
+  incidents: Int,
   penalty: Mark,
   total: Points,
 }
@@ -108,6 +122,7 @@ pub fn standings_view(heat: Heat, now: Moment) -> StandingsView {
     surfer: row.surfer,
     best: row.tally.best,
     second: row.tally.second,
+    incidents: heat.incident_count(row.surfer),
     penalty: row.tally.penalty,
     total: row.tally.total,
   })

@@ -16,7 +16,7 @@ data AddedJudge is Json { id: Text, token: Text }
 data Added is Json { id: Text }
 
 type Points = Decimal(2)
-data Standing { total: Points }
+data Standing { incidents: Int, total: Points }
 data Result is Json { status: Text, standings: List<Standing> }
 data Ride { score: Points }
 data Rides is Json { rides: List<Ride> }
@@ -92,7 +92,8 @@ fn main() {
 
   flag_count = clients.size * max_flags_per_judge
   for number in 1..=flag_count {
-    send(head, "PUT", "/heats/{id}/flags/{number}/ruling", `{"ruling":"upheld"}`)
+    ruling = json.object().put("ruling", "upheld").put("incident", number).finish()
+    send(head, "PUT", "/heats/{id}/flags/{number}/ruling", ruling)
   }
 
   send(head, "POST", "/heats/{id}/stop", "")
@@ -103,6 +104,7 @@ fn main() {
   server = start()
   result = head.get_json<Result>("/heats/{id}/standings")
   check(result.status == "final" and result.standings[0].total == 5, "the result is kept")
+  check(result.standings[0].incidents == flag_count, "the incidents are kept")
   check(
     head.get_json<Rides>("/heats/{id}/rides").rides.count(kept => kept.score == 5) == max_rides,
     "the rides are kept",
