@@ -3,8 +3,13 @@ import json
 import server/scenarios { Reply, TestClient, as_user }
 import ./main
 
-pub fn with_server(scene: fn()) {
-  scenarios.run(main.main, settings: ["ORGANIZER_TOKENS=olga:[REDACTED]"], scene)
+pub fn with_server(scene: fn(), files: [(Str, [u8])] = []) {
+  scenarios.run(
+    main.main,
+    settings: ["ORGANIZER_TOKENS=olga:[REDACTED]"],
+    files: files,
+    scene,
+  )
 }
 
 pub fn organizer() -> TestClient {

@@ -1,0 +1,2 @@
+
+3673379229 40226 60 2 1968
