@@ -15,6 +15,9 @@ the rules for ties, corrections and absent judges.
 (127.0.0.1) and `PORT` (8080), and saves to the folder `DATA` (data). If you deploy it, set `HOSTS`
 to the names that it answers to.
 
+Data from before incidents had numbers is upgraded when the server starts. An older build can't open
+it after that, so take a backup first.
+
 Organizers are trusted. They hand out the judges' tokens, and so could sign in as any judge and read
 or change that judge's sealed marks. So an organizer mustn't judge.
 
@@ -109,7 +112,14 @@ breaks a rule isn't saved, and a heat that has a judge in two seats isn't read.
   unless it's voided, and a void ride stays void. Only a heat's judges can flag, each in their own
   name, and only its head judge can rule on a flag or void a ride.
 - **Totals.** A total is the surfer's best two scored waves, less the heat's share of the second for
-  each upheld flag against them. Other flags cost nothing, and no penalty touches the best wave.
+  each of their incidents. Flags that aren't upheld cost nothing, and no penalty touches the best
+  wave.
+- **Incidents.** A surfer's incidents are just the different numbers on the upheld flags against
+  them, so it doesn't matter how many flags have a number, or in what order they were ruled on. A
+  ruling gives its flag the number that NOTES.md says, and changes no other flag's. Until a heat is
+  final, a ruling on one of its flags is refused only if it needs a number.
+- **Old heats.** Upgrading a heat that was saved before incidents had numbers keeps its plan, its
+  rides and each surfer's number of penalties. Which flag gets which number is only tested.
 - **Standings.** Each surfer has one row, and their place is one more than the number who are ahead
   by total, or else by the tiebreak in NOTES.md. The rows are in the order of their places, and then
   of the plan. No place is skipped, except after one that's shared. Copying the scores, totals and
@@ -119,8 +129,10 @@ breaks a rule isn't saved, and a heat that has a judge in two seats isn't read.
   log a ride or make it final. It starts once, can only be cut short, and can't be removed once it
   has started. A heat that was stopped stays ended, whatever the clock says later.
 - **Waves.** A wave is only logged if its time is inside the heat, and no stop leaves it outside.
-  Any wave that one of its surfers has caught in a heat can be logged, for that surfer and that
-  time, until the heat is full or final.
+  Logging refuses a ride that's less than 10 seconds from one of that surfer's that isn't void,
+  unless it's said to be another wave. Any other wave that one of its surfers has caught in a heat
+  can be logged, for that surfer and that time, until the heat is full or final. The 10 seconds are
+  proved of the one function that adds a ride, and the store doesn't check them again.
 - **Final heats.** A final heat has ended, has no ride that awaits a mark and no flag that awaits a
   ruling, and never changes. Once a heat has ended with nothing outstanding, it can be made final.
 
@@ -129,12 +141,15 @@ breaks a rule isn't saved, and a heat that has a judge in two seats isn't read.
 - That each route accepts a valid request, saves what was asked for, and replies with the right
   status and JSON. A server that refused everything would keep the rules about stored data too.
 - The quotas, tokens, who may read, and that a heat's judges exist.
+- That the routes pass on `another_wave` and `incident` as they were sent, which refusal comes
+  first, and which ride `already_logged` names.
+- That data which the previous build saved opens, and shows the same totals and places.
 - That a new flag from the head judge awaits a ruling like any other, and that a ruling or a void
   changes just the flag or ride that was named, as was asked.
 - That no reply to a colleague, a substitute, a judge who has left, a head judge or an organizer
   differs with a sealed mark, and that a last mark which fails to save shows nobody the others.
 - That acknowledged marks survive crashes and disk faults, and that callers who act at once lose
-  nothing.
+  nothing, and that two officials who log a wave at once make one ride.
 - That the whole server agrees with a plain model of the spec, for 2 to 8 surfers, a panel of 3 to
   9, and ties, and that it handles the largest heat.
 

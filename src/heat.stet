@@ -311,6 +311,20 @@ pub fn Heat.add_flag(edit self, judge: Str, surfer: Str, note: Note, now: Moment
 }
 
 pub fn Heat.uphold(edit self, number: Int, given_incident: Incident?) {
+  // The head judge has to give a number only if the flag has none and its surfer has an incident.
+  claim succeeds
+    == (not old @is_final
+      and (old @flags).get(number - 1) is some(named)
+      and (given_incident is not none or named.ruling is :upheld(_) or every flag in old @flags {
+        flag.surfer != named.surfer or flag.ruling is not :upheld(_)
+      }))
+
+  claim if succeeds {
+    before = old @flags[number - 1].ruling
+    kept: Incident = if before is :upheld(incident) { incident } else { 1 }
+    is_ruled(old self, self, number, :upheld(given_incident else kept))
+  }
+
   @check_not_final()
   at = index_of(number, @flags.size)
   incident = given_incident else @flags[at].incident() else @first_incident(@flags[at].surfer)
@@ -330,12 +344,29 @@ fn Heat.first_incident(self, surfer: Str) -> Incident {
 }
 
 pub fn Heat.dismiss(edit self, number: Int) {
+  claim succeeds == (not old @is_final and 1 <= number <= (old @flags).size)
+  claim if succeeds { is_ruled(old self, self, number, :dismissed) }
+
   @check_not_final()
   @flags[index_of(number, @flags.size)].ruling = :dismissed
 }
 
-pub fn Heat.incident_count(self, surfer: Str) -> Size {
-  Set.of(@flags.filter(flag => flag.surfer == surfer).filter_map(flag => flag.incident())).size
+// Whether the flag with this number was given this ruling, and no other flag's has changed.
+spec fn is_ruled(was: Heat, now: Heat, number: Int, ruling: Ruling) -> Bool {
+  now.flags.size == was.flags.size and every at, flag in now.flags {
+    flag.ruling == if at == number - 1 { ruling } else { was.flags[at].ruling }
+  }
+}
+
+pub fn Heat.incidents(self, surfer: Str) -> Set<Incident> {
+  claim every incident: Incident { result.has(incident) == stands(@flags, surfer, incident) }
+
+  Set.of(@flags.filter(flag => flag.surfer == surfer).filter_map(flag => flag.incident()))
+}
+
+// Whether any flag against the surfer is upheld as this incident.
+pub spec fn stands(flags: [Flag], surfer: Str, incident: Incident) -> Bool {
+  any flag in flags { flag.surfer == surfer and flag.ruling == :upheld(incident) }
 }
 
 // ## Absent judges

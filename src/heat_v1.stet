@@ -36,6 +36,16 @@ type HeatV1 {
 pub HeatV1 is store.Row
 
 fn HeatV1.upgraded(self) -> Heat {
+  // A heat's standings are made from its plan, its rides and each surfer's number of penalties.
+  claim result.plan == @plan and result.rides == @rides
+  claim result.period == @period and result.is_final == @is_final
+  claim every surfer in @plan.surfers {
+    result.incidents(surfer).size == penalties_v1(@flags, surfer)
+  } by {
+    numbered_from_one(@flags, result.flags, surfer)
+    size_of_run(result.incidents(surfer), penalties_v1(@flags, surfer))
+  }
+
   Heat {
     plan: @plan,
     period: @period,
@@ -54,4 +64,38 @@ fn FlagV1.upgraded(self, earlier: [FlagV1]) -> Flag {
   }
 
   Flag { surfer: @surfer, note: @note, raised_by: @raised_by, raised_at: @raised_at, ruling }
+}
+
+// ## The proof that no penalty is gained or lost
+
+spec fn penalties_v1(flags: [FlagV1], surfer: Str) -> Int {
+  flags.count(flag => flag.surfer == surfer and flag.ruling is :upheld)
+}
+
+proof fn numbered_from_one(was: [FlagV1], now: [Flag], surfer: Str) {
+  require now.size == was.size
+  require every at, flag in now {
+    flag.surfer == was[at].surfer
+      and (flag.ruling is :upheld(_)) == (was[at].ruling is :upheld)
+      and if flag.ruling is :upheld(incident) {
+        incident == 1 + penalties_v1(was[..at], flag.surfer)
+      }
+  }
+
+  claim every incident: Incident {
+    stands(now, surfer, incident) == (incident <= penalties_v1(was, surfer))
+  }
+
+  if not was.is_empty() {
+    numbered_from_one(was[..was.size - 1], now[..was.size - 1], surfer)
+  }
+}
+
+proof fn size_of_run(incidents: Set<Incident>, last: Int) {
+  require last >= 0, every incident: Incident { incidents.has(incident) == (incident <= last) }
+  claim incidents.size == last
+
+  numbers = incidents.keys().map(incident => Int(incident))
+  pigeonhole_in_range(numbers, number => number, 1, last + 1)
+  pigeonhole(range_list(1, last + 1), number => number, numbers)
 }

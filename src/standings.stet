@@ -1,7 +1,7 @@
 // Who is winning a heat.
 part standings_lemmas
 
-import ./heat { Heat }
+import ./heat { Heat, Incident, stands }
 import ./scoring { Mark, Points, Tally, are_other_waves, is_descending, is_nth_best, tally }
 
 pub data Standing { place: Int, surfer: Text, tally: Tally }
@@ -74,7 +74,22 @@ fn tally_of(heat: Heat, surfer: Str) -> Tally {
     or any flag in heat.flags { flag.surfer == surfer and flag.ruling is :upheld(_) }
 
   scores = heat.rides.filter(ride => ride.surfer == surfer).filter_map(ride => ride.score())
-  tally(scores, heat.incident_count(surfer), heat.plan.penalty_percent)
+  tally(scores, heat.incidents(surfer).size, heat.plan.penalty_percent)
+}
+
+// A surfer loses the same in two heats where the same incidents stand against them. So it doesn't
+// matter how many flags were upheld for each, or which, or in what order.
+pub proof fn only_incidents_cost(one: Heat, other: Heat, surfer: Str) {
+  require one.plan == other.plan
+  require every incident: Incident {
+    stands(one.flags, surfer, incident) == stands(other.flags, surfer, incident)
+  }
+
+  claim percent_lost(one, surfer) == percent_lost(other, surfer)
+
+  (first, second) = (one.incidents(surfer).keys(), other.incidents(surfer).keys())
+  pigeonhole(first, incident => incident, second)
+  pigeonhole(second, incident => incident, first)
 }
 
 spec fn scores_of(heat: Heat, surfer: Str) -> [Mark] {
@@ -82,7 +97,7 @@ spec fn scores_of(heat: Heat, surfer: Str) -> [Mark] {
 }
 
 spec fn percent_lost(heat: Heat, surfer: Str) -> Int {
-  min(100, heat.incident_count(surfer) * heat.plan.penalty_percent)
+  min(100, heat.incidents(surfer).size * heat.plan.penalty_percent)
 }
 
 spec fn is_listed_before(heat: Heat, one: Str, other: Str) -> Bool {

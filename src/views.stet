@@ -122,7 +122,7 @@ pub fn standings_view(heat: Heat, now: Moment) -> StandingsView {
     surfer: row.surfer,
     best: row.tally.best,
     second: row.tally.second,
-    incidents: heat.incident_count(row.surfer),
+    incidents: heat.incidents(row.surfer).size,
     penalty: row.tally.penalty,
     total: row.tally.total,
   })
