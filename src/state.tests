@@ -13,9 +13,10 @@ fn tx_for(user_id: Str) -> Tx {
   )
 }
 
-// Heat "live" has a pending flag and four rides. The first is scored, nobody has marked the second,
-// the third is void, and the fourth awaits only Cy. Heat "next" hasn't started, "over" has ended,
-// "cut" was stopped at a time that the clock has since been set back from, and "done" is final.
+// Heat "live" has a pending flag, an upheld one and four rides. The first ride is scored, nobody
+// has marked the second, the third is void, and the fourth awaits only Cy. Heat "next" hasn't
+// started, "over" has ended, "cut" was stopped at a time that the clock has since been set back
+// from, and "done" is final.
 fn sample_state(mark: Mark = 5) -> State {
   now = Moment.epoch()
   var state = State {}
@@ -41,7 +42,8 @@ fn sample_state(mark: Mark = 5) -> State {
   live.start(now - 1m)
   for _ in 0..4 { live.add_ride("Kai", now - 1s, now, is_another_wave: true) }
   live.void_ride(3)
-  live.add_flag("ann", "Kai", "", now)
+  for surfer in ["Kai", "Leo"] { live.add_flag("ann", surfer, "", now) }
+  live.uphold(2, 1)
   state.heats.put("live", live)
   state.heats.put("done", done)
   for judge in panel { _ = state.give_mark(tx_for(judge), "live", 1, mark) }
@@ -281,10 +283,11 @@ test "only a heat's judges flag, and not in each other's names" {
     == "only a heat's judges flag, each in their own name"
 }
 
-test "only the head judge rules" {
-  user_id = each("hal", "ann", "olga")
-  broken =
-    broken_by(user_id, state => { _ = state.heats.update("live", heat => heat.uphold(1, none)) })
+test "only the head judge rules, or changes a flag's incident" {
+  (user_id, number) = (each("hal", "ann", "olga"), each(1, 2))
+  broken = broken_by(user_id, state => {
+    _ = state.heats.update("live", heat => heat.uphold(number, 2))
+  })
 
   expect broken
     == if user_id == "hal" { none } else { some("only a heat's head judge rules on its flags") }
