@@ -116,8 +116,9 @@ breaks a rule isn't saved, and a heat that has a judge in two seats isn't read.
   wave.
 - **Incidents.** A surfer's incidents are just the different numbers on the upheld flags against
   them, so it doesn't matter how many flags have a number, or in what order they were ruled on. A
-  ruling gives its flag the number that NOTES.md says, and changes no other flag's. Until a heat is
-  final, a ruling on one of its flags is refused only if it needs a number.
+  ruling gives its flag the number that NOTES.md says, and changes no other flag's. A heat that isn't
+  final refuses a ruling on one of its flags only if it needs a number. The route's own refusals,
+  and copying the numbers and counts into a reply, are only tested.
 - **Old heats.** Upgrading a heat that was saved before incidents had numbers keeps its plan, its
   rides and each surfer's number of penalties. Which flag gets which number is only tested.
 - **Standings.** Each surfer has one row, and their place is one more than the number who are ahead
