@@ -15,8 +15,8 @@ the rules for ties, corrections and absent judges.
 (127.0.0.1) and `PORT` (8080), and saves to the folder `DATA` (data). If you deploy it, set `HOSTS`
 to the names that it answers to.
 
-Data from before incidents had numbers is upgraded when the server starts. An older build can't open
-it after that, so take a backup first.
+Data from before incidents had numbers is upgraded as it's read. Once this build has saved to it, an
+older one may refuse to open it, so take a backup first.
 
 Organizers are trusted. They hand out the judges' tokens, and so could sign in as any judge and read
 or change that judge's sealed marks. So an organizer mustn't judge.
