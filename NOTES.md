@@ -19,7 +19,10 @@ None.
    order they're ruled on.
 9. A ride is never logged less than 10 seconds from one of the same surfer's that isn't void, unless
    an official said that it's another wave, even when two officials log it at once.
-10. A heat that was saved before incidents had numbers keeps its penalties, totals and places.
+10. A heat that an earlier build saved keeps its penalties, totals and places.
+11. A surfer advances only from a final heat, by a place that they hold alone, and no place is taken
+    twice, even when callers act at once.
+12. A needed score is exact: that score does it, and a hundredth less doesn't.
 
 ## Other rules
 - Sealed marks are hidden from the head judge and the organizers too. Who has marked isn't hidden.
@@ -40,7 +43,10 @@ None.
   each surfer in the flags' order.
 - A penalty follows whichever wave is second best, and the third doesn't replace a penalized one.
 - Ties: equal totals are split by the best wave, then the third best, the fourth and so on. Surfers
-  who are still level share a place.
+  who are still level go by the head judge's `tiebreak` order, or share a place if there's none.
+- The head judge can give or replace that order from when the heat ends until it's final. It names
+  each surfer once, spelled as the heat does, and can't be withdrawn. It stays in force if a late
+  ride, a void or a ruling makes a different tie.
 - Corrections: a judge can change their mark until the ride's last is in. After that, or for a ride
   that was logged by mistake, the head judge voids it, and it can be logged and marked again.
 - Voiding can't be undone. A void ride shows no marks, and doesn't hold up the final result. It
@@ -62,7 +68,23 @@ None.
 - `already_logged` and `incident_needed` come after every other refusal. An `incident` that isn't a
   whole number from 1 up, or is sent with "dismissed", makes a bad body. Like any other, that gets
   400 before the heat is looked at.
-- A heat's surfers, length and penalty are fixed when it's planned. To mend them, remove the heat
-  before it starts, and plan another.
+- A heat's named surfers, qualifiers, `advancing`, length and penalty are fixed when it's planned. To
+  mend them, remove the heat before it starts, and plan another. Any heats that draw from it have to
+  be removed first, and removing a heat frees the places that it took.
 - Two surfers in a heat can't have names that differ only in case or in spaces at either end. A ride
-  or a flag has to spell the name as the plan does.
+  or a flag has to spell the name as the heat does.
+- A heat's size is its named surfers and its qualifiers together, and a later heat can take any place
+  from 1 to that size. A qualifier's `surfer` is null until the earlier heat is final.
+- Starting a heat adds its qualifiers to the end of its `surfers`, in order. It can't start while one
+  is null, or if two of its surfers would have the same name.
+- A shared place covers the places skipped after it. A heat can't be made final while one covers a
+  place that's taken, and a covered place can't be taken from a final heat. Other ties stay shared.
+- A plan's refusals come in this order, whichever qualifier they're about: a bad body, a size outside
+  2 to 8, `unknown_judge`, `repeated_surfer`, `repeated_judge`, `unknown_heat`, `bad_place`,
+  `place_taken`, `tie_unresolved`, and 400 `bad_advancing`. A `place` or `advancing` that isn't a
+  64-bit whole number makes a bad body.
+- A tiebreak's come in this order: a bad body, 404, 403, `heat_final`, `not_ended` and `bad_order`.
+- `needs_to_lead` is the lowest score on one more wave that leaves nobody ahead of the surfer or level
+  with them, and `needs_to_advance` the lowest that leaves fewer than `advancing`. Each is 0.00 if
+  that's so already, and null if a 10 isn't enough. They go by the standings whatever the heat's
+  status, so until it starts they leave out its qualifiers.
