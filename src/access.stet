@@ -23,7 +23,7 @@ pub fn sign_in(request: http.SignInRequest, organizers: config.Tokens) -> auth.S
 }
 
 // What a caller wants to do to a heat. To `run` it is to work its clock, log its rides and
-// make it final. To `rule` is to decide a flag or void a ride.
+// make it final. To `rule` is to decide a flag, void a ride or break a tie.
 pub type Action = change_judges | run | mark | flag | rule
 
 fn may(user_id: Str, role: Int, plan: Plan, action: Action) -> Bool {

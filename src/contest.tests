@@ -140,6 +140,14 @@ pub fn TestHeat.set_head_judge(self, judge: Judge) -> Reply {
   organizer().put("{@path}/head-judge", json.object().put("judge", judge.id).finish())
 }
 
+pub fn TestHeat.stop(self) { expect organizer().post("{@path}/stop", "").status() == 200 }
+
+pub fn order_body(order: [Text]) -> Text { json.object().put("order", order).finish() }
+
+pub fn TestHeat.break_ties(self, order: [Text]) -> Reply {
+  @head.client.put("{@path}/tiebreak", order_body(order))
+}
+
 pub fn TestHeat.finalize(self) -> Reply { @head.client.post("{@path}/finalize", "") }
 
 // Such as "409 not_started".

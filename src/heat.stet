@@ -63,6 +63,7 @@ pub type Heat {
   pub readonly rides: List<Ride> = [],
   pub readonly flags: List<Flag> = [],
   pub readonly is_final: Bool = false,
+  pub readonly tiebreak: List<Text>? = none,  // the head judge's order for surfers who are level
 }
   // So removing a heat that hasn't started loses nobody's work.
   claim if @period is none { @rides.is_empty() and @flags.is_empty() and not @is_final }
@@ -414,6 +415,17 @@ pub fn Heat.set_head_judge(edit self, judge: Str) {
 
 // ## The result
 
+// Records a surf-off or the seeding.
+pub fn Heat.set_tiebreak(edit self, order: [Text], now: Moment) {
+  @check_not_final()
+  @check_ended(now)
+  if order.size != @plan.surfers.size or not @plan.surfers.all(surfer => order.has(surfer)) {
+    fail error.bad_request("The order has to name each surfer once.", code: "bad_order")
+  }
+
+  @tiebreak = order
+}
+
 pub fn Heat.finalize(edit self, now: Moment) {
   claim succeeds
     == (not old @is_final
@@ -424,10 +436,7 @@ pub fn Heat.finalize(edit self, now: Moment) {
   claim if succeeds { self == Heat { ..old self, is_final: true } }
 
   @check_not_final()
-  if @status(now) is not :ended {
-    fail error.conflict("The heat hasn't ended.", code: "not_ended")
-  }
-
+  @check_ended(now)
   if @rides.find_where(ride => ride.judging is :open(_)) is some(at) {
     fail error.conflict("Ride {at + 1} awaits a mark.", code: "marks_outstanding")
   }
@@ -437,6 +446,12 @@ pub fn Heat.finalize(edit self, now: Moment) {
   }
 
   @is_final = true
+}
+
+fn Heat.check_ended(self, now: Moment) {
+  if @status(now) is not :ended {
+    fail error.conflict("The heat hasn't ended.", code: "not_ended")
+  }
 }
 
 fn Heat.check_not_final(self) {

@@ -5,6 +5,7 @@ pub data Forgery {
   rides: List<Ride>,
   flags: List<Flag>,
   is_final: Bool,
+  tiebreak: List<Text>?,
 }
 
 pub fn forged(heat: Heat, tamper: fn(edit Forgery)) -> Heat {
@@ -14,11 +15,12 @@ pub fn forged(heat: Heat, tamper: fn(edit Forgery)) -> Heat {
     rides: heat.rides,
     flags: heat.flags,
     is_final: heat.is_final,
+    tiebreak: heat.tiebreak,
   }
 
   tamper(edit fields)
-  Forgery { plan, period, rides, flags, is_final } = take fields
-  Heat { plan, period, rides, flags, is_final }
+  Forgery { plan, period, rides, flags, is_final, tiebreak } = take fields
+  Heat { plan, period, rides, flags, is_final, tiebreak }
 }
 
 fn started_heat(started_at: Moment) -> Heat {

@@ -28,6 +28,7 @@ pub table HeatRule | title: Literal {
   flags_stay       | "a flag is never dropped or rewritten"
   own_flags        | "only a heat's judges flag, each in their own name"
   head_judge_rules | "only a heat's head judge rules on its flags"
+  head_judge_ties  | "only a heat's head judge breaks its ties, once it has ended"
 }
 
 // `saved_mark` is what a judge has given the ride with that number, after the change.
@@ -57,6 +58,8 @@ pub fn HeatRule.allows(
     :flags_stay => keeps_flags(was, now)
     :own_flags => adds_only_own_flags(was, now, author.id)
     :head_judge_rules => is_head_judge or keeps_rulings(was, now)
+    :head_judge_ties =>
+      was?.tiebreak == now?.tiebreak or (is_head_judge and has_ended(was, author.time))
   }
 }
 

@@ -19,6 +19,7 @@ pub fn add(edit router: http.Router<Text>) {
   router.write("PUT /heats/:id/head-judge", set_head_judge)
   router.write("POST /heats/:id/start", start_heat)
   router.write("POST /heats/:id/stop", stop_heat)
+  router.write("PUT /heats/:id/tiebreak", set_tiebreak)
   router.write("POST /heats/:id/finalize", finalize_heat)
 }
 
@@ -92,6 +93,15 @@ fn start_heat(caller: SignedIn<Text>, request: Request, id: Str) -> Response {
 fn stop_heat(caller: SignedIn<Text>, request: Request, id: Str) -> Response {
   database.write(request, caller, (state, tx) => {
     heat = change_heat(edit state, tx, id, :run, it => it.stop(tx.now))
+    http.json_of(200, heat_view(id, heat, tx.now))
+  })
+}
+
+data NewTiebreak is Json { order: List<Text> }
+
+fn set_tiebreak(caller: SignedIn<Text>, request: Request, id: Str, new: NewTiebreak) -> Response {
+  database.write(request, caller, (state, tx) => {
+    heat = change_heat(edit state, tx, id, :rule, it => it.set_tiebreak(new.order, tx.now))
     http.json_of(200, heat_view(id, heat, tx.now))
   })
 }

@@ -1,7 +1,8 @@
 import tasks
 import server/scenarios { Reply, move_clock, wait }
 import ./contest {
-  Judge, TestHeat, new_judge, organizer, plan, planned_heat, refusal, running_heat, with_server,
+  Judge, TestHeat, new_judge, order_body, organizer, plan, planned_heat, refusal, running_heat,
+  with_server,
 }
 
 with scenarios
@@ -147,6 +148,47 @@ test "the standings count each surfer's best two scored waves" {
   })
 }
 
+test "the head judge's latest order splits surfers who are level" {
+  with_server(() => {
+    heat = running_heat(surfer_count: 3)
+    _ = heat.scored_ride("Kai", "8")
+    wait(20m)
+    expect organizer().get(heat.path).json_at("tiebreak") == "null"
+    expect heat.standings() == "1 Kai 8.00, 2 Leo 0.00, 2 Zoe 0.00"
+
+    ordered = heat.break_ties(["Zoe", "Leo", "Kai"])
+    expect ordered.json_at("tiebreak") == `["Zoe","Leo","Kai"]`
+    expect ordered.body == organizer().get(heat.path).body
+    expect heat.standings() == "1 Kai 8.00, 2 Zoe 0.00, 3 Leo 0.00"
+    expect heat.break_ties(["Leo", "Kai", "Zoe"]).status() == 200
+    expect heat.standings() == "1 Kai 8.00, 2 Leo 0.00, 3 Zoe 0.00"
+  })
+}
+
+test "only the head judge gives an order, once the heat has ended, and it names each surfer once" {
+  with_server(() => {
+    expect refusal(planned_heat().break_ties(["Kai", "Leo"])) == "409 not_ended"
+    heat = running_heat()
+    expect refusal(heat.break_ties([])) == "409 not_ended"
+    heat.stop()
+    for client in [organizer(), heat.panel[0].client] {
+      expect refusal(client.put("{heat.path}/tiebreak", order_body(["Kai", "Leo"])))
+        == "403 not_allowed"
+    }
+
+    bad_orders: List<List<Text>> = [
+      [],
+      ["Kai"],
+      ["Kai", "Kai"],
+      ["Kai", "leo"],
+      ["Kai", "Leo", "Kai"],
+      ["Kai", "Leo", "Zoe"],
+    ]
+    for order in bad_orders { expect refusal(heat.break_ties(order)) == "400 bad_order" }
+    expect organizer().get(heat.path).json_at("tiebreak") == "null"
+  })
+}
+
 test "a heat can't be final until it has ended and every mark and ruling is in" {
   with_server(() => {
     expect refusal(planned_heat().finalize()) == "409 not_ended"
@@ -183,6 +225,8 @@ test "a final heat refuses every change" {
       heat.panel[0].mark(ride, "6"),
       heat.substitute(heat.panel[0], heat.head),
       heat.set_head_judge(heat.panel[0]),
+      heat.break_ties(["Kai", "Leo"]),
+      heat.break_ties([]),
       heat.finalize(),
     ]
 

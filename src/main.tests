@@ -60,6 +60,7 @@ fn set_up(name: Str) -> Customer {
   expect finished.substitute(panel[2], spare).status() == 200
   expect finished.set_head_judge(head).status() == 200
   expect organizer().post("{finished.path}/stop", "").status() == 200
+  expect finished.break_ties(["Leo", "Kai"]).status() == 200
   expect finished.finalize().status() == 200
 
   expect panel[0].mark(running.ride("Leo"), "7").status() == 200
@@ -76,7 +77,7 @@ fn set_up(name: Str) -> Customer {
       (head.client, "POST PUT {organizers_only}"),
       (head.client, "PUT /heats/:id/rides/:ride/mark"),
       (panel[0].client, "POST PUT DELETE /* except /heats/:id/rides/:ride/mark /heats/:id/flags"),
-      (organizer(), "POST PUT /heats/:id/rides/:ride/* /heats/:id/flags/*"),
+      (organizer(), "POST PUT /heats/:id/rides/:ride/* /heats/:id/flags/* /heats/:id/tiebreak"),
       (leaver.client, "/heats/*"),
       (leaver.client, "/judges/*"),
     ],

@@ -32,6 +32,8 @@ type Step =
   | uphold(Pick, Incident?)
   | dismiss(Pick)
   | substitute(Person, Person)
+  | stop
+  | break_ties([Surfer; 8])  // The surfers are sorted by these.
   | finalize
   | crash
 
@@ -56,6 +58,8 @@ data Model {
   panel: List<Int>,
   rides: List<ModelRide> = [],
   flags: List<ModelFlag> = [],
+  order: List<Text> = [],
+  has_ended: Bool = false,
   is_final: Bool = false,
 }
 
@@ -106,7 +110,7 @@ fn Model.is_ahead(self, one: Str, other: Str) -> Bool {
     if n != 2 and @wave(one, n) != @wave(other, n) { return @wave(one, n) > @wave(other, n) }
   }
 
-  false
+  one != other and @order.first_where(name => name == one or name == other) == one
 }
 
 // Each row of the standings, as JSON. It hands out the places from the first down.
@@ -237,8 +241,19 @@ fn Model.take_step(edit self, step: Step) {
         }
       }
     }
+    :stop => {
+      _ = @agrees(organizer().post("{@heat.path}/stop", ""), not @has_ended)
+      @has_ended = true
+    }
+    :break_ties(keys) => {
+      order = List
+        .filled_by(@surfers.size, at => (keys[at], @surfers[at]))
+        .sorted()
+        .map(((_, name)) => name)
+      if @agrees(@heat.break_ties(order), @has_ended) { @order = order }
+    }
     :finalize => {
-      _ = organizer().post("{@heat.path}/stop", "")
+      @take_step(:stop)
       may = not @rides.any(ride => ride.is_open()) and @flags.all(flag => flag.is_ruled_on)
       if @agrees(@heat.finalize(), may) { @is_final = true }
     }
@@ -332,11 +347,15 @@ fn Model.surf(edit self, surfer: Surfer, outing: Outing) {
   }
 }
 
-test "the server breaks ties as the model does" (outings: [Outing; 8]) with scenarios {
+test "the server breaks ties as the model does" (outings: [Outing; 8], keys: [Surfer; 8])
+    with scenarios {
   set_time_limit(120s)
   with_server(() => {
     var model = Model(surfer_count: 8, panel_size: 3, percent: 50)
     for surfer, outing in outings { model.surf(surfer, outing) }
+    model.compare()
+    model.take_step(:stop)
+    model.take_step(:break_ties(keys))
     model.compare()
   })
 }

@@ -106,6 +106,7 @@ test "a mark is hidden from a head judge who is on the panel" {
     expect head.mark(ride, "5").int_at("awaiting.size") == 1
     expect head.rule(heat.flag("Kai"), "upheld").status() == 200
     expect head.client.post("{heat.path}/stop", "").status() == 200
+    expect heat.break_ties(["Leo", "Kai"]).status() == 200
     expect refusal(heat.finalize()) == "409 marks_outstanding"
     worlds.also_get([ride, "{ride}/mark", "{heat.path}/standings"])
   })
@@ -123,6 +124,7 @@ test "a mark for a ride that was voided while open is hidden even once the heat 
     expect heat.head.rule(heat.flag("Kai"), "upheld").status() == 200
     again = heat.scored_ride("Kai", "6")
     expect heat.head.client.post("{heat.path}/stop", "").status() == 200
+    expect heat.break_ties(["Leo", "Kai"]).status() == 200
     expect heat.finalize().status() == 200
     worlds.also_get([ride, "{ride}/mark", again, "{heat.path}/standings"])
   })

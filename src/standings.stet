@@ -4,7 +4,10 @@ part standings_lemmas
 import ./heat { Heat, Incident, stands }
 import ./scoring { Mark, Points, Tally, are_other_waves, is_descending, is_nth_best, tally }
 
-pub data Standing { place: Int, surfer: Text, tally: Tally }
+// All that decides a surfer's place. `seed` is where the head judge's order has them, from 0.
+pub data Showing { tally: Tally, seed: Size }
+
+pub data Standing { place: Int, surfer: Text, showing: Showing }
 
 // The leader comes first. Surfers who can't be separated share a place, in the plan's order.
 pub fn standings(heat: Heat) -> List<Standing> {
@@ -13,11 +16,11 @@ pub fn standings(heat: Heat) -> List<Standing> {
     any row in result { row.surfer == surfer }
   }
 
-  claim every row in result { row.tally == tally_of(heat, row.surfer) }
+  claim every row in result { row.showing == showing_of(heat, row.surfer) }
 
   // A place is one more than the number of surfers who are ahead.
   claim every row in result {
-    row.place == 1 + result.count(other => is_ahead(other.tally, row.tally))
+    row.place == 1 + result.count(other => is_ahead(other.showing, row.showing))
   }
 
   // The rows are in the order of their places, and then of the plan.
@@ -35,29 +38,39 @@ pub fn standings(heat: Heat) -> List<Standing> {
   // Nobody is placed level with, or below, a surfer who has a lower total.
   claim every one in result {
     every other in result {
-      if one.tally.total > other.tally.total { one.place < other.place }
+      if one.showing.tally.total > other.showing.tally.total { one.place < other.place }
     }
   }
 
-  tallies = heat.plan.surfers.map(surfer => tally_of(heat, surfer))
-  unsorted = List.filled_by(tallies.size, at => Standing {
-    place: place(tallies[at], tallies),
+  showings = heat.plan.surfers.map(surfer => showing_of(heat, surfer))
+  unsorted = List.filled_by(showings.size, at => Standing {
+    place: place(showings[at], showings),
     surfer: heat.plan.surfers[at],
-    tally: tallies[at],
+    showing: showings[at],
   })
 
-  prove every own in tallies {
-    place(own, tallies) == 1 + tallies.count(other => is_ahead(other, own))
+  prove every own in showings {
+    place(own, showings) == 1 + showings.count(other => is_ahead(other, own))
   }
 
   prove every row in unsorted {
-    row.place == 1 + unsorted.count(other => is_ahead(other.tally, row.tally))
+    row.place == 1 + unsorted.count(other => is_ahead(other.showing, row.showing))
   }
 
   rows = unsorted.sorted_by(standing => standing.place)
   prove is_placed(rows)
   proof places_follow(rows)
   rows
+}
+
+fn showing_of(heat: Heat, surfer: Str) -> Showing {
+  Showing { tally: tally_of(heat, surfer), seed: seed_of(heat, surfer) }
+}
+
+// Until the head judge gives an order, everyone has the same seed.
+fn seed_of(heat: Heat, surfer: Str) -> Size {
+  order = heat.tiebreak else return 0
+  order.find_where(name => name == surfer) else panic("a tiebreak names every surfer")
 }
 
 // A ride counts for nothing until it's scored, and nor does a flag until it's upheld.
@@ -107,9 +120,15 @@ spec fn is_listed_before(heat: Heat, one: Str, other: Str) -> Bool {
   }
 }
 
+// The seeds only split surfers whose waves leave them level.
+spec fn is_ahead(one: Showing, other: Showing) -> Bool {
+  is_ahead_on_waves(one.tally, other.tally)
+    or (not is_ahead_on_waves(other.tally, one.tally) and one.seed < other.seed)
+}
+
 // The higher total is ahead. If they're equal it's the better best wave, and then the better wave
 // at the first rank where the others differ. A wave that a surfer doesn't have counts as 0.
-spec fn is_ahead(one: Tally, other: Tally) -> Bool {
+spec fn is_ahead_on_waves(one: Tally, other: Tally) -> Bool {
   if one.total != other.total { return one.total > other.total }
   if one.best != other.best { return one.best > other.best }
   any rank in 0..one.other_waves.size { wins_at(one.other_waves, other.other_waves, rank) }
@@ -124,11 +143,23 @@ spec fn wave_at(waves: [Mark], rank: Int) -> Mark {
   if 0 <= rank < waves.size { waves[rank] } else { 0 }
 }
 
-fn place(own: Tally, field: [Tally]) -> Int { 1 + field.count(other => beats(other, own)) }
+fn place(own: Showing, field: [Showing]) -> Int { 1 + field.count(other => beats(other, own)) }
 
-fn beats(one: Tally, other: Tally) -> Bool {
-  claim if is_descending(one.other_waves) and is_descending(other.other_waves) {
+fn beats(one: Showing, other: Showing) -> Bool {
+  claim if is_descending(one.tally.other_waves) and is_descending(other.tally.other_waves) {
     result == is_ahead(one, other)
+  }
+
+  if one.seed < other.seed {
+    not outscores(other.tally, one.tally)
+  } else {
+    outscores(one.tally, other.tally)
+  }
+}
+
+fn outscores(one: Tally, other: Tally) -> Bool {
+  claim if is_descending(one.other_waves) and is_descending(other.other_waves) {
+    result == is_ahead_on_waves(one, other)
   }
 
   proof tiebreak_is_by_rank(one, other)

@@ -1,7 +1,11 @@
 // Returns the places of surfers who have these scores.
-fn places(field: List<List<Mark>>) -> List<Int> {
-  tallies = field.map(scores => tally(scores, 0, 50))
-  tallies.map(own => place(own, tallies))
+fn places(field: List<List<Mark>>, seeds: [Size] = []) -> List<Int> {
+  showings = List.filled_by(field.size, at => Showing {
+    tally: tally(field[at], 0, 50),
+    seed: seeds.get(at) else 0,
+  })
+
+  showings.map(own => place(own, showings))
 }
 
 test "the higher total wins, however many waves the other has" {
@@ -20,6 +24,11 @@ test "surfers who can't be separated share a place" {
 }
 
 test "a wave that was penalized doesn't win a tie" {
-  expect not beats(tally([8, 6], 1, 50), tally([8, 3], 0, 50))
-  expect beats(tally([8, 3, 1], 0, 50), tally([8, 6], 1, 50))
+  expect not outscores(tally([8, 6], 1, 50), tally([8, 3], 0, 50))
+  expect outscores(tally([8, 3, 1], 0, 50), tally([8, 6], 1, 50))
+}
+
+test "the seeds split only surfers who are level on every wave" {
+  expect places([[6, 4], [1], [4, 6, 0]], seeds: [2, 0, 1]) == [2, 3, 1]
+  expect places([[6, 4, 2], [6, 4, 2, 0.1]], seeds: [0, 1]) == [2, 1]
 }

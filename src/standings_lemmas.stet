@@ -7,7 +7,7 @@ proof fn tiebreak_is_by_rank(one: Tally, other: Tally) {
   claim if is_descending(one.other_waves)
       and is_descending(other.other_waves)
       and one.total == other.total {
-    (tiebreak(one) > tiebreak(other)) == is_ahead(one, other)
+    (tiebreak(one) > tiebreak(other)) == is_ahead_on_waves(one, other)
   }
 
   if is_descending(one.other_waves)
@@ -38,33 +38,33 @@ proof fn lists_compare_by_rank(one: [Mark], other: [Mark]) {
 
 spec fn is_placed(rows: [Standing]) -> Bool {
   every row in rows {
-    row.place == 1 + rows.count(other => is_ahead(other.tally, row.tally))
+    row.place == 1 + rows.count(other => is_ahead(other.showing, row.showing))
   }
 }
 
-proof fn ahead_is_an_order(first: Tally, second: Tally, third: Tally) {
+proof fn ahead_is_an_order(first: Showing, second: Showing, third: Showing) {
   claim not (is_ahead(first, second) and is_ahead(second, first))
   claim if is_ahead(first, third) { is_ahead(first, second) or is_ahead(second, third) }
 }
 
 proof fn ahead_places_higher(rows: [Standing], one: Int, other: Int) {
   require is_placed(rows), 0 <= one < rows.size, 0 <= other < rows.size
-  claim is_ahead(rows[one].tally, rows[other].tally) == (rows[one].place < rows[other].place)
+  claim is_ahead(rows[one].showing, rows[other].showing) == (rows[one].place < rows[other].place)
 
-  (first, second) = (rows[one].tally, rows[other].tally)
+  (first, second) = (rows[one].showing, rows[other].showing)
   if is_ahead(first, second) {
     rest = rows.without(one)
 
     // Whoever is ahead of the first is also ahead of the second, and so is the first.
     prove every rival in rest {
-      if is_ahead(rival.tally, first) { is_ahead(rival.tally, second) }
+      if is_ahead(rival.showing, first) { is_ahead(rival.showing, second) }
     }
   } else {
     // Whoever is ahead of the second is also ahead of the first.
     prove every rival in rows {
-      if is_ahead(rival.tally, second) { is_ahead(rival.tally, first) }
+      if is_ahead(rival.showing, second) { is_ahead(rival.showing, first) }
     } by {
-      ahead_is_an_order(rival.tally, first, second)
+      ahead_is_an_order(rival.showing, first, second)
     }
   }
 }
@@ -77,7 +77,7 @@ proof fn places_follow(rows: [Standing]) {
 
   claim every one in rows {
     every other in rows {
-      is_ahead(one.tally, other.tally) == (one.place < other.place)
+      is_ahead(one.showing, other.showing) == (one.place < other.place)
     }
   }
 
@@ -87,7 +87,7 @@ proof fn places_follow(rows: [Standing]) {
 
   prove every one in 0..rows.size {
     every other in 0..rows.size {
-      is_ahead(rows[one].tally, rows[other].tally) == (rows[one].place < rows[other].place)
+      is_ahead(rows[one].showing, rows[other].showing) == (rows[one].place < rows[other].place)
     }
   } by {
     ahead_places_higher(rows, one, other)
@@ -96,6 +96,6 @@ proof fn places_follow(rows: [Standing]) {
   prove every at, row in rows {
     if at == 0 or row.place != rows[at - 1].place { row.place == at + 1 }
   } by {
-    prove rows[..at].count(other => is_ahead(other.tally, row.tally)) == at
+    prove rows[..at].count(other => is_ahead(other.showing, row.showing)) == at
   }
 }

@@ -293,6 +293,20 @@ test "only the head judge rules, or changes a flag's incident" {
     == if user_id == "hal" { none } else { some("only a heat's head judge rules on its flags") }
 }
 
+test "only the head judge breaks ties, and only once the heat has ended" {
+  (user_id, id) = (each("hal", "ann", "olga"), each("live", "over"))
+  broken = broken_by(user_id, state => {
+    _ = state.heats.update(id, heat => heat.set_tiebreak(["Leo", "Kai"], Moment.epoch() + 1h))
+  })
+
+  expect broken
+    == if user_id == "hal" and id == "over" {
+      none
+    } else {
+      some("only a heat's head judge breaks its ties, once it has ended")
+    }
+}
+
 test "a final heat can't even be removed" {
   expect broken_by("olga", state => state.heats.remove("done")) == "a final heat never changes"
 }

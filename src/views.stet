@@ -16,6 +16,7 @@ pub data HeatView {
   status: Status,
   started_at: Moment?,
   ends_at: Moment?,
+  tiebreak: List<Text>?,
 }
 
 pub HeatView is Json { writes_null = true }
@@ -33,6 +34,7 @@ pub fn heat_view(id: Str, heat: Heat, now: Moment) -> HeatView {
     status: heat.status(now),
     started_at: heat.period?.started_at,
     ends_at: heat.period?.ends_at,
+    tiebreak: heat.tiebreak,
   }
 }
 
@@ -120,11 +122,11 @@ pub fn standings_view(heat: Heat, now: Moment) -> StandingsView {
   rows = standings(heat).map(row => StandingView {
     place: row.place,
     surfer: row.surfer,
-    best: row.tally.best,
-    second: row.tally.second,
+    best: row.showing.tally.best,
+    second: row.showing.tally.second,
     incidents: heat.incidents(row.surfer).size,
-    penalty: row.tally.penalty,
-    total: row.tally.total,
+    penalty: row.showing.tally.penalty,
+    total: row.showing.tally.total,
   })
 
   StandingsView { status: heat.status(now), standings: rows }
