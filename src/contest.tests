@@ -28,7 +28,13 @@ pub fn new_judge(name: Str) -> Judge {
 pub const surfers: List<Text> = ["Kai", "Leo", "Zoe", "Ana", "Tom", "Bea", "Ned", "Ivy"]
 
 // The body that plans a 20-minute heat for the first of the surfers.
-pub fn plan(panel: [Judge], head: Judge, penalty_percent: Int = 50, surfer_count: Int = 2) -> Text {
+pub fn plan(
+  panel: [Judge],
+  head: Judge,
+  penalty_percent: Int = 50,
+  surfer_count: Int = 2,
+  advancing: Int = 1,
+) -> Text {
   json.object()
     .put("name", "Final")
     .put("surfers", surfers[..surfer_count])
@@ -36,6 +42,7 @@ pub fn plan(panel: [Judge], head: Judge, penalty_percent: Int = 50, surfer_count
     .put("head_judge", head.id)
     .put("minutes", 20)
     .put("penalty_percent", penalty_percent)
+    .put("advancing", advancing)
     .finish()
 }
 
@@ -45,9 +52,10 @@ pub fn planned_heat(
   panel_size: Int = 3,
   penalty_percent: Int = 50,
   surfer_count: Int = 2,
+  advancing: Int = 1,
 ) -> TestHeat {
   (panel, head) = (List.filled_by(panel_size, seat => new_judge("Judge {seat}")), new_judge("Head"))
-  added = organizer().post("/heats", plan(panel, head, penalty_percent, surfer_count))
+  added = organizer().post("/heats", plan(panel, head, penalty_percent, surfer_count, advancing))
   expect added.status() == 201
   TestHeat { path: "/heats/{added.text_at("id")}", panel, head }
 }
@@ -56,8 +64,9 @@ pub fn running_heat(
   panel_size: Int = 3,
   penalty_percent: Int = 50,
   surfer_count: Int = 2,
+  advancing: Int = 1,
 ) -> TestHeat {
-  heat = planned_heat(panel_size, penalty_percent, surfer_count)
+  heat = planned_heat(panel_size, penalty_percent, surfer_count, advancing)
   expect organizer().post("{heat.path}/start", "").status() == 200
   heat
 }
@@ -80,6 +89,11 @@ pub fn TestHeat.scored_ride(self, surfer: Str, mark: Str) -> Text {
   ride = @ride(surfer)
   for judge in @panel { expect judge.mark(ride, mark).status() == 200 }
   ride
+}
+
+// Gives the surfer a scored ride for each mark.
+pub fn TestHeat.score(self, surfer: Str, marks: [Str]) {
+  for mark in marks { _ = @scored_ride(surfer, mark) }
 }
 
 // Has the first of the panel flag a surfer, and returns the flag's path.
@@ -126,6 +140,18 @@ pub fn TestHeat.standings(self) -> Text {
   rows = List.filled_by(shown.int_at("standings.size"), at => {
     row = "standings.{at}"
     "{shown.int_at("{row}.place")} {shown.text_at("{row}.surfer")} {shown.json_at("{row}.total")}"
+  })
+
+  rows.join(", ")
+}
+
+// Such as "Kai 0.00 0.00, Leo null 7.01", which is what each surfer needs to lead and to advance.
+pub fn TestHeat.needs(self) -> Text {
+  shown = @head.client.get("{@path}/standings")
+  rows = List.filled_by(shown.int_at("standings.size"), at => {
+    row = "standings.{at}"
+    surfer = shown.text_at("{row}.surfer")
+    "{surfer} {shown.json_at("{row}.needs_to_lead")} {shown.json_at("{row}.needs_to_advance")}"
   })
 
   rows.join(", ")

@@ -56,7 +56,7 @@ test "a flag costs the organizer's share of the second wave, only while it's uph
     expect heat.standings() == "1 Leo 10.00, 2 Kai 9.50"
     expect organizer().get(standings).json_at("standings.1")
       == `{"place":2,"surfer":"Kai","best":8.00,"second":6.00,"incidents":1,`
-        + `"penalty":4.50,"total":9.50}`
+        + `"penalty":4.50,"total":9.50,"needs_to_lead":7.97,"needs_to_advance":7.97}`
 
     // The same ruling again isn't a second penalty, and the penalty follows the second-best wave.
     expect heat.head.rule(flag, "upheld").status() == 200

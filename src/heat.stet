@@ -24,6 +24,17 @@ pub data Plan is Json {
   head_judge: Text,
   minutes: Minutes,
   penalty_percent: Percent,  // how much of the second-best wave one penalty removes
+  advancing: Int = 1,        // sets the line for what a surfer needs, and nothing else
+}
+
+// This isn't a `where`, since it has to come after a plan's other refusals.
+pub fn Plan.check_advancing(self) {
+  if not (1 <= @advancing < @surfers.size) {
+    fail error.bad_request(
+      "At least one surfer has to advance, and at least one can't.",
+      code: "bad_advancing",
+    )
+  }
 }
 
 // When the surfers are in the water.

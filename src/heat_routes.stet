@@ -28,6 +28,7 @@ fn add_heat(caller: Staff<Text>, request: Request, plan: Plan) -> Response {
     for judge in plan.panel { state.check_judge(judge) }
     state.check_judge(plan.head_judge)
     (id, heat) = (tx.new_id(), Heat(plan))
+    plan.check_advancing()
     state.heats.insert(id, heat)
     http.json_of(201, heat_view(id, heat, tx.now))
   })

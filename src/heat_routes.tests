@@ -45,7 +45,21 @@ test "a plan that can't be judged is refused" {
       expect post_plan(plan(panel, head, percent)).text_at("field") == "penalty_percent"
     }
 
+    for advancing in [-1, 0, 2] {
+      expect refusal(post_plan(plan(panel, head, advancing: advancing))) == "400 bad_advancing"
+    }
+
     expect organizer().get("/heats").int_at("heats.size") == 1
+  })
+}
+
+test "one surfer advances, unless the plan says more" {
+  with_server(() => {
+    TestHeat { path, panel, head } = planned_heat(surfer_count: 8, advancing: 7)
+    expect organizer().get(path).int_at("advancing") == 7
+    expect post_plan(plan(panel, head, advancing: 7).replace(`,"advancing":7`, ""))
+        .int_at("advancing")
+      == 1
   })
 }
 
@@ -145,6 +159,55 @@ test "the standings count each surfer's best two scored waves" {
     }
 
     expect heat.standings() == "1 Leo 10.50, 2 Kai 10.50"
+  })
+}
+
+test "each surfer is shown what they need to lead and to advance" {
+  with_server(() => {
+    heat = running_heat(surfer_count: 4, advancing: 2)
+    heat.score("Kai", ["8", "6"])
+    heat.score("Leo", ["7", "5"])
+    heat.score("Zoe", ["6", "2"])
+    heat.score("Ana", ["1"])
+
+    // An 8 puts Zoe ahead of Kai on her third wave.
+    needs = "Kai 0.00 0.00, Leo 7.01 0.00, Zoe 8.00 6.01, Ana null null"
+    expect heat.needs() == needs
+    flag = heat.flag("Zoe")
+    expect heat.panel[0].mark(heat.ride("Zoe"), "10").status() == 200
+    expect heat.needs() == needs
+    expect heat.head.rule(flag, "upheld").status() == 200
+    expect heat.needs() == "Kai 0.00 0.00, Leo 7.01 0.00, Zoe null 9.00, Ana null null"
+  })
+}
+
+test "a needed score does it and a hundredth less doesn't, though a penalty is rounded" {
+  with_server(() => {
+    heat = running_heat()
+    expect heat.needs() == "Kai 0.01 0.01, Leo 0.01 0.01"
+    heat.score("Kai", ["8", "4"])
+    expect heat.head.rule(heat.flag("Kai"), "upheld").status() == 200
+    heat.score("Leo", ["6", "5"])
+    expect heat.standings() == "1 Leo 11.00, 2 Kai 10.00"
+    expect heat.needs() == "Leo 0.00 0.00, Kai 5.99 5.99"
+
+    heat.score("Kai", ["5.98"])
+    expect heat.standings() == "1 Leo 11.00, 2 Kai 10.99"
+    expect heat.needs() == "Leo 0.00 0.00, Kai 5.99 5.99"
+
+    heat.score("Kai", ["5.99"])
+    expect heat.standings() == "1 Kai 11.00, 2 Leo 11.00"
+    expect heat.needs() == "Kai 0.00 0.00, Leo 5.01 5.01"
+  })
+}
+
+test "a surfer can need a 10, and no more" {
+  with_server(() => {
+    heat = running_heat()
+    heat.score("Kai", ["9.99", "0.01"])
+    expect heat.needs() == "Kai 0.00 0.00, Leo 10.00 10.00"
+    heat.score("Kai", ["0.02"])
+    expect heat.needs() == "Kai 0.00 0.00, Leo null null"
   })
 }
 

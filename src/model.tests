@@ -54,6 +54,7 @@ data Model {
   heat: TestHeat,
   people: List<Judge>,
   percent: Int,
+  advancing: Int,
   surfers: List<Text>,
   panel: List<Int>,
   rides: List<ModelRide> = [],
@@ -64,12 +65,14 @@ data Model {
 }
 
 fn Model.new(surfer_count: SurferCount, panel_size: PanelSize, percent: Share) -> Model {
-  heat = running_heat(panel_size, percent, surfer_count)
+  advancing = (surfer_count + 1) / 2
+  heat = running_heat(panel_size, percent, surfer_count, advancing)
   wait(1m)
   Model {
     heat,
     people: [heat.head, new_judge("Spare")] + heat.panel,
     percent,
+    advancing,
     surfers: surfers[..surfer_count],
     panel: List.filled_by(panel_size, seat => seat + 2),
   }
@@ -87,44 +90,68 @@ fn ModelRide.score(self) -> Int? {
   sum / count + Int(2 * (sum % count) >= count)
 }
 
-// The surfer's `n`th best wave, or 0 if they haven't that many.
-fn Model.wave(self, surfer: Str, n: Int) -> Int {
-  scores = @rides.filter(ride => ride.surfer == surfer).filter_map(ride => ride.score())
-  scores.filter(score => scores.count(other => other >= score) >= n).max() else 0
-}
-
 fn Model.incidents(self, surfer: Str) -> Int {
   [1, 2, 3].count(number => @flags.any(flag => flag.surfer == surfer and flag.incident == number))
 }
 
-fn Model.penalty(self, surfer: Str) -> Int {
-  second = @wave(surfer, 2)
-  min(second, second * @incidents(surfer) * @percent / 100)
+// One surfer's scored waves, and the share of the second that they lose.
+data Card { surfer: Text, scores: List<Int>, percent_lost: Int }
+
+fn Model.card(self, surfer: Str) -> Card {
+  scores = @rides.filter(ride => ride.surfer == surfer).filter_map(ride => ride.score())
+  Card { surfer, scores, percent_lost: @incidents(surfer) * @percent }
 }
 
-fn Model.total(self, surfer: Str) -> Int { @wave(surfer, 1) + @wave(surfer, 2) - @penalty(surfer) }
+// The `n`th best wave, or 0 if there aren't that many.
+fn Card.wave(self, n: Int) -> Int {
+  @scores.filter(score => @scores.count(other => other >= score) >= n).max() else 0
+}
 
-fn Model.is_ahead(self, one: Str, other: Str) -> Bool {
-  if @total(one) != @total(other) { return @total(one) > @total(other) }
-  for n in 1..=@rides.size {
-    if n != 2 and @wave(one, n) != @wave(other, n) { return @wave(one, n) > @wave(other, n) }
+fn Card.penalty(self) -> Int {
+  second = @wave(2)
+  min(second, second * @percent_lost / 100)
+}
+
+fn Card.total(self) -> Int { @wave(1) + @wave(2) - @penalty() }
+
+fn Model.is_ahead(self, one: Card, other: Card) -> Bool {
+  lead = one.total() - other.total()
+  if lead != 0 { return lead > 0 }
+  for n in 1..=max(one.scores.size, other.scores.size) {
+    if n != 2 and one.wave(n) != other.wave(n) { return one.wave(n) > other.wave(n) }
   }
 
-  one != other and @order.first_where(name => name == one or name == other) == one
+  first = @order.first_where(name => name == one.surfer or name == other.surfer)
+  first == one.surfer and first != other.surfer
+}
+
+// What the surfer needs, as JSON. It tries every score, from the lowest up.
+fn Model.needs(self, own: Card, line: Int) -> Text {
+  rivals = @surfers.filter(surfer => surfer != own.surfer).map(surfer => @card(surfer))
+  if rivals.count(rival => not @is_ahead(own, rival)) < line { return "0.00" }
+  for score in 1..=1000 {
+    better = Card { ..own, scores: own.scores + [score] }
+    if rivals.count(rival => not @is_ahead(better, rival)) < line { return decimal(score) }
+  }
+
+  "null"
 }
 
 // Each row of the standings, as JSON. It hands out the places from the first down.
 fn Model.standings(self) -> List<Text> {
-  var rows = List<Text>(), left = copy @surfers
+  var rows = List<Text>(), left = @surfers.map(surfer => @card(surfer))
   while not left.is_empty() {
     place = rows.size + 1
-    leaders = left.filter(surfer => not left.any(other => @is_ahead(other, surfer)))
-    left.retain(surfer => not leaders.has(surfer))
-    for surfer in leaders {
-      waves = "\"best\":{decimal(@wave(surfer, 1))},\"second\":{decimal(@wave(surfer, 2))}"
-      result = "\"penalty\":{decimal(@penalty(surfer))},\"total\":{decimal(@total(surfer))}"
-      incidents = "\"incidents\":{@incidents(surfer)}"
-      rows.push("\{\"place\":{place},\"surfer\":\"{surfer}\",{waves},{incidents},{result}}")
+    leaders = left.filter(card => not left.any(other => @is_ahead(other, card)))
+    left.retain(card => not leaders.has(card))
+    for card in leaders {
+      waves = "\"best\":{decimal(card.wave(1))},\"second\":{decimal(card.wave(2))}"
+      result = "\"penalty\":{decimal(card.penalty())},\"total\":{decimal(card.total())}"
+      incidents = "\"incidents\":{@incidents(card.surfer)}"
+      needs = "\"needs_to_lead\":{@needs(card, 1)},\"needs_to_advance\":{@needs(card, @advancing)}"
+      rows.push(
+        "\{\"place\":{place},\"surfer\":\"{card.surfer}\",{waves},{incidents},{result},{needs}}"
+      )
     }
   }
 

@@ -1,5 +1,5 @@
 // Who is winning a heat.
-part standings_lemmas
+part needs, standings_lemmas
 
 import ./heat { Heat, Incident, stands }
 import ./scoring { Mark, Points, Tally, are_other_waves, is_descending, is_nth_best, tally }
@@ -86,8 +86,11 @@ fn tally_of(heat: Heat, surfer: Str) -> Tally {
   claim result.total == result.best + result.second
     or any flag in heat.flags { flag.surfer == surfer and flag.ruling is :upheld(_) }
 
-  scores = heat.rides.filter(ride => ride.surfer == surfer).filter_map(ride => ride.score())
-  tally(scores, heat.incidents(surfer).size, heat.plan.penalty_percent)
+  tally(wave_scores(heat, surfer), heat.incidents(surfer).size, heat.plan.penalty_percent)
+}
+
+fn wave_scores(heat: Heat, surfer: Str) -> List<Mark> {
+  heat.rides.filter(ride => ride.surfer == surfer).filter_map(ride => ride.score())
 }
 
 // A surfer loses the same in two heats where the same incidents stand against them. So it doesn't

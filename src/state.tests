@@ -79,9 +79,10 @@ test "only an organizer changes the judges or a plan" {
   }) == "only an organizer plans a heat"
 }
 
-test "not even an organizer changes a heat's surfers, length, penalty or number of judges" {
+test "not even an organizer changes a heat's format" {
   broken = [
     broken_by_forging("olga", heat => heat.plan.surfers = ["Kai", "Max"]),
+    broken_by_forging("olga", heat => heat.plan.advancing = 2),
     broken_by_forging("olga", heat => heat.plan.minutes = 30),
     broken_by_forging("olga", heat => heat.plan.penalty_percent = 100),
     broken_by_forging("olga", heat => {

@@ -3,7 +3,7 @@
 import json { Json }
 import ./heat { Flag, Heat, Status }
 import ./scoring { Mark, Points }
-import ./standings { standings }
+import ./standings { needed_score, standings }
 
 pub data HeatView {
   id: Text,
@@ -13,6 +13,7 @@ pub data HeatView {
   head_judge: Text,
   minutes: Int,
   penalty_percent: Int,
+  advancing: Int,
   status: Status,
   started_at: Moment?,
   ends_at: Moment?,
@@ -31,6 +32,7 @@ pub fn heat_view(id: Str, heat: Heat, now: Moment) -> HeatView {
     head_judge: plan.head_judge,
     minutes: plan.minutes,
     penalty_percent: plan.penalty_percent,
+    advancing: plan.advancing,
     status: heat.status(now),
     started_at: heat.period?.started_at,
     ends_at: heat.period?.ends_at,
@@ -106,6 +108,7 @@ pub fn flag_view(heat: Heat, number: Int) -> FlagView {
   FlagView { number, surfer, note, raised_by, raised_at, ruling, incident: flag.incident() }
 }
 
+// What a surfer needs is null if a 10 isn't enough.
 pub data StandingView {
   place: Int,
   surfer: Text,
@@ -114,12 +117,17 @@ pub data StandingView {
   incidents: Int,
   penalty: Mark,
   total: Points,
+  needs_to_lead: Mark?,
+  needs_to_advance: Mark?,
 }
+
+pub StandingView is Json { writes_null = true }
 
 pub data StandingsView is Json { status: Status, standings: List<StandingView> }
 
 pub fn standings_view(heat: Heat, now: Moment) -> StandingsView {
-  rows = standings(heat).map(row => StandingView {
+  rows = standings(heat)
+  shown = rows.map(row => StandingView {
     place: row.place,
     surfer: row.surfer,
     best: row.showing.tally.best,
@@ -127,7 +135,9 @@ pub fn standings_view(heat: Heat, now: Moment) -> StandingsView {
     incidents: heat.incidents(row.surfer).size,
     penalty: row.showing.tally.penalty,
     total: row.showing.tally.total,
+    needs_to_lead: needed_score(heat, rows, row.surfer, 1),
+    needs_to_advance: needed_score(heat, rows, row.surfer, heat.plan.advancing),
   })
 
-  StandingsView { status: heat.status(now), standings: rows }
+  StandingsView { status: heat.status(now), standings: shown }
 }
