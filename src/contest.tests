@@ -1,7 +1,9 @@
 // Helpers for the tests that run the real server on a simulated network, disk and clock.
 import json
 import server/scenarios { Reply, TestClient, as_user }
+import ./heat { Plan, Qualifier }
 import ./main
+import ./names { Name }
 
 pub fn with_server(scene: fn(), files: [(Str, [u8])] = []) {
   scenarios.run(
@@ -69,6 +71,37 @@ pub fn running_heat(
   heat = planned_heat(panel_size, penalty_percent, surfer_count, advancing)
   expect organizer().post("{heat.path}/start", "").status() == 200
   heat
+}
+
+pub fn TestHeat.place(self, place: Int) -> Qualifier {
+  Qualifier { heat: @path.trim_prefix("/heats/"), place }
+}
+
+// Sends a plan for another heat with the same judges.
+pub fn TestHeat.send_plan(
+  self,
+  named: [Name],
+  qualifiers: [Qualifier],
+  advancing: Int = 1,
+) -> Reply {
+  plan = Plan {
+    name: "Round",
+    surfers: named,
+    qualifiers,
+    panel: @panel.map(judge => judge.id),
+    head_judge: @head.id,
+    minutes: 20,
+    penalty_percent: 50,
+    advancing,
+  }
+
+  organizer().post("/heats", json.encode(plan))
+}
+
+pub fn TestHeat.plan(self, named: [Name], qualifiers: [Qualifier], advancing: Int = 1) -> TestHeat {
+  added = @send_plan(named, qualifiers, advancing)
+  expect added.status() == 201
+  TestHeat { ..self, path: "/heats/{added.text_at("id")}" }
 }
 
 // Logs a ride, however soon after the surfer's last, and returns its path.

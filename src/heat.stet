@@ -9,7 +9,11 @@ import ./names { Name }
 import ./ride { Ride, Seat, is_judged_by }
 import ./scoring { Mark, Percent, max_panel, min_panel }
 
-pub type Surfers = List<Name> where 2 <= it.size <= 8, "must have 2 to 8 surfers"
+pub type Surfers = List<Name> where it.size <= 8, "must have 2 to 8 surfers"
+type HeatSize = Int where 2 <= it <= 8
+
+// Whoever has this place in an earlier heat, once that's final.
+pub data Qualifier { heat: Text, place: Int }
 
 // Judges' ids.
 pub type Panel = List<Text> where min_panel <= it.size <= max_panel, "must have 3 to 9 judges"
@@ -20,6 +24,7 @@ pub type Minutes = Int where 1 <= it <= 240
 pub data Plan is Json {
   name: Name,
   surfers: Surfers,
+  qualifiers: List<Qualifier> = [],
   panel: Panel,
   head_judge: Text,
   minutes: Minutes,
@@ -27,9 +32,17 @@ pub data Plan is Json {
   advancing: Int = 1,        // sets the line for what a surfer needs, and nothing else
 }
 
+// How many surfers the heat has, once its qualifiers are in.
+pub fn Plan.size(self) -> Int { @surfers.size + @qualifiers.size }
+
+// This isn't a `where`, since a record's can't say which field is at fault.
+pub fn Plan.check_size(self) {
+  _ = error.check_field("surfers", HeatSize.of(@size()), "must have 2 to 8 surfers")
+}
+
 // This isn't a `where`, since it has to come after a plan's other refusals.
 pub fn Plan.check_advancing(self) {
-  if not (1 <= @advancing < @surfers.size) {
+  if not (1 <= @advancing < @size()) {
     fail error.bad_request(
       "At least one surfer has to advance, and at least one can't.",
       code: "bad_advancing",
@@ -70,6 +83,7 @@ const min_wave_gap = 10s
 // Rides and flags are numbered from 1, and are never removed.
 pub type Heat {
   pub readonly plan: Plan,
+  pub readonly qualified: Surfers = [],  // who the plan's qualifiers are, from the start on
   pub readonly period: Period? = none,
   pub readonly rides: List<Ride> = [],
   pub readonly flags: List<Flag> = [],
@@ -78,6 +92,10 @@ pub type Heat {
 }
   // So removing a heat that hasn't started loses nobody's work.
   claim if @period is none { @rides.is_empty() and @flags.is_empty() and not @is_final }
+
+  // It has 2 to 8 surfers, and its qualifiers all join as it starts.
+  claim 2 <= @plan.size() <= 8
+  claim @qualified.size == if @period is none { 0 } else { @plan.qualifiers.size }
 
   // No heat gets more than its minutes.
   claim if @period is some(period) { period.ends_at <= period.started_at + 1m * @plan.minutes }
@@ -95,9 +113,9 @@ pub type Heat {
   claim every ride in @rides { is_judged_by(ride, @plan.panel) }
 
   // Every ride and every flag counts for just one surfer.
-  claim every at, surfer in @plan.surfers { not @plan.surfers[..at].has(surfer) }
-  claim every ride in @rides { @plan.surfers.any(surfer => surfer == ride.surfer) }
-  claim every flag in @flags { @plan.surfers.any(surfer => surfer == flag.surfer) }
+  claim every at, surfer in @surfers() { not @surfers()[..at].has(surfer) }
+  claim every ride in @rides { @surfers().any(surfer => surfer == ride.surfer) }
+  claim every flag in @flags { @surfers().any(surfer => surfer == flag.surfer) }
 
 pub Heat is store.Row {
   version = 2
@@ -105,9 +123,10 @@ pub Heat is store.Row {
 }
 
 pub fn Heat.new(plan: Plan) -> Heat {
+  require 2 <= plan.size() <= 8
   claim if succeeds { result.plan == plan and result.period is none }
 
-  if Set.of(plan.surfers.map(surfer => unicode.name_key(surfer))).size < plan.surfers.size {
+  if has_repeated_name(plan.surfers) {
     fail error.bad_request("Two surfers have the same name.", code: "repeated_surfer")
   }
 
@@ -117,6 +136,12 @@ pub fn Heat.new(plan: Plan) -> Heat {
 
   Heat { plan }
 }
+
+fn has_repeated_name(surfers: [Name]) -> Bool {
+  Set.of(surfers.map(surfer => unicode.name_key(surfer))).size < surfers.size
+}
+
+pub fn Heat.surfers(self) -> List<Name> { @plan.surfers + @qualified }
 
 // ## The clock
 
@@ -140,8 +165,20 @@ pub fn Heat.check_not_started(self) {
   }
 }
 
-pub fn Heat.start(edit self, now: Moment) {
+// `qualifiers` says who each of the plan's is, if that's known yet.
+pub fn Heat.start(edit self, now: Moment, qualifiers: [Name?] = []) {
+  require qualifiers.size == @plan.qualifiers.size
+
   @check_not_started()
+  qualified = qualifiers.map(surfer => {
+    surfer else fail error.conflict("An earlier heat isn't final.", code: "awaiting_qualifiers")
+  })
+
+  if has_repeated_name(@plan.surfers + qualified) {
+    fail error.conflict("Two surfers would have the same name.", code: "repeated_surfer")
+  }
+
+  @qualified = qualified
   @period = Period { started_at: now, ends_at: now + 1m * @plan.minutes }
 }
 
@@ -197,7 +234,7 @@ fn index_of(number: Int, count: Size) -> Size {
 }
 
 fn Heat.check_surfer(self, surfer: Str) {
-  if not @plan.surfers.any(name => name == surfer) {
+  if not @surfers().any(name => name == surfer) {
     fail error.bad_request("That surfer isn't in this heat.", code: "unknown_surfer")
   }
 }
@@ -238,7 +275,7 @@ pub fn Heat.add_ride(
       == ((old self).status(now) is :running
         and old @period is some(period)
         and period.started_at <= now
-        and (old @plan.surfers).any(name => name == surfer)
+        and (old @surfers()).any(name => name == surfer)
         and (old @rides).size < max_rides
         and (is_another_wave or is_clear_of(old @rides, surfer, now)))
   }
@@ -251,7 +288,7 @@ pub fn Heat.add_ride(
         and old @period is some(period)
         and period.started_at <= time < period.ends_at
         and (time.ms() <= now.ms() or (old self).status(now) is :ended)
-        and (old @plan.surfers).any(name => name == surfer)
+        and (old @surfers()).any(name => name == surfer)
         and (old @rides).size < max_rides
         and (is_another_wave or is_clear_of(old @rides, surfer, time)))
   }
@@ -430,7 +467,7 @@ pub fn Heat.set_head_judge(edit self, judge: Str) {
 pub fn Heat.set_tiebreak(edit self, order: [Text], now: Moment) {
   @check_not_final()
   @check_ended(now)
-  if order.size != @plan.surfers.size or not @plan.surfers.all(surfer => order.has(surfer)) {
+  if order.size != @surfers().size or not @surfers().all(surfer => order.has(surfer)) {
     fail error.bad_request("The order has to name each surfer once.", code: "bad_order")
   }
 

@@ -1,6 +1,7 @@
 // A heat's fields, for tests that make a change which none of its methods would.
 pub data Forgery {
   plan: Plan,
+  qualified: Surfers,
   period: Period?,
   rides: List<Ride>,
   flags: List<Flag>,
@@ -11,6 +12,7 @@ pub data Forgery {
 pub fn forged(heat: Heat, tamper: fn(edit Forgery)) -> Heat {
   var fields = Forgery {
     plan: heat.plan,
+    qualified: heat.qualified,
     period: heat.period,
     rides: heat.rides,
     flags: heat.flags,
@@ -19,8 +21,8 @@ pub fn forged(heat: Heat, tamper: fn(edit Forgery)) -> Heat {
   }
 
   tamper(edit fields)
-  Forgery { plan, period, rides, flags, is_final, tiebreak } = take fields
-  Heat { plan, period, rides, flags, is_final, tiebreak }
+  Forgery { plan, qualified, period, rides, flags, is_final, tiebreak } = take fields
+  Heat { plan, qualified, period, rides, flags, is_final, tiebreak }
 }
 
 fn started_heat(started_at: Moment) -> Heat {

@@ -65,10 +65,11 @@ pub fn HeatRule.allows(
 
 // ## The plan and the clock
 
-// A heat's format is its surfers, how many advance, its length, its penalty and its panel's size.
+// A heat's format is who surfs, how many advance, its length, its penalty and its panel's size.
 fn keeps_format(was: Heat?, now: Heat?) -> Bool {
   (some(earlier), some(later)) = (was?.plan, now?.plan) else return true
   later.surfers == earlier.surfers
+    and later.qualifiers == earlier.qualifiers
     and later.advancing == earlier.advancing
     and later.minutes == earlier.minutes
     and later.penalty_percent == earlier.penalty_percent

@@ -4,6 +4,7 @@ import json { Json }
 import server/http { Request, Response, SignedIn, Staff }
 import server/verbs { Verbs }
 import ./access { change_heat }
+import ./draw
 import ./heat { Heat, Plan }
 import ./paging { Wanted }
 import ./state { database }
@@ -24,13 +25,15 @@ pub fn add(edit router: http.Router<Text>) {
 }
 
 fn add_heat(caller: Staff<Text>, request: Request, plan: Plan) -> Response {
+  plan.check_size()
   database.write(request, caller, (state, tx) => {
     for judge in plan.panel { state.check_judge(judge) }
     state.check_judge(plan.head_judge)
     (id, heat) = (tx.new_id(), Heat(plan))
+    draw.check_qualifiers(state.heats, plan.qualifiers)
     plan.check_advancing()
     state.heats.insert(id, heat)
-    http.json_of(201, heat_view(id, heat, tx.now))
+    http.json_of(201, heat_view(state.heats, id, heat, tx.now))
   })
 }
 
@@ -39,14 +42,15 @@ data HeatList is Json { heats: List<HeatView>, next: Text? }
 fn list_heats(_: SignedIn<Text>, request: Request, wanted: Wanted) -> HeatList {
   now = Clock.now()
   database.read(request, state => {
-    page = state.heats.all().page(wanted.from, wanted.limit, (id, heat) => heat_view(id, heat, now))
+    page = state.heats.all()
+      .page(wanted.from, wanted.limit, (id, heat) => heat_view(state.heats, id, heat, now))
     HeatList { heats: page.items, next: page.next }
   })
 }
 
 fn show_heat(_: SignedIn<Text>, request: Request, id: Str) -> HeatView {
   now = Clock.now()
-  database.read(request, state => heat_view(id, error.found(state.heats.get(id)), now))
+  database.read(request, state => heat_view(state.heats, id, error.found(state.heats.get(id)), now))
 }
 
 fn show_standings(_: SignedIn<Text>, request: Request, id: Str) -> StandingsView {
@@ -57,7 +61,9 @@ fn show_standings(_: SignedIn<Text>, request: Request, id: Str) -> StandingsView
 // For a plan that has a mistake in it.
 fn remove_heat(caller: Staff<Text>, request: Request, id: Str) -> Response {
   database.write(request, caller, (state, _) => {
-    error.found(state.heats.get(id)).check_not_started()
+    heat = error.found(state.heats.get(id))
+    heat.check_not_started()
+    draw.check_unused(state.heats, id, heat)
     state.heats.remove(id)
     http.empty(204)
   })
@@ -70,7 +76,7 @@ fn substitute(caller: Staff<Text>, request: Request, id: Str, new: Substitution)
     state.check_judge(new.joining)
     heat =
       change_heat(edit state, tx, id, :change_judges, it => it.substitute(new.leaving, new.joining))
-    http.json_of(200, heat_view(id, heat, tx.now))
+    http.json_of(200, heat_view(state.heats, id, heat, tx.now))
   })
 }
 
@@ -80,21 +86,22 @@ fn set_head_judge(caller: Staff<Text>, request: Request, id: Str, new: NewHeadJu
   database.write(request, caller, (state, tx) => {
     state.check_judge(new.judge)
     heat = change_heat(edit state, tx, id, :change_judges, it => it.set_head_judge(new.judge))
-    http.json_of(200, heat_view(id, heat, tx.now))
+    http.json_of(200, heat_view(state.heats, id, heat, tx.now))
   })
 }
 
 fn start_heat(caller: SignedIn<Text>, request: Request, id: Str) -> Response {
   database.write(request, caller, (state, tx) => {
-    heat = change_heat(edit state, tx, id, :run, it => it.start(tx.now))
-    http.json_of(200, heat_view(id, heat, tx.now))
+    qualifiers = draw.qualifier_names(state.heats, error.found(state.heats.get(id)))
+    heat = change_heat(edit state, tx, id, :run, it => it.start(tx.now, qualifiers))
+    http.json_of(200, heat_view(state.heats, id, heat, tx.now))
   })
 }
 
 fn stop_heat(caller: SignedIn<Text>, request: Request, id: Str) -> Response {
   database.write(request, caller, (state, tx) => {
     heat = change_heat(edit state, tx, id, :run, it => it.stop(tx.now))
-    http.json_of(200, heat_view(id, heat, tx.now))
+    http.json_of(200, heat_view(state.heats, id, heat, tx.now))
   })
 }
 
@@ -103,7 +110,7 @@ data NewTiebreak is Json { order: List<Text> }
 fn set_tiebreak(caller: SignedIn<Text>, request: Request, id: Str, new: NewTiebreak) -> Response {
   database.write(request, caller, (state, tx) => {
     heat = change_heat(edit state, tx, id, :rule, it => it.set_tiebreak(new.order, tx.now))
-    http.json_of(200, heat_view(id, heat, tx.now))
+    http.json_of(200, heat_view(state.heats, id, heat, tx.now))
   })
 }
 

@@ -19,6 +19,7 @@ type HeatV1 {
   flags: List<FlagV1> = [],
   is_final: Bool = false,
 }
+  claim 2 <= @plan.surfers.size and @plan.qualifiers.is_empty()
   claim if @period is none { @rides.is_empty() and @flags.is_empty() and not @is_final }
   claim if @period is some(period) { period.ends_at <= period.started_at + 1m * @plan.minutes }
   claim if @is_final {

@@ -61,7 +61,10 @@ fn set_up(name: Str) -> Customer {
   expect finished.set_head_judge(head).status() == 200
   expect organizer().post("{finished.path}/stop", "").status() == 200
   expect finished.break_ties(["Leo", "Kai"]).status() == 200
+  drawn = finished.plan(["Zed"], [finished.place(1)])
   expect finished.finalize().status() == 200
+  expect organizer().post("{drawn.path}/start", "").status() == 200
+  _ = finished.plan([], [finished.place(2), running.place(1)])
 
   expect panel[0].mark(running.ride("Leo"), "7").status() == 200
   _ = running.flag("Leo")

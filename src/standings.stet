@@ -2,17 +2,18 @@
 part needs, standings_lemmas
 
 import ./heat { Heat, Incident, stands }
+import ./names { Name }
 import ./scoring { Mark, Points, Tally, are_other_waves, is_descending, is_nth_best, tally }
 
 // All that decides a surfer's place. `seed` is where the head judge's order has them, from 0.
 pub data Showing { tally: Tally, seed: Size }
 
-pub data Standing { place: Int, surfer: Text, showing: Showing }
+pub data Standing { place: Int, surfer: Name, showing: Showing }
 
 // The leader comes first. Surfers who can't be separated share a place, in the plan's order.
 pub fn standings(heat: Heat) -> List<Standing> {
-  claim result.size == heat.plan.surfers.size
-  claim every surfer in heat.plan.surfers {
+  claim result.size == heat.surfers().size
+  claim every surfer in heat.surfers() {
     any row in result { row.surfer == surfer }
   }
 
@@ -42,10 +43,11 @@ pub fn standings(heat: Heat) -> List<Standing> {
     }
   }
 
-  showings = heat.plan.surfers.map(surfer => showing_of(heat, surfer))
+  surfers = heat.surfers()
+  showings = surfers.map(surfer => showing_of(heat, surfer))
   unsorted = List.filled_by(showings.size, at => Standing {
     place: place(showings[at], showings),
-    surfer: heat.plan.surfers[at],
+    surfer: surfers[at],
     showing: showings[at],
   })
 
@@ -61,6 +63,12 @@ pub fn standings(heat: Heat) -> List<Standing> {
   prove is_placed(rows)
   proof places_follow(rows)
   rows
+}
+
+// The surfer who has this place to themselves. It's none if a shared place covers it.
+pub fn sole_holder(heat: Heat, wanted: Int) -> Name? {
+  [holder] = standings(heat).filter(row => row.place == wanted) else return none
+  holder.surfer
 }
 
 fn showing_of(heat: Heat, surfer: Str) -> Showing {
@@ -117,7 +125,7 @@ spec fn percent_lost(heat: Heat, surfer: Str) -> Int {
 }
 
 spec fn is_listed_before(heat: Heat, one: Str, other: Str) -> Bool {
-  surfers = heat.plan.surfers
+  surfers = heat.surfers()
   any at, surfer in surfers {
     surfer == one and surfers[at + 1..].any(later => later == other)
   }

@@ -5,6 +5,7 @@ import error
 import server/http { SignedIn }
 import server/saved_state { Tx }
 import server/store
+import ./draw { Heats }
 import ./heat { Heat }
 import ./heat_changes { Author, HeatRule }
 import ./names { Name }
@@ -24,7 +25,7 @@ pub JudgeIndexes is store.Indexes<Text, Judge> {
 
 pub type State {
   pub judges: store.Table<Text, Judge, store.InMemory, JudgeIndexes> = store.Table(),
-  pub heats: store.Table<Text, Heat> = store.Table(),
+  pub heats: Heats = store.Table(),
 
   // What each judge gave, by heat, ride number and judge. This is the only secret about a heat, so
   // it's private, and blindness.stet covers each function that could read it.

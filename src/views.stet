@@ -1,14 +1,21 @@
 // What callers are sent about a heat. These have their own types, so that a field that's added to
 // a stored row isn't sent by accident.
 import json { Json }
+import ./draw { Heats, qualifier_names }
 import ./heat { Flag, Heat, Status }
 import ./scoring { Mark, Points }
 import ./standings { needed_score, standings }
+
+// `surfer` is null until the earlier heat is final.
+pub data QualifierView { heat: Text, place: Int, surfer: Text? }
+
+pub QualifierView is Json { writes_null = true }
 
 pub data HeatView {
   id: Text,
   name: Text,
   surfers: List<Text>,
+  qualifiers: List<QualifierView>,
   panel: List<Text>,
   head_judge: Text,
   minutes: Int,
@@ -22,12 +29,20 @@ pub data HeatView {
 
 pub HeatView is Json { writes_null = true }
 
-pub fn heat_view(id: Str, heat: Heat, now: Moment) -> HeatView {
+pub fn heat_view(heats: Heats, id: Str, heat: Heat, now: Moment) -> HeatView {
   plan = heat.plan
+  names = qualifier_names(heats, heat)
+  qualifiers = List.filled_by(names.size, at => QualifierView {
+    heat: plan.qualifiers[at].heat,
+    place: plan.qualifiers[at].place,
+    surfer: names[at],
+  })
+
   HeatView {
     id,
     name: plan.name,
-    surfers: plan.surfers.map(surfer => Text(surfer)),
+    surfers: heat.surfers().map(surfer => Text(surfer)),
+    qualifiers,
     panel: plan.panel,
     head_judge: plan.head_judge,
     minutes: plan.minutes,

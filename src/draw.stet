@@ -1,0 +1,62 @@
+// How surfers go from one heat to the next.
+import error
+import server/store
+import ./heat { Heat, Qualifier }
+import ./names { Name }
+import ./standings { sole_holder }
+
+// Finds a heat by an earlier heat and a place that it takes from it. The store refuses any change
+// that would let two heats take one place.
+pub data HeatIndexes { takes: store.Index<(Text, Int)> }
+
+pub HeatIndexes is store.Indexes<Text, Heat> {
+  fn add_keys(edit self, _id: Text, heat: Heat) {
+    for qualifier in heat.plan.qualifiers { @takes.add_unique((qualifier.heat, qualifier.place)) }
+  }
+}
+
+pub type Heats = store.Table<Text, Heat, store.InMemory, HeatIndexes>
+
+fn is_taken(heats: Heats, id: Str, place: Int) -> Bool {
+  heats.count_by(it => it.takes, (id, place)) > 0
+}
+
+// Fails unless a new heat can take these places. Each refusal is tried on them all before the next.
+pub fn check_qualifiers(heats: Heats, qualifiers: [Qualifier]) {
+  sizes = qualifiers.map(wanted => {
+    heats.read(wanted.heat, heat => heat.plan.size())
+      else fail error.bad_request("There's no such heat.", code: "unknown_heat")
+  })
+
+  for at, wanted in qualifiers {
+    if not (1 <= wanted.place <= sizes[at]) {
+      fail error.bad_request("That heat has no place {wanted.place}.", code: "bad_place")
+    }
+  }
+
+  for at, wanted in qualifiers {
+    if qualifiers[..at].has(wanted) or is_taken(heats, wanted.heat, wanted.place) {
+      fail error.conflict("Place {wanted.place} is already taken.", code: "place_taken")
+    }
+  }
+}
+
+// Fails if a later heat draws from this one.
+pub fn check_unused(heats: Heats, id: Str, heat: Heat) {
+  for place in 1..=heat.plan.size() {
+    if is_taken(heats, id, place) {
+      fail error.conflict("A later heat takes place {place}.", code: "heat_in_use")
+    }
+  }
+}
+
+// Who each of the heat's qualifiers is, or none until their earlier heat is final.
+pub fn qualifier_names(heats: Heats, heat: Heat) -> List<Name?> {
+  if heat.period is not none { return heat.qualified.map(surfer => some(surfer)) }
+  heat.plan.qualifiers.map(qualifier => qualifier_name(heats, qualifier))
+}
+
+fn qualifier_name(heats: Heats, qualifier: Qualifier) -> Name? {
+  earlier = heats.get(qualifier.heat) else panic("a heat that's drawn from isn't removed")
+  if earlier.is_final { sole_holder(earlier, qualifier.place) } else { none }
+}

@@ -1,0 +1,172 @@
+import tasks
+import server/scenarios { Reply, kill, start }
+import ./contest { TestHeat, new_judge, organizer, refusal, with_server }
+
+with scenarios
+
+// Runs a scene in which two heats have been planned.
+fn with_first_round(scene: fn(TestHeat, TestHeat)) {
+  with_server(() => {
+    panel = List.filled_by(3, seat => new_judge("Judge {seat}"))
+    judges = TestHeat { path: "", panel, head: new_judge("Head") }
+    scene(
+      judges.plan(["Kai", "Leo", "Mia", "Noa"], [], advancing: 2),
+      judges.plan(["Pia", "Rui"], []),
+    )
+  })
+}
+
+fn TestHeat.send_start(self) -> Reply { @head.client.post("{@path}/start", "") }
+
+// Starts the heat, scores these waves and stops it.
+fn TestHeat.surf(self, waves: [(Str, Str)]) {
+  expect @send_start().status() == 200
+  for (surfer, mark) in waves { _ = @scored_ride(surfer, mark) }
+  @stop()
+}
+
+fn TestHeat.finish(self, waves: [(Str, Str)]) {
+  @surf(waves)
+  expect @finalize().status() == 200
+}
+
+fn TestHeat.shown(self, field: Str) -> Text { organizer().get(@path).json_at(field) }
+
+// Such as "Leo, null".
+fn TestHeat.qualifiers(self) -> Text {
+  count = organizer().get(@path).int_at("qualifiers.size")
+  List.filled_by(count, at => @shown("qualifiers.{at}.surfer").replace("\"", "")).join(", ")
+}
+
+test "surfers advance through a draw as its heats are made final" {
+  with_first_round((a, b) => {
+    c = a.plan(["Zed"], [a.place(2), b.place(1)])
+    final = a.plan([], [a.place(1), c.place(1)])
+    expect final.standings() == ""
+    a.surf([("Kai", "8"), ("Leo", "7"), ("Mia", "6")])
+    expect c.qualifiers() == "null, null"
+
+    expect a.finalize().status() == 200
+    expect c.qualifiers() == "Leo, null" and final.qualifiers() == "Kai, null"
+    expect c.shown("qualifiers.0") == "\{\"heat\":{a.shown("id")},\"place\":2,\"surfer\":\"Leo\"}"
+    expect organizer().get("/heats").json_at("heats.2") == organizer().get(c.path).body
+    expect refusal(c.send_start()) == "409 awaiting_qualifiers"
+    expect refusal(c.panel[0].client.post("{c.path}/start", "")) == "403 not_allowed"
+
+    b.finish([("Rui", "5")])
+    expect c.shown("surfers") == `["Zed"]` and c.standings() == "1 Zed 0.00"
+    expect c.needs() == "Zed 0.00 0.00"
+    c.surf([("Rui", "5")])
+    expect c.shown("surfers") == `["Zed","Leo","Rui"]` and c.qualifiers() == "Leo, Rui"
+    expect c.standings() == "1 Rui 5.00, 2 Zed 0.00, 2 Leo 0.00"
+    expect refusal(c.send_start()) == "409 already_started"
+    expect c.finalize().status() == 200
+
+    kill()
+    start([])
+    expect final.send_start().json_at("surfers") == `["Kai","Rui"]`
+  })
+}
+
+test "a surfer who has qualified can be flagged, and has to be in a tiebreak" {
+  with_first_round((a, b) => {
+    b.finish([("Rui", "5")])
+    c = a.plan(["Zed"], [b.place(2)])
+    c.surf([("Pia", "6"), ("Pia", "4")])
+    expect c.head.rule(c.flag("Pia"), "upheld").status() == 200
+    expect refusal(c.break_ties(["Zed"])) == "400 bad_order"
+    expect c.break_ties(["Zed", "Pia"]).status() == 200
+    expect c.standings() == "1 Pia 8.00, 2 Zed 0.00"
+  })
+}
+
+test "a plan can take only a place that exists and is free" {
+  with_first_round((a, _) => {
+    c = a.plan([], [a.place(1), a.place(2)])
+    expect refusal(a.send_plan(["Zed"], [Qualifier { heat: "none", place: 1 }]))
+      == "400 unknown_heat"
+    for wanted in [a.place(-1), a.place(0), a.place(5), c.place(3), a.place(Int.max_value())] {
+      expect refusal(a.send_plan(["Zed"], [wanted])) == "400 bad_place"
+    }
+
+    expect refusal(a.send_plan(["Zed"], [a.place(2)])) == "409 place_taken"
+    expect refusal(a.send_plan([], [a.place(3), a.place(3)])) == "409 place_taken"
+    expect a.send_plan([], [a.place(3), a.place(4), c.place(2)]).status() == 201
+  })
+}
+
+test "qualifiers count toward a heat's size" {
+  with_first_round((a, _) => {
+    seven: List<Name> = ["S", "T", "U", "V", "W", "X", "Y"]
+    expect a.send_plan([], [a.place(3)]).body
+      == `{"error":"bad_request","message":"surfers: must have 2 to 8 surfers","field":"surfers"}`
+    expect refusal(a.send_plan(seven, [a.place(3), a.place(4)])) == "400 bad_request"
+    for advancing in [0, 2] {
+      expect refusal(a.send_plan(["Zed"], [a.place(3)], advancing)) == "400 bad_advancing"
+    }
+
+    expect a.send_plan(seven[..6], [a.place(3), a.place(4)], advancing: 7).status() == 201
+  })
+}
+
+test "a plan's refusals come in order, whichever qualifier they're about" {
+  with_first_round((a, _) => {
+    _ = a.plan(["Zed"], [a.place(1)])
+    wanted = [a.place(2), a.place(1), a.place(5), Qualifier { heat: "x".repeat(40_000), place: 1 }]
+    expect refusal(a.send_plan(["Zed", "zed"], wanted, advancing: 0)) == "400 repeated_surfer"
+    refusals = List.filled_by(
+      wanted.size,
+      at => refusal(a.send_plan(["Zed"], wanted[..at + 1], advancing: 0)),
+    )
+    expect refusals == ["400 bad_advancing", "409 place_taken", "400 bad_place", "400 unknown_heat"]
+  })
+}
+
+test "a heat that's drawn from can't be removed, and removing the later heat frees its places" {
+  with_first_round((a, b) => {
+    c = a.plan([], [a.place(1), b.place(each(1, 2))])
+    for heat in [a, b] {
+      expect refusal(organizer().delete(heat.path)) == "409 heat_in_use"
+    }
+
+    for heat in [c, b] { expect organizer().delete(heat.path).status() == 204 }
+    expect a.send_plan(["Zed"], [a.place(1)]).status() == 201
+    expect a.send_start().status() == 200
+    expect refusal(organizer().delete(a.path)) == "409 already_started"
+  })
+}
+
+test "a heat can't start if a qualifier has the name of another of its surfers" {
+  with_first_round((a, _) => {
+    other = a.plan(["LEO ", "Zed"], [])
+    (named, drawn) = (a.plan(["kai"], [a.place(1)]), a.plan([], [a.place(2), other.place(1)]))
+    waiting = a.plan(["Mia"], [a.place(3), named.place(1)])
+    a.finish([("Kai", "8"), ("Leo", "7"), ("Mia", "6")])
+    other.finish([("LEO ", "1")])
+    expect refusal(waiting.send_start()) == "409 awaiting_qualifiers"
+    expect organizer().delete(waiting.path).status() == 204
+    for heat in [named, drawn] {
+      expect refusal(heat.send_start()) == "409 repeated_surfer"
+      expect heat.shown("status") == `"planned"`
+      expect organizer().delete(heat.path).status() == 204
+    }
+  })
+}
+
+test "of two plans that take a place at once, one gets it" {
+  with_first_round((a, _) => {
+    replies = simulate(only: [], () => tasks.map_index(2, _ => a.send_plan(["Zed"], [a.place(3)])))
+    [won, lost] = replies.sorted_by(reply => reply.status()) else panic("there are two")
+    expect won.status() == 201 and refusal(lost) == "409 place_taken"
+  })
+}
+
+test "when a plan races with removing the heat that it draws from, only one of them happens" {
+  with_first_round((a, _) => {
+    (planned, removed) = simulate(
+      only: [],
+      () => tasks.all(() => a.send_plan(["Zed"], [a.place(1)]), () => organizer().delete(a.path)),
+    )
+    expect (planned.status(), removed.status()) is (201, 409) | (400, 204)
+  })
+}
