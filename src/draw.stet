@@ -39,6 +39,24 @@ pub fn check_qualifiers(heats: Heats, qualifiers: [Qualifier]) {
       fail error.conflict("Place {wanted.place} is already taken.", code: "place_taken")
     }
   }
+
+  for wanted in qualifiers {
+    earlier = earlier_heat(heats, wanted)
+    if earlier.is_final { check_held_alone(earlier, wanted.place) }
+  }
+}
+
+// Fails if a shared place covers one that a later heat takes from this one.
+pub fn check_ties(heats: Heats, id: Str, heat: Heat) {
+  for place in 1..=heat.plan.size() {
+    if is_taken(heats, id, place) { check_held_alone(heat, place) }
+  }
+}
+
+fn check_held_alone(heat: Heat, place: Int) {
+  if sole_holder(heat, place) is none {
+    fail error.conflict("Surfers are tied for place {place}.", code: "tie_unresolved")
+  }
 }
 
 // Fails if a later heat draws from this one.
@@ -57,6 +75,10 @@ pub fn qualifier_names(heats: Heats, heat: Heat) -> List<Name?> {
 }
 
 fn qualifier_name(heats: Heats, qualifier: Qualifier) -> Name? {
-  earlier = heats.get(qualifier.heat) else panic("a heat that's drawn from isn't removed")
+  earlier = earlier_heat(heats, qualifier)
   if earlier.is_final { sole_holder(earlier, qualifier.place) } else { none }
+}
+
+fn earlier_heat(heats: Heats, qualifier: Qualifier) -> Heat {
+  heats.get(qualifier.heat) else panic("a heat that's drawn from isn't removed")
 }

@@ -1,6 +1,7 @@
+import json
 import tasks
 import server/scenarios { Reply, kill, start }
-import ./contest { TestHeat, new_judge, organizer, refusal, with_server }
+import ./contest { TestHeat, new_judge, order_body, organizer, refusal, with_server }
 
 with scenarios
 
@@ -168,5 +169,70 @@ test "when a plan races with removing the heat that it draws from, only one of t
       () => tasks.all(() => a.send_plan(["Zed"], [a.place(1)]), () => organizer().delete(a.path)),
     )
     expect (planned.status(), removed.status()) is (201, 409) | (400, 204)
+  })
+}
+
+test "a heat can't be final until a tie for a place that's taken is broken" {
+  with_first_round((a, _) => {
+    c = a.plan([], [a.place(1), a.place(3)])
+    started_at = a.send_start().text_at("started_at")
+    for (surfer, mark) in [("Kai", "8"), ("Leo", "5"), ("Mia", "5")] { a.score(surfer, [mark]) }
+    order: List<Text> = ["Noa", "Mia", "Leo", "Kai"]
+    expect refusal(a.break_ties(order)) == "409 not_ended"
+    expect refusal(a.finalize()) == "409 not_ended"
+    a.stop()
+    expect refusal(a.finalize()) == "409 tie_unresolved"
+    expect a.shown("status") == `"ended"` and c.qualifiers() == "null, null"
+
+    expect organizer().put("{a.path}/tiebreak", order_body(order)).status() == 403
+    expect refusal(a.break_ties(["Mia", "Leo"])) == "400 bad_order"
+    expect a.break_ties(order).status() == 200
+    expect a.standings() == "1 Kai 8.00, 2 Mia 5.00, 3 Leo 5.00, 4 Noa 0.00"
+    expect a.needs() == "Kai 0.00 0.00, Mia 3.01 0.00, Leo 3.01 0.01, Noa 8.00 5.00"
+
+    late = json.object().put("surfer", "Leo").put("caught_at", started_at).put("another_wave", true)
+    expect organizer().post("{a.path}/rides", late.finish()).int_at("number") == 4
+    for judge in a.panel { expect judge.mark("{a.path}/rides/4", "1").status() == 200 }
+    expect a.standings() == "1 Kai 8.00, 2 Leo 6.00, 3 Mia 5.00, 4 Noa 0.00"
+    expect a.finalize().status() == 200
+    expect c.qualifiers() == "Kai, Mia"
+    expect refusal(a.break_ties(order)) == "409 heat_final"
+  })
+}
+
+test "a shared place covers just the places that are skipped after it" {
+  place = each(1..5)
+  with_first_round((a, _) => {
+    _ = a.plan(["Zed"], [a.place(place)])
+    a.surf([("Kai", "8"), ("Leo", "5"), ("Mia", "5")])
+    flag = a.flag("Kai")
+    expect refusal(a.finalize()) == "409 rulings_outstanding"
+    expect a.head.rule(flag, "dismissed").status() == 200
+    expect a.finalize().status() == if place is 2 | 3 { 409 } else { 200 }
+  })
+}
+
+test "other ties stay shared, and their places can't be taken later" {
+  with_first_round((a, _) => {
+    _ = a.plan([], [a.place(1), a.place(2)])
+    a.finish([("Kai", "8"), ("Leo", "5")])
+    expect a.standings() == "1 Kai 8.00, 2 Leo 5.00, 3 Mia 0.00, 3 Noa 0.00"
+    for place in [3, 4] {
+      expect refusal(a.send_plan(["Zed"], [a.place(place)])) == "409 tie_unresolved"
+    }
+
+    expect refusal(a.send_plan([], [a.place(3), a.place(1)])) == "409 place_taken"
+    expect refusal(a.send_plan(["Zed"], [a.place(3)], advancing: 0)) == "409 tie_unresolved"
+  })
+}
+
+test "when a plan for a tied place races with making its heat final, only one of them happens" {
+  with_first_round((_, b) => {
+    b.surf([])
+    (planned, finalized) = simulate(
+      only: [],
+      () => tasks.all(() => b.send_plan(["Zed"], [b.place(2)]), () => b.finalize()),
+    )
+    expect (planned.status(), finalized.status()) is (201, 409) | (409, 200)
   })
 }

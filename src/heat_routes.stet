@@ -117,6 +117,7 @@ fn set_tiebreak(caller: SignedIn<Text>, request: Request, id: Str, new: NewTiebr
 fn finalize_heat(caller: SignedIn<Text>, request: Request, id: Str) -> Response {
   database.write(request, caller, (state, tx) => {
     heat = change_heat(edit state, tx, id, :run, it => it.finalize(tx.now))
+    draw.check_ties(state.heats, id, heat)  // If this fails, nothing is saved.
     http.json_of(200, standings_view(heat, tx.now))
   })
 }
