@@ -1,13 +1,17 @@
-// Starts the server on test/data_v1, which was saved by the last build before incidents had
-// numbers. In both of its heats Kai has 8 and 6, logged a second apart, and Leo has 5 and 4.
+// Starts the server on data that earlier builds really saved.
 import server/scenarios { as_user, kill, start }
-import ./contest { Judge, TestHeat, organizer, refusal, with_server }
+import ./contest { Judge, TestHeat, organizer, planned_heat, refusal, with_server }
 
 with scenarios
 
-const old_data = embed "../test/data_v1/"
+// From before incidents had numbers. In both of its heats Kai has 8 and 6, logged a second apart,
+// and Leo has 5 and 4.
+const data_v1 = embed "../test/data_v1/"
 
-fn with_old_data(scene: fn()) {
+// From before heats had qualifiers.
+const data_v2 = embed "../test/data_v2/"
+
+fn with_old_data(old_data: [(Str, [u8])], scene: fn()) {
   paths = old_data.map(((name, _)) => "data/{name}")
   with_server(scene, files: List.filled_by(paths.size, at => (paths[at][..], old_data[at].1)))
 }
@@ -26,7 +30,7 @@ fn saved_heat(at: Int) -> TestHeat {
 
 // At 50%, with three flags against Kai.
 test "an old final heat keeps its result, and each flag that was upheld is an incident" {
-  with_old_data(() => {
+  with_old_data(data_v1, () => {
     heat = saved_heat(0)
     expect heat.rulings() == "upheld 1, dismissed null, upheld 2"
     expect heat.penalties() == "Leo 0 0.00, Kai 2 6.00"
@@ -37,7 +41,7 @@ test "an old final heat keeps its result, and each flag that was upheld is an in
 
 // At 25%. The second flag is against Leo, and the other three are against Kai.
 test "an old heat's incidents are numbered for each surfer, and its judging can be finished" {
-  with_old_data(() => {
+  with_old_data(data_v1, () => {
     heat = saved_heat(1)
     flags = "{heat.path}/flags"
     expect heat.rulings() == "upheld 1, upheld 1, pending null, upheld 2"
@@ -52,5 +56,35 @@ test "an old heat's incidents are numbered for each surfer, and its judging can 
     expect heat.rulings() == "dismissed null, upheld 1, upheld 2, upheld 2"
     expect heat.finalize().status() == 200
     expect heat.standings() == "1 Kai 12.50, 2 Leo 8.00"
+  })
+}
+
+// Kai has 8 and 6, and Leo has 5 and 4.
+test "an old final heat shows what its surfers need, and a new heat can draw from it" {
+  with_old_data(data_v2, () => {
+    heat = saved_heat(0)
+    shown = organizer().get(heat.path)
+    expect shown.json_at("qualifiers") == "[]" and shown.json_at("tiebreak") == "null"
+    expect shown.int_at("advancing") == 1
+    expect heat.standings() == "1 Kai 14.00, 2 Leo 9.00"
+    expect heat.needs() == "Kai 0.00 0.00, Leo 9.00 9.00"
+
+    next = planned_heat().plan(["Zed"], [heat.place(1)])
+    expect organizer().get(next.path).text_at("qualifiers.0.surfer") == "Kai"
+    expect organizer().post("{next.path}/start", "").json_at("surfers") == `["Zed","Kai"]`
+  })
+}
+
+test "old heats keep their shared places, and only one that isn't final can have them split" {
+  with_old_data(data_v2, () => {
+    final = saved_heat(1)
+    expect final.standings() == "1 Mia 3.00, 2 Kai 0.00, 2 Leo 0.00"
+    expect refusal(final.break_ties(["Kai", "Leo", "Mia"])) == "409 heat_final"
+    expect refusal(planned_heat().send_plan(["Zed"], [final.place(3)])) == "409 tie_unresolved"
+
+    ended = saved_heat(2)
+    expect ended.standings() == "1 Kai 0.00, 1 Leo 0.00"
+    expect ended.break_ties(["Leo", "Kai"]).status() == 200
+    expect ended.standings() == "1 Leo 0.00, 2 Kai 0.00"
   })
 }
