@@ -113,9 +113,23 @@ pub type Heat {
   claim every ride in @rides { is_judged_by(ride, @plan.panel) }
 
   // Every ride and every flag counts for just one surfer.
-  claim every at, surfer in @surfers() { not @surfers()[..at].has(surfer) }
-  claim every ride in @rides { @surfers().any(surfer => surfer == ride.surfer) }
-  claim every flag in @flags { @surfers().any(surfer => surfer == flag.surfer) }
+  claim every at, surfer in @plan.surfers { not @plan.surfers[..at].has(surfer) }
+  claim every at, surfer in @qualified {
+    not (@plan.surfers.has(surfer) or @qualified[..at].has(surfer))
+  }
+  claim every ride in @rides { is_among(ride.surfer, @plan.surfers, @qualified) }
+  claim every flag in @flags { is_among(flag.surfer, @plan.surfers, @qualified) }
+
+  // A tiebreak leaves nobody out.
+  claim if @tiebreak is some(order) {
+    @period is not none
+      and @plan.surfers.all(surfer => order.has(surfer))
+      and @qualified.all(surfer => order.has(surfer))
+  }
+
+spec fn is_among(surfer: Str, named: [Name], qualified: [Name]) -> Bool {
+  named.any(name => name == surfer) or qualified.any(name => name == surfer)
+}
 
 pub Heat is store.Row {
   version = 2

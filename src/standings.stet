@@ -154,7 +154,14 @@ spec fn wave_at(waves: [Mark], rank: Int) -> Mark {
   if 0 <= rank < waves.size { waves[rank] } else { 0 }
 }
 
-fn place(own: Showing, field: [Showing]) -> Int { 1 + field.count(other => beats(other, own)) }
+fn place(own: Showing, field: [Showing]) -> Int {
+  claim if is_descending(own.tally.other_waves)
+      and every other in field { is_descending(other.tally.other_waves) } {
+    result == 1 + field.count(other => is_ahead(other, own))
+  }
+
+  1 + field.count(other => beats(other, own))
+}
 
 fn beats(one: Showing, other: Showing) -> Bool {
   claim if is_descending(one.tally.other_waves) and is_descending(other.tally.other_waves) {

@@ -45,6 +45,17 @@ spec fn is_placed(rows: [Standing]) -> Bool {
 proof fn ahead_is_an_order(first: Showing, second: Showing, third: Showing) {
   claim not (is_ahead(first, second) and is_ahead(second, first))
   claim if is_ahead(first, third) { is_ahead(first, second) or is_ahead(second, third) }
+
+  waves_are_an_order(first.tally, second.tally, third.tally)
+  waves_are_an_order(second.tally, third.tally, first.tally)
+  waves_are_an_order(third.tally, first.tally, second.tally)
+}
+
+proof fn waves_are_an_order(first: Tally, second: Tally, third: Tally) {
+  claim not (is_ahead_on_waves(first, second) and is_ahead_on_waves(second, first))
+  claim if is_ahead_on_waves(first, third) {
+    is_ahead_on_waves(first, second) or is_ahead_on_waves(second, third)
+  }
 }
 
 proof fn ahead_places_higher(rows: [Standing], one: Int, other: Int) {
@@ -58,6 +69,9 @@ proof fn ahead_places_higher(rows: [Standing], one: Int, other: Int) {
     // Whoever is ahead of the first is also ahead of the second, and so is the first.
     prove every rival in rest {
       if is_ahead(rival.showing, first) { is_ahead(rival.showing, second) }
+    } by {
+      ahead_is_an_order(rival.showing, second, first)
+      ahead_is_an_order(first, second, first)
     }
   } else {
     // Whoever is ahead of the second is also ahead of the first.
