@@ -183,6 +183,12 @@ pub fn Heat.check_not_started(self) {
 pub fn Heat.start(edit self, now: Moment, qualifiers: [Name?] = []) {
   require qualifiers.size == @plan.qualifiers.size
 
+  // The qualifiers join the end of its surfers, in order, and none of them is missing.
+  claim if succeeds {
+    @plan == old @plan
+      and every at, surfer in qualifiers { surfer == @surfers()[@plan.surfers.size + at] }
+  }
+
   @check_not_started()
   qualified = qualifiers.map(surfer => {
     surfer else fail error.conflict("An earlier heat isn't final.", code: "awaiting_qualifiers")
@@ -479,6 +485,12 @@ pub fn Heat.set_head_judge(edit self, judge: Str) {
 
 // Records a surf-off or the seeding.
 pub fn Heat.set_tiebreak(edit self, order: [Text], now: Moment) {
+  claim succeeds
+    == ((old self).status(now) is :ended
+      and order.size == (old self).surfers().size
+      and every surfer in (old self).surfers() { order.has(surfer) })
+  claim if succeeds { self == Heat { ..old self, tiebreak: order } }
+
   @check_not_final()
   @check_ended(now)
   if order.size != @surfers().size or not @surfers().all(surfer => order.has(surfer)) {

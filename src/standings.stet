@@ -3,7 +3,9 @@ part needs, standings_lemmas
 
 import ./heat { Heat, Incident, stands }
 import ./names { Name }
-import ./scoring { Mark, Points, Tally, are_other_waves, is_descending, is_nth_best, tally }
+import ./scoring {
+  Mark, Percent, Points, Tally, are_other_waves, is_descending, is_nth_best, tally,
+}
 
 // All that decides a surfer's place. `seed` is where the head judge's order has them, from 0.
 pub data Showing { tally: Tally, seed: Size }
@@ -18,6 +20,7 @@ pub fn standings(heat: Heat) -> List<Standing> {
   }
 
   claim every row in result { row.showing == showing_of(heat, row.surfer) }
+  claim every row in result { is_descending(row.showing.tally.other_waves) }
 
   // A place is one more than the number of surfers who are ahead.
   claim every row in result {
@@ -67,8 +70,24 @@ pub fn standings(heat: Heat) -> List<Standing> {
 
 // The surfer who has this place to themselves. It's none if a shared place covers it.
 pub fn sole_holder(heat: Heat, wanted: Int) -> Name? {
+  spec rows = standings(heat)
+  claim (result is not none) == (1 <= wanted <= rows.size and not is_covered_by_tie(rows, wanted))
+  claim if result is some(surfer) {
+    rows.count(row => row.place == wanted) == 1
+      and any row in rows { row.place == wanted and row.surfer == surfer }
+  }
+
+  proof held_or_covered(rows, wanted)
   [holder] = standings(heat).filter(row => row.place == wanted) else return none
   holder.surfer
+}
+
+// Two surfers in second cover 2 and 3.
+spec fn is_covered_by_tie(rows: [Standing], wanted: Int) -> Bool {
+  any row in rows {
+    sharers = rows.count(other => other.place == row.place)
+    sharers > 1 and row.place <= wanted < row.place + sharers
+  }
 }
 
 fn showing_of(heat: Heat, surfer: Str) -> Showing {
@@ -77,6 +96,8 @@ fn showing_of(heat: Heat, surfer: Str) -> Showing {
 
 // Until the head judge gives an order, everyone has the same seed.
 fn seed_of(heat: Heat, surfer: Str) -> Size {
+  claim if heat.tiebreak is some(names) { names[result] == surfer } else { result == 0 }
+
   order = heat.tiebreak else return 0
   order.find_where(name => name == surfer) else panic("a tiebreak names every surfer")
 }

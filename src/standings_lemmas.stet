@@ -113,3 +113,56 @@ proof fn places_follow(rows: [Standing]) {
     prove rows[..at].count(other => is_ahead(other.showing, row.showing)) == at
   }
 }
+
+// ## Shared places
+
+spec fn is_numbered(rows: [Standing]) -> Bool {
+  every at, row in rows {
+    row.place == at + 1 or (at > 0 and row.place == rows[at - 1].place)
+  }
+}
+
+// Nobody has a place that's skipped after this one.
+proof fn places_skip(rows: [Standing], held: Int) {
+  require is_numbered(rows)
+
+  spec sharers = rows.count(row => row.place == held)
+  claim every row in rows { 1 <= row.place <= rows[rows.size - 1].place <= rows.size }
+  claim if sharers > 0 {
+    held + sharers <= rows.size + 1
+      and every row in rows { row.place <= held or row.place >= held + sharers }
+  }
+
+  if not rows.is_empty() { places_skip(rows[..rows.size - 1], held) }
+}
+
+// Every row from a place down to this one shares it.
+proof fn place_reaches(rows: [Standing], last: Int) {
+  require is_numbered(rows)
+  claim if rows.get(last) is some(row) {
+    row.place <= last + 1 < row.place + rows[..last + 1].count(other => other.place == row.place)
+  }
+
+  if 0 < last < rows.size { place_reaches(rows, last - 1) }
+}
+
+proof fn held_or_covered(rows: [Standing], wanted: Int) {
+  require is_numbered(rows)
+  claim (rows.count(row => row.place == wanted) == 1)
+    == (1 <= wanted <= rows.size and not is_covered_by_tie(rows, wanted))
+
+  prove every row in rows {
+    every lower in rows {
+      lower.place <= row.place
+        or lower.place >= row.place + rows.count(other => other.place == row.place)
+    }
+  } by {
+    places_skip(rows, row.place)
+  }
+
+  if rows.get(wanted - 1) is some(row) and rows.count(other => other.place == wanted) != 1 {
+    place_reaches(rows, wanted - 1)
+    sharers = rows.count(other => other.place == row.place)
+    prove sharers > 1 and row.place <= wanted < row.place + sharers
+  }
+}

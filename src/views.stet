@@ -4,7 +4,7 @@ import json { Json }
 import ./draw { Heats, qualifier_names }
 import ./heat { Flag, Heat, Status }
 import ./scoring { Mark, Points }
-import ./standings { needed_score, standings }
+import ./standings { form_of, needed_score, standings }
 
 // `surfer` is null until the earlier heat is final.
 pub data QualifierView { heat: Text, place: Int, surfer: Text? }
@@ -142,16 +142,19 @@ pub data StandingsView is Json { status: Status, standings: List<StandingView> }
 
 pub fn standings_view(heat: Heat, now: Moment) -> StandingsView {
   rows = standings(heat)
-  shown = rows.map(row => StandingView {
-    place: row.place,
-    surfer: row.surfer,
-    best: row.showing.tally.best,
-    second: row.showing.tally.second,
-    incidents: heat.incidents(row.surfer).size,
-    penalty: row.showing.tally.penalty,
-    total: row.showing.tally.total,
-    needs_to_lead: needed_score(heat, rows, row.surfer, 1),
-    needs_to_advance: needed_score(heat, rows, row.surfer, heat.plan.advancing),
+  shown = rows.map(row => {
+    form = form_of(heat, row.surfer)
+    StandingView {
+      place: row.place,
+      surfer: row.surfer,
+      best: row.showing.tally.best,
+      second: row.showing.tally.second,
+      incidents: heat.incidents(row.surfer).size,
+      penalty: row.showing.tally.penalty,
+      total: row.showing.tally.total,
+      needs_to_lead: needed_score(form, rows, 1),
+      needs_to_advance: needed_score(form, rows, heat.plan.advancing),
+    }
   })
 
   StandingsView { status: heat.status(now), standings: shown }
