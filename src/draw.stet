@@ -11,6 +11,12 @@ pub data HeatIndexes { takes: store.Index<(Text, Int)> }
 
 pub HeatIndexes is store.Indexes<Text, Heat> {
   fn add_keys(edit self, _id: Text, heat: Heat) {
+    claim every key: (Text, Int) {
+      @takes.has(key)
+        == ((old @takes).has(key)
+          or any qualifier in heat.plan.qualifiers { key == (qualifier.heat, qualifier.place) })
+    }
+
     for qualifier in heat.plan.qualifiers { @takes.add_unique((qualifier.heat, qualifier.place)) }
   }
 }
@@ -18,11 +24,24 @@ pub HeatIndexes is store.Indexes<Text, Heat> {
 pub type Heats = store.Table<Text, Heat, store.InMemory, HeatIndexes>
 
 fn is_taken(heats: Heats, id: Str, place: Int) -> Bool {
+  claim result == any later_id: Text {
+    heats.row(later_id) is some(later) and any qualifier in later.plan.qualifiers {
+      qualifier.heat == id and qualifier.place == place
+    }
+  }
+
   heats.count_by(it => it.takes, (id, place)) > 0
 }
 
 // Fails unless a new heat can take these places. Each refusal is tried on them all before the next.
 pub fn check_qualifiers(heats: Heats, qualifiers: [Qualifier]) {
+  claim succeeds == every at, wanted in qualifiers {
+    heats.row(wanted.heat) is some(earlier)
+      and 1 <= wanted.place <= earlier.plan.size()
+      and not (qualifiers[..at].has(wanted) or is_taken(heats, wanted.heat, wanted.place))
+      and not (earlier.is_final and sole_holder(earlier, wanted.place) is none)
+  }
+
   sizes = qualifiers.map(wanted => {
     heats.read(wanted.heat, heat => heat.plan.size())
       else fail error.bad_request("There's no such heat.", code: "unknown_heat")
@@ -48,6 +67,10 @@ pub fn check_qualifiers(heats: Heats, qualifiers: [Qualifier]) {
 
 // Fails if a shared place covers one that a later heat takes from this one.
 pub fn check_ties(heats: Heats, id: Str, heat: Heat) {
+  claim succeeds == every place in 1..=heat.plan.size() {
+    if is_taken(heats, id, place) { sole_holder(heat, place) is not none }
+  }
+
   for place in 1..=heat.plan.size() {
     if is_taken(heats, id, place) { check_held_alone(heat, place) }
   }
@@ -61,6 +84,8 @@ fn check_held_alone(heat: Heat, place: Int) {
 
 // Fails if a later heat draws from this one.
 pub fn check_unused(heats: Heats, id: Str, heat: Heat) {
+  claim succeeds == every place in 1..=heat.plan.size() { not is_taken(heats, id, place) }
+
   for place in 1..=heat.plan.size() {
     if is_taken(heats, id, place) {
       fail error.conflict("A later heat takes place {place}.", code: "heat_in_use")

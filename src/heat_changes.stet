@@ -3,9 +3,11 @@
 //
 // These don't call the code that makes the changes or access.stet, so that a slip there isn't
 // repeated here.
+import ./draw { Heats }
 import ./heat { Flag, Heat }
 import ./ride { Judging, Ride }
 import ./scoring { Mark }
+import ./standings { sole_holder }
 
 // Who makes a change, and when.
 pub data Author { id: Text, is_organizer: Bool, time: Moment }
@@ -29,14 +31,17 @@ pub table HeatRule | title: Literal {
   own_flags        | "only a heat's judges flag, each in their own name"
   head_judge_rules | "only a heat's head judge rules on its flags"
   head_judge_ties  | "only a heat's head judge breaks its ties, once it has ended"
+  truly_qualified  | "a surfer advances only from a final heat, by a place that they hold alone"
 }
 
-// `saved_mark` is what a judge has given the ride with that number, after the change.
+// `saved_mark` is what a judge has given the ride with that number, after the change. `heats` is
+// the whole table, also after it.
 pub fn HeatRule.allows(
   self,
   was: Heat?,
   now: Heat?,
   author: Author,
+  heats: Heats,
   saved_mark: fn(Int, Str) -> Mark?,
 ) -> Bool {
   is_head_judge = was?.plan.head_judge == author.id
@@ -60,6 +65,7 @@ pub fn HeatRule.allows(
     :head_judge_rules => is_head_judge or keeps_rulings(was, now)
     :head_judge_ties =>
       was?.tiebreak == now?.tiebreak or (is_head_judge and has_ended(was, author.time))
+    :truly_qualified => advances_only_holders(was, now, heats)
   }
 }
 
@@ -111,6 +117,18 @@ fn has_ended(row: Heat?, time: Moment) -> Bool {
 }
 
 fn is_final(row: Heat?) -> Bool { row?.is_final else false }
+
+// ## The draw
+
+fn advances_only_holders(was: Heat?, now: Heat?, heats: Heats) -> Bool {
+  heat = now else return true
+  was?.qualified == heat.qualified or every at, surfer in heat.qualified {
+    heat.plan.qualifiers.get(at) is some(qualifier)
+      and heats.get(qualifier.heat) is some(earlier)
+      and earlier.is_final
+      and sole_holder(earlier, qualifier.place) == surfer
+  }
+}
 
 // ## Flags
 

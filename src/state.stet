@@ -126,13 +126,13 @@ pub State is saved_state.Stored {
     // they're only tried singly to find which is broken.
     keeps_all = heats.all_changes(before.heats, (id, was, now) => {
       HeatRule.all.all(
-        rule => rule.allows(was, now, author, (ride, judge) => marks.get((id, ride, judge)))
+        rule => rule.allows(was, now, author, heats, (ride, judge) => marks.get((id, ride, judge)))
       )
     })
 
     for rule in HeatRule.all {
       is_allowed = keeps_all or heats.all_changes(before.heats, (id, was, now) => {
-        rule.allows(was, now, author, (ride, judge) => marks.get((id, ride, judge)))
+        rule.allows(was, now, author, heats, (ride, judge) => marks.get((id, ride, judge)))
       })
 
       kept_rule = tx.keeps_rule(rule.title, is_allowed)

@@ -1,6 +1,6 @@
 // These break each rule in `State.rules` on purpose. The routes never do, so nothing else would
 // notice if a rule were weakened or removed.
-import ./heat { Forgery, Period, Plan, forged }
+import ./heat { Forgery, Period, Plan, Qualifier, forged }
 import ./ride { GivenMark, Judging, Ride, Seat }
 
 const panel: List<Text> = ["ann", "bo", "cy"]
@@ -16,7 +16,8 @@ fn tx_for(user_id: Str) -> Tx {
 // Heat "live" has a pending flag, an upheld one and four rides. The first ride is scored, nobody
 // has marked the second, the third is void, and the fourth awaits only Cy. Heat "next" hasn't
 // started, "over" has ended, "cut" was stopped at a time that the clock has since been set back
-// from, and "done" is final.
+// from, and "done" is final. So is "won", where Leo beat Kai. Heat "waits" takes second place in
+// "won".
 fn sample_state(mark: Mark = 5) -> State {
   now = Moment.epoch()
   var state = State {}
@@ -39,6 +40,11 @@ fn sample_state(mark: Mark = 5) -> State {
   state.heats.put("cut", cut)
   var done = copy over
   done.finalize(now)
+  var won = copy over
+  won.set_tiebreak(["Leo", "Kai"], now)
+  won.finalize(now)
+  state.heats.put("won", won)
+  state.heats.put("waits", drawn_from([("won", 2)]))
   live.start(now - 1m)
   for _ in 0..4 { live.add_ride("Kai", now - 1s, now, is_another_wave: true) }
   live.void_ride(3)
@@ -49,6 +55,19 @@ fn sample_state(mark: Mark = 5) -> State {
   for judge in panel { _ = state.give_mark(tx_for(judge), "live", 1, mark) }
   for judge in panel[..2] { _ = state.give_mark(tx_for(judge), "live", 4, 7) }
   state
+}
+
+// A heat for Zed and these places.
+fn drawn_from(places: [(Str, Int)]) -> Heat {
+  Heat(Plan {
+    name: "Final",
+    surfers: ["Zed"],
+    qualifiers: places.map(((heat, place)) => Qualifier { heat, place }),
+    panel,
+    head_judge: "hal",
+    minutes: 20,
+    penalty_percent: 50,
+  })
 }
 
 // Returns the name of the rule that `user_id` would break by making this edit.
@@ -82,6 +101,7 @@ test "only an organizer changes the judges or a plan" {
 test "not even an organizer changes a heat's format" {
   broken = [
     broken_by_forging("olga", heat => heat.plan.surfers = ["Kai", "Max"]),
+    broken_by("olga", state => state.heats.put("waits", drawn_from([("won", 1)]))),
     broken_by_forging("olga", heat => heat.plan.advancing = 2),
     broken_by_forging("olga", heat => heat.plan.minutes = 30),
     broken_by_forging("olga", heat => heat.plan.penalty_percent = 100),
@@ -322,4 +342,23 @@ test "a heat can't be final while its clock runs" {
   })
 
   expect broken == "a heat isn't final before it has ended"
+}
+
+// Adds a heat that has started with this surfer as the winner of that one.
+fn broken_by_advancing(surfer: Name, id: Str) -> Text? {
+  var heat = drawn_from([(id, 1)])
+  heat.start(Moment.epoch(), [surfer])
+  broken_by("olga", state => state.heats.put("new", heat))
+}
+
+test "a surfer can't advance by another's place, a shared one, or one that isn't final" {
+  expect broken_by_advancing("Leo", "won") is none
+  expect broken_by_advancing("Kai", each("won", "done", "live", "missing"))
+    == "a surfer advances only from a final heat, by a place that they hold alone"
+}
+
+test "the store itself lets only one heat take a place" {
+  heats = sample_state().heats
+  expect heats.has_conflict("new", drawn_from([("won", 2)]))
+  expect not heats.has_conflict("new", drawn_from([("won", 1)]))
 }
