@@ -1,0 +1,188 @@
+// Runs generated steps on the server and on a plain model of a draw, and compares them after each
+// one. model.tests does the same for the judging of one heat.
+import json
+import server/scenarios { Reply, kill, start }
+import ./contest { TestHeat, organizer, planned_heat, with_server }
+import ./names { Name }
+
+type Pick = Int where 0 <= it <= 3  // wraps around the heats so far
+type Place = Int where 1 <= it <= 3
+type Picks = List<(Pick, Place)> where 1 <= it.size <= 2
+type WholePoints = Int where 1 <= it <= 4
+type Named = Int where 0 <= it <= 2
+
+const entrants: List<Name> = ["Zed", "Uma", "kai"]
+
+// To `surf` a heat is to start it, score one wave for each surfer, stop it and try to finalize it.
+type Step =
+  | plan(Named, Picks)
+  | remove(Pick)
+  | surf(Pick, [WholePoints; 3])
+  | break_ties(Pick)
+  | crash
+
+type Steps = List<Step> where it.size <= 16
+
+data ModelHeat {
+  real: TestHeat,
+  surfers: List<Text>,
+  size: Int,
+  takes: List<(Int, Int)> = [],  // an earlier heat's position in the draw, and a place
+  merits: List<Int> = [],        // one for each surfer once it has started, and the higher is ahead
+  is_final: Bool = false,
+  is_removed: Bool = false,
+}
+
+data Draw { heats: List<ModelHeat> }
+
+// Whoever has `place - 1` surfers ahead of them, and all the rest behind.
+fn ModelHeat.holder(self, place: Int) -> Text? {
+  at = try @merits.find_where(own => {
+    @merits.count(other => other > own) == place - 1
+      and @merits.count(other => other < own) == @size - place
+  })
+
+  @surfers[at]
+}
+
+fn Draw.taken(self) -> List<(Int, Int)> {
+  @heats.filter(heat => not heat.is_removed).flat_map(heat => heat.takes)
+}
+
+fn Draw.qualifiers(self, at: Int) -> List<Text?> {
+  @heats[at].takes.map(((from, place)) => if @heats[from].is_final {
+    @heats[from].holder(place)
+  } else {
+    none
+  })
+}
+
+// Expects the first of the refusals that applies, and returns true if none does.
+fn is_accepted(reply: Reply, refusals: [(Str, Bool)]) -> Bool {
+  if refusals.first_where(((_, applies)) => applies) is some((code, _)) {
+    expect reply.text_at("error") == code
+    return false
+  }
+
+  expect reply.status() is 200 | 201 | 204
+  true
+}
+
+fn Draw.plan(edit self, name: Name, takes: [(Int, Int)]) {
+  first = @heats[0].real
+  reply = first.send_plan([name], takes.map(((from, place)) => @heats[from].real.place(place)))
+  taken = @taken() + takes
+  refusals = [
+    ("unknown_heat", takes.any(((from, _)) => @heats[from].is_removed)),
+    ("bad_place", takes.any(((from, place)) => place > @heats[from].size)),
+    ("place_taken", Set.of(taken).size < taken.size),
+    (
+      "tie_unresolved",
+      takes.any(((from, place)) => @heats[from].is_final and @heats[from].holder(place) is none),
+    ),
+  ]
+
+  if not is_accepted(reply, refusals) { return }
+  real = TestHeat { ..first, path: "/heats/{reply.text_at("id")}" }
+  @heats.push(ModelHeat { real, surfers: [name], size: 1 + takes.size, takes })
+}
+
+fn Draw.remove(edit self, at: Int) {
+  refusals = [
+    ("not_found", @heats[at].is_removed),
+    ("already_started", not @heats[at].merits.is_empty()),
+    ("heat_in_use", @taken().any(((from, _)) => from == at)),
+  ]
+
+  if is_accepted(organizer().delete(@heats[at].real.path), refusals) {
+    @heats[at].is_removed = true
+  }
+}
+
+fn Draw.surf(edit self, at: Int, points: [WholePoints]) {
+  (heat, qualifiers) = (@heats[at], @qualifiers(at))
+  surfers = heat.surfers + qualifiers.filter_map(surfer => surfer)
+  refusals = [
+    ("not_found", heat.is_removed),
+    ("already_started", not heat.merits.is_empty()),
+    ("awaiting_qualifiers", qualifiers.has(none)),
+    ("repeated_surfer", Set.of(surfers.map(surfer => surfer.lower_ascii())).size < surfers.size),
+  ]
+
+  if not is_accepted(organizer().post("{heat.real.path}/start", ""), refusals) { return }
+  for seat, surfer in surfers { _ = heat.real.scored_ride(surfer, "{points[seat]}") }
+  heat.real.stop()
+  @heats[at].surfers = surfers
+  @heats[at].merits = points[..heat.size].map(whole => 10 * whole)
+  @finalize(at)
+}
+
+// The head judge puts the surfers in reverse order, and tries again to finalize.
+fn Draw.break_ties(edit self, at: Int) {
+  heat = @heats[at]
+  refusals = [
+    ("not_found", heat.is_removed),
+    ("heat_final", heat.is_final),
+    ("not_ended", heat.merits.is_empty()),
+  ]
+  if not is_accepted(heat.real.break_ties(heat.surfers.reversed()), refusals) { return }
+  for seat in 0..heat.size { @heats[at].merits[seat] += seat }
+  @finalize(at)
+}
+
+fn Draw.finalize(edit self, at: Int) {
+  is_tied = @taken().any(((from, place)) => from == at and @heats[at].holder(place) is none)
+  @heats[at].is_final = is_accepted(@heats[at].real.finalize(), [("tie_unresolved", is_tied)])
+}
+
+fn Draw.take_step(edit self, step: Step) {
+  count = @heats.size
+  match step {
+    :plan(named, picks) =>
+      @plan(entrants[named], picks.map(((pick, place)) => (pick % count, Int(place))))
+    :remove(pick) => @remove(pick % count)
+    :surf(pick, points) => @surf(pick % count, points)
+    :break_ties(pick) => @break_ties(pick % count)
+    :crash => {
+      kill()
+      start([])
+    }
+  }
+}
+
+fn Draw.compare(self) {
+  expect organizer().get("/heats").int_at("heats.size") == @heats.count(heat => not heat.is_removed)
+  for at, heat in @heats {
+    if heat.is_removed { continue }
+    shown = organizer().get(heat.real.path)
+    expect shown.json_at("surfers") == json.encode(heat.surfers)
+    for slot, surfer in @qualifiers(at) {
+      expect shown.json_at("qualifiers.{slot}.surfer") == json.encode(surfer)
+    }
+  }
+}
+
+test "the server runs a draw as a plain model does" (steps: Steps) with scenarios {
+  set_time_limit(120s)
+  with_server(() => {
+    first = ModelHeat {
+      real: planned_heat(surfer_count: 3),
+      surfers: ["Kai", "Leo", "Zoe"],
+      size: 3,
+    }
+
+    var draw = Draw { heats: [first] }
+    for step in steps {
+      draw.take_step(step)
+      draw.compare()
+    }
+
+    // Generated steps seldom reach the later heats, so this runs whatever is left.
+    for at in 0..draw.heats.size {
+      draw.surf(at, [1, 2, 2])
+      draw.break_ties(at)
+    }
+
+    draw.compare()
+  })
+}
