@@ -14,9 +14,11 @@ const max_flags_per_judge = 20
 
 data AddedJudge is Json { id: Text, token: Text }
 data Added is Json { id: Text }
+data Qualifier is Json { heat: Text, place: Int }
+data Heat is Json { surfers: List<Text> }
 
 type Points = Decimal(2)
-data Standing { incidents: Int, total: Points }
+data Standing { incidents: Int, total: Points, needs_to_lead: Points }
 data Result is Json { status: Text, standings: List<Standing> }
 data Ride { score: Points }
 data Rides is Json { rides: List<Ride> }
@@ -51,6 +53,18 @@ fn check(holds: Bool, what: Literal) {
   if not holds { panic("it isn't so that {what}") }
 }
 
+fn plan(judges: [AddedJudge], surfers: [Text], qualifiers: [Qualifier]) -> Text {
+  json.object()
+    .put("name", "Final")
+    .put("surfers", surfers)
+    .put("qualifiers", qualifiers)
+    .put("panel", judges[..9].map(judge => judge.id))
+    .put("head_judge", judges[9].id)
+    .put("minutes", 240)
+    .put("penalty_percent", 100)
+    .finish()
+}
+
 fn main() {
   var server = start()
   organizer = client(organizer_token)
@@ -58,14 +72,7 @@ fn main() {
   clients = judges.map(judge => client(judge.token))
   (panel, head) = (clients[..9], clients[9])
   surfers = List.filled_by(8, at => "{at}{"🏄".repeat(79)}")
-  plan = json.object()
-    .put("name", "Final")
-    .put("surfers", surfers)
-    .put("panel", judges[..9].map(judge => judge.id))
-    .put("head_judge", judges[9].id)
-    .put("minutes", 240)
-    .put("penalty_percent", 100)
-  id = organizer.post_json<Added>("/heats", plan.finish()).id
+  id = organizer.post_json<Added>("/heats", plan(judges, surfers, [])).id
   send(head, "POST", "/heats/{id}/start", "")
 
   // The panel's marks are 1 to 9, so each ride scores 5.
@@ -97,6 +104,9 @@ fn main() {
   }
 
   send(head, "POST", "/heats/{id}/stop", "")
+  every_place = List.filled_by(surfers.size, at => Qualifier { heat: id, place: at + 1 })
+  next_id = organizer.post_json<Added>("/heats", plan(judges, [], every_place)).id
+  send(head, "PUT", "/heats/{id}/tiebreak", json.object().put("order", surfers.reversed()).finish())
   send(head, "POST", "/heats/{id}/finalize", "")
 
   // It's all really on the disk.
@@ -110,5 +120,13 @@ fn main() {
     "the rides are kept",
   )
   check(head.get_json<Flags>("/heats/{id}/flags").flags.size == flag_count, "the flags are kept")
+  check(result.standings[1].needs_to_lead == 5.01, "the others need more than the leader's 5")
+
+  send(head, "POST", "/heats/{next_id}/start", "")
+  advanced = head.get_json<Heat>("/heats/{next_id}").surfers
+  check(
+    advanced == surfers[..1] + surfers[1..].reversed(),
+    "all advance, in the order of their places",
+  )
   check(exec.stop(server, :term, 10s) is :exited(0), "the server stops cleanly")
 }
