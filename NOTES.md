@@ -82,7 +82,7 @@ None.
 - A plan's refusals come in this order, whichever qualifier they're about: a bad body, a size outside
   2 to 8, `unknown_judge`, `repeated_surfer`, `repeated_judge`, `unknown_heat`, `bad_place`,
   `place_taken`, `tie_unresolved`, and 400 `bad_advancing`. A `place` or `advancing` that isn't a
-  64-bit whole number makes a bad body.
+  64-bit whole number makes a bad body, as does a null `qualifiers` or `advancing`.
 - A tiebreak's come in this order: a bad body, 404, 403, `heat_final`, `not_ended` and `bad_order`.
 - `needs_to_lead` is the lowest score on one more wave that leaves nobody ahead of the surfer or level
   with them, and `needs_to_advance` the lowest that leaves fewer than `advancing`. Each is 0.00 if

@@ -2,8 +2,8 @@
 
 An HTTP service for judging surf heats. A panel marks each ride blind. Once all the marks are in,
 one high and one low are dropped and the rest averaged. A surfer's total is their best two waves,
-less any interference penalty that the head judge has upheld. NOTES.md has the open questions, and
-the rules for ties, corrections and absent judges.
+less any interference penalty that the head judge has upheld. Surfers advance by their places to
+later heats. NOTES.md has the open questions, and the rules for ties, corrections and absent judges.
 
 ## Running it
 
@@ -15,8 +15,8 @@ the rules for ties, corrections and absent judges.
 (127.0.0.1) and `PORT` (8080), and saves to the folder `DATA` (data). If you deploy it, set `HOSTS`
 to the names that it answers to.
 
-Data from before incidents had numbers is upgraded as it's read. Once this build has saved to it, an
-older one may refuse to open it, so take a backup first.
+Data from an earlier build is upgraded as it's read. Once this build has saved to it, an older one
+may refuse to open it, so take a backup first.
 
 Organizers are trusted. They hand out the judges' tokens, and so could sign in as any judge and read
 or change that judge's sealed marks. So an organizer mustn't judge.
@@ -55,9 +55,9 @@ judge, and "officials" are the organizers and that heat's head judge.
 | `POST /judges` | organizers | `{name}`. Returns the judge's `id` and `token`, which is shown only once |
 | `POST /judges/:id/token` | organizers | Replaces a judge's token |
 | `GET /judges`, `GET /heats` | anyone | Lists them. Takes `limit`, and `from`, which is the last page's `next` |
-| `POST /heats` | organizers | `{name, surfers, panel, head_judge, minutes, penalty_percent}` |
-| `GET /heats/:id` | anyone | The plan, and a `status` of planned, running, ended or final |
-| `DELETE /heats/:id` | organizers | Removes a heat that hasn't started |
+| `POST /heats` | organizers | `{name, surfers, panel, head_judge, minutes, penalty_percent}`, and optional `qualifiers` and `advancing` |
+| `GET /heats/:id` | anyone | The plan, who its `qualifiers` are, any `tiebreak`, and a `status` of planned, running, ended or final |
+| `DELETE /heats/:id` | organizers | Removes a heat that hasn't started, unless a later one draws from it |
 | `POST /heats/:id/substitutions` | organizers | `{leaving, joining}` replaces a judge on the panel |
 | `PUT /heats/:id/head-judge` | organizers | `{judge}` |
 | `POST /heats/:id/start`, `/stop` | officials | Starts the clock, or ends the heat early |
@@ -69,7 +69,8 @@ judge, and "officials" are the organizers and that heat's head judge.
 | `POST /heats/:id/flags` | the panel, head judge | `{surfer}`, who interfered, and an optional `note` |
 | `GET /heats/:id/flags` | anyone | The flags, each with its `ruling` and `incident` |
 | `PUT /heats/:id/flags/:n/ruling` | head judge | `{ruling}` is "upheld" or "dismissed". "upheld" takes an optional `incident` |
-| `GET /heats/:id/standings` | anyone | Each surfer's `place`, `best`, `second`, `incidents`, `penalty` and `total` |
+| `GET /heats/:id/standings` | anyone | Each surfer's `place`, `best`, `second`, `incidents`, `penalty`, `total`, `needs_to_lead` and `needs_to_advance` |
+| `PUT /heats/:id/tiebreak` | head judge | `{order}` names each surfer once, after the heat has ended |
 | `POST /heats/:id/finalize` | officials | Makes the heat final, and returns the standings |
 
 A refusal looks like `{"error":"marks_outstanding","message":"Ride 3 awaits a mark."}`. To retry a
@@ -86,6 +87,28 @@ logged twice with times 10 seconds or more apart isn't noticed, and still has to
 A heat has 2 to 8 surfers, a panel of 3 to 9, and 1 to 240 minutes. It can have 300 rides, and 20
 flags from each judge. A mark is 0 to 10, with up to two decimal places. A name has up to 80
 characters, and a note 200.
+
+## The draw
+
+A plan can take places from earlier heats, as in `"qualifiers": [{"heat": ID, "place": 2}]`. They
+count toward its 2 to 8 surfers, so `surfers` may be short or `[]`. Each place can be taken once. A
+qualifier's `surfer` is null until the earlier heat is final, and the heat can't start while any is.
+Starting adds them to the end of `surfers`.
+
+Surfers are known only by name. The service can't tell two people who have the same one apart, or
+that two spellings are one person, so give everyone in the contest a name of their own. A heat in
+which two would have the same name gets 409 `repeated_surfer` when it's started. It has to be removed
+and planned again, along with any heats that draw from it.
+
+If surfers are tied for a place that a later heat takes, finalizing gets 409 `tie_unresolved` until
+the head judge gives a `tiebreak` order. That splits only surfers who are still level, and the
+earlier name is ahead. Plan the later heats first, since a tie in a final heat can't be broken, and
+its places can never be taken.
+
+The standings show the lowest score on one more wave that each surfer needs to lead alone, and to
+advance, which is to have fewer than `advancing` others ahead or level. Each is 0.00 if that's so
+already, and null if a 10 isn't enough. `advancing` is 1 unless the plan says more, and doesn't limit
+which places can be taken.
 
 ## What's proved
 
@@ -122,13 +145,26 @@ breaks a rule isn't saved, and a heat that has a judge in two seats isn't read.
 - **Old heats.** Upgrading a heat that was saved before incidents had numbers keeps its plan, its
   rides and each surfer's number of penalties. Which flag gets which number is only tested.
 - **Standings.** Each surfer has one row, and their place is one more than the number who are ahead
-  by total, or else by the tiebreak in NOTES.md. The rows are in the order of their places, and then
-  of the plan. No place is skipped, except after one that's shared. Copying the scores, totals and
-  places into a reply is only tested.
-- **Plans and the clock.** Only an organizer can change the judges or plan a heat. Its surfers,
-  length, penalty and number of judges then stay as they are. Only its officials can work its clock,
-  log a ride or make it final. It starts once, can only be cut short, and can't be removed once it
-  has started. A heat that was stopped stays ended, whatever the clock says later.
+  by total, or else by the waves that NOTES.md lists, or else by the head judge's order. The rows are
+  in the order of their places, and then of the heat's surfers. No place is skipped, except after one
+  that's shared. Copying the scores, totals and places into a reply is only tested.
+- **Tiebreaks.** Only a heat's head judge can give its order, and only once it has ended. The order
+  leaves none of its surfers out.
+- **Needed scores.** A needed score does it, as does every higher one, and no lower one does. It's
+  null just if no score would do, and 0.00 just if the surfer is there already. That the reply asks
+  for the right surfer, with 1 for the lead and the heat's `advancing`, is only tested.
+- **Advancing.** A qualifier who joins a heat holds the place that its plan names, alone, in a heat
+  that's final. A heat has none of its qualifiers before it starts, and all of them from then on.
+  That no place is taken twice is checked by the store on every change.
+- **The draw's checks.** The check of a plan's places passes just if each exists, is free and isn't
+  covered by a tie in a final heat. The one for finalizing passes just if no tie covers a taken place,
+  and the one for removing a heat just if none of its places is taken. That the routes make these
+  checks, and whom they show as a qualifier before the start, is only tested.
+- **Plans and the clock.** Only an organizer can change the judges or plan a heat. Its named surfers,
+  the places that it takes, its `advancing`, length, penalty and number of judges then stay as they
+  are. Only its officials can work its clock, log a ride or make it final. It starts once, can only be
+  cut short, and can't be removed once it has started. A heat that was stopped stays ended, whatever
+  the clock says later.
 - **Waves.** A wave is only logged if its time is inside the heat, and no stop leaves it outside.
   Logging refuses a ride that's less than 10 seconds from one of that surfer's that isn't void,
   unless it's said to be another wave. Any other wave that one of its surfers has caught in a heat
@@ -144,14 +180,16 @@ breaks a rule isn't saved, and a heat that has a judge in two seats isn't read.
 - The quotas, tokens, who may read, and that a heat's judges exist.
 - That the routes pass on `another_wave` and `incident` as they were sent, which refusal comes
   first, and which ride `already_logged` names.
-- That data which the previous build saved opens, and shows the same totals and places.
+- That data which the two previous builds saved opens, and shows the same totals and places.
 - That a new flag from the head judge awaits a ruling like any other, and that a ruling or a void
   changes just the flag or ride that was named, as was asked.
 - That no reply to a colleague, a substitute, a judge who has left, a head judge or an organizer
   differs with a sealed mark, and that a last mark which fails to save shows nobody the others.
 - That acknowledged marks survive crashes and disk faults, and that callers who act at once lose
   nothing, and that two officials who log a wave at once make one ride.
+- That of two plans for one place only one is saved, and that a plan can't slip past the removal or
+  the finalizing of the heat that it draws from.
 - That the whole server agrees with a plain model of the spec, for 2 to 8 surfers, a panel of 3 to
-  9, and ties, and that it handles the largest heat.
+  9, ties, needed scores and small draws, and that it handles the largest heat.
 
 How long a reply takes isn't checked for leaks, and the files in `DATA` aren't encrypted.
