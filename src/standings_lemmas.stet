@@ -71,7 +71,6 @@ proof fn ahead_places_higher(rows: [Standing], one: Int, other: Int) {
       if is_ahead(rival.showing, first) { is_ahead(rival.showing, second) }
     } by {
       ahead_is_an_order(rival.showing, second, first)
-      ahead_is_an_order(first, second, first)
     }
   } else {
     // Whoever is ahead of the second is also ahead of the first.
@@ -162,7 +161,5 @@ proof fn held_or_covered(rows: [Standing], wanted: Int) {
 
   if rows.get(wanted - 1) is some(row) and rows.count(other => other.place == wanted) != 1 {
     place_reaches(rows, wanted - 1)
-    sharers = rows.count(other => other.place == row.place)
-    prove sharers > 1 and row.place <= wanted < row.place + sharers
   }
 }
