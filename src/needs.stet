@@ -25,6 +25,8 @@ spec fn Form.so_far(self) -> Showing {
 
 // What the showing would be after one more wave.
 fn Form.after(self, score: Mark) -> Showing {
+  claim result == Form { ..self, scores: @scores + [score] }.so_far()
+
   Showing { tally: tally(@scores + [score], @incidents, @percent), seed: @seed }
 }
 

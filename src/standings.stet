@@ -58,6 +58,7 @@ pub fn standings(heat: Heat) -> List<Standing> {
     place(own, showings) == 1 + showings.count(other => is_ahead(other, own))
   }
 
+  prove unsorted.map(row => row.showing) == showings
   prove every row in unsorted {
     row.place == 1 + unsorted.count(other => is_ahead(other.showing, row.showing))
   }
