@@ -1,7 +1,11 @@
 # Notes
 
 ## Open questions for the owner
-None.
+- Should a ride that's voided before all of its marks are in show the ones that it has? The ticket
+  says that a void ride shows the marks that the judges gave it, but SPEC.md and rule 1 say that
+  nobody sees a colleague's until all are in. The same panel may mark that wave again, so the rule
+  is kept: such a ride shows its `void_reason`, with null `marks` and `score`, even once the heat is
+  final. Each judge can still look up their own mark for it.
 
 ## Rules that must always hold
 1. Nobody can see or work out another judge's mark for a ride until the whole panel's are in, not
@@ -23,6 +27,8 @@ None.
 11. A surfer advances only from a final heat, by a place that they hold alone, and no place is taken
     twice, even when callers act at once.
 12. A needed score is exact: that score does it, and a hundredth less doesn't.
+13. A void ride never counts toward a total, a tiebreak, a place or a needed score.
+14. Once a ride is void, what it shows never changes.
 
 ## Other rules
 - Sealed marks are hidden from the head judge and the organizers too. Who has marked isn't hidden.
@@ -49,8 +55,15 @@ None.
   ride, a void or a ruling makes a different tie.
 - Corrections: a judge can change their mark until the ride's last is in. After that, or for a ride
   that was logged by mistake, the head judge voids it, and it can be logged and marked again.
-- Voiding can't be undone. A void ride shows no marks, and doesn't hold up the final result. It
+- Voiding can't be undone. A void ride awaits nobody, and doesn't hold up the final result. It
   still counts toward a heat's 300 rides, so in a heat that's full its wave can't be logged again.
+- A ride that was scored when it was voided goes on showing its `marks` and `score`. One that was
+  voided before voids had reasons shows null `marks`, `score` and `void_reason`.
+- A void may give a `reason` of up to 200 characters, which everyone who's signed in sees as
+  `void_reason`, just as it was sent, even if it's empty. A longer one, one that isn't text or an
+  unknown field makes a bad body, which gets 400 before the heat is looked at.
+- Voiding a void ride gets 200 and changes nothing, not even a missing reason. Once the heat is
+  final it gets 409 `heat_final`, like any other change.
 - Absent judges: a panel never shrinks. The organizer names a substitute, who may be the head judge.
   The marks already given stand, and the substitute owes the rest. A substitution is refused if it
   would give one judge two marks on a ride.
