@@ -262,7 +262,7 @@ fn Heat.check_surfer(self, surfer: Str) {
 fn Heat.check_not_logged(self, surfer: Str, caught_at: Moment) {
   same_wave = @rides.find_where(ride => {
     ride.surfer == surfer
-      and ride.judging is not :void
+      and ride.judging is not :void(_)
       and (ride.caught_at - caught_at).abs() < min_wave_gap
   })
 
@@ -274,7 +274,7 @@ fn Heat.check_not_logged(self, surfer: Str, caught_at: Moment) {
 // Whether each of the surfer's rides is void, or at least 10 seconds from this time.
 spec fn is_clear_of(rides: [Ride], surfer: Str, time: Moment) -> Bool {
   every ride in rides {
-    if ride.surfer == surfer and ride.judging is not :void {
+    if ride.surfer == surfer and ride.judging is not :void(_) {
       time - ride.caught_at >= 10s or ride.caught_at - time >= 10s
     }
   }
@@ -358,7 +358,7 @@ pub fn Heat.note_mark(edit self, number: Int, judge: Str, sealed_mark: fn(Str) -
 // sealed for good.
 pub fn Heat.void_ride(edit self, number: Int) {
   @check_not_final()
-  @rides[index_of(number, @rides.size)].judging = :void
+  @rides[index_of(number, @rides.size)].void()
 }
 
 // ## Interference

@@ -23,7 +23,8 @@ pub table HeatRule | title: Literal {
   rides_stay       | "a ride is never dropped or rewritten"
   rides_in_time    | "a ride's wave is inside its heat"
   head_judge_voids | "only a heat's head judge voids a ride"
-  void_stays       | "a void ride stays void"
+  void_stays       | "a void ride never changes"
+  truly_voided     | "a ride is voided with just the marks that it showed"
   scores_stand     | "a scored ride can only be voided"
   truly_marked     | "a ride records just who has marked it"
   truly_scored     | "a ride is scored only with its judges' marks"
@@ -57,6 +58,7 @@ pub fn HeatRule.allows(
     :rides_in_time => keeps_rides_in_time(was, now)
     :head_judge_voids => is_head_judge or voids_no_ride(was, now)
     :void_stays => keeps_void_rides(was, now)
+    :truly_voided => voids_with_shown_marks(was, now)
     :scores_stand => keeps_scores(was, now)
     :truly_marked => notes_only_own_marks(was, now, author.id, saved_mark)
     :truly_scored => scores_only_given_marks(was, now, author.id, saved_mark)
@@ -202,18 +204,30 @@ fn is_during(row: Heat?, time: Moment) -> Bool {
 }
 
 fn voids_no_ride(was: Heat?, now: Heat?) -> Bool {
-  all_judging(was, now, (_, earlier, later) => later is not :void or earlier is some(:void))
+  all_judging(was, now, (_, earlier, later) => later is not :void(_) or earlier is some(:void(_)))
 }
 
 fn keeps_void_rides(was: Heat?, now: Heat?) -> Bool {
-  all_judging(was, now, (_, earlier, later) => earlier is not some(:void) or later is :void)
+  all_judging(was, now, (_, earlier, later) => earlier is not some(:void(_)) or earlier == later)
+}
+
+// Voiding neither hides a scored ride's marks nor shows an open one's.
+fn voids_with_shown_marks(was: Heat?, now: Heat?) -> Bool {
+  all_judging(was, now, (_, earlier, later) => {
+    :void(record) = later else return true
+    match earlier {
+      none | some(:open(_)) => record.card is none
+      some(:scored(card)) => record.card == card
+      some(:void(_)) => true
+    }
+  })
 }
 
 fn keeps_scores(was: Heat?, now: Heat?) -> Bool {
   all_judging(
     was,
     now,
-    (_, earlier, later) => earlier is not some(:scored(_)) or earlier == later or later is :void,
+    (_, earlier, later) => earlier is not some(:scored(_)) or earlier == later or later is :void(_),
   )
 }
 

@@ -83,8 +83,9 @@ fn Model.person(self, drawn: Person) -> Int { drawn % @people.size }
 
 fn ModelRide.is_open(self) -> Bool { not @is_void and not @owed_by.is_empty() }
 
+// A ride shows its score once all of its marks are in, even if it's then voided.
 fn ModelRide.score(self) -> Int? {
-  if @is_void or @is_open() { return none }
+  if not @owed_by.is_empty() { return none }
   marks = @marks.values()
   (sum, count) = (marks.sum() - (try marks.min()) - (try marks.max()), marks.size - 2)
   sum / count + Int(2 * (sum % count) >= count)
@@ -98,7 +99,8 @@ fn Model.incidents(self, surfer: Str) -> Int {
 data Card { surfer: Text, scores: List<Int>, percent_lost: Int }
 
 fn Model.card(self, surfer: Str) -> Card {
-  scores = @rides.filter(ride => ride.surfer == surfer).filter_map(ride => ride.score())
+  counted = @rides.filter(ride => ride.surfer == surfer and not ride.is_void)
+  scores = counted.filter_map(ride => ride.score())
   Card { surfer, scores, percent_lost: @incidents(surfer) * @percent }
 }
 

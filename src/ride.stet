@@ -1,5 +1,8 @@
 // One wave that a surfer rode, and how far its judging has got.
+part ride_v1
+
 import error
+import server/store
 import ./scoring { Mark, max_panel, min_panel, ride_score }
 
 pub data Seat { judge: Text, has_marked: Bool = false }
@@ -8,11 +11,20 @@ pub type Seats = List<Seat> where min_panel <= it.size <= max_panel
 pub data GivenMark { judge: Text, mark: Mark }
 pub type Scorecard = List<GivenMark> where min_panel <= it.size <= max_panel
 
+// What's kept of a void ride. It has a `card` only if it had been scored, since the marks of an
+// open one stay sealed for good.
+pub data VoidRecord { card: Scorecard? = none }
+
 // An open ride knows who has marked it, but not what they gave. So whatever is worked out from a
 // ride can be shown to anyone.
-pub type Judging = open(Seats) | scored(Scorecard) | void
+pub type Judging = open(Seats) | scored(Scorecard) | void(VoidRecord)
 
 pub data Ride { surfer: Text, caught_at: Moment, judging: Judging }
+
+pub Ride is store.Row {
+  version = 2
+  fn upgrade(take old: RideV1) -> Ride { old.upgraded() }
+}
 
 // Whether the ride has one judge for each of the panel's seats, and no judge twice. A judge who has
 // marked it may since have left. But an open ride awaits somebody, and only those who have the
@@ -28,7 +40,7 @@ pub spec fn is_judged_by(ride: Ride, panel: [Text]) -> Bool {
     :scored(card) => card.size == panel.size and every at, given in card {
       every earlier in 0..at { card[earlier].judge != given.judge }
     }
-    :void => true
+    :void(_) => true
   }
 }
 
@@ -38,6 +50,18 @@ pub fn Ride.awaited(self) -> List<Text> {
   seats.filter(seat => not seat.has_marked).map(seat => seat.judge)
 }
 
+// The marks that anyone may see, whether or not they count.
+pub fn Ride.shown_card(self) -> read Scorecard? {
+  match @judging {
+    :open(_) => none
+    :scored(card) => card
+    :void(record) => record.card
+  }
+}
+
+pub fn card_score(card: Scorecard) -> Mark { ride_score(card.map(given => given.mark)) }
+
+// What the ride counts for in the standings. A void one has none, whatever it shows.
 pub fn Ride.score(self) -> Mark? {
   claim if @judging is :scored(card) {
     result == ride_score(card.map(given => given.mark))
@@ -46,7 +70,11 @@ pub fn Ride.score(self) -> Mark? {
   }
 
   :scored(card) = @judging else return none
-  ride_score(card.map(given => given.mark))
+  card_score(card)
+}
+
+pub fn Ride.void(edit self) {
+  if @judging is not :void(_) { @judging = :void(VoidRecord { card: @shown_card() }) }
 }
 
 // Notes that `judge` has given a mark, or corrected one. If that was the last to come in, the ride
@@ -103,6 +131,6 @@ fn Ride.open_seats(self) -> Seats {
   match @judging {
     :open(seats) => seats
     :scored(_) => fail error.conflict("All of this ride's marks are in.", code: "already_scored")
-    :void => fail error.conflict("The ride is void.", code: "ride_void")
+    :void(_) => fail error.conflict("The ride is void.", code: "ride_void")
   }
 }

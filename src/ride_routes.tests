@@ -266,7 +266,9 @@ test "a ride that the head judge voids counts for nothing, and its sealed marks 
 
     for ride in [scored, open] {
       voided = heat.head.client.post("{ride}/void", "")
-      expect voided.text_at("status") == "void" and voided.json_at("marks") == "null"
+      expect voided.text_at("status") == "void"
+      expect (voided.json_at("marks") == "null") == (ride == open)
+      expect voided.json_at("score") == if ride == open { "null" } else { "9.00" }
     }
 
     expect refusal(heat.panel[2].mark(open, "7")) == "409 ride_void"

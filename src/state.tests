@@ -1,7 +1,7 @@
 // These break each rule in `State.rules` on purpose. The routes never do, so nothing else would
 // notice if a rule were weakened or removed.
 import ./heat { Forgery, Period, Plan, Qualifier, forged }
-import ./ride { GivenMark, Judging, Ride, Seat }
+import ./ride { GivenMark, Judging, Ride, Scorecard, Seat, VoidRecord }
 
 const panel: List<Text> = ["ann", "bo", "cy"]
 
@@ -203,9 +203,11 @@ test "a judge counts as having marked once their mark is saved, and from then on
   for rule in broken { expect rule == "a ride records just who has marked it" }
 }
 
-fn scored(judges: [Text], marks: [Mark]) -> Judging {
-  :scored(List.filled_by(3, at => GivenMark { judge: judges[at], mark: marks[at] }))
+fn card_of(judges: [Text], marks: [Mark]) -> Scorecard {
+  List.filled_by(3, at => GivenMark { judge: judges[at], mark: marks[at] })
 }
+
+fn scored(judges: [Text], marks: [Mark]) -> Judging { :scored(card_of(judges, marks)) }
 
 test "a ride is scored only by its last mark, and with the marks that were given" {
   expect broken_by_marking("cy", 4, scored(panel, [7, 7, 9])) is none
@@ -236,14 +238,19 @@ test "nobody can drop a ride, or give it to another surfer or another wave" {
 
 // Has the head judge add a void ride, which was caught this long after the time of the change.
 fn broken_by_logging(offset: Duration) -> Text? {
-  ride = Ride { surfer: "Leo", caught_at: Moment.epoch() + offset, judging: :void }
+  ride = Ride { surfer: "Leo", caught_at: Moment.epoch() + offset, judging: :void(VoidRecord {}) }
   broken_by_forging("hal", heat => heat.rides.push(ride))
 }
 
 test "no ride is logged outside its heat, or left outside by a stop" {
   expect broken_by_logging(-1m) is none
   cut_off = broken_by_forging("hal", heat => {
-    heat.rides.push(Ride { surfer: "Leo", caught_at: Moment.epoch(), judging: :void })
+    heat.rides.push(Ride {
+      surfer: "Leo",
+      caught_at: Moment.epoch(),
+      judging: :void(VoidRecord {}),
+    })
+
     heat.period = Period { started_at: Moment.epoch() - 1m, ends_at: Moment.epoch() }
   })
 
@@ -265,7 +272,34 @@ test "only the head judge voids a ride, whether it's open or scored" {
 test "a void ride can't be opened or scored again" {
   at = each(0, 1)
   expect broken_by_forging("hal", heat => heat.rides[2].judging = heat.rides[at].judging)
-    == "a void ride stays void"
+    == "a void ride never changes"
+}
+
+fn broken_by_voiding(number: Int, record: VoidRecord) -> Text? {
+  broken_by_forging("hal", heat => heat.rides[number - 1].judging = :void(record))
+}
+
+test "a void ride's record can't be changed" {
+  expect broken_by_voiding(3, VoidRecord {}) is none
+  expect broken_by_voiding(3, VoidRecord { card: card_of(panel, [5, 5, 5]) })
+    == "a void ride never changes"
+}
+
+test "a void can't drop or change a scored ride's marks, or show an open one's" {
+  expect broken_by_voiding(1, VoidRecord { card: card_of(panel, [5, 5, 5]) }) is none
+  made_up = VoidRecord { card: card_of(panel, [7, 7, 0]) }
+  broken = [
+    broken_by_voiding(1, VoidRecord {}),
+    broken_by_voiding(1, made_up),
+    broken_by_voiding(4, made_up),
+    broken_by_forging("hal", heat => {
+      heat.rides.push(Ride { ..heat.rides[0], judging: :void(made_up) })
+    }),
+  ]
+
+  for rule in broken {
+    expect rule == "a ride is voided with just the marks that it showed"
+  }
 }
 
 test "a scored ride can only be voided" {

@@ -1,5 +1,5 @@
 // Starts the server on data that earlier builds really saved.
-import server/scenarios { as_user, kill, start }
+import server/scenarios { Reply, as_user, kill, start }
 import ./contest { Judge, TestHeat, organizer, planned_heat, refusal, with_server }
 
 with scenarios
@@ -10,6 +10,10 @@ const data_v1 = embed "../test/data_v1/"
 
 // From before heats had qualifiers.
 const data_v2 = embed "../test/data_v2/"
+
+// From before a void ride kept anything. In both of its heats Kai's 7 is void, Kai has a 4 and Leo
+// has a 5. The first is final, and the second has ended.
+const data_v3 = embed "../test/data_v3/"
 
 fn with_old_data(old_data: [(Str, [u8])], scene: fn()) {
   paths = old_data.map(((name, _)) => "data/{name}")
@@ -86,5 +90,37 @@ test "old heats keep their shared places, and only one that isn't final can have
     expect ended.standings() == "1 Kai 0.00, 1 Leo 0.00"
     expect ended.break_ties(["Leo", "Kai"]).status() == 200
     expect ended.standings() == "1 Leo 0.00, 2 Kai 0.00"
+  })
+}
+
+fn expect_blank_void(shown: Reply) {
+  expect shown.status() == 200 and shown.text_at("status") == "void"
+  for field in ["marks", "score"] { expect shown.json_at(field) == "null" }
+}
+
+test "a ride that an old build voided still shows nothing, and counts for nothing" {
+  with_old_data(data_v3, () => {
+    heat = saved_heat(0)
+    expect organizer().get(heat.path).text_at("status") == "final"
+    expect_blank_void(organizer().get("{heat.path}/rides/1"))
+    expect heat.standings() == "1 Leo 5.00, 2 Kai 4.00"
+  })
+}
+
+test "voiding an old void ride adds nothing to it, and an old scored one keeps its marks" {
+  with_old_data(data_v3, () => {
+    heat = saved_heat(1)
+    (void, scored) = ("{heat.path}/rides/1", "{heat.path}/rides/2")
+    marks = organizer().get(scored).json_at("marks")
+    for ride in [void, scored] {
+      expect heat.head.client.post("{ride}/void", "").status() == 200
+    }
+
+    kill()
+    start([])
+    expect_blank_void(organizer().get(void))
+    shown = organizer().get(scored)
+    expect shown.json_at("marks") == marks and shown.json_at("score") == "4.00"
+    expect heat.standings() == "1 Leo 5.00, 2 Kai 0.00"
   })
 }

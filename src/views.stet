@@ -3,6 +3,7 @@
 import json { Json }
 import ./draw { Heats, qualifier_names }
 import ./heat { Flag, Heat, Status }
+import ./ride { card_score }
 import ./scoring { Mark, Points }
 import ./standings { form_of, needed_score, standings }
 
@@ -58,7 +59,7 @@ pub fn heat_view(heats: Heats, id: Str, heat: Heat, now: Moment) -> HeatView {
 pub type RideStatus = open | scored | void
 pub data MarkView { judge: Text, mark: Mark }
 
-// `marks` and `score` are null until the whole panel has marked the ride.
+// `marks` and `score` are null until the whole panel has marked the ride. A void keeps them.
 pub data RideView {
   number: Int,
   surfer: Text,
@@ -76,23 +77,18 @@ pub fn ride_view(heat: Heat, number: Int) -> RideView {
   status: RideStatus = match ride.judging {
     :open(_) => :open
     :scored(_) => :scored
-    :void => :void
+    :void(_) => :void
   }
 
-  marks = if ride.judging is :scored(card) {
-    some(card.map(given => MarkView { judge: given.judge, mark: given.mark }))
-  } else {
-    none
-  }
-
+  shown = ride.shown_card()
   RideView {
     number,
     surfer: ride.surfer,
     caught_at: ride.caught_at,
     status,
     awaiting: ride.awaited(),
-    marks,
-    score: ride.score(),
+    marks: shown.map(card => card.map(given => MarkView { judge: given.judge, mark: given.mark })),
+    score: shown.map(card => card_score(card)),
   }
 }
 
