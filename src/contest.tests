@@ -129,6 +129,12 @@ pub fn TestHeat.score(self, surfer: Str, marks: [Str]) {
   for mark in marks { _ = @scored_ride(surfer, mark) }
 }
 
+// With no reason, this sends no body.
+pub fn Judge.void(self, ride: Str, reason: Text? = none) -> Reply {
+  body = reason.map(text => json.object().put("reason", text).finish()) else ""
+  @client.post("{ride}/void", body)
+}
+
 // Has the first of the panel flag a surfer, and returns the flag's path.
 pub fn TestHeat.flag(self, surfer: Str) -> Text {
   added = @panel[0].client.post("{@path}/flags", json.object().put("surfer", surfer).finish())

@@ -6,7 +6,7 @@ import json { Json }
 import unicode
 import server/store
 import ./names { Name }
-import ./ride { Ride, Seat, is_judged_by }
+import ./ride { Reason, Ride, Seat, is_judged_by }
 import ./scoring { Mark, Percent, max_panel, min_panel }
 
 pub type Surfers = List<Name> where it.size <= 8, "must have 2 to 8 surfers"
@@ -355,10 +355,10 @@ pub fn Heat.note_mark(edit self, number: Int, judge: Str, sealed_mark: fn(Str) -
 }
 
 // For a ride that was logged by mistake. It counts for nothing, and if it was open, its marks stay
-// sealed for good.
-pub fn Heat.void_ride(edit self, number: Int) {
+// sealed for good. Voiding it again changes nothing.
+pub fn Heat.void_ride(edit self, number: Int, reason: Reason? = none) {
   @check_not_final()
-  @rides[index_of(number, @rides.size)].void()
+  @rides[index_of(number, @rides.size)].void(reason)
 }
 
 // ## Interference

@@ -56,6 +56,7 @@ fn set_up(name: Str) -> Customer {
 
   _ = finished.scored_ride("Kai", "6")
   expect head.client.post("{finished.ride("Leo")}/void", "").status() == 200
+  expect head.void(finished.scored_ride("Leo", "8"), "Wrong surfer").status() == 200
   expect head.rule(finished.flag("Kai"), "upheld").status() == 200
   expect finished.substitute(panel[2], spare).status() == 200
   expect finished.set_head_judge(head).status() == 200

@@ -22,12 +22,14 @@ type WaveTime = Int where 0 <= it <= 4
 
 type Incident = Int where 1 <= it <= 3
 
+type Reason = Text where it.char_count() <= 200
+
 type Step =
   | ride(Surfer, WaveTime, is_another_wave: Bool)
   | mark(Person, Pick, Hundredths)
   | mark_owed(Pick, [Hundredths; 9])
   | scored_ride(Surfer, [Hundredths; 9])
-  | void(Pick)
+  | void(Pick, Reason?)
   | flag(Person, Surfer)
   | uphold(Pick, Incident?)
   | dismiss(Pick)
@@ -46,6 +48,7 @@ data ModelRide {
   owed_by: List<Int>,
   marks: Map<Int, Int> = Map(),
   is_void: Bool = false,
+  void_reason: Reason? = none,
 }
 
 data ModelFlag { surfer: Text, is_ruled_on: Bool = false, incident: Int? = none }
@@ -216,10 +219,11 @@ fn Model.take_step(edit self, step: Step) {
       @take_step(:ride(surfer, 0, true))
       @take_step(:mark_owed(0, marks))
     }
-    :void(pick) => {
+    :void(pick, reason) => {
       at = @rides.size - 1 - pick
-      if @agrees(@heat.head.client.post("{@ride_path(at)}/void", ""), at >= 0) {
+      if @agrees(@heat.head.void(@ride_path(at), reason), at >= 0) and not @rides[at].is_void {
         @rides[at].is_void = true
+        @rides[at].void_reason = reason
       }
     }
     :flag(drawn_person, drawn_surfer) => {
@@ -301,6 +305,7 @@ fn Model.compare(self) {
       == (ride.score().map(score => decimal(score)) else "null")
     expect (rides.json_at("rides.{at}.marks") == "null") == (ride.score() is none)
     expect rides.text_at("rides.{at}.surfer") == ride.surfer
+    expect rides.json_at("rides.{at}.void_reason") == json.encode(ride.void_reason)
     awaited = ride.owed_by.filter(_ => ride.is_open()).map(person => @people[person].id)
     expect rides.json_at("rides.{at}.awaiting") == json.encode(awaited)
     if ride.score() is not none {

@@ -11,9 +11,11 @@ pub type Seats = List<Seat> where min_panel <= it.size <= max_panel
 pub data GivenMark { judge: Text, mark: Mark }
 pub type Scorecard = List<GivenMark> where min_panel <= it.size <= max_panel
 
+pub type Reason = Text where it.char_count() <= 200, "can have up to 200 characters"
+
 // What's kept of a void ride. It has a `card` only if it had been scored, since the marks of an
 // open one stay sealed for good.
-pub data VoidRecord { card: Scorecard? = none }
+pub data VoidRecord { card: Scorecard? = none, reason: Reason? = none }
 
 // An open ride knows who has marked it, but not what they gave. So whatever is worked out from a
 // ride can be shown to anyone.
@@ -73,8 +75,8 @@ pub fn Ride.score(self) -> Mark? {
   card_score(card)
 }
 
-pub fn Ride.void(edit self) {
-  if @judging is not :void(_) { @judging = :void(VoidRecord { card: @shown_card() }) }
+pub fn Ride.void(edit self, reason: Reason?) {
+  if @judging is not :void(_) { @judging = :void(VoidRecord { card: @shown_card(), reason }) }
 }
 
 // Notes that `judge` has given a mark, or corrected one. If that was the last to come in, the ride

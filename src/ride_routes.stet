@@ -4,6 +4,7 @@ import json { Json }
 import server/http { Request, Response, SignedIn }
 import server/verbs { Verbs }
 import ./access { change_heat, heat_to_change }
+import ./ride { Reason }
 import ./scoring { Mark }
 import ./state { State, database }
 import ./views { RideView, ride_view }
@@ -46,9 +47,20 @@ fn show_ride(_: SignedIn<Text>, request: Request, id: Str, ride: Int) -> RideVie
   database.read(request, state => ride_view(error.found(state.heats.get(id)), ride))
 }
 
-fn void_ride(caller: SignedIn<Text>, request: Request, id: Str, ride: Int) -> Response {
+data NewVoid is Json { reason: Reason? }
+
+fn void_ride(
+  caller: SignedIn<Text>,
+  request: Request,
+  id: Str,
+  ride: Int,
+  body: http.Body,
+  new: http.Later<NewVoid>,
+) -> Response {
+  // `request.has_body()` won't do, since it's true of an empty body that's sent in chunks.
+  reason = if body.bytes.is_empty() { none } else { new.read().reason }
   database.write(request, caller, (state, tx) => {
-    heat = change_heat(edit state, tx, id, :rule, it => it.void_ride(ride))
+    heat = change_heat(edit state, tx, id, :rule, it => it.void_ride(ride, reason))
     http.json_of(200, ride_view(heat, ride))
   })
 }

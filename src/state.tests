@@ -281,8 +281,8 @@ fn broken_by_voiding(number: Int, record: VoidRecord) -> Text? {
 
 test "a void ride's record can't be changed" {
   expect broken_by_voiding(3, VoidRecord {}) is none
-  expect broken_by_voiding(3, VoidRecord { card: card_of(panel, [5, 5, 5]) })
-    == "a void ride never changes"
+  changed = each(VoidRecord { card: card_of(panel, [5, 5, 5]) }, VoidRecord { reason: "Late" })
+  expect broken_by_voiding(3, changed) == "a void ride never changes"
 }
 
 test "a void can't drop or change a scored ride's marks, or show an open one's" {

@@ -95,7 +95,7 @@ test "old heats keep their shared places, and only one that isn't final can have
 
 fn expect_blank_void(shown: Reply) {
   expect shown.status() == 200 and shown.text_at("status") == "void"
-  for field in ["marks", "score"] { expect shown.json_at(field) == "null" }
+  for field in ["marks", "score", "void_reason"] { expect shown.json_at(field) == "null" }
 }
 
 test "a ride that an old build voided still shows nothing, and counts for nothing" {
@@ -112,15 +112,14 @@ test "voiding an old void ride adds nothing to it, and an old scored one keeps i
     heat = saved_heat(1)
     (void, scored) = ("{heat.path}/rides/1", "{heat.path}/rides/2")
     marks = organizer().get(scored).json_at("marks")
-    for ride in [void, scored] {
-      expect heat.head.client.post("{ride}/void", "").status() == 200
-    }
+    for ride in [void, scored] { expect heat.head.void(ride, "Wrong surfer").status() == 200 }
 
     kill()
     start([])
     expect_blank_void(organizer().get(void))
     shown = organizer().get(scored)
     expect shown.json_at("marks") == marks and shown.json_at("score") == "4.00"
+    expect shown.text_at("void_reason") == "Wrong surfer"
     expect heat.standings() == "1 Leo 5.00, 2 Kai 0.00"
   })
 }

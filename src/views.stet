@@ -68,6 +68,7 @@ pub data RideView {
   awaiting: List<Text>,
   marks: List<MarkView>?,
   score: Mark?,
+  void_reason: Text?,
 }
 
 pub RideView is Json { writes_null = true }
@@ -89,6 +90,7 @@ pub fn ride_view(heat: Heat, number: Int) -> RideView {
     awaiting: ride.awaited(),
     marks: shown.map(card => card.map(given => MarkView { judge: given.judge, mark: given.mark })),
     score: shown.map(card => card_score(card)),
+    void_reason: if ride.judging is :void(record) { record.reason } else { none },
   }
 }
 

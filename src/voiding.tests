@@ -1,7 +1,8 @@
 // What a void ride shows, and that it counts for nothing.
 import json
+import tasks
 import server/scenarios { Reply, kill, start, wait }
-import ./contest { TestHeat, organizer, refusal, running_heat, with_server }
+import ./contest { Judge, TestHeat, new_judge, organizer, refusal, running_heat, with_server }
 
 with scenarios
 
@@ -25,9 +26,10 @@ fn heat_of_three_rides() -> (TestHeat, List<Text>) {
 }
 
 // Expects this reply, the ride and the list all to show ride 1 as void, with its marks and score.
-fn expect_first_is_struck_out(heat: TestHeat, reply: Reply) {
+fn expect_first_is_struck_out(heat: TestHeat, reply: Reply, reason: Str) {
   expect reply.status() == 200 and reply.text_at("status") == "void"
   expect reply.json_at("awaiting") == "[]" and reply.json_at("score") == "7.00"
+  expect reply.text_at("void_reason") == reason
   expect reply.int_at("marks.size") == 3
   for seat, mark in ["6.50", "9.00", "7.00"] {
     expect reply.text_at("marks.{seat}.judge") == heat.panel[seat].id
@@ -38,10 +40,15 @@ fn expect_first_is_struck_out(heat: TestHeat, reply: Reply) {
   expect organizer().get("{heat.path}/rides").json_at("rides.0") == reply.body
 }
 
-test "a void ride shows its marks and its score, and counts for nothing" {
+test "a void ride shows its marks, its score and its reason, and counts for nothing" {
   with_server(() => {
     (heat, rides) = heat_of_three_rides()
-    expect_first_is_struck_out(heat, heat.head.client.post("{rides[0]}/void", ""))
+    reason = "Outside the contest area"
+    expect_first_is_struck_out(heat, heat.head.void(rides[0], reason), reason)
+    for ride in rides[1..] {
+      expect organizer().get(ride).json_at("void_reason") == "null"
+    }
+
     expect heat.standings() == "1 Leo 5.00, 2 Kai 4.00"
     expect heat.needs() == "Leo 0.00 0.00, Kai 1.01 1.01"
   })
@@ -50,7 +57,7 @@ test "a void ride shows its marks and its score, and counts for nothing" {
 test "a void ride shows the same once its wave is marked again and the heat is final" {
   with_server(() => {
     (heat, rides) = heat_of_three_rides()
-    voided = heat.head.client.post("{rides[0]}/void", "")
+    voided = heat.head.void(rides[0], "A mark was mistyped")
     expect refusal(heat.panel[1].mark(rides[0], "6.5")) == "409 ride_void"
 
     again = json.object().put("surfer", "Kai").put("caught_at", voided.text_at("caught_at"))
@@ -59,14 +66,13 @@ test "a void ride shows the same once its wave is marked again and the heat is f
     expect heat.standings() == "1 Kai 10.50, 2 Leo 5.00"
     expect heat.needs() == "Kai 0.00 0.00, Leo 5.51 5.51"
 
+    expect heat.substitute(heat.panel[0], new_judge("Spare")).status() == 200
     heat.stop()
     expect heat.finalize().status() == 200
     kill()
     start([])
-    expect_first_is_struck_out(heat, voided)
-    for ride in rides {
-      expect refusal(heat.head.client.post("{ride}/void", "")) == "409 heat_final"
-    }
+    expect_first_is_struck_out(heat, voided, "A mark was mistyped")
+    for ride in rides { expect refusal(heat.head.void(ride)) == "409 heat_final" }
   })
 }
 
@@ -76,8 +82,102 @@ test "a void ride's score doesn't break a tie" {
     for surfer in ["Kai", "Leo"] { heat.score(surfer, ["6", "5"]) }
     third = heat.scored_ride("Kai", "3")
     expect heat.standings() == "1 Kai 11.00, 2 Leo 11.00"
-    expect heat.head.client.post("{third}/void", "").json_at("score") == "3.00"
+    expect heat.head.void(third).json_at("score") == "3.00"
     expect heat.standings() == "1 Kai 11.00, 1 Leo 11.00"
     expect heat.needs() == "Kai 0.01 0.01, Leo 0.01 0.01"
+  })
+}
+
+test "a ride can be voided with no body, no reason or a null one" {
+  with_server(() => {
+    (heat, rides) = heat_of_three_rides()
+    for at, (body, score) in [("", "7.00"), (`{}`, "4.00"), (`{"reason":null}`, "5.00")] {
+      marks = organizer().get(rides[at]).json_at("marks")
+      voided = heat.head.client.post("{rides[at]}/void", body)
+      expect voided.status() == 200 and voided.json_at("void_reason") == "null"
+      expect voided.json_at("marks") == marks and voided.json_at("score") == score
+    }
+
+    expect heat.standings() == "1 Kai 0.00, 1 Leo 0.00"
+  })
+}
+
+test "a reason is text of up to 200 characters, and only the head judge can give one" {
+  with_server(() => {
+    (heat, rides) = heat_of_three_rides()
+    expect heat.head.void(rides[0], "x".repeat(201)).status() == 400
+    for body in [`{"reason":5}`, `{"reason":["Late"]}`, `{"raeson":"Late"}`, "Late"] {
+      expect heat.head.client.post("{rides[0]}/void", body).status() == 400
+      expect organizer().post("/heats/missing/rides/1/void", body).status() == 400
+    }
+
+    for outsider in [Judge { id: "", client: organizer() }, heat.panel[0]] {
+      expect refusal(outsider.void(rides[0], "Wrong surfer")) == "403 not_allowed"
+    }
+
+    expect heat.standings() == "1 Kai 11.00, 2 Leo 5.00"
+    longest = "é".repeat(200)
+    expect_first_is_struck_out(heat, heat.head.void(rides[0], longest), longest)
+  })
+}
+
+test "a reason is shown as it was sent" {
+  reason = each("", " ", " \"Late\"\n<b>\\ ")
+  with_server(() => {
+    (heat, rides) = heat_of_three_rides()
+    expect_first_is_struck_out(heat, heat.head.void(rides[0], reason), reason)
+  })
+}
+
+test "voiding a ride again neither changes its reason nor gives it one" {
+  with_server(() => {
+    (heat, rides) = heat_of_three_rides()
+    for reason in ["Wrong surfer", "Logged twice"] {
+      expect_first_is_struck_out(heat, heat.head.void(rides[0], reason), "Wrong surfer")
+    }
+
+    expect_first_is_struck_out(heat, heat.head.void(rides[0]), "Wrong surfer")
+    for reply in [heat.head.void(rides[1]), heat.head.void(rides[1], "Logged twice")] {
+      expect reply.status() == 200 and reply.json_at("void_reason") == "null"
+    }
+  })
+}
+
+test "a ride that's voided while it's open shows its reason, and each judge only their own mark" {
+  with_server(() => {
+    heat = running_heat()
+    ride = heat.ride("Kai")
+    mark_in_order(heat, ride, ["6.5", "9"])
+    voided = heat.head.void(ride, "Wrong surfer")
+    expect voided.text_at("void_reason") == "Wrong surfer" and voided.json_at("awaiting") == "[]"
+    expect voided.json_at("marks") == "null" and voided.json_at("score") == "null"
+
+    heat.stop()
+    expect heat.finalize().status() == 200
+    for judge in heat.panel { expect judge.client.get(ride).body == voided.body }
+    expect heat.panel[0].client.get("{ride}/mark").body == `{"mark":6.50}`
+  })
+}
+
+test "when two voids race with the last mark, both show the same, with marks just if it got in" {
+  with_server(() => {
+    heat = running_heat()
+    ride = heat.ride("Kai")
+    mark_in_order(heat, ride, ["6.5", "9"])
+    replies = simulate(only: [], () => tasks.map_index(3, at => {
+      if at == 0 { heat.panel[2].mark(ride, "7") } else { heat.head.void(ride, "Reason {at}") }
+    }))
+
+    shown = organizer().get(ride)
+    for voided in replies[1..] { expect voided.body == shown.body }
+    expect shown.text_at("void_reason") is "Reason 1" | "Reason 2"
+    if replies[0].status() == 200 {
+      expect_first_is_struck_out(heat, shown, shown.text_at("void_reason"))
+    } else {
+      expect refusal(replies[0]) == "409 ride_void"
+      expect shown.json_at("marks") == "null" and shown.json_at("score") == "null"
+    }
+
+    expect heat.standings() == "1 Kai 0.00, 1 Leo 0.00"
   })
 }
