@@ -20,7 +20,7 @@ data Heat is Json { surfers: List<Text> }
 type Points = Decimal(2)
 data Standing { incidents: Int, total: Points, needs_to_lead: Points }
 data Result is Json { status: Text, standings: List<Standing> }
-data Ride { score: Points }
+data Ride { score: Points, void_reason: Text? }
 data Rides is Json { rides: List<Ride> }
 data Flags is Json { flags: List<json.RawJson> }
 
@@ -65,18 +65,12 @@ fn plan(judges: [AddedJudge], surfers: [Text], qualifiers: [Qualifier]) -> Text 
     .finish()
 }
 
-fn main() {
-  var server = start()
-  organizer = client(organizer_token)
-  judges = List.filled_by(10, _ => organizer.post_json<AddedJudge>("/judges", `{"name":"Ann"}`))
-  clients = judges.map(judge => client(judge.token))
+// Gives the surfer as many rides and flags as a heat can have.
+fn fill_heat(id: Str, surfer: Str, clients: [web.Client]) {
   (panel, head) = (clients[..9], clients[9])
-  surfers = List.filled_by(8, at => "{at}{"🏄".repeat(79)}")
-  id = organizer.post_json<Added>("/heats", plan(judges, surfers, [])).id
-  send(head, "POST", "/heats/{id}/start", "")
 
   // The panel's marks are 1 to 9, so each ride scores 5.
-  ride = json.object().put("surfer", surfers[0]).put("another_wave", true).finish()
+  ride = json.object().put("surfer", surfer).put("another_wave", true).finish()
   for number in 1..=max_rides {
     send(head, "POST", "/heats/{id}/rides", ride)
     _ = tasks.map_index(
@@ -92,10 +86,22 @@ fn main() {
 
   check(extra is :response(refused) and refused.status == 409, "one more ride is refused")
 
-  flag = json.object().put("surfer", surfers[0]).put("note", "🌊".repeat(200)).finish()
+  flag = json.object().put("surfer", surfer).put("note", "🌊".repeat(200)).finish()
   for judge in clients {
     for _ in 0..max_flags_per_judge { send(judge, "POST", "/heats/{id}/flags", flag) }
   }
+}
+
+fn main() {
+  var server = start()
+  organizer = client(organizer_token)
+  judges = List.filled_by(10, _ => organizer.post_json<AddedJudge>("/judges", `{"name":"Ann"}`))
+  clients = judges.map(judge => client(judge.token))
+  head = clients[9]
+  surfers = List.filled_by(8, at => "{at}{"🏄".repeat(79)}")
+  id = organizer.post_json<Added>("/heats", plan(judges, surfers, [])).id
+  send(head, "POST", "/heats/{id}/start", "")
+  fill_heat(id, surfers[0], clients)
 
   flag_count = clients.size * max_flags_per_judge
   for number in 1..=flag_count {
@@ -127,6 +133,26 @@ fn main() {
   check(
     advanced == surfers[..1] + surfers[1..].reversed(),
     "all advance, in the order of their places",
+  )
+
+  // The next heat is as large, and then has every ride voided with the longest reason.
+  fill_heat(next_id, surfers[0], clients)
+  reason = "🦈".repeat(200)
+  void = json.object().put("reason", reason).finish()
+  for number in 1..=max_rides {
+    send(head, "POST", "/heats/{next_id}/rides/{number}/void", void)
+  }
+
+  _ = exec.stop(server, :kill, 0s)
+  server = start()
+  voided = head.get_json<Rides>("/heats/{next_id}/rides").rides
+  check(
+    voided.count(kept => kept.score == 5 and kept.void_reason == reason) == max_rides,
+    "the void rides are kept",
+  )
+  check(
+    head.get_json<Result>("/heats/{next_id}/standings").standings[0].total == 0,
+    "the void rides count for nothing",
   )
   check(exec.stop(server, :term, 10s) is :exited(0), "the server stops cleanly")
 }
