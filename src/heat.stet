@@ -357,6 +357,17 @@ pub fn Heat.note_mark(edit self, number: Int, judge: Str, sealed_mark: fn(Str) -
 // For a ride that was logged by mistake. It counts for nothing, and if it was open, its marks stay
 // sealed for good. Voiding it again changes nothing.
 pub fn Heat.void_ride(edit self, number: Int, reason: Reason? = none) {
+  claim succeeds == (not old @is_final and 1 <= number <= (old @rides).size)
+  claim if succeeds {
+    @rides[number - 1].judging is :void(record) and match old @rides[number - 1].judging {
+      :open(_) => record.card is none and record.reason == reason
+      :scored(card) => record.card == card and record.reason == reason
+      :void(first) => record == first
+    }
+  }
+
+  claim every at, ride in old @rides { at == number - 1 or @rides[at] == ride }
+
   @check_not_final()
   @rides[index_of(number, @rides.size)].void(reason)
 }

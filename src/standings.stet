@@ -3,6 +3,7 @@ part needs, standings_lemmas
 
 import ./heat { Heat, Incident, stands }
 import ./names { Name }
+import ./ride { Ride }
 import ./scoring {
   Mark, Percent, Points, Tally, are_other_waves, is_descending, is_nth_best, tally,
 }
@@ -138,8 +139,37 @@ pub proof fn only_incidents_cost(one: Heat, other: Heat, surfer: Str) {
   pigeonhole(second, incident => incident, first)
 }
 
-spec fn scores_of(heat: Heat, surfer: Str) -> [Mark] {
-  heat.rides.filter(ride => ride.surfer == surfer).filter_map(ride => ride.score())
+// Two heats that differ only in their void rides give a surfer the same form, and so by `form_of`'s
+// claim the same showing. Places and needed scores are worked out from nothing else.
+pub proof fn void_rides_never_count(one: Heat, other: Heat, surfer: Str) {
+  require one.plan == other.plan, one.flags == other.flags, one.tiebreak == other.tiebreak
+  require without_voids(one.rides) == without_voids(other.rides)
+  claim if form_of(one, surfer) returns first and form_of(other, surfer) returns second {
+    first == second
+  }
+
+  voids_add_no_score(one.rides, surfer)
+  voids_add_no_score(other.rides, surfer)
+  prove wave_scores(one, surfer) == scores_of(one, surfer)
+  prove wave_scores(other, surfer) == scores_of(other, surfer)
+  prove wave_scores(one, surfer) == wave_scores(other, surfer)
+  prove one.incidents(surfer).size == other.incidents(surfer).size
+}
+
+proof fn voids_add_no_score(rides: [Ride], surfer: Str) {
+  claim scores_among(rides, surfer) == scores_among(without_voids(rides), surfer)
+
+  if not rides.is_empty() { voids_add_no_score(rides[..rides.size - 1], surfer) }
+}
+
+spec fn without_voids(rides: [Ride]) -> [Ride] {
+  rides.filter(ride => ride.judging is not :void(_))
+}
+
+spec fn scores_of(heat: Heat, surfer: Str) -> [Mark] { scores_among(heat.rides, surfer) }
+
+spec fn scores_among(rides: [Ride], surfer: Str) -> [Mark] {
+  rides.filter(ride => ride.surfer == surfer).filter_map(ride => ride.score())
 }
 
 spec fn percent_lost(heat: Heat, surfer: Str) -> Int {

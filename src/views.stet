@@ -3,8 +3,8 @@
 import json { Json }
 import ./draw { Heats, qualifier_names }
 import ./heat { Flag, Heat, Status }
-import ./ride { card_score }
-import ./scoring { Mark, Points }
+import ./ride { Scorecard, card_score }
+import ./scoring { Mark, Points, ride_score }
 import ./standings { form_of, needed_score, standings }
 
 // `surfer` is null until the earlier heat is final.
@@ -74,6 +74,14 @@ pub data RideView {
 pub RideView is Json { writes_null = true }
 
 pub fn ride_view(heat: Heat, number: Int) -> RideView {
+  // A void ride shows just its record, which the store never lets change.
+  claim if succeeds and heat.rides[number - 1].judging is :void(record) {
+    result.status is :void
+      and result.awaiting.is_empty()
+      and result.void_reason == record.reason
+      and shows_card(result, record.card)
+  }
+
   ride = heat.ride(number)
   status: RideStatus = match ride.judging {
     :open(_) => :open
@@ -92,6 +100,16 @@ pub fn ride_view(heat: Heat, number: Int) -> RideView {
     score: shown.map(card => card_score(card)),
     void_reason: if ride.judging is :void(record) { record.reason } else { none },
   }
+}
+
+spec fn shows_card(view: RideView, kept: Scorecard?) -> Bool {
+  card = kept else return view.marks is none and view.score is none
+  view.score == ride_score(card.map(given => given.mark))
+    and view.marks is some(marks)
+    and marks.size == card.size
+    and every at, given in card {
+      marks[at].judge == given.judge and marks[at].mark == given.mark
+    }
 }
 
 pub type RulingView = pending | upheld | dismissed
