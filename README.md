@@ -62,10 +62,10 @@ judge, and "officials" are the organizers and that heat's head judge.
 | `PUT /heats/:id/head-judge` | organizers | `{judge}` |
 | `POST /heats/:id/start`, `/stop` | officials | Starts the clock, or ends the heat early |
 | `POST /heats/:id/rides` | officials | `{surfer}`, `caught_at` (RFC 3339) if that wasn't just now, and an optional `another_wave` |
-| `GET /heats/:id/rides`, `/rides/:n` | anyone | Whose marks a ride is `awaiting`, or its `marks` and `score` |
+| `GET /heats/:id/rides`, `/rides/:n` | anyone | Whose marks a ride is `awaiting`, or its `marks` and `score`, and any `void_reason` |
 | `PUT /heats/:id/rides/:n/mark` | the panel | `{mark}` gives or corrects your mark |
 | `GET /heats/:id/rides/:n/mark` | anyone | Your own mark, or 404 |
-| `POST /heats/:id/rides/:n/void` | head judge | Cancels a ride |
+| `POST /heats/:id/rides/:n/void` | head judge | Strikes a ride out. Takes an optional `{reason}` |
 | `POST /heats/:id/flags` | the panel, head judge | `{surfer}`, who interfered, and an optional `note` |
 | `GET /heats/:id/flags` | anyone | The flags, each with its `ruling` and `incident` |
 | `PUT /heats/:id/flags/:n/ruling` | head judge | `{ruling}` is "upheld" or "dismissed". "upheld" takes an optional `incident` |
@@ -84,9 +84,14 @@ A ride that's less than 10 seconds from one of the same surfer's that isn't void
 `already_logged`. If you know that it's a different wave, send `"another_wave": true`. A wave that's
 logged twice with times 10 seconds or more apart isn't noticed, and still has to be voided.
 
+A void ride counts for nothing, but stays on the record for a protest. It shows the `marks` and
+`score` that it had, and the head judge's reason as `void_reason`. If it was voided before all of its
+marks were in, they stay sealed, and it shows only the reason. A void can't be undone, and voiding
+the ride again changes nothing, so give the reason the first time.
+
 A heat has 2 to 8 surfers, a panel of 3 to 9, and 1 to 240 minutes. It can have 300 rides, and 20
 flags from each judge. A mark is 0 to 10, with up to two decimal places. A name has up to 80
-characters, and a note 200.
+characters, and a note or a reason 200.
 
 ## The draw
 
@@ -132,8 +137,14 @@ breaks a rule isn't saved, and a heat that has a judge in two seats isn't read.
   that they gave. Its score is their average less exactly one highest and one lowest, to the nearest
   hundredth, so one judge can't take it outside the others' range.
 - **Rides and flags.** None is ever dropped or moved to another surfer. A scored ride never changes,
-  unless it's voided, and a void ride stays void. Only a heat's judges can flag, each in their own
-  name, and only its head judge can rule on a flag or void a ride.
+  unless it's voided. Only a heat's judges can flag, each in their own name, and only its head judge
+  can rule on a flag or void a ride.
+- **Void rides.** A void keeps just the marks that the ride showed, which is none if it was open, and
+  the ride never changes again. It shows those marks, their score and its reason, and awaits nobody.
+  Any ride of a heat that isn't final can be voided, and that changes no other ride. Two heats that
+  differ only in their void rides give each surfer the same waves, penalties and place in the head
+  judge's order, which is all that totals, places and needed scores are worked out from. That the
+  route passes on the reason as it was sent is only tested.
 - **Totals.** A total is the surfer's best two scored waves, less the heat's share of the second for
   each of their incidents. Flags that aren't upheld cost nothing, and no penalty touches the best
   wave.
@@ -144,6 +155,8 @@ breaks a rule isn't saved, and a heat that has a judge in two seats isn't read.
   and copying the numbers and counts into a reply, are only tested.
 - **Old heats.** Upgrading a heat that was saved before incidents had numbers keeps its plan, its
   rides and each surfer's number of penalties. Which flag gets which number is only tested.
+  Upgrading a ride that was saved before voids had reasons keeps its surfer, time, status and marks,
+  and a void one gets no marks and no reason.
 - **Standings.** Each surfer has one row, and their place is one more than the number who are ahead
   by total, or else by the waves that NOTES.md lists, or else by the head judge's order. The rows are
   in the order of their places, and then of the heat's surfers. No place is skipped, except after one
@@ -180,13 +193,14 @@ breaks a rule isn't saved, and a heat that has a judge in two seats isn't read.
 - The quotas, tokens, who may read, and that a heat's judges exist.
 - That the routes pass on `another_wave` and `incident` as they were sent, which refusal comes
   first, and which ride `already_logged` names.
-- That data which the two previous builds saved opens, and shows the same totals and places.
-- That a new flag from the head judge awaits a ruling like any other, and that a ruling or a void
-  changes just the flag or ride that was named, as was asked.
+- That data which the three previous builds saved opens, and shows the same totals and places.
+- That a new flag from the head judge awaits a ruling like any other, and that the routes for a
+  ruling and a void change just the flag or ride that was named, as was asked.
 - That no reply to a colleague, a substitute, a judge who has left, a head judge or an organizer
   differs with a sealed mark, and that a last mark which fails to save shows nobody the others.
 - That acknowledged marks survive crashes and disk faults, and that callers who act at once lose
   nothing, and that two officials who log a wave at once make one ride.
+- That two voids which race with a ride's last mark show the same record.
 - That of two plans for one place only one is saved, and that a plan can't slip past the removal or
   the finalizing of the heat that it draws from.
 - That the whole server agrees with a plain model of the spec, for 2 to 8 surfers, a panel of 3 to
