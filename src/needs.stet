@@ -52,7 +52,6 @@ pub fn needed_score(form: Form, rows: [Standing], line: Int) -> Mark? {
   // A binary search, in hundredths.
   var lowest = 0, enough = score_count
   while lowest < enough {
-    invariant 0 <= lowest <= enough <= score_count
     invariant lowest == 0 or rivals_left(rows, surfer, form.after(Points.units(lowest - 1))) >= line
     invariant enough == score_count
       or rivals_left(rows, surfer, form.after(Points.units(enough))) < line

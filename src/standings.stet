@@ -60,11 +60,15 @@ pub fn standings(heat: Heat) -> List<Standing> {
   }
 
   prove unsorted.map(row => row.showing) == showings
+
+  // Each row has its place before the sort.
   prove every row in unsorted {
     row.place == 1 + unsorted.count(other => is_ahead(other.showing, row.showing))
   }
 
   rows = unsorted.sorted_by(standing => standing.place)
+
+  // Sorting doesn't change how many are ahead of a row.
   prove is_placed(rows)
   proof places_follow(rows)
   rows
@@ -150,8 +154,6 @@ pub proof fn void_rides_never_count(one: Heat, other: Heat, surfer: Str) {
 
   voids_add_no_score(one.rides, surfer)
   voids_add_no_score(other.rides, surfer)
-  prove wave_scores(one, surfer) == scores_of(one, surfer)
-  prove wave_scores(other, surfer) == scores_of(other, surfer)
   prove wave_scores(one, surfer) == wave_scores(other, surfer)
   prove one.incidents(surfer).size == other.incidents(surfer).size
 }
