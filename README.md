@@ -117,74 +117,77 @@ which places can be taken.
 
 ## What's proved
 
-These take the server library's store and sign-in on trust. What they say of stored data is proved
-for every route, including any that's added later. It's checked at run time too: a change that
-breaks a rule isn't saved, and a heat that has a judge in two seats isn't read.
+These limits apply to all of the rules below.
+
+- The proofs take the store and the sign-in on trust. A judge is whoever holds that judge's token,
+  and an organizer can issue a new one.
+- What may be stored, and who may change it, is proved for every route, including any that's added
+  later. What an action does, and when it's accepted, is proved of the function that a route calls.
+  That the route passes on what was sent, and copies the answer into its reply, is only tested.
+
+The rules:
 
 - **Blind marks.** Only the two routes for marks can reach a sealed mark, so the standings and every
-  other reply are made without one. Looking up a mark finds the caller's own. When a judge gives
-  one, a colleague's makes no difference to whether it's refused or to the heat that's stored,
-  unless it's that ride's last, and nothing else in the store changes. That holds for substitutes,
-  head judges and void rides too. The proof stops at the functions that those two routes call, so
-  how they make their replies, and that they keep no copy of a mark themselves, is only tested. It
-  says nothing of how long a reply takes.
+  other reply are made without one. Looking up a mark finds the caller's own. Giving one saves it
+  only as that judge's. Until a ride's last mark comes in, the sealed ones make no difference to
+  whether a mark is refused, or to any stored heat. That holds for substitutes, head judges and void
+  rides too. That those two routes leak nothing themselves is only tested.
 - **Panels.** Every ride that isn't void has as many judges as the panel, and none of them twice,
   even after substitutions. An open ride awaits only judges who are on the panel now. Until a heat
   is final, a judge who is new to it can take any seat.
 - **Marks.** Only a mark's own judge can give or change it, and only while they're on the panel and
   the ride is open. Nobody can withdraw it, or replace its judge on that ride.
-- **Scores.** A ride is scored just when the last of its judges marks it, and only with the marks
-  that they gave. Its score is their average less exactly one highest and one lowest, to the nearest
-  hundredth, so one judge can't take it outside the others' range.
+- **Scores.** A ride is scored when the last of its judges marks it, and no sooner, with the marks
+  that they gave. Its score is their average, less exactly one highest and one lowest, to the nearest
+  hundredth. So one judge can't take it outside the others' range.
 - **Rides and flags.** None is ever dropped or moved to another surfer. A scored ride never changes,
   unless it's voided. Only a heat's judges can flag, each in their own name, and only its head judge
   can rule on a flag or void a ride.
-- **Void rides.** A void keeps just the marks that the ride showed, which is none if it was open, and
-  the ride never changes again. It shows those marks, their score and its reason, and awaits nobody.
-  Any ride of a heat that isn't final can be voided, and that changes no other ride. Two heats that
-  differ only in their void rides give each surfer the same waves, penalties and place in the head
-  judge's order, which is all that totals, places and needed scores are worked out from. That the
-  route passes on the reason as it was sent is only tested.
-- **Totals.** A total is the surfer's best two scored waves, less the heat's share of the second for
-  each of their incidents. Flags that aren't upheld cost nothing, and no penalty touches the best
-  wave.
-- **Incidents.** A surfer's incidents are just the different numbers on the upheld flags against
-  them, so it doesn't matter how many flags have a number, or in what order they were ruled on. A
-  ruling gives its flag the number that NOTES.md says, and changes no other flag's. A heat that isn't
-  final refuses a ruling on one of its flags only if it needs a number. The route's own refusals,
-  and copying the numbers and counts into a reply, are only tested.
-- **Old heats.** Upgrading a heat that was saved before incidents had numbers keeps its plan, its
-  rides and each surfer's number of penalties. Which flag gets which number is only tested.
-  Upgrading a ride that was saved before voids had reasons keeps its surfer, time, status and marks,
-  and a void one gets no marks and no reason.
+- **Void rides.** Any ride of a heat that isn't final can be voided, and that changes no other ride.
+  A void ride shows its reason, and the marks and score that it had, or none if it was still open. It
+  awaits nobody, and never changes again. It makes no difference to the waves and penalties that
+  totals, places and needed scores are worked out from.
+- **Totals.** A total is the surfer's best two scored waves. Each of their incidents takes the heat's
+  `penalty_percent` off the second, up to all of it. Flags that aren't upheld cost nothing, and no
+  penalty touches the best wave.
+- **Incidents.** A surfer has one incident for each different number on the upheld flags against
+  them, however many flags share it, and in whatever order they were ruled on. A ruling gives its
+  flag the number that NOTES.md says, and changes no other flag's. Until the heat is final, the head
+  judge can rule on any flag, as long as they give a number where one is needed.
+- **Old heats.** A heat that was saved before incidents had numbers keeps its plan, its rides and
+  each surfer's number of penalties. Which flag gets which number is only tested. A ride that was
+  saved before voids had reasons keeps its surfer, time, status and marks, and if it's void, it has
+  no marks and no reason.
 - **Standings.** Each surfer has one row, and their place is one more than the number who are ahead
   by total, or else by the waves that NOTES.md lists, or else by the head judge's order. The rows are
   in the order of their places, and then of the heat's surfers. No place is skipped, except after one
-  that's shared. Copying the scores, totals and places into a reply is only tested.
+  that's shared.
 - **Tiebreaks.** Only a heat's head judge can give its order, and only once it has ended. The order
   leaves none of its surfers out.
-- **Needed scores.** A needed score does it, as does every higher one, and no lower one does. It's
-  null just if no score would do, and 0.00 just if the surfer is there already. That the reply asks
-  for the right surfer, with 1 for the lead and the heat's `advancing`, is only tested.
+- **Needed scores.** A needed score is enough, as is every higher one, and no lower one is. It's null
+  exactly when no score would do, and 0.00 exactly when the surfer is there already. Two things are
+  only tested: that it allows for a penalty which costs nothing yet, as when the surfer has one wave,
+  and that the reply gives each surfer their own, for the lead and for the heat's `advancing`.
 - **Advancing.** A qualifier who joins a heat holds the place that its plan names, alone, in a heat
   that's final. A heat has none of its qualifiers before it starts, and all of them from then on.
   That no place is taken twice is checked by the store on every change.
-- **The draw's checks.** The check of a plan's places passes just if each exists, is free and isn't
-  covered by a tie in a final heat. The one for finalizing passes just if no tie covers a taken place,
-  and the one for removing a heat just if none of its places is taken. That the routes make these
-  checks, and whom they show as a qualifier before the start, is only tested.
+- **The draw's checks.** A plan can take a place exactly when it exists, is free and isn't tied in a
+  final heat. The draw stops a heat from being made final exactly when a taken place is tied, and
+  from being removed exactly when one is taken. That the routes make these checks, and whom they show
+  as a qualifier before the start, is only tested.
 - **Plans and the clock.** Only an organizer can change the judges or plan a heat. Its named surfers,
   the places that it takes, its `advancing`, length, penalty and number of judges then stay as they
   are. Only its officials can work its clock, log a ride or make it final. It starts once, can only be
   cut short, and can't be removed once it has started. A heat that was stopped stays ended, whatever
-  the clock says later.
+  the clock says later. One whose time simply ran out can run again if the clock is set back.
 - **Waves.** A wave is only logged if its time is inside the heat, and no stop leaves it outside.
   Logging refuses a ride that's less than 10 seconds from one of that surfer's that isn't void,
   unless it's said to be another wave. Any other wave that one of its surfers has caught in a heat
-  can be logged, for that surfer and that time, until the heat is full or final. The 10 seconds are
-  proved of the one function that adds a ride, and the store doesn't check them again.
+  can be logged, for that surfer and that time, until the heat is full or final. The store doesn't
+  check the 10 seconds again.
 - **Final heats.** A final heat has ended, has no ride that awaits a mark and no flag that awaits a
-  ruling, and never changes. Once a heat has ended with nothing outstanding, it can be made final.
+  ruling, and never changes. A heat that has ended with nothing outstanding can be made final, unless
+  surfers are tied for a place that a later heat takes.
 
 ## What's only tested
 
