@@ -104,6 +104,16 @@ pub fn TestHeat.plan(self, named: [Name], qualifiers: [Qualifier], advancing: In
   TestHeat { ..self, path: "/heats/{added.text_at("id")}" }
 }
 
+pub fn TestHeat.shown(self, field: Str) -> Text { organizer().get(@path).json_at(field) }
+
+// Such as "Leo, null".
+pub fn TestHeat.qualifiers(self) -> Text {
+  count = organizer().get(@path).int_at("qualifiers.size")
+  List.filled_by(count, at => @shown("qualifiers.{at}.surfer").replace("\"", "")).join(", ")
+}
+
+pub fn TestHeat.send_start(self) -> Reply { @head.client.post("{@path}/start", "") }
+
 // Logs a ride, however soon after the surfer's last, and returns its path.
 pub fn TestHeat.ride(self, surfer: Str) -> Text {
   body = json.object().put("surfer", surfer).put("another_wave", true).finish()

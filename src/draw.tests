@@ -1,6 +1,6 @@
 import json
 import tasks
-import server/scenarios { Reply, kill, start }
+import server/scenarios { kill, start }
 import ./contest { TestHeat, new_judge, order_body, organizer, refusal, with_server }
 
 with scenarios
@@ -17,8 +17,6 @@ fn with_first_round(scene: fn(TestHeat, TestHeat)) {
   })
 }
 
-fn TestHeat.send_start(self) -> Reply { @head.client.post("{@path}/start", "") }
-
 // Starts the heat, scores these waves and stops it.
 fn TestHeat.surf(self, waves: [(Str, Str)]) {
   expect @send_start().status() == 200
@@ -29,14 +27,6 @@ fn TestHeat.surf(self, waves: [(Str, Str)]) {
 fn TestHeat.finish(self, waves: [(Str, Str)]) {
   @surf(waves)
   expect @finalize().status() == 200
-}
-
-fn TestHeat.shown(self, field: Str) -> Text { organizer().get(@path).json_at(field) }
-
-// Such as "Leo, null".
-fn TestHeat.qualifiers(self) -> Text {
-  count = organizer().get(@path).int_at("qualifiers.size")
-  List.filled_by(count, at => @shown("qualifiers.{at}.surfer").replace("\"", "")).join(", ")
 }
 
 test "surfers advance through a draw as its heats are made final" {

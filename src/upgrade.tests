@@ -15,6 +15,9 @@ const data_v2 = embed "../test/data_v2/"
 // has a 5. The first is final, and the second has ended.
 const data_v3 = embed "../test/data_v3/"
 
+// From before an order kept its ties. Each test says what its heats have.
+const data_v4 = embed "../test/data_v4/"
+
 fn with_old_data(old_data: [(Str, [u8])], scene: fn()) {
   paths = old_data.map(((name, _)) => "data/{name}")
   with_server(scene, files: List.filled_by(paths.size, at => (paths[at][..], old_data[at].1)))
@@ -121,5 +124,29 @@ test "voiding an old void ride adds nothing to it, and an old scored one keeps i
     expect shown.json_at("marks") == marks and shown.json_at("score") == "4.00"
     expect shown.text_at("void_reason") == "Wrong surfer"
     expect heat.standings() == "1 Leo 5.00, 2 Kai 0.00"
+  })
+}
+
+// Kai and Leo each have a 5, and the order is Leo, Kai. One heat was stopped, and one is final.
+test "an old order still shows, but has to be given again unless its heat is final" {
+  with_old_data(data_v4, () => {
+    stopped = saved_heat(1)
+    expect stopped.standings() == "1 Leo 5.00, 2 Kai 5.00"
+    expect refusal(stopped.finalize()) == "409 tiebreak_outdated"
+    expect stopped.break_ties(["Leo", "Kai"]).status() == 200
+    expect stopped.finalize().status() == 200
+
+    final = saved_heat(4)
+    expect final.standings() == "1 Leo 5.00, 2 Kai 5.00"
+    expect planned_heat().plan(["Zed"], [final.place(1)]).qualifiers() == "Leo"
+  })
+}
+
+// Kai has a 6 and Leo a 5, and the order is Leo, Kai.
+test "an old order that splits nobody doesn't hold up its heat" {
+  with_old_data(data_v4, () => {
+    heat = saved_heat(2)
+    expect heat.finalize().status() == 200
+    expect heat.standings() == "1 Kai 6.00, 2 Leo 5.00"
   })
 }

@@ -1,0 +1,76 @@
+// An order decides a final place only between surfers who were level when it was given.
+import json
+import server/scenarios { kill, start }
+import ./contest { TestHeat, organizer, planned_heat, refusal, running_heat, with_server }
+
+with scenarios
+
+// Runs a scene with two heats, of which the second takes the first's top two places. In the first,
+// Kai and Leo had 5.00 and Max 8.00 when the order was given, and Max's 3 has since been voided.
+fn with_new_tie(scene: fn(TestHeat, TestHeat)) {
+  with_server(() => {
+    a = planned_heat().plan(["Kai", "Leo", "Max"], [])
+    b = a.plan([], [a.place(1), a.place(2)])
+    expect a.send_start().status() == 200
+    for surfer in ["Kai", "Leo", "Max"] { a.score(surfer, ["5"]) }
+    extra = a.scored_ride("Max", "3")
+    a.stop()
+    expect a.break_ties(["Kai", "Leo", "Max"]).status() == 200
+    expect a.standings() == "1 Max 8.00, 2 Kai 5.00, 3 Leo 5.00"
+    expect a.head.void(extra).status() == 200
+    scene(a, b)
+  })
+}
+
+test "an order shows in the standings for a new tie, but can't make the heat final" {
+  with_new_tie((a, b) => {
+    expect a.standings() == "1 Kai 5.00, 2 Leo 5.00, 3 Max 5.00"
+    expect a.needs() == "Kai 0.00 0.00, Leo 0.01 0.01, Max 0.01 0.01"
+    expect refusal(a.finalize()) == "409 tiebreak_outdated"
+    kill()
+    start([])
+    expect refusal(a.finalize()) == "409 tiebreak_outdated"
+    expect a.shown("status") == `"ended"` and b.qualifiers() == "null, null"
+  })
+}
+
+test "giving the order again, changed or not, rules on the new tie" {
+  order: List<Text> = each(["Max", "Kai", "Leo"], ["Kai", "Leo", "Max"])
+  with_new_tie((a, b) => {
+    expect a.break_ties(order).status() == 200
+    kill()
+    start([])
+    expect a.finalize().status() == 200
+    expect b.qualifiers() == order[..2].join(", ")
+  })
+}
+
+test "an order stands once the new tie has gone, and an open ride is refused before it" {
+  with_new_tie((a, b) => {
+    caught_at = organizer().get("{a.path}/rides/4").text_at("caught_at")
+    again = json.object().put("surfer", "Max").put("caught_at", caught_at).put("another_wave", true)
+    expect organizer().post("{a.path}/rides", again.finish()).int_at("number") == 5
+    expect refusal(a.finalize()) == "409 marks_outstanding"
+    for judge in a.panel { expect judge.mark("{a.path}/rides/5", "3").status() == 200 }
+    expect a.finalize().status() == 200
+    expect b.qualifiers() == "Max, Kai"
+  })
+}
+
+test "an order doesn't decide a tie that a later ruling made" {
+  with_server(() => {
+    heat = running_heat()
+    heat.score("Kai", ["8", "6"])
+    heat.score("Leo", ["8", "3"])
+    flag = heat.flag("Kai")
+    heat.stop()
+    expect heat.break_ties(["Leo", "Kai"]).status() == 200
+    expect heat.head.rule(flag, "upheld").status() == 200
+    expect heat.standings() == "1 Leo 11.00, 2 Kai 11.00"
+    expect refusal(heat.finalize()) == "409 tiebreak_outdated"
+
+    expect heat.head.rule(flag, "dismissed").status() == 200
+    expect heat.finalize().status() == 200
+    expect heat.standings() == "1 Kai 14.00, 2 Leo 11.00"
+  })
+}
