@@ -3,7 +3,9 @@
 import json
 import time
 import server/scenarios { Reply, kill, start, wait }
-import ./contest { Judge, TestHeat, new_judge, organizer, running_heat, surfers, with_server }
+import ./contest {
+  Judge, TestHeat, new_judge, organizer, refusal, running_heat, surfers, with_server,
+}
 
 type SurferCount = Int where 2 <= it <= 8
 type PanelSize = Int where 3 <= it <= 9
@@ -63,6 +65,7 @@ data Model {
   rides: List<ModelRide> = [],
   flags: List<ModelFlag> = [],
   order: List<Text> = [],
+  cards_at_order: List<Card> = [],  // what the head judge saw, on giving the order
   has_ended: Bool = false,
   is_final: Bool = false,
 }
@@ -119,13 +122,21 @@ fn Card.penalty(self) -> Int {
 
 fn Card.total(self) -> Int { @wave(1) + @wave(2) - @penalty() }
 
-fn Model.is_ahead(self, one: Card, other: Card) -> Bool {
-  lead = one.total() - other.total()
-  if lead != 0 { return lead > 0 }
-  for n in 1..=max(one.scores.size, other.scores.size) {
-    if n != 2 and one.wave(n) != other.wave(n) { return one.wave(n) > other.wave(n) }
+fn Model.cards(self) -> List<Card> { @surfers.map(surfer => @card(surfer)) }
+
+// How far ahead it is on whatever first splits the two, or 0 if they're level.
+fn Card.lead_over(self, other: Card) -> Int {
+  if @total() != other.total() { return @total() - other.total() }
+  for n in 1..=max(@scores.size, other.scores.size) {
+    if n != 2 and @wave(n) != other.wave(n) { return @wave(n) - other.wave(n) }
   }
 
+  0
+}
+
+fn Model.is_ahead(self, one: Card, other: Card) -> Bool {
+  lead = one.lead_over(other)
+  if lead != 0 { return lead > 0 }
   first = @order.first_where(name => name == one.surfer or name == other.surfer)
   first == one.surfer and first != other.surfer
 }
@@ -144,7 +155,7 @@ fn Model.needs(self, own: Card, line: Int) -> Text {
 
 // Each row of the standings, as JSON. It hands out the places from the first down.
 fn Model.standings(self) -> List<Text> {
-  var rows = List<Text>(), left = @surfers.map(surfer => @card(surfer))
+  var rows = List<Text>(), left = @cards()
   while not left.is_empty() {
     place = rows.size + 1
     leaders = left.filter(card => not left.any(other => @is_ahead(other, card)))
@@ -161,6 +172,21 @@ fn Model.standings(self) -> List<Text> {
   }
 
   rows
+}
+
+// Why a heat that has ended can't be made final, if it can't.
+fn Model.holdup(self) -> Text? {
+  if @is_final { return "heat_final" }
+  if @rides.any(ride => ride.is_open()) { return "marks_outstanding" }
+  if not @flags.all(flag => flag.is_ruled_on) { return "rulings_outstanding" }
+  for one in @cards_at_order {
+    for other in @cards_at_order {
+      is_level = @card(one.surfer).lead_over(@card(other.surfer)) == 0
+      if is_level and one.lead_over(other) != 0 { return "tiebreak_outdated" }
+    }
+  }
+
+  none
 }
 
 fn decimal(hundredths: Int) -> Text { "{hundredths / 100}.{(hundredths % 100).zero_pad(2)}" }
@@ -283,12 +309,20 @@ fn Model.take_step(edit self, step: Step) {
         .filled_by(@surfers.size, at => (keys[at], @surfers[at]))
         .sorted()
         .map(((_, name)) => name)
-      if @agrees(@heat.break_ties(order), @has_ended) { @order = order }
+      if @agrees(@heat.break_ties(order), @has_ended) {
+        @order = order
+        @cards_at_order = @cards()
+      }
     }
     :finalize => {
       @take_step(:stop)
-      may = not @rides.any(ride => ride.is_open()) and @flags.all(flag => flag.is_ruled_on)
-      if @agrees(@heat.finalize(), may) { @is_final = true }
+      reply = @heat.finalize()
+      if @holdup() is some(code) {
+        expect refusal(reply) == "409 {code}"
+      } else {
+        expect reply.status() == 200
+        @is_final = true
+      }
     }
     :crash => {
       kill()
@@ -391,6 +425,46 @@ test "the server breaks ties as the model does" (outings: [Outing; 8], keys: [Su
     model.take_step(:stop)
     model.take_step(:break_ties(keys))
     model.compare()
+  })
+}
+
+// Each of the ways in which a tie can come or go.
+type Turn = wave(Surfer, WholePoints) | void(Pick) | penalty(Surfer) | dismiss(Pick)
+type Turns = List<Turn> where it.size <= 5
+
+fn Model.take_turns(edit self, turns: [Turn]) {
+  for turn in turns {
+    match turn {
+      :wave(surfer, points) => @take_step(:scored_ride(surfer, [points * 100; 9]))
+      :void(pick) => @take_step(:void(pick, none))
+      :penalty(surfer) => {
+        @take_step(:flag(head, surfer))
+        @take_step(:uphold(0, 1))
+      }
+      :dismiss(pick) => @take_step(:dismiss(pick))
+    }
+  }
+}
+
+test "an order makes a heat final just if it splits only those who were level when it was given" (
+  before: Turns,
+  keys: [Surfer; 8],
+  after: Turns,
+) with scenarios {
+  set_time_limit(120s)
+  with_server(() => {
+    var model = Model(surfer_count: 3, panel_size: 3, percent: 100)
+    for surfer in 0..3 { model.take_turns([:wave(surfer, 3)]) }
+    model.take_turns(before)
+    model.take_step(:stop)
+    model.take_step(:break_ties(keys))
+    model.take_turns(after)
+    for step in [Step.finalize, :break_ties(keys), :finalize] {
+      model.take_step(step)
+      model.compare()
+    }
+
+    expect model.is_final
   })
 }
 
