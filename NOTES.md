@@ -29,6 +29,8 @@
 12. A needed score is exact: that score does it, and a hundredth less doesn't.
 13. A void ride never counts toward a total, a tiebreak, a place or a needed score.
 14. Once a ride is void, what it shows never changes.
+15. An order decides a final place only between surfers who were level when it was given. Heats that
+    an earlier build made final stay as they are.
 
 ## Other rules
 - Sealed marks are hidden from the head judge and the organizers too. Who has marked isn't hidden.
@@ -51,8 +53,12 @@
 - Ties: equal totals are split by the best wave, then the third best, the fourth and so on. Surfers
   who are still level go by the head judge's `tiebreak` order, or share a place if there's none.
 - The head judge can give or replace that order from when the heat ends until it's final. It names
-  each surfer once, spelled as the heat does, and can't be withdrawn. It stays in force if a late
-  ride, a void or a ruling makes a different tie.
+  each surfer once, spelled as the heat does, and can't be withdrawn. If a late ride, a void or a
+  ruling makes a different tie, the standings and needed scores still go by it.
+- Finalizing gets 409 `tiebreak_outdated`, after every other refusal, while two surfers are level who
+  weren't level with each other when the order was given, whichever places they're tied for. Giving
+  the order again, changed or not, clears that. One that an earlier build saved counts as given when
+  nobody was level.
 - Corrections: a judge can change their mark until the ride's last is in. After that, or for a ride
   that was logged by mistake, the head judge voids it, and it can be logged and marked again.
 - Voiding can't be undone. A void ride awaits nobody, and doesn't hold up the final result. It

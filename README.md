@@ -110,6 +110,10 @@ the head judge gives a `tiebreak` order. That splits only surfers who are still 
 earlier name is ahead. Plan the later heats first, since a tie in a final heat can't be broken, and
 its places can never be taken.
 
+An order only rules on the ties that stand when it's given. If a later ride, void or ruling makes a
+new one, the standings go by the order, but finalizing gets 409 `tiebreak_outdated` until the head
+judge gives it again, changed or not.
+
 The standings show the lowest score on one more wave that each surfer needs to lead alone, and to
 advance, which is to have fewer than `advancing` others ahead or level. Each is 0.00 if that's so
 already, and null if a 10 isn't enough. `advancing` is 1 unless the plan says more, and doesn't limit
@@ -163,7 +167,9 @@ The rules:
   in the order of their places, and then of the heat's surfers. No place is skipped, except after one
   that's shared.
 - **Tiebreaks.** Only a heat's head judge can give its order, and only once it has ended. The order
-  leaves none of its surfers out.
+  leaves none of its surfers out, and is saved with just the ties that stood then. A heat is only made
+  final if any two surfers whom the order splits were level with each other when it was given. The
+  check for that refuses no other heat.
 - **Needed scores.** A needed score is enough, as is every higher one, and no lower one is. It's null
   exactly when no score would do, and 0.00 exactly when the surfer is there already. Two things are
   only tested: that it allows for a penalty which costs nothing yet, as when the surfer has one wave,
@@ -187,7 +193,7 @@ The rules:
   check the 10 seconds again.
 - **Final heats.** A final heat has ended, has no ride that awaits a mark and no flag that awaits a
   ruling, and never changes. A heat that has ended with nothing outstanding can be made final, unless
-  surfers are tied for a place that a later heat takes.
+  its order is outdated, or surfers are tied for a place that a later heat takes.
 
 ## What's only tested
 
@@ -196,7 +202,8 @@ The rules:
 - The quotas, tokens, who may read, and that a heat's judges exist.
 - That the routes pass on `another_wave` and `incident` as they were sent, which refusal comes
   first, and which ride `already_logged` names.
-- That data which the three previous builds saved opens, and shows the same totals and places.
+- That data which the four previous builds saved opens, and shows the same totals and places, and
+  that an order among it counts as given when nobody was level.
 - That a new flag from the head judge awaits a ruling like any other, and that the routes for a
   ruling and a void change just the flag or ride that was named, as was asked.
 - That no reply to a colleague, a substitute, a judge who has left, a head judge or an organizer

@@ -73,6 +73,9 @@ pub fn Flag.incident(self) -> Incident? {
   incident
 }
 
+// Two surfers whose waves leave them level.
+pub data Tie { surfer: Name, rival: Name }
+
 // A heat is saved as one row, so it has quotas, far above what a real one needs.
 const max_rides = 300
 const max_flags_per_judge = 20
@@ -89,6 +92,7 @@ pub type Heat {
   pub readonly flags: List<Flag> = [],
   pub readonly is_final: Bool = false,
   pub readonly tiebreak: List<Text>? = none,  // the head judge's order for surfers who are level
+  pub readonly ruled_ties: List<Tie> = [],    // who was level when that order was given
 }
   // So removing a heat that hasn't started loses nobody's work.
   claim if @period is none { @rides.is_empty() and @flags.is_empty() and not @is_final }
@@ -126,6 +130,9 @@ pub type Heat {
       and @plan.surfers.all(surfer => order.has(surfer))
       and @qualified.all(surfer => order.has(surfer))
   }
+
+  // No tie counts as ruled on unless there's an order.
+  claim if @tiebreak is none { @ruled_ties.is_empty() }
 
 spec fn is_among(surfer: Str, named: [Name], qualified: [Name]) -> Bool {
   named.any(name => name == surfer) or qualified.any(name => name == surfer)
@@ -494,13 +501,15 @@ pub fn Heat.set_head_judge(edit self, judge: Str) {
 
 // ## The result
 
-// Records a surf-off or the seeding.
-pub fn Heat.set_tiebreak(edit self, order: [Text], now: Moment) {
+// Records a surf-off or the seeding. `ties` says who is level now.
+pub fn Heat.set_tiebreak(edit self, order: [Text], ties: [Tie], now: Moment) {
   claim succeeds
     == ((old self).status(now) is :ended
       and order.size == (old self).surfers().size
       and every surfer in (old self).surfers() { order.has(surfer) })
-  claim if succeeds { self == Heat { ..old self, tiebreak: order } }
+  claim if succeeds {
+    self == Heat { ..old self, tiebreak: order, ruled_ties: ties }
+  }
 
   @check_not_final()
   @check_ended(now)
@@ -509,6 +518,7 @@ pub fn Heat.set_tiebreak(edit self, order: [Text], now: Moment) {
   }
 
   @tiebreak = order
+  @ruled_ties = ties
 }
 
 pub fn Heat.finalize(edit self, now: Moment) {

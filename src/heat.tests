@@ -7,6 +7,7 @@ pub data Forgery {
   flags: List<Flag>,
   is_final: Bool,
   tiebreak: List<Text>?,
+  ruled_ties: List<Tie>,
 }
 
 pub fn forged(heat: Heat, tamper: fn(edit Forgery)) -> Heat {
@@ -18,11 +19,12 @@ pub fn forged(heat: Heat, tamper: fn(edit Forgery)) -> Heat {
     flags: heat.flags,
     is_final: heat.is_final,
     tiebreak: heat.tiebreak,
+    ruled_ties: heat.ruled_ties,
   }
 
   tamper(edit fields)
-  Forgery { plan, qualified, period, rides, flags, is_final, tiebreak } = take fields
-  Heat { plan, qualified, period, rides, flags, is_final, tiebreak }
+  Forgery { plan, qualified, period, rides, flags, is_final, tiebreak, ruled_ties } = take fields
+  Heat { plan, qualified, period, rides, flags, is_final, tiebreak, ruled_ties }
 }
 
 fn started_heat(started_at: Moment) -> Heat {

@@ -4,10 +4,10 @@
 // These don't call the code that makes the changes or access.stet, so that a slip there isn't
 // repeated here.
 import ./draw { Heats }
-import ./heat { Flag, Heat }
+import ./heat { Flag, Heat, Tie }
 import ./ride { Judging, Ride }
 import ./scoring { Mark }
-import ./standings { sole_holder }
+import ./standings { sole_holder, ties }
 
 // Who makes a change, and when.
 pub data Author { id: Text, is_organizer: Bool, time: Moment }
@@ -32,6 +32,8 @@ pub table HeatRule | title: Literal {
   own_flags        | "only a heat's judges flag, each in their own name"
   head_judge_rules | "only a heat's head judge rules on its flags"
   head_judge_ties  | "only a heat's head judge breaks its ties, once it has ended"
+  truly_tied       | "an order is saved with just the ties that stood when it was given"
+  order_is_current | "an order decides a final place only in a tie that it was given for"
   truly_qualified  | "a surfer advances only from a final heat, by a place that they hold alone"
 }
 
@@ -65,8 +67,9 @@ pub fn HeatRule.allows(
     :flags_stay => keeps_flags(was, now)
     :own_flags => adds_only_own_flags(was, now, author.id)
     :head_judge_rules => is_head_judge or keeps_rulings(was, now)
-    :head_judge_ties =>
-      was?.tiebreak == now?.tiebreak or (is_head_judge and has_ended(was, author.time))
+    :head_judge_ties => keeps_order(was, now) or (is_head_judge and has_ended(was, author.time))
+    :truly_tied => keeps_order(was, now) or records_ties(was, now)
+    :order_is_current => not is_final(now) or splits_only_ruled_ties(now)
     :truly_qualified => advances_only_holders(was, now, heats)
   }
 }
@@ -119,6 +122,26 @@ fn has_ended(row: Heat?, time: Moment) -> Bool {
 }
 
 fn is_final(row: Heat?) -> Bool { row?.is_final else false }
+
+// ## Ties
+
+fn keeps_order(was: Heat?, now: Heat?) -> Bool {
+  was?.tiebreak == now?.tiebreak and ruled_ties_of(was) == ruled_ties_of(now)
+}
+
+fn ruled_ties_of(row: Heat?) -> [Tie] {
+  heat = row else return []
+  heat.ruled_ties
+}
+
+fn records_ties(was: Heat?, now: Heat?) -> Bool {
+  now?.tiebreak is none or (was is some(heat) and ruled_ties_of(now) == ties(heat))
+}
+
+fn splits_only_ruled_ties(row: Heat?) -> Bool {
+  heat = row else return true
+  heat.tiebreak is none or ties(heat).all(tie => heat.ruled_ties.has(tie))
+}
 
 // ## The draw
 

@@ -7,6 +7,7 @@ import ./access { change_heat }
 import ./draw
 import ./heat { Heat, Plan }
 import ./paging { Wanted }
+import ./standings { check_tiebreak, ties }
 import ./state { database }
 import ./views { HeatView, StandingsView, heat_view, standings_view }
 
@@ -109,7 +110,8 @@ data NewTiebreak is Json { order: List<Text> }
 
 fn set_tiebreak(caller: SignedIn<Text>, request: Request, id: Str, new: NewTiebreak) -> Response {
   database.write(request, caller, (state, tx) => {
-    heat = change_heat(edit state, tx, id, :rule, it => it.set_tiebreak(new.order, tx.now))
+    heat =
+      change_heat(edit state, tx, id, :rule, it => it.set_tiebreak(new.order, ties(it), tx.now))
     http.json_of(200, heat_view(state.heats, id, heat, tx.now))
   })
 }
@@ -117,7 +119,10 @@ fn set_tiebreak(caller: SignedIn<Text>, request: Request, id: Str, new: NewTiebr
 fn finalize_heat(caller: SignedIn<Text>, request: Request, id: Str) -> Response {
   database.write(request, caller, (state, tx) => {
     heat = change_heat(edit state, tx, id, :run, it => it.finalize(tx.now))
-    draw.check_ties(state.heats, id, heat)  // If this fails, nothing is saved.
+
+    // If either of these fails, nothing is saved.
+    draw.check_ties(state.heats, id, heat)
+    check_tiebreak(heat)
     http.json_of(200, standings_view(heat, tx.now))
   })
 }

@@ -1,7 +1,8 @@
 // Who is winning a heat.
-part needs, standings_lemmas
+part needs, standings_lemmas, ties
 
-import ./heat { Heat, Incident, stands }
+import error
+import ./heat { Heat, Incident, Tie, stands }
 import ./names { Name }
 import ./ride { Ride }
 import ./scoring {
@@ -22,6 +23,15 @@ pub fn standings(heat: Heat) -> List<Standing> {
 
   claim every row in result { row.showing == showing_of(heat, row.surfer) }
   claim every row in result { is_descending(row.showing.tally.other_waves) }
+
+  // It takes an order to seed one surfer ahead of another.
+  claim every one in result {
+    every other in result {
+      if one.showing.seed != other.showing.seed {
+        heat.tiebreak is not none and one.surfer != other.surfer
+      }
+    }
+  }
 
   // A place is one more than the number of surfers who are ahead.
   claim every row in result {

@@ -1,7 +1,8 @@
 // These break each rule in `State.rules` on purpose. The routes never do, so nothing else would
 // notice if a rule were weakened or removed.
-import ./heat { Forgery, Period, Plan, Qualifier, forged }
+import ./heat { Forgery, Period, Plan, Qualifier, Tie, forged }
 import ./ride { GivenMark, Judging, Ride, Scorecard, Seat, VoidRecord }
+import ./standings { ties }
 
 const panel: List<Text> = ["ann", "bo", "cy"]
 
@@ -17,7 +18,7 @@ fn tx_for(user_id: Str) -> Tx {
 // has marked the second, the third is void, and the fourth awaits only Cy. Heat "next" hasn't
 // started, "over" has ended, "cut" was stopped at a time that the clock has since been set back
 // from, and "done" is final. So is "won", where Leo beat Kai. Heat "waits" takes second place in
-// "won".
+// "won". Heat "outdated" has ended in a tie, with an order from when nobody was level.
 fn sample_state(mark: Mark = 5) -> State {
   now = Moment.epoch()
   var state = State {}
@@ -41,10 +42,13 @@ fn sample_state(mark: Mark = 5) -> State {
   var done = copy over
   done.finalize(now)
   var won = copy over
-  won.set_tiebreak(["Leo", "Kai"], now)
+  won.set_tiebreak(["Leo", "Kai"], ties(over), now)
   won.finalize(now)
   state.heats.put("won", won)
   state.heats.put("waits", drawn_from([("won", 2)]))
+  var outdated = copy over
+  outdated.set_tiebreak(["Leo", "Kai"], [], now)
+  state.heats.put("outdated", outdated)
   live.start(now - 1m)
   for _ in 0..4 { live.add_ride("Kai", now - 1s, now, is_another_wave: true) }
   live.void_ride(3)
@@ -351,7 +355,10 @@ test "only the head judge rules, or changes a flag's incident" {
 test "only the head judge breaks ties, and only once the heat has ended" {
   (user_id, id) = (each("hal", "ann", "olga"), each("live", "over"))
   broken = broken_by(user_id, state => {
-    _ = state.heats.update(id, heat => heat.set_tiebreak(["Leo", "Kai"], Moment.epoch() + 1h))
+    _ = state.heats.update(
+      id,
+      heat => heat.set_tiebreak(["Leo", "Kai"], ties(heat), Moment.epoch() + 1h),
+    )
   })
 
   expect broken
@@ -360,6 +367,33 @@ test "only the head judge breaks ties, and only once the heat has ended" {
     } else {
       some("only a heat's head judge breaks its ties, once it has ended")
     }
+}
+
+test "an order can't be saved with a tie left out or made up, and only its head judge renews it" {
+  (order, now) = (["Leo", "Kai"].map(name => Text(name)), Moment.epoch())
+  made_up = Tie { surfer: "Kai", rival: "Max" }
+  broken = [
+    broken_by("hal", state => {
+      _ = state.heats.update("over", heat => heat.set_tiebreak(order, [], now))
+    }),
+    broken_by("hal", state => {
+      _ = state.heats.update("over", heat => heat.set_tiebreak(order, ties(heat) + [made_up], now))
+    }),
+  ]
+
+  for rule in broken {
+    expect rule == "an order is saved with just the ties that stood when it was given"
+  }
+
+  expect broken_by("olga", state => {
+    _ = state.heats.update("outdated", heat => heat.set_tiebreak(order, ties(heat), now))
+  }) == "only a heat's head judge breaks its ties, once it has ended"
+}
+
+test "a heat can't be made final on an order that wasn't given for its tie" {
+  expect broken_by("hal", state => {
+    _ = state.heats.update("outdated", heat => heat.finalize(Moment.epoch()))
+  }) == "an order decides a final place only in a tie that it was given for"
 }
 
 test "a final heat can't even be removed" {
