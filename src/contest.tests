@@ -1,5 +1,6 @@
 // Helpers for the tests that run the real server on a simulated network, disk and clock.
 import json
+import time
 import server/scenarios { Reply, TestClient, as_user }
 import ./heat { Plan, Qualifier }
 import ./main
@@ -122,6 +123,13 @@ pub fn TestHeat.ride(self, surfer: Str) -> Text {
   "{@path}/rides/{added.int_at("number")}"
 }
 
+pub fn log_at(heat: TestHeat, caught_at: Moment, surfer: Str = "Kai") -> Reply {
+  organizer().post(
+    "{heat.path}/rides",
+    json.object().put("surfer", surfer).put("caught_at", caught_at).finish(),
+  )
+}
+
 // `mark` is JSON.
 pub fn Judge.mark(self, ride: Str, mark: Str) -> Reply {
   @client.put("{ride}/mark", "\{\"mark\":{mark}}")
@@ -217,6 +225,8 @@ pub fn TestHeat.set_head_judge(self, judge: Judge) -> Reply {
 
 pub fn TestHeat.stop(self) { expect organizer().post("{@path}/stop", "").status() == 200 }
 
+pub fn TestHeat.resume(self) -> Reply { @head.client.post("{@path}/resume", "") }
+
 pub fn order_body(order: [Text]) -> Text { json.object().put("order", order).finish() }
 
 pub fn TestHeat.break_ties(self, order: [Text]) -> Reply {
@@ -224,6 +234,10 @@ pub fn TestHeat.break_ties(self, order: [Text]) -> Reply {
 }
 
 pub fn TestHeat.finalize(self) -> Reply { @head.client.post("{@path}/finalize", "") }
+
+pub fn time_at(reply: Reply, field: Str) -> Moment {
+  time.parse(reply.text_at(field)) else panic("that's a time")
+}
 
 // Such as "409 not_started".
 pub fn refusal(reply: Reply) -> Text { "{reply.status()} {reply.text_at("error")}" }

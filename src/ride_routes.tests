@@ -1,8 +1,8 @@
 import tasks
-import time
 import server/scenarios { Reply, move_clock, wait }
 import ./contest {
-  Judge, TestHeat, new_judge, organizer, planned_heat, refusal, running_heat, with_server,
+  Judge, TestHeat, log_at, new_judge, organizer, planned_heat, refusal, running_heat, time_at,
+  with_server,
 }
 
 with scenarios
@@ -26,13 +26,6 @@ test "an official logs a ride, which then awaits the whole panel" {
   })
 }
 
-fn log_at(heat: TestHeat, caught_at: Moment, surfer: Str = "Kai") -> Reply {
-  organizer().post(
-    "{heat.path}/rides",
-    json.object().put("surfer", surfer).put("caught_at", caught_at).finish(),
-  )
-}
-
 test "only a wave that was caught during the heat counts, but it can be logged afterward" {
   with_server(() => {
     heat = planned_heat()
@@ -50,10 +43,6 @@ test "only a wave that was caught during the heat counts, but it can be logged a
       expect logged.status() == 201 and time_at(logged, "caught_at") == started + offset
     }
   })
-}
-
-fn time_at(reply: Reply, field: Str) -> Moment {
-  time.parse(reply.text_at(field)) else panic("that's a time")
 }
 
 // A correction needs this: the head judge voids the ride, and its wave is logged again.

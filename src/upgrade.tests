@@ -1,6 +1,6 @@
 // Starts the server on data that earlier builds really saved.
-import server/scenarios { Reply, as_user, kill, start }
-import ./contest { Judge, TestHeat, organizer, planned_heat, refusal, with_server }
+import server/scenarios { Reply, as_user, kill, move_clock, start }
+import ./contest { Judge, TestHeat, organizer, planned_heat, refusal, time_at, with_server }
 
 with scenarios
 
@@ -33,6 +33,11 @@ fn saved_heat(at: Int) -> TestHeat {
     panel: [],
     head: Judge { id, client },
   }
+}
+
+// A scene begins long after the old heats were saved.
+fn TestHeat.set_clock_to_start(self) {
+  move_clock(time_at(organizer().get(@path), "started_at") - Clock.now())
 }
 
 // At 50%, with three flags against Kai.
@@ -147,6 +152,17 @@ test "an old order that splits nobody doesn't hold up its heat" {
   with_old_data(data_v4, () => {
     heat = saved_heat(2)
     expect heat.finalize().status() == 200
+    expect heat.standings() == "1 Kai 6.00, 2 Leo 5.00"
+  })
+}
+
+test "an old heat that was stopped can be resumed" {
+  with_old_data(data_v4, () => {
+    heat = saved_heat(2)
+    heat.set_clock_to_start()
+    resumed = heat.resume()
+    expect resumed.text_at("status") == "running" and resumed.is_time_near("ends_at", 20m)
+    expect resumed.json_at("tiebreak") == "null"
     expect heat.standings() == "1 Kai 6.00, 2 Leo 5.00"
   })
 }
