@@ -1,10 +1,9 @@
 // Runs generated steps on the server and on a plain model of the spec, and compares them after each
 // one. The model counts in hundredths, and calls nothing of the server's.
 import json
-import time
 import server/scenarios { Reply, kill, start, wait }
 import ./contest {
-  Judge, TestHeat, new_judge, organizer, refusal, running_heat, surfers, with_server,
+  Judge, TestHeat, new_judge, organizer, refusal, running_heat, surfers, time_at, with_server,
 }
 
 type SurferCount = Int where 2 <= it <= 8
@@ -28,6 +27,7 @@ type Reason = Text where it.char_count() <= 200
 
 type Step =
   | ride(Surfer, WaveTime, is_another_wave: Bool)
+  | live_ride(Surfer)  // Its wave is caught just now.
   | mark(Person, Pick, Hundredths)
   | mark_owed(Pick, [Hundredths; 9])
   | scored_ride(Surfer, [Hundredths; 9])
@@ -37,6 +37,8 @@ type Step =
   | dismiss(Pick)
   | substitute(Person, Person)
   | stop
+  | resume
+  | run_out                  // The heat's 20 minutes pass.
   | break_ties([Surfer; 8])  // The surfers are sorted by these.
   | finalize
   | crash
@@ -66,7 +68,8 @@ data Model {
   flags: List<ModelFlag> = [],
   order: List<Text> = [],
   cards_at_order: List<Card> = [],  // what the head judge saw, on giving the order
-  has_ended: Bool = false,
+  is_stopped: Bool = false,
+  is_out_of_time: Bool = false,
   is_final: Bool = false,
 }
 
@@ -86,6 +89,8 @@ fn Model.new(surfer_count: SurferCount, panel_size: PanelSize, percent: Share) -
 
 fn Model.surfer(self, drawn: Surfer) -> Text { @surfers[drawn % @surfers.size] }
 fn Model.person(self, drawn: Person) -> Int { drawn % @people.size }
+
+fn Model.has_ended(self) -> Bool { @is_stopped or @is_out_of_time }
 
 fn ModelRide.is_open(self) -> Bool { not @is_void and not @owed_by.is_empty() }
 
@@ -210,8 +215,7 @@ fn Model.take_step(edit self, step: Step) {
   match step {
     :ride(drawn, wave_time, is_another_wave) => {
       (surfer, seconds_in) = (@surfer(drawn), wave_time * 5)
-      started_at =
-        time.parse(organizer().get(@heat.path).text_at("started_at")) else panic("that's a time")
+      started_at = time_at(organizer().get(@heat.path), "started_at")
 
       // The wave was caught in the first minute, so it can be logged after the heat is stopped.
       body = json.object()
@@ -225,6 +229,14 @@ fn Model.take_step(edit self, step: Step) {
       reply = organizer().post("{@heat.path}/rides", body.finish())
       if @agrees(reply, is_another_wave or not is_logged) {
         @rides.push(ModelRide { surfer, seconds_in, owed_by: @panel })
+      }
+    }
+    :live_ride(drawn) => {
+      surfer = @surfer(drawn)
+      body = json.object().put("surfer", surfer).put("another_wave", true).finish()
+      if @agrees(organizer().post("{@heat.path}/rides", body), not @has_ended()) {
+        // It's at least this far in, which is all that matters to the other waves.
+        @rides.push(ModelRide { surfer, seconds_in: 60, owed_by: @panel })
       }
     }
     :mark(drawn, pick, mark) => {
@@ -300,16 +312,24 @@ fn Model.take_step(edit self, step: Step) {
         }
       }
     }
-    :stop => {
-      _ = @agrees(organizer().post("{@heat.path}/stop", ""), not @has_ended)
-      @has_ended = true
+    :stop => if @agrees(organizer().post("{@heat.path}/stop", ""), not @has_ended()) {
+      @is_stopped = true
+    }
+    :resume => if @agrees(@heat.resume(), @is_stopped) {
+      @is_stopped = false
+      @order = []
+      @cards_at_order = []
+    }
+    :run_out => {
+      wait(20m)
+      @is_out_of_time = true
     }
     :break_ties(keys) => {
       order = List
         .filled_by(@surfers.size, at => (keys[at], @surfers[at]))
         .sorted()
         .map(((_, name)) => name)
-      if @agrees(@heat.break_ties(order), @has_ended) {
+      if @agrees(@heat.break_ties(order), @has_ended()) {
         @order = order
         @cards_at_order = @cards()
       }
@@ -332,6 +352,12 @@ fn Model.take_step(edit self, step: Step) {
 }
 
 fn Model.compare(self) {
+  heat = organizer().get(@heat.path)
+  expect heat.text_at("status")
+    == if @is_final { "final" } else if @has_ended() { "ended" } else { "running" }
+  expect (time_at(heat, "ends_at") == time_at(heat, "started_at") + 20m) == not @is_stopped
+  expect heat.json_at("tiebreak") == if @order.is_empty() { "null" } else { json.encode(@order) }
+
   rides = organizer().get("{@heat.path}/rides")
   expect rides.int_at("rides.size") == @rides.size
   for at, ride in @rides {
@@ -372,6 +398,33 @@ test "the server agrees with a plain model" (
   with_server(() => {
     var model = Model(surfer_count, panel_size, percent)
     for step in steps {
+      model.take_step(step)
+      model.compare()
+    }
+  })
+}
+
+// The steps above seldom work the clock several times over.
+const clock_steps: List<Step> = [
+  :stop,
+  :resume,
+  :run_out,
+  :live_ride(1),
+  :mark_owed(0, [500; 9]),
+  :break_ties([0; 8]),
+  :finalize,
+]
+
+type ClockPick = Int where 0 <= it < clock_steps.size
+type ClockPicks = List<ClockPick> where it.size <= 12
+
+test "the server works a heat's clock as the model does" (picks: ClockPicks) with scenarios {
+  set_time_limit(120s)
+  with_server(() => {
+    var model = Model(surfer_count: 2, panel_size: 3, percent: 50)
+
+    // Whatever went before, a heat that has time left can go on.
+    for step in picks.map(pick => clock_steps[pick]) + [:stop, :resume, :live_ride(0)] {
       model.take_step(step)
       model.compare()
     }
