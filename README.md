@@ -61,6 +61,7 @@ judge, and "officials" are the organizers and that heat's head judge.
 | `POST /heats/:id/substitutions` | organizers | `{leaving, joining}` replaces a judge on the panel |
 | `PUT /heats/:id/head-judge` | organizers | `{judge}` |
 | `POST /heats/:id/start`, `/stop` | officials | Starts the clock, or ends the heat early |
+| `POST /heats/:id/resume` | head judge | Undoes a stop, and withdraws any `tiebreak` |
 | `POST /heats/:id/rides` | officials | `{surfer}`, `caught_at` (RFC 3339) if that wasn't just now, and an optional `another_wave` |
 | `GET /heats/:id/rides`, `/rides/:n` | anyone | Whose marks a ride is `awaiting`, or its `marks` and `score`, and any `void_reason` |
 | `PUT /heats/:id/rides/:n/mark` | the panel | `{mark}` gives or corrects your mark |
@@ -88,6 +89,9 @@ A void ride counts for nothing, but stays on the record for a protest. It shows 
 `score` that it had, and the head judge's reason as `void_reason`. If it was voided before all of its
 marks were in, they stay sealed, and it shows only the reason. A void can't be undone, and voiding
 the ride again changes nothing, so give the reason the first time.
+
+A heat that's resumed gets back its original `ends_at`, and no extra time, so it may have ended
+already. Waves that were caught while it was stopped can be logged by their `caught_at`.
 
 A heat has 2 to 8 surfers, a panel of 3 to 9, and 1 to 240 minutes. It can have 300 rides, and 20
 flags from each judge. A mark is 0 to 10, with up to two decimal places. A name has up to 80
@@ -183,9 +187,12 @@ The rules:
   as a qualifier before the start, is only tested.
 - **Plans and the clock.** Only an organizer can change the judges or plan a heat. Its named surfers,
   the places that it takes, its `advancing`, length, penalty and number of judges then stay as they
-  are. Only its officials can work its clock, log a ride or make it final. It starts once, can only be
-  cut short, and can't be removed once it has started. A heat that was stopped stays ended, whatever
-  the clock says later. One whose time simply ran out can run again if the clock is set back.
+  are. Only its officials can work its clock, log a ride or make it final. It starts once, never gets
+  more than its minutes, and can't be removed once it has started. A heat that was stopped stays ended
+  until it's resumed, whatever the clock says. One whose time simply ran out can run again if the
+  clock is set back.
+- **Resuming.** Any stopped heat that isn't final can be resumed, and only by its head judge. That
+  gives it back its original end and withdraws its order, and changes nothing else.
 - **Waves.** A wave is only logged if its time is inside the heat, and no stop leaves it outside.
   Logging refuses a ride that's less than 10 seconds from one of that surfer's that isn't void,
   unless it's said to be another wave. Any other wave that one of its surfers has caught in a heat

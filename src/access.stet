@@ -23,8 +23,9 @@ pub fn sign_in(request: http.SignInRequest, organizers: config.Tokens) -> auth.S
 }
 
 // What a caller wants to do to a heat. To `run` it is to work its clock, log its rides and
-// make it final. To `rule` is to decide a flag, void a ride or break a tie.
-pub type Action = change_judges | run | mark | flag | rule
+// make it final. To `rule` is to decide a flag, void a ride or break a tie. To `undo` is to take
+// back a stop.
+pub type Action = change_judges | run | mark | flag | rule | undo
 
 fn may(user_id: Str, role: Int, plan: Plan, action: Action) -> Bool {
   is_organizer = role >= organizer_role
@@ -34,7 +35,7 @@ fn may(user_id: Str, role: Int, plan: Plan, action: Action) -> Bool {
     :run => is_organizer or is_head_judge
     :mark => plan.panel.has(user_id)
     :flag => plan.panel.has(user_id) or is_head_judge
-    :rule => is_head_judge
+    :rule | :undo => is_head_judge
   }
 }
 

@@ -53,6 +53,10 @@ pub fn Plan.check_advancing(self) {
 // When the surfers are in the water.
 pub data Period { started_at: Moment, ends_at: Moment }
 
+fn Plan.full_period(self, started_at: Moment) -> Period {
+  Period { started_at, ends_at: started_at + 1m * @minutes }
+}
+
 pub type Note = Text where it.char_count() <= 200, "can have up to 200 characters"
 
 // Upheld flags against one surfer that have the same number are for one incident.
@@ -206,7 +210,7 @@ pub fn Heat.start(edit self, now: Moment, qualifiers: [Name?] = []) {
   }
 
   @qualified = qualified
-  @period = Period { started_at: now, ends_at: now + 1m * @plan.minutes }
+  @period = @plan.full_period(now)
 }
 
 // Ends the heat before its time is up.
@@ -218,7 +222,7 @@ pub fn Heat.stop(edit self, now: Moment) {
       and full.started_at < full.ends_at
       and (old @rides).all(ride => ride.caught_at + 1ms < full.ends_at))
 
-  // It's over for good, whatever the clock says later.
+  // It's over until it's resumed, whatever the clock says later.
   claim if succeeds {
     every time: Moment { @status(time) is :ended }
   }
@@ -241,6 +245,28 @@ pub fn Heat.stop(edit self, now: Moment) {
   }
 
   @period = Period { ..period, ends_at }
+}
+
+// Undoes a stop. The heat goes by the clock again, even if its time has run out since.
+pub fn Heat.resume(edit self) {
+  claim succeeds == (not old @is_final and (old self).was_stopped())
+
+  // It has all of its minutes again and no order, and nothing else has changed.
+  claim if succeeds {
+    old @period is some(cut)
+      and @period is some(full)
+      and full.started_at == cut.started_at
+      and full.ends_at == cut.started_at + 1m * @plan.minutes
+      and self == Heat { ..old self, period: full, tiebreak: none, ruled_ties: [] }
+  }
+
+  @check_not_final()
+  if not @was_stopped() {
+    fail error.conflict("The heat has no stop to undo.", code: "not_stopped")
+  }
+
+  @withdraw_tiebreak()
+  @period = @plan.full_period(@started_period().started_at)
 }
 
 fn Heat.started_period(self) -> Period {
@@ -519,6 +545,11 @@ pub fn Heat.set_tiebreak(edit self, order: [Text], ties: [Tie], now: Moment) {
 
   @tiebreak = order
   @ruled_ties = ties
+}
+
+fn Heat.withdraw_tiebreak(edit self) {
+  @tiebreak = none
+  @ruled_ties = []
 }
 
 pub fn Heat.finalize(edit self, now: Moment) {

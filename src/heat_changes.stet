@@ -18,8 +18,9 @@ pub table HeatRule | title: Literal {
   organizer_plans  | "only an organizer plans a heat"
   format_stays     | "a heat's format stays as it was planned"
   official_runs    | "only an official runs a heat"
-  on_time          | "a heat starts once, and can only be cut short"
-  stop_is_final    | "a heat that was stopped stays stopped"
+  on_time          | "a heat's clock is never moved"
+  stop_stays       | "a stop stands until the heat's head judge undoes it"
+  undo_drops_order | "an undo withdraws the heat's order"
   rides_stay       | "a ride is never dropped or rewritten"
   rides_in_time    | "a ride's wave is inside its heat"
   head_judge_voids | "only a heat's head judge voids a ride"
@@ -55,7 +56,9 @@ pub fn HeatRule.allows(
     :format_stays => keeps_format(was, now)
     :official_runs => author.is_organizer or is_head_judge or not runs_heat(was, now)
     :on_time => keeps_time(was, now, author.time)
-    :stop_is_final => not is_stopped(was) or was?.period == now?.period
+    :stop_stays =>
+      not is_stopped(was) or was?.period == now?.period or (is_head_judge and is_undo(was, now))
+    :undo_drops_order => not is_undo(was, now) or now?.tiebreak is none
     :rides_stay => keeps_rides(was, now)
     :rides_in_time => keeps_rides_in_time(was, now)
     :head_judge_voids => is_head_judge or voids_no_ride(was, now)
@@ -88,21 +91,22 @@ fn keeps_format(was: Heat?, now: Heat?) -> Bool {
 }
 
 // A heat starts at the time of the change, and runs for its minutes unless it's stopped. A stop
-// ends it at that time too, or as soon after as takes in its start and its rides. Once it has
-// started, it can't be removed, started again or made longer.
+// ends it at that time too, or as soon after as takes in its start and its rides. A resume gives it
+// back its minutes. Once it has started, it can't be removed or started again.
 fn keeps_time(was: Heat?, now: Heat?, time: Moment) -> Bool {
   if was?.period == now?.period { return true }
   heat = now else return false
   later = heat.period else return false
-  if was?.period is some(earlier) {
-    later.started_at == earlier.started_at
-      and time <= later.ends_at < earlier.ends_at
-      and (later.ends_at == max(time, later.started_at)
-        or heat.rides.any(ride => later.ends_at == ride.caught_at + 1ms))
-  } else {
-    later.started_at == time and later.ends_at == time + 1m * heat.plan.minutes
-  }
+  is_full = later.ends_at == later.started_at + 1m * heat.plan.minutes
+  earlier = was?.period else return later.started_at == time and is_full
+  is_cut = time <= later.ends_at < earlier.ends_at
+    and (later.ends_at == max(time, later.started_at)
+      or heat.rides.any(ride => later.ends_at == ride.caught_at + 1ms))
+  later.started_at == earlier.started_at and (is_full or is_cut)
 }
+
+// Whether the change takes back a stop.
+fn is_undo(was: Heat?, now: Heat?) -> Bool { is_stopped(was) and not is_stopped(now) }
 
 // Whether the heat was given less than its minutes.
 fn is_stopped(row: Heat?) -> Bool {

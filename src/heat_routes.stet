@@ -21,6 +21,7 @@ pub fn add(edit router: http.Router<Text>) {
   router.write("PUT /heats/:id/head-judge", set_head_judge)
   router.write("POST /heats/:id/start", start_heat)
   router.write("POST /heats/:id/stop", stop_heat)
+  router.write("POST /heats/:id/resume", resume_heat)
   router.write("PUT /heats/:id/tiebreak", set_tiebreak)
   router.write("POST /heats/:id/finalize", finalize_heat)
 }
@@ -102,6 +103,13 @@ fn start_heat(caller: SignedIn<Text>, request: Request, id: Str) -> Response {
 fn stop_heat(caller: SignedIn<Text>, request: Request, id: Str) -> Response {
   database.write(request, caller, (state, tx) => {
     heat = change_heat(edit state, tx, id, :run, it => it.stop(tx.now))
+    http.json_of(200, heat_view(state.heats, id, heat, tx.now))
+  })
+}
+
+fn resume_heat(caller: SignedIn<Text>, request: Request, id: Str) -> Response {
+  database.write(request, caller, (state, tx) => {
+    heat = change_heat(edit state, tx, id, :undo, it => it.resume())
     http.json_of(200, heat_view(state.heats, id, heat, tx.now))
   })
 }

@@ -61,6 +61,8 @@ fn set_up(name: Str) -> Customer {
   expect finished.substitute(panel[2], spare).status() == 200
   expect finished.set_head_judge(head).status() == 200
   expect organizer().post("{finished.path}/stop", "").status() == 200
+  expect finished.resume().status() == 200
+  finished.stop()
   expect finished.break_ties(["Leo", "Kai"]).status() == 200
   drawn = finished.plan(["Zed"], [finished.place(1)])
   expect finished.finalize().status() == 200
@@ -82,6 +84,7 @@ fn set_up(name: Str) -> Customer {
       (head.client, "PUT /heats/:id/rides/:ride/mark"),
       (panel[0].client, "POST PUT DELETE /* except /heats/:id/rides/:ride/mark /heats/:id/flags"),
       (organizer(), "POST PUT /heats/:id/rides/:ride/* /heats/:id/flags/* /heats/:id/tiebreak"),
+      (organizer(), "POST /heats/:id/resume"),
       (leaver.client, "/heats/*"),
       (leaver.client, "/judges/*"),
     ],

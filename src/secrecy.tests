@@ -122,6 +122,8 @@ test "a mark for a ride that was voided while open is hidden even once the heat 
     expect heat.head.client.post("{ride}/void", "").status() == 200
     expect refusal(last.mark(ride, "5")) == "409 ride_void"
     expect heat.head.rule(heat.flag("Kai"), "upheld").status() == 200
+    heat.stop()
+    expect heat.resume().status() == 200
     again = heat.scored_ride("Kai", "6")
     expect heat.head.client.post("{heat.path}/stop", "").status() == 200
     expect heat.break_ties(["Leo", "Kai"]).status() == 200

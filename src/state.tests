@@ -133,9 +133,9 @@ test "only an official stops a heat, logs a ride or makes it final" {
   }
 }
 
-fn broken_by_timing(id: Str, start: Duration, end: Duration) -> Text? {
+fn broken_by_timing(id: Str, start: Duration, end: Duration, user_id: Str = "olga") -> Text? {
   period = Period { started_at: Moment.epoch() + start, ends_at: Moment.epoch() + end }
-  broken_by("olga", state => {
+  broken_by(user_id, state => {
     _ = state.heats.update(id, heat => heat = forged(heat, it => it.period = period))
   })
 }
@@ -154,13 +154,32 @@ test "a heat's clock can't be moved, and a heat that has started can't be remove
     broken_by("olga", state => state.heats.remove("over")),
   ]
 
-  for rule in broken {
-    expect rule == "a heat starts once, and can only be cut short"
-  }
+  for rule in broken { expect rule == "a heat's clock is never moved" }
 }
 
 test "a heat can't be stopped twice, even if the clock has been set back" {
-  expect broken_by_timing("cut", -5m, 0s) == "a heat that was stopped stays stopped"
+  expect broken_by_timing("cut", -5m, 0s, each("olga", "hal"))
+    == "a stop stands until the heat's head judge undoes it"
+}
+
+test "only the head judge resumes a heat, and it gets just its own minutes back" {
+  expect broken_by_timing("cut", -5m, 15m, "hal") is none
+  expect broken_by_timing("cut", -5m, 15m, "olga")
+    == "a stop stands until the heat's head judge undoes it"
+  (start, end) = each((-5m, 14m), (-5m, 16m), (0s, 20m))
+  expect broken_by_timing("cut", start, end, "hal") == "a heat's clock is never moved"
+}
+
+test "a heat can't be resumed with an order" {
+  broken = broken_by("hal", state => {
+    _ = state.heats.update("cut", heat => {
+      level = ties(heat)
+      heat.resume()
+      heat.set_tiebreak(["Leo", "Kai"], level, Moment.epoch() + 1h)
+    })
+  })
+
+  expect broken == "an undo withdraws the heat's order"
 }
 
 test "only its judge changes a mark, and only while the ride is open" {
