@@ -226,6 +226,7 @@ pub fn TestHeat.set_head_judge(self, judge: Judge) -> Reply {
 pub fn TestHeat.stop(self) { expect organizer().post("{@path}/stop", "").status() == 200 }
 
 pub fn TestHeat.resume(self) -> Reply { @head.client.post("{@path}/resume", "") }
+pub fn TestHeat.reset(self) -> Reply { @head.client.post("{@path}/reset", "") }
 
 pub fn order_body(order: [Text]) -> Text { json.object().put("order", order).finish() }
 

@@ -1,8 +1,9 @@
-// Taking back a stop that was made by mistake.
+// Taking back a stop or a start that was made by mistake.
 import tasks
 import server/scenarios { kill, move_clock, start, wait }
 import ./contest {
-  TestHeat, log_at, organizer, plan, planned_heat, refusal, running_heat, time_at, with_server,
+  TestHeat, log_at, new_judge, organizer, plan, planned_heat, refusal, running_heat, time_at,
+  with_server,
 }
 
 with scenarios
@@ -81,16 +82,20 @@ test "a stop can be undone after the server's clock is set back" {
   })
 }
 
-test "only the head judge can resume a heat, and that refusal comes before its being final" {
-  is_final = each(false, true)
+test "only the head judge can resume or reset a heat, and not once it's final" {
+  (route, is_final) = (each("resume", "reset"), each(false, true))
   with_server(() => {
     heat = running_heat()
     heat.score("Kai", ["5"])
     heat.stop()
-    if is_final { expect heat.finalize().status() == 200 }
+    if is_final {
+      expect heat.finalize().status() == 200
+      expect refusal(heat.head.client.post("{heat.path}/{route}", "")) == "409 heat_final"
+    }
+
     for client in [organizer(), heat.panel[0].client] {
-      expect client.post("/heats/missing/resume", "").status() == 404
-      expect refusal(client.post("{heat.path}/resume", "")) == "403 not_allowed"
+      expect refusal(client.post("/heats/missing/{route}", "")) == "404 not_found"
+      expect refusal(client.post("{heat.path}/{route}", "")) == "403 not_allowed"
     }
   })
 }
@@ -102,8 +107,9 @@ test "when a resume races with making the heat final, only one of them happens" 
     heat.stop()
     (resumed, finalized) =
       simulate(only: [], () => tasks.all(() => heat.resume(), () => heat.finalize()))
-    expect (resumed.status(), finalized.status(), heat.shown("status")) is (200, 409, `"running"`)
-      | (409, 200, `"final"`)
+    status = organizer().get(heat.path).text_at("status")
+    expect (resumed.status(), status, finalized.status()) is (200, "running", 409)
+      | (409, "final", 200)
   })
 }
 
@@ -125,5 +131,105 @@ test "a resume loses no ride, mark or flag that's sent with it" {
     expect organizer().get("{heat.path}/rides").int_at("rides.size") == 2
     expect organizer().get(ride).int_at("awaiting.size") == 2
     expect heat.panel[0].client.get("{ride}/mark").json_at("mark") == "7.00"
+  })
+}
+
+test "a reset makes a heat planned again, and it keeps its place in the draw" {
+  with_server(() => {
+    a = running_heat()
+    a.score("Kai", ["5"])
+    a.stop()
+    expect a.finalize().status() == 200
+    b = a.plan(["Zed"], [a.place(1)])
+    c = a.plan(["Ana"], [b.place(1)])
+    planned = organizer().get(b.path)
+    expect b.send_start().status() == 200
+    b.stop()
+    expect b.break_ties(["Kai", "Zed"]).status() == 200
+
+    reset = b.reset()
+    expect reset.status() == 200 and reset.body == planned.body
+    expect reset.text_at("status") == "planned" and reset.json_at("surfers") == `["Zed"]`
+    for field in ["started_at", "ends_at", "tiebreak"] { expect reset.json_at(field) == "null" }
+    kill()
+    start([])
+    expect b.qualifiers() == "Kai" and b.standings() == "1 Zed 0.00"
+    expect refusal(b.reset()) == "409 not_started"
+    expect refusal(a.send_plan(["Ana"], [a.place(1)])) == "409 place_taken"
+    expect refusal(organizer().delete(b.path)) == "409 heat_in_use"
+
+    wait(1h)
+    started = b.send_start()
+    expect started.json_at("surfers") == `["Zed","Kai"]` and started.is_time_near("ends_at", 20m)
+    b.score("Zed", ["4"])
+    b.stop()
+    expect b.finalize().status() == 200 and c.qualifiers() == "Zed"
+  })
+}
+
+test "a heat that's reset while it runs keeps its present judges, and can then be removed" {
+  with_server(() => {
+    heat = running_heat()
+    (spare, next) = (new_judge("Spare"), new_judge("Next"))
+    expect heat.substitute(heat.panel[0], spare).status() == 200
+    expect heat.set_head_judge(next).status() == 200
+    expect refusal(heat.reset()) == "403 not_allowed"
+
+    reset = TestHeat { ..heat, head: next }.reset()
+    expect reset.text_at("panel.0") == spare.id and reset.text_at("head_judge") == next.id
+    expect organizer().delete(heat.path).status() == 204
+  })
+}
+
+test "a reset withdraws an order, even if the clock was set back and the heat runs again" {
+  (step, status) = each((0m, "ended"), (5m, "running"))
+  with_server(() => {
+    heat = running_heat()
+    wait(21m)
+    expect heat.break_ties(["Leo", "Kai"]).status() == 200
+    move_clock(-step)
+    expect organizer().get(heat.path).text_at("status") == status
+    expect heat.reset().json_at("tiebreak") == "null"
+  })
+}
+
+test "a heat that has a ride or a flag can't be reset, even if that counts for nothing" {
+  with_server(() => {
+    (ridden, flagged) = (running_heat(), running_heat())
+    (ride, flag) = (ridden.ride("Kai"), flagged.flag("Kai"))
+    for heat in [ridden, flagged] { expect refusal(heat.reset()) == "409 not_empty" }
+    expect ridden.head.void(ride).status() == 200
+    expect flagged.head.rule(flag, "dismissed").status() == 200
+    for heat in [ridden, flagged] {
+      expect refusal(heat.reset()) == "409 not_empty" and heat.shown("status") == `"running"`
+    }
+  })
+}
+
+test "when a reset races with a heat's first ride or flag, only one of them happens" {
+  kind = each("rides", "flags")
+  with_server(() => {
+    heat = running_heat()
+    path = "{heat.path}/{kind}"
+    (reset, added) = simulate(
+      only: [],
+      () => tasks.all(() => heat.reset(), () => heat.head.client.post(path, `{"surfer":"Kai"}`)),
+    )
+
+    kept = organizer().get(path).int_at("{kind}.size")
+    expect (reset.status(), added.status(), kept) is (200, 409, 0) | (409, 201, 1)
+  })
+}
+
+test "when a reset races with making the heat final, only one of them happens" {
+  with_server(() => {
+    heat = running_heat()
+    heat.stop()
+    expect heat.break_ties(["Leo", "Kai"]).status() == 200
+    (reset, finalized) =
+      simulate(only: [], () => tasks.all(() => heat.reset(), () => heat.finalize()))
+    status = organizer().get(heat.path).text_at("status")
+    expect (reset.status(), finalized.status(), status) is (200, 409, "planned")
+      | (409, 200, "final")
   })
 }
