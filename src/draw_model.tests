@@ -14,9 +14,11 @@ type Named = Int where 0 <= it <= 2
 const entrants: List<Name> = ["Zed", "Uma", "kai"]
 
 // To `surf` a heat is to start it, score one wave for each surfer, stop it and try to finalize it.
+// A `false_start` tries to start it, and then to reset it.
 type Step =
   | plan(Named, Picks)
   | remove(Pick)
+  | false_start(Pick)
   | surf(Pick, [WholePoints; 3])
   | break_ties(Pick)
   | crash
@@ -99,7 +101,8 @@ fn Draw.remove(edit self, at: Int) {
   }
 }
 
-fn Draw.surf(edit self, at: Int, points: [WholePoints]) {
+// Returns the heat's surfers, if it started.
+fn Draw.start(self, at: Int) -> List<Text>? {
   (heat, qualifiers) = (@heats[at], @qualifiers(at))
   surfers = heat.surfers + qualifiers.filter_map(surfer => surfer)
   refusals = [
@@ -109,7 +112,27 @@ fn Draw.surf(edit self, at: Int, points: [WholePoints]) {
     ("repeated_surfer", Set.of(surfers.map(surfer => surfer.lower_ascii())).size < surfers.size),
   ]
 
-  if not is_accepted(organizer().post("{heat.real.path}/start", ""), refusals) { return }
+  if not is_accepted(organizer().post("{heat.real.path}/start", ""), refusals) { return none }
+  surfers
+}
+
+// This leaves the model as it was, since a reset has to.
+fn Draw.false_start(self, at: Int) {
+  heat = @heats[at]
+  has_started = @start(at) is not none
+  refusals = [
+    ("not_found", heat.is_removed),
+    ("heat_final", heat.is_final),
+    ("not_empty", not heat.merits.is_empty()),
+    ("not_started", not has_started),
+  ]
+
+  _ = is_accepted(heat.real.reset(), refusals)
+}
+
+fn Draw.surf(edit self, at: Int, points: [WholePoints]) {
+  heat = @heats[at]
+  surfers = @start(at) else return
   for seat, surfer in surfers { _ = heat.real.scored_ride(surfer, "{points[seat]}") }
   heat.real.stop()
   @heats[at].surfers = surfers
@@ -141,6 +164,7 @@ fn Draw.take_step(edit self, step: Step) {
     :plan(named, picks) =>
       @plan(entrants[named], picks.map(((pick, place)) => (pick % count, Int(place))))
     :remove(pick) => @remove(pick % count)
+    :false_start(pick) => @false_start(pick % count)
     :surf(pick, points) => @surf(pick % count, points)
     :break_ties(pick) => @break_ties(pick % count)
     :crash => {
@@ -179,6 +203,8 @@ test "the server runs a draw as a plain model does" (steps: Steps) with scenario
 
     // Generated steps seldom reach the later heats, so this runs whatever is left.
     for at in 0..draw.heats.size {
+      draw.false_start(at)
+      draw.compare()
       draw.surf(at, [1, 2, 2])
       draw.break_ties(at)
     }

@@ -38,6 +38,7 @@ type Step =
   | substitute(Person, Person)
   | stop
   | resume
+  | reset                    // If that's allowed, the heat is then started again.
   | run_out                  // The heat's 20 minutes pass.
   | break_ties([Surfer; 8])  // The surfers are sorted by these.
   | finalize
@@ -211,6 +212,12 @@ fn Model.agrees(self, reply: Reply, is_allowed: Bool) -> Bool {
   false
 }
 
+fn Model.undo_stop_and_order(edit self) {
+  @is_stopped = false
+  @order = []
+  @cards_at_order = []
+}
+
 fn Model.take_step(edit self, step: Step) {
   match step {
     :ride(drawn, wave_time, is_another_wave) => {
@@ -315,10 +322,12 @@ fn Model.take_step(edit self, step: Step) {
     :stop => if @agrees(organizer().post("{@heat.path}/stop", ""), not @has_ended()) {
       @is_stopped = true
     }
-    :resume => if @agrees(@heat.resume(), @is_stopped) {
-      @is_stopped = false
-      @order = []
-      @cards_at_order = []
+    :resume => if @agrees(@heat.resume(), @is_stopped) { @undo_stop_and_order() }
+    :reset => if @agrees(@heat.reset(), @rides.is_empty() and @flags.is_empty()) {
+      expect @heat.send_start().is_time_near("ends_at", 20m)
+      wait(1m)
+      @undo_stop_and_order()
+      @is_out_of_time = false
     }
     :run_out => {
       wait(20m)
@@ -408,7 +417,9 @@ test "the server agrees with a plain model" (
 const clock_steps: List<Step> = [
   :stop,
   :resume,
+  :reset,
   :run_out,
+  :flag(head, 0),
   :live_ride(1),
   :mark_owed(0, [500; 9]),
   :break_ties([0; 8]),
