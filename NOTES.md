@@ -31,8 +31,8 @@
 14. Once a ride is void, what it shows never changes.
 15. An order decides a final place only between surfers who were level when it was given. Heats that
     an earlier build made final stay as they are.
-16. A resume never loses a ride, a mark or a flag, and never changes a final heat, even when callers
-    act at once.
+16. A resume or a reset never loses a ride, a mark or a flag, and never changes a final heat, even
+    when callers act at once.
 
 ## Other rules
 - Sealed marks are hidden from the head judge and the organizers too. Who has marked isn't hidden.
@@ -55,8 +55,8 @@
 - Ties: equal totals are split by the best wave, then the third best, the fourth and so on. Surfers
   who are still level go by the head judge's `tiebreak` order, or share a place if there's none.
 - The head judge can give or replace that order from when the heat ends until it's final. It names
-  each surfer once, spelled as the heat does, and only a resume withdraws it. If a late ride, a void or a
-  ruling makes a different tie, the standings and needed scores still go by it.
+  each surfer once, spelled as the heat does, and only a resume or a reset withdraws it. If a late
+  ride, a void or a ruling makes a different tie, the standings and needed scores still go by it.
 - Finalizing gets 409 `tiebreak_outdated`, after every other refusal, while two surfers are level who
   weren't level with each other when the order was given, whichever places they're tied for. Giving
   the order again, changed or not, clears that. One that an earlier build saved counts as given when
@@ -78,11 +78,13 @@
 - A wave counts if it was caught from the start up to, but not at, the end. Rides can be logged,
   marked and flagged after the end, until the heat is final. A stop never cuts off a wave that has
   been logged: if need be, the heat ends a millisecond after it.
-- A heat that was stopped stays ended until it's resumed, even if the server's clock is set back. Any
-  other heat goes by that clock until it's final, so setting it back gives the heat more time, even
-  if its time had run out. A heat can't be final before it has ended.
+- A heat that was stopped stays ended until it's resumed or reset, even if the server's clock is set
+  back. Any other heat goes by that clock until it's final, so setting it back gives the heat more
+  time, even if its time had run out. A heat can't be final before it has ended.
 - A resume's refusals come in this order: 404, 403, `heat_final` and `not_stopped`. A planned heat, a
   running one and one whose time ran out have no stop to undo.
+- A reset's come in this order: 404, 403, `heat_final`, `not_started` and `not_empty`. A heat that has
+  been reset is like any other planned heat, so it can be removed unless a later one draws from it.
 - A ride is refused with 409 `already_logged` if that surfer has one in the heat that isn't void and
   was caught less than 10 seconds before or after it, unless it's sent with `"another_wave": true`.
   The message names the lowest-numbered such ride. Rides that were saved before this rule stay.

@@ -62,6 +62,7 @@ judge, and "officials" are the organizers and that heat's head judge.
 | `PUT /heats/:id/head-judge` | organizers | `{judge}` |
 | `POST /heats/:id/start`, `/stop` | officials | Starts the clock, or ends the heat early |
 | `POST /heats/:id/resume` | head judge | Undoes a stop, and withdraws any `tiebreak` |
+| `POST /heats/:id/reset` | head judge | Undoes a start, if the heat has no ride or flag, and withdraws any `tiebreak` |
 | `POST /heats/:id/rides` | officials | `{surfer}`, `caught_at` (RFC 3339) if that wasn't just now, and an optional `another_wave` |
 | `GET /heats/:id/rides`, `/rides/:n` | anyone | Whose marks a ride is `awaiting`, or its `marks` and `score`, and any `void_reason` |
 | `PUT /heats/:id/rides/:n/mark` | the panel | `{mark}` gives or corrects your mark |
@@ -92,6 +93,10 @@ the ride again changes nothing, so give the reason the first time.
 
 A heat that's resumed gets back its original `ends_at`, and no extra time, so it may have ended
 already. Waves that were caught while it was stopped can be logged by their `caught_at`.
+
+A heat that's reset is planned again, with its id, its present judges and its place in the draw. Its
+qualifiers leave `surfers` until it next starts. Any ride or flag rules that out, even a void or
+dismissed one, with 409 `not_empty`.
 
 A heat has 2 to 8 surfers, a panel of 3 to 9, and 1 to 240 minutes. It can have 300 rides, and 20
 flags from each judge. A mark is 0 to 10, with up to two decimal places. A name has up to 80
@@ -187,12 +192,14 @@ The rules:
   as a qualifier before the start, is only tested.
 - **Plans and the clock.** Only an organizer can change the judges or plan a heat. Its named surfers,
   the places that it takes, its `advancing`, length, penalty and number of judges then stay as they
-  are. Only its officials can work its clock, log a ride or make it final. It starts once, never gets
-  more than its minutes, and can't be removed once it has started. A heat that was stopped stays ended
-  until it's resumed, whatever the clock says. One whose time simply ran out can run again if the
-  clock is set back.
+  are. Only its officials can work its clock, log a ride or make it final. It never runs for more than
+  its minutes from its start. Once it has started, it can't be removed or started again unless it's
+  reset. A heat that was stopped stays ended until it's resumed or reset, whatever the clock says. One
+  whose time simply ran out can run again if the clock is set back.
 - **Resuming.** Any stopped heat that isn't final can be resumed, and only by its head judge. That
   gives it back its original end and withdraws its order, and changes nothing else.
+- **Resetting.** A heat can be reset exactly when it has started, isn't final and has no ride or flag,
+  and only by its head judge. It keeps its plan and its present judges, and nothing else.
 - **Waves.** A wave is only logged if its time is inside the heat, and no stop leaves it outside.
   Logging refuses a ride that's less than 10 seconds from one of that surfer's that isn't void,
   unless it's said to be another wave. Any other wave that one of its surfers has caught in a heat
@@ -217,6 +224,8 @@ The rules:
   differs with a sealed mark, and that a last mark which fails to save shows nobody the others.
 - That acknowledged marks survive crashes and disk faults, and that callers who act at once lose
   nothing, and that two officials who log a wave at once make one ride.
+- That of a reset and a first ride or flag just one succeeds, as does just one of a finalizing and a
+  resume or a reset.
 - That two voids which race with a ride's last mark show the same record.
 - That of two plans for one place only one is saved, and that a plan can't slip past the removal or
   the finalizing of the heat that it draws from.

@@ -24,7 +24,7 @@ pub fn sign_in(request: http.SignInRequest, organizers: config.Tokens) -> auth.S
 
 // What a caller wants to do to a heat. To `run` it is to work its clock, log its rides and
 // make it final. To `rule` is to decide a flag, void a ride or break a tie. To `undo` is to take
-// back a stop.
+// back a start or a stop.
 pub type Action = change_judges | run | mark | flag | rule | undo
 
 fn may(user_id: Str, role: Int, plan: Plan, action: Action) -> Bool {

@@ -269,6 +269,28 @@ pub fn Heat.resume(edit self) {
   @period = @plan.full_period(@started_period().started_at)
 }
 
+// Undoes a start, unless that would lose a ride or a flag.
+pub fn Heat.reset(edit self) {
+  claim succeeds
+    == (not old @is_final
+      and old @period is not none
+      and (old @rides).is_empty()
+      and (old @flags).is_empty())
+
+  // It's as if it had just been planned, with the judges that it has now.
+  claim if succeeds { self == Heat { plan: old @plan } }
+
+  @check_not_final()
+  _ = @started_period()
+  if not (@rides.is_empty() and @flags.is_empty()) {
+    fail error.conflict("The heat has a ride or a flag.", code: "not_empty")
+  }
+
+  @withdraw_tiebreak()
+  @qualified = []
+  @period = none
+}
+
 fn Heat.started_period(self) -> Period {
   @period else fail error.conflict("The heat hasn't started.", code: "not_started")
 }

@@ -19,6 +19,7 @@ pub table HeatRule | title: Literal {
   format_stays     | "a heat's format stays as it was planned"
   official_runs    | "only an official runs a heat"
   on_time          | "a heat's clock is never moved"
+  start_stays      | "a start stands until the heat's head judge undoes it"
   stop_stays       | "a stop stands until the heat's head judge undoes it"
   undo_drops_order | "an undo withdraws the heat's order"
   rides_stay       | "a ride is never dropped or rewritten"
@@ -56,6 +57,7 @@ pub fn HeatRule.allows(
     :format_stays => keeps_format(was, now)
     :official_runs => author.is_organizer or is_head_judge or not runs_heat(was, now)
     :on_time => keeps_time(was, now, author.time)
+    :start_stays => is_head_judge or not is_reset(was, now)
     :stop_stays =>
       not is_stopped(was) or was?.period == now?.period or (is_head_judge and is_undo(was, now))
     :undo_drops_order => not is_undo(was, now) or now?.tiebreak is none
@@ -70,7 +72,8 @@ pub fn HeatRule.allows(
     :flags_stay => keeps_flags(was, now)
     :own_flags => adds_only_own_flags(was, now, author.id)
     :head_judge_rules => is_head_judge or keeps_rulings(was, now)
-    :head_judge_ties => keeps_order(was, now) or (is_head_judge and has_ended(was, author.time))
+    :head_judge_ties => keeps_order(was, now)
+      or (is_head_judge and (has_ended(was, author.time) or is_reset(was, now)))
     :truly_tied => keeps_order(was, now) or records_ties(was, now)
     :order_is_current => not is_final(now) or splits_only_ruled_ties(now)
     :truly_qualified => advances_only_holders(was, now, heats)
@@ -92,11 +95,11 @@ fn keeps_format(was: Heat?, now: Heat?) -> Bool {
 
 // A heat starts at the time of the change, and runs for its minutes unless it's stopped. A stop
 // ends it at that time too, or as soon after as takes in its start and its rides. A resume gives it
-// back its minutes. Once it has started, it can't be removed or started again.
+// back its minutes. Once it has started, it can't be removed or started again until it's reset.
 fn keeps_time(was: Heat?, now: Heat?, time: Moment) -> Bool {
   if was?.period == now?.period { return true }
   heat = now else return false
-  later = heat.period else return false
+  later = heat.period else return true
   is_full = later.ends_at == later.started_at + 1m * heat.plan.minutes
   earlier = was?.period else return later.started_at == time and is_full
   is_cut = time <= later.ends_at < earlier.ends_at
@@ -105,8 +108,12 @@ fn keeps_time(was: Heat?, now: Heat?, time: Moment) -> Bool {
   later.started_at == earlier.started_at and (is_full or is_cut)
 }
 
-// Whether the change takes back a stop.
-fn is_undo(was: Heat?, now: Heat?) -> Bool { is_stopped(was) and not is_stopped(now) }
+// Whether the change takes back a start or a stop.
+fn is_undo(was: Heat?, now: Heat?) -> Bool {
+  is_reset(was, now) or (is_stopped(was) and not is_stopped(now))
+}
+
+fn is_reset(was: Heat?, now: Heat?) -> Bool { was?.period is not none and now?.period is none }
 
 // Whether the heat was given less than its minutes.
 fn is_stopped(row: Heat?) -> Bool {

@@ -22,6 +22,7 @@ pub fn add(edit router: http.Router<Text>) {
   router.write("POST /heats/:id/start", start_heat)
   router.write("POST /heats/:id/stop", stop_heat)
   router.write("POST /heats/:id/resume", resume_heat)
+  router.write("POST /heats/:id/reset", reset_heat)
   router.write("PUT /heats/:id/tiebreak", set_tiebreak)
   router.write("POST /heats/:id/finalize", finalize_heat)
 }
@@ -110,6 +111,13 @@ fn stop_heat(caller: SignedIn<Text>, request: Request, id: Str) -> Response {
 fn resume_heat(caller: SignedIn<Text>, request: Request, id: Str) -> Response {
   database.write(request, caller, (state, tx) => {
     heat = change_heat(edit state, tx, id, :undo, it => it.resume())
+    http.json_of(200, heat_view(state.heats, id, heat, tx.now))
+  })
+}
+
+fn reset_heat(caller: SignedIn<Text>, request: Request, id: Str) -> Response {
+  database.write(request, caller, (state, tx) => {
+    heat = change_heat(edit state, tx, id, :undo, it => it.reset())
     http.json_of(200, heat_view(state.heats, id, heat, tx.now))
   })
 }

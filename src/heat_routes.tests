@@ -284,6 +284,7 @@ test "a final heat refuses every change" {
       heat.head.client.post("{heat.path}/flags", `{"surfer":"Kai"}`),
       heat.head.client.post("{heat.path}/stop", ""),
       heat.resume(),
+      heat.reset(),
       heat.head.client.post("{ride}/void", ""),
       heat.head.rule(flag, "dismissed"),
       heat.panel[0].mark(ride, "6"),

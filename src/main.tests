@@ -50,6 +50,7 @@ fn set_up(name: Str) -> Customer {
   })
 
   (finished, running) = (heats[1], heats[2])
+  expect running.send_start().status() == 200 and running.reset().status() == 200
   for heat in [finished, running] {
     expect organizer().post("{heat.path}/start", "").status() == 200
   }
@@ -84,7 +85,7 @@ fn set_up(name: Str) -> Customer {
       (head.client, "PUT /heats/:id/rides/:ride/mark"),
       (panel[0].client, "POST PUT DELETE /* except /heats/:id/rides/:ride/mark /heats/:id/flags"),
       (organizer(), "POST PUT /heats/:id/rides/:ride/* /heats/:id/flags/* /heats/:id/tiebreak"),
-      (organizer(), "POST /heats/:id/resume"),
+      (organizer(), "POST /heats/:id/resume /heats/:id/reset"),
       (leaver.client, "/heats/*"),
       (leaver.client, "/judges/*"),
     ],

@@ -3,7 +3,7 @@
 import tasks
 import server/scenarios { TestClient, power_loss, start }
 import server/two_worlds { Worlds }
-import ./contest { Judge, new_judge, organizer, refusal, running_heat, with_server }
+import ./contest { Judge, TestHeat, new_judge, organizer, refusal, running_heat, with_server }
 
 with scenarios
 
@@ -14,6 +14,13 @@ fn mark_secretly(edit worlds: Worlds, judge: Judge, ride: Str, outsiders: [TestC
     () => judge.mark(ride, "1"),
     () => judge.mark(ride, "9"),
   )
+}
+
+// A head judge who is an outsider only tries a route that the scene has shown to work.
+fn restarted_heat() -> TestHeat {
+  heat = running_heat()
+  expect heat.reset().status() == 200 and heat.send_start().status() == 200
+  heat
 }
 
 // The fifth judge's mark is still to come, so no one request can complete the ride.
@@ -98,7 +105,7 @@ test "a mark is hidden from the substitute in its judge's seat, and from a judge
 test "a mark is hidden from a head judge who is on the panel" {
   set_time_limit(5m)
   two_worlds.run(with_server, worlds => {
-    heat = running_heat()
+    heat = restarted_heat()
     head = heat.head
     expect heat.substitute(heat.panel[1], head).status() == 200
     ride = heat.ride("Kai")
@@ -115,7 +122,7 @@ test "a mark is hidden from a head judge who is on the panel" {
 test "a mark for a ride that was voided while open is hidden even once the heat is final" {
   set_time_limit(5m)
   two_worlds.run(with_server, worlds => {
-    heat = running_heat()
+    heat = restarted_heat()
     (ride, last) = (heat.ride("Kai"), heat.panel[2])
     mark_secretly(edit worlds, heat.panel[0], ride, [last.client, heat.head.client])
     expect heat.panel[1].mark(ride, "5").status() == 200
@@ -124,6 +131,7 @@ test "a mark for a ride that was voided while open is hidden even once the heat 
     expect heat.head.rule(heat.flag("Kai"), "upheld").status() == 200
     heat.stop()
     expect heat.resume().status() == 200
+    expect refusal(heat.reset()) == "409 not_empty"
     again = heat.scored_ride("Kai", "6")
     expect heat.head.client.post("{heat.path}/stop", "").status() == 200
     expect heat.break_ties(["Leo", "Kai"]).status() == 200

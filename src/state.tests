@@ -170,6 +170,21 @@ test "only the head judge resumes a heat, and it gets just its own minutes back"
   expect broken_by_timing("cut", start, end, "hal") == "a heat's clock is never moved"
 }
 
+// Has `user_id` make the heat planned again, whatever it has.
+fn broken_by_resetting(user_id: Str, id: Str) -> Text? {
+  broken_by(user_id, state => { _ = state.heats.update(id, heat => heat = Heat(heat.plan)) })
+}
+
+test "only the head judge resets a heat, and never one that's final or has a ride" {
+  for id in ["cut", "over", "outdated"] {
+    expect broken_by_resetting("hal", id) is none
+    expect broken_by_resetting("olga", id) == "a start stands until the heat's head judge undoes it"
+  }
+
+  expect broken_by_resetting("hal", "done") == "a final heat never changes"
+  expect broken_by_resetting("hal", "live") == "a ride is never dropped or rewritten"
+}
+
 test "a heat can't be resumed with an order" {
   broken = broken_by("hal", state => {
     _ = state.heats.update("cut", heat => {
