@@ -226,3 +226,28 @@ test "when a plan for a tied place races with making its heat final, only one of
     expect (planned.status(), finalized.status()) is (201, 409) | (409, 200)
   })
 }
+
+test "a heat can't be final with a tie for first, even if no later heat draws from it" {
+  advancing = each(1, 2)
+  with_first_round((judges, _) => {
+    heat = judges.plan(["Kai", "Leo", "Mia", "Noa"], [], advancing)
+    heat.surf([("Kai", "5"), ("Leo", "5")])
+    expect refusal(heat.finalize()) == "409 tie_unresolved" and heat.shown("status") == `"ended"`
+    expect heat.break_ties(["Leo", "Kai", "Mia", "Noa"]).status() == 200
+    expect heat.finalize().status() == 200
+    expect heat.plan(["Zed"], [heat.place(1)]).qualifiers() == "Leo"
+  })
+}
+
+test "a tie for second holds up a heat just if second advances" {
+  with_first_round((two_advance, _) => {
+    one_advances = two_advance.plan(["Kai", "Leo", "Mia", "Noa"], [])
+    for heat in [two_advance, one_advances] {
+      heat.surf([("Kai", "8"), ("Leo", "5"), ("Mia", "5")])
+    }
+
+    expect refusal(two_advance.finalize()) == "409 tie_unresolved"
+    expect one_advances.finalize().status() == 200
+    expect one_advances.standings() == "1 Kai 8.00, 2 Leo 5.00, 2 Mia 5.00, 4 Noa 0.00"
+  })
+}

@@ -166,3 +166,12 @@ test "an old heat that was stopped can be resumed" {
     expect heat.standings() == "1 Kai 6.00, 2 Leo 5.00"
   })
 }
+
+test "an old heat that was made final with no winner stays as it is" {
+  with_old_data(data_v4, () => {
+    heat = saved_heat(0)
+    expect organizer().get(heat.path).text_at("status") == "final"
+    expect heat.standings() == "1 Kai 5.00, 1 Leo 5.00"
+    expect refusal(heat.finalize()) == "409 heat_final"
+  })
+}
