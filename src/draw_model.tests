@@ -154,7 +154,8 @@ fn Draw.break_ties(edit self, at: Int) {
 }
 
 fn Draw.finalize(edit self, at: Int) {
-  is_tied = @taken().any(((from, place)) => from == at and @heats[at].holder(place) is none)
+  wanted = @taken() + [(at, 1)]  // One surfer advances from each of these heats.
+  is_tied = wanted.any(((from, place)) => from == at and @heats[at].holder(place) is none)
   @heats[at].is_final = is_accepted(@heats[at].real.finalize(), [("tie_unresolved", is_tied)])
 }
 

@@ -36,6 +36,7 @@ pub table HeatRule | title: Literal {
   head_judge_ties  | "only a heat's head judge breaks its ties, once it has ended"
   truly_tied       | "an order is saved with just the ties that stood when it was given"
   order_is_current | "an order decides a final place only in a tie that it was given for"
+  final_is_decided | "a heat isn't made final until each place that advances is held alone"
   truly_qualified  | "a surfer advances only from a final heat, by a place that they hold alone"
 }
 
@@ -76,6 +77,7 @@ pub fn HeatRule.allows(
       or (is_head_judge and (has_ended(was, author.time) or is_reset(was, now)))
     :truly_tied => keeps_order(was, now) or records_ties(was, now)
     :order_is_current => not is_final(now) or splits_only_ruled_ties(now)
+    :final_is_decided => not is_final(now) or has_winners(now)
     :truly_qualified => advances_only_holders(was, now, heats)
   }
 }
@@ -155,6 +157,13 @@ fn splits_only_ruled_ties(row: Heat?) -> Bool {
 }
 
 // ## The draw
+
+fn has_winners(row: Heat?) -> Bool {
+  heat = row else return true
+  every place in 1..=min(heat.plan.advancing, heat.plan.size()) {
+    sole_holder(heat, place) is not none
+  }
+}
 
 fn advances_only_holders(was: Heat?, now: Heat?, heats: Heats) -> Bool {
   heat = now else return true

@@ -185,6 +185,13 @@ fn Model.holdup(self) -> Text? {
   if @is_final { return "heat_final" }
   if @rides.any(ride => ride.is_open()) { return "marks_outstanding" }
   if not @flags.all(flag => flag.is_ruled_on) { return "rulings_outstanding" }
+  cards = @cards()
+  for card in cards {
+    ahead = cards.count(other => @is_ahead(other, card))
+    behind = cards.count(other => @is_ahead(card, other))
+    if ahead < @advancing and ahead + behind < cards.size - 1 { return "tie_unresolved" }
+  }
+
   for one in @cards_at_order {
     for other in @cards_at_order {
       is_level = @card(one.surfer).lead_over(@card(other.surfer)) == 0
@@ -488,6 +495,17 @@ test "the server breaks ties as the model does" (outings: [Outing; 8], keys: [Su
     model.compare()
     model.take_step(:stop)
     model.take_step(:break_ties(keys))
+    model.compare()
+  })
+}
+
+test "a tie holds up a heat just if it's for a place that advances" (points: [WholePoints; 5])
+    with scenarios {
+  set_time_limit(120s)
+  with_server(() => {
+    var model = Model(surfer_count: 5, panel_size: 3, percent: 50)
+    for surfer, wave in points { model.take_step(:scored_ride(surfer, [wave * 100; 9])) }
+    model.take_step(:finalize)
     model.compare()
   })
 }
