@@ -33,6 +33,8 @@
     an earlier build made final stay as they are.
 16. A resume or a reset never loses a ride, a mark or a flag, and never changes a final heat, even
     when callers act at once.
+17. A heat isn't made final while a shared place covers one from 1 to its `advancing`. Heats that an
+    earlier build made final stay as they are.
 
 ## Other rules
 - Sealed marks are hidden from the head judge and the organizers too. Who has marked isn't hidden.
@@ -103,7 +105,8 @@
 - Starting a heat adds its qualifiers to the end of its `surfers`, in order. It can't start while one
   is null, or if two of its surfers would have the same name.
 - A shared place covers the places skipped after it. A heat can't be made final while one covers a
-  place that's taken, and a covered place can't be taken from a final heat. Other ties stay shared.
+  place that advances or is taken, and a covered place can't be taken from a final heat. Other ties
+  stay shared.
 - A plan's refusals come in this order, whichever qualifier they're about: a bad body, a size outside
   2 to 8, `unknown_judge`, `repeated_surfer`, `repeated_judge`, `unknown_heat`, `bad_place`,
   `place_taken`, `tie_unresolved`, and 400 `bad_advancing`. A `place` or `advancing` that isn't a

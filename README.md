@@ -114,10 +114,11 @@ that two spellings are one person, so give everyone in the contest a name of the
 which two would have the same name gets 409 `repeated_surfer` when it's started. It has to be removed
 and planned again, along with any heats that draw from it.
 
-If surfers are tied for a place that a later heat takes, finalizing gets 409 `tie_unresolved` until
-the head judge gives a `tiebreak` order. That splits only surfers who are still level, and the
-earlier name is ahead. Plan the later heats first, since a tie in a final heat can't be broken, and
-its places can never be taken.
+If surfers are tied for a place from 1 to the heat's `advancing`, or for one that a later heat takes,
+finalizing gets 409 `tie_unresolved` until the head judge gives a `tiebreak` order. That splits only
+surfers who are still level, and the earlier name is ahead. A lower tie is only caught if its place
+has been taken. So plan the heats that take lower places first, since a tie in a final heat can't be
+broken, and its places can never be taken.
 
 An order only rules on the ties that stand when it's given. If a later ride, void or ruling makes a
 new one, the standings go by the order, but finalizing gets 409 `tiebreak_outdated` until the head
@@ -187,9 +188,9 @@ The rules:
   that's final. A heat has none of its qualifiers before it starts, and all of them from then on.
   That no place is taken twice is checked by the store on every change.
 - **The draw's checks.** A plan can take a place exactly when it exists, is free and isn't tied in a
-  final heat. The draw stops a heat from being made final exactly when a taken place is tied, and
-  from being removed exactly when one is taken. That the routes make these checks, and whom they show
-  as a qualifier before the start, is only tested.
+  final heat. The draw stops a heat from being made final exactly when a place that advances or
+  is taken is tied, and from being removed exactly when one is taken. That the routes check the taken
+  places, and whom they show as a qualifier before the start, is only tested.
 - **Plans and the clock.** Only an organizer can change the judges or plan a heat. Its named surfers,
   the places that it takes, its `advancing`, length, penalty and number of judges then stay as they
   are. Only its officials can work its clock, log a ride or make it final. It never runs for more than
@@ -206,8 +207,9 @@ The rules:
   can be logged, for that surfer and that time, until the heat is full or final. The store doesn't
   check the 10 seconds again.
 - **Final heats.** A final heat has ended, has no ride that awaits a mark and no flag that awaits a
-  ruling, and never changes. A heat that has ended with nothing outstanding can be made final, unless
-  its order is outdated, or surfers are tied for a place that a later heat takes.
+  ruling, and never changes. A heat is only made final if each place from 1 to its `advancing` is held
+  alone. One that has ended with nothing outstanding can be made final, unless its order is outdated,
+  or surfers are tied for a place that advances or that a later heat takes.
 
 ## What's only tested
 

@@ -192,7 +192,8 @@ test "a heat can't be final until a tie for a place that's taken is broken" {
 
 test "a shared place covers just the places that are skipped after it" {
   place = each(1..5)
-  with_first_round((a, _) => {
+  with_first_round((judges, _) => {
+    a = judges.plan(["Kai", "Leo", "Mia", "Noa"], [], advancing: 1)
     _ = a.plan(["Zed"], [a.place(place)])
     a.surf([("Kai", "8"), ("Leo", "5"), ("Mia", "5")])
     flag = a.flag("Kai")
@@ -217,11 +218,11 @@ test "other ties stay shared, and their places can't be taken later" {
 }
 
 test "when a plan for a tied place races with making its heat final, only one of them happens" {
-  with_first_round((_, b) => {
-    b.surf([])
+  with_first_round((a, _) => {
+    a.surf([("Kai", "8"), ("Leo", "5")])
     (planned, finalized) = simulate(
       only: [],
-      () => tasks.all(() => b.send_plan(["Zed"], [b.place(2)]), () => b.finalize()),
+      () => tasks.all(() => a.send_plan(["Zed"], [a.place(3)]), () => a.finalize()),
     )
     expect (planned.status(), finalized.status()) is (201, 409) | (409, 200)
   })

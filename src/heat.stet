@@ -29,7 +29,7 @@ pub data Plan is Json {
   head_judge: Text,
   minutes: Minutes,
   penalty_percent: Percent,  // how much of the second-best wave one penalty removes
-  advancing: Int = 1,        // sets the line for what a surfer needs, and nothing else
+  advancing: Int = 1,        // how many go through, though a later heat can take any place
 }
 
 // How many surfers the heat has, once its qualifiers are in.

@@ -124,6 +124,7 @@ test "a heat that was stopped stays ended when the server's clock is set back" {
 test "a heat whose time ran out goes by the server's clock, until it's final" {
   with_server(() => {
     (ended, final) = (running_heat(), running_heat())
+    for heat in [ended, final] { heat.score("Kai", ["5"]) }
     wait(21m)
     expect final.finalize().status() == 200
     move_clock(-5m)
@@ -302,6 +303,7 @@ test "a final heat refuses every change" {
 test "when a flag races with making the heat final, only one of them happens" {
   with_server(() => {
     heat = running_heat()
+    heat.score("Kai", ["5"])
     wait(20m)
     (flagged, finalized) = simulate(
       only: [],

@@ -585,6 +585,8 @@ test "a panel of each size scores a ride as the model does, after a substitution
       :substitute(2, 1),
       :mark_owed(0, marks),
       :mark_owed(1, marks),
+      :stop,
+      :break_ties([0; 8]),  // With a panel of three, the two rides score the same.
       :finalize,
     ]
     for step in steps {

@@ -263,6 +263,7 @@ test "a ride that the head judge voids counts for nothing, and its sealed marks 
     expect refusal(heat.panel[2].mark(open, "7")) == "409 ride_void"
     expect heat.standings() == "1 Kai 0.00, 1 Leo 0.00"
     wait(20m)
+    expect heat.break_ties(["Kai", "Leo"]).status() == 200
     expect heat.finalize().status() == 200
   })
 }

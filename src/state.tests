@@ -18,7 +18,8 @@ fn tx_for(user_id: Str) -> Tx {
 // has marked the second, the third is void, and the fourth awaits only Cy. Heat "next" hasn't
 // started, "over" has ended, "cut" was stopped at a time that the clock has since been set back
 // from, and "done" is final. So is "won", where Leo beat Kai. Heat "waits" takes second place in
-// "won". Heat "outdated" has ended in a tie, with an order from when nobody was level.
+// "won". Heat "outdated" has ended in a tie, with an order from when nobody was level. Heat
+// "split" has an order for its tie.
 fn sample_state(mark: Mark = 5) -> State {
   now = Moment.epoch()
   var state = State {}
@@ -43,6 +44,7 @@ fn sample_state(mark: Mark = 5) -> State {
   done.finalize(now)
   var won = copy over
   won.set_tiebreak(["Leo", "Kai"], ties(over), now)
+  state.heats.put("split", won)
   won.finalize(now)
   state.heats.put("won", won)
   state.heats.put("waits", drawn_from([("won", 2)]))
@@ -125,7 +127,7 @@ test "only an official stops a heat, logs a ride or makes it final" {
     broken_by(user_id, state => {
       _ = state.heats.update("live", heat => heat.add_ride("Leo", now, now))
     }),
-    broken_by(user_id, state => { _ = state.heats.update("over", heat => heat.finalize(now)) }),
+    broken_by(user_id, state => { _ = state.heats.update("split", heat => heat.finalize(now)) }),
   ]
 
   for rule in broken {
@@ -428,6 +430,12 @@ test "a heat can't be made final on an order that wasn't given for its tie" {
   expect broken_by("hal", state => {
     _ = state.heats.update("outdated", heat => heat.finalize(Moment.epoch()))
   }) == "an order decides a final place only in a tie that it was given for"
+}
+
+test "a heat can't be made final without a winner" {
+  expect broken_by("hal", state => {
+    _ = state.heats.update("over", heat => heat.finalize(Moment.epoch()))
+  }) == "a heat isn't made final until each place that advances is held alone"
 }
 
 test "a final heat can't even be removed" {

@@ -153,6 +153,7 @@ test "a ride that's voided while it's open shows its reason, and each judge only
     expect voided.json_at("marks") == "null" and voided.json_at("score") == "null"
 
     heat.stop()
+    expect heat.break_ties(["Kai", "Leo"]).status() == 200
     expect heat.finalize().status() == 200
     for judge in heat.panel { expect judge.client.get(ride).body == voided.body }
     expect heat.panel[0].client.get("{ride}/mark").body == `{"mark":6.50}`
