@@ -175,3 +175,18 @@ test "an old heat that was made final with no winner stays as it is" {
     expect refusal(heat.finalize()) == "409 heat_final"
   })
 }
+
+// Both are for "Işık" and "IŞIK". The first is running, and they have a 6 and a 5.
+test "an old heat that has one name twice can be finished, but not started" {
+  with_old_data(data_v4, () => {
+    running = saved_heat(3)
+    running.set_clock_to_start()
+    expect running.standings() == "1 Işık 6.00, 2 IŞIK 5.00"
+    running.stop()
+    expect running.finalize().status() == 200
+
+    planned = saved_heat(5)
+    expect planned.shown("surfers") == `["Işık","IŞIK"]`
+    expect refusal(planned.send_start()) == "409 repeated_surfer"
+  })
+}
