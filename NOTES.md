@@ -98,8 +98,10 @@
 - A heat's named surfers, qualifiers, `advancing`, length and penalty are fixed when it's planned. To
   mend them, remove the heat before it starts, and plan another. Any heats that draw from it have to
   be removed first, and removing a heat frees the places that it took.
-- Two surfers in a heat can't have names that differ only in case or in spaces at either end. A ride
-  or a flag has to spell the name as the heat does.
+- A heat can't be planned or started with two names that differ only in case, in spaces at either
+  end, in whether an accent is a character of its own, or in Unicode's default-ignorable characters.
+  I, İ, ı and i are one letter, so a dot above an i never counts. A heat that an earlier build started
+  with two such names can still be finished. A ride or a flag has to spell the name as the heat does.
 - A heat's size is its named surfers and its qualifiers together, and a later heat can take any place
   from 1 to that size. A qualifier's `surfer` is null until the earlier heat is final.
 - Starting a heat adds its qualifiers to the end of its `surfers`, in order. It can't start while one

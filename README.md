@@ -114,6 +114,10 @@ that two spellings are one person, so give everyone in the contest a name of the
 which two would have the same name gets 409 `repeated_surfer` when it's started. It has to be removed
 and planned again, along with any heats that draw from it.
 
+In comparing names, case doesn't count, and nor do spaces at either end or Unicode's default-ignorable
+characters, such as a zero-width space. I, İ, ı and i are one letter. Other look-alikes aren't caught,
+such as a Latin and a Cyrillic "a", or "José" and "Jose". Names are shown just as they were sent.
+
 If surfers are tied for a place from 1 to the heat's `advancing`, or for one that a later heat takes,
 finalizing gets 409 `tie_unresolved` until the head judge gives a `tiebreak` order. That splits only
 surfers who are still level, and the earlier name is ahead. A lower tie is only caught if its place
@@ -215,6 +219,7 @@ The rules:
 
 - That each route accepts a valid request, saves what was asked for, and replies with the right
   status and JSON. A server that refused everything would keep the rules about stored data too.
+- Which spellings count as one surfer's name.
 - The quotas, tokens, who may read, and that a heat's judges exist.
 - That the routes pass on `another_wave` and `incident` as they were sent, which refusal comes
   first, and which ride `already_logged` names.

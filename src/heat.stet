@@ -3,9 +3,8 @@ part heat_v1
 
 import error
 import json { Json }
-import unicode
 import server/store
-import ./names { Name }
+import ./names { Name, surfer_key }
 import ./ride { Reason, Ride, Seat, is_judged_by }
 import ./scoring { Mark, Percent, max_panel, min_panel }
 
@@ -163,7 +162,7 @@ pub fn Heat.new(plan: Plan) -> Heat {
 }
 
 fn has_repeated_name(surfers: [Name]) -> Bool {
-  Set.of(surfers.map(surfer => unicode.name_key(surfer))).size < surfers.size
+  Set.of(surfers.map(surfer => surfer_key(surfer))).size < surfers.size
 }
 
 pub fn Heat.surfers(self) -> List<Name> { @plan.surfers + @qualified }
