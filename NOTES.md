@@ -1,11 +1,7 @@
 # Notes
 
 ## Open questions for the owner
-- Should a ride that's voided before all of its marks are in show the ones that it has? The ticket
-  says that a void ride shows the marks that the judges gave it, but SPEC.md and rule 1 say that
-  nobody sees a colleague's until all are in. The same panel may mark that wave again, so the rule
-  is kept: such a ride shows its `void_reason`, with null `marks` and `score`, even once the heat is
-  final. Each judge can still look up their own mark for it.
+None.
 
 ## Rules that must always hold
 1. Nobody can see or work out another judge's mark for a ride until the whole panel's are in, not
@@ -35,6 +31,7 @@
     when callers act at once.
 17. A heat isn't made final while a shared place covers one from 1 to its `advancing`. Heats that an
     earlier build made final stay as they are.
+18. A ride that's voided while it's open keeps its marks sealed for good, even once the heat is final.
 
 ## Other rules
 - Sealed marks are hidden from the head judge and the organizers too. Who has marked isn't hidden.
@@ -69,6 +66,8 @@
   still counts toward a heat's 300 rides, so in a heat that's full its wave can't be logged again.
 - A ride that was scored when it was voided goes on showing its `marks` and `score`. One that was
   voided before voids had reasons shows null `marks`, `score` and `void_reason`.
+- A ride that was open when it was voided shows its `void_reason`, with null `marks` and `score`. Each
+  judge can still look up their own mark for it.
 - A void may give a `reason` of up to 200 characters, which everyone who's signed in sees as
   `void_reason`, just as it was sent, even if it's empty. A longer one, one that isn't text or an
   unknown field makes a bad body, which gets 400 before the heat is looked at.

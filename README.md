@@ -3,7 +3,7 @@
 An HTTP service for judging surf heats. A panel marks each ride blind. Once all the marks are in,
 one high and one low are dropped and the rest averaged. A surfer's total is their best two waves,
 less any interference penalty that the head judge has upheld. Surfers advance by their places to
-later heats. NOTES.md has the open questions, and the rules for ties, corrections and absent judges.
+later heats. NOTES.md has the rules for ties, corrections and absent judges.
 
 ## Running it
 
@@ -88,8 +88,8 @@ logged twice with times 10 seconds or more apart isn't noticed, and still has to
 
 A void ride counts for nothing, but stays on the record for a protest. It shows the `marks` and
 `score` that it had, and the head judge's reason as `void_reason`. If it was voided before all of its
-marks were in, they stay sealed, and it shows only the reason. A void can't be undone, and voiding
-the ride again changes nothing, so give the reason the first time.
+marks were in, they stay sealed for good, and it shows only the reason. A void can't be undone, and
+voiding the ride again changes nothing, so give the reason the first time.
 
 A heat that's resumed gets back its original `ends_at`, and no extra time, so it may have ended
 already. Waves that were caught while it was stopped can be logged by their `caught_at`.

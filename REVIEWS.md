@@ -1,5 +1,9 @@
 # Reviews
 
+The owner has since decided some of these gaps, and NOTES.md has the rules. Gaps 2, 4 and 11 are
+closed, as is 5 for the places that advance and 8 for its two pairs of names. Gap 6 is now a rule.
+The others stay as they are.
+
 ## 2027-01-07, at f0e372f
 
 **No bug found.**
