@@ -109,7 +109,10 @@ fn main() {
     send(head, "PUT", "/heats/{id}/flags/{number}/ruling", ruling)
   }
 
-  send(head, "POST", "/heats/{id}/stop", "")
+  for action in ["stop", "resume", "stop"] { send(head, "POST", "/heats/{id}/{action}", "") }
+  reset = head.send("/heats/{id}/reset", web.Request { method: "POST" })
+  check(reset is :response(refused) and refused.status == 409, "a full heat can't be reset")
+
   every_place = List.filled_by(surfers.size, at => Qualifier { heat: id, place: at + 1 })
   next_id = organizer.post_json<Added>("/heats", plan(judges, [], every_place)).id
   send(head, "PUT", "/heats/{id}/tiebreak", json.object().put("order", surfers.reversed()).finish())
@@ -128,7 +131,7 @@ fn main() {
   check(head.get_json<Flags>("/heats/{id}/flags").flags.size == flag_count, "the flags are kept")
   check(result.standings[1].needs_to_lead == 5.01, "the others need more than the leader's 5")
 
-  send(head, "POST", "/heats/{next_id}/start", "")
+  for action in ["start", "reset", "start"] { send(head, "POST", "/heats/{next_id}/{action}", "") }
   advanced = head.get_json<Heat>("/heats/{next_id}").surfers
   check(
     advanced == surfers[..1] + surfers[1..].reversed(),
@@ -142,6 +145,10 @@ fn main() {
   for number in 1..=max_rides {
     send(head, "POST", "/heats/{next_id}/rides/{number}/void", void)
   }
+
+  // That leaves all eight level, which is the most ties that an order can be saved with.
+  send(head, "POST", "/heats/{next_id}/stop", "")
+  send(head, "PUT", "/heats/{next_id}/tiebreak", json.object().put("order", surfers).finish())
 
   _ = exec.stop(server, :kill, 0s)
   server = start()
