@@ -234,6 +234,15 @@ pub fn TestHeat.break_ties(self, order: [Text]) -> Reply {
   @head.client.put("{@path}/tiebreak", order_body(order))
 }
 
+// Another heat with the same judges, which Kai has won. It's ready to be made final.
+pub fn TestHeat.won_heat(self) -> TestHeat {
+  other = @plan(["Kai", "Leo"], [])
+  expect organizer().post("{other.path}/start", "").status() == 200
+  other.score("Kai", ["5"])
+  other.stop()
+  other
+}
+
 pub fn TestHeat.finalize(self) -> Reply { @head.client.post("{@path}/finalize", "") }
 
 pub fn time_at(reply: Reply, field: Str) -> Moment {

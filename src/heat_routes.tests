@@ -303,8 +303,8 @@ test "a final heat refuses every change" {
 test "when a flag races with making the heat final, only one of them happens" {
   with_server(() => {
     heat = running_heat()
-    heat.score("Kai", ["5"])
     wait(20m)
+    expect heat.break_ties(["Kai", "Leo"]).status() == 200
     (flagged, finalized) = simulate(
       only: [],
       () => tasks.all(

@@ -72,6 +72,7 @@ fn set_up(name: Str) -> Customer {
 
   expect panel[0].mark(running.ride("Leo"), "7").status() == 200
   _ = running.flag("Leo")
+  _ = running.won_heat()
 
   expect organizer().post("/judges/{leaver.id}/token", "").status() == 200
 

@@ -3,7 +3,9 @@
 import tasks
 import server/scenarios { TestClient, power_loss, start }
 import server/two_worlds { Worlds }
-import ./contest { Judge, TestHeat, new_judge, organizer, refusal, running_heat, with_server }
+import ./contest {
+  Judge, TestHeat, new_judge, organizer, planned_heat, refusal, running_heat, with_server,
+}
 
 with scenarios
 
@@ -64,6 +66,11 @@ test "a mark is still hidden when only one more is to come" {
   two_worlds.run(
     with_server,
     worlds => {
+      // The search only tries the writes that it has seen to work.
+      spare = planned_heat()
+      expect organizer().post("{spare.won_heat().path}/finalize", "").status() == 200
+      expect organizer().delete(spare.path).status() == 204
+
       heat = running_heat()
       (ride, other_ride) = (heat.ride("Kai"), heat.ride("Kai"))
       (colleague, last) = (heat.panel[1], heat.panel[2])
