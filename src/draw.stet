@@ -97,6 +97,17 @@ pub fn check_unused(heats: Heats, id: Str, heat: Heat) {
 
 // Who each of the heat's qualifiers is, or none until their earlier heat is final.
 pub fn qualifier_names(heats: Heats, heat: Heat) -> List<Name?> {
+  claim result.size == heat.plan.qualifiers.size
+  claim if heat.period is none {
+    every at, wanted in heat.plan.qualifiers {
+      if result[at] is some(surfer) {
+        heats.row(wanted.heat) is some(earlier)
+          and earlier.is_final
+          and sole_holder(earlier, wanted.place) == surfer
+      }
+    }
+  }
+
   if heat.period is not none { return heat.qualified.map(surfer => some(surfer)) }
   heat.plan.qualifiers.map(qualifier => qualifier_name(heats, qualifier))
 }

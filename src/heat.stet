@@ -199,6 +199,19 @@ pub fn Heat.start(edit self, now: Moment, qualifiers: [Name?] = []) {
       and every at, surfer in qualifiers { surfer == @surfers()[@plan.surfers.size + at] }
   }
 
+  // It was planned. Now it has all of its minutes, and nothing has been judged.
+  claim if succeeds {
+    old @period is none
+      and @period is some(period)
+      and period.started_at == now
+      and period.ends_at == now + 1m * @plan.minutes
+      and @rides.is_empty()
+      and @flags.is_empty()
+      and not @is_final
+      and @tiebreak is none
+      and every at, surfer in @qualified { qualifiers[at] == surfer }
+  }
+
   @check_not_started()
   qualified = qualifiers.map(surfer => {
     surfer else fail error.conflict("An earlier heat isn't final.", code: "awaiting_qualifiers")
