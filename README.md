@@ -189,7 +189,7 @@ The rules:
   only tested: that it allows for a penalty which costs nothing yet, as when the surfer has one wave,
   and that the reply gives each surfer their own, for the lead and for the heat's `advancing`.
 - **Advancing.** A qualifier who joins a heat holds the place that its plan names, alone, in a heat
-  that's final. A heat has none of its qualifiers before it starts, and all of them from then on.
+  that's final. A heat has none of its qualifiers while it's planned, and all of them otherwise.
   That no place is taken twice is checked by the store on every change.
 - **The draw's checks.** A plan can take a place exactly when it exists, is free and isn't tied in a
   final heat. The draw stops a heat from being made final exactly when a place that advances or
@@ -231,12 +231,12 @@ The rules:
   differs with a sealed mark, and that a last mark which fails to save shows nobody the others.
 - That acknowledged marks survive crashes and disk faults, and that callers who act at once lose
   nothing, and that two officials who log a wave at once make one ride.
-- That of a reset and a first ride or flag just one succeeds, as does just one of a finalizing and a
-  resume or a reset.
+- That when a reset races with a first ride or flag, or a resume or a reset with finalizing, just one
+  of them succeeds.
 - That two voids which race with a ride's last mark show the same record.
 - That of two plans for one place only one is saved, and that a plan can't slip past the removal or
   the finalizing of the heat that it draws from.
 - That the whole server agrees with a plain model of the spec, for 2 to 8 surfers, a panel of 3 to
-  9, ties, needed scores and small draws, and that it handles the largest heat.
+  9, ties, the clock, needed scores and small draws, and that it handles the largest heat.
 
 How long a reply takes isn't checked for leaks, and the files in `DATA` aren't encrypted.
