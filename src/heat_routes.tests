@@ -53,6 +53,25 @@ test "a plan that can't be judged is refused" {
   })
 }
 
+test "a heat has 1 to 240 minutes, and a name of up to 80 characters" {
+  with_server(() => {
+    TestHeat { panel, head, .. } = planned_heat()
+    good = plan(panel, head)
+    for minutes in [1, 240] {
+      expect post_plan(good.replace(`"minutes":20`, "\"minutes\":{minutes}")).status() == 201
+    }
+
+    for minutes in [0, 241] {
+      refused = post_plan(good.replace(`"minutes":20`, "\"minutes\":{minutes}"))
+      expect refused.status() == 400 and refused.text_at("field") == "minutes"
+    }
+
+    expect post_plan(good.replace("Final", "é".repeat(80))).status() == 201
+    too_long = post_plan(good.replace("Final", "é".repeat(81)))
+    expect too_long.status() == 400 and too_long.text_at("field") == "name"
+  })
+}
+
 test "one surfer advances, unless the plan says more" {
   with_server(() => {
     TestHeat { path, panel, head } = planned_heat(surfer_count: 8, advancing: 7)
@@ -382,5 +401,39 @@ test "a new head judge takes over the rulings" {
     expect heat.set_head_judge(next).text_at("head_judge") == next.id
     expect refusal(heat.head.rule(flag, "upheld")) == "403 not_allowed"
     expect next.rule(flag, "upheld").status() == 200
+  })
+}
+
+test "a heat's judges can be changed before it starts" {
+  with_server(() => {
+    heat = planned_heat()
+    (spare, next) = (new_judge("Spare"), new_judge("Next"))
+    expect heat.substitute(heat.panel[1], spare).status() == 200
+    expect heat.set_head_judge(next).status() == 200
+    expect refusal(heat.send_start()) == "403 not_allowed"
+    expect next.client.post("{heat.path}/start", "").status() == 200
+    expect organizer().get(heat.ride("Kai")).json_at("awaiting")
+      == json.encode([heat.panel[0].id, spare.id, heat.panel[2].id])
+  })
+}
+
+test "a judge who is substituted can't flag, but the flag that they raised stands" {
+  with_server(() => {
+    heat = running_heat()
+    heat.score("Kai", ["8", "6"])
+    (flags, judge) = ("{heat.path}/flags", heat.panel[0])
+    too_long = judge.client.post(
+      flags,
+      json.object().put("surfer", "Kai").put("note", "x".repeat(201)).finish(),
+    )
+    expect too_long.status() == 400 and too_long.text_at("field") == "note"
+    longest = json.object().put("surfer", "Kai").put("note", "é".repeat(200)).finish()
+    expect judge.client.post(flags, longest).status() == 201
+
+    expect heat.substitute(judge, new_judge("Spare")).status() == 200
+    expect refusal(judge.client.post(flags, `{"surfer":"Kai"}`)) == "403 not_allowed"
+    upheld = heat.head.rule("{flags}/1", "upheld")
+    expect upheld.status() == 200 and upheld.text_at("raised_by") == judge.id
+    expect heat.standings() == "1 Kai 11.00, 2 Leo 0.00"
   })
 }

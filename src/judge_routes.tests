@@ -1,5 +1,5 @@
-import server/scenarios { anonymous, as_user, kill, start }
-import ./contest { new_judge, organizer, with_server }
+import server/scenarios { TestClient, anonymous, as_user, kill, start }
+import ./contest { new_judge, organizer, refusal, with_server }
 
 with scenarios
 
@@ -33,6 +33,22 @@ test "judges are listed in pages, without their tokens" {
   })
 }
 
+test "a page has 50 judges, unless its limit asks for 1 to 200" {
+  with_server(() => {
+    for number in 1..=51 { _ = new_judge("Judge {number}") }
+    first = organizer().get("/judges")
+    expect first.int_at("judges.size") == 50
+    last = organizer().get("/judges?from={first.text_at("next")}")
+    expect last.int_at("judges.size") == 1 and last.text_at("judges.0.name") == "Judge 51"
+    expect not last.body.contains(`"next"`)
+
+    expect organizer().get("/judges?limit=200").int_at("judges.size") == 51
+    for limit in [0, 201] {
+      expect organizer().get("/judges?limit={limit}").status() == 400
+    }
+  })
+}
+
 test "a replaced token stops working" {
   with_server(() => {
     (ann, bo) = (new_judge("Ann"), new_judge("Bo"))
@@ -40,6 +56,30 @@ test "a replaced token stops working" {
     expect organizer().post("/judges/nobody/token", "").status() == 404
     renewed = as_user("Ann").with_login(organizer().post("/judges/{ann.id}/token", ""))
     expect ann.client.get("/judges").status() == 401
+    expect renewed.get("/judges").status() == 200
+  })
+}
+
+// Sends the request twice with one key, and returns a client with the token from the first reply.
+fn token_of_retried(path: Str, body: Str, key: Str, status: Int) -> TestClient {
+  client = organizer().with_header("idempotency-key", key)
+  first = client.post(path, body)
+  expect first.status() == status
+
+  again = client.post(path, body)
+  expect refusal(again) == "409 already_done"
+  expect not again.contains(first.text_at("token")) and not again.body.contains(`"token"`)
+  as_user("Ann").with_login(first)
+}
+
+test "a retry of adding a judge or replacing a token gets no token, and changes nothing" {
+  with_server(() => {
+    ann = token_of_retried("/judges", `{"name":"Ann"}`, key: "add-ann", status: 201)
+    listed = ann.get("/judges")
+    expect listed.int_at("judges.size") == 1
+
+    path = "/judges/{listed.text_at("judges.0.id")}/token"
+    renewed = token_of_retried(path, "", key: "renew-ann", status: 200)
     expect renewed.get("/judges").status() == 200
   })
 }

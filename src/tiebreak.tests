@@ -74,3 +74,20 @@ test "an order doesn't decide a tie that a later ruling made" {
     expect heat.standings() == "1 Kai 14.00, 2 Leo 11.00"
   })
 }
+
+test "a new tie outdates an order even if it's for a place that neither advances nor is taken" {
+  with_server(() => {
+    heat = planned_heat().plan(["Kai", "Leo", "Mia"], [])
+    expect heat.send_start().status() == 200
+    for (surfer, mark) in [("Kai", "8"), ("Leo", "5"), ("Mia", "5")] { heat.score(surfer, [mark]) }
+    extra = heat.scored_ride("Leo", "1")
+    heat.stop()
+    expect heat.break_ties(["Mia", "Leo", "Kai"]).status() == 200
+    expect heat.head.void(extra).status() == 200
+    expect refusal(heat.finalize()) == "409 tiebreak_outdated"
+
+    expect heat.break_ties(["Mia", "Leo", "Kai"]).status() == 200
+    expect heat.finalize().status() == 200
+    expect heat.standings() == "1 Kai 8.00, 2 Mia 5.00, 3 Leo 5.00"
+  })
+}

@@ -82,6 +82,22 @@ test "a stop can be undone after the server's clock is set back" {
   })
 }
 
+test "a retry of a stop that has since been undone doesn't stop the heat again" {
+  with_server(() => {
+    heat = running_heat()
+    keyed = heat.head.client.with_header("idempotency-key", "first-stop")
+    stopped = keyed.post("{heat.path}/stop", "")
+    expect stopped.text_at("status") == "ended"
+    expect heat.resume().status() == 200
+
+    again = keyed.post("{heat.path}/stop", "")
+    expect again.status() == 200 and again.body == stopped.body
+    expect heat.shown("status") == `"running"`
+    expect heat.head.client.post("{heat.path}/stop", "").status() == 200
+    expect heat.shown("status") == `"ended"`
+  })
+}
+
 test "only the head judge can resume or reset a heat, and not once it's final" {
   (route, is_final) = (each("resume", "reset"), each(false, true))
   with_server(() => {
@@ -164,6 +180,22 @@ test "a reset makes a heat planned again, and it keeps its place in the draw" {
     b.score("Zed", ["4"])
     b.stop()
     expect b.finalize().status() == 200 and c.qualifiers() == "Zed"
+  })
+}
+
+test "removing a heat that was reset frees the place that it took" {
+  with_server(() => {
+    a = running_heat()
+    a.score("Kai", ["5"])
+    a.stop()
+    expect a.finalize().status() == 200
+    b = a.plan(["Zed"], [a.place(1)])
+    expect b.send_start().status() == 200
+    expect b.reset().status() == 200
+    expect organizer().delete(b.path).status() == 204
+
+    added = a.send_plan(["Ana"], [a.place(1)])
+    expect added.status() == 201 and added.text_at("qualifiers.0.surfer") == "Kai"
   })
 }
 
