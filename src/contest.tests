@@ -228,10 +228,10 @@ pub fn TestHeat.stop(self) { expect organizer().post("{@path}/stop", "").status(
 pub fn TestHeat.resume(self) -> Reply { @head.client.post("{@path}/resume", "") }
 pub fn TestHeat.reset(self) -> Reply { @head.client.post("{@path}/reset", "") }
 
-pub fn order_body(order: [Text]) -> Text { json.object().put("order", order).finish() }
+pub fn tiebreak_body(tiebreak: [Text]) -> Text { json.object().put("order", tiebreak).finish() }
 
-pub fn TestHeat.break_ties(self, order: [Text]) -> Reply {
-  @head.client.put("{@path}/tiebreak", order_body(order))
+pub fn TestHeat.break_ties(self, tiebreak: [Text]) -> Reply {
+  @head.client.put("{@path}/tiebreak", tiebreak_body(tiebreak))
 }
 
 // Another heat with the same judges, which Kai has won. It's ready to be made final.

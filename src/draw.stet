@@ -66,7 +66,7 @@ pub fn check_qualifiers(heats: Heats, qualifiers: [Qualifier]) {
 }
 
 // Fails if a shared place covers one that advances, or that a later heat takes from this one.
-pub fn check_ties(heats: Heats, id: Str, heat: Heat) {
+pub fn check_places_held_alone(heats: Heats, id: Str, heat: Heat) {
   claim succeeds == every place in 1..=heat.plan.size() {
     if place <= heat.plan.advancing or is_taken(heats, id, place) {
       sole_holder(heat, place) is not none

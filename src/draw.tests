@@ -1,7 +1,7 @@
 import json
 import tasks
 import server/scenarios { kill, start }
-import ./contest { TestHeat, new_judge, order_body, organizer, refusal, with_server }
+import ./contest { TestHeat, new_judge, tiebreak_body, organizer, refusal, with_server }
 
 with scenarios
 
@@ -167,16 +167,16 @@ test "a heat can't be final until a tie for a place that's taken is broken" {
     c = a.plan([], [a.place(1), a.place(3)])
     started_at = a.send_start().text_at("started_at")
     for (surfer, mark) in [("Kai", "8"), ("Leo", "5"), ("Mia", "5")] { a.score(surfer, [mark]) }
-    order: List<Text> = ["Noa", "Mia", "Leo", "Kai"]
-    expect refusal(a.break_ties(order)) == "409 not_ended"
+    tiebreak: List<Text> = ["Noa", "Mia", "Leo", "Kai"]
+    expect refusal(a.break_ties(tiebreak)) == "409 not_ended"
     expect refusal(a.finalize()) == "409 not_ended"
     a.stop()
     expect refusal(a.finalize()) == "409 tie_unresolved"
     expect a.shown("status") == `"ended"` and c.qualifiers() == "null, null"
 
-    expect organizer().put("{a.path}/tiebreak", order_body(order)).status() == 403
+    expect organizer().put("{a.path}/tiebreak", tiebreak_body(tiebreak)).status() == 403
     expect refusal(a.break_ties(["Mia", "Leo"])) == "400 bad_order"
-    expect a.break_ties(order).status() == 200
+    expect a.break_ties(tiebreak).status() == 200
     expect a.standings() == "1 Kai 8.00, 2 Mia 5.00, 3 Leo 5.00, 4 Noa 0.00"
     expect a.needs() == "Kai 0.00 0.00, Mia 3.01 0.00, Leo 3.01 0.01, Noa 8.00 5.00"
 
@@ -186,7 +186,7 @@ test "a heat can't be final until a tie for a place that's taken is broken" {
     expect a.standings() == "1 Kai 8.00, 2 Leo 6.00, 3 Mia 5.00, 4 Noa 0.00"
     expect a.finalize().status() == 200
     expect c.qualifiers() == "Kai, Mia"
-    expect refusal(a.break_ties(order)) == "409 heat_final"
+    expect refusal(a.break_ties(tiebreak)) == "409 heat_final"
   })
 }
 

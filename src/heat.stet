@@ -76,7 +76,7 @@ pub fn Flag.incident(self) -> Incident? {
   incident
 }
 
-// Two surfers whose waves leave them level.
+// Two surfers whom neither their totals nor the countback can split. ties.stet has the terms.
 pub data Tie { surfer: Name, rival: Name }
 
 // A heat is saved as one row, so it has quotas, far above what a real one needs.
@@ -94,8 +94,8 @@ pub type Heat {
   pub readonly rides: List<Ride> = [],
   pub readonly flags: List<Flag> = [],
   pub readonly is_final: Bool = false,
-  pub readonly tiebreak: List<Text>? = none,  // the head judge's order for surfers who are level
-  pub readonly ruled_ties: List<Tie> = [],    // who was level when that order was given
+  pub readonly tiebreak: List<Text>? = none,  // the head judge's order for tied surfers
+  pub readonly ruled_ties: List<Tie> = [],    // the ties that stood when it was given
 }
   // So removing a heat that hasn't started loses nobody's work.
   claim if @period is none { @rides.is_empty() and @flags.is_empty() and not @is_final }
@@ -128,13 +128,13 @@ pub type Heat {
   claim every flag in @flags { is_among(flag.surfer, @plan.surfers, @qualified) }
 
   // A tiebreak leaves nobody out.
-  claim if @tiebreak is some(order) {
+  claim if @tiebreak is some(names) {
     @period is not none
-      and @plan.surfers.all(surfer => order.has(surfer))
-      and @qualified.all(surfer => order.has(surfer))
+      and @plan.surfers.all(surfer => names.has(surfer))
+      and @qualified.all(surfer => names.has(surfer))
   }
 
-  // No tie counts as ruled on unless there's an order.
+  // No tie counts as ruled on unless there's a tiebreak.
   claim if @tiebreak is none { @ruled_ties.is_empty() }
 
 spec fn is_among(surfer: Str, named: [Name], qualified: [Name]) -> Bool {
@@ -263,7 +263,7 @@ pub fn Heat.stop(edit self, now: Moment) {
 pub fn Heat.resume(edit self) {
   claim succeeds == (not old @is_final and (old self).was_stopped())
 
-  // It has all of its minutes again and no order, and nothing else has changed.
+  // It has all of its minutes again and no tiebreak, and nothing else has changed.
   claim if succeeds {
     old @period is some(cut)
       and @period is some(full)
@@ -561,23 +561,21 @@ pub fn Heat.set_head_judge(edit self, judge: Str) {
 
 // ## The result
 
-// Records a surf-off or the seeding. `ties` says who is level now.
-pub fn Heat.set_tiebreak(edit self, order: [Text], ties: [Tie], now: Moment) {
+// Records a surf-off or the contest's seeding. `ties` are the ones that stand now.
+pub fn Heat.set_tiebreak(edit self, tiebreak: [Text], ties: [Tie], now: Moment) {
   claim succeeds
     == ((old self).status(now) is :ended
-      and order.size == (old self).surfers().size
-      and every surfer in (old self).surfers() { order.has(surfer) })
-  claim if succeeds {
-    self == Heat { ..old self, tiebreak: order, ruled_ties: ties }
-  }
+      and tiebreak.size == (old self).surfers().size
+      and every surfer in (old self).surfers() { tiebreak.has(surfer) })
+  claim if succeeds { self == Heat { ..old self, tiebreak, ruled_ties: ties } }
 
   @check_not_final()
   @check_ended(now)
-  if order.size != @surfers().size or not @surfers().all(surfer => order.has(surfer)) {
+  if tiebreak.size != @surfers().size or not @surfers().all(surfer => tiebreak.has(surfer)) {
     fail error.bad_request("The order has to name each surfer once.", code: "bad_order")
   }
 
-  @tiebreak = order
+  @tiebreak = tiebreak
   @ruled_ties = ties
 }
 

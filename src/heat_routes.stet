@@ -7,7 +7,7 @@ import ./access { change_heat }
 import ./draw
 import ./heat { Heat, Plan }
 import ./paging { Wanted }
-import ./standings { check_tiebreak, ties }
+import ./standings { check_tiebreak_is_current, ties }
 import ./state { database }
 import ./views { HeatView, StandingsView, heat_view, standings_view }
 
@@ -137,8 +137,8 @@ fn finalize_heat(caller: SignedIn<Text>, request: Request, id: Str) -> Response 
     heat = change_heat(edit state, tx, id, :run, it => it.finalize(tx.now))
 
     // If either of these fails, nothing is saved.
-    draw.check_ties(state.heats, id, heat)
-    check_tiebreak(heat)
+    draw.check_places_held_alone(state.heats, id, heat)
+    check_tiebreak_is_current(heat)
     http.json_of(200, standings_view(heat, tx.now))
   })
 }

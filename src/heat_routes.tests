@@ -1,7 +1,7 @@
 import tasks
 import server/scenarios { Reply, move_clock, wait }
 import ./contest {
-  Judge, TestHeat, new_judge, order_body, organizer, plan, planned_heat, refusal, running_heat,
+  Judge, TestHeat, new_judge, tiebreak_body, organizer, plan, planned_heat, refusal, running_heat,
   with_server,
 }
 
@@ -231,7 +231,7 @@ test "a surfer can need a 10, and no more" {
   })
 }
 
-test "the head judge's latest order splits surfers who are level" {
+test "the head judge's latest tiebreak splits surfers who are tied" {
   with_server(() => {
     heat = running_heat(surfer_count: 3)
     _ = heat.scored_ride("Kai", "8")
@@ -248,18 +248,18 @@ test "the head judge's latest order splits surfers who are level" {
   })
 }
 
-test "only the head judge gives an order, once the heat has ended, and it names each surfer once" {
+test "only the head judge gives a tiebreak, once the heat has ended, and it names each surfer once" {
   with_server(() => {
     expect refusal(planned_heat().break_ties(["Kai", "Leo"])) == "409 not_ended"
     heat = running_heat()
     expect refusal(heat.break_ties([])) == "409 not_ended"
     heat.stop()
     for client in [organizer(), heat.panel[0].client] {
-      expect refusal(client.put("{heat.path}/tiebreak", order_body(["Kai", "Leo"])))
+      expect refusal(client.put("{heat.path}/tiebreak", tiebreak_body(["Kai", "Leo"])))
         == "403 not_allowed"
     }
 
-    bad_orders: List<List<Text>> = [
+    bad_tiebreaks: List<List<Text>> = [
       [],
       ["Kai"],
       ["Kai", "Kai"],
@@ -267,7 +267,7 @@ test "only the head judge gives an order, once the heat has ended, and it names 
       ["Kai", "Leo", "Kai"],
       ["Kai", "Leo", "Zoe"],
     ]
-    for order in bad_orders { expect refusal(heat.break_ties(order)) == "400 bad_order" }
+    for tiebreak in bad_tiebreaks { expect refusal(heat.break_ties(tiebreak)) == "400 bad_order" }
     expect organizer().get(heat.path).json_at("tiebreak") == "null"
   })
 }

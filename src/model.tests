@@ -67,8 +67,8 @@ data Model {
   panel: List<Int>,
   rides: List<ModelRide> = [],
   flags: List<ModelFlag> = [],
-  order: List<Text> = [],
-  cards_at_order: List<Card> = [],  // what the head judge saw, on giving the order
+  tiebreak: List<Text> = [],
+  cards_at_tiebreak: List<Card> = [],  // what the head judge saw, on giving it
   is_stopped: Bool = false,
   is_out_of_time: Bool = false,
   is_final: Bool = false,
@@ -130,7 +130,7 @@ fn Card.total(self) -> Int { @wave(1) + @wave(2) - @penalty() }
 
 fn Model.cards(self) -> List<Card> { @surfers.map(surfer => @card(surfer)) }
 
-// How far ahead it is on whatever first splits the two, or 0 if they're level.
+// How far ahead it is on whatever first splits the two, or 0 if they're tied.
 fn Card.lead_over(self, other: Card) -> Int {
   if @total() != other.total() { return @total() - other.total() }
   for n in 1..=max(@scores.size, other.scores.size) {
@@ -143,7 +143,7 @@ fn Card.lead_over(self, other: Card) -> Int {
 fn Model.is_ahead(self, one: Card, other: Card) -> Bool {
   lead = one.lead_over(other)
   if lead != 0 { return lead > 0 }
-  first = @order.first_where(name => name == one.surfer or name == other.surfer)
+  first = @tiebreak.first_where(name => name == one.surfer or name == other.surfer)
   first == one.surfer and first != other.surfer
 }
 
@@ -192,10 +192,10 @@ fn Model.holdup(self) -> Text? {
     if ahead < @advancing and ahead + behind < cards.size - 1 { return "tie_unresolved" }
   }
 
-  for one in @cards_at_order {
-    for other in @cards_at_order {
-      is_level = @card(one.surfer).lead_over(@card(other.surfer)) == 0
-      if is_level and one.lead_over(other) != 0 { return "tiebreak_outdated" }
+  for one in @cards_at_tiebreak {
+    for other in @cards_at_tiebreak {
+      is_tied = @card(one.surfer).lead_over(@card(other.surfer)) == 0
+      if is_tied and one.lead_over(other) != 0 { return "tiebreak_outdated" }
     }
   }
 
@@ -219,10 +219,10 @@ fn Model.agrees(self, reply: Reply, is_allowed: Bool) -> Bool {
   false
 }
 
-fn Model.undo_stop_and_order(edit self) {
+fn Model.undo_stop_and_tiebreak(edit self) {
   @is_stopped = false
-  @order = []
-  @cards_at_order = []
+  @tiebreak = []
+  @cards_at_tiebreak = []
 }
 
 fn Model.take_step(edit self, step: Step) {
@@ -329,11 +329,11 @@ fn Model.take_step(edit self, step: Step) {
     :stop => if @agrees(organizer().post("{@heat.path}/stop", ""), not @has_ended()) {
       @is_stopped = true
     }
-    :resume => if @agrees(@heat.resume(), @is_stopped) { @undo_stop_and_order() }
+    :resume => if @agrees(@heat.resume(), @is_stopped) { @undo_stop_and_tiebreak() }
     :reset => if @agrees(@heat.reset(), @rides.is_empty() and @flags.is_empty()) {
       expect @heat.send_start().is_time_near("ends_at", 20m)
       wait(1m)
-      @undo_stop_and_order()
+      @undo_stop_and_tiebreak()
       @is_out_of_time = false
     }
     :run_out => {
@@ -341,13 +341,13 @@ fn Model.take_step(edit self, step: Step) {
       @is_out_of_time = true
     }
     :break_ties(keys) => {
-      order = List
+      tiebreak = List
         .filled_by(@surfers.size, at => (keys[at], @surfers[at]))
         .sorted()
         .map(((_, name)) => name)
-      if @agrees(@heat.break_ties(order), @has_ended()) {
-        @order = order
-        @cards_at_order = @cards()
+      if @agrees(@heat.break_ties(tiebreak), @has_ended()) {
+        @tiebreak = tiebreak
+        @cards_at_tiebreak = @cards()
       }
     }
     :finalize => {
@@ -372,7 +372,8 @@ fn Model.compare(self) {
   expect heat.text_at("status")
     == if @is_final { "final" } else if @has_ended() { "ended" } else { "running" }
   expect (time_at(heat, "ends_at") == time_at(heat, "started_at") + 20m) == not @is_stopped
-  expect heat.json_at("tiebreak") == if @order.is_empty() { "null" } else { json.encode(@order) }
+  expect heat.json_at("tiebreak")
+    == if @tiebreak.is_empty() { "null" } else { json.encode(@tiebreak) }
 
   rides = organizer().get("{@heat.path}/rides")
   expect rides.int_at("rides.size") == @rides.size
@@ -528,7 +529,7 @@ fn Model.take_turns(edit self, turns: [Turn]) {
   }
 }
 
-test "an order makes a heat final just if it splits only those who were level when it was given" (
+test "a tiebreak makes a heat final just if it splits only those who were tied when it was given" (
   before: Turns,
   keys: [Surfer; 8],
   after: Turns,
@@ -550,7 +551,7 @@ test "an order makes a heat final just if it splits only those who were level wh
   })
 }
 
-test "each step of the tiebreak decides a place, and level surfers keep the plan's order"
+test "each step of the countback decides a place, and tied surfers keep the plan's order"
     with scenarios {
   with_server(() => {
     var model = Model(surfer_count: 8, panel_size: 3, percent: 50)

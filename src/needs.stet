@@ -5,7 +5,13 @@ part of standings
 const score_count = 1001
 
 // All that goes into a surfer's showing, so that the heat is read once for all the scores tried.
-pub data Form { surfer: Text, scores: List<Mark>, incidents: Size, percent: Percent, seed: Size }
+pub data Form {
+  surfer: Text,
+  scores: List<Mark>,
+  incidents: Size,
+  percent: Percent,
+  tiebreak_rank: Size,
+}
 
 pub fn form_of(heat: Heat, surfer: Str) -> Form {
   claim result.surfer == surfer and result.so_far() == showing_of(heat, surfer)
@@ -15,23 +21,23 @@ pub fn form_of(heat: Heat, surfer: Str) -> Form {
     scores: wave_scores(heat, surfer),
     incidents: heat.incidents(surfer).size,
     percent: heat.plan.penalty_percent,
-    seed: seed_of(heat, surfer),
+    tiebreak_rank: tiebreak_rank_of(heat, surfer),
   }
 }
 
 spec fn Form.so_far(self) -> Showing {
-  Showing { tally: tally(@scores, @incidents, @percent), seed: @seed }
+  Showing { tally: tally(@scores, @incidents, @percent), tiebreak_rank: @tiebreak_rank }
 }
 
 // What the showing would be after one more wave.
 fn Form.after(self, score: Mark) -> Showing {
   claim result == Form { ..self, scores: @scores + [score] }.so_far()
 
-  Showing { tally: tally(@scores + [score], @incidents, @percent), seed: @seed }
+  Showing { tally: tally(@scores + [score], @incidents, @percent), tiebreak_rank: @tiebreak_rank }
 }
 
 // The lowest score on one more wave that would leave fewer than `line` others in the standings
-// ahead of the surfer or level with them, or none if a 10 isn't enough.
+// ahead of the surfer or sharing their place, or none if a 10 isn't enough.
 pub fn needed_score(form: Form, rows: [Standing], line: Int) -> Mark? {
   proved require every row in rows { is_descending(row.showing.tally.other_waves) }
 
@@ -92,7 +98,7 @@ fn count_rivals(rows: [Standing], surfer: Str, own: Showing) -> Int {
   rows.count(row => row.surfer != surfer and not beats(own, row.showing))
 }
 
-// How many others are ahead of a surfer who has this showing, or level with them.
+// How many others are ahead of a surfer who has this showing, or would share their place.
 spec fn rivals_left(rows: [Standing], surfer: Str, own: Showing) -> Int {
   rows.count(row => row.surfer != surfer and not is_ahead(own, row.showing))
 }

@@ -9,8 +9,8 @@ import ./scoring {
   Mark, Percent, Points, Tally, are_other_waves, is_descending, is_nth_best, tally,
 }
 
-// All that decides a surfer's place. `seed` is where the head judge's order has them, from 0.
-pub data Showing { tally: Tally, seed: Size }
+// All that decides a surfer's place. `tiebreak_rank` is where the tiebreak has them, from 0.
+pub data Showing { tally: Tally, tiebreak_rank: Size }
 
 pub data Standing { place: Int, surfer: Name, showing: Showing }
 
@@ -24,10 +24,10 @@ pub fn standings(heat: Heat) -> List<Standing> {
   claim every row in result { row.showing == showing_of(heat, row.surfer) }
   claim every row in result { is_descending(row.showing.tally.other_waves) }
 
-  // It takes an order to seed one surfer ahead of another.
+  // It takes a tiebreak to rank one surfer ahead of another.
   claim every one in result {
     every other in result {
-      if one.showing.seed != other.showing.seed {
+      if one.showing.tiebreak_rank != other.showing.tiebreak_rank {
         heat.tiebreak is not none and one.surfer != other.surfer
       }
     }
@@ -87,7 +87,8 @@ pub fn standings(heat: Heat) -> List<Standing> {
 // The surfer who has this place to themselves. It's none if a shared place covers it.
 pub fn sole_holder(heat: Heat, wanted: Int) -> Name? {
   spec rows = standings(heat)
-  claim (result is not none) == (1 <= wanted <= rows.size and not is_covered_by_tie(rows, wanted))
+  claim (result is not none)
+    == (1 <= wanted <= rows.size and not is_covered_by_shared_place(rows, wanted))
   claim if result is some(surfer) {
     rows.count(row => row.place == wanted) == 1
       and any row in rows { row.place == wanted and row.surfer == surfer }
@@ -99,7 +100,7 @@ pub fn sole_holder(heat: Heat, wanted: Int) -> Name? {
 }
 
 // Two surfers in second cover 2 and 3.
-spec fn is_covered_by_tie(rows: [Standing], wanted: Int) -> Bool {
+spec fn is_covered_by_shared_place(rows: [Standing], wanted: Int) -> Bool {
   any row in rows {
     sharers = rows.count(other => other.place == row.place)
     sharers > 1 and row.place <= wanted < row.place + sharers
@@ -107,15 +108,15 @@ spec fn is_covered_by_tie(rows: [Standing], wanted: Int) -> Bool {
 }
 
 fn showing_of(heat: Heat, surfer: Str) -> Showing {
-  Showing { tally: tally_of(heat, surfer), seed: seed_of(heat, surfer) }
+  Showing { tally: tally_of(heat, surfer), tiebreak_rank: tiebreak_rank_of(heat, surfer) }
 }
 
-// Until the head judge gives an order, everyone has the same seed.
-fn seed_of(heat: Heat, surfer: Str) -> Size {
+// Until the head judge gives a tiebreak, everyone has the same rank.
+fn tiebreak_rank_of(heat: Heat, surfer: Str) -> Size {
   claim if heat.tiebreak is some(names) { names[result] == surfer } else { result == 0 }
 
-  order = heat.tiebreak else return 0
-  order.find_where(name => name == surfer) else panic("a tiebreak names every surfer")
+  tiebreak = heat.tiebreak else return 0
+  tiebreak.find_where(name => name == surfer) else panic("a tiebreak names every surfer")
 }
 
 // A ride counts for nothing until it's scored, and nor does a flag until it's upheld.
@@ -195,10 +196,10 @@ spec fn is_listed_before(heat: Heat, one: Str, other: Str) -> Bool {
   }
 }
 
-// The seeds only split surfers whose waves leave them level.
+// The tiebreak only splits surfers who are tied.
 spec fn is_ahead(one: Showing, other: Showing) -> Bool {
   is_ahead_on_waves(one.tally, other.tally)
-    or (not is_ahead_on_waves(other.tally, one.tally) and one.seed < other.seed)
+    or (not is_ahead_on_waves(other.tally, one.tally) and one.tiebreak_rank < other.tiebreak_rank)
 }
 
 // The higher total is ahead. If they're equal it's the better best wave, and then the better wave
@@ -232,7 +233,7 @@ fn beats(one: Showing, other: Showing) -> Bool {
     result == is_ahead(one, other)
   }
 
-  if one.seed < other.seed {
+  if one.tiebreak_rank < other.tiebreak_rank {
     not outscores(other.tally, one.tally)
   } else {
     outscores(one.tally, other.tally)
@@ -244,10 +245,10 @@ fn outscores(one: Tally, other: Tally) -> Bool {
     result == is_ahead_on_waves(one, other)
   }
 
-  proof tiebreak_is_by_rank(one, other)
-  if one.total != other.total { one.total > other.total } else { tiebreak(one) > tiebreak(other) }
+  proof countback_is_by_rank(one, other)
+  if one.total != other.total { one.total > other.total } else { countback(one) > countback(other) }
 }
 
-// Equal totals are split by the best wave, then the third best, the fourth and so on. The second
-// has had its say in the total. A wave of 0 is no better than none.
-fn tiebreak(own: Tally) -> List<Mark> { [own.best] + own.other_waves.filter(score => score > 0) }
+// The waves that split equal totals: the best, then the third best, the fourth and so on. The
+// second has had its say in the total. A wave of 0 is no better than none.
+fn countback(own: Tally) -> List<Mark> { [own.best] + own.other_waves.filter(score => score > 0) }

@@ -1,8 +1,8 @@
 // Returns the places of surfers who have these scores.
-fn places(field: List<List<Mark>>, seeds: [Size] = []) -> List<Int> {
+fn places(field: List<List<Mark>>, tiebreak_ranks: [Size] = []) -> List<Int> {
   showings = List.filled_by(field.size, at => Showing {
     tally: tally(field[at], 0, 50),
-    seed: seeds.get(at) else 0,
+    tiebreak_rank: tiebreak_ranks.get(at) else 0,
   })
 
   showings.map(own => place(own, showings))
@@ -28,7 +28,7 @@ test "a wave that was penalized doesn't win a tie" {
   expect outscores(tally([8, 3, 1], 0, 50), tally([8, 6], 1, 50))
 }
 
-test "the seeds split only surfers who are level on every wave" {
-  expect places([[6, 4], [1], [4, 6, 0]], seeds: [2, 0, 1]) == [2, 3, 1]
-  expect places([[6, 4, 2], [6, 4, 2, 0.1]], seeds: [0, 1]) == [2, 1]
+test "the tiebreak splits only surfers who are tied on every wave" {
+  expect places([[6, 4], [1], [4, 6, 0]], tiebreak_ranks: [2, 0, 1]) == [2, 3, 1]
+  expect places([[6, 4, 2], [6, 4, 2, 0.1]], tiebreak_ranks: [0, 1]) == [2, 1]
 }

@@ -1,13 +1,13 @@
 // The steps of the standings' proofs. None of this runs.
 part of standings
 
-// ## Tiebreaks
+// ## The countback
 
-proof fn tiebreak_is_by_rank(one: Tally, other: Tally) {
+proof fn countback_is_by_rank(one: Tally, other: Tally) {
   claim if is_descending(one.other_waves)
       and is_descending(other.other_waves)
       and one.total == other.total {
-    (tiebreak(one) > tiebreak(other)) == is_ahead_on_waves(one, other)
+    (countback(one) > countback(other)) == is_ahead_on_waves(one, other)
   }
 
   if is_descending(one.other_waves)
@@ -148,7 +148,7 @@ proof fn place_reaches(rows: [Standing], last: Int) {
 proof fn held_or_covered(rows: [Standing], wanted: Int) {
   require is_numbered(rows)
   claim (rows.count(row => row.place == wanted) == 1)
-    == (1 <= wanted <= rows.size and not is_covered_by_tie(rows, wanted))
+    == (1 <= wanted <= rows.size and not is_covered_by_shared_place(rows, wanted))
 
   prove every row in rows {
     every lower in rows {

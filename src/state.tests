@@ -18,8 +18,8 @@ fn tx_for(user_id: Str) -> Tx {
 // has marked the second, the third is void, and the fourth awaits only Cy. Heat "next" hasn't
 // started, "over" has ended, "cut" was stopped at a time that the clock has since been set back
 // from, and "done" is final. So is "won", where Leo beat Kai. Heat "waits" takes second place in
-// "won". Heat "outdated" has ended in a tie, with an order from when nobody was level. Heat
-// "split" has an order for its tie.
+// "won". Heat "outdated" has ended in a tie, with a tiebreak from when nobody was tied. Heat
+// "split" has a tiebreak for its tie.
 fn sample_state(mark: Mark = 5) -> State {
   now = Moment.epoch()
   var state = State {}
@@ -187,16 +187,16 @@ test "only the head judge resets a heat, and never one that's final or has a rid
   expect broken_by_resetting("hal", "live") == "a ride is never dropped or rewritten"
 }
 
-test "a heat can't be resumed with an order" {
+test "a heat can't be resumed with a tiebreak" {
   broken = broken_by("hal", state => {
     _ = state.heats.update("cut", heat => {
-      level = ties(heat)
+      tied = ties(heat)
       heat.resume()
-      heat.set_tiebreak(["Leo", "Kai"], level, Moment.epoch() + 1h)
+      heat.set_tiebreak(["Leo", "Kai"], tied, Moment.epoch() + 1h)
     })
   })
 
-  expect broken == "an undo withdraws the heat's order"
+  expect broken == "an undo withdraws the heat's tiebreak"
 }
 
 test "only its judge changes a mark, and only while the ride is open" {
@@ -405,31 +405,34 @@ test "only the head judge breaks ties, and only once the heat has ended" {
     }
 }
 
-test "an order can't be saved with a tie left out or made up, and only its head judge renews it" {
-  (order, now) = (["Leo", "Kai"].map(name => Text(name)), Moment.epoch())
+test "a tiebreak can't be saved with a tie left out or made up, and only its head judge renews it" {
+  (tiebreak, now) = (["Leo", "Kai"].map(name => Text(name)), Moment.epoch())
   made_up = Tie { surfer: "Kai", rival: "Max" }
   broken = [
     broken_by("hal", state => {
-      _ = state.heats.update("over", heat => heat.set_tiebreak(order, [], now))
+      _ = state.heats.update("over", heat => heat.set_tiebreak(tiebreak, [], now))
     }),
     broken_by("hal", state => {
-      _ = state.heats.update("over", heat => heat.set_tiebreak(order, ties(heat) + [made_up], now))
+      _ = state.heats.update(
+        "over",
+        heat => heat.set_tiebreak(tiebreak, ties(heat) + [made_up], now),
+      )
     }),
   ]
 
   for rule in broken {
-    expect rule == "an order is saved with just the ties that stood when it was given"
+    expect rule == "a tiebreak is saved with just the ties that stood when it was given"
   }
 
   expect broken_by("olga", state => {
-    _ = state.heats.update("outdated", heat => heat.set_tiebreak(order, ties(heat), now))
+    _ = state.heats.update("outdated", heat => heat.set_tiebreak(tiebreak, ties(heat), now))
   }) == "only a heat's head judge breaks its ties, once it has ended"
 }
 
-test "a heat can't be made final on an order that wasn't given for its tie" {
+test "a heat can't be made final on a tiebreak that wasn't given for its tie" {
   expect broken_by("hal", state => {
     _ = state.heats.update("outdated", heat => heat.finalize(Moment.epoch()))
-  }) == "an order decides a final place only in a tie that it was given for"
+  }) == "a tiebreak decides a final place only in a tie that it was given for"
 }
 
 test "a heat can't be made final without a winner" {

@@ -1,4 +1,4 @@
-// An order decides a final place only between surfers who were level when it was given.
+// A tiebreak decides a final place only between surfers who were tied when it was given.
 import json
 import server/scenarios { kill, start }
 import ./contest { TestHeat, organizer, planned_heat, refusal, running_heat, with_server }
@@ -6,7 +6,7 @@ import ./contest { TestHeat, organizer, planned_heat, refusal, running_heat, wit
 with scenarios
 
 // Runs a scene with two heats, of which the second takes the first's top two places. In the first,
-// Kai and Leo had 5.00 and Max 8.00 when the order was given, and Max's 3 has since been voided.
+// Kai and Leo had 5.00 and Max 8.00 when the tiebreak was given, and Max's 3 has since been voided.
 fn with_new_tie(scene: fn(TestHeat, TestHeat)) {
   with_server(() => {
     a = planned_heat().plan(["Kai", "Leo", "Max"], [])
@@ -22,7 +22,7 @@ fn with_new_tie(scene: fn(TestHeat, TestHeat)) {
   })
 }
 
-test "an order shows in the standings for a new tie, but can't make the heat final" {
+test "a tiebreak shows in the standings for a new tie, but can't make the heat final" {
   with_new_tie((a, b) => {
     expect a.standings() == "1 Kai 5.00, 2 Leo 5.00, 3 Max 5.00"
     expect a.needs() == "Kai 0.00 0.00, Leo 0.01 0.01, Max 0.01 0.01"
@@ -34,18 +34,18 @@ test "an order shows in the standings for a new tie, but can't make the heat fin
   })
 }
 
-test "giving the order again, changed or not, rules on the new tie" {
-  order: List<Text> = each(["Max", "Kai", "Leo"], ["Kai", "Leo", "Max"])
+test "giving the tiebreak again, changed or not, rules on the new tie" {
+  tiebreak: List<Text> = each(["Max", "Kai", "Leo"], ["Kai", "Leo", "Max"])
   with_new_tie((a, b) => {
-    expect a.break_ties(order).status() == 200
+    expect a.break_ties(tiebreak).status() == 200
     kill()
     start([])
     expect a.finalize().status() == 200
-    expect b.qualifiers() == order[..2].join(", ")
+    expect b.qualifiers() == tiebreak[..2].join(", ")
   })
 }
 
-test "an order stands once the new tie has gone, and an open ride is refused before it" {
+test "a tiebreak stands once the new tie has gone, and an open ride is refused before it" {
   with_new_tie((a, b) => {
     caught_at = organizer().get("{a.path}/rides/4").text_at("caught_at")
     again = json.object().put("surfer", "Max").put("caught_at", caught_at).put("another_wave", true)
@@ -57,7 +57,7 @@ test "an order stands once the new tie has gone, and an open ride is refused bef
   })
 }
 
-test "an order doesn't decide a tie that a later ruling made" {
+test "a tiebreak doesn't decide a tie that a later ruling made" {
   with_server(() => {
     heat = running_heat()
     heat.score("Kai", ["8", "6"])
@@ -75,7 +75,7 @@ test "an order doesn't decide a tie that a later ruling made" {
   })
 }
 
-test "a new tie outdates an order even if it's for a place that neither advances nor is taken" {
+test "a new tie outdates a tiebreak even if it's for a place that neither advances nor is taken" {
   with_server(() => {
     heat = planned_heat().plan(["Kai", "Leo", "Mia"], [])
     expect heat.send_start().status() == 200

@@ -1,7 +1,12 @@
-// Which surfers are level, and whether the head judge has ruled on them.
+// Which surfers are tied, and whether the head judge has ruled on them. The code uses four terms:
+// - The *countback* splits equal totals by the surfers' single waves.
+// - A *tie* is two surfers whom neither their totals nor the countback can split.
+// - The *tiebreak* is the head judge's order of the surfers, which splits the ties. It doesn't
+//   remove them, so `ties` gives the same with it as without.
+// - A *shared place* is what a tie comes to while there's no tiebreak. Any other is *held alone*.
 part of standings
 
-// Each two surfers whose waves leave them level, both ways round, whatever the order says.
+// Each tie is listed both ways round.
 pub fn ties(heat: Heat) -> List<Tie> {
   spec shown = standings(heat)
   claim every tie in result {
@@ -48,12 +53,12 @@ fn ties_of(one: Standing, rows: [Standing]) -> List<Tie> {
     if are_tied(one, other) { result.has(tie_of(one, other)) }
   }
 
-  rows.filter(other => is_level(one, other)).map(other => tie_of(one, other))
+  rows.filter(other => is_tie(one, other)).map(other => tie_of(one, other))
 }
 
 fn tie_of(one: Standing, other: Standing) -> Tie { Tie { surfer: one.surfer, rival: other.surfer } }
 
-fn is_level(one: Standing, other: Standing) -> Bool {
+fn is_tie(one: Standing, other: Standing) -> Bool {
   claim if is_descending(one.showing.tally.other_waves)
       and is_descending(other.showing.tally.other_waves) {
     result == are_tied(one, other)
@@ -69,8 +74,8 @@ spec fn are_tied(one: Standing, other: Standing) -> Bool {
     and not (is_ahead_on_waves(first, second) or is_ahead_on_waves(second, first))
 }
 
-// Fails if the head judge's order splits two surfers who weren't level when it was given.
-pub fn check_tiebreak(heat: Heat) {
+// Fails if the tiebreak splits two surfers who weren't tied when it was given.
+pub fn check_tiebreak_is_current(heat: Heat) {
   claim succeeds == (heat.tiebreak is none or every tie in ties(heat) { heat.ruled_ties.has(tie) })
 
   // Nobody is placed below a surfer who didn't beat them, unless the head judge ruled on that tie.

@@ -8,7 +8,7 @@ import ./contest {
 
 with scenarios
 
-test "a resume undoes a stop and withdraws the order, and a wave from in between can be logged" {
+test "a resume undoes a stop and withdraws the tiebreak, and a wave from in between can be logged" {
   with_server(() => {
     heat = planned_heat()
     expect refusal(heat.resume()) == "409 not_stopped"
@@ -59,7 +59,7 @@ test "a heat that's resumed after its time has passed has ended, at its original
   })
 }
 
-test "a heat whose time ran out has no stop to undo, and keeps its order" {
+test "a heat whose time ran out has no stop to undo, and keeps its tiebreak" {
   with_server(() => {
     heat = running_heat()
     wait(20m)
@@ -213,7 +213,7 @@ test "a heat that's reset while it runs keeps its present judges, and can then b
   })
 }
 
-test "a reset withdraws an order, even if the clock was set back and the heat runs again" {
+test "a reset withdraws a tiebreak, even if the clock was set back and the heat runs again" {
   (step, status) = each((0m, "ended"), (5m, "running"))
   with_server(() => {
     heat = running_heat()

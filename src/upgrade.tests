@@ -15,7 +15,7 @@ const data_v2 = embed "../test/data_v2/"
 // has a 5. The first is final, and the second has ended.
 const data_v3 = embed "../test/data_v3/"
 
-// From before an order kept its ties. Each test says what its heats have.
+// From before a tiebreak kept its ties. Each test says what its heats have.
 const data_v4 = embed "../test/data_v4/"
 
 fn with_old_data(old_data: [(Str, [u8])], scene: fn()) {
@@ -132,8 +132,8 @@ test "voiding an old void ride adds nothing to it, and an old scored one keeps i
   })
 }
 
-// Kai and Leo each have a 5, and the order is Leo, Kai. One heat was stopped, and one is final.
-test "an old order still shows, but has to be given again unless its heat is final" {
+// Kai and Leo each have a 5, and the tiebreak is Leo, Kai. One heat was stopped, and one is final.
+test "an old tiebreak still shows, but has to be given again unless its heat is final" {
   with_old_data(data_v4, () => {
     stopped = saved_heat(1)
     expect stopped.standings() == "1 Leo 5.00, 2 Kai 5.00"
@@ -147,8 +147,8 @@ test "an old order still shows, but has to be given again unless its heat is fin
   })
 }
 
-// Kai has a 6 and Leo a 5, and the order is Leo, Kai.
-test "an old order that splits nobody doesn't hold up its heat" {
+// Kai has a 6 and Leo a 5, and the tiebreak is Leo, Kai.
+test "an old tiebreak that splits nobody doesn't hold up its heat" {
   with_old_data(data_v4, () => {
     heat = saved_heat(2)
     expect heat.finalize().status() == 200
