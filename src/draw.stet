@@ -23,7 +23,7 @@ pub HeatIndexes is store.Indexes<Text, Heat> {
 
 pub type Heats = store.Table<Text, Heat, store.InMemory, HeatIndexes>
 
-fn is_taken(heats: Heats, id: Str, place: Int) -> Bool {
+pub fn is_taken(heats: Heats, id: Str, place: Int) -> Bool {
   claim result == any later_id: Text {
     heats.row(later_id) is some(later) and any qualifier in later.plan.qualifiers {
       qualifier.heat == id and qualifier.place == place

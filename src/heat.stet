@@ -128,10 +128,10 @@ pub type Heat {
   claim every flag in @flags { is_among(flag.surfer, @plan.surfers, @qualified) }
 
   // A tiebreak leaves nobody out.
-  claim if @tiebreak is some(names) {
+  claim if @tiebreak is some(order) {
     @period is not none
-      and @plan.surfers.all(surfer => names.has(surfer))
-      and @qualified.all(surfer => names.has(surfer))
+      and @plan.surfers.all(surfer => order.has(surfer))
+      and @qualified.all(surfer => order.has(surfer))
   }
 
   // No tie counts as ruled on unless there's a tiebreak.
@@ -179,7 +179,7 @@ pub fn Heat.status(self, now: Moment) -> Status {
 }
 
 // This doesn't ask the clock, which may have been set back since.
-fn Heat.was_stopped(self) -> Bool {
+pub fn Heat.was_stopped(self) -> Bool {
   @period is some(period) and period.ends_at < period.started_at + 1m * @plan.minutes
 }
 
@@ -584,35 +584,25 @@ fn Heat.withdraw_tiebreak(edit self) {
   @ruled_ties = []
 }
 
-pub fn Heat.finalize(edit self, now: Moment) {
-  claim succeeds
-    == (not old @is_final
-      and old @period is some(period)
-      and (now >= period.ends_at or (old self).was_stopped())
-      and (old @rides).all(ride => ride.judging is not :open(_))
-      and (old @flags).all(flag => flag.ruling is not :pending))
-  claim if succeeds { self == Heat { ..old self, is_final: true } }
-
-  @check_not_final()
-  @check_ended(now)
-  if @rides.find_where(ride => ride.judging is :open(_)) is some(at) {
-    fail error.conflict("Ride {at + 1} awaits a mark.", code: "marks_outstanding")
-  }
-
-  if @flags.find_where(flag => flag.ruling is :pending) is some(at) {
-    fail error.conflict("Flag {at + 1} awaits a ruling.", code: "rulings_outstanding")
-  }
+// The last step of `finalizing.finalize`, which has the conditions.
+pub fn Heat.set_final(edit self) {
+  proved require @period is not none
+  proved require every ride in @rides { ride.judging is not :open(_) }
+  proved require every flag in @flags { flag.ruling is not :pending }
+  claim self == (old self).as_final()
 
   @is_final = true
 }
 
-fn Heat.check_ended(self, now: Moment) {
+pub spec fn Heat.as_final(self) -> Heat { Heat { ..self, is_final: true } }
+
+pub fn Heat.check_ended(self, now: Moment) {
   if @status(now) is not :ended {
     fail error.conflict("The heat hasn't ended.", code: "not_ended")
   }
 }
 
-fn Heat.check_not_final(self) {
+pub fn Heat.check_not_final(self) {
   if @is_final {
     fail error.conflict("The heat is final.", code: "heat_final")
   }

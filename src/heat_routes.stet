@@ -3,11 +3,12 @@ import error
 import json { Json }
 import server/http { Request, Response, SignedIn, Staff }
 import server/verbs { Verbs }
-import ./access { change_heat }
+import ./access { change_heat, heat_to_change }
 import ./draw
+import ./finalizing { finalize }
 import ./heat { Heat, Plan }
 import ./paging { Wanted }
-import ./standings { check_tiebreak_is_current, ties }
+import ./standings { ties }
 import ./state { database }
 import ./views { HeatView, StandingsView, heat_view, standings_view }
 
@@ -134,11 +135,9 @@ fn set_tiebreak(caller: SignedIn<Text>, request: Request, id: Str, new: NewTiebr
 
 fn finalize_heat(caller: SignedIn<Text>, request: Request, id: Str) -> Response {
   database.write(request, caller, (state, tx) => {
-    heat = change_heat(edit state, tx, id, :run, it => it.finalize(tx.now))
-
-    // If either of these fails, nothing is saved.
-    draw.check_places_held_alone(state.heats, id, heat)
-    check_tiebreak_is_current(heat)
+    var heat = heat_to_change(state, tx, id, :run)
+    finalize(edit heat, id, state.heats, tx.now)
+    state.heats.put(id, heat)
     http.json_of(200, standings_view(heat, tx.now))
   })
 }

@@ -41,11 +41,11 @@ fn sample_state(mark: Mark = 5) -> State {
   cut.stop(now + 5m)
   state.heats.put("cut", cut)
   var done = copy over
-  done.finalize(now)
+  done.set_final()
   var won = copy over
   won.set_tiebreak(["Leo", "Kai"], ties(over), now)
   state.heats.put("split", won)
-  won.finalize(now)
+  won.set_final()
   state.heats.put("won", won)
   state.heats.put("waits", drawn_from([("won", 2)]))
   var outdated = copy over
@@ -127,7 +127,7 @@ test "only an official stops a heat, logs a ride or makes it final" {
     broken_by(user_id, state => {
       _ = state.heats.update("live", heat => heat.add_ride("Leo", now, now))
     }),
-    broken_by(user_id, state => { _ = state.heats.update("split", heat => heat.finalize(now)) }),
+    broken_by(user_id, state => { _ = state.heats.update("split", heat => heat.set_final()) }),
   ]
 
   for rule in broken {
@@ -430,15 +430,13 @@ test "a tiebreak can't be saved with a tie left out or made up, and only its hea
 }
 
 test "a heat can't be made final on a tiebreak that wasn't given for its tie" {
-  expect broken_by("hal", state => {
-    _ = state.heats.update("outdated", heat => heat.finalize(Moment.epoch()))
-  }) == "a tiebreak decides a final place only in a tie that it was given for"
+  expect broken_by("hal", state => { _ = state.heats.update("outdated", heat => heat.set_final()) })
+    == "a tiebreak decides a final place only in a tie that it was given for"
 }
 
 test "a heat can't be made final without a winner" {
-  expect broken_by("hal", state => {
-    _ = state.heats.update("over", heat => heat.finalize(Moment.epoch()))
-  }) == "a heat isn't made final until each place that advances is held alone"
+  expect broken_by("hal", state => { _ = state.heats.update("over", heat => heat.set_final()) })
+    == "a heat isn't made final until each place that advances is held alone"
 }
 
 test "a final heat can't even be removed" {
@@ -450,7 +448,7 @@ test "a heat can't be final while its clock runs" {
   broken = broken_by("olga", state => {
     _ = state.heats.update("next", heat => {
       heat.start(now)
-      heat.finalize(now + 20m)
+      heat.set_final()
     })
   })
 
