@@ -1,5 +1,5 @@
 // One heat, and the ways in which it can change. It knows nothing of callers or of the store.
-part heat_v1
+part heat_plan, heat_clock, heat_v1
 
 import error
 import json { Json }
@@ -7,54 +7,6 @@ import server/store
 import ./names { Name, surfer_key }
 import ./ride { Reason, Ride, Seat, is_judged_by }
 import ./scoring { Mark, Percent, max_panel, min_panel }
-
-pub type Surfers = List<Name> where it.size <= 8, "must have 2 to 8 surfers"
-type HeatSize = Int where 2 <= it <= 8
-
-// Whoever has this place in an earlier heat, once that's final.
-pub data Qualifier { heat: Text, place: Int }
-
-// Judges' ids.
-pub type Panel = List<Text> where min_panel <= it.size <= max_panel, "must have 3 to 9 judges"
-
-pub type Minutes = Int where 1 <= it <= 240
-
-// What the organizer decides. The head judge may have a seat on the panel, but needn't.
-pub data Plan is Json {
-  name: Name,
-  surfers: Surfers,
-  qualifiers: List<Qualifier> = [],
-  panel: Panel,
-  head_judge: Text,
-  minutes: Minutes,
-  penalty_percent: Percent,  // how much of the second-best wave one penalty removes
-  advancing: Int = 1,        // how many go through, though a later heat can take any place
-}
-
-// How many surfers the heat has, once its qualifiers are in.
-pub fn Plan.size(self) -> Int { @surfers.size + @qualifiers.size }
-
-// This isn't a `where`, since a record's can't say which field is at fault.
-pub fn Plan.check_size(self) {
-  _ = error.check_field("surfers", HeatSize.of(@size()), "must have 2 to 8 surfers")
-}
-
-// This isn't a `where`, since it has to come after a plan's other refusals.
-pub fn Plan.check_advancing(self) {
-  if not (1 <= @advancing < @size()) {
-    fail error.bad_request(
-      "At least one surfer has to advance, and at least one can't.",
-      code: "bad_advancing",
-    )
-  }
-}
-
-// When the surfers are in the water.
-pub data Period { started_at: Moment, ends_at: Moment }
-
-fn Plan.full_period(self, started_at: Moment) -> Period {
-  Period { started_at, ends_at: started_at + 1m * @minutes }
-}
 
 pub type Note = Text where it.char_count() <= 200, "can have up to 200 characters"
 
@@ -166,146 +118,6 @@ fn has_repeated_name(surfers: [Name]) -> Bool {
 }
 
 pub fn Heat.surfers(self) -> List<Name> { @plan.surfers + @qualified }
-
-// ## The clock
-
-// A heat has `ended` once it's stopped or its time is up, though its judging may go on.
-pub type Status = planned | running | ended | final
-
-pub fn Heat.status(self, now: Moment) -> Status {
-  if @is_final { return :final }
-  period = @period else return :planned
-  if @was_stopped() or now >= period.ends_at { :ended } else { :running }
-}
-
-// This doesn't ask the clock, which may have been set back since.
-pub fn Heat.was_stopped(self) -> Bool {
-  @period is some(period) and period.ends_at < period.started_at + 1m * @plan.minutes
-}
-
-pub fn Heat.check_not_started(self) {
-  if @period is not none {
-    fail error.conflict("The heat has already started.", code: "already_started")
-  }
-}
-
-// `qualifiers` says who each of the plan's is, if that's known yet.
-pub fn Heat.start(edit self, now: Moment, qualifiers: [Name?] = []) {
-  require qualifiers.size == @plan.qualifiers.size
-
-  // The qualifiers join the end of its surfers, in order, and none of them is missing.
-  claim if succeeds {
-    @plan == old @plan
-      and every at, surfer in qualifiers { surfer == @surfers()[@plan.surfers.size + at] }
-  }
-
-  // It was planned. Now it has all of its minutes, and nothing has been judged.
-  claim if succeeds {
-    old @period is none
-      and @period is some(period)
-      and period.started_at == now
-      and period.ends_at == now + 1m * @plan.minutes
-      and @rides.is_empty()
-      and @flags.is_empty()
-      and not @is_final
-      and @tiebreak is none
-      and every at, surfer in @qualified { qualifiers[at] == surfer }
-  }
-
-  @check_not_started()
-  qualified = qualifiers.map(surfer => {
-    surfer else fail error.conflict("An earlier heat isn't final.", code: "awaiting_qualifiers")
-  })
-
-  if has_repeated_name(@plan.surfers + qualified) {
-    fail error.conflict("Two surfers would have the same name.", code: "repeated_surfer")
-  }
-
-  @qualified = qualified
-  @period = @plan.full_period(now)
-}
-
-// Ends the heat before its time is up.
-pub fn Heat.stop(edit self, now: Moment) {
-  // A heat that's running can be stopped, unless a wave takes up the last of its time.
-  claim succeeds
-    == ((old self).status(now) is :running
-      and old @period is some(full)
-      and full.started_at < full.ends_at
-      and (old @rides).all(ride => ride.caught_at + 1ms < full.ends_at))
-
-  // It's over until it's resumed, whatever the clock says later.
-  claim if succeeds {
-    every time: Moment { @status(time) is :ended }
-  }
-
-  // It doesn't end before it started, or cut off a wave that has been logged.
-  claim if succeeds {
-    @period is some(cut)
-      and cut.started_at <= cut.ends_at
-      and every ride in @rides { ride.caught_at < cut.ends_at }
-  }
-
-  @check_not_final()
-  period = @started_period()
-
-  // A ride may have been logged in this same millisecond, or before the clock was set back.
-  past_rides = @rides.map(ride => ride.caught_at + 1ms).max() else period.started_at
-  ends_at = max(max(now, period.started_at), past_rides)
-  if @was_stopped() or ends_at >= period.ends_at {
-    fail error.conflict("The heat has already ended.", code: "already_ended")
-  }
-
-  @period = Period { ..period, ends_at }
-}
-
-// Undoes a stop. The heat goes by the clock again, even if its time has run out since.
-pub fn Heat.resume(edit self) {
-  claim succeeds == (not old @is_final and (old self).was_stopped())
-
-  // It has all of its minutes again and no tiebreak, and nothing else has changed.
-  claim if succeeds {
-    old @period is some(cut)
-      and @period is some(full)
-      and full.started_at == cut.started_at
-      and full.ends_at == cut.started_at + 1m * @plan.minutes
-      and self == Heat { ..old self, period: full, tiebreak: none, ruled_ties: [] }
-  }
-
-  @check_not_final()
-  if not @was_stopped() {
-    fail error.conflict("The heat has no stop to undo.", code: "not_stopped")
-  }
-
-  @withdraw_tiebreak()
-  @period = @plan.full_period(@started_period().started_at)
-}
-
-// Undoes a start, unless that would lose a ride or a flag.
-pub fn Heat.reset(edit self) {
-  claim succeeds
-    == (not old @is_final
-      and old @period is not none
-      and (old @rides).is_empty()
-      and (old @flags).is_empty())
-
-  // It's as if it had just been planned, with the judges that it has now.
-  claim if succeeds { self == Heat { plan: old @plan } }
-
-  @check_not_final()
-  _ = @started_period()
-  if not (@rides.is_empty() and @flags.is_empty()) {
-    fail error.conflict("The heat has a ride or a flag.", code: "not_empty")
-  }
-
-  @withdraw_tiebreak()
-  @qualified = []
-  @period = none
-}
-
-fn Heat.started_period(self) -> Period {
-  @period else fail error.conflict("The heat hasn't started.", code: "not_started")
-}
 
 // ## Rides
 
@@ -595,12 +407,6 @@ pub fn Heat.set_final(edit self) {
 }
 
 pub spec fn Heat.as_final(self) -> Heat { Heat { ..self, is_final: true } }
-
-pub fn Heat.check_ended(self, now: Moment) {
-  if @status(now) is not :ended {
-    fail error.conflict("The heat hasn't ended.", code: "not_ended")
-  }
-}
 
 pub fn Heat.check_not_final(self) {
   if @is_final {
