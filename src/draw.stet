@@ -98,6 +98,9 @@ pub fn check_unused(heats: Heats, id: Str, heat: Heat) {
 // Who each of the heat's qualifiers is, or none until their earlier heat is final.
 pub fn qualifier_names(heats: Heats, heat: Heat) -> List<Name?> {
   claim result.size == heat.plan.qualifiers.size
+
+  // This steadies the proof of `State.rules` for the route that starts a heat, as the claims of
+  // `Heat.start` do. Without it, that proof's search can run out.
   claim if heat.period is none {
     every at, wanted in heat.plan.qualifiers {
       if result[at] is some(surfer) {

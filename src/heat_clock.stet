@@ -22,20 +22,20 @@ pub fn Heat.was_stopped(self) -> Bool {
   @period is some(period) and period.ends_at < period.started_at + 1m * @plan.minutes
 }
 
-pub fn Heat.check_not_started(self) {
-  if @period is not none {
-    fail error.conflict("The heat has already started.", code: "already_started")
-  }
-}
-
 // `qualifiers` says who each of the plan's is, if that's known yet.
 pub fn Heat.start(edit self, now: Moment, qualifiers: [Name?] = []) {
   require qualifiers.size == @plan.qualifiers.size
 
+  // Besides what they promise, these two claims steady the proof of `State.rules` for the route
+  // that starts a heat. Without them its search can run out, so try `stet prove --fresh` after an
+  // edit.
+
   // The qualifiers join the end of its surfers, in order, and none of them is missing.
   claim if succeeds {
     @plan == old @plan
-      and every at, surfer in qualifiers { surfer == @surfers()[@plan.surfers.size + at] }
+      and @surfers() == @plan.surfers + @qualified
+      and @qualified.size == qualifiers.size
+      and every at, surfer in @qualified { qualifiers[at] == surfer }
   }
 
   // It was planned. Now it has all of its minutes, and nothing has been judged.
@@ -48,7 +48,6 @@ pub fn Heat.start(edit self, now: Moment, qualifiers: [Name?] = []) {
       and @flags.is_empty()
       and not @is_final
       and @tiebreak is none
-      and every at, surfer in @qualified { qualifiers[at] == surfer }
   }
 
   @check_not_started()
@@ -132,7 +131,7 @@ pub fn Heat.reset(edit self) {
   claim if succeeds { self == Heat { plan: old @plan } }
 
   @check_not_final()
-  _ = @started_period()
+  @check_started()
   if not (@rides.is_empty() and @flags.is_empty()) {
     fail error.conflict("The heat has a ride or a flag.", code: "not_empty")
   }
@@ -142,8 +141,22 @@ pub fn Heat.reset(edit self) {
   @period = none
 }
 
-fn Heat.started_period(self) -> Period {
-  @period else fail error.conflict("The heat hasn't started.", code: "not_started")
+// ## Checks
+
+pub fn Heat.check_not_started(self) {
+  if @period is not none {
+    fail error.conflict("The heat has already started.", code: "already_started")
+  }
+}
+
+fn Heat.check_started(self) {
+  if @period is none { fail not_started() }
+}
+
+fn Heat.started_period(self) -> Period { @period else fail not_started() }
+
+fn not_started() -> error.Error {
+  error.conflict("The heat hasn't started.", code: "not_started")
 }
 
 pub fn Heat.check_ended(self, now: Moment) {

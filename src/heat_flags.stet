@@ -29,7 +29,7 @@ pub fn Heat.flag(self, number: Int) -> Flag { @flags[index_of(number, @flags.siz
 pub fn Heat.add_flag(edit self, judge: Str, surfer: Str, note: Note, now: Moment) {
   @check_not_final()
   @check_surfer(surfer)
-  _ = @started_period()
+  @check_started()
   if @flags.count(flag => flag.raised_by == judge) >= max_flags_per_judge {
     fail error.conflict(
       "A judge can raise {max_flags_per_judge} flags in a heat.",

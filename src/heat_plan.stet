@@ -1,8 +1,13 @@
 // What the organizer decides about a heat, before it starts.
 part of heat
 
-pub type Surfers = List<Name> where it.size <= 8, "must have 2 to 8 surfers"
+// How many surfers a heat has, with its qualifiers. `Plan.check_size` checks both limits.
 type HeatSize = Int where 2 <= it <= 8
+
+// Either a heat's named surfers or its qualified ones. This has no minimum, since the other list
+// may hold them all. The message is `HeatSize`'s whole rule, which a list of more than 8 always
+// breaks.
+pub type Surfers = List<Name> where it.size <= 8, "must have 2 to 8 surfers"
 
 // Whoever has this place in an earlier heat, once that's final.
 pub data Qualifier { heat: Text, place: Int }
