@@ -551,7 +551,7 @@ test "a tiebreak makes a heat final just if it splits only those who were tied w
   })
 }
 
-test "each step of the countback decides a place, and tied surfers keep the plan's order"
+test "each step of the countback decides a place, and tied surfers keep the heat's order"
     with scenarios {
   with_server(() => {
     var model = Model(surfer_count: 8, panel_size: 3, percent: 50)

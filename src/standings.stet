@@ -14,7 +14,8 @@ pub data Showing { tally: Tally, tiebreak_rank: Size }
 
 pub data Standing { place: Int, surfer: Name, showing: Showing }
 
-// The leader comes first. Surfers who can't be separated share a place, in the plan's order.
+// The leader comes first. Surfers who share a place are in the order of `Heat.surfers`, which has
+// the named ones and then the qualifiers.
 pub fn standings(heat: Heat) -> List<Standing> {
   claim result.size == heat.surfers().size
   claim every surfer in heat.surfers() {
@@ -38,7 +39,7 @@ pub fn standings(heat: Heat) -> List<Standing> {
     row.place == 1 + result.count(other => is_ahead(other.showing, row.showing))
   }
 
-  // The rows are in the order of their places, and then of the plan.
+  // The rows are in the order of their places, and then of the heat's surfers.
   claim every at in 1..result.size {
     (above, below) = (result[at - 1], result[at])
     above.place < below.place
@@ -99,14 +100,6 @@ pub fn sole_holder(heat: Heat, wanted: Int) -> Name? {
   holder.surfer
 }
 
-// Two surfers in second cover 2 and 3.
-spec fn is_covered_by_shared_place(rows: [Standing], wanted: Int) -> Bool {
-  any row in rows {
-    sharers = rows.count(other => other.place == row.place)
-    sharers > 1 and row.place <= wanted < row.place + sharers
-  }
-}
-
 fn showing_of(heat: Heat, surfer: Str) -> Showing {
   Showing { tally: tally_of(heat, surfer), tiebreak_rank: tiebreak_rank_of(heat, surfer) }
 }
@@ -139,45 +132,42 @@ fn wave_scores(heat: Heat, surfer: Str) -> List<Mark> {
   heat.rides.filter(ride => ride.surfer == surfer).filter_map(ride => ride.score())
 }
 
-// A surfer loses the same in two heats where the same incidents stand against them. So it doesn't
-// matter how many flags were upheld for each, or which, or in what order.
-pub proof fn only_incidents_cost(one: Heat, other: Heat, surfer: Str) {
-  require one.plan == other.plan
-  require every incident: Incident {
-    stands(one.flags, surfer, incident) == stands(other.flags, surfer, incident)
+fn place(own: Showing, field: [Showing]) -> Int {
+  claim if is_descending(own.tally.other_waves)
+      and every other in field { is_descending(other.tally.other_waves) } {
+    result == 1 + field.count(other => is_ahead(other, own))
   }
 
-  claim percent_lost(one, surfer) == percent_lost(other, surfer)
-
-  (first, second) = (one.incidents(surfer).keys(), other.incidents(surfer).keys())
-  pigeonhole(first, incident => incident, second)
-  pigeonhole(second, incident => incident, first)
+  1 + field.count(other => beats(other, own))
 }
 
-// Two heats that differ only in their void rides give a surfer the same form, and so by `form_of`'s
-// claim the same showing. Places and needed scores are worked out from nothing else.
-pub proof fn void_rides_never_count(one: Heat, other: Heat, surfer: Str) {
-  require one.plan == other.plan, one.flags == other.flags, one.tiebreak == other.tiebreak
-  require without_voids(one.rides) == without_voids(other.rides)
-  claim if form_of(one, surfer) returns first and form_of(other, surfer) returns second {
-    first == second
+fn beats(one: Showing, other: Showing) -> Bool {
+  claim if is_descending(one.tally.other_waves) and is_descending(other.tally.other_waves) {
+    result == is_ahead(one, other)
   }
 
-  voids_add_no_score(one.rides, surfer)
-  voids_add_no_score(other.rides, surfer)
-  prove wave_scores(one, surfer) == wave_scores(other, surfer)
-  prove one.incidents(surfer).size == other.incidents(surfer).size
+  if one.tiebreak_rank < other.tiebreak_rank {
+    not outscores(other.tally, one.tally)
+  } else {
+    outscores(one.tally, other.tally)
+  }
 }
 
-proof fn voids_add_no_score(rides: [Ride], surfer: Str) {
-  claim scores_among(rides, surfer) == scores_among(without_voids(rides), surfer)
+fn outscores(one: Tally, other: Tally) -> Bool {
+  claim if is_descending(one.other_waves) and is_descending(other.other_waves) {
+    result == is_ahead_on_waves(one, other)
+  }
 
-  if not rides.is_empty() { voids_add_no_score(rides[..rides.size - 1], surfer) }
+  proof countback_is_by_rank(one, other)
+  if one.total != other.total { one.total > other.total } else { countback(one) > countback(other) }
 }
 
-spec fn without_voids(rides: [Ride]) -> [Ride] {
-  rides.filter(ride => ride.judging is not :void(_))
-}
+// The waves that split equal totals: the best, then the third best, the fourth and so on. The
+// second has had its say in the total. A wave of 0 is no better than none.
+fn countback(own: Tally) -> List<Mark> { [own.best] + own.other_waves.filter(score => score > 0) }
+
+// ## What the claims above mean
+// These repeat the code on purpose, so that a slip in one isn't made in both. They never run.
 
 spec fn scores_of(heat: Heat, surfer: Str) -> [Mark] { scores_among(heat.rides, surfer) }
 
@@ -219,36 +209,10 @@ spec fn wave_at(waves: [Mark], rank: Int) -> Mark {
   if 0 <= rank < waves.size { waves[rank] } else { 0 }
 }
 
-fn place(own: Showing, field: [Showing]) -> Int {
-  claim if is_descending(own.tally.other_waves)
-      and every other in field { is_descending(other.tally.other_waves) } {
-    result == 1 + field.count(other => is_ahead(other, own))
-  }
-
-  1 + field.count(other => beats(other, own))
-}
-
-fn beats(one: Showing, other: Showing) -> Bool {
-  claim if is_descending(one.tally.other_waves) and is_descending(other.tally.other_waves) {
-    result == is_ahead(one, other)
-  }
-
-  if one.tiebreak_rank < other.tiebreak_rank {
-    not outscores(other.tally, one.tally)
-  } else {
-    outscores(one.tally, other.tally)
+// Two surfers in second cover 2 and 3.
+spec fn is_covered_by_shared_place(rows: [Standing], wanted: Int) -> Bool {
+  any row in rows {
+    sharers = rows.count(other => other.place == row.place)
+    sharers > 1 and row.place <= wanted < row.place + sharers
   }
 }
-
-fn outscores(one: Tally, other: Tally) -> Bool {
-  claim if is_descending(one.other_waves) and is_descending(other.other_waves) {
-    result == is_ahead_on_waves(one, other)
-  }
-
-  proof countback_is_by_rank(one, other)
-  if one.total != other.total { one.total > other.total } else { countback(one) > countback(other) }
-}
-
-// The waves that split equal totals: the best, then the third best, the fourth and so on. The
-// second has had its say in the total. A wave of 0 is no better than none.
-fn countback(own: Tally) -> List<Mark> { [own.best] + own.other_waves.filter(score => score > 0) }

@@ -1,5 +1,48 @@
-// The steps of the standings' proofs. None of this runs.
+// The standings' proofs. A `pub` one is a rule in its own right, and the others are steps of the
+// claims in standings.stet and ties.stet. None of this runs.
 part of standings
+
+// ## What counts
+
+// A surfer loses the same in two heats where the same incidents stand against them. So it doesn't
+// matter how many flags were upheld for each, or which, or in what order.
+pub proof fn only_incidents_cost(one: Heat, other: Heat, surfer: Str) {
+  require one.plan == other.plan
+  require every incident: Incident {
+    stands(one.flags, surfer, incident) == stands(other.flags, surfer, incident)
+  }
+
+  claim percent_lost(one, surfer) == percent_lost(other, surfer)
+
+  (first, second) = (one.incidents(surfer).keys(), other.incidents(surfer).keys())
+  pigeonhole(first, incident => incident, second)
+  pigeonhole(second, incident => incident, first)
+}
+
+// Two heats that differ only in their void rides give a surfer the same form, and so by `form_of`'s
+// claim the same showing. Places and needed scores are worked out from nothing else.
+pub proof fn void_rides_never_count(one: Heat, other: Heat, surfer: Str) {
+  require one.plan == other.plan, one.flags == other.flags, one.tiebreak == other.tiebreak
+  require without_voids(one.rides) == without_voids(other.rides)
+  claim if form_of(one, surfer) returns first and form_of(other, surfer) returns second {
+    first == second
+  }
+
+  voids_add_no_score(one.rides, surfer)
+  voids_add_no_score(other.rides, surfer)
+  prove wave_scores(one, surfer) == wave_scores(other, surfer)
+  prove one.incidents(surfer).size == other.incidents(surfer).size
+}
+
+proof fn voids_add_no_score(rides: [Ride], surfer: Str) {
+  claim scores_among(rides, surfer) == scores_among(without_voids(rides), surfer)
+
+  if not rides.is_empty() { voids_add_no_score(rides[..rides.size - 1], surfer) }
+}
+
+spec fn without_voids(rides: [Ride]) -> [Ride] {
+  rides.filter(ride => ride.judging is not :void(_))
+}
 
 // ## The countback
 
