@@ -1,10 +1,8 @@
 // Helpers for the tests that run the real server on a simulated network, disk and clock.
-import json
+import json { Json }
 import time
 import server/scenarios { Reply, TestClient, as_user }
-import ./heat { Plan, Qualifier }
 import ./main
-import ./names { Name }
 
 pub fn with_server(scene: fn(), files: [(Str, [u8])] = []) {
   scenarios.run(
@@ -27,82 +25,77 @@ pub fn new_judge(name: Str) -> Judge {
   Judge { id: added.text_at("id"), client: as_user(name).with_login(added) }
 }
 
-// These aren't in alphabetical order, so that a test can tell that from the plan's.
-pub const surfers: List<Text> = ["Kai", "Leo", "Zoe", "Ana", "Tom", "Bea", "Ned", "Ivy"]
+pub data Judges { panel: List<Judge>, head: Judge }
 
-// The body that plans a 20-minute heat for the first of the surfers.
-pub fn plan(
-  panel: [Judge],
-  head: Judge,
+pub fn new_judges(panel_size: Int = 3) -> Judges {
+  panel = List.filled_by(panel_size, seat => new_judge("Judge {seat}"))
+  Judges { panel, head: new_judge("Head") }
+}
+
+// These aren't in alphabetical order, so that a test can tell that from the heat's.
+pub const eight_surfers: List<Text> = ["Kai", "Leo", "Zoe", "Ana", "Tom", "Bea", "Ned", "Ivy"]
+
+// A place in a heat, as a later plan names it.
+pub data Place is Json { heat: Text, place: Int }
+
+// A plan without its judges. Its types are plain, so that a test can send one that's refused. A
+// field that's none isn't sent.
+pub type Draft {
+  surfers: List<Text>,
+  qualifiers: List<Place>?,
+  advancing: Int?,
+  name: Text,
+  minutes: Int,
+  penalty_percent: Int,
+}
+
+pub fn Draft.new(
+  surfers: [Text] = ["Kai", "Leo"],
+  qualifiers: List<Place>? = [],
+  advancing: Int? = 1,
+  name: Str = "Final",
+  minutes: Int = 20,
   penalty_percent: Int = 50,
-  surfer_count: Int = 2,
-  advancing: Int = 1,
-) -> Text {
-  json.object()
-    .put("name", "Final")
-    .put("surfers", surfers[..surfer_count])
-    .put("panel", panel.map(judge => judge.id))
-    .put("head_judge", head.id)
-    .put("minutes", 20)
-    .put("penalty_percent", penalty_percent)
-    .put("advancing", advancing)
-    .finish()
+) -> Draft {
+  Draft { surfers, qualifiers, advancing, name, minutes, penalty_percent }
+}
+
+pub fn Judges.send_plan(self, draft: Draft = Draft(), by: TestClient = organizer()) -> Reply {
+  var body = json.object()
+    .put("name", draft.name)
+    .put("surfers", draft.surfers)
+    .put("panel", @panel.map(judge => judge.id))
+    .put("head_judge", @head.id)
+    .put("minutes", draft.minutes)
+    .put("penalty_percent", draft.penalty_percent)
+  if draft.qualifiers is some(qualifiers) { body = body.put("qualifiers", qualifiers) }
+  if draft.advancing is some(advancing) { body = body.put("advancing", advancing) }
+  by.post("/heats", body.finish())
+}
+
+pub fn Judges.plan(self, draft: Draft = Draft()) -> TestHeat {
+  added = @send_plan(draft)
+  expect added.status() == 201
+  TestHeat { path: "/heats/{added.text_at("id")}", panel: @panel, head: @head }
 }
 
 pub data TestHeat { path: Text, panel: List<Judge>, head: Judge }
 
-pub fn planned_heat(
-  panel_size: Int = 3,
-  penalty_percent: Int = 50,
-  surfer_count: Int = 2,
-  advancing: Int = 1,
-) -> TestHeat {
-  (panel, head) = (List.filled_by(panel_size, seat => new_judge("Judge {seat}")), new_judge("Head"))
-  added = organizer().post("/heats", plan(panel, head, penalty_percent, surfer_count, advancing))
-  expect added.status() == 201
-  TestHeat { path: "/heats/{added.text_at("id")}", panel, head }
+pub fn TestHeat.judges(self) -> Judges { Judges { panel: @panel, head: @head } }
+
+// A heat with judges of its own.
+pub fn planned_heat(draft: Draft = Draft(), panel_size: Int = 3) -> TestHeat {
+  new_judges(panel_size).plan(draft)
 }
 
-pub fn running_heat(
-  panel_size: Int = 3,
-  penalty_percent: Int = 50,
-  surfer_count: Int = 2,
-  advancing: Int = 1,
-) -> TestHeat {
-  heat = planned_heat(panel_size, penalty_percent, surfer_count, advancing)
+pub fn running_heat(draft: Draft = Draft(), panel_size: Int = 3) -> TestHeat {
+  heat = planned_heat(draft, panel_size)
   expect organizer().post("{heat.path}/start", "").status() == 200
   heat
 }
 
-pub fn TestHeat.place(self, place: Int) -> Qualifier {
-  Qualifier { heat: @path.trim_prefix("/heats/"), place }
-}
-
-// Sends a plan for another heat with the same judges.
-pub fn TestHeat.send_plan(
-  self,
-  named: [Name],
-  qualifiers: [Qualifier],
-  advancing: Int = 1,
-) -> Reply {
-  plan = Plan {
-    name: "Round",
-    surfers: named,
-    qualifiers,
-    panel: @panel.map(judge => judge.id),
-    head_judge: @head.id,
-    minutes: 20,
-    penalty_percent: 50,
-    advancing,
-  }
-
-  organizer().post("/heats", json.encode(plan))
-}
-
-pub fn TestHeat.plan(self, named: [Name], qualifiers: [Qualifier], advancing: Int = 1) -> TestHeat {
-  added = @send_plan(named, qualifiers, advancing)
-  expect added.status() == 201
-  TestHeat { ..self, path: "/heats/{added.text_at("id")}" }
+pub fn TestHeat.place(self, place: Int) -> Place {
+  Place { heat: @path.trim_prefix("/heats/"), place }
 }
 
 pub fn TestHeat.shown(self, field: Str) -> Text { organizer().get(@path).json_at(field) }
@@ -234,13 +227,13 @@ pub fn TestHeat.break_ties(self, tiebreak: [Text]) -> Reply {
   @head.client.put("{@path}/tiebreak", tiebreak_body(tiebreak))
 }
 
-// Another heat with the same judges, which Kai has won. It's ready to be made final.
-pub fn TestHeat.won_heat(self) -> TestHeat {
-  other = @plan(["Kai", "Leo"], [])
-  expect organizer().post("{other.path}/start", "").status() == 200
-  other.score("Kai", ["5"])
-  other.stop()
-  other
+// A heat that Kai has won. It's ready to be made final.
+pub fn Judges.won_heat(self) -> TestHeat {
+  heat = @plan()
+  expect organizer().post("{heat.path}/start", "").status() == 200
+  heat.score("Kai", ["5"])
+  heat.stop()
+  heat
 }
 
 pub fn TestHeat.finalize(self) -> Reply { @head.client.post("{@path}/finalize", "") }

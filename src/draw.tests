@@ -1,18 +1,20 @@
 import json
 import tasks
 import server/scenarios { kill, start }
-import ./contest { TestHeat, new_judge, tiebreak_body, organizer, refusal, with_server }
+import ./contest {
+  Draft, Judges, Place, TestHeat, new_judges, organizer, refusal, tiebreak_body, with_server,
+}
 
 with scenarios
 
 // Runs a scene in which two heats have been planned.
-fn with_first_round(scene: fn(TestHeat, TestHeat)) {
+fn with_first_round(scene: fn(Judges, TestHeat, TestHeat)) {
   with_server(() => {
-    panel = List.filled_by(3, seat => new_judge("Judge {seat}"))
-    judges = TestHeat { path: "", panel, head: new_judge("Head") }
+    judges = new_judges()
     scene(
-      judges.plan(["Kai", "Leo", "Mia", "Noa"], [], advancing: 2),
-      judges.plan(["Pia", "Rui"], []),
+      judges,
+      judges.plan(Draft(["Kai", "Leo", "Mia", "Noa"], advancing: 2)),
+      judges.plan(Draft(["Pia", "Rui"])),
     )
   })
 }
@@ -30,9 +32,9 @@ fn TestHeat.finish(self, waves: [(Str, Str)]) {
 }
 
 test "surfers advance through a draw as its heats are made final" {
-  with_first_round((a, b) => {
-    c = a.plan(["Zed"], [a.place(2), b.place(1)])
-    final = a.plan([], [a.place(1), c.place(1)])
+  with_first_round((judges, a, b) => {
+    c = judges.plan(Draft(["Zed"], [a.place(2), b.place(1)]))
+    final = judges.plan(Draft([], [a.place(1), c.place(1)]))
     expect final.standings() == ""
     a.surf([("Kai", "8"), ("Leo", "7"), ("Mia", "6")])
     expect c.qualifiers() == "null, null"
@@ -60,9 +62,9 @@ test "surfers advance through a draw as its heats are made final" {
 }
 
 test "a surfer who has qualified can be flagged, and has to be in a tiebreak" {
-  with_first_round((a, b) => {
+  with_first_round((judges, _, b) => {
     b.finish([("Rui", "5")])
-    c = a.plan(["Zed"], [b.place(2)])
+    c = judges.plan(Draft(["Zed"], [b.place(2)]))
     c.surf([("Pia", "6"), ("Pia", "4")])
     expect c.head.rule(c.flag("Pia"), "upheld").status() == 200
     expect refusal(c.break_ties(["Zed"])) == "400 bad_order"
@@ -72,66 +74,72 @@ test "a surfer who has qualified can be flagged, and has to be in a tiebreak" {
 }
 
 test "a plan can take only a place that exists and is free" {
-  with_first_round((a, _) => {
-    c = a.plan([], [a.place(1), a.place(2)])
-    expect refusal(a.send_plan(["Zed"], [Qualifier { heat: "none", place: 1 }]))
+  with_first_round((judges, a, _) => {
+    c = judges.plan(Draft([], [a.place(1), a.place(2)]))
+    expect refusal(judges.send_plan(Draft(["Zed"], [Place { heat: "none", place: 1 }])))
       == "400 unknown_heat"
     for wanted in [a.place(-1), a.place(0), a.place(5), c.place(3), a.place(Int.max_value())] {
-      expect refusal(a.send_plan(["Zed"], [wanted])) == "400 bad_place"
+      expect refusal(judges.send_plan(Draft(["Zed"], [wanted]))) == "400 bad_place"
     }
 
-    expect refusal(a.send_plan(["Zed"], [a.place(2)])) == "409 place_taken"
-    expect refusal(a.send_plan([], [a.place(3), a.place(3)])) == "409 place_taken"
-    expect a.send_plan([], [a.place(3), a.place(4), c.place(2)]).status() == 201
+    expect refusal(judges.send_plan(Draft(["Zed"], [a.place(2)]))) == "409 place_taken"
+    expect refusal(judges.send_plan(Draft([], [a.place(3), a.place(3)]))) == "409 place_taken"
+    expect judges.send_plan(Draft([], [a.place(3), a.place(4), c.place(2)])).status() == 201
   })
 }
 
 test "qualifiers count toward a heat's size" {
-  with_first_round((a, _) => {
-    seven: List<Name> = ["S", "T", "U", "V", "W", "X", "Y"]
-    expect a.send_plan([], [a.place(3)]).body
+  with_first_round((judges, a, _) => {
+    seven: List<Text> = ["S", "T", "U", "V", "W", "X", "Y"]
+    expect judges.send_plan(Draft([], [a.place(3)])).body
       == `{"error":"bad_request","message":"surfers: must have 2 to 8 surfers","field":"surfers"}`
-    expect refusal(a.send_plan(seven, [a.place(3), a.place(4)])) == "400 bad_request"
+    expect refusal(judges.send_plan(Draft(seven, [a.place(3), a.place(4)]))) == "400 bad_request"
     for advancing in [0, 2] {
-      expect refusal(a.send_plan(["Zed"], [a.place(3)], advancing)) == "400 bad_advancing"
+      expect refusal(judges.send_plan(Draft(["Zed"], [a.place(3)], advancing)))
+        == "400 bad_advancing"
     }
 
-    expect a.send_plan(seven[..6], [a.place(3), a.place(4)], advancing: 7).status() == 201
+    expect judges.send_plan(Draft(seven[..6], [a.place(3), a.place(4)], advancing: 7)).status()
+      == 201
   })
 }
 
 test "a plan's refusals come in order, whichever qualifier they're about" {
-  with_first_round((a, _) => {
-    _ = a.plan(["Zed"], [a.place(1)])
-    wanted = [a.place(2), a.place(1), a.place(5), Qualifier { heat: "x".repeat(40_000), place: 1 }]
-    expect refusal(a.send_plan(["Zed", "zed"], wanted, advancing: 0)) == "400 repeated_surfer"
+  with_first_round((judges, a, _) => {
+    _ = judges.plan(Draft(["Zed"], [a.place(1)]))
+    wanted = [a.place(2), a.place(1), a.place(5), Place { heat: "x".repeat(40_000), place: 1 }]
+    expect refusal(judges.send_plan(Draft(["Zed", "zed"], wanted, advancing: 0)))
+      == "400 repeated_surfer"
     refusals = List.filled_by(
       wanted.size,
-      at => refusal(a.send_plan(["Zed"], wanted[..at + 1], advancing: 0)),
+      at => refusal(judges.send_plan(Draft(["Zed"], wanted[..at + 1], advancing: 0))),
     )
     expect refusals == ["400 bad_advancing", "409 place_taken", "400 bad_place", "400 unknown_heat"]
   })
 }
 
 test "a heat that's drawn from can't be removed, and removing the later heat frees its places" {
-  with_first_round((a, b) => {
-    c = a.plan([], [a.place(1), b.place(each(1, 2))])
+  with_first_round((judges, a, b) => {
+    c = judges.plan(Draft([], [a.place(1), b.place(each(1, 2))]))
     for heat in [a, b] {
       expect refusal(organizer().delete(heat.path)) == "409 heat_in_use"
     }
 
     for heat in [c, b] { expect organizer().delete(heat.path).status() == 204 }
-    expect a.send_plan(["Zed"], [a.place(1)]).status() == 201
+    expect judges.send_plan(Draft(["Zed"], [a.place(1)])).status() == 201
     expect a.send_start().status() == 200
     expect refusal(organizer().delete(a.path)) == "409 already_started"
   })
 }
 
 test "a heat can't start if a qualifier has the name of another of its surfers" {
-  with_first_round((a, _) => {
-    other = a.plan(["LEO ", "Zed"], [])
-    (named, drawn) = (a.plan(["kai"], [a.place(1)]), a.plan([], [a.place(2), other.place(1)]))
-    waiting = a.plan(["Mia"], [a.place(3), named.place(1)])
+  with_first_round((judges, a, _) => {
+    other = judges.plan(Draft(["LEO ", "Zed"]))
+    (named, drawn) = (
+      judges.plan(Draft(["kai"], [a.place(1)])),
+      judges.plan(Draft([], [a.place(2), other.place(1)])),
+    )
+    waiting = judges.plan(Draft(["Mia"], [a.place(3), named.place(1)]))
     a.finish([("Kai", "8"), ("Leo", "7"), ("Mia", "6")])
     other.finish([("LEO ", "1")])
     expect refusal(waiting.send_start()) == "409 awaiting_qualifiers"
@@ -145,26 +153,32 @@ test "a heat can't start if a qualifier has the name of another of its surfers" 
 }
 
 test "of two plans that take a place at once, one gets it" {
-  with_first_round((a, _) => {
-    replies = simulate(only: [], () => tasks.map_index(2, _ => a.send_plan(["Zed"], [a.place(3)])))
+  with_first_round((judges, a, _) => {
+    replies = simulate(
+      only: [],
+      () => tasks.map_index(2, _ => judges.send_plan(Draft(["Zed"], [a.place(3)]))),
+    )
     [won, lost] = replies.sorted_by(reply => reply.status()) else panic("there are two")
     expect won.status() == 201 and refusal(lost) == "409 place_taken"
   })
 }
 
 test "when a plan races with removing the heat that it draws from, only one of them happens" {
-  with_first_round((a, _) => {
+  with_first_round((judges, a, _) => {
     (planned, removed) = simulate(
       only: [],
-      () => tasks.all(() => a.send_plan(["Zed"], [a.place(1)]), () => organizer().delete(a.path)),
+      () => tasks.all(
+        () => judges.send_plan(Draft(["Zed"], [a.place(1)])),
+        () => organizer().delete(a.path),
+      ),
     )
     expect (planned.status(), removed.status()) is (201, 409) | (400, 204)
   })
 }
 
 test "a heat can't be final until a tie for a place that's taken is broken" {
-  with_first_round((a, _) => {
-    c = a.plan([], [a.place(1), a.place(3)])
+  with_first_round((judges, a, _) => {
+    c = judges.plan(Draft([], [a.place(1), a.place(3)]))
     started_at = a.send_start().text_at("started_at")
     for (surfer, mark) in [("Kai", "8"), ("Leo", "5"), ("Mia", "5")] { a.score(surfer, [mark]) }
     tiebreak: List<Text> = ["Noa", "Mia", "Leo", "Kai"]
@@ -192,9 +206,10 @@ test "a heat can't be final until a tie for a place that's taken is broken" {
 
 test "a shared place covers just the places that are skipped after it" {
   place = each(1..5)
-  with_first_round((judges, _) => {
-    a = judges.plan(["Kai", "Leo", "Mia", "Noa"], [], advancing: 1)
-    _ = a.plan(["Zed"], [a.place(place)])
+  with_server(() => {
+    judges = new_judges()
+    a = judges.plan(Draft(["Kai", "Leo", "Mia", "Noa"], advancing: 1))
+    _ = judges.plan(Draft(["Zed"], [a.place(place)]))
     a.surf([("Kai", "8"), ("Leo", "5"), ("Mia", "5")])
     flag = a.flag("Kai")
     expect refusal(a.finalize()) == "409 rulings_outstanding"
@@ -204,25 +219,26 @@ test "a shared place covers just the places that are skipped after it" {
 }
 
 test "other ties stay shared, and their places can't be taken later" {
-  with_first_round((a, _) => {
-    _ = a.plan([], [a.place(1), a.place(2)])
+  with_first_round((judges, a, _) => {
+    _ = judges.plan(Draft([], [a.place(1), a.place(2)]))
     a.finish([("Kai", "8"), ("Leo", "5")])
     expect a.standings() == "1 Kai 8.00, 2 Leo 5.00, 3 Mia 0.00, 3 Noa 0.00"
     for place in [3, 4] {
-      expect refusal(a.send_plan(["Zed"], [a.place(place)])) == "409 tie_unresolved"
+      expect refusal(judges.send_plan(Draft(["Zed"], [a.place(place)]))) == "409 tie_unresolved"
     }
 
-    expect refusal(a.send_plan([], [a.place(3), a.place(1)])) == "409 place_taken"
-    expect refusal(a.send_plan(["Zed"], [a.place(3)], advancing: 0)) == "409 tie_unresolved"
+    expect refusal(judges.send_plan(Draft([], [a.place(3), a.place(1)]))) == "409 place_taken"
+    expect refusal(judges.send_plan(Draft(["Zed"], [a.place(3)], advancing: 0)))
+      == "409 tie_unresolved"
   })
 }
 
 test "when a plan for a tied place races with making its heat final, only one of them happens" {
-  with_first_round((a, _) => {
+  with_first_round((judges, a, _) => {
     a.surf([("Kai", "8"), ("Leo", "5")])
     (planned, finalized) = simulate(
       only: [],
-      () => tasks.all(() => a.send_plan(["Zed"], [a.place(3)]), () => a.finalize()),
+      () => tasks.all(() => judges.send_plan(Draft(["Zed"], [a.place(3)])), () => a.finalize()),
     )
     expect (planned.status(), finalized.status()) is (201, 409) | (409, 200)
   })
@@ -230,19 +246,20 @@ test "when a plan for a tied place races with making its heat final, only one of
 
 test "a heat can't be final with a tie for first, even if no later heat draws from it" {
   advancing = each(1, 2)
-  with_first_round((judges, _) => {
-    heat = judges.plan(["Kai", "Leo", "Mia", "Noa"], [], advancing)
+  with_server(() => {
+    judges = new_judges()
+    heat = judges.plan(Draft(["Kai", "Leo", "Mia", "Noa"], advancing: advancing))
     heat.surf([("Kai", "5"), ("Leo", "5")])
     expect refusal(heat.finalize()) == "409 tie_unresolved" and heat.shown("status") == `"ended"`
     expect heat.break_ties(["Leo", "Kai", "Mia", "Noa"]).status() == 200
     expect heat.finalize().status() == 200
-    expect heat.plan(["Zed"], [heat.place(1)]).qualifiers() == "Leo"
+    expect judges.plan(Draft(["Zed"], [heat.place(1)])).qualifiers() == "Leo"
   })
 }
 
 test "a tie for second holds up a heat just if second advances" {
-  with_first_round((two_advance, _) => {
-    one_advances = two_advance.plan(["Kai", "Leo", "Mia", "Noa"], [])
+  with_first_round((judges, two_advance, _) => {
+    one_advances = judges.plan(Draft(["Kai", "Leo", "Mia", "Noa"]))
     for heat in [two_advance, one_advances] {
       heat.surf([("Kai", "8"), ("Leo", "5"), ("Mia", "5")])
     }

@@ -2,7 +2,7 @@
 // one. model.tests does the same for the judging of one heat.
 import json
 import server/scenarios { Reply, kill, start }
-import ./contest { TestHeat, organizer, planned_heat, with_server }
+import ./contest { Draft, TestHeat, organizer, planned_heat, with_server }
 import ./names { Name }
 
 type Pick = Int where 0 <= it <= 3  // wraps around the heats so far
@@ -72,7 +72,8 @@ fn is_accepted(reply: Reply, refusals: [(Str, Bool)]) -> Bool {
 
 fn Draw.plan(edit self, name: Name, takes: [(Int, Int)]) {
   first = @heats[0].real
-  reply = first.send_plan([name], takes.map(((from, place)) => @heats[from].real.place(place)))
+  reply = first.judges()
+    .send_plan(Draft([name], takes.map(((from, place)) => @heats[from].real.place(place))))
   taken = @taken() + takes
   refusals = [
     ("unknown_heat", takes.any(((from, _)) => @heats[from].is_removed)),
@@ -191,7 +192,7 @@ test "the server runs a draw as a plain model does" (steps: Steps) with scenario
   set_time_limit(120s)
   with_server(() => {
     first = ModelHeat {
-      real: planned_heat(surfer_count: 3),
+      real: planned_heat(Draft(["Kai", "Leo", "Zoe"])),
       surfers: ["Kai", "Leo", "Zoe"],
       size: 3,
     }

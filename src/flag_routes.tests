@@ -1,7 +1,7 @@
 import tasks
 import server/scenarios
 import ./contest {
-  Judge, TestHeat, new_judge, organizer, planned_heat, refusal, running_heat, with_server,
+  Draft, Judge, TestHeat, new_judge, organizer, planned_heat, refusal, running_heat, with_server,
 }
 
 with scenarios
@@ -42,7 +42,7 @@ test "a judge who uses up their flags doesn't silence the others" {
 
 test "a flag costs the organizer's share of the second wave, only while it's upheld" {
   with_server(() => {
-    heat = running_heat(penalty_percent: 75)
+    heat = running_heat(Draft(penalty_percent: 75))
     for (surfer, mark) in [("Kai", "8"), ("Kai", "6"), ("Leo", "5"), ("Leo", "5")] {
       _ = heat.scored_ride(surfer, mark)
     }
@@ -83,7 +83,7 @@ test "only the heat's own head judge rules" {
 
 // Kai has 8 and 6, and Leo has 5 and 4. Also returns three flags against Kai, which await rulings.
 fn flagged_heat(penalty_percent: Int = 50) -> (TestHeat, List<Text>) {
-  heat = running_heat(penalty_percent: penalty_percent)
+  heat = running_heat(Draft(penalty_percent: penalty_percent))
   for (surfer, mark) in [("Kai", "8"), ("Kai", "6"), ("Leo", "5"), ("Leo", "4")] {
     _ = heat.scored_ride(surfer, mark)
   }

@@ -1,8 +1,8 @@
 import tasks
-import server/scenarios { Reply, move_clock, wait }
+import server/scenarios { move_clock, wait }
 import ./contest {
-  Judge, TestHeat, new_judge, tiebreak_body, organizer, plan, planned_heat, refusal, running_heat,
-  with_server,
+  Draft, Judge, Judges, TestHeat, eight_surfers, new_judge, new_judges, organizer, planned_heat,
+  refusal, running_heat, tiebreak_body, with_server,
 }
 
 with scenarios
@@ -17,7 +17,7 @@ test "an organizer plans a heat, and any judge can read it" {
     expect shown.text_at("head_judge") == heat.head.id and shown.int_at("penalty_percent") == 50
     expect heat.head.client.get("/heats").json_at("heats.0") == shown.body
     expect heat.head.client.get("/heats/none").status() == 404
-    expect heat.head.client.post("/heats", plan(heat.panel, heat.head)).status() == 403
+    expect heat.judges().send_plan(by: heat.head.client).status() == 403
   })
 }
 
@@ -33,56 +33,54 @@ test "heats are listed in pages" {
 
 test "a plan that can't be judged is refused" {
   with_server(() => {
-    TestHeat { panel, head, .. } = planned_heat()
-    good = plan(panel, head)
-    expect refusal(post_plan(plan(panel + [panel[0]], head))) == "400 repeated_judge"
-    expect refusal(post_plan(good.replace(panel[1].id, "nobody"))) == "400 unknown_judge"
-    expect refusal(post_plan(good.replace(head.id, "nobody"))) == "400 unknown_judge"
-    expect refusal(post_plan(good.replace("Leo", "kai "))) == "400 repeated_surfer"
-    expect post_plan(plan(panel[..2], head)).text_at("field") == "panel"
-    expect post_plan(good.replace(`,"Leo"`, "")).text_at("field") == "surfers"
+    judges = new_judges()
+    (panel, nobody) = (judges.panel, Judge { ..judges.head, id: "nobody" })
+    expect refusal(Judges { ..judges, panel: panel + [panel[0]] }.send_plan())
+      == "400 repeated_judge"
+    expect refusal(Judges { ..judges, panel: [panel[0], nobody, panel[2]] }.send_plan())
+      == "400 unknown_judge"
+    expect refusal(Judges { ..judges, head: nobody }.send_plan()) == "400 unknown_judge"
+    expect refusal(judges.send_plan(Draft(["Kai", "kai "]))) == "400 repeated_surfer"
+    expect Judges { ..judges, panel: panel[..2] }.send_plan().text_at("field") == "panel"
+    expect judges.send_plan(Draft(["Kai"])).text_at("field") == "surfers"
     for percent in [-1, 101] {
-      expect post_plan(plan(panel, head, percent)).text_at("field") == "penalty_percent"
+      expect judges.send_plan(Draft(penalty_percent: percent)).text_at("field") == "penalty_percent"
     }
 
     for advancing in [-1, 0, 2] {
-      expect refusal(post_plan(plan(panel, head, advancing: advancing))) == "400 bad_advancing"
+      expect refusal(judges.send_plan(Draft(advancing: advancing))) == "400 bad_advancing"
     }
 
-    expect organizer().get("/heats").int_at("heats.size") == 1
+    expect organizer().get("/heats").int_at("heats.size") == 0
   })
 }
 
 test "a heat has 1 to 240 minutes, and a name of up to 80 characters" {
   with_server(() => {
-    TestHeat { panel, head, .. } = planned_heat()
-    good = plan(panel, head)
+    judges = new_judges()
     for minutes in [1, 240] {
-      expect post_plan(good.replace(`"minutes":20`, "\"minutes\":{minutes}")).status() == 201
+      expect judges.send_plan(Draft(minutes: minutes)).status() == 201
     }
 
     for minutes in [0, 241] {
-      refused = post_plan(good.replace(`"minutes":20`, "\"minutes\":{minutes}"))
+      refused = judges.send_plan(Draft(minutes: minutes))
       expect refused.status() == 400 and refused.text_at("field") == "minutes"
     }
 
-    expect post_plan(good.replace("Final", "é".repeat(80))).status() == 201
-    too_long = post_plan(good.replace("Final", "é".repeat(81)))
+    expect judges.send_plan(Draft(name: "é".repeat(80))).status() == 201
+    too_long = judges.send_plan(Draft(name: "é".repeat(81)))
     expect too_long.status() == 400 and too_long.text_at("field") == "name"
   })
 }
 
-test "one surfer advances, unless the plan says more" {
+test "a heat has no qualifiers and one surfer advances, unless the plan says more" {
   with_server(() => {
-    TestHeat { path, panel, head } = planned_heat(surfer_count: 8, advancing: 7)
-    expect organizer().get(path).int_at("advancing") == 7
-    expect post_plan(plan(panel, head, advancing: 7).replace(`,"advancing":7`, ""))
-        .int_at("advancing")
-      == 1
+    judges = new_judges()
+    expect judges.plan(Draft(eight_surfers, advancing: 7)).shown("advancing") == "7"
+    plain = judges.plan(Draft(qualifiers: none, advancing: none))
+    expect plain.shown("qualifiers") == "[]" and plain.shown("advancing") == "1"
   })
 }
-
-fn post_plan(body: Str) -> Reply { organizer().post("/heats", body) }
 
 // A heat and its standings each have the status.
 fn expect_status(path: Str, status: Str) {
@@ -184,7 +182,7 @@ test "the standings count each surfer's best two scored waves" {
 
 test "each surfer is shown what they need to lead and to advance" {
   with_server(() => {
-    heat = running_heat(surfer_count: 4, advancing: 2)
+    heat = running_heat(Draft(["Kai", "Leo", "Zoe", "Ana"], advancing: 2))
     heat.score("Kai", ["8", "6"])
     heat.score("Leo", ["7", "5"])
     heat.score("Zoe", ["6", "2"])
@@ -233,7 +231,7 @@ test "a surfer can need a 10, and no more" {
 
 test "the head judge's latest tiebreak splits surfers who are tied" {
   with_server(() => {
-    heat = running_heat(surfer_count: 3)
+    heat = running_heat(Draft(["Kai", "Leo", "Zoe"]))
     _ = heat.scored_ride("Kai", "8")
     wait(20m)
     expect organizer().get(heat.path).json_at("tiebreak") == "null"

@@ -3,7 +3,7 @@ import tasks
 import server/access_test { Customer }
 import server/request_search
 import server/scenarios
-import ./contest { TestHeat, new_judge, organizer, plan, running_heat, with_server }
+import ./contest { Draft, Judges, new_judge, organizer, running_heat, with_server }
 
 with scenarios
 
@@ -44,12 +44,8 @@ fn set_up(name: Str) -> Customer {
   panel = List.filled_by(3, seat => new_judge("{name} {seat}"))
   (head, spare, leaver) =
     (new_judge("{name} head"), new_judge("{name} spare"), new_judge("{name} leaver"))
-  heats = List.filled_by(3, _ => {
-    id = organizer().post("/heats", plan(panel, head)).text_at("id")
-    TestHeat { path: "/heats/{id}", panel, head }
-  })
-
-  (finished, running) = (heats[1], heats[2])
+  judges = Judges { panel, head }
+  (_planned, finished, running) = (judges.plan(), judges.plan(), judges.plan())
   expect running.send_start().status() == 200 and running.reset().status() == 200
   for heat in [finished, running] {
     expect organizer().post("{heat.path}/start", "").status() == 200
@@ -65,14 +61,14 @@ fn set_up(name: Str) -> Customer {
   expect finished.resume().status() == 200
   finished.stop()
   expect finished.break_ties(["Leo", "Kai"]).status() == 200
-  drawn = finished.plan(["Zed"], [finished.place(1)])
+  drawn = judges.plan(Draft(["Zed"], [finished.place(1)]))
   expect finished.finalize().status() == 200
   expect organizer().post("{drawn.path}/start", "").status() == 200
-  _ = finished.plan([], [finished.place(2), running.place(1)])
+  _ = judges.plan(Draft([], [finished.place(2), running.place(1)]))
 
   expect panel[0].mark(running.ride("Leo"), "7").status() == 200
   _ = running.flag("Leo")
-  _ = running.won_heat()
+  _ = judges.won_heat()
 
   expect organizer().post("/judges/{leaver.id}/token", "").status() == 200
 

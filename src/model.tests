@@ -3,7 +3,8 @@
 import json
 import server/scenarios { Reply, kill, start, wait }
 import ./contest {
-  Judge, TestHeat, new_judge, organizer, refusal, running_heat, surfers, time_at, with_server,
+  Draft, Judge, TestHeat, eight_surfers, new_judge, organizer, refusal, running_heat, time_at,
+  with_server,
 }
 
 type SurferCount = Int where 2 <= it <= 8
@@ -75,15 +76,15 @@ data Model {
 }
 
 fn Model.new(surfer_count: SurferCount, panel_size: PanelSize, percent: Share) -> Model {
-  advancing = (surfer_count + 1) / 2
-  heat = running_heat(panel_size, percent, surfer_count, advancing)
+  (surfers, advancing) = (eight_surfers[..surfer_count], (surfer_count + 1) / 2)
+  heat = running_heat(Draft(surfers, advancing: advancing, penalty_percent: percent), panel_size)
   wait(1m)
   Model {
     heat,
     people: [heat.head, new_judge("Spare")] + heat.panel,
     percent,
     advancing,
-    surfers: surfers[..surfer_count],
+    surfers,
     panel: List.filled_by(panel_size, seat => seat + 2),
   }
 }

@@ -68,7 +68,7 @@ test "a mark is still hidden when only one more is to come" {
     worlds => {
       // The search only tries the writes that it has seen to work.
       spare = planned_heat()
-      expect organizer().post("{spare.won_heat().path}/finalize", "").status() == 200
+      expect organizer().post("{spare.judges().won_heat().path}/finalize", "").status() == 200
       expect organizer().delete(spare.path).status() == 204
 
       heat = running_heat()

@@ -1,7 +1,7 @@
 // A tiebreak decides a final place only between surfers who were tied when it was given.
 import json
 import server/scenarios { kill, start }
-import ./contest { TestHeat, organizer, planned_heat, refusal, running_heat, with_server }
+import ./contest { Draft, TestHeat, organizer, planned_heat, refusal, running_heat, with_server }
 
 with scenarios
 
@@ -9,8 +9,8 @@ with scenarios
 // Kai and Leo had 5.00 and Max 8.00 when the tiebreak was given, and Max's 3 has since been voided.
 fn with_new_tie(scene: fn(TestHeat, TestHeat)) {
   with_server(() => {
-    a = planned_heat().plan(["Kai", "Leo", "Max"], [])
-    b = a.plan([], [a.place(1), a.place(2)])
+    a = planned_heat(Draft(["Kai", "Leo", "Max"]))
+    b = a.judges().plan(Draft([], [a.place(1), a.place(2)]))
     expect a.send_start().status() == 200
     for surfer in ["Kai", "Leo", "Max"] { a.score(surfer, ["5"]) }
     extra = a.scored_ride("Max", "3")
@@ -77,7 +77,7 @@ test "a tiebreak doesn't decide a tie that a later ruling made" {
 
 test "a new tie outdates a tiebreak even if it's for a place that neither advances nor is taken" {
   with_server(() => {
-    heat = planned_heat().plan(["Kai", "Leo", "Mia"], [])
+    heat = planned_heat(Draft(["Kai", "Leo", "Mia"]))
     expect heat.send_start().status() == 200
     for (surfer, mark) in [("Kai", "8"), ("Leo", "5"), ("Mia", "5")] { heat.score(surfer, [mark]) }
     extra = heat.scored_ride("Leo", "1")

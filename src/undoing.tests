@@ -2,7 +2,7 @@
 import tasks
 import server/scenarios { kill, move_clock, start, wait }
 import ./contest {
-  TestHeat, log_at, new_judge, organizer, plan, planned_heat, refusal, running_heat, time_at,
+  Draft, TestHeat, log_at, new_judge, organizer, planned_heat, refusal, running_heat, time_at,
   with_server,
 }
 
@@ -43,9 +43,7 @@ test "a resume undoes a stop and withdraws the tiebreak, and a wave from in betw
 
 test "a heat that's resumed after its time has passed has ended, at its original end" {
   with_server(() => {
-    judges = planned_heat()
-    body = plan(judges.panel, judges.head).replace(`"minutes":20`, `"minutes":1`)
-    heat = TestHeat { ..judges, path: "/heats/{organizer().post("/heats", body).text_at("id")}" }
+    heat = planned_heat(Draft(minutes: 1))
     started_at = time_at(heat.send_start(), "started_at")
     wait(5s)
     heat.stop()
@@ -156,8 +154,8 @@ test "a reset makes a heat planned again, and it keeps its place in the draw" {
     a.score("Kai", ["5"])
     a.stop()
     expect a.finalize().status() == 200
-    b = a.plan(["Zed"], [a.place(1)])
-    c = a.plan(["Ana"], [b.place(1)])
+    b = a.judges().plan(Draft(["Zed"], [a.place(1)]))
+    c = a.judges().plan(Draft(["Ana"], [b.place(1)]))
     planned = organizer().get(b.path)
     expect b.send_start().status() == 200
     b.stop()
@@ -171,7 +169,7 @@ test "a reset makes a heat planned again, and it keeps its place in the draw" {
     start([])
     expect b.qualifiers() == "Kai" and b.standings() == "1 Zed 0.00"
     expect refusal(b.reset()) == "409 not_started"
-    expect refusal(a.send_plan(["Ana"], [a.place(1)])) == "409 place_taken"
+    expect refusal(a.judges().send_plan(Draft(["Ana"], [a.place(1)]))) == "409 place_taken"
     expect refusal(organizer().delete(b.path)) == "409 heat_in_use"
 
     wait(1h)
@@ -189,12 +187,12 @@ test "removing a heat that was reset frees the place that it took" {
     a.score("Kai", ["5"])
     a.stop()
     expect a.finalize().status() == 200
-    b = a.plan(["Zed"], [a.place(1)])
+    b = a.judges().plan(Draft(["Zed"], [a.place(1)]))
     expect b.send_start().status() == 200
     expect b.reset().status() == 200
     expect organizer().delete(b.path).status() == 204
 
-    added = a.send_plan(["Ana"], [a.place(1)])
+    added = a.judges().send_plan(Draft(["Ana"], [a.place(1)]))
     expect added.status() == 201 and added.text_at("qualifiers.0.surfer") == "Kai"
   })
 }

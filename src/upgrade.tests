@@ -1,6 +1,8 @@
 // Starts the server on data that earlier builds really saved.
 import server/scenarios { Reply, as_user, kill, move_clock, start }
-import ./contest { Judge, TestHeat, organizer, planned_heat, refusal, time_at, with_server }
+import ./contest {
+  Draft, Judge, TestHeat, new_judges, organizer, planned_heat, refusal, time_at, with_server,
+}
 
 with scenarios
 
@@ -81,7 +83,7 @@ test "an old final heat shows what its surfers need, and a new heat can draw fro
     expect heat.standings() == "1 Kai 14.00, 2 Leo 9.00"
     expect heat.needs() == "Kai 0.00 0.00, Leo 9.00 9.00"
 
-    next = planned_heat().plan(["Zed"], [heat.place(1)])
+    next = planned_heat(Draft(["Zed"], [heat.place(1)]))
     expect organizer().get(next.path).text_at("qualifiers.0.surfer") == "Kai"
     expect organizer().post("{next.path}/start", "").json_at("surfers") == `["Zed","Kai"]`
   })
@@ -92,7 +94,7 @@ test "old heats keep their shared places, and only one that isn't final can have
     final = saved_heat(1)
     expect final.standings() == "1 Mia 3.00, 2 Kai 0.00, 2 Leo 0.00"
     expect refusal(final.break_ties(["Kai", "Leo", "Mia"])) == "409 heat_final"
-    expect refusal(planned_heat().send_plan(["Zed"], [final.place(3)])) == "409 tie_unresolved"
+    expect refusal(new_judges().send_plan(Draft(["Zed"], [final.place(3)]))) == "409 tie_unresolved"
 
     ended = saved_heat(2)
     expect ended.standings() == "1 Kai 0.00, 1 Leo 0.00"
@@ -143,7 +145,7 @@ test "an old tiebreak still shows, but has to be given again unless its heat is 
 
     final = saved_heat(4)
     expect final.standings() == "1 Leo 5.00, 2 Kai 5.00"
-    expect planned_heat().plan(["Zed"], [final.place(1)]).qualifiers() == "Leo"
+    expect planned_heat(Draft(["Zed"], [final.place(1)])).qualifiers() == "Leo"
   })
 }
 
