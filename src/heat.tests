@@ -27,16 +27,18 @@ pub fn forged(heat: Heat, tamper: fn(edit Forgery)) -> Heat {
   Heat { plan, qualified, period, rides, flags, is_final, tiebreak, ruled_ties }
 }
 
-fn started_heat(started_at: Moment) -> Heat {
-  var heat = Heat(Plan {
-    name: "Final",
-    surfers: ["Kai", "Leo"],
-    panel: ["ann", "bo", "cy"],
-    head_judge: "hal",
-    minutes: 20,
-    penalty_percent: 50,
-  })
+// For the tests that make a Heat themselves. Those that run the server send a `contest.Draft`.
+pub const sample_plan = Plan {
+  name: "Final",
+  surfers: ["Kai", "Leo"],
+  panel: ["ann", "bo", "cy"],
+  head_judge: "hal",
+  minutes: 20,
+  penalty_percent: 50,
+}
 
+pub fn started_heat(started_at: Moment) -> Heat {
+  var heat = Heat(sample_plan)
   heat.start(started_at)
   heat
 }

@@ -3,7 +3,7 @@ import error
 import unicode
 import server/scenarios
 import ./contest { Draft, new_judges, organizer, planned_heat, refusal, with_server }
-import ./heat { Heat, Plan, Qualifier }
+import ./heat { Heat, Plan, Qualifier, sample_plan }
 
 test "a plan can't have one name twice, with another i or an invisible character" with scenarios {
   (one, other) = each(
@@ -43,15 +43,7 @@ test "a heat can't start if its qualifier is one of its surfers, with another i"
 
 // Whether the two are refused as one surfer. Planning and starting have to agree on that.
 fn is_repeated(one: Name, other: Name) -> Bool {
-  named = Plan {
-    name: "Final",
-    surfers: [one, other],
-    panel: ["ann", "bo", "cy"],
-    head_judge: "hal",
-    minutes: 20,
-    penalty_percent: 50,
-  }
-
+  named = Plan { ..sample_plan, surfers: [one, other] }
   var drawn =
     Heat(Plan { ..named, surfers: [one], qualifiers: [Qualifier { heat: "a", place: 1 }] })
   is_refused = is_refused_as_repeat(() => { _ = Heat(named) })

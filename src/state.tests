@@ -1,10 +1,10 @@
 // These break each rule in `State.rules` on purpose. The routes never do, so nothing else would
 // notice if a rule were weakened or removed.
-import ./heat { Forgery, Period, Plan, Qualifier, Tie, forged }
+import ./heat { Forgery, Period, Plan, Qualifier, Tie, forged, sample_plan }
 import ./ride { GivenMark, Judging, Ride, Scorecard, Seat, VoidRecord }
 import ./standings { ties }
 
-const panel: List<Text> = ["ann", "bo", "cy"]
+const panel: List<Text> = sample_plan.panel
 
 fn tx_for(user_id: Str) -> Tx {
   saved_state.fake_tx(
@@ -23,15 +23,7 @@ fn tx_for(user_id: Str) -> Tx {
 fn sample_state(mark: Mark = 5) -> State {
   now = Moment.epoch()
   var state = State {}
-  var live = Heat(Plan {
-    name: "Final",
-    surfers: ["Kai", "Leo"],
-    panel,
-    head_judge: "hal",
-    minutes: 20,
-    penalty_percent: 50,
-  })
-
+  var live = Heat(sample_plan)
   var over = copy live
   state.heats.put("next", live)
   over.start(now - 1h)
@@ -65,15 +57,8 @@ fn sample_state(mark: Mark = 5) -> State {
 
 // A heat for Zed and these places.
 fn drawn_from(places: [(Str, Int)]) -> Heat {
-  Heat(Plan {
-    name: "Final",
-    surfers: ["Zed"],
-    qualifiers: places.map(((heat, place)) => Qualifier { heat, place }),
-    panel,
-    head_judge: "hal",
-    minutes: 20,
-    penalty_percent: 50,
-  })
+  qualifiers = places.map(((heat, place)) => Qualifier { heat, place })
+  Heat(Plan { ..sample_plan, surfers: ["Zed"], qualifiers })
 }
 
 // Returns the name of the rule that `user_id` would break by making this edit.
