@@ -1,4 +1,8 @@
 // Helpers for the tests that run the real server on a simulated network, disk and clock.
+//
+// Each request has two. The one whose name begins with `send_` returns the reply, whatever it is,
+// and the other expects it to succeed. Unless `by` says otherwise, the organizer sends whatever an
+// organizer may, and the head judge sends the rest.
 import json { Json }
 import time
 import server/scenarios { Reply, TestClient, as_user }
@@ -90,7 +94,7 @@ pub fn planned_heat(draft: Draft = Draft(), panel_size: Int = 3) -> TestHeat {
 
 pub fn running_heat(draft: Draft = Draft(), panel_size: Int = 3) -> TestHeat {
   heat = planned_heat(draft, panel_size)
-  expect organizer().post("{heat.path}/start", "").status() == 200
+  heat.start()
   heat
 }
 
@@ -106,7 +110,54 @@ pub fn TestHeat.qualifiers(self) -> Text {
   List.filled_by(count, at => @shown("qualifiers.{at}.surfer").replace("\"", "")).join(", ")
 }
 
-pub fn TestHeat.send_start(self) -> Reply { @head.client.post("{@path}/start", "") }
+pub fn TestHeat.send_remove(self, by: TestClient = organizer()) -> Reply { by.delete(@path) }
+pub fn TestHeat.remove(self) { expect @send_remove().status() == 204 }
+
+// ## The clock
+
+pub fn TestHeat.send_start(self, by: TestClient = organizer()) -> Reply {
+  by.post("{@path}/start", "")
+}
+
+pub fn TestHeat.start(self, by: TestClient = organizer()) { expect @send_start(by).status() == 200 }
+
+pub fn TestHeat.send_stop(self, by: TestClient = organizer()) -> Reply {
+  by.post("{@path}/stop", "")
+}
+
+pub fn TestHeat.stop(self, by: TestClient = organizer()) { expect @send_stop(by).status() == 200 }
+
+pub fn TestHeat.send_resume(self, by: TestClient? = none) -> Reply {
+  (by else @head.client).post("{@path}/resume", "")
+}
+
+pub fn TestHeat.resume(self) { expect @send_resume().status() == 200 }
+
+pub fn TestHeat.send_reset(self, by: TestClient? = none) -> Reply {
+  (by else @head.client).post("{@path}/reset", "")
+}
+
+pub fn TestHeat.reset(self) { expect @send_reset().status() == 200 }
+
+// ## The result
+
+pub fn TestHeat.send_tiebreak(self, tiebreak: [Text], by: TestClient? = none) -> Reply {
+  (by else @head.client).put("{@path}/tiebreak", json.object().put("order", tiebreak).finish())
+}
+
+pub fn TestHeat.break_ties(self, tiebreak: [Text]) {
+  expect @send_tiebreak(tiebreak).status() == 200
+}
+
+pub fn TestHeat.send_finalize(self, by: TestClient = organizer()) -> Reply {
+  by.post("{@path}/finalize", "")
+}
+
+pub fn TestHeat.finalize(self, by: TestClient = organizer()) {
+  expect @send_finalize(by).status() == 200
+}
+
+// ## Rides
 
 // Logs a ride, however soon after the surfer's last, and returns its path.
 pub fn TestHeat.ride(self, surfer: Str) -> Text {
@@ -216,27 +267,14 @@ pub fn TestHeat.set_head_judge(self, judge: Judge) -> Reply {
   organizer().put("{@path}/head-judge", json.object().put("judge", judge.id).finish())
 }
 
-pub fn TestHeat.stop(self) { expect organizer().post("{@path}/stop", "").status() == 200 }
-
-pub fn TestHeat.resume(self) -> Reply { @head.client.post("{@path}/resume", "") }
-pub fn TestHeat.reset(self) -> Reply { @head.client.post("{@path}/reset", "") }
-
-pub fn tiebreak_body(tiebreak: [Text]) -> Text { json.object().put("order", tiebreak).finish() }
-
-pub fn TestHeat.break_ties(self, tiebreak: [Text]) -> Reply {
-  @head.client.put("{@path}/tiebreak", tiebreak_body(tiebreak))
-}
-
 // A heat that Kai has won. It's ready to be made final.
 pub fn Judges.won_heat(self) -> TestHeat {
   heat = @plan()
-  expect organizer().post("{heat.path}/start", "").status() == 200
+  heat.start()
   heat.score("Kai", ["5"])
   heat.stop()
   heat
 }
-
-pub fn TestHeat.finalize(self) -> Reply { @head.client.post("{@path}/finalize", "") }
 
 pub fn time_at(reply: Reply, field: Str) -> Moment {
   time.parse(reply.text_at(field)) else panic("that's a time")

@@ -1,9 +1,7 @@
 import json
 import tasks
 import server/scenarios { kill, start }
-import ./contest {
-  Draft, Judges, Place, TestHeat, new_judges, organizer, refusal, tiebreak_body, with_server,
-}
+import ./contest { Draft, Judges, Place, TestHeat, new_judges, organizer, refusal, with_server }
 
 with scenarios
 
@@ -21,14 +19,14 @@ fn with_first_round(scene: fn(Judges, TestHeat, TestHeat)) {
 
 // Starts the heat, scores these waves and stops it.
 fn TestHeat.surf(self, waves: [(Str, Str)]) {
-  expect @send_start().status() == 200
+  @start()
   for (surfer, mark) in waves { _ = @scored_ride(surfer, mark) }
   @stop()
 }
 
 fn TestHeat.finish(self, waves: [(Str, Str)]) {
   @surf(waves)
-  expect @finalize().status() == 200
+  @finalize()
 }
 
 test "surfers advance through a draw as its heats are made final" {
@@ -39,12 +37,12 @@ test "surfers advance through a draw as its heats are made final" {
     a.surf([("Kai", "8"), ("Leo", "7"), ("Mia", "6")])
     expect c.qualifiers() == "null, null"
 
-    expect a.finalize().status() == 200
+    a.finalize()
     expect c.qualifiers() == "Leo, null" and final.qualifiers() == "Kai, null"
     expect c.shown("qualifiers.0") == "\{\"heat\":{a.shown("id")},\"place\":2,\"surfer\":\"Leo\"}"
     expect organizer().get("/heats").json_at("heats.2") == organizer().get(c.path).body
     expect refusal(c.send_start()) == "409 awaiting_qualifiers"
-    expect refusal(c.panel[0].client.post("{c.path}/start", "")) == "403 not_allowed"
+    expect refusal(c.send_start(by: c.panel[0].client)) == "403 not_allowed"
 
     b.finish([("Rui", "5")])
     expect c.shown("surfers") == `["Zed"]` and c.standings() == "1 Zed 0.00"
@@ -53,7 +51,7 @@ test "surfers advance through a draw as its heats are made final" {
     expect c.shown("surfers") == `["Zed","Leo","Rui"]` and c.qualifiers() == "Leo, Rui"
     expect c.standings() == "1 Rui 5.00, 2 Zed 0.00, 2 Leo 0.00"
     expect refusal(c.send_start()) == "409 already_started"
-    expect c.finalize().status() == 200
+    c.finalize()
 
     kill()
     start([])
@@ -67,8 +65,8 @@ test "a surfer who has qualified can be flagged, and has to be in a tiebreak" {
     c = judges.plan(Draft(["Zed"], [b.place(2)]))
     c.surf([("Pia", "6"), ("Pia", "4")])
     expect c.head.rule(c.flag("Pia"), "upheld").status() == 200
-    expect refusal(c.break_ties(["Zed"])) == "400 bad_order"
-    expect c.break_ties(["Zed", "Pia"]).status() == 200
+    expect refusal(c.send_tiebreak(["Zed"])) == "400 bad_order"
+    c.break_ties(["Zed", "Pia"])
     expect c.standings() == "1 Pia 8.00, 2 Zed 0.00"
   })
 }
@@ -121,14 +119,12 @@ test "a plan's refusals come in order, whichever qualifier they're about" {
 test "a heat that's drawn from can't be removed, and removing the later heat frees its places" {
   with_first_round((judges, a, b) => {
     c = judges.plan(Draft([], [a.place(1), b.place(each(1, 2))]))
-    for heat in [a, b] {
-      expect refusal(organizer().delete(heat.path)) == "409 heat_in_use"
-    }
+    for heat in [a, b] { expect refusal(heat.send_remove()) == "409 heat_in_use" }
 
-    for heat in [c, b] { expect organizer().delete(heat.path).status() == 204 }
+    for heat in [c, b] { heat.remove() }
     expect judges.send_plan(Draft(["Zed"], [a.place(1)])).status() == 201
-    expect a.send_start().status() == 200
-    expect refusal(organizer().delete(a.path)) == "409 already_started"
+    a.start()
+    expect refusal(a.send_remove()) == "409 already_started"
   })
 }
 
@@ -143,11 +139,11 @@ test "a heat can't start if a qualifier has the name of another of its surfers" 
     a.finish([("Kai", "8"), ("Leo", "7"), ("Mia", "6")])
     other.finish([("LEO ", "1")])
     expect refusal(waiting.send_start()) == "409 awaiting_qualifiers"
-    expect organizer().delete(waiting.path).status() == 204
+    waiting.remove()
     for heat in [named, drawn] {
       expect refusal(heat.send_start()) == "409 repeated_surfer"
       expect heat.shown("status") == `"planned"`
-      expect organizer().delete(heat.path).status() == 204
+      heat.remove()
     }
   })
 }
@@ -167,10 +163,7 @@ test "when a plan races with removing the heat that it draws from, only one of t
   with_first_round((judges, a, _) => {
     (planned, removed) = simulate(
       only: [],
-      () => tasks.all(
-        () => judges.send_plan(Draft(["Zed"], [a.place(1)])),
-        () => organizer().delete(a.path),
-      ),
+      () => tasks.all(() => judges.send_plan(Draft(["Zed"], [a.place(1)])), () => a.send_remove()),
     )
     expect (planned.status(), removed.status()) is (201, 409) | (400, 204)
   })
@@ -182,15 +175,15 @@ test "a heat can't be final until a tie for a place that's taken is broken" {
     started_at = a.send_start().text_at("started_at")
     for (surfer, mark) in [("Kai", "8"), ("Leo", "5"), ("Mia", "5")] { a.score(surfer, [mark]) }
     tiebreak: List<Text> = ["Noa", "Mia", "Leo", "Kai"]
-    expect refusal(a.break_ties(tiebreak)) == "409 not_ended"
-    expect refusal(a.finalize()) == "409 not_ended"
+    expect refusal(a.send_tiebreak(tiebreak)) == "409 not_ended"
+    expect refusal(a.send_finalize()) == "409 not_ended"
     a.stop()
-    expect refusal(a.finalize()) == "409 tie_unresolved"
+    expect refusal(a.send_finalize()) == "409 tie_unresolved"
     expect a.shown("status") == `"ended"` and c.qualifiers() == "null, null"
 
-    expect organizer().put("{a.path}/tiebreak", tiebreak_body(tiebreak)).status() == 403
-    expect refusal(a.break_ties(["Mia", "Leo"])) == "400 bad_order"
-    expect a.break_ties(tiebreak).status() == 200
+    expect a.send_tiebreak(tiebreak, by: organizer()).status() == 403
+    expect refusal(a.send_tiebreak(["Mia", "Leo"])) == "400 bad_order"
+    a.break_ties(tiebreak)
     expect a.standings() == "1 Kai 8.00, 2 Mia 5.00, 3 Leo 5.00, 4 Noa 0.00"
     expect a.needs() == "Kai 0.00 0.00, Mia 3.01 0.00, Leo 3.01 0.01, Noa 8.00 5.00"
 
@@ -198,9 +191,9 @@ test "a heat can't be final until a tie for a place that's taken is broken" {
     expect organizer().post("{a.path}/rides", late.finish()).int_at("number") == 4
     for judge in a.panel { expect judge.mark("{a.path}/rides/4", "1").status() == 200 }
     expect a.standings() == "1 Kai 8.00, 2 Leo 6.00, 3 Mia 5.00, 4 Noa 0.00"
-    expect a.finalize().status() == 200
+    a.finalize()
     expect c.qualifiers() == "Kai, Mia"
-    expect refusal(a.break_ties(tiebreak)) == "409 heat_final"
+    expect refusal(a.send_tiebreak(tiebreak)) == "409 heat_final"
   })
 }
 
@@ -212,9 +205,9 @@ test "a shared place covers just the places that are skipped after it" {
     _ = judges.plan(Draft(["Zed"], [a.place(place)]))
     a.surf([("Kai", "8"), ("Leo", "5"), ("Mia", "5")])
     flag = a.flag("Kai")
-    expect refusal(a.finalize()) == "409 rulings_outstanding"
+    expect refusal(a.send_finalize()) == "409 rulings_outstanding"
     expect a.head.rule(flag, "dismissed").status() == 200
-    expect a.finalize().status() == if place is 2 | 3 { 409 } else { 200 }
+    expect a.send_finalize().status() == if place is 2 | 3 { 409 } else { 200 }
   })
 }
 
@@ -238,7 +231,10 @@ test "when a plan for a tied place races with making its heat final, only one of
     a.surf([("Kai", "8"), ("Leo", "5")])
     (planned, finalized) = simulate(
       only: [],
-      () => tasks.all(() => judges.send_plan(Draft(["Zed"], [a.place(3)])), () => a.finalize()),
+      () => tasks.all(
+        () => judges.send_plan(Draft(["Zed"], [a.place(3)])),
+        () => a.send_finalize(),
+      ),
     )
     expect (planned.status(), finalized.status()) is (201, 409) | (409, 200)
   })
@@ -250,9 +246,10 @@ test "a heat can't be final with a tie for first, even if no later heat draws fr
     judges = new_judges()
     heat = judges.plan(Draft(["Kai", "Leo", "Mia", "Noa"], advancing: advancing))
     heat.surf([("Kai", "5"), ("Leo", "5")])
-    expect refusal(heat.finalize()) == "409 tie_unresolved" and heat.shown("status") == `"ended"`
-    expect heat.break_ties(["Leo", "Kai", "Mia", "Noa"]).status() == 200
-    expect heat.finalize().status() == 200
+    expect refusal(heat.send_finalize()) == "409 tie_unresolved"
+      and heat.shown("status") == `"ended"`
+    heat.break_ties(["Leo", "Kai", "Mia", "Noa"])
+    heat.finalize()
     expect judges.plan(Draft(["Zed"], [heat.place(1)])).qualifiers() == "Leo"
   })
 }
@@ -264,8 +261,8 @@ test "a tie for second holds up a heat just if second advances" {
       heat.surf([("Kai", "8"), ("Leo", "5"), ("Mia", "5")])
     }
 
-    expect refusal(two_advance.finalize()) == "409 tie_unresolved"
-    expect one_advances.finalize().status() == 200
+    expect refusal(two_advance.send_finalize()) == "409 tie_unresolved"
+    one_advances.finalize()
     expect one_advances.standings() == "1 Kai 8.00, 2 Leo 5.00, 2 Mia 5.00, 4 Noa 0.00"
   })
 }

@@ -97,9 +97,7 @@ fn Draw.remove(edit self, at: Int) {
     ("heat_in_use", @taken().any(((from, _)) => from == at)),
   ]
 
-  if is_accepted(organizer().delete(@heats[at].real.path), refusals) {
-    @heats[at].is_removed = true
-  }
+  if is_accepted(@heats[at].real.send_remove(), refusals) { @heats[at].is_removed = true }
 }
 
 // Returns the heat's surfers, if it started.
@@ -113,7 +111,7 @@ fn Draw.start(self, at: Int) -> List<Text>? {
     ("repeated_surfer", Set.of(surfers.map(surfer => surfer.lower_ascii())).size < surfers.size),
   ]
 
-  if not is_accepted(organizer().post("{heat.real.path}/start", ""), refusals) { return none }
+  if not is_accepted(heat.real.send_start(), refusals) { return none }
   surfers
 }
 
@@ -128,7 +126,7 @@ fn Draw.false_start(self, at: Int) {
     ("not_started", not has_started),
   ]
 
-  _ = is_accepted(heat.real.reset(), refusals)
+  _ = is_accepted(heat.real.send_reset(), refusals)
 }
 
 fn Draw.surf(edit self, at: Int, points: [WholePoints]) {
@@ -149,7 +147,7 @@ fn Draw.break_ties(edit self, at: Int) {
     ("heat_final", heat.is_final),
     ("not_ended", heat.merits.is_empty()),
   ]
-  if not is_accepted(heat.real.break_ties(heat.surfers.reversed()), refusals) { return }
+  if not is_accepted(heat.real.send_tiebreak(heat.surfers.reversed()), refusals) { return }
   for seat in 0..heat.size { @heats[at].merits[seat] += seat }
   @finalize(at)
 }
@@ -157,7 +155,7 @@ fn Draw.break_ties(edit self, at: Int) {
 fn Draw.finalize(edit self, at: Int) {
   wanted = @taken() + [(at, 1)]  // One surfer advances from each of these heats.
   is_tied = wanted.any(((from, place)) => from == at and @heats[at].holder(place) is none)
-  @heats[at].is_final = is_accepted(@heats[at].real.finalize(), [("tie_unresolved", is_tied)])
+  @heats[at].is_final = is_accepted(@heats[at].real.send_finalize(), [("tie_unresolved", is_tied)])
 }
 
 fn Draw.take_step(edit self, step: Step) {

@@ -11,7 +11,7 @@ test "any of a heat's judges can flag one of its surfers, once it has started" {
     heat = planned_heat()
     (flags, body) = ("{heat.path}/flags", `{"surfer":"Kai","note":"Dropped in on Leo"}`)
     expect refusal(heat.head.client.post(flags, body)) == "409 not_started"
-    expect organizer().post("{heat.path}/start", "").status() == 200
+    heat.start()
     for outsider in [organizer(), new_judge("Other").client] {
       expect refusal(outsider.post(flags, body)) == "403 not_allowed"
     }
@@ -167,8 +167,8 @@ test "any other reason to refuse a ruling comes before its needing an incident" 
     expect heat.head.rule("{heat.path}/flags/4", "upheld").status() == 404
 
     for flag in flags[1..] { expect heat.head.rule(flag, "dismissed").status() == 200 }
-    expect organizer().post("{heat.path}/stop", "").status() == 200
-    expect heat.finalize().status() == 200
+    heat.stop()
+    heat.finalize()
     expect refusal(heat.head.rule(flags[1], "upheld")) == "409 heat_final"
     expect refusal(heat.head.uphold(flags[0], "2")) == "409 heat_final"
   })

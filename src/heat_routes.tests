@@ -1,8 +1,8 @@
 import tasks
 import server/scenarios { move_clock, wait }
 import ./contest {
-  Draft, Judge, Judges, TestHeat, eight_surfers, new_judge, new_judges, organizer, planned_heat,
-  refusal, running_heat, tiebreak_body, with_server,
+  Draft, Judge, Judges, eight_surfers, new_judge, new_judges, organizer, planned_heat, refusal,
+  running_heat, with_server,
 }
 
 with scenarios
@@ -90,27 +90,27 @@ fn expect_status(path: Str, status: Str) {
 
 test "a heat runs for its minutes from when an official starts it" {
   with_server(() => {
-    TestHeat { path, panel, head } = planned_heat()
+    heat = planned_heat()
     wait(1h)
-    expect_status(path, "planned")
-    expect refusal(panel[0].client.post("{path}/start", "")) == "403 not_allowed"
-    expect head.client.post("{path}/start", "").is_time_near("ends_at", 20m)
+    expect_status(heat.path, "planned")
+    expect refusal(heat.send_start(by: heat.panel[0].client)) == "403 not_allowed"
+    expect heat.send_start(by: heat.head.client).is_time_near("ends_at", 20m)
     wait(19m + 59s)
-    expect_status(path, "running")
+    expect_status(heat.path, "running")
     wait(1s)
-    expect_status(path, "ended")
-    expect refusal(organizer().post("{path}/start", "")) == "409 already_started"
-    expect refusal(organizer().post("{path}/stop", "")) == "409 already_ended"
+    expect_status(heat.path, "ended")
+    expect refusal(heat.send_start()) == "409 already_started"
+    expect refusal(heat.send_stop()) == "409 already_ended"
   })
 }
 
 test "an official can stop a heat early" {
   with_server(() => {
-    TestHeat { path, panel, head } = planned_heat()
-    expect refusal(head.client.post("{path}/stop", "")) == "409 not_started"
-    expect organizer().post("{path}/start", "").status() == 200
-    expect refusal(panel[0].client.post("{path}/stop", "")) == "403 not_allowed"
-    expect head.client.post("{path}/stop", "").text_at("status") == "ended"
+    heat = planned_heat()
+    expect refusal(heat.send_stop(by: heat.head.client)) == "409 not_started"
+    heat.start()
+    expect refusal(heat.send_stop(by: heat.panel[0].client)) == "403 not_allowed"
+    expect heat.send_stop(by: heat.head.client).text_at("status") == "ended"
   })
 }
 
@@ -118,22 +118,25 @@ test "a heat that was stopped stays ended when the server's clock is set back" {
   step = each(30s, 5m, 1h)
   with_server(() => {
     heat = running_heat()
-    (path, head) = (heat.path, heat.head)
     wait(10m)
     missed = json.object().put("surfer", "Kai").put("caught_at", Clock.now()).finish()
     wait(1s)
-    stopped = head.client.post("{path}/stop", "")
+    stopped = heat.send_stop(by: heat.head.client)
     move_clock(-step)
 
-    expect head.client.get(path).text_at("status") == "ended"
-    expect refusal(head.client.post("{path}/rides", `{"surfer":"Kai"}`)) == "409 outside_heat"
-    expect refusal(head.client.post("{path}/stop", "")) == "409 already_ended"
-    expect head.client.get(path).body == stopped.body
+    expect heat.head.client.get(heat.path).text_at("status") == "ended"
+    expect refusal(heat.head.client.post("{heat.path}/rides", `{"surfer":"Kai"}`))
+      == "409 outside_heat"
+    expect refusal(heat.send_stop(by: heat.head.client)) == "409 already_ended"
+    expect heat.head.client.get(heat.path).body == stopped.body
 
     // Its judging can still be finished.
-    expect head.client.post("{path}/rides", missed).status() == 201
-    for judge in heat.panel { expect judge.mark("{path}/rides/1", "5").status() == 200 }
-    expect heat.finalize().status() == 200
+    expect heat.head.client.post("{heat.path}/rides", missed).status() == 201
+    for judge in heat.panel {
+      expect judge.mark("{heat.path}/rides/1", "5").status() == 200
+    }
+
+    heat.finalize()
   })
 }
 
@@ -143,24 +146,24 @@ test "a heat whose time ran out goes by the server's clock, until it's final" {
     (ended, final) = (running_heat(), running_heat())
     for heat in [ended, final] { heat.score("Kai", ["5"]) }
     wait(21m)
-    expect final.finalize().status() == 200
+    final.finalize()
     move_clock(-5m)
     expect_status(ended.path, "running")
     expect_status(final.path, "final")
 
-    expect organizer().post("{ended.path}/stop", "").status() == 200
-    expect ended.finalize().status() == 200
+    ended.stop()
+    ended.finalize()
   })
 }
 
 test "an organizer can remove a heat until it starts" {
   with_server(() => {
     (unwanted, started) = (planned_heat(), planned_heat())
-    expect unwanted.head.client.delete(unwanted.path).status() == 403
-    expect organizer().delete(unwanted.path).status() == 204
+    expect unwanted.send_remove(by: unwanted.head.client).status() == 403
+    unwanted.remove()
     expect organizer().get(unwanted.path).status() == 404
-    expect organizer().post("{started.path}/start", "").status() == 200
-    expect refusal(organizer().delete(started.path)) == "409 already_started"
+    started.start()
+    expect refusal(started.send_remove()) == "409 already_started"
   })
 }
 
@@ -237,24 +240,23 @@ test "the head judge's latest tiebreak splits surfers who are tied" {
     expect organizer().get(heat.path).json_at("tiebreak") == "null"
     expect heat.standings() == "1 Kai 8.00, 2 Leo 0.00, 2 Zoe 0.00"
 
-    ordered = heat.break_ties(["Zoe", "Leo", "Kai"])
+    ordered = heat.send_tiebreak(["Zoe", "Leo", "Kai"])
     expect ordered.json_at("tiebreak") == `["Zoe","Leo","Kai"]`
     expect ordered.body == organizer().get(heat.path).body
     expect heat.standings() == "1 Kai 8.00, 2 Zoe 0.00, 3 Leo 0.00"
-    expect heat.break_ties(["Leo", "Kai", "Zoe"]).status() == 200
+    heat.break_ties(["Leo", "Kai", "Zoe"])
     expect heat.standings() == "1 Kai 8.00, 2 Leo 0.00, 3 Zoe 0.00"
   })
 }
 
 test "only the head judge gives a tiebreak, once the heat has ended, and it names each surfer once" {
   with_server(() => {
-    expect refusal(planned_heat().break_ties(["Kai", "Leo"])) == "409 not_ended"
+    expect refusal(planned_heat().send_tiebreak(["Kai", "Leo"])) == "409 not_ended"
     heat = running_heat()
-    expect refusal(heat.break_ties([])) == "409 not_ended"
+    expect refusal(heat.send_tiebreak([])) == "409 not_ended"
     heat.stop()
     for client in [organizer(), heat.panel[0].client] {
-      expect refusal(client.put("{heat.path}/tiebreak", tiebreak_body(["Kai", "Leo"])))
-        == "403 not_allowed"
+      expect refusal(heat.send_tiebreak(["Kai", "Leo"], by: client)) == "403 not_allowed"
     }
 
     bad_tiebreaks: List<List<Text>> = [
@@ -265,27 +267,30 @@ test "only the head judge gives a tiebreak, once the heat has ended, and it name
       ["Kai", "Leo", "Kai"],
       ["Kai", "Leo", "Zoe"],
     ]
-    for tiebreak in bad_tiebreaks { expect refusal(heat.break_ties(tiebreak)) == "400 bad_order" }
+    for tiebreak in bad_tiebreaks {
+      expect refusal(heat.send_tiebreak(tiebreak)) == "400 bad_order"
+    }
+
     expect organizer().get(heat.path).json_at("tiebreak") == "null"
   })
 }
 
 test "a heat can't be final until it has ended and every mark and ruling is in" {
   with_server(() => {
-    expect refusal(planned_heat().finalize()) == "409 not_ended"
+    expect refusal(planned_heat().send_finalize()) == "409 not_ended"
     heat = running_heat()
-    expect refusal(heat.finalize()) == "409 not_ended"
+    expect refusal(heat.send_finalize()) == "409 not_ended"
     (ride, flag) = (heat.ride("Leo"), heat.flag("Kai"))
     wait(20m)
     for judge in heat.panel {
-      expect refusal(heat.finalize()) == "409 marks_outstanding"
+      expect refusal(heat.send_finalize()) == "409 marks_outstanding"
       expect judge.mark(ride, "4").status() == 200
     }
 
-    expect refusal(heat.finalize()) == "409 rulings_outstanding"
+    expect refusal(heat.send_finalize()) == "409 rulings_outstanding"
     expect heat.head.rule(flag, "dismissed").status() == 200
-    expect refusal(heat.panel[0].client.post("{heat.path}/finalize", "")) == "403 not_allowed"
-    result = heat.finalize()
+    expect refusal(heat.send_finalize(by: heat.panel[0].client)) == "403 not_allowed"
+    result = heat.send_finalize(by: heat.head.client)
     expect result.text_at("status") == "final" and result.text_at("standings.0.surfer") == "Leo"
   })
 }
@@ -296,21 +301,21 @@ test "a final heat refuses every change" {
     (ride, flag) = (heat.scored_ride("Kai", "5"), heat.flag("Kai"))
     expect heat.head.rule(flag, "upheld").status() == 200
     wait(20m)
-    expect heat.finalize().status() == 200
+    heat.finalize()
     replies = [
       heat.head.client.post("{heat.path}/rides", `{"surfer":"Kai"}`),
       heat.head.client.post("{heat.path}/flags", `{"surfer":"Kai"}`),
-      heat.head.client.post("{heat.path}/stop", ""),
-      heat.resume(),
-      heat.reset(),
+      heat.send_stop(by: heat.head.client),
+      heat.send_resume(),
+      heat.send_reset(),
       heat.head.client.post("{ride}/void", ""),
       heat.head.rule(flag, "dismissed"),
       heat.panel[0].mark(ride, "6"),
       heat.substitute(heat.panel[0], heat.head),
       heat.set_head_judge(heat.panel[0]),
-      heat.break_ties(["Kai", "Leo"]),
-      heat.break_ties([]),
-      heat.finalize(),
+      heat.send_tiebreak(["Kai", "Leo"]),
+      heat.send_tiebreak([]),
+      heat.send_finalize(),
     ]
 
     for reply in replies { expect refusal(reply) == "409 heat_final" }
@@ -321,12 +326,12 @@ test "when a flag races with making the heat final, only one of them happens" {
   with_server(() => {
     heat = running_heat()
     wait(20m)
-    expect heat.break_ties(["Kai", "Leo"]).status() == 200
+    heat.break_ties(["Kai", "Leo"])
     (flagged, finalized) = simulate(
       only: [],
       () => tasks.all(
         () => heat.panel[0].client.post("{heat.path}/flags", `{"surfer":"Kai"}`),
-        () => heat.finalize(),
+        () => heat.send_finalize(),
       ),
     )
     expect (flagged.status(), finalized.status()) is (201, 409) | (409, 200)
@@ -408,8 +413,8 @@ test "a heat's judges can be changed before it starts" {
     (spare, next) = (new_judge("Spare"), new_judge("Next"))
     expect heat.substitute(heat.panel[1], spare).status() == 200
     expect heat.set_head_judge(next).status() == 200
-    expect refusal(heat.send_start()) == "403 not_allowed"
-    expect next.client.post("{heat.path}/start", "").status() == 200
+    expect refusal(heat.send_start(by: heat.head.client)) == "403 not_allowed"
+    heat.start(by: next.client)
     expect organizer().get(heat.ride("Kai")).json_at("awaiting")
       == json.encode([heat.panel[0].id, spare.id, heat.panel[2].id])
   })

@@ -46,10 +46,9 @@ fn set_up(name: Str) -> Customer {
     (new_judge("{name} head"), new_judge("{name} spare"), new_judge("{name} leaver"))
   judges = Judges { panel, head }
   (_planned, finished, running) = (judges.plan(), judges.plan(), judges.plan())
-  expect running.send_start().status() == 200 and running.reset().status() == 200
-  for heat in [finished, running] {
-    expect organizer().post("{heat.path}/start", "").status() == 200
-  }
+  running.start(by: head.client)
+  running.reset()
+  for heat in [finished, running] { heat.start() }
 
   _ = finished.scored_ride("Kai", "6")
   expect head.client.post("{finished.ride("Leo")}/void", "").status() == 200
@@ -57,13 +56,13 @@ fn set_up(name: Str) -> Customer {
   expect head.rule(finished.flag("Kai"), "upheld").status() == 200
   expect finished.substitute(panel[2], spare).status() == 200
   expect finished.set_head_judge(head).status() == 200
-  expect organizer().post("{finished.path}/stop", "").status() == 200
-  expect finished.resume().status() == 200
   finished.stop()
-  expect finished.break_ties(["Leo", "Kai"]).status() == 200
+  finished.resume()
+  finished.stop()
+  finished.break_ties(["Leo", "Kai"])
   drawn = judges.plan(Draft(["Zed"], [finished.place(1)]))
-  expect finished.finalize().status() == 200
-  expect organizer().post("{drawn.path}/start", "").status() == 200
+  finished.finalize(by: finished.head.client)
+  drawn.start()
   _ = judges.plan(Draft([], [finished.place(2), running.place(1)]))
 
   expect panel[0].mark(running.ride("Leo"), "7").status() == 200

@@ -327,11 +327,9 @@ fn Model.take_step(edit self, step: Step) {
         }
       }
     }
-    :stop => if @agrees(organizer().post("{@heat.path}/stop", ""), not @has_ended()) {
-      @is_stopped = true
-    }
-    :resume => if @agrees(@heat.resume(), @is_stopped) { @undo_stop_and_tiebreak() }
-    :reset => if @agrees(@heat.reset(), @rides.is_empty() and @flags.is_empty()) {
+    :stop => if @agrees(@heat.send_stop(), not @has_ended()) { @is_stopped = true }
+    :resume => if @agrees(@heat.send_resume(), @is_stopped) { @undo_stop_and_tiebreak() }
+    :reset => if @agrees(@heat.send_reset(), @rides.is_empty() and @flags.is_empty()) {
       expect @heat.send_start().is_time_near("ends_at", 20m)
       wait(1m)
       @undo_stop_and_tiebreak()
@@ -346,14 +344,14 @@ fn Model.take_step(edit self, step: Step) {
         .filled_by(@surfers.size, at => (keys[at], @surfers[at]))
         .sorted()
         .map(((_, name)) => name)
-      if @agrees(@heat.break_ties(tiebreak), @has_ended()) {
+      if @agrees(@heat.send_tiebreak(tiebreak), @has_ended()) {
         @tiebreak = tiebreak
         @cards_at_tiebreak = @cards()
       }
     }
     :finalize => {
       @take_step(:stop)
-      reply = @heat.finalize()
+      reply = @heat.send_finalize()
       if @holdup() is some(code) {
         expect refusal(reply) == "409 {code}"
       } else {

@@ -31,11 +31,11 @@ test "other accents tell two names apart, and names are shown as they were sent"
 test "a heat can't start if its qualifier is one of its surfers, with another i" with scenarios {
   with_server(() => {
     a = planned_heat(Draft(["Işık", "Leo"]))
-    expect a.send_start().status() == 200
+    a.start()
     a.score("Işık", ["5"])
     expect refusal(organizer().post("{a.path}/rides", `{"surfer":"IŞIK"}`)) == "400 unknown_surfer"
     a.stop()
-    expect a.finalize().status() == 200
+    a.finalize()
     expect refusal(a.judges().plan(Draft(["IŞIK"], [a.place(1)])).send_start())
       == "409 repeated_surfer"
   })

@@ -9,19 +9,20 @@ with scenarios
 
 test "an official logs a ride, which then awaits the whole panel" {
   with_server(() => {
-    TestHeat { path, panel, head } = running_heat()
+    heat = running_heat()
     kai = `{"surfer":"Kai"}`
-    expect refusal(panel[0].client.post("{path}/rides", kai)) == "403 not_allowed"
-    expect refusal(head.client.post("{path}/rides", `{"surfer":"Max"}`)) == "400 unknown_surfer"
-    expect head.client.post("{path}/rides", kai).int_at("number") == 1
+    expect refusal(heat.panel[0].client.post("{heat.path}/rides", kai)) == "403 not_allowed"
+    expect refusal(heat.head.client.post("{heat.path}/rides", `{"surfer":"Max"}`))
+      == "400 unknown_surfer"
+    expect heat.head.client.post("{heat.path}/rides", kai).int_at("number") == 1
     wait(5m)
-    second = organizer().post("{path}/rides", `{"surfer":"Leo"}`)
+    second = organizer().post("{heat.path}/rides", `{"surfer":"Leo"}`)
     expect second.is_time_near("caught_at", 0s)
-    expect second.json_at("awaiting") == json.encode(panel.map(judge => judge.id))
-    expect head.client.get("{path}/rides/2").body == second.body
-    expect head.client.get("{path}/rides").json_at("rides.1") == second.body
+    expect second.json_at("awaiting") == json.encode(heat.panel.map(judge => judge.id))
+    expect heat.head.client.get("{heat.path}/rides/2").body == second.body
+    expect heat.head.client.get("{heat.path}/rides").json_at("rides.1") == second.body
     for number in [Int.min_value(), 0, 3] {
-      expect head.client.get("{path}/rides/{number}").status() == 404
+      expect heat.head.client.get("{heat.path}/rides/{number}").status() == 404
     }
   })
 }
@@ -30,7 +31,7 @@ test "only a wave that was caught during the heat counts, but it can be logged a
   with_server(() => {
     heat = planned_heat()
     expect refusal(log_at(heat, Clock.now())) == "409 not_started"
-    started = time_at(organizer().post("{heat.path}/start", ""), "started_at")
+    started = time_at(heat.send_start(), "started_at")
     expect refusal(log_at(heat, started + 1m)) == "409 outside_heat"
     wait(21m)
     expect refusal(organizer().post("{heat.path}/rides", `{"surfer":"Kai"}`)) == "409 outside_heat"
@@ -122,10 +123,10 @@ test "any other reason to refuse a ride comes before its wave being logged alrea
     caught_at = time_at(organizer().get(heat.scored_ride("Kai", "9")), "caught_at")
     expect refusal(heat.panel[0].client.post(rides, kai)) == "403 not_allowed"
     expect refusal(log_at(heat, caught_at + 5s)) == "409 outside_heat"
-    expect organizer().post("{heat.path}/stop", "").status() == 200
+    heat.stop()
     expect refusal(organizer().post(rides, kai)) == "409 outside_heat"
     expect_already_logged(log_at(heat, caught_at), 1)
-    expect heat.finalize().status() == 200
+    heat.finalize()
     expect refusal(log_at(heat, caught_at)) == "409 heat_final"
   })
 }
@@ -138,7 +139,7 @@ test "a ride that's logged as the heat is stopped is either refused or inside th
       only: [],
       () => tasks.all(
         () => organizer().post("{heat.path}/rides", `{"surfer":"Kai"}`),
-        () => heat.head.client.post("{heat.path}/stop", ""),
+        () => heat.send_stop(by: heat.head.client),
       ),
     )
 
@@ -158,11 +159,11 @@ test "a stop leaves every ride inside the heat, even if the clock has been set b
     wait(10m)
     logged = organizer().post("{heat.path}/rides", `{"surfer":"Kai"}`)
     move_clock(-step)
-    stopped = heat.head.client.post("{heat.path}/stop", "")
+    stopped = heat.send_stop(by: heat.head.client)
     expect time_at(logged, "caught_at") < time_at(stopped, "ends_at")
     expect_can_log_again(heat, logged)
 
-    unridden = empty.head.client.post("{empty.path}/stop", "")
+    unridden = empty.send_stop(by: empty.head.client)
     expect time_at(unridden, "started_at") <= time_at(unridden, "ends_at")
   })
 }
@@ -263,8 +264,8 @@ test "a ride that the head judge voids counts for nothing, and its sealed marks 
     expect refusal(heat.panel[2].mark(open, "7")) == "409 ride_void"
     expect heat.standings() == "1 Kai 0.00, 1 Leo 0.00"
     wait(20m)
-    expect heat.break_ties(["Kai", "Leo"]).status() == 200
-    expect heat.finalize().status() == 200
+    heat.break_ties(["Kai", "Leo"])
+    heat.finalize()
   })
 }
 

@@ -21,7 +21,8 @@ fn mark_secretly(edit worlds: Worlds, judge: Judge, ride: Str, outsiders: [TestC
 // A head judge who is an outsider only tries a route that the scene has shown to work.
 fn restarted_heat() -> TestHeat {
   heat = running_heat()
-  expect heat.reset().status() == 200 and heat.send_start().status() == 200
+  heat.reset()
+  heat.start(by: heat.head.client)
   heat
 }
 
@@ -37,10 +38,8 @@ test "nobody can tell a low mark from a high one while the ride is open" {
     mark_secretly(edit worlds, judge, ride, outsiders)
     expect heat.panel[2].mark(ride, "6").status() == 200
     expect heat.head.rule(heat.flag("Kai"), "upheld").status() == 200
-    expect organizer().post("{heat.path}/stop", "").status() == 200
-    for client in outsiders {
-      expect client.post("{heat.path}/finalize", "").status() is 403 | 409
-    }
+    heat.stop()
+    for client in outsiders { expect heat.send_finalize(by: client).status() is 403 | 409 }
 
     worlds.also_get([ride, "{ride}/mark", "{heat.path}/standings"])
   })
@@ -68,8 +67,8 @@ test "a mark is still hidden when only one more is to come" {
     worlds => {
       // The search only tries the writes that it has seen to work.
       spare = planned_heat()
-      expect organizer().post("{spare.judges().won_heat().path}/finalize", "").status() == 200
-      expect organizer().delete(spare.path).status() == 204
+      spare.judges().won_heat().finalize()
+      spare.remove()
 
       heat = running_heat()
       (ride, other_ride) = (heat.ride("Kai"), heat.ride("Kai"))
@@ -84,8 +83,8 @@ test "a mark is still hidden when only one more is to come" {
 
       expect last.mark(ride, "10.01").status() == 400
       expect last.mark(other_ride, "5").status() == 200
-      expect organizer().post("{heat.path}/stop", "").status() == 200
-      expect refusal(organizer().post("{heat.path}/finalize", "")) == "409 marks_outstanding"
+      heat.stop()
+      expect refusal(heat.send_finalize()) == "409 marks_outstanding"
       worlds.also_get([ride, "{ride}/mark", "{other_ride}/mark", "{heat.path}/standings"])
     },
     except: ["PUT /heats/:id/rides/:ride/mark"],
@@ -119,9 +118,9 @@ test "a mark is hidden from a head judge who is on the panel" {
     mark_secretly(edit worlds, heat.panel[0], ride, [head.client])
     expect head.mark(ride, "5").int_at("awaiting.size") == 1
     expect head.rule(heat.flag("Kai"), "upheld").status() == 200
-    expect head.client.post("{heat.path}/stop", "").status() == 200
-    expect heat.break_ties(["Leo", "Kai"]).status() == 200
-    expect refusal(heat.finalize()) == "409 marks_outstanding"
+    heat.stop(by: head.client)
+    heat.break_ties(["Leo", "Kai"])
+    expect refusal(heat.send_finalize(by: heat.head.client)) == "409 marks_outstanding"
     worlds.also_get([ride, "{ride}/mark", "{heat.path}/standings"])
   })
 }
@@ -137,12 +136,12 @@ test "a mark for a ride that was voided while open is hidden even once the heat 
     expect refusal(last.mark(ride, "5")) == "409 ride_void"
     expect heat.head.rule(heat.flag("Kai"), "upheld").status() == 200
     heat.stop()
-    expect heat.resume().status() == 200
-    expect refusal(heat.reset()) == "409 not_empty"
+    heat.resume()
+    expect refusal(heat.send_reset()) == "409 not_empty"
     again = heat.scored_ride("Kai", "6")
-    expect heat.head.client.post("{heat.path}/stop", "").status() == 200
-    expect heat.break_ties(["Leo", "Kai"]).status() == 200
-    expect heat.finalize().status() == 200
+    heat.stop(by: heat.head.client)
+    heat.break_ties(["Leo", "Kai"])
+    heat.finalize(by: heat.head.client)
     worlds.also_get([ride, "{ride}/mark", again, "{heat.path}/standings"])
   })
 }

@@ -11,11 +11,11 @@ fn with_new_tie(scene: fn(TestHeat, TestHeat)) {
   with_server(() => {
     a = planned_heat(Draft(["Kai", "Leo", "Max"]))
     b = a.judges().plan(Draft([], [a.place(1), a.place(2)]))
-    expect a.send_start().status() == 200
+    a.start()
     for surfer in ["Kai", "Leo", "Max"] { a.score(surfer, ["5"]) }
     extra = a.scored_ride("Max", "3")
     a.stop()
-    expect a.break_ties(["Kai", "Leo", "Max"]).status() == 200
+    a.break_ties(["Kai", "Leo", "Max"])
     expect a.standings() == "1 Max 8.00, 2 Kai 5.00, 3 Leo 5.00"
     expect a.head.void(extra).status() == 200
     scene(a, b)
@@ -26,10 +26,10 @@ test "a tiebreak shows in the standings for a new tie, but can't make the heat f
   with_new_tie((a, b) => {
     expect a.standings() == "1 Kai 5.00, 2 Leo 5.00, 3 Max 5.00"
     expect a.needs() == "Kai 0.00 0.00, Leo 0.01 0.01, Max 0.01 0.01"
-    expect refusal(a.finalize()) == "409 tiebreak_outdated"
+    expect refusal(a.send_finalize()) == "409 tiebreak_outdated"
     kill()
     start([])
-    expect refusal(a.finalize()) == "409 tiebreak_outdated"
+    expect refusal(a.send_finalize()) == "409 tiebreak_outdated"
     expect a.shown("status") == `"ended"` and b.qualifiers() == "null, null"
   })
 }
@@ -37,10 +37,10 @@ test "a tiebreak shows in the standings for a new tie, but can't make the heat f
 test "giving the tiebreak again, changed or not, rules on the new tie" {
   tiebreak: List<Text> = each(["Max", "Kai", "Leo"], ["Kai", "Leo", "Max"])
   with_new_tie((a, b) => {
-    expect a.break_ties(tiebreak).status() == 200
+    a.break_ties(tiebreak)
     kill()
     start([])
-    expect a.finalize().status() == 200
+    a.finalize()
     expect b.qualifiers() == tiebreak[..2].join(", ")
   })
 }
@@ -50,9 +50,9 @@ test "a tiebreak stands once the new tie has gone, and an open ride is refused b
     caught_at = organizer().get("{a.path}/rides/4").text_at("caught_at")
     again = json.object().put("surfer", "Max").put("caught_at", caught_at).put("another_wave", true)
     expect organizer().post("{a.path}/rides", again.finish()).int_at("number") == 5
-    expect refusal(a.finalize()) == "409 marks_outstanding"
+    expect refusal(a.send_finalize()) == "409 marks_outstanding"
     for judge in a.panel { expect judge.mark("{a.path}/rides/5", "3").status() == 200 }
-    expect a.finalize().status() == 200
+    a.finalize()
     expect b.qualifiers() == "Max, Kai"
   })
 }
@@ -64,13 +64,13 @@ test "a tiebreak doesn't decide a tie that a later ruling made" {
     heat.score("Leo", ["8", "3"])
     flag = heat.flag("Kai")
     heat.stop()
-    expect heat.break_ties(["Leo", "Kai"]).status() == 200
+    heat.break_ties(["Leo", "Kai"])
     expect heat.head.rule(flag, "upheld").status() == 200
     expect heat.standings() == "1 Leo 11.00, 2 Kai 11.00"
-    expect refusal(heat.finalize()) == "409 tiebreak_outdated"
+    expect refusal(heat.send_finalize()) == "409 tiebreak_outdated"
 
     expect heat.head.rule(flag, "dismissed").status() == 200
-    expect heat.finalize().status() == 200
+    heat.finalize()
     expect heat.standings() == "1 Kai 14.00, 2 Leo 11.00"
   })
 }
@@ -78,16 +78,16 @@ test "a tiebreak doesn't decide a tie that a later ruling made" {
 test "a new tie outdates a tiebreak even if it's for a place that neither advances nor is taken" {
   with_server(() => {
     heat = planned_heat(Draft(["Kai", "Leo", "Mia"]))
-    expect heat.send_start().status() == 200
+    heat.start()
     for (surfer, mark) in [("Kai", "8"), ("Leo", "5"), ("Mia", "5")] { heat.score(surfer, [mark]) }
     extra = heat.scored_ride("Leo", "1")
     heat.stop()
-    expect heat.break_ties(["Mia", "Leo", "Kai"]).status() == 200
+    heat.break_ties(["Mia", "Leo", "Kai"])
     expect heat.head.void(extra).status() == 200
-    expect refusal(heat.finalize()) == "409 tiebreak_outdated"
+    expect refusal(heat.send_finalize()) == "409 tiebreak_outdated"
 
-    expect heat.break_ties(["Mia", "Leo", "Kai"]).status() == 200
-    expect heat.finalize().status() == 200
+    heat.break_ties(["Mia", "Leo", "Kai"])
+    heat.finalize()
     expect heat.standings() == "1 Kai 8.00, 2 Mia 5.00, 3 Leo 5.00"
   })
 }

@@ -1,9 +1,9 @@
 // Taking back a stop or a start that was made by mistake.
 import tasks
-import server/scenarios { kill, move_clock, start, wait }
+import server/scenarios { Reply, TestClient, kill, move_clock, start, wait }
 import ./contest {
-  Draft, TestHeat, log_at, new_judge, organizer, planned_heat, refusal, running_heat, time_at,
-  with_server,
+  Draft, TestHeat, log_at, new_judge, new_judges, organizer, planned_heat, refusal, running_heat,
+  time_at, with_server,
 }
 
 with scenarios
@@ -11,33 +11,33 @@ with scenarios
 test "a resume undoes a stop and withdraws the tiebreak, and a wave from in between can be logged" {
   with_server(() => {
     heat = planned_heat()
-    expect refusal(heat.resume()) == "409 not_stopped"
+    expect refusal(heat.send_resume()) == "409 not_stopped"
     started = heat.send_start()
-    expect refusal(heat.resume()) == "409 not_stopped"
+    expect refusal(heat.send_resume()) == "409 not_stopped"
     heat.score("Kai", ["5"])
     heat.stop()
-    expect heat.break_ties(["Kai", "Leo"]).status() == 200
+    heat.break_ties(["Kai", "Leo"])
     wait(10s)
     missed = Clock.now()
     wait(10s)
     expect refusal(log_at(heat, missed, "Leo")) == "409 outside_heat"
 
-    resumed = heat.resume()
+    resumed = heat.send_resume()
     expect resumed.status() == 200 and resumed.body == started.body
     expect resumed.text_at("status") == "running" and resumed.json_at("tiebreak") == "null"
     expect time_at(resumed, "ends_at") == time_at(started, "started_at") + 20m
     kill()
     start([])
-    expect refusal(heat.resume()) == "409 not_stopped"
+    expect refusal(heat.send_resume()) == "409 not_stopped"
     expect log_at(heat, missed, "Leo").status() == 201
     for judge in heat.panel {
       expect judge.mark("{heat.path}/rides/2", "6").status() == 200
     }
 
     heat.stop()
-    expect heat.finalize().status() == 200
+    heat.finalize()
     expect heat.standings() == "1 Leo 6.00, 2 Kai 5.00"
-    expect refusal(heat.resume()) == "409 heat_final"
+    expect refusal(heat.send_resume()) == "409 heat_final"
   })
 }
 
@@ -49,11 +49,11 @@ test "a heat that's resumed after its time has passed has ended, at its original
     heat.stop()
     wait(65s)
 
-    resumed = heat.resume()
+    resumed = heat.send_resume()
     expect resumed.text_at("status") == "ended" and time_at(resumed, "ends_at") == started_at + 60s
     expect log_at(heat, started_at + 30s).status() == 201
     expect refusal(log_at(heat, started_at + 60s)) == "409 outside_heat"
-    expect refusal(heat.resume()) == "409 not_stopped"
+    expect refusal(heat.send_resume()) == "409 not_stopped"
   })
 }
 
@@ -61,11 +61,11 @@ test "a heat whose time ran out has no stop to undo, and keeps its tiebreak" {
   with_server(() => {
     heat = running_heat()
     wait(20m)
-    ordered = heat.break_ties(["Leo", "Kai"])
-    expect refusal(heat.resume()) == "409 not_stopped"
+    ordered = heat.send_tiebreak(["Leo", "Kai"])
+    expect refusal(heat.send_resume()) == "409 not_stopped"
     expect organizer().get(heat.path).body == ordered.body
-    expect heat.finalize().status() == 200
-    expect refusal(heat.resume()) == "409 heat_final"
+    heat.finalize()
+    expect refusal(heat.send_resume()) == "409 heat_final"
   })
 }
 
@@ -76,7 +76,7 @@ test "a stop can be undone after the server's clock is set back" {
     wait(10m)
     heat.stop()
     move_clock(-1h)
-    expect heat.resume().body == started.body
+    expect heat.send_resume().body == started.body
   })
 }
 
@@ -84,43 +84,44 @@ test "a retry of a stop that has since been undone doesn't stop the heat again" 
   with_server(() => {
     heat = running_heat()
     keyed = heat.head.client.with_header("idempotency-key", "first-stop")
-    stopped = keyed.post("{heat.path}/stop", "")
+    stopped = heat.send_stop(by: keyed)
     expect stopped.text_at("status") == "ended"
-    expect heat.resume().status() == 200
+    heat.resume()
 
-    again = keyed.post("{heat.path}/stop", "")
+    again = heat.send_stop(by: keyed)
     expect again.status() == 200 and again.body == stopped.body
     expect heat.shown("status") == `"running"`
-    expect heat.head.client.post("{heat.path}/stop", "").status() == 200
+    heat.stop(by: heat.head.client)
     expect heat.shown("status") == `"ended"`
   })
 }
 
+fn send_undo(heat: TestHeat, is_reset: Bool, by: TestClient) -> Reply {
+  if is_reset { heat.send_reset(by) } else { heat.send_resume(by) }
+}
+
 test "only the head judge can resume or reset a heat, and not once it's final" {
-  (route, is_final) = (each("resume", "reset"), each(false, true))
+  (is_reset, is_final) = (each(false, true), each(false, true))
   with_server(() => {
-    heat = running_heat()
-    heat.score("Kai", ["5"])
-    heat.stop()
+    heat = new_judges().won_heat()
     if is_final {
-      expect heat.finalize().status() == 200
-      expect refusal(heat.head.client.post("{heat.path}/{route}", "")) == "409 heat_final"
+      heat.finalize()
+      expect refusal(send_undo(heat, is_reset, by: heat.head.client)) == "409 heat_final"
     }
 
+    missing = TestHeat { ..heat, path: "/heats/missing" }
     for client in [organizer(), heat.panel[0].client] {
-      expect refusal(client.post("/heats/missing/{route}", "")) == "404 not_found"
-      expect refusal(client.post("{heat.path}/{route}", "")) == "403 not_allowed"
+      expect refusal(send_undo(missing, is_reset, by: client)) == "404 not_found"
+      expect refusal(send_undo(heat, is_reset, by: client)) == "403 not_allowed"
     }
   })
 }
 
 test "when a resume races with making the heat final, only one of them happens" {
   with_server(() => {
-    heat = running_heat()
-    heat.score("Kai", ["5"])
-    heat.stop()
+    heat = new_judges().won_heat()
     (resumed, finalized) =
-      simulate(only: [], () => tasks.all(() => heat.resume(), () => heat.finalize()))
+      simulate(only: [], () => tasks.all(() => heat.send_resume(), () => heat.send_finalize()))
     status = organizer().get(heat.path).text_at("status")
     expect (resumed.status(), status, finalized.status()) is (200, "running", 409)
       | (409, "final", 200)
@@ -134,7 +135,7 @@ test "a resume loses no ride, mark or flag that's sent with it" {
     caught_at = time_at(organizer().get(ride), "caught_at")
     heat.stop()
     replies = simulate(only: [], () => tasks.map_index(4, at => match at {
-      0 => heat.resume()
+      0 => heat.send_resume()
       1 => log_at(heat, caught_at, "Leo")
       2 => heat.panel[0].mark(ride, "7")
       else => heat.panel[1].client.post("{heat.path}/flags", `{"surfer":"Leo"}`)
@@ -150,47 +151,43 @@ test "a resume loses no ride, mark or flag that's sent with it" {
 
 test "a reset makes a heat planned again, and it keeps its place in the draw" {
   with_server(() => {
-    a = running_heat()
-    a.score("Kai", ["5"])
-    a.stop()
-    expect a.finalize().status() == 200
+    a = new_judges().won_heat()
+    a.finalize()
     b = a.judges().plan(Draft(["Zed"], [a.place(1)]))
     c = a.judges().plan(Draft(["Ana"], [b.place(1)]))
     planned = organizer().get(b.path)
-    expect b.send_start().status() == 200
+    b.start()
     b.stop()
-    expect b.break_ties(["Kai", "Zed"]).status() == 200
+    b.break_ties(["Kai", "Zed"])
 
-    reset = b.reset()
+    reset = b.send_reset()
     expect reset.status() == 200 and reset.body == planned.body
     expect reset.text_at("status") == "planned" and reset.json_at("surfers") == `["Zed"]`
     for field in ["started_at", "ends_at", "tiebreak"] { expect reset.json_at(field) == "null" }
     kill()
     start([])
     expect b.qualifiers() == "Kai" and b.standings() == "1 Zed 0.00"
-    expect refusal(b.reset()) == "409 not_started"
+    expect refusal(b.send_reset()) == "409 not_started"
     expect refusal(a.judges().send_plan(Draft(["Ana"], [a.place(1)]))) == "409 place_taken"
-    expect refusal(organizer().delete(b.path)) == "409 heat_in_use"
+    expect refusal(b.send_remove()) == "409 heat_in_use"
 
     wait(1h)
     started = b.send_start()
     expect started.json_at("surfers") == `["Zed","Kai"]` and started.is_time_near("ends_at", 20m)
     b.score("Zed", ["4"])
     b.stop()
-    expect b.finalize().status() == 200 and c.qualifiers() == "Zed"
+    expect b.send_finalize().status() == 200 and c.qualifiers() == "Zed"
   })
 }
 
 test "removing a heat that was reset frees the place that it took" {
   with_server(() => {
-    a = running_heat()
-    a.score("Kai", ["5"])
-    a.stop()
-    expect a.finalize().status() == 200
+    a = new_judges().won_heat()
+    a.finalize()
     b = a.judges().plan(Draft(["Zed"], [a.place(1)]))
-    expect b.send_start().status() == 200
-    expect b.reset().status() == 200
-    expect organizer().delete(b.path).status() == 204
+    b.start()
+    b.reset()
+    b.remove()
 
     added = a.judges().send_plan(Draft(["Ana"], [a.place(1)]))
     expect added.status() == 201 and added.text_at("qualifiers.0.surfer") == "Kai"
@@ -203,11 +200,11 @@ test "a heat that's reset while it runs keeps its present judges, and can then b
     (spare, next) = (new_judge("Spare"), new_judge("Next"))
     expect heat.substitute(heat.panel[0], spare).status() == 200
     expect heat.set_head_judge(next).status() == 200
-    expect refusal(heat.reset()) == "403 not_allowed"
+    expect refusal(heat.send_reset()) == "403 not_allowed"
 
-    reset = TestHeat { ..heat, head: next }.reset()
+    reset = heat.send_reset(by: next.client)
     expect reset.text_at("panel.0") == spare.id and reset.text_at("head_judge") == next.id
-    expect organizer().delete(heat.path).status() == 204
+    heat.remove()
   })
 }
 
@@ -216,10 +213,10 @@ test "a reset withdraws a tiebreak, even if the clock was set back and the heat 
   with_server(() => {
     heat = running_heat()
     wait(21m)
-    expect heat.break_ties(["Leo", "Kai"]).status() == 200
+    heat.break_ties(["Leo", "Kai"])
     move_clock(-step)
     expect organizer().get(heat.path).text_at("status") == status
-    expect heat.reset().json_at("tiebreak") == "null"
+    expect heat.send_reset().json_at("tiebreak") == "null"
   })
 }
 
@@ -227,11 +224,11 @@ test "a heat that has a ride or a flag can't be reset, even if that counts for n
   with_server(() => {
     (ridden, flagged) = (running_heat(), running_heat())
     (ride, flag) = (ridden.ride("Kai"), flagged.flag("Kai"))
-    for heat in [ridden, flagged] { expect refusal(heat.reset()) == "409 not_empty" }
+    for heat in [ridden, flagged] { expect refusal(heat.send_reset()) == "409 not_empty" }
     expect ridden.head.void(ride).status() == 200
     expect flagged.head.rule(flag, "dismissed").status() == 200
     for heat in [ridden, flagged] {
-      expect refusal(heat.reset()) == "409 not_empty" and heat.shown("status") == `"running"`
+      expect refusal(heat.send_reset()) == "409 not_empty" and heat.shown("status") == `"running"`
     }
   })
 }
@@ -243,7 +240,10 @@ test "when a reset races with a heat's first ride or flag, only one of them happ
     path = "{heat.path}/{kind}"
     (reset, added) = simulate(
       only: [],
-      () => tasks.all(() => heat.reset(), () => heat.head.client.post(path, `{"surfer":"Kai"}`)),
+      () => tasks.all(
+        () => heat.send_reset(),
+        () => heat.head.client.post(path, `{"surfer":"Kai"}`),
+      ),
     )
 
     kept = organizer().get(path).int_at("{kind}.size")
@@ -255,9 +255,9 @@ test "when a reset races with making the heat final, only one of them happens" {
   with_server(() => {
     heat = running_heat()
     heat.stop()
-    expect heat.break_ties(["Leo", "Kai"]).status() == 200
+    heat.break_ties(["Leo", "Kai"])
     (reset, finalized) =
-      simulate(only: [], () => tasks.all(() => heat.reset(), () => heat.finalize()))
+      simulate(only: [], () => tasks.all(() => heat.send_reset(), () => heat.send_finalize()))
     status = organizer().get(heat.path).text_at("status")
     expect (reset.status(), finalized.status(), status) is (200, 409, "planned")
       | (409, 200, "final")

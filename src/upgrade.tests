@@ -68,7 +68,7 @@ test "an old heat's incidents are numbered for each surfer, and its judging can 
     kill()
     start([])
     expect heat.rulings() == "dismissed null, upheld 1, upheld 2, upheld 2"
-    expect heat.finalize().status() == 200
+    heat.finalize()
     expect heat.standings() == "1 Kai 12.50, 2 Leo 8.00"
   })
 }
@@ -85,7 +85,7 @@ test "an old final heat shows what its surfers need, and a new heat can draw fro
 
     next = planned_heat(Draft(["Zed"], [heat.place(1)]))
     expect organizer().get(next.path).text_at("qualifiers.0.surfer") == "Kai"
-    expect organizer().post("{next.path}/start", "").json_at("surfers") == `["Zed","Kai"]`
+    expect next.send_start().json_at("surfers") == `["Zed","Kai"]`
   })
 }
 
@@ -93,12 +93,12 @@ test "old heats keep their shared places, and only one that isn't final can have
   with_old_data(data_v2, () => {
     final = saved_heat(1)
     expect final.standings() == "1 Mia 3.00, 2 Kai 0.00, 2 Leo 0.00"
-    expect refusal(final.break_ties(["Kai", "Leo", "Mia"])) == "409 heat_final"
+    expect refusal(final.send_tiebreak(["Kai", "Leo", "Mia"])) == "409 heat_final"
     expect refusal(new_judges().send_plan(Draft(["Zed"], [final.place(3)]))) == "409 tie_unresolved"
 
     ended = saved_heat(2)
     expect ended.standings() == "1 Kai 0.00, 1 Leo 0.00"
-    expect ended.break_ties(["Leo", "Kai"]).status() == 200
+    ended.break_ties(["Leo", "Kai"])
     expect ended.standings() == "1 Leo 0.00, 2 Kai 0.00"
   })
 }
@@ -139,9 +139,9 @@ test "an old tiebreak still shows, but has to be given again unless its heat is 
   with_old_data(data_v4, () => {
     stopped = saved_heat(1)
     expect stopped.standings() == "1 Leo 5.00, 2 Kai 5.00"
-    expect refusal(stopped.finalize()) == "409 tiebreak_outdated"
-    expect stopped.break_ties(["Leo", "Kai"]).status() == 200
-    expect stopped.finalize().status() == 200
+    expect refusal(stopped.send_finalize()) == "409 tiebreak_outdated"
+    stopped.break_ties(["Leo", "Kai"])
+    stopped.finalize()
 
     final = saved_heat(4)
     expect final.standings() == "1 Leo 5.00, 2 Kai 5.00"
@@ -153,7 +153,7 @@ test "an old tiebreak still shows, but has to be given again unless its heat is 
 test "an old tiebreak that splits nobody doesn't hold up its heat" {
   with_old_data(data_v4, () => {
     heat = saved_heat(2)
-    expect heat.finalize().status() == 200
+    heat.finalize()
     expect heat.standings() == "1 Kai 6.00, 2 Leo 5.00"
   })
 }
@@ -162,7 +162,7 @@ test "an old heat that was stopped can be resumed" {
   with_old_data(data_v4, () => {
     heat = saved_heat(2)
     heat.set_clock_to_start()
-    resumed = heat.resume()
+    resumed = heat.send_resume()
     expect resumed.text_at("status") == "running" and resumed.is_time_near("ends_at", 20m)
     expect resumed.json_at("tiebreak") == "null"
     expect heat.standings() == "1 Kai 6.00, 2 Leo 5.00"
@@ -174,7 +174,7 @@ test "an old heat that was made final with no winner stays as it is" {
     heat = saved_heat(0)
     expect organizer().get(heat.path).text_at("status") == "final"
     expect heat.standings() == "1 Kai 5.00, 1 Leo 5.00"
-    expect refusal(heat.finalize()) == "409 heat_final"
+    expect refusal(heat.send_finalize()) == "409 heat_final"
   })
 }
 
@@ -185,7 +185,7 @@ test "an old heat that has one name twice can be finished, but not started" {
     running.set_clock_to_start()
     expect running.standings() == "1 Işık 6.00, 2 IŞIK 5.00"
     running.stop()
-    expect running.finalize().status() == 200
+    running.finalize()
 
     planned = saved_heat(5)
     expect planned.shown("surfers") == `["Işık","IŞIK"]`
