@@ -159,19 +159,37 @@ pub fn TestHeat.finalize(self, by: TestClient = organizer()) {
 
 // ## Rides
 
-// Logs a ride, however soon after the surfer's last, and returns its path.
-pub fn TestHeat.ride(self, surfer: Str) -> Text {
-  body = json.object().put("surfer", surfer).put("another_wave", true).finish()
-  added = organizer().post("{@path}/rides", body)
-  expect added.status() == 201
-  "{@path}/rides/{added.int_at("number")}"
+// A field that's none isn't sent.
+pub fn TestHeat.send_ride(
+  self,
+  surfer: Str,
+  caught_at: Moment? = none,
+  another_wave: Bool? = none,
+  by: TestClient = organizer(),
+) -> Reply {
+  var body = json.object().put("surfer", surfer)
+  if caught_at is some(moment) { body = body.put("caught_at", moment) }
+  if another_wave is some(is_another) { body = body.put("another_wave", is_another) }
+  by.post("{@path}/rides", body.finish())
 }
 
-pub fn log_at(heat: TestHeat, caught_at: Moment, surfer: Str = "Kai") -> Reply {
-  organizer().post(
-    "{heat.path}/rides",
-    json.object().put("surfer", surfer).put("caught_at", caught_at).finish(),
-  )
+// Logs a ride, however soon after the surfer's last, and returns its path.
+pub fn TestHeat.ride(self, surfer: Str) -> Text {
+  added = @send_ride(surfer, another_wave: true)
+  expect added.status() == 201
+  @ride_path(added.int_at("number"))
+}
+
+pub fn TestHeat.ride_path(self, number: Int) -> Text { "{@path}/rides/{number}" }
+
+// With no reason, this sends no body.
+pub fn TestHeat.send_void(self, ride: Str, reason: Text? = none, by: TestClient? = none) -> Reply {
+  body = reason.map(text => json.object().put("reason", text).finish()) else ""
+  (by else @head.client).post("{ride}/void", body)
+}
+
+pub fn TestHeat.void(self, ride: Str, reason: Text? = none) {
+  expect @send_void(ride, reason).status() == 200
 }
 
 // `mark` is JSON.
@@ -189,12 +207,6 @@ pub fn TestHeat.scored_ride(self, surfer: Str, mark: Str) -> Text {
 // Gives the surfer a scored ride for each mark.
 pub fn TestHeat.score(self, surfer: Str, marks: [Str]) {
   for mark in marks { _ = @scored_ride(surfer, mark) }
-}
-
-// With no reason, this sends no body.
-pub fn Judge.void(self, ride: Str, reason: Text? = none) -> Reply {
-  body = reason.map(text => json.object().put("reason", text).finish()) else ""
-  @client.post("{ride}/void", body)
 }
 
 // Has the first of the panel flag a surfer, and returns the flag's path.

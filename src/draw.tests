@@ -1,7 +1,8 @@
-import json
 import tasks
 import server/scenarios { kill, start }
-import ./contest { Draft, Judges, Place, TestHeat, new_judges, organizer, refusal, with_server }
+import ./contest {
+  Draft, Judges, Place, TestHeat, new_judges, organizer, refusal, time_at, with_server,
+}
 
 with scenarios
 
@@ -172,7 +173,7 @@ test "when a plan races with removing the heat that it draws from, only one of t
 test "a heat can't be final until a tie for a place that's taken is broken" {
   with_first_round((judges, a, _) => {
     c = judges.plan(Draft([], [a.place(1), a.place(3)]))
-    started_at = a.send_start().text_at("started_at")
+    started_at = time_at(a.send_start(), "started_at")
     for (surfer, mark) in [("Kai", "8"), ("Leo", "5"), ("Mia", "5")] { a.score(surfer, [mark]) }
     tiebreak: List<Text> = ["Noa", "Mia", "Leo", "Kai"]
     expect refusal(a.send_tiebreak(tiebreak)) == "409 not_ended"
@@ -187,9 +188,8 @@ test "a heat can't be final until a tie for a place that's taken is broken" {
     expect a.standings() == "1 Kai 8.00, 2 Mia 5.00, 3 Leo 5.00, 4 Noa 0.00"
     expect a.needs() == "Kai 0.00 0.00, Mia 3.01 0.00, Leo 3.01 0.01, Noa 8.00 5.00"
 
-    late = json.object().put("surfer", "Leo").put("caught_at", started_at).put("another_wave", true)
-    expect organizer().post("{a.path}/rides", late.finish()).int_at("number") == 4
-    for judge in a.panel { expect judge.mark("{a.path}/rides/4", "1").status() == 200 }
+    expect a.send_ride("Leo", started_at, another_wave: true).int_at("number") == 4
+    for judge in a.panel { expect judge.mark(a.ride_path(4), "1").status() == 200 }
     expect a.standings() == "1 Kai 8.00, 2 Leo 6.00, 3 Mia 5.00, 4 Noa 0.00"
     a.finalize()
     expect c.qualifiers() == "Kai, Mia"

@@ -119,22 +119,19 @@ test "a heat that was stopped stays ended when the server's clock is set back" {
   with_server(() => {
     heat = running_heat()
     wait(10m)
-    missed = json.object().put("surfer", "Kai").put("caught_at", Clock.now()).finish()
+    missed = Clock.now()
     wait(1s)
     stopped = heat.send_stop(by: heat.head.client)
     move_clock(-step)
 
     expect heat.head.client.get(heat.path).text_at("status") == "ended"
-    expect refusal(heat.head.client.post("{heat.path}/rides", `{"surfer":"Kai"}`))
-      == "409 outside_heat"
+    expect refusal(heat.send_ride("Kai", by: heat.head.client)) == "409 outside_heat"
     expect refusal(heat.send_stop(by: heat.head.client)) == "409 already_ended"
     expect heat.head.client.get(heat.path).body == stopped.body
 
     // Its judging can still be finished.
-    expect heat.head.client.post("{heat.path}/rides", missed).status() == 201
-    for judge in heat.panel {
-      expect judge.mark("{heat.path}/rides/1", "5").status() == 200
-    }
+    expect heat.send_ride("Kai", missed, by: heat.head.client).status() == 201
+    for judge in heat.panel { expect judge.mark(heat.ride_path(1), "5").status() == 200 }
 
     heat.finalize()
   })
@@ -303,12 +300,12 @@ test "a final heat refuses every change" {
     wait(20m)
     heat.finalize()
     replies = [
-      heat.head.client.post("{heat.path}/rides", `{"surfer":"Kai"}`),
+      heat.send_ride("Kai", by: heat.head.client),
       heat.head.client.post("{heat.path}/flags", `{"surfer":"Kai"}`),
       heat.send_stop(by: heat.head.client),
       heat.send_resume(),
       heat.send_reset(),
-      heat.head.client.post("{ride}/void", ""),
+      heat.send_void(ride),
       heat.head.rule(flag, "dismissed"),
       heat.panel[0].mark(ride, "6"),
       heat.substitute(heat.panel[0], heat.head),

@@ -31,11 +31,11 @@ test "whatever fails, an acknowledged mark is kept, and the ride can still be sc
 
 test "whatever fails, a ride that's sent again with its idempotency key is logged once" {
   with_server(() => {
-    rides = "{running_heat().path}/rides"
+    heat = running_heat()
     client = organizer().with_header("idempotency-key", "first-wave")
-    _ = simulate(() => client.post(rides, `{"surfer":"Kai"}`))
-    expect client.post(rides, `{"surfer":"Kai"}`).int_at("number") == 1
-    expect organizer().get(rides).int_at("rides.size") == 1
+    _ = simulate(() => heat.send_ride("Kai", by: client))
+    expect heat.send_ride("Kai", by: client).int_at("number") == 1
+    expect organizer().get("{heat.path}/rides").int_at("rides.size") == 1
   })
 }
 
@@ -51,8 +51,8 @@ fn set_up(name: Str) -> Customer {
   for heat in [finished, running] { heat.start() }
 
   _ = finished.scored_ride("Kai", "6")
-  expect head.client.post("{finished.ride("Leo")}/void", "").status() == 200
-  expect head.void(finished.scored_ride("Leo", "8"), "Wrong surfer").status() == 200
+  finished.void(finished.ride("Leo"))
+  finished.void(finished.scored_ride("Leo", "8"), "Wrong surfer")
   expect head.rule(finished.flag("Kai"), "upheld").status() == 200
   expect finished.substitute(panel[2], spare).status() == 200
   expect finished.set_head_judge(head).status() == 200

@@ -205,7 +205,7 @@ fn Model.holdup(self) -> Text? {
 
 fn decimal(hundredths: Int) -> Text { "{hundredths / 100}.{(hundredths % 100).zero_pad(2)}" }
 
-fn Model.ride_path(self, at: Int) -> Text { "{@heat.path}/rides/{at + 1}" }
+fn Model.ride_path(self, at: Int) -> Text { @heat.ride_path(at + 1) }
 fn Model.flag_path(self, at: Int) -> Text { "{@heat.path}/flags/{at + 1}" }
 
 // Expects the server to have done what was asked just if the model allows it, and returns whether
@@ -232,24 +232,19 @@ fn Model.take_step(edit self, step: Step) {
       (surfer, seconds_in) = (@surfer(drawn), wave_time * 5)
       started_at = time_at(organizer().get(@heat.path), "started_at")
 
-      // The wave was caught in the first minute, so it can be logged after the heat is stopped.
-      body = json.object()
-        .put("surfer", surfer)
-        .put("caught_at", started_at + 1s * seconds_in)
-        .put("another_wave", is_another_wave)
       is_logged = @rides.any(ride => {
         ride.surfer == surfer and not ride.is_void and -10 < ride.seconds_in - seconds_in < 10
       })
 
-      reply = organizer().post("{@heat.path}/rides", body.finish())
+      // The wave was caught in the first minute, so it can be logged after the heat is stopped.
+      reply = @heat.send_ride(surfer, started_at + 1s * seconds_in, is_another_wave)
       if @agrees(reply, is_another_wave or not is_logged) {
         @rides.push(ModelRide { surfer, seconds_in, owed_by: @panel })
       }
     }
     :live_ride(drawn) => {
       surfer = @surfer(drawn)
-      body = json.object().put("surfer", surfer).put("another_wave", true).finish()
-      if @agrees(organizer().post("{@heat.path}/rides", body), not @has_ended()) {
+      if @agrees(@heat.send_ride(surfer, another_wave: true), not @has_ended()) {
         // It's at least this far in, which is all that matters to the other waves.
         @rides.push(ModelRide { surfer, seconds_in: 60, owed_by: @panel })
       }
@@ -274,7 +269,7 @@ fn Model.take_step(edit self, step: Step) {
     }
     :void(pick, reason) => {
       at = @rides.size - 1 - pick
-      if @agrees(@heat.head.void(@ride_path(at), reason), at >= 0) and not @rides[at].is_void {
+      if @agrees(@heat.send_void(@ride_path(at), reason), at >= 0) and not @rides[at].is_void {
         @rides[at].is_void = true
         @rides[at].void_reason = reason
       }

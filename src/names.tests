@@ -2,7 +2,7 @@
 import error
 import unicode
 import server/scenarios
-import ./contest { Draft, new_judges, organizer, planned_heat, refusal, with_server }
+import ./contest { Draft, new_judges, planned_heat, refusal, with_server }
 import ./heat { Heat, Plan, Qualifier, sample_plan }
 
 test "a plan can't have one name twice, with another i or an invisible character" with scenarios {
@@ -33,7 +33,7 @@ test "a heat can't start if its qualifier is one of its surfers, with another i"
     a = planned_heat(Draft(["Işık", "Leo"]))
     a.start()
     a.score("Işık", ["5"])
-    expect refusal(organizer().post("{a.path}/rides", `{"surfer":"IŞIK"}`)) == "400 unknown_surfer"
+    expect refusal(a.send_ride("IŞIK")) == "400 unknown_surfer"
     a.stop()
     a.finalize()
     expect refusal(a.judges().plan(Draft(["IŞIK"], [a.place(1)])).send_start())

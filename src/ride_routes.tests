@@ -1,8 +1,7 @@
 import tasks
 import server/scenarios { Reply, move_clock, wait }
 import ./contest {
-  Judge, TestHeat, log_at, new_judge, organizer, planned_heat, refusal, running_heat, time_at,
-  with_server,
+  Judge, TestHeat, new_judge, organizer, planned_heat, refusal, running_heat, time_at, with_server,
 }
 
 with scenarios
@@ -10,19 +9,17 @@ with scenarios
 test "an official logs a ride, which then awaits the whole panel" {
   with_server(() => {
     heat = running_heat()
-    kai = `{"surfer":"Kai"}`
-    expect refusal(heat.panel[0].client.post("{heat.path}/rides", kai)) == "403 not_allowed"
-    expect refusal(heat.head.client.post("{heat.path}/rides", `{"surfer":"Max"}`))
-      == "400 unknown_surfer"
-    expect heat.head.client.post("{heat.path}/rides", kai).int_at("number") == 1
+    expect refusal(heat.send_ride("Kai", by: heat.panel[0].client)) == "403 not_allowed"
+    expect refusal(heat.send_ride("Max", by: heat.head.client)) == "400 unknown_surfer"
+    expect heat.send_ride("Kai", by: heat.head.client).int_at("number") == 1
     wait(5m)
-    second = organizer().post("{heat.path}/rides", `{"surfer":"Leo"}`)
+    second = heat.send_ride("Leo")
     expect second.is_time_near("caught_at", 0s)
     expect second.json_at("awaiting") == json.encode(heat.panel.map(judge => judge.id))
-    expect heat.head.client.get("{heat.path}/rides/2").body == second.body
+    expect heat.head.client.get(heat.ride_path(2)).body == second.body
     expect heat.head.client.get("{heat.path}/rides").json_at("rides.1") == second.body
     for number in [Int.min_value(), 0, 3] {
-      expect heat.head.client.get("{heat.path}/rides/{number}").status() == 404
+      expect heat.head.client.get(heat.ride_path(number)).status() == 404
     }
   })
 }
@@ -30,17 +27,17 @@ test "an official logs a ride, which then awaits the whole panel" {
 test "only a wave that was caught during the heat counts, but it can be logged afterward" {
   with_server(() => {
     heat = planned_heat()
-    expect refusal(log_at(heat, Clock.now())) == "409 not_started"
+    expect refusal(heat.send_ride("Kai", Clock.now())) == "409 not_started"
     started = time_at(heat.send_start(), "started_at")
-    expect refusal(log_at(heat, started + 1m)) == "409 outside_heat"
+    expect refusal(heat.send_ride("Kai", started + 1m)) == "409 outside_heat"
     wait(21m)
-    expect refusal(organizer().post("{heat.path}/rides", `{"surfer":"Kai"}`)) == "409 outside_heat"
+    expect refusal(heat.send_ride("Kai")) == "409 outside_heat"
     for offset in [-1ms, 20m] {
-      expect refusal(log_at(heat, started + offset)) == "409 outside_heat"
+      expect refusal(heat.send_ride("Kai", started + offset)) == "409 outside_heat"
     }
 
     for offset in [0s, 20m - 1ms] {
-      logged = log_at(heat, started + offset)
+      logged = heat.send_ride("Kai", started + offset)
       expect logged.status() == 201 and time_at(logged, "caught_at") == started + offset
     }
   })
@@ -48,9 +45,8 @@ test "only a wave that was caught during the heat counts, but it can be logged a
 
 // A correction needs this: the head judge voids the ride, and its wave is logged again.
 fn expect_can_log_again(heat: TestHeat, logged: Reply) {
-  expect heat.head.client.post("{heat.path}/rides/{logged.int_at("number")}/void", "").status()
-    == 200
-  expect log_at(heat, time_at(logged, "caught_at")).status() == 201
+  heat.void(heat.ride_path(logged.int_at("number")))
+  expect heat.send_ride("Kai", time_at(logged, "caught_at")).status() == 201
 }
 
 fn expect_already_logged(reply: Reply, number: Int) {
@@ -63,55 +59,46 @@ test "a ride under 10 seconds from the same surfer's is refused, unless it's ano
     heat = running_heat()
     started = time_at(organizer().get(heat.path), "started_at")
     wait(2m)
-    expect log_at(heat, started + 60s).int_at("number") == 1
+    expect heat.send_ride("Kai", started + 60s).int_at("number") == 1
     for offset in [60s, 69.999s, 50.001s, 70s - 1us, 50s + 1us] {
-      expect_already_logged(log_at(heat, started + offset), 1)
+      expect_already_logged(heat.send_ride("Kai", started + offset), 1)
     }
 
-    expect log_at(heat, started + 60s, "Leo").int_at("number") == 2
-    expect log_at(heat, started + 70s).int_at("number") == 3
-    expect log_at(heat, started + 50s).int_at("number") == 4
+    expect heat.send_ride("Leo", started + 60s).int_at("number") == 2
+    expect heat.send_ride("Kai", started + 70s).int_at("number") == 3
+    expect heat.send_ride("Kai", started + 50s).int_at("number") == 4
 
     // The lowest number is named, and not the nearest ride or the earliest.
-    for offset in [65s, 69s, 51s] { expect_already_logged(log_at(heat, started + offset), 1) }
-    expect_already_logged(log_at(heat, started + 75s), 3)
-
-    for another_wave in [false, true] {
-      body = json.object()
-        .put("surfer", "Kai")
-        .put("caught_at", started + 65s)
-        .put("another_wave", another_wave)
-      reply = organizer().post("{heat.path}/rides", body.finish())
-      if another_wave {
-        expect reply.int_at("number") == 5
-      } else {
-        expect_already_logged(reply, 1)
-      }
+    for offset in [65s, 69s, 51s] {
+      expect_already_logged(heat.send_ride("Kai", started + offset), 1)
     }
+
+    expect_already_logged(heat.send_ride("Kai", started + 75s), 3)
+
+    expect_already_logged(heat.send_ride("Kai", started + 65s, another_wave: false), 1)
+    expect heat.send_ride("Kai", started + 65s, another_wave: true).int_at("number") == 5
 
     // A ride that's scored still stands in the way, but one that's void doesn't.
-    for judge in heat.panel {
-      expect judge.mark("{heat.path}/rides/1", "9").status() == 200
-    }
+    for judge in heat.panel { expect judge.mark(heat.ride_path(1), "9").status() == 200 }
 
-    expect_already_logged(log_at(heat, started + 60s), 1)
-    expect heat.head.client.post("{heat.path}/rides/1/void", "").status() == 200
-    expect_already_logged(log_at(heat, started + 60s), 5)
+    expect_already_logged(heat.send_ride("Kai", started + 60s), 1)
+    heat.void(heat.ride_path(1))
+    expect_already_logged(heat.send_ride("Kai", started + 60s), 5)
   })
 }
 
 test "when two officials log a wave at once, it's one ride" {
   with_server(() => {
     heat = running_heat()
-    (rides, officials) = ("{heat.path}/rides", [organizer(), heat.head.client])
+    officials = [organizer(), heat.head.client]
     replies = simulate(
       only: [],
-      () => tasks.map_index(2, at => officials[at].post(rides, `{"surfer":"Kai"}`)),
+      () => tasks.map_index(2, at => heat.send_ride("Kai", by: officials[at])),
     ).sorted_by(reply => reply.status())
 
     expect replies[0].status() == 201
     expect_already_logged(replies[1], 1)
-    expect organizer().get(rides).int_at("rides.size") == 1
+    expect organizer().get("{heat.path}/rides").int_at("rides.size") == 1
     expect_can_log_again(heat, replies[0])
   })
 }
@@ -119,15 +106,14 @@ test "when two officials log a wave at once, it's one ride" {
 test "any other reason to refuse a ride comes before its wave being logged already" {
   with_server(() => {
     heat = running_heat()
-    (rides, kai) = ("{heat.path}/rides", `{"surfer":"Kai"}`)
     caught_at = time_at(organizer().get(heat.scored_ride("Kai", "9")), "caught_at")
-    expect refusal(heat.panel[0].client.post(rides, kai)) == "403 not_allowed"
-    expect refusal(log_at(heat, caught_at + 5s)) == "409 outside_heat"
+    expect refusal(heat.send_ride("Kai", by: heat.panel[0].client)) == "403 not_allowed"
+    expect refusal(heat.send_ride("Kai", caught_at + 5s)) == "409 outside_heat"
     heat.stop()
-    expect refusal(organizer().post(rides, kai)) == "409 outside_heat"
-    expect_already_logged(log_at(heat, caught_at), 1)
+    expect refusal(heat.send_ride("Kai")) == "409 outside_heat"
+    expect_already_logged(heat.send_ride("Kai", caught_at), 1)
     heat.finalize()
-    expect refusal(log_at(heat, caught_at)) == "409 heat_final"
+    expect refusal(heat.send_ride("Kai", caught_at)) == "409 heat_final"
   })
 }
 
@@ -137,10 +123,7 @@ test "a ride that's logged as the heat is stopped is either refused or inside th
     wait(1m)
     (logged, stopped) = simulate(
       only: [],
-      () => tasks.all(
-        () => organizer().post("{heat.path}/rides", `{"surfer":"Kai"}`),
-        () => heat.send_stop(by: heat.head.client),
-      ),
+      () => tasks.all(() => heat.send_ride("Kai"), () => heat.send_stop(by: heat.head.client)),
     )
 
     if logged.status() == 201 {
@@ -157,7 +140,7 @@ test "a stop leaves every ride inside the heat, even if the clock has been set b
   with_server(() => {
     (heat, empty) = (running_heat(), running_heat())
     wait(10m)
-    logged = organizer().post("{heat.path}/rides", `{"surfer":"Kai"}`)
+    logged = heat.send_ride("Kai")
     move_clock(-step)
     stopped = heat.send_stop(by: heat.head.client)
     expect time_at(logged, "caught_at") < time_at(stopped, "ends_at")
@@ -226,7 +209,7 @@ test "only the panel marks a ride, from 0 to 10 in hundredths" {
       expect heat.panel[0].mark(ride, mark).status() == 400
     }
 
-    expect heat.panel[0].mark("{heat.path}/rides/2", "5").status() == 404
+    expect heat.panel[0].mark(heat.ride_path(2), "5").status() == 404
     expect organizer().get(ride).int_at("awaiting.size") == 3
   })
 }
@@ -251,11 +234,11 @@ test "a ride that the head judge voids counts for nothing, and its sealed marks 
     (scored, open) = (heat.scored_ride("Kai", "9"), heat.ride("Leo"))
     for judge in heat.panel[..2] { expect judge.mark(open, "7").text_at("status") == "open" }
     for client in [organizer(), heat.panel[0].client] {
-      expect refusal(client.post("{scored}/void", "")) == "403 not_allowed"
+      expect refusal(heat.send_void(scored, by: client)) == "403 not_allowed"
     }
 
     for ride in [scored, open] {
-      voided = heat.head.client.post("{ride}/void", "")
+      voided = heat.send_void(ride)
       expect voided.text_at("status") == "void"
       expect (voided.json_at("marks") == "null") == (ride == open)
       expect voided.json_at("score") == if ride == open { "null" } else { "9.00" }

@@ -132,7 +132,7 @@ test "a mark for a ride that was voided while open is hidden even once the heat 
     (ride, last) = (heat.ride("Kai"), heat.panel[2])
     mark_secretly(edit worlds, heat.panel[0], ride, [last.client, heat.head.client])
     expect heat.panel[1].mark(ride, "5").status() == 200
-    expect heat.head.client.post("{ride}/void", "").status() == 200
+    heat.void(ride)
     expect refusal(last.mark(ride, "5")) == "409 ride_void"
     expect heat.head.rule(heat.flag("Kai"), "upheld").status() == 200
     heat.stop()

@@ -1,7 +1,8 @@
 // A tiebreak decides a final place only between surfers who were tied when it was given.
-import json
 import server/scenarios { kill, start }
-import ./contest { Draft, TestHeat, organizer, planned_heat, refusal, running_heat, with_server }
+import ./contest {
+  Draft, TestHeat, organizer, planned_heat, refusal, running_heat, time_at, with_server,
+}
 
 with scenarios
 
@@ -17,7 +18,7 @@ fn with_new_tie(scene: fn(TestHeat, TestHeat)) {
     a.stop()
     a.break_ties(["Kai", "Leo", "Max"])
     expect a.standings() == "1 Max 8.00, 2 Kai 5.00, 3 Leo 5.00"
-    expect a.head.void(extra).status() == 200
+    a.void(extra)
     scene(a, b)
   })
 }
@@ -47,11 +48,10 @@ test "giving the tiebreak again, changed or not, rules on the new tie" {
 
 test "a tiebreak stands once the new tie has gone, and an open ride is refused before it" {
   with_new_tie((a, b) => {
-    caught_at = organizer().get("{a.path}/rides/4").text_at("caught_at")
-    again = json.object().put("surfer", "Max").put("caught_at", caught_at).put("another_wave", true)
-    expect organizer().post("{a.path}/rides", again.finish()).int_at("number") == 5
+    caught_at = time_at(organizer().get(a.ride_path(4)), "caught_at")
+    expect a.send_ride("Max", caught_at, another_wave: true).int_at("number") == 5
     expect refusal(a.send_finalize()) == "409 marks_outstanding"
-    for judge in a.panel { expect judge.mark("{a.path}/rides/5", "3").status() == 200 }
+    for judge in a.panel { expect judge.mark(a.ride_path(5), "3").status() == 200 }
     a.finalize()
     expect b.qualifiers() == "Max, Kai"
   })
@@ -83,7 +83,7 @@ test "a new tie outdates a tiebreak even if it's for a place that neither advanc
     extra = heat.scored_ride("Leo", "1")
     heat.stop()
     heat.break_ties(["Mia", "Leo", "Kai"])
-    expect heat.head.void(extra).status() == 200
+    heat.void(extra)
     expect refusal(heat.send_finalize()) == "409 tiebreak_outdated"
 
     heat.break_ties(["Mia", "Leo", "Kai"])

@@ -2,8 +2,8 @@
 import tasks
 import server/scenarios { Reply, TestClient, kill, move_clock, start, wait }
 import ./contest {
-  Draft, TestHeat, log_at, new_judge, new_judges, organizer, planned_heat, refusal, running_heat,
-  time_at, with_server,
+  Draft, TestHeat, new_judge, new_judges, organizer, planned_heat, refusal, running_heat, time_at,
+  with_server,
 }
 
 with scenarios
@@ -20,7 +20,7 @@ test "a resume undoes a stop and withdraws the tiebreak, and a wave from in betw
     wait(10s)
     missed = Clock.now()
     wait(10s)
-    expect refusal(log_at(heat, missed, "Leo")) == "409 outside_heat"
+    expect refusal(heat.send_ride("Leo", missed)) == "409 outside_heat"
 
     resumed = heat.send_resume()
     expect resumed.status() == 200 and resumed.body == started.body
@@ -29,10 +29,8 @@ test "a resume undoes a stop and withdraws the tiebreak, and a wave from in betw
     kill()
     start([])
     expect refusal(heat.send_resume()) == "409 not_stopped"
-    expect log_at(heat, missed, "Leo").status() == 201
-    for judge in heat.panel {
-      expect judge.mark("{heat.path}/rides/2", "6").status() == 200
-    }
+    expect heat.send_ride("Leo", missed).status() == 201
+    for judge in heat.panel { expect judge.mark(heat.ride_path(2), "6").status() == 200 }
 
     heat.stop()
     heat.finalize()
@@ -51,8 +49,8 @@ test "a heat that's resumed after its time has passed has ended, at its original
 
     resumed = heat.send_resume()
     expect resumed.text_at("status") == "ended" and time_at(resumed, "ends_at") == started_at + 60s
-    expect log_at(heat, started_at + 30s).status() == 201
-    expect refusal(log_at(heat, started_at + 60s)) == "409 outside_heat"
+    expect heat.send_ride("Kai", started_at + 30s).status() == 201
+    expect refusal(heat.send_ride("Kai", started_at + 60s)) == "409 outside_heat"
     expect refusal(heat.send_resume()) == "409 not_stopped"
   })
 }
@@ -136,7 +134,7 @@ test "a resume loses no ride, mark or flag that's sent with it" {
     heat.stop()
     replies = simulate(only: [], () => tasks.map_index(4, at => match at {
       0 => heat.send_resume()
-      1 => log_at(heat, caught_at, "Leo")
+      1 => heat.send_ride("Leo", caught_at)
       2 => heat.panel[0].mark(ride, "7")
       else => heat.panel[1].client.post("{heat.path}/flags", `{"surfer":"Leo"}`)
     }))
@@ -225,7 +223,7 @@ test "a heat that has a ride or a flag can't be reset, even if that counts for n
     (ridden, flagged) = (running_heat(), running_heat())
     (ride, flag) = (ridden.ride("Kai"), flagged.flag("Kai"))
     for heat in [ridden, flagged] { expect refusal(heat.send_reset()) == "409 not_empty" }
-    expect ridden.head.void(ride).status() == 200
+    ridden.void(ride)
     expect flagged.head.rule(flag, "dismissed").status() == 200
     for heat in [ridden, flagged] {
       expect refusal(heat.send_reset()) == "409 not_empty" and heat.shown("status") == `"running"`

@@ -112,7 +112,7 @@ test "a ride that an old build voided still shows nothing, and counts for nothin
   with_old_data(data_v3, () => {
     heat = saved_heat(0)
     expect organizer().get(heat.path).text_at("status") == "final"
-    expect_blank_void(organizer().get("{heat.path}/rides/1"))
+    expect_blank_void(organizer().get(heat.ride_path(1)))
     expect heat.standings() == "1 Leo 5.00, 2 Kai 4.00"
   })
 }
@@ -120,9 +120,9 @@ test "a ride that an old build voided still shows nothing, and counts for nothin
 test "voiding an old void ride adds nothing to it, and an old scored one keeps its marks" {
   with_old_data(data_v3, () => {
     heat = saved_heat(1)
-    (void, scored) = ("{heat.path}/rides/1", "{heat.path}/rides/2")
+    (void, scored) = (heat.ride_path(1), heat.ride_path(2))
     marks = organizer().get(scored).json_at("marks")
-    for ride in [void, scored] { expect heat.head.void(ride, "Wrong surfer").status() == 200 }
+    for ride in [void, scored] { heat.void(ride, "Wrong surfer") }
 
     kill()
     start([])

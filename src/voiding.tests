@@ -1,8 +1,7 @@
 // What a void ride shows, and that it counts for nothing.
-import json
 import tasks
 import server/scenarios { Reply, kill, start, wait }
-import ./contest { Judge, TestHeat, new_judge, organizer, refusal, running_heat, with_server }
+import ./contest { TestHeat, new_judge, organizer, refusal, running_heat, time_at, with_server }
 
 with scenarios
 
@@ -36,7 +35,7 @@ fn expect_first_is_struck_out(heat: TestHeat, reply: Reply, reason: Str) {
     expect reply.json_at("marks.{seat}.mark") == mark
   }
 
-  expect organizer().get("{heat.path}/rides/1").body == reply.body
+  expect organizer().get(heat.ride_path(1)).body == reply.body
   expect organizer().get("{heat.path}/rides").json_at("rides.0") == reply.body
 }
 
@@ -44,7 +43,7 @@ test "a void ride shows its marks, its score and its reason, and counts for noth
   with_server(() => {
     (heat, rides) = heat_of_three_rides()
     reason = "Outside the contest area"
-    expect_first_is_struck_out(heat, heat.head.void(rides[0], reason), reason)
+    expect_first_is_struck_out(heat, heat.send_void(rides[0], reason), reason)
     for ride in rides[1..] {
       expect organizer().get(ride).json_at("void_reason") == "null"
     }
@@ -57,12 +56,11 @@ test "a void ride shows its marks, its score and its reason, and counts for noth
 test "a void ride shows the same once its wave is marked again and the heat is final" {
   with_server(() => {
     (heat, rides) = heat_of_three_rides()
-    voided = heat.head.void(rides[0], "A mark was mistyped")
+    voided = heat.send_void(rides[0], "A mark was mistyped")
     expect refusal(heat.panel[1].mark(rides[0], "6.5")) == "409 ride_void"
 
-    again = json.object().put("surfer", "Kai").put("caught_at", voided.text_at("caught_at"))
-    expect organizer().post("{heat.path}/rides", again.finish()).int_at("number") == 4
-    mark_in_order(heat, "{heat.path}/rides/4", ["6", "6.5", "7"])
+    expect heat.send_ride("Kai", time_at(voided, "caught_at")).int_at("number") == 4
+    mark_in_order(heat, heat.ride_path(4), ["6", "6.5", "7"])
     expect heat.standings() == "1 Kai 10.50, 2 Leo 5.00"
     expect heat.needs() == "Kai 0.00 0.00, Leo 5.51 5.51"
 
@@ -72,7 +70,7 @@ test "a void ride shows the same once its wave is marked again and the heat is f
     kill()
     start([])
     expect_first_is_struck_out(heat, voided, "A mark was mistyped")
-    for ride in rides { expect refusal(heat.head.void(ride)) == "409 heat_final" }
+    for ride in rides { expect refusal(heat.send_void(ride)) == "409 heat_final" }
   })
 }
 
@@ -82,7 +80,7 @@ test "a void ride's score doesn't break a tie" {
     for surfer in ["Kai", "Leo"] { heat.score(surfer, ["6", "5"]) }
     third = heat.scored_ride("Kai", "3")
     expect heat.standings() == "1 Kai 11.00, 2 Leo 11.00"
-    expect heat.head.void(third).json_at("score") == "3.00"
+    expect heat.send_void(third).json_at("score") == "3.00"
     expect heat.standings() == "1 Kai 11.00, 1 Leo 11.00"
     expect heat.needs() == "Kai 0.01 0.01, Leo 0.01 0.01"
   })
@@ -105,19 +103,19 @@ test "a ride can be voided with no body, no reason or a null one" {
 test "a reason is text of up to 200 characters, and only the head judge can give one" {
   with_server(() => {
     (heat, rides) = heat_of_three_rides()
-    expect heat.head.void(rides[0], "x".repeat(201)).status() == 400
+    expect heat.send_void(rides[0], "x".repeat(201)).status() == 400
     for body in [`{"reason":5}`, `{"reason":["Late"]}`, `{"raeson":"Late"}`, "Late"] {
       expect heat.head.client.post("{rides[0]}/void", body).status() == 400
       expect organizer().post("/heats/missing/rides/1/void", body).status() == 400
     }
 
-    for outsider in [Judge { id: "", client: organizer() }, heat.panel[0]] {
-      expect refusal(outsider.void(rides[0], "Wrong surfer")) == "403 not_allowed"
+    for outsider in [organizer(), heat.panel[0].client] {
+      expect refusal(heat.send_void(rides[0], "Wrong surfer", by: outsider)) == "403 not_allowed"
     }
 
     expect heat.standings() == "1 Kai 11.00, 2 Leo 5.00"
     longest = "é".repeat(200)
-    expect_first_is_struck_out(heat, heat.head.void(rides[0], longest), longest)
+    expect_first_is_struck_out(heat, heat.send_void(rides[0], longest), longest)
   })
 }
 
@@ -125,7 +123,7 @@ test "a reason is shown as it was sent" {
   reason = each("", " ", " \"Late\"\n<b>\\ ")
   with_server(() => {
     (heat, rides) = heat_of_three_rides()
-    expect_first_is_struck_out(heat, heat.head.void(rides[0], reason), reason)
+    expect_first_is_struck_out(heat, heat.send_void(rides[0], reason), reason)
   })
 }
 
@@ -133,11 +131,11 @@ test "voiding a ride again neither changes its reason nor gives it one" {
   with_server(() => {
     (heat, rides) = heat_of_three_rides()
     for reason in ["Wrong surfer", "Logged twice"] {
-      expect_first_is_struck_out(heat, heat.head.void(rides[0], reason), "Wrong surfer")
+      expect_first_is_struck_out(heat, heat.send_void(rides[0], reason), "Wrong surfer")
     }
 
-    expect_first_is_struck_out(heat, heat.head.void(rides[0]), "Wrong surfer")
-    for reply in [heat.head.void(rides[1]), heat.head.void(rides[1], "Logged twice")] {
+    expect_first_is_struck_out(heat, heat.send_void(rides[0]), "Wrong surfer")
+    for reply in [heat.send_void(rides[1]), heat.send_void(rides[1], "Logged twice")] {
       expect reply.status() == 200 and reply.json_at("void_reason") == "null"
     }
   })
@@ -148,7 +146,7 @@ test "a ride that's voided while it's open shows its reason, and each judge only
     heat = running_heat()
     ride = heat.ride("Kai")
     mark_in_order(heat, ride, ["6.5", "9"])
-    voided = heat.head.void(ride, "Wrong surfer")
+    voided = heat.send_void(ride, "Wrong surfer")
     expect voided.text_at("void_reason") == "Wrong surfer" and voided.json_at("awaiting") == "[]"
     expect voided.json_at("marks") == "null" and voided.json_at("score") == "null"
 
@@ -166,7 +164,7 @@ test "when two voids race with the last mark, both show the same, with marks jus
     ride = heat.ride("Kai")
     mark_in_order(heat, ride, ["6.5", "9"])
     replies = simulate(only: [], () => tasks.map_index(3, at => {
-      if at == 0 { heat.panel[2].mark(ride, "7") } else { heat.head.void(ride, "Reason {at}") }
+      if at == 0 { heat.panel[2].mark(ride, "7") } else { heat.send_void(ride, "Reason {at}") }
     }))
 
     shown = organizer().get(ride)
