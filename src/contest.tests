@@ -192,15 +192,23 @@ pub fn TestHeat.void(self, ride: Str, reason: Text? = none) {
   expect @send_void(ride, reason).status() == 200
 }
 
+// ## Marks
+
 // `mark` is JSON.
-pub fn Judge.mark(self, ride: Str, mark: Str) -> Reply {
+pub fn Judge.send_mark(self, ride: Str, mark: Str) -> Reply {
   @client.put("{ride}/mark", "\{\"mark\":{mark}}")
+}
+
+pub fn Judge.mark(self, ride: Str, mark: Str) { expect @send_mark(ride, mark).status() == 200 }
+
+pub fn TestHeat.mark_all(self, ride: Str, mark: Str) {
+  for judge in @panel { judge.mark(ride, mark) }
 }
 
 // Logs a ride, to which the whole panel gives the same mark, and returns its path.
 pub fn TestHeat.scored_ride(self, surfer: Str, mark: Str) -> Text {
   ride = @ride(surfer)
-  for judge in @panel { expect judge.mark(ride, mark).status() == 200 }
+  @mark_all(ride, mark)
   ride
 }
 

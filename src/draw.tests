@@ -189,7 +189,7 @@ test "a heat can't be final until a tie for a place that's taken is broken" {
     expect a.needs() == "Kai 0.00 0.00, Mia 3.01 0.00, Leo 3.01 0.01, Noa 8.00 5.00"
 
     expect a.send_ride("Leo", started_at, another_wave: true).int_at("number") == 4
-    for judge in a.panel { expect judge.mark(a.ride_path(4), "1").status() == 200 }
+    a.mark_all(a.ride_path(4), "1")
     expect a.standings() == "1 Kai 8.00, 2 Leo 6.00, 3 Mia 5.00, 4 Noa 0.00"
     a.finalize()
     expect c.qualifiers() == "Kai, Mia"

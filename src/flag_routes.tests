@@ -43,10 +43,8 @@ test "a judge who uses up their flags doesn't silence the others" {
 test "a flag costs the organizer's share of the second wave, only while it's upheld" {
   with_server(() => {
     heat = running_heat(Draft(penalty_percent: 75))
-    for (surfer, mark) in [("Kai", "8"), ("Kai", "6"), ("Leo", "5"), ("Leo", "5")] {
-      _ = heat.scored_ride(surfer, mark)
-    }
-
+    heat.score("Kai", ["8", "6"])
+    heat.score("Leo", ["5", "5"])
     standings = "{heat.path}/standings"
     clean = organizer().get(standings).body
     flag = heat.flag("Kai")
@@ -60,7 +58,7 @@ test "a flag costs the organizer's share of the second wave, only while it's uph
 
     // The same ruling again isn't a second penalty, and the penalty follows the second-best wave.
     expect heat.head.rule(flag, "upheld").status() == 200
-    _ = heat.scored_ride("Kai", "9")
+    heat.score("Kai", ["9"])
     expect heat.standings() == "1 Kai 11.00, 2 Leo 10.00"
 
     expect heat.head.rule(flag, "dismissed").text_at("ruling") == "dismissed"
@@ -84,10 +82,8 @@ test "only the heat's own head judge rules" {
 // Kai has 8 and 6, and Leo has 5 and 4. Also returns three flags against Kai, which await rulings.
 fn flagged_heat(penalty_percent: Int = 50) -> (TestHeat, List<Text>) {
   heat = running_heat(Draft(penalty_percent: penalty_percent))
-  for (surfer, mark) in [("Kai", "8"), ("Kai", "6"), ("Leo", "5"), ("Leo", "4")] {
-    _ = heat.scored_ride(surfer, mark)
-  }
-
+  heat.score("Kai", ["8", "6"])
+  heat.score("Leo", ["5", "4"])
   (heat, List.filled_by(3, _ => heat.flag("Kai")))
 }
 

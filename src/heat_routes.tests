@@ -131,7 +131,7 @@ test "a heat that was stopped stays ended when the server's clock is set back" {
 
     // Its judging can still be finished.
     expect heat.send_ride("Kai", missed, by: heat.head.client).status() == 201
-    for judge in heat.panel { expect judge.mark(heat.ride_path(1), "5").status() == 200 }
+    heat.mark_all(heat.ride_path(1), "5")
 
     heat.finalize()
   })
@@ -168,12 +168,12 @@ test "the standings count each surfer's best two scored waves" {
   with_server(() => {
     heat = running_heat()
     expect heat.standings() == "1 Kai 0.00, 1 Leo 0.00"
-    for mark in ["3", "6.5", "4"] { _ = heat.scored_ride("Kai", mark) }
-    _ = heat.scored_ride("Leo", "8")
+    heat.score("Kai", ["3", "6.5", "4"])
+    heat.score("Leo", ["8"])
     ride = heat.ride("Leo")
     for judge in heat.panel {
       expect heat.standings() == "1 Kai 10.50, 2 Leo 8.00"
-      expect judge.mark(ride, "2.5").status() == 200
+      judge.mark(ride, "2.5")
     }
 
     expect heat.standings() == "1 Leo 10.50, 2 Kai 10.50"
@@ -192,7 +192,7 @@ test "each surfer is shown what they need to lead and to advance" {
     needs = "Kai 0.00 0.00, Leo 7.01 0.00, Zoe 8.00 6.01, Ana null null"
     expect heat.needs() == needs
     flag = heat.flag("Zoe")
-    expect heat.panel[0].mark(heat.ride("Zoe"), "10").status() == 200
+    heat.panel[0].mark(heat.ride("Zoe"), "10")
     expect heat.needs() == needs
     expect heat.head.rule(flag, "upheld").status() == 200
     expect heat.needs() == "Kai 0.00 0.00, Leo 7.01 0.00, Zoe null 9.00, Ana null null"
@@ -232,7 +232,7 @@ test "a surfer can need a 10, and no more" {
 test "the head judge's latest tiebreak splits surfers who are tied" {
   with_server(() => {
     heat = running_heat(Draft(["Kai", "Leo", "Zoe"]))
-    _ = heat.scored_ride("Kai", "8")
+    heat.score("Kai", ["8"])
     wait(20m)
     expect organizer().get(heat.path).json_at("tiebreak") == "null"
     expect heat.standings() == "1 Kai 8.00, 2 Leo 0.00, 2 Zoe 0.00"
@@ -281,7 +281,7 @@ test "a heat can't be final until it has ended and every mark and ruling is in" 
     wait(20m)
     for judge in heat.panel {
       expect refusal(heat.send_finalize()) == "409 marks_outstanding"
-      expect judge.mark(ride, "4").status() == 200
+      judge.mark(ride, "4")
     }
 
     expect refusal(heat.send_finalize()) == "409 rulings_outstanding"
@@ -307,7 +307,7 @@ test "a final heat refuses every change" {
       heat.send_reset(),
       heat.send_void(ride),
       heat.head.rule(flag, "dismissed"),
-      heat.panel[0].mark(ride, "6"),
+      heat.panel[0].send_mark(ride, "6"),
       heat.substitute(heat.panel[0], heat.head),
       heat.set_head_judge(heat.panel[0]),
       heat.send_tiebreak(["Kai", "Leo"]),
@@ -340,18 +340,18 @@ test "a substitute owes the marks that an absent judge hadn't given, and can't s
     heat = running_heat()
     (absent, spare) = (heat.panel[0], new_judge("Spare"))
     (marked, owed) = (heat.ride("Kai"), heat.ride("Leo"))
-    expect absent.mark(marked, "5").status() == 200
+    absent.mark(marked, "5")
     expect heat.substitute(absent, spare).text_at("panel.0") == spare.id
 
-    expect refusal(absent.mark(owed, "1")) == "403 not_allowed"
-    expect refusal(spare.mark(marked, "1")) == "409 not_your_ride"
+    expect refusal(absent.send_mark(owed, "1")) == "403 not_allowed"
+    expect refusal(spare.send_mark(marked, "1")) == "409 not_your_ride"
     expect spare.client.get("{marked}/mark").status() == 404
     for ride in [marked, owed] {
-      expect heat.panel[1].mark(ride, "2").status() == 200
-      expect heat.panel[2].mark(ride, "9").status() == 200
+      heat.panel[1].mark(ride, "2")
+      heat.panel[2].mark(ride, "9")
     }
 
-    expect spare.mark(owed, "6").text_at("marks.0.judge") == spare.id
+    expect spare.send_mark(owed, "6").text_at("marks.0.judge") == spare.id
     expect spare.client.get(marked).text_at("marks.0.judge") == absent.id
     expect heat.standings() == "1 Leo 6.00, 2 Kai 5.00"
   })
@@ -361,15 +361,15 @@ test "when a judge's last mark races with their substitution, the seat gives jus
   with_server(() => {
     heat = running_heat()
     (ride, leaver, spare) = (heat.ride("Kai"), heat.panel[2], new_judge("Spare"))
-    expect heat.panel[0].mark(ride, "0").status() == 200
-    expect heat.panel[1].mark(ride, "10").status() == 200
+    heat.panel[0].mark(ride, "0")
+    heat.panel[1].mark(ride, "10")
     (marked, replaced) = simulate(
       only: [],
-      () => tasks.all(() => leaver.mark(ride, "4"), () => heat.substitute(leaver, spare)),
+      () => tasks.all(() => leaver.send_mark(ride, "4"), () => heat.substitute(leaver, spare)),
     )
 
     expect replaced.status() == 200
-    late = spare.mark(ride, "6")
+    late = spare.send_mark(ride, "6")
     expect (marked.status(), late.status(), organizer().get(ride).json_at("score")) is (
       200,
       409,
@@ -386,7 +386,7 @@ test "no substitution gives a judge two marks on one ride" {
     expect refusal(heat.substitute(heat.head, new_judge("Spare"))) == "409 not_on_panel"
     expect refusal(heat.substitute(ann, Judge { ..bo, id: "nobody" })) == "400 unknown_judge"
 
-    expect ann.mark(heat.ride("Kai"), "5").status() == 200
+    ann.mark(heat.ride("Kai"), "5")
     expect heat.substitute(ann, heat.head).status() == 200
     expect refusal(heat.substitute(bo, ann)) == "409 would_mark_twice"
     expect heat.substitute(heat.head, ann).status() == 200

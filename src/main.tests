@@ -14,14 +14,15 @@ test "whatever fails, an acknowledged mark is kept, and the ride can still be sc
     heat = running_heat()
     ride = heat.ride("Kai")
     marks = ["4.00", "5.50", "9.00"]
-    replies = simulate(() => tasks.map_index(3, seat => heat.panel[seat].mark(ride, marks[seat])))
+    replies =
+      simulate(() => tasks.map_index(3, seat => heat.panel[seat].send_mark(ride, marks[seat])))
 
     for seat, judge in heat.panel {
       saved = judge.client.get("{ride}/mark")
       if replies[seat].end is :status(200) or saved.status() != 404 {
         expect saved.json_at("mark") == marks[seat]
       } else {
-        expect judge.mark(ride, marks[seat]).status() == 200
+        judge.mark(ride, marks[seat])
       }
     }
 
@@ -50,7 +51,7 @@ fn set_up(name: Str) -> Customer {
   running.reset()
   for heat in [finished, running] { heat.start() }
 
-  _ = finished.scored_ride("Kai", "6")
+  finished.score("Kai", ["6"])
   finished.void(finished.ride("Leo"))
   finished.void(finished.scored_ride("Leo", "8"), "Wrong surfer")
   expect head.rule(finished.flag("Kai"), "upheld").status() == 200
@@ -65,7 +66,7 @@ fn set_up(name: Str) -> Customer {
   drawn.start()
   _ = judges.plan(Draft([], [finished.place(2), running.place(1)]))
 
-  expect panel[0].mark(running.ride("Leo"), "7").status() == 200
+  panel[0].mark(running.ride("Leo"), "7")
   _ = running.flag("Leo")
   _ = judges.won_heat()
 

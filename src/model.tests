@@ -255,7 +255,7 @@ fn Model.take_step(edit self, step: Step) {
         and @rides.get(at) is some(ride)
         and ride.is_open()
         and (ride.owed_by.has(person) or ride.marks.has(person))
-      if @agrees(@people[person].mark(@ride_path(at), decimal(mark)), may) {
+      if @agrees(@people[person].send_mark(@ride_path(at), decimal(mark)), may) {
         @rides[at].marks[person] = mark
         @rides[at].owed_by.retain(other => other != person)
       }

@@ -79,7 +79,7 @@ test "a ride under 10 seconds from the same surfer's is refused, unless it's ano
     expect heat.send_ride("Kai", started + 65s, another_wave: true).int_at("number") == 5
 
     // A ride that's scored still stands in the way, but one that's void doesn't.
-    for judge in heat.panel { expect judge.mark(heat.ride_path(1), "9").status() == 200 }
+    heat.mark_all(heat.ride_path(1), "9")
 
     expect_already_logged(heat.send_ride("Kai", started + 60s), 1)
     heat.void(heat.ride_path(1))
@@ -155,9 +155,7 @@ test "marks are shown, and the ride is scored, only once the last is in" {
   with_server(() => {
     heat = running_heat(panel_size: 5)
     ride = heat.ride("Kai")
-    for seat, mark in ["8.5", "8.5", "6", "7.25"] {
-      expect heat.panel[seat].mark(ride, mark).status() == 200
-    }
+    for seat, mark in ["8.5", "8.5", "6", "7.25"] { heat.panel[seat].mark(ride, mark) }
 
     last = heat.panel[4]
     for client in [last.client, heat.panel[0].client, heat.head.client, organizer()] {
@@ -169,7 +167,7 @@ test "marks are shown, and the ride is scored, only once the last is in" {
     expect heat.panel[3].client.get("{ride}/mark").body == `{"mark":7.25}`
     expect last.client.get("{ride}/mark").status() == 404
 
-    expect last.mark(ride, "6").json_at("score") == "7.25"
+    expect last.send_mark(ride, "6").json_at("score") == "7.25"
     shown = heat.head.client.get(ride)
     expect shown.int_at("awaiting.size") == 0
     for seat, mark in ["8.50", "8.50", "6.00", "7.25", "6.00"] {
@@ -184,13 +182,13 @@ test "a judge can correct their mark until the last is in" {
     heat = running_heat()
     ride = heat.ride("Kai")
     for mark in ["0.6", "9", "6"] {
-      expect heat.panel[0].mark(ride, mark).int_at("awaiting.size") == 2
+      expect heat.panel[0].send_mark(ride, mark).int_at("awaiting.size") == 2
     }
 
-    expect heat.panel[1].mark(ride, "0").status() == 200
-    expect heat.panel[2].mark(ride, "10").json_at("score") == "6.00"
+    heat.panel[1].mark(ride, "0")
+    expect heat.panel[2].send_mark(ride, "10").json_at("score") == "6.00"
     for judge in heat.panel {
-      expect refusal(judge.mark(ride, "7")) == "409 already_scored"
+      expect refusal(judge.send_mark(ride, "7")) == "409 already_scored"
     }
 
     expect heat.panel[0].client.get("{ride}/mark").body == `{"mark":6.00}`
@@ -202,14 +200,14 @@ test "only the panel marks a ride, from 0 to 10 in hundredths" {
     heat = running_heat()
     ride = heat.ride("Kai")
     for outsider in [heat.head, new_judge("Other"), Judge { id: "", client: organizer() }] {
-      expect refusal(outsider.mark(ride, "5")) == "403 not_allowed"
+      expect refusal(outsider.send_mark(ride, "5")) == "403 not_allowed"
     }
 
     for mark in ["-0.01", "10.01", "5.005", "null", "1e99"] {
-      expect heat.panel[0].mark(ride, mark).status() == 400
+      expect heat.panel[0].send_mark(ride, mark).status() == 400
     }
 
-    expect heat.panel[0].mark(heat.ride_path(2), "5").status() == 404
+    expect heat.panel[0].send_mark(heat.ride_path(2), "5").status() == 404
     expect organizer().get(ride).int_at("awaiting.size") == 3
   })
 }
@@ -220,7 +218,7 @@ test "when the panel marks at once, no mark is lost and only the last judge is s
     ride = heat.ride("Kai")
     replies = simulate(
       only: [],
-      () => tasks.map_index(3, seat => heat.panel[seat].mark(ride, "{seat + 4}")),
+      () => tasks.map_index(3, seat => heat.panel[seat].send_mark(ride, "{seat + 4}")),
     )
     expect replies.all(reply => reply.status() == 200)
     expect replies.count(reply => reply.json_at("marks") != "null") == 1
@@ -232,7 +230,10 @@ test "a ride that the head judge voids counts for nothing, and its sealed marks 
   with_server(() => {
     heat = running_heat()
     (scored, open) = (heat.scored_ride("Kai", "9"), heat.ride("Leo"))
-    for judge in heat.panel[..2] { expect judge.mark(open, "7").text_at("status") == "open" }
+    for judge in heat.panel[..2] {
+      expect judge.send_mark(open, "7").text_at("status") == "open"
+    }
+
     for client in [organizer(), heat.panel[0].client] {
       expect refusal(heat.send_void(scored, by: client)) == "403 not_allowed"
     }
@@ -244,7 +245,7 @@ test "a ride that the head judge voids counts for nothing, and its sealed marks 
       expect voided.json_at("score") == if ride == open { "null" } else { "9.00" }
     }
 
-    expect refusal(heat.panel[2].mark(open, "7")) == "409 ride_void"
+    expect refusal(heat.panel[2].send_mark(open, "7")) == "409 ride_void"
     expect heat.standings() == "1 Kai 0.00, 1 Leo 0.00"
     wait(20m)
     heat.break_ties(["Kai", "Leo"])

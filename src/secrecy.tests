@@ -13,8 +13,8 @@ fn mark_secretly(edit worlds: Worlds, judge: Judge, ride: Str, outsiders: [TestC
   _ = worlds.secretly_either(
     owner: judge.client,
     outsiders,
-    () => judge.mark(ride, "1"),
-    () => judge.mark(ride, "9"),
+    () => judge.send_mark(ride, "1"),
+    () => judge.send_mark(ride, "9"),
   )
 }
 
@@ -31,12 +31,12 @@ test "nobody can tell a low mark from a high one while the ride is open" {
   set_time_limit(5m)
   two_worlds.run(with_server, worlds => {
     heat = running_heat(panel_size: 5)
-    _ = heat.scored_ride("Leo", "5")
+    heat.score("Leo", ["5"])
     (ride, judge) = (heat.ride("Kai"), heat.panel[0])
-    expect heat.panel[1].mark(ride, "5").status() == 200
+    heat.panel[1].mark(ride, "5")
     outsiders = [heat.panel[1].client, heat.panel[3].client, heat.head.client, organizer()]
     mark_secretly(edit worlds, judge, ride, outsiders)
-    expect heat.panel[2].mark(ride, "6").status() == 200
+    heat.panel[2].mark(ride, "6")
     expect heat.head.rule(heat.flag("Kai"), "upheld").status() == 200
     heat.stop()
     for client in outsiders { expect heat.send_finalize(by: client).status() is 403 | 409 }
@@ -52,8 +52,8 @@ test "the latest mark is hidden, whether it's a judge's first or a correction" {
   two_worlds.run(with_server, worlds => {
     heat = running_heat(panel_size: 4)
     (ride, judge, colleague) = (heat.ride("Kai"), heat.panel[0], heat.panel[1])
-    expect colleague.mark(ride, "5").status() == 200
-    if is_correction { expect judge.mark(ride, "1").status() == 200 }
+    colleague.mark(ride, "5")
+    if is_correction { judge.mark(ride, "1") }
     mark_secretly(edit worlds, judge, ride, [colleague.client, heat.panel[2].client])
     worlds.also_get([ride, "{ride}/mark", "{heat.path}/standings"])
   })
@@ -77,12 +77,12 @@ test "a mark is still hidden when only one more is to come" {
 
       // A colleague probes with marks below, at, between and above the two.
       for mark in ["0", "1", "9", "10", "5"] {
-        expect colleague.mark(ride, mark).int_at("awaiting.size") == 1
+        expect colleague.send_mark(ride, mark).int_at("awaiting.size") == 1
         expect colleague.client.get("{heat.path}/standings").status() == 200
       }
 
-      expect last.mark(ride, "10.01").status() == 400
-      expect last.mark(other_ride, "5").status() == 200
+      expect last.send_mark(ride, "10.01").status() == 400
+      last.mark(other_ride, "5")
       heat.stop()
       expect refusal(heat.send_finalize()) == "409 marks_outstanding"
       worlds.also_get([ride, "{ride}/mark", "{other_ride}/mark", "{heat.path}/standings"])
@@ -99,11 +99,11 @@ test "a mark is hidden from the substitute in its judge's seat, and from a judge
     (heir, spare) = (new_judge("Heir"), new_judge("Spare"))
     ride = heat.ride("Kai")
     mark_secretly(edit worlds, judge, ride, [heir.client, leaver.client])
-    expect leaver.mark(ride, "5").status() == 200
+    leaver.mark(ride, "5")
     expect heat.substitute(judge, heir).status() == 200
     expect heat.substitute(leaver, spare).status() == 200
-    expect refusal(heir.mark(ride, "5")) == "409 not_your_ride"
-    expect refusal(leaver.mark(ride, "6")) == "403 not_allowed"
+    expect refusal(heir.send_mark(ride, "5")) == "409 not_your_ride"
+    expect refusal(leaver.send_mark(ride, "6")) == "403 not_allowed"
     worlds.also_get([ride, "{ride}/mark", "{heat.path}/standings"])
   })
 }
@@ -116,7 +116,7 @@ test "a mark is hidden from a head judge who is on the panel" {
     expect heat.substitute(heat.panel[1], head).status() == 200
     ride = heat.ride("Kai")
     mark_secretly(edit worlds, heat.panel[0], ride, [head.client])
-    expect head.mark(ride, "5").int_at("awaiting.size") == 1
+    expect head.send_mark(ride, "5").int_at("awaiting.size") == 1
     expect head.rule(heat.flag("Kai"), "upheld").status() == 200
     heat.stop(by: head.client)
     heat.break_ties(["Leo", "Kai"])
@@ -131,9 +131,9 @@ test "a mark for a ride that was voided while open is hidden even once the heat 
     heat = restarted_heat()
     (ride, last) = (heat.ride("Kai"), heat.panel[2])
     mark_secretly(edit worlds, heat.panel[0], ride, [last.client, heat.head.client])
-    expect heat.panel[1].mark(ride, "5").status() == 200
+    heat.panel[1].mark(ride, "5")
     heat.void(ride)
-    expect refusal(last.mark(ride, "5")) == "409 ride_void"
+    expect refusal(last.send_mark(ride, "5")) == "409 ride_void"
     expect heat.head.rule(heat.flag("Kai"), "upheld").status() == 200
     heat.stop()
     heat.resume()
@@ -151,10 +151,10 @@ test "whatever fails, nobody is shown the marks unless the last one is saved" {
   with_server(() => {
     heat = running_heat()
     ride = heat.ride("Kai")
-    for judge in heat.panel[..2] { expect judge.mark(ride, "7.77").status() == 200 }
+    for judge in heat.panel[..2] { judge.mark(ride, "7.77") }
     (marked, shown) = simulate(
       () => tasks.all(
-        () => heat.panel[2].mark(ride, "5"),
+        () => heat.panel[2].send_mark(ride, "5"),
         () => List.filled_by(4, _ => heat.panel[0].client.get(ride)),
       )
     )

@@ -51,7 +51,7 @@ test "a tiebreak stands once the new tie has gone, and an open ride is refused b
     caught_at = time_at(organizer().get(a.ride_path(4)), "caught_at")
     expect a.send_ride("Max", caught_at, another_wave: true).int_at("number") == 5
     expect refusal(a.send_finalize()) == "409 marks_outstanding"
-    for judge in a.panel { expect judge.mark(a.ride_path(5), "3").status() == 200 }
+    a.mark_all(a.ride_path(5), "3")
     a.finalize()
     expect b.qualifiers() == "Max, Kai"
   })

@@ -30,7 +30,7 @@ test "a resume undoes a stop and withdraws the tiebreak, and a wave from in betw
     start([])
     expect refusal(heat.send_resume()) == "409 not_stopped"
     expect heat.send_ride("Leo", missed).status() == 201
-    for judge in heat.panel { expect judge.mark(heat.ride_path(2), "6").status() == 200 }
+    heat.mark_all(heat.ride_path(2), "6")
 
     heat.stop()
     heat.finalize()
@@ -135,7 +135,7 @@ test "a resume loses no ride, mark or flag that's sent with it" {
     replies = simulate(only: [], () => tasks.map_index(4, at => match at {
       0 => heat.send_resume()
       1 => heat.send_ride("Leo", caught_at)
-      2 => heat.panel[0].mark(ride, "7")
+      2 => heat.panel[0].send_mark(ride, "7")
       else => heat.panel[1].client.post("{heat.path}/flags", `{"surfer":"Leo"}`)
     }))
 

@@ -6,7 +6,7 @@ import ./contest { TestHeat, new_judge, organizer, refusal, running_heat, time_a
 with scenarios
 
 fn mark_in_order(heat: TestHeat, ride: Str, marks: [Str]) {
-  for seat, mark in marks { expect heat.panel[seat].mark(ride, mark).status() == 200 }
+  for seat, mark in marks { heat.panel[seat].mark(ride, mark) }
 }
 
 // Kai has 7 and 4, and Leo has 5. Returns the rides' paths too.
@@ -57,7 +57,7 @@ test "a void ride shows the same once its wave is marked again and the heat is f
   with_server(() => {
     (heat, rides) = heat_of_three_rides()
     voided = heat.send_void(rides[0], "A mark was mistyped")
-    expect refusal(heat.panel[1].mark(rides[0], "6.5")) == "409 ride_void"
+    expect refusal(heat.panel[1].send_mark(rides[0], "6.5")) == "409 ride_void"
 
     expect heat.send_ride("Kai", time_at(voided, "caught_at")).int_at("number") == 4
     mark_in_order(heat, heat.ride_path(4), ["6", "6.5", "7"])
@@ -164,7 +164,7 @@ test "when two voids race with the last mark, both show the same, with marks jus
     ride = heat.ride("Kai")
     mark_in_order(heat, ride, ["6.5", "9"])
     replies = simulate(only: [], () => tasks.map_index(3, at => {
-      if at == 0 { heat.panel[2].mark(ride, "7") } else { heat.send_void(ride, "Reason {at}") }
+      if at == 0 { heat.panel[2].send_mark(ride, "7") } else { heat.send_void(ride, "Reason {at}") }
     }))
 
     shown = organizer().get(ride)
