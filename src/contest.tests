@@ -217,20 +217,57 @@ pub fn TestHeat.score(self, surfer: Str, marks: [Str]) {
   for mark in marks { _ = @scored_ride(surfer, mark) }
 }
 
-// Has the first of the panel flag a surfer, and returns the flag's path.
+// ## Flags
+
+// The first of the panel sends this, unless `by` says otherwise.
+pub fn TestHeat.send_flag(self, surfer: Str, note: Text? = none, by: TestClient? = none) -> Reply {
+  var body = json.object().put("surfer", surfer)
+  if note is some(text) { body = body.put("note", text) }
+  (by else @panel[0].client).post("{@path}/flags", body.finish())
+}
+
+// Returns the flag's path.
 pub fn TestHeat.flag(self, surfer: Str) -> Text {
-  added = @panel[0].client.post("{@path}/flags", json.object().put("surfer", surfer).finish())
+  added = @send_flag(surfer)
   expect added.status() == 201
-  "{@path}/flags/{added.int_at("number")}"
+  @flag_path(added.int_at("number"))
 }
 
-pub fn Judge.rule(self, flag: Str, ruling: Str) -> Reply {
-  @client.put("{flag}/ruling", json.object().put("ruling", ruling).finish())
+pub fn TestHeat.flag_path(self, number: Int) -> Text { "{@path}/flags/{number}" }
+
+// `incident` is JSON, and isn't sent if it's none.
+pub fn TestHeat.send_ruling(
+  self,
+  flag: Str,
+  ruling: Str,
+  incident: Text? = none,
+  by: TestClient? = none,
+) -> Reply {
+  rest = incident.map(number => ",\"incident\":{number}") else ""
+  (by else @head.client).put("{flag}/ruling", "\{\"ruling\":\"{ruling}\"{rest}}")
 }
 
-// `incident` is JSON.
-pub fn Judge.uphold(self, flag: Str, incident: Str) -> Reply {
-  @client.put("{flag}/ruling", "\{\"ruling\":\"upheld\",\"incident\":{incident}}")
+pub fn TestHeat.rule(self, flag: Str, ruling: Str, incident: Text? = none) {
+  expect @send_ruling(flag, ruling, incident).status() == 200
+}
+
+// ## Absent judges
+
+pub fn TestHeat.send_substitution(self, leaving: Judge, joining: Judge) -> Reply {
+  body = json.object().put("leaving", leaving.id).put("joining", joining.id).finish()
+  organizer().post("{@path}/substitutions", body)
+}
+
+pub fn TestHeat.substitute(self, leaving: Judge, joining: Judge) {
+  expect @send_substitution(leaving, joining).status() == 200
+}
+
+pub fn TestHeat.send_head_judge(self, judge: Judge) -> Reply {
+  organizer().put("{@path}/head-judge", json.object().put("judge", judge.id).finish())
+}
+
+pub fn TestHeat.set_head_judge(self, judge: Judge) {
+  expect @send_head_judge(judge).status() == 200
 }
 
 // Such as "upheld 1, pending null", which is each flag's ruling and incident.
@@ -276,15 +313,6 @@ pub fn TestHeat.needs(self) -> Text {
   })
 
   rows.join(", ")
-}
-
-pub fn TestHeat.substitute(self, leaving: Judge, joining: Judge) -> Reply {
-  body = json.object().put("leaving", leaving.id).put("joining", joining.id).finish()
-  organizer().post("{@path}/substitutions", body)
-}
-
-pub fn TestHeat.set_head_judge(self, judge: Judge) -> Reply {
-  organizer().put("{@path}/head-judge", json.object().put("judge", judge.id).finish())
 }
 
 // A heat that Kai has won. It's ready to be made final.

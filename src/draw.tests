@@ -65,7 +65,7 @@ test "a surfer who has qualified can be flagged, and has to be in a tiebreak" {
     b.finish([("Rui", "5")])
     c = judges.plan(Draft(["Zed"], [b.place(2)]))
     c.surf([("Pia", "6"), ("Pia", "4")])
-    expect c.head.rule(c.flag("Pia"), "upheld").status() == 200
+    c.rule(c.flag("Pia"), "upheld")
     expect refusal(c.send_tiebreak(["Zed"])) == "400 bad_order"
     c.break_ties(["Zed", "Pia"])
     expect c.standings() == "1 Pia 8.00, 2 Zed 0.00"
@@ -206,7 +206,7 @@ test "a shared place covers just the places that are skipped after it" {
     a.surf([("Kai", "8"), ("Leo", "5"), ("Mia", "5")])
     flag = a.flag("Kai")
     expect refusal(a.send_finalize()) == "409 rulings_outstanding"
-    expect a.head.rule(flag, "dismissed").status() == 200
+    a.rule(flag, "dismissed")
     expect a.send_finalize().status() == if place is 2 | 3 { 409 } else { 200 }
   })
 }

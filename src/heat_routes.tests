@@ -194,7 +194,7 @@ test "each surfer is shown what they need to lead and to advance" {
     flag = heat.flag("Zoe")
     heat.panel[0].mark(heat.ride("Zoe"), "10")
     expect heat.needs() == needs
-    expect heat.head.rule(flag, "upheld").status() == 200
+    heat.rule(flag, "upheld")
     expect heat.needs() == "Kai 0.00 0.00, Leo 7.01 0.00, Zoe null 9.00, Ana null null"
   })
 }
@@ -204,7 +204,7 @@ test "a needed score does it and a hundredth less doesn't, though a penalty is r
     heat = running_heat()
     expect heat.needs() == "Kai 0.01 0.01, Leo 0.01 0.01"
     heat.score("Kai", ["8", "4"])
-    expect heat.head.rule(heat.flag("Kai"), "upheld").status() == 200
+    heat.rule(heat.flag("Kai"), "upheld")
     heat.score("Leo", ["6", "5"])
     expect heat.standings() == "1 Leo 11.00, 2 Kai 10.00"
     expect heat.needs() == "Leo 0.00 0.00, Kai 5.99 5.99"
@@ -285,7 +285,7 @@ test "a heat can't be final until it has ended and every mark and ruling is in" 
     }
 
     expect refusal(heat.send_finalize()) == "409 rulings_outstanding"
-    expect heat.head.rule(flag, "dismissed").status() == 200
+    heat.rule(flag, "dismissed")
     expect refusal(heat.send_finalize(by: heat.panel[0].client)) == "403 not_allowed"
     result = heat.send_finalize(by: heat.head.client)
     expect result.text_at("status") == "final" and result.text_at("standings.0.surfer") == "Leo"
@@ -296,20 +296,20 @@ test "a final heat refuses every change" {
   with_server(() => {
     heat = running_heat()
     (ride, flag) = (heat.scored_ride("Kai", "5"), heat.flag("Kai"))
-    expect heat.head.rule(flag, "upheld").status() == 200
+    heat.rule(flag, "upheld")
     wait(20m)
     heat.finalize()
     replies = [
       heat.send_ride("Kai", by: heat.head.client),
-      heat.head.client.post("{heat.path}/flags", `{"surfer":"Kai"}`),
+      heat.send_flag("Kai", by: heat.head.client),
       heat.send_stop(by: heat.head.client),
       heat.send_resume(),
       heat.send_reset(),
       heat.send_void(ride),
-      heat.head.rule(flag, "dismissed"),
+      heat.send_ruling(flag, "dismissed"),
       heat.panel[0].send_mark(ride, "6"),
-      heat.substitute(heat.panel[0], heat.head),
-      heat.set_head_judge(heat.panel[0]),
+      heat.send_substitution(heat.panel[0], heat.head),
+      heat.send_head_judge(heat.panel[0]),
       heat.send_tiebreak(["Kai", "Leo"]),
       heat.send_tiebreak([]),
       heat.send_finalize(),
@@ -324,13 +324,8 @@ test "when a flag races with making the heat final, only one of them happens" {
     heat = running_heat()
     wait(20m)
     heat.break_ties(["Kai", "Leo"])
-    (flagged, finalized) = simulate(
-      only: [],
-      () => tasks.all(
-        () => heat.panel[0].client.post("{heat.path}/flags", `{"surfer":"Kai"}`),
-        () => heat.send_finalize(),
-      ),
-    )
+    (flagged, finalized) =
+      simulate(only: [], () => tasks.all(() => heat.send_flag("Kai"), () => heat.send_finalize()))
     expect (flagged.status(), finalized.status()) is (201, 409) | (409, 200)
   })
 }
@@ -341,7 +336,7 @@ test "a substitute owes the marks that an absent judge hadn't given, and can't s
     (absent, spare) = (heat.panel[0], new_judge("Spare"))
     (marked, owed) = (heat.ride("Kai"), heat.ride("Leo"))
     absent.mark(marked, "5")
-    expect heat.substitute(absent, spare).text_at("panel.0") == spare.id
+    expect heat.send_substitution(absent, spare).text_at("panel.0") == spare.id
 
     expect refusal(absent.send_mark(owed, "1")) == "403 not_allowed"
     expect refusal(spare.send_mark(marked, "1")) == "409 not_your_ride"
@@ -365,7 +360,10 @@ test "when a judge's last mark races with their substitution, the seat gives jus
     heat.panel[1].mark(ride, "10")
     (marked, replaced) = simulate(
       only: [],
-      () => tasks.all(() => leaver.send_mark(ride, "4"), () => heat.substitute(leaver, spare)),
+      () => tasks.all(
+        () => leaver.send_mark(ride, "4"),
+        () => heat.send_substitution(leaver, spare),
+      ),
     )
 
     expect replaced.status() == 200
@@ -382,14 +380,14 @@ test "no substitution gives a judge two marks on one ride" {
   with_server(() => {
     heat = running_heat()
     (ann, bo) = (heat.panel[0], heat.panel[1])
-    expect refusal(heat.substitute(ann, bo)) == "409 already_on_panel"
-    expect refusal(heat.substitute(heat.head, new_judge("Spare"))) == "409 not_on_panel"
-    expect refusal(heat.substitute(ann, Judge { ..bo, id: "nobody" })) == "400 unknown_judge"
+    expect refusal(heat.send_substitution(ann, bo)) == "409 already_on_panel"
+    expect refusal(heat.send_substitution(heat.head, new_judge("Spare"))) == "409 not_on_panel"
+    expect refusal(heat.send_substitution(ann, Judge { ..bo, id: "nobody" })) == "400 unknown_judge"
 
     ann.mark(heat.ride("Kai"), "5")
-    expect heat.substitute(ann, heat.head).status() == 200
-    expect refusal(heat.substitute(bo, ann)) == "409 would_mark_twice"
-    expect heat.substitute(heat.head, ann).status() == 200
+    heat.substitute(ann, heat.head)
+    expect refusal(heat.send_substitution(bo, ann)) == "409 would_mark_twice"
+    heat.substitute(heat.head, ann)
   })
 }
 
@@ -397,10 +395,10 @@ test "a new head judge takes over the rulings" {
   with_server(() => {
     heat = running_heat()
     (flag, next) = (heat.flag("Kai"), heat.panel[1])
-    expect refusal(heat.set_head_judge(Judge { ..next, id: "nobody" })) == "400 unknown_judge"
-    expect heat.set_head_judge(next).text_at("head_judge") == next.id
-    expect refusal(heat.head.rule(flag, "upheld")) == "403 not_allowed"
-    expect next.rule(flag, "upheld").status() == 200
+    expect refusal(heat.send_head_judge(Judge { ..next, id: "nobody" })) == "400 unknown_judge"
+    expect heat.send_head_judge(next).text_at("head_judge") == next.id
+    expect refusal(heat.send_ruling(flag, "upheld", by: heat.head.client)) == "403 not_allowed"
+    expect heat.send_ruling(flag, "upheld", by: next.client).status() == 200
   })
 }
 
@@ -408,8 +406,8 @@ test "a heat's judges can be changed before it starts" {
   with_server(() => {
     heat = planned_heat()
     (spare, next) = (new_judge("Spare"), new_judge("Next"))
-    expect heat.substitute(heat.panel[1], spare).status() == 200
-    expect heat.set_head_judge(next).status() == 200
+    heat.substitute(heat.panel[1], spare)
+    heat.set_head_judge(next)
     expect refusal(heat.send_start(by: heat.head.client)) == "403 not_allowed"
     heat.start(by: next.client)
     expect organizer().get(heat.ride("Kai")).json_at("awaiting")
@@ -421,18 +419,14 @@ test "a judge who is substituted can't flag, but the flag that they raised stand
   with_server(() => {
     heat = running_heat()
     heat.score("Kai", ["8", "6"])
-    (flags, judge) = ("{heat.path}/flags", heat.panel[0])
-    too_long = judge.client.post(
-      flags,
-      json.object().put("surfer", "Kai").put("note", "x".repeat(201)).finish(),
-    )
+    judge = heat.panel[0]
+    too_long = heat.send_flag("Kai", "x".repeat(201), by: judge.client)
     expect too_long.status() == 400 and too_long.text_at("field") == "note"
-    longest = json.object().put("surfer", "Kai").put("note", "é".repeat(200)).finish()
-    expect judge.client.post(flags, longest).status() == 201
+    expect heat.send_flag("Kai", "é".repeat(200), by: judge.client).status() == 201
 
-    expect heat.substitute(judge, new_judge("Spare")).status() == 200
-    expect refusal(judge.client.post(flags, `{"surfer":"Kai"}`)) == "403 not_allowed"
-    upheld = heat.head.rule("{flags}/1", "upheld")
+    heat.substitute(judge, new_judge("Spare"))
+    expect refusal(heat.send_flag("Kai", by: judge.client)) == "403 not_allowed"
+    upheld = heat.send_ruling(heat.flag_path(1), "upheld")
     expect upheld.status() == 200 and upheld.text_at("raised_by") == judge.id
     expect heat.standings() == "1 Kai 11.00, 2 Leo 0.00"
   })

@@ -54,9 +54,9 @@ fn set_up(name: Str) -> Customer {
   finished.score("Kai", ["6"])
   finished.void(finished.ride("Leo"))
   finished.void(finished.scored_ride("Leo", "8"), "Wrong surfer")
-  expect head.rule(finished.flag("Kai"), "upheld").status() == 200
-  expect finished.substitute(panel[2], spare).status() == 200
-  expect finished.set_head_judge(head).status() == 200
+  finished.rule(finished.flag("Kai"), "upheld")
+  finished.substitute(panel[2], spare)
+  finished.set_head_judge(head)
   finished.stop()
   finished.resume()
   finished.stop()

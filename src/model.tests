@@ -206,7 +206,7 @@ fn Model.holdup(self) -> Text? {
 fn decimal(hundredths: Int) -> Text { "{hundredths / 100}.{(hundredths % 100).zero_pad(2)}" }
 
 fn Model.ride_path(self, at: Int) -> Text { @heat.ride_path(at + 1) }
-fn Model.flag_path(self, at: Int) -> Text { "{@heat.path}/flags/{at + 1}" }
+fn Model.flag_path(self, at: Int) -> Text { @heat.flag_path(at + 1) }
 
 // Expects the server to have done what was asked just if the model allows it, and returns whether
 // it did.
@@ -276,19 +276,14 @@ fn Model.take_step(edit self, step: Step) {
     }
     :flag(drawn_person, drawn_surfer) => {
       (person, surfer) = (@person(drawn_person), @surfer(drawn_surfer))
-      body = json.object().put("surfer", surfer).finish()
       may = @panel.has(person) or person == head
-      if @agrees(@people[person].client.post("{@heat.path}/flags", body), may) {
+      if @agrees(@heat.send_flag(surfer, by: @people[person].client), may) {
         @flags.push(ModelFlag { surfer })
       }
     }
     :uphold(pick, given) => {
       at = @flags.size - 1 - pick
-      reply = match given {
-        some(number) => @heat.head.uphold(@flag_path(at), "{number}")
-        none => @heat.head.rule(@flag_path(at), "upheld")
-      }
-
+      reply = @heat.send_ruling(@flag_path(at), "upheld", given.map(number => "{number}"))
       may = @flags.get(at) is some(flag)
         and (given is not none or flag.incident is not none or @incidents(flag.surfer) == 0)
       if @agrees(reply, may) {
@@ -298,7 +293,7 @@ fn Model.take_step(edit self, step: Step) {
     }
     :dismiss(pick) => {
       at = @flags.size - 1 - pick
-      if @agrees(@heat.head.rule(@flag_path(at), "dismissed"), at >= 0) {
+      if @agrees(@heat.send_ruling(@flag_path(at), "dismissed"), at >= 0) {
         @flags[at].is_ruled_on = true
         @flags[at].incident = none
       }
@@ -310,7 +305,7 @@ fn Model.take_step(edit self, step: Step) {
         and not @rides.any(
           ride => ride.is_open() and ride.owed_by.has(leaving) and ride.marks.has(joining)
         )
-      if @agrees(@heat.substitute(@people[leaving], @people[joining]), may) {
+      if @agrees(@heat.send_substitution(@people[leaving], @people[joining]), may) {
         for edit person in @panel {
           if person == leaving { person = joining }
         }

@@ -37,7 +37,7 @@ test "nobody can tell a low mark from a high one while the ride is open" {
     outsiders = [heat.panel[1].client, heat.panel[3].client, heat.head.client, organizer()]
     mark_secretly(edit worlds, judge, ride, outsiders)
     heat.panel[2].mark(ride, "6")
-    expect heat.head.rule(heat.flag("Kai"), "upheld").status() == 200
+    heat.rule(heat.flag("Kai"), "upheld")
     heat.stop()
     for client in outsiders { expect heat.send_finalize(by: client).status() is 403 | 409 }
 
@@ -100,8 +100,8 @@ test "a mark is hidden from the substitute in its judge's seat, and from a judge
     ride = heat.ride("Kai")
     mark_secretly(edit worlds, judge, ride, [heir.client, leaver.client])
     leaver.mark(ride, "5")
-    expect heat.substitute(judge, heir).status() == 200
-    expect heat.substitute(leaver, spare).status() == 200
+    heat.substitute(judge, heir)
+    heat.substitute(leaver, spare)
     expect refusal(heir.send_mark(ride, "5")) == "409 not_your_ride"
     expect refusal(leaver.send_mark(ride, "6")) == "403 not_allowed"
     worlds.also_get([ride, "{ride}/mark", "{heat.path}/standings"])
@@ -113,11 +113,11 @@ test "a mark is hidden from a head judge who is on the panel" {
   two_worlds.run(with_server, worlds => {
     heat = restarted_heat()
     head = heat.head
-    expect heat.substitute(heat.panel[1], head).status() == 200
+    heat.substitute(heat.panel[1], head)
     ride = heat.ride("Kai")
     mark_secretly(edit worlds, heat.panel[0], ride, [head.client])
     expect head.send_mark(ride, "5").int_at("awaiting.size") == 1
-    expect head.rule(heat.flag("Kai"), "upheld").status() == 200
+    heat.rule(heat.flag("Kai"), "upheld")
     heat.stop(by: head.client)
     heat.break_ties(["Leo", "Kai"])
     expect refusal(heat.send_finalize(by: heat.head.client)) == "409 marks_outstanding"
@@ -134,7 +134,7 @@ test "a mark for a ride that was voided while open is hidden even once the heat 
     heat.panel[1].mark(ride, "5")
     heat.void(ride)
     expect refusal(last.send_mark(ride, "5")) == "409 ride_void"
-    expect heat.head.rule(heat.flag("Kai"), "upheld").status() == 200
+    heat.rule(heat.flag("Kai"), "upheld")
     heat.stop()
     heat.resume()
     expect refusal(heat.send_reset()) == "409 not_empty"

@@ -65,11 +65,11 @@ test "a tiebreak doesn't decide a tie that a later ruling made" {
     flag = heat.flag("Kai")
     heat.stop()
     heat.break_ties(["Leo", "Kai"])
-    expect heat.head.rule(flag, "upheld").status() == 200
+    heat.rule(flag, "upheld")
     expect heat.standings() == "1 Leo 11.00, 2 Kai 11.00"
     expect refusal(heat.send_finalize()) == "409 tiebreak_outdated"
 
-    expect heat.head.rule(flag, "dismissed").status() == 200
+    heat.rule(flag, "dismissed")
     heat.finalize()
     expect heat.standings() == "1 Kai 14.00, 2 Leo 11.00"
   })

@@ -136,7 +136,7 @@ test "a resume loses no ride, mark or flag that's sent with it" {
       0 => heat.send_resume()
       1 => heat.send_ride("Leo", caught_at)
       2 => heat.panel[0].send_mark(ride, "7")
-      else => heat.panel[1].client.post("{heat.path}/flags", `{"surfer":"Leo"}`)
+      else => heat.send_flag("Leo", by: heat.panel[1].client)
     }))
 
     expect replies.map(reply => reply.status()) == [200, 201, 200, 201]
@@ -196,8 +196,8 @@ test "a heat that's reset while it runs keeps its present judges, and can then b
   with_server(() => {
     heat = running_heat()
     (spare, next) = (new_judge("Spare"), new_judge("Next"))
-    expect heat.substitute(heat.panel[0], spare).status() == 200
-    expect heat.set_head_judge(next).status() == 200
+    heat.substitute(heat.panel[0], spare)
+    heat.set_head_judge(next)
     expect refusal(heat.send_reset()) == "403 not_allowed"
 
     reset = heat.send_reset(by: next.client)
@@ -224,7 +224,7 @@ test "a heat that has a ride or a flag can't be reset, even if that counts for n
     (ride, flag) = (ridden.ride("Kai"), flagged.flag("Kai"))
     for heat in [ridden, flagged] { expect refusal(heat.send_reset()) == "409 not_empty" }
     ridden.void(ride)
-    expect flagged.head.rule(flag, "dismissed").status() == 200
+    flagged.rule(flag, "dismissed")
     for heat in [ridden, flagged] {
       expect refusal(heat.send_reset()) == "409 not_empty" and heat.shown("status") == `"running"`
     }
@@ -235,16 +235,20 @@ test "when a reset races with a heat's first ride or flag, only one of them happ
   kind = each("rides", "flags")
   with_server(() => {
     heat = running_heat()
-    path = "{heat.path}/{kind}"
+    head = heat.head.client
     (reset, added) = simulate(
       only: [],
       () => tasks.all(
         () => heat.send_reset(),
-        () => heat.head.client.post(path, `{"surfer":"Kai"}`),
+        () => if kind == "rides" {
+          heat.send_ride("Kai", by: head)
+        } else {
+          heat.send_flag("Kai", by: head)
+        },
       ),
     )
 
-    kept = organizer().get(path).int_at("{kind}.size")
+    kept = organizer().get("{heat.path}/{kind}").int_at("{kind}.size")
     expect (reset.status(), added.status(), kept) is (200, 409, 0) | (409, 201, 1)
   })
 }

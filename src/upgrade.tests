@@ -49,7 +49,7 @@ test "an old final heat keeps its result, and each flag that was upheld is an in
     expect heat.rulings() == "upheld 1, dismissed null, upheld 2"
     expect heat.penalties() == "Leo 0 0.00, Kai 2 6.00"
     expect heat.standings() == "1 Leo 9.00, 2 Kai 8.00"
-    expect refusal(heat.head.uphold("{heat.path}/flags/3", "1")) == "409 heat_final"
+    expect refusal(heat.send_ruling(heat.flag_path(3), "upheld", incident: "1")) == "409 heat_final"
   })
 }
 
@@ -57,14 +57,13 @@ test "an old final heat keeps its result, and each flag that was upheld is an in
 test "an old heat's incidents are numbered for each surfer, and its judging can be finished" {
   with_old_data(data_v1, () => {
     heat = saved_heat(1)
-    flags = "{heat.path}/flags"
     expect heat.rulings() == "upheld 1, upheld 1, pending null, upheld 2"
     expect heat.standings() == "1 Kai 11.00, 2 Leo 8.00"
-    expect refusal(heat.head.rule("{flags}/3", "upheld")) == "409 incident_needed"
+    expect refusal(heat.send_ruling(heat.flag_path(3), "upheld")) == "409 incident_needed"
 
     // The numbers are given once, so they don't close up when a flag is dismissed.
-    expect heat.head.rule("{flags}/1", "dismissed").status() == 200
-    expect heat.head.uphold("{flags}/3", "2").status() == 200
+    heat.rule(heat.flag_path(1), "dismissed")
+    heat.rule(heat.flag_path(3), "upheld", incident: "2")
     kill()
     start([])
     expect heat.rulings() == "dismissed null, upheld 1, upheld 2, upheld 2"

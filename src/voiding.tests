@@ -64,7 +64,7 @@ test "a void ride shows the same once its wave is marked again and the heat is f
     expect heat.standings() == "1 Kai 10.50, 2 Leo 5.00"
     expect heat.needs() == "Kai 0.00 0.00, Leo 5.51 5.51"
 
-    expect heat.substitute(heat.panel[0], new_judge("Spare")).status() == 200
+    heat.substitute(heat.panel[0], new_judge("Spare"))
     heat.stop()
     heat.finalize()
     kill()
