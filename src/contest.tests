@@ -1,8 +1,8 @@
 // Helpers for the tests that run the real server on a simulated network, disk and clock.
 //
-// Each request has two. The one whose name begins with `send_` returns the reply, whatever it is,
-// and the other expects it to succeed. Unless `by` says otherwise, the organizer sends whatever an
-// organizer may, and the head judge sends the rest.
+// Each request about a heat has two. The one whose name begins with `send_` returns the reply,
+// whatever it is, and the other expects it to succeed. Unless `by` says otherwise, the organizer
+// sends whatever an organizer may, and the head judge sends what only a head judge may.
 import json { Json }
 import time
 import server/scenarios { Reply, TestClient, as_user }
@@ -21,6 +21,8 @@ pub fn organizer() -> TestClient {
   as_user("olga").with_header("authorization", "Bearer [REDACTED]")
 }
 
+// ## Judges
+
 pub data Judge { id: Text, client: TestClient }
 
 pub fn new_judge(name: Str) -> Judge {
@@ -35,6 +37,8 @@ pub fn new_judges(panel_size: Int = 3) -> Judges {
   panel = List.filled_by(panel_size, seat => new_judge("Judge {seat}"))
   Judges { panel, head: new_judge("Head") }
 }
+
+// ## Planning heats
 
 // These aren't in alphabetical order, so that a test can tell that from the heat's.
 pub const eight_surfers: List<Text> = ["Kai", "Leo", "Zoe", "Ana", "Tom", "Bea", "Ned", "Ivy"]
@@ -98,16 +102,15 @@ pub fn running_heat(draft: Draft = Draft(), panel_size: Int = 3) -> TestHeat {
   heat
 }
 
-pub fn TestHeat.place(self, place: Int) -> Place {
-  Place { heat: @path.trim_prefix("/heats/"), place }
+// A heat that Kai has won. It's ready to be made final.
+pub fn Judges.won_heat(self) -> TestHeat {
+  heat = @plan()
+  heat.run([("Kai", "5")])
+  heat
 }
 
-pub fn TestHeat.shown(self, field: Str) -> Text { organizer().get(@path).json_at(field) }
-
-// Such as "Leo, null".
-pub fn TestHeat.qualifiers(self) -> Text {
-  count = organizer().get(@path).int_at("qualifiers.size")
-  List.filled_by(count, at => @shown("qualifiers.{at}.surfer").replace("\"", "")).join(", ")
+pub fn TestHeat.place(self, place: Int) -> Place {
+  Place { heat: @path.trim_prefix("/heats/"), place }
 }
 
 pub fn TestHeat.send_remove(self, by: TestClient = organizer()) -> Reply { by.delete(@path) }
@@ -217,6 +220,13 @@ pub fn TestHeat.score(self, surfer: Str, marks: [Str]) {
   for mark in marks { _ = @scored_ride(surfer, mark) }
 }
 
+// Starts the heat, scores each surfer's wave with its mark, and stops it.
+pub fn TestHeat.run(self, waves: [(Str, Str)]) {
+  @start()
+  for (surfer, mark) in waves { @score(surfer, [mark]) }
+  @stop()
+}
+
 // ## Flags
 
 // The first of the panel sends this, unless `by` says otherwise.
@@ -270,59 +280,7 @@ pub fn TestHeat.set_head_judge(self, judge: Judge) {
   expect @send_head_judge(judge).status() == 200
 }
 
-// Such as "upheld 1, pending null", which is each flag's ruling and incident.
-pub fn TestHeat.rulings(self) -> Text {
-  shown = @head.client.get("{@path}/flags")
-  rows = List.filled_by(shown.int_at("flags.size"), at => {
-    "{shown.text_at("flags.{at}.ruling")} {shown.json_at("flags.{at}.incident")}"
-  })
-
-  rows.join(", ")
-}
-
-// Such as "Leo 0 0.00, Kai 2 6.00", which is each surfer's incidents and penalty.
-pub fn TestHeat.penalties(self) -> Text {
-  shown = @head.client.get("{@path}/standings")
-  rows = List.filled_by(shown.int_at("standings.size"), at => {
-    row = "standings.{at}"
-    surfer = shown.text_at("{row}.surfer")
-    "{surfer} {shown.int_at("{row}.incidents")} {shown.json_at("{row}.penalty")}"
-  })
-
-  rows.join(", ")
-}
-
-// Such as "1 Leo 9.00, 2 Kai 8.50".
-pub fn TestHeat.standings(self) -> Text {
-  shown = @head.client.get("{@path}/standings")
-  rows = List.filled_by(shown.int_at("standings.size"), at => {
-    row = "standings.{at}"
-    "{shown.int_at("{row}.place")} {shown.text_at("{row}.surfer")} {shown.json_at("{row}.total")}"
-  })
-
-  rows.join(", ")
-}
-
-// Such as "Kai 0.00 0.00, Leo null 7.01", which is what each surfer needs to lead and to advance.
-pub fn TestHeat.needs(self) -> Text {
-  shown = @head.client.get("{@path}/standings")
-  rows = List.filled_by(shown.int_at("standings.size"), at => {
-    row = "standings.{at}"
-    surfer = shown.text_at("{row}.surfer")
-    "{surfer} {shown.json_at("{row}.needs_to_lead")} {shown.json_at("{row}.needs_to_advance")}"
-  })
-
-  rows.join(", ")
-}
-
-// A heat that Kai has won. It's ready to be made final.
-pub fn Judges.won_heat(self) -> TestHeat {
-  heat = @plan()
-  heat.start()
-  heat.score("Kai", ["5"])
-  heat.stop()
-  heat
-}
+// ## Reading what the server shows
 
 pub fn time_at(reply: Reply, field: Str) -> Moment {
   time.parse(reply.text_at(field)) else panic("that's a time")
@@ -330,3 +288,47 @@ pub fn time_at(reply: Reply, field: Str) -> Moment {
 
 // Such as "409 not_started".
 pub fn refusal(reply: Reply) -> Text { "{reply.status()} {reply.text_at("error")}" }
+
+pub fn TestHeat.shown(self, field: Str) -> Text { organizer().get(@path).json_at(field) }
+
+// Describes each item of a list in the reply, given the item's path, such as "standings.0".
+fn describe_each(shown: Reply, list: Str, describe: fn(Str) -> Text) -> Text {
+  List.filled_by(shown.int_at("{list}.size"), at => describe("{list}.{at}")).join(", ")
+}
+
+// Such as "Leo, null".
+pub fn TestHeat.qualifiers(self) -> Text {
+  shown = organizer().get(@path)
+  describe_each(shown, "qualifiers", row => shown.json_at("{row}.surfer").replace("\"", ""))
+}
+
+// Such as "upheld 1, pending null", which is each flag's ruling and incident.
+pub fn TestHeat.rulings(self) -> Text {
+  shown = @head.client.get("{@path}/flags")
+  describe_each(
+    shown,
+    "flags",
+    row => "{shown.text_at("{row}.ruling")} {shown.json_at("{row}.incident")}",
+  )
+}
+
+// Each row of the standings, as the fields that are named. All but the surfer are left as JSON.
+fn TestHeat.columns(self, fields: [Str]) -> Text {
+  shown = @head.client.get("{@path}/standings")
+  describe_each(shown, "standings", row => {
+    cells = fields.map(field => {
+      if field == "surfer" { shown.text_at("{row}.surfer") } else { shown.json_at("{row}.{field}") }
+    })
+
+    cells.join(" ")
+  })
+}
+
+// Such as "1 Leo 9.00, 2 Kai 8.50".
+pub fn TestHeat.standings(self) -> Text { @columns(["place", "surfer", "total"]) }
+
+// Such as "Leo 0 0.00, Kai 2 6.00".
+pub fn TestHeat.penalties(self) -> Text { @columns(["surfer", "incidents", "penalty"]) }
+
+// Such as "Kai 0.00 0.00, Leo null 7.01".
+pub fn TestHeat.needs(self) -> Text { @columns(["surfer", "needs_to_lead", "needs_to_advance"]) }

@@ -18,24 +18,12 @@ fn with_first_round(scene: fn(Judges, TestHeat, TestHeat)) {
   })
 }
 
-// Starts the heat, scores these waves and stops it.
-fn TestHeat.surf(self, waves: [(Str, Str)]) {
-  @start()
-  for (surfer, mark) in waves { _ = @scored_ride(surfer, mark) }
-  @stop()
-}
-
-fn TestHeat.finish(self, waves: [(Str, Str)]) {
-  @surf(waves)
-  @finalize()
-}
-
 test "surfers advance through a draw as its heats are made final" {
   with_first_round((judges, a, b) => {
     c = judges.plan(Draft(["Zed"], [a.place(2), b.place(1)]))
     final = judges.plan(Draft([], [a.place(1), c.place(1)]))
     expect final.standings() == ""
-    a.surf([("Kai", "8"), ("Leo", "7"), ("Mia", "6")])
+    a.run([("Kai", "8"), ("Leo", "7"), ("Mia", "6")])
     expect c.qualifiers() == "null, null"
 
     a.finalize()
@@ -45,10 +33,11 @@ test "surfers advance through a draw as its heats are made final" {
     expect refusal(c.send_start()) == "409 awaiting_qualifiers"
     expect refusal(c.send_start(by: c.panel[0].client)) == "403 not_allowed"
 
-    b.finish([("Rui", "5")])
+    b.run([("Rui", "5")])
+    b.finalize()
     expect c.shown("surfers") == `["Zed"]` and c.standings() == "1 Zed 0.00"
     expect c.needs() == "Zed 0.00 0.00"
-    c.surf([("Rui", "5")])
+    c.run([("Rui", "5")])
     expect c.shown("surfers") == `["Zed","Leo","Rui"]` and c.qualifiers() == "Leo, Rui"
     expect c.standings() == "1 Rui 5.00, 2 Zed 0.00, 2 Leo 0.00"
     expect refusal(c.send_start()) == "409 already_started"
@@ -62,9 +51,10 @@ test "surfers advance through a draw as its heats are made final" {
 
 test "a surfer who has qualified can be flagged, and has to be in a tiebreak" {
   with_first_round((judges, _, b) => {
-    b.finish([("Rui", "5")])
+    b.run([("Rui", "5")])
+    b.finalize()
     c = judges.plan(Draft(["Zed"], [b.place(2)]))
-    c.surf([("Pia", "6"), ("Pia", "4")])
+    c.run([("Pia", "6"), ("Pia", "4")])
     c.rule(c.flag("Pia"), "upheld")
     expect refusal(c.send_tiebreak(["Zed"])) == "400 bad_order"
     c.break_ties(["Zed", "Pia"])
@@ -137,8 +127,10 @@ test "a heat can't start if a qualifier has the name of another of its surfers" 
       judges.plan(Draft([], [a.place(2), other.place(1)])),
     )
     waiting = judges.plan(Draft(["Mia"], [a.place(3), named.place(1)]))
-    a.finish([("Kai", "8"), ("Leo", "7"), ("Mia", "6")])
-    other.finish([("LEO ", "1")])
+    a.run([("Kai", "8"), ("Leo", "7"), ("Mia", "6")])
+    a.finalize()
+    other.run([("LEO ", "1")])
+    other.finalize()
     expect refusal(waiting.send_start()) == "409 awaiting_qualifiers"
     waiting.remove()
     for heat in [named, drawn] {
@@ -203,7 +195,7 @@ test "a shared place covers just the places that are skipped after it" {
     judges = new_judges()
     a = judges.plan(Draft(["Kai", "Leo", "Mia", "Noa"], advancing: 1))
     _ = judges.plan(Draft(["Zed"], [a.place(place)]))
-    a.surf([("Kai", "8"), ("Leo", "5"), ("Mia", "5")])
+    a.run([("Kai", "8"), ("Leo", "5"), ("Mia", "5")])
     flag = a.flag("Kai")
     expect refusal(a.send_finalize()) == "409 rulings_outstanding"
     a.rule(flag, "dismissed")
@@ -214,7 +206,8 @@ test "a shared place covers just the places that are skipped after it" {
 test "other ties stay shared, and their places can't be taken later" {
   with_first_round((judges, a, _) => {
     _ = judges.plan(Draft([], [a.place(1), a.place(2)]))
-    a.finish([("Kai", "8"), ("Leo", "5")])
+    a.run([("Kai", "8"), ("Leo", "5")])
+    a.finalize()
     expect a.standings() == "1 Kai 8.00, 2 Leo 5.00, 3 Mia 0.00, 3 Noa 0.00"
     for place in [3, 4] {
       expect refusal(judges.send_plan(Draft(["Zed"], [a.place(place)]))) == "409 tie_unresolved"
@@ -228,7 +221,7 @@ test "other ties stay shared, and their places can't be taken later" {
 
 test "when a plan for a tied place races with making its heat final, only one of them happens" {
   with_first_round((judges, a, _) => {
-    a.surf([("Kai", "8"), ("Leo", "5")])
+    a.run([("Kai", "8"), ("Leo", "5")])
     (planned, finalized) = simulate(
       only: [],
       () => tasks.all(
@@ -245,7 +238,7 @@ test "a heat can't be final with a tie for first, even if no later heat draws fr
   with_server(() => {
     judges = new_judges()
     heat = judges.plan(Draft(["Kai", "Leo", "Mia", "Noa"], advancing: advancing))
-    heat.surf([("Kai", "5"), ("Leo", "5")])
+    heat.run([("Kai", "5"), ("Leo", "5")])
     expect refusal(heat.send_finalize()) == "409 tie_unresolved"
       and heat.shown("status") == `"ended"`
     heat.break_ties(["Leo", "Kai", "Mia", "Noa"])
@@ -257,9 +250,7 @@ test "a heat can't be final with a tie for first, even if no later heat draws fr
 test "a tie for second holds up a heat just if second advances" {
   with_first_round((judges, two_advance, _) => {
     one_advances = judges.plan(Draft(["Kai", "Leo", "Mia", "Noa"]))
-    for heat in [two_advance, one_advances] {
-      heat.surf([("Kai", "8"), ("Leo", "5"), ("Mia", "5")])
-    }
+    for heat in [two_advance, one_advances] { heat.run([("Kai", "8"), ("Leo", "5"), ("Mia", "5")]) }
 
     expect refusal(two_advance.send_finalize()) == "409 tie_unresolved"
     one_advances.finalize()

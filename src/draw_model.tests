@@ -13,13 +13,13 @@ type Named = Int where 0 <= it <= 2
 
 const entrants: List<Name> = ["Zed", "Uma", "kai"]
 
-// To `surf` a heat is to start it, score one wave for each surfer, stop it and try to finalize it.
-// A `false_start` tries to start it, and then to reset it.
+// `run_and_finalize` starts a heat, scores one wave for each surfer, stops it and tries to finalize
+// it. A `false_start` tries to start it, and then to reset it.
 type Step =
   | plan(Named, Picks)
   | remove(Pick)
   | false_start(Pick)
-  | surf(Pick, [WholePoints; 3])
+  | run_and_finalize(Pick, [WholePoints; 3])
   | break_ties(Pick)
   | crash
 
@@ -129,10 +129,10 @@ fn Draw.false_start(self, at: Int) {
   _ = is_accepted(heat.real.send_reset(), refusals)
 }
 
-fn Draw.surf(edit self, at: Int, points: [WholePoints]) {
+fn Draw.run_and_finalize(edit self, at: Int, points: [WholePoints]) {
   heat = @heats[at]
   surfers = @start(at) else return
-  for seat, surfer in surfers { _ = heat.real.scored_ride(surfer, "{points[seat]}") }
+  for seat, surfer in surfers { heat.real.score(surfer, ["{points[seat]}"]) }
   heat.real.stop()
   @heats[at].surfers = surfers
   @heats[at].merits = points[..heat.size].map(whole => 10 * whole)
@@ -165,7 +165,7 @@ fn Draw.take_step(edit self, step: Step) {
       @plan(entrants[named], picks.map(((pick, place)) => (pick % count, Int(place))))
     :remove(pick) => @remove(pick % count)
     :false_start(pick) => @false_start(pick % count)
-    :surf(pick, points) => @surf(pick % count, points)
+    :run_and_finalize(pick, points) => @run_and_finalize(pick % count, points)
     :break_ties(pick) => @break_ties(pick % count)
     :crash => {
       kill()
@@ -205,7 +205,7 @@ test "the server runs a draw as a plain model does" (steps: Steps) with scenario
     for at in 0..draw.heats.size {
       draw.false_start(at)
       draw.compare()
-      draw.surf(at, [1, 2, 2])
+      draw.run_and_finalize(at, [1, 2, 2])
       draw.break_ties(at)
     }
 

@@ -465,7 +465,7 @@ test "the server counts incidents as the model does, in whatever order they're r
 type WholePoints = Int where 0 <= it <= 3
 data Outing { waves: [WholePoints?; 4], has_penalty: Bool }
 
-fn Model.surf(edit self, surfer: Surfer, outing: Outing) {
+fn Model.take_outing(edit self, surfer: Surfer, outing: Outing) {
   for wave in outing.waves {
     if wave is some(points) { @take_step(:scored_ride(surfer, [points * 100; 9])) }
   }
@@ -481,7 +481,7 @@ test "the server breaks ties as the model does" (outings: [Outing; 8], keys: [Su
   set_time_limit(120s)
   with_server(() => {
     var model = Model(surfer_count: 8, panel_size: 3, percent: 50)
-    for surfer, outing in outings { model.surf(surfer, outing) }
+    for surfer, outing in outings { model.take_outing(surfer, outing) }
     model.compare()
     model.take_step(:stop)
     model.take_step(:break_ties(keys))
@@ -555,7 +555,7 @@ test "each step of the countback decides a place, and tied surfers keep the heat
       Outing { waves: [3, 3, none, none], has_penalty: true },
     ]
 
-    for surfer, outing in outings { model.surf(surfer, outing) }
+    for surfer, outing in outings { model.take_outing(surfer, outing) }
     model.compare()
     expect model.heat.standings()
       == "1 Ivy 4.50, 2 Leo 4.00, 3 Bea 4.00, 4 Zoe 4.00, 4 Ana 4.00, "
