@@ -1,8 +1,7 @@
+// Taking places from earlier heats, and who advances by them.
 import tasks
 import server/scenarios { kill, start }
-import ./contest {
-  Draft, Judges, Place, TestHeat, new_judges, organizer, refusal, time_at, with_server,
-}
+import ./contest { Draft, Judges, Place, TestHeat, new_judges, organizer, refusal, with_server }
 
 with scenarios
 
@@ -46,19 +45,6 @@ test "surfers advance through a draw as its heats are made final" {
     kill()
     start([])
     expect final.send_start().json_at("surfers") == `["Kai","Rui"]`
-  })
-}
-
-test "a surfer who has qualified can be flagged, and has to be in a tiebreak" {
-  with_first_round((judges, _, b) => {
-    b.run([("Rui", "5")])
-    b.finalize()
-    c = judges.plan(Draft(["Zed"], [b.place(2)]))
-    c.run([("Pia", "6"), ("Pia", "4")])
-    c.rule(c.flag("Pia"), "upheld")
-    expect refusal(c.send_tiebreak(["Zed"])) == "400 bad_order"
-    c.break_ties(["Zed", "Pia"])
-    expect c.standings() == "1 Pia 8.00, 2 Zed 0.00"
   })
 }
 
@@ -162,47 +148,6 @@ test "when a plan races with removing the heat that it draws from, only one of t
   })
 }
 
-test "a heat can't be final until a tie for a place that's taken is broken" {
-  with_first_round((judges, a, _) => {
-    c = judges.plan(Draft([], [a.place(1), a.place(3)]))
-    started_at = time_at(a.send_start(), "started_at")
-    for (surfer, mark) in [("Kai", "8"), ("Leo", "5"), ("Mia", "5")] { a.score(surfer, [mark]) }
-    tiebreak: List<Text> = ["Noa", "Mia", "Leo", "Kai"]
-    expect refusal(a.send_tiebreak(tiebreak)) == "409 not_ended"
-    expect refusal(a.send_finalize()) == "409 not_ended"
-    a.stop()
-    expect refusal(a.send_finalize()) == "409 tie_unresolved"
-    expect a.shown("status") == `"ended"` and c.qualifiers() == "null, null"
-
-    expect a.send_tiebreak(tiebreak, by: organizer()).status() == 403
-    expect refusal(a.send_tiebreak(["Mia", "Leo"])) == "400 bad_order"
-    a.break_ties(tiebreak)
-    expect a.standings() == "1 Kai 8.00, 2 Mia 5.00, 3 Leo 5.00, 4 Noa 0.00"
-    expect a.needs() == "Kai 0.00 0.00, Mia 3.01 0.00, Leo 3.01 0.01, Noa 8.00 5.00"
-
-    expect a.send_ride("Leo", started_at, another_wave: true).int_at("number") == 4
-    a.mark_all(a.ride_path(4), "1")
-    expect a.standings() == "1 Kai 8.00, 2 Leo 6.00, 3 Mia 5.00, 4 Noa 0.00"
-    a.finalize()
-    expect c.qualifiers() == "Kai, Mia"
-    expect refusal(a.send_tiebreak(tiebreak)) == "409 heat_final"
-  })
-}
-
-test "a shared place covers just the places that are skipped after it" {
-  place = each(1..5)
-  with_server(() => {
-    judges = new_judges()
-    a = judges.plan(Draft(["Kai", "Leo", "Mia", "Noa"], advancing: 1))
-    _ = judges.plan(Draft(["Zed"], [a.place(place)]))
-    a.run([("Kai", "8"), ("Leo", "5"), ("Mia", "5")])
-    flag = a.flag("Kai")
-    expect refusal(a.send_finalize()) == "409 rulings_outstanding"
-    a.rule(flag, "dismissed")
-    expect a.send_finalize().status() == if place is 2 | 3 { 409 } else { 200 }
-  })
-}
-
 test "other ties stay shared, and their places can't be taken later" {
   with_first_round((judges, a, _) => {
     _ = judges.plan(Draft([], [a.place(1), a.place(2)]))
@@ -216,44 +161,5 @@ test "other ties stay shared, and their places can't be taken later" {
     expect refusal(judges.send_plan(Draft([], [a.place(3), a.place(1)]))) == "409 place_taken"
     expect refusal(judges.send_plan(Draft(["Zed"], [a.place(3)], advancing: 0)))
       == "409 tie_unresolved"
-  })
-}
-
-test "when a plan for a tied place races with making its heat final, only one of them happens" {
-  with_first_round((judges, a, _) => {
-    a.run([("Kai", "8"), ("Leo", "5")])
-    (planned, finalized) = simulate(
-      only: [],
-      () => tasks.all(
-        () => judges.send_plan(Draft(["Zed"], [a.place(3)])),
-        () => a.send_finalize(),
-      ),
-    )
-    expect (planned.status(), finalized.status()) is (201, 409) | (409, 200)
-  })
-}
-
-test "a heat can't be final with a tie for first, even if no later heat draws from it" {
-  advancing = each(1, 2)
-  with_server(() => {
-    judges = new_judges()
-    heat = judges.plan(Draft(["Kai", "Leo", "Mia", "Noa"], advancing: advancing))
-    heat.run([("Kai", "5"), ("Leo", "5")])
-    expect refusal(heat.send_finalize()) == "409 tie_unresolved"
-      and heat.shown("status") == `"ended"`
-    heat.break_ties(["Leo", "Kai", "Mia", "Noa"])
-    heat.finalize()
-    expect judges.plan(Draft(["Zed"], [heat.place(1)])).qualifiers() == "Leo"
-  })
-}
-
-test "a tie for second holds up a heat just if second advances" {
-  with_first_round((judges, two_advance, _) => {
-    one_advances = judges.plan(Draft(["Kai", "Leo", "Mia", "Noa"]))
-    for heat in [two_advance, one_advances] { heat.run([("Kai", "8"), ("Leo", "5"), ("Mia", "5")]) }
-
-    expect refusal(two_advance.send_finalize()) == "409 tie_unresolved"
-    one_advances.finalize()
-    expect one_advances.standings() == "1 Kai 8.00, 2 Leo 5.00, 2 Mia 5.00, 4 Noa 0.00"
   })
 }

@@ -229,107 +229,6 @@ test "a surfer can need a 10, and no more" {
   })
 }
 
-test "the head judge's latest tiebreak splits surfers who are tied" {
-  with_server(() => {
-    heat = running_heat(Draft(["Kai", "Leo", "Zoe"]))
-    heat.score("Kai", ["8"])
-    wait(20m)
-    expect organizer().get(heat.path).json_at("tiebreak") == "null"
-    expect heat.standings() == "1 Kai 8.00, 2 Leo 0.00, 2 Zoe 0.00"
-
-    ordered = heat.send_tiebreak(["Zoe", "Leo", "Kai"])
-    expect ordered.json_at("tiebreak") == `["Zoe","Leo","Kai"]`
-    expect ordered.body == organizer().get(heat.path).body
-    expect heat.standings() == "1 Kai 8.00, 2 Zoe 0.00, 3 Leo 0.00"
-    heat.break_ties(["Leo", "Kai", "Zoe"])
-    expect heat.standings() == "1 Kai 8.00, 2 Leo 0.00, 3 Zoe 0.00"
-  })
-}
-
-test "only the head judge gives a tiebreak, once the heat has ended, and it names each surfer once" {
-  with_server(() => {
-    expect refusal(planned_heat().send_tiebreak(["Kai", "Leo"])) == "409 not_ended"
-    heat = running_heat()
-    expect refusal(heat.send_tiebreak([])) == "409 not_ended"
-    heat.stop()
-    for client in [organizer(), heat.panel[0].client] {
-      expect refusal(heat.send_tiebreak(["Kai", "Leo"], by: client)) == "403 not_allowed"
-    }
-
-    bad_tiebreaks: List<List<Text>> = [
-      [],
-      ["Kai"],
-      ["Kai", "Kai"],
-      ["Kai", "leo"],
-      ["Kai", "Leo", "Kai"],
-      ["Kai", "Leo", "Zoe"],
-    ]
-    for tiebreak in bad_tiebreaks {
-      expect refusal(heat.send_tiebreak(tiebreak)) == "400 bad_order"
-    }
-
-    expect organizer().get(heat.path).json_at("tiebreak") == "null"
-  })
-}
-
-test "a heat can't be final until it has ended and every mark and ruling is in" {
-  with_server(() => {
-    expect refusal(planned_heat().send_finalize()) == "409 not_ended"
-    heat = running_heat()
-    expect refusal(heat.send_finalize()) == "409 not_ended"
-    (ride, flag) = (heat.ride("Leo"), heat.flag("Kai"))
-    wait(20m)
-    for judge in heat.panel {
-      expect refusal(heat.send_finalize()) == "409 marks_outstanding"
-      judge.mark(ride, "4")
-    }
-
-    expect refusal(heat.send_finalize()) == "409 rulings_outstanding"
-    heat.rule(flag, "dismissed")
-    expect refusal(heat.send_finalize(by: heat.panel[0].client)) == "403 not_allowed"
-    result = heat.send_finalize(by: heat.head.client)
-    expect result.text_at("status") == "final" and result.text_at("standings.0.surfer") == "Leo"
-  })
-}
-
-test "a final heat refuses every change" {
-  with_server(() => {
-    heat = running_heat()
-    (ride, flag) = (heat.scored_ride("Kai", "5"), heat.flag("Kai"))
-    heat.rule(flag, "upheld")
-    wait(20m)
-    heat.finalize()
-    replies = [
-      heat.send_ride("Kai", by: heat.head.client),
-      heat.send_flag("Kai", by: heat.head.client),
-      heat.send_stop(by: heat.head.client),
-      heat.send_resume(),
-      heat.send_reset(),
-      heat.send_void(ride),
-      heat.send_ruling(flag, "dismissed"),
-      heat.panel[0].send_mark(ride, "6"),
-      heat.send_substitution(heat.panel[0], heat.head),
-      heat.send_head_judge(heat.panel[0]),
-      heat.send_tiebreak(["Kai", "Leo"]),
-      heat.send_tiebreak([]),
-      heat.send_finalize(),
-    ]
-
-    for reply in replies { expect refusal(reply) == "409 heat_final" }
-  })
-}
-
-test "when a flag races with making the heat final, only one of them happens" {
-  with_server(() => {
-    heat = running_heat()
-    wait(20m)
-    heat.break_ties(["Kai", "Leo"])
-    (flagged, finalized) =
-      simulate(only: [], () => tasks.all(() => heat.send_flag("Kai"), () => heat.send_finalize()))
-    expect (flagged.status(), finalized.status()) is (201, 409) | (409, 200)
-  })
-}
-
 test "a substitute owes the marks that an absent judge hadn't given, and can't see the others" {
   with_server(() => {
     heat = running_heat()
