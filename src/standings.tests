@@ -1,3 +1,6 @@
+import server/scenarios
+import ./contest { running_heat, with_server }
+
 // Returns the places of surfers who have these scores.
 fn places(field: List<List<Mark>>, tiebreak_ranks: [Size] = []) -> List<Int> {
   showings = List.filled_by(field.size, at => Showing {
@@ -31,4 +34,20 @@ test "a wave that was penalized doesn't win a tie" {
 test "the tiebreak splits only surfers who are tied on every wave" {
   expect places([[6, 4], [1], [4, 6, 0]], tiebreak_ranks: [2, 0, 1]) == [2, 3, 1]
   expect places([[6, 4, 2], [6, 4, 2, 0.1]], tiebreak_ranks: [0, 1]) == [2, 1]
+}
+
+test "the standings count each surfer's best two scored waves" with scenarios {
+  with_server(() => {
+    heat = running_heat()
+    expect heat.standings() == "1 Kai 0.00, 1 Leo 0.00"
+    heat.score("Kai", ["3", "6.5", "4"])
+    heat.score("Leo", ["8"])
+    ride = heat.ride("Leo")
+    for judge in heat.panel {
+      expect heat.standings() == "1 Kai 10.50, 2 Leo 8.00"
+      judge.mark(ride, "2.5")
+    }
+
+    expect heat.standings() == "1 Leo 10.50, 2 Kai 10.50"
+  })
 }
