@@ -1,5 +1,7 @@
-import server/scenarios { TestClient, anonymous, as_user, kill, start }
-import ./contest { new_judge, organizer, refusal, with_server }
+// Adding and listing judges, and their tokens.
+import tasks
+import server/scenarios { TestClient, anonymous, as_user, kill, start, wait }
+import ./contest { new_judge, organizer, refusal, running_heat, with_server }
 
 with scenarios
 
@@ -57,6 +59,26 @@ test "a replaced token stops working" {
     renewed = as_user("Ann").with_login(organizer().post("/judges/{ann.id}/token", ""))
     expect ann.client.get("/judges").status() == 401
     expect renewed.get("/judges").status() == 200
+  })
+}
+
+test "a mark that's on its way when its judge's token is replaced isn't saved" {
+  // The store's `check_caller` refuses a quick one. The library gives up on a slow one before its
+  // handler runs, and has the client try again.
+  (sending, expected) = each((200ms, "401 token_replaced"), (5s, "503 unavailable"))
+  with_server(() => {
+    heat = running_heat()
+    (ride, judge) = (heat.ride("Kai"), heat.panel[0])
+    (marked, _) = tasks.all(
+      () => judge.client.with_slow_body(sending).put("{ride}/mark", `{"mark":5}`),
+      () => {
+        wait(50ms)
+        organizer().post("/judges/{judge.id}/token", "")
+      },
+    )
+
+    expect refusal(marked) == expected
+    expect organizer().get(ride).int_at("awaiting.size") == 3
   })
 }
 

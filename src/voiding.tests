@@ -1,4 +1,4 @@
-// What a void ride shows, and that it counts for nothing.
+// Voiding a ride: who may, what the ride then shows, and that it counts for nothing.
 import tasks
 import server/scenarios { Reply, kill, start, wait }
 import ./contest { TestHeat, new_judge, organizer, refusal, running_heat, time_at, with_server }
@@ -37,6 +37,33 @@ fn expect_first_is_struck_out(heat: TestHeat, reply: Reply, reason: Str) {
 
   expect organizer().get(heat.ride_path(1)).body == reply.body
   expect organizer().get("{heat.path}/rides").json_at("rides.0") == reply.body
+}
+
+test "a ride that the head judge voids counts for nothing, and its sealed marks stay sealed" {
+  with_server(() => {
+    heat = running_heat()
+    (scored, open) = (heat.scored_ride("Kai", "9"), heat.ride("Leo"))
+    for judge in heat.panel[..2] {
+      expect judge.send_mark(open, "7").text_at("status") == "open"
+    }
+
+    for client in [organizer(), heat.panel[0].client] {
+      expect refusal(heat.send_void(scored, by: client)) == "403 not_allowed"
+    }
+
+    for ride in [scored, open] {
+      voided = heat.send_void(ride)
+      expect voided.text_at("status") == "void"
+      expect (voided.json_at("marks") == "null") == (ride == open)
+      expect voided.json_at("score") == if ride == open { "null" } else { "9.00" }
+    }
+
+    expect refusal(heat.panel[2].send_mark(open, "7")) == "409 ride_void"
+    expect heat.standings() == "1 Kai 0.00, 1 Leo 0.00"
+    wait(20m)
+    heat.break_ties(["Kai", "Leo"])
+    heat.finalize()
+  })
 }
 
 test "a void ride shows its marks, its score and its reason, and counts for nothing" {

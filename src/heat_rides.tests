@@ -1,8 +1,7 @@
+// Logging rides. marking.tests and voiding.tests have what happens to them next.
 import tasks
 import server/scenarios { Reply, move_clock, wait }
-import ./contest {
-  Judge, TestHeat, new_judge, organizer, planned_heat, refusal, running_heat, time_at, with_server,
-}
+import ./contest { TestHeat, organizer, planned_heat, refusal, running_heat, time_at, with_server }
 
 with scenarios
 
@@ -151,124 +150,27 @@ test "a stop leaves every ride inside the heat, even if the clock has been set b
   })
 }
 
-test "marks are shown, and the ride is scored, only once the last is in" {
-  with_server(() => {
-    heat = running_heat(panel_size: 5)
-    ride = heat.ride("Kai")
-    for seat, mark in ["8.5", "8.5", "6", "7.25"] { heat.panel[seat].mark(ride, mark) }
-
-    last = heat.panel[4]
-    for client in [last.client, heat.panel[0].client, heat.head.client, organizer()] {
-      shown = client.get(ride)
-      expect shown.json_at("marks") == "null" and shown.json_at("score") == "null"
-      expect shown.json_at("awaiting") == json.encode([last.id])
-    }
-
-    expect heat.panel[3].client.get("{ride}/mark").body == `{"mark":7.25}`
-    expect last.client.get("{ride}/mark").status() == 404
-
-    expect last.send_mark(ride, "6").json_at("score") == "7.25"
-    shown = heat.head.client.get(ride)
-    expect shown.int_at("awaiting.size") == 0
-    for seat, mark in ["8.50", "8.50", "6.00", "7.25", "6.00"] {
-      expect shown.text_at("marks.{seat}.judge") == heat.panel[seat].id
-      expect shown.json_at("marks.{seat}.mark") == mark
-    }
-  })
+fn started_heat(started_at: Moment) -> Heat {
+  var heat = Heat(sample_plan)
+  heat.start(started_at)
+  heat
 }
 
-test "a judge can correct their mark until the last is in" {
-  with_server(() => {
-    heat = running_heat()
-    ride = heat.ride("Kai")
-    for mark in ["0.6", "9", "6"] {
-      expect heat.panel[0].send_mark(ride, mark).int_at("awaiting.size") == 2
-    }
-
-    heat.panel[1].mark(ride, "0")
-    expect heat.panel[2].send_mark(ride, "10").json_at("score") == "6.00"
-    for judge in heat.panel {
-      expect refusal(judge.send_mark(ride, "7")) == "409 already_scored"
-    }
-
-    expect heat.panel[0].client.get("{ride}/mark").body == `{"mark":6.00}`
-  })
+// The store gives the time of a change in whole milliseconds, and many clients send microseconds.
+test "a wave can be logged in the millisecond that it was caught, but no sooner" {
+  now = Moment.epoch()
+  var heat = started_heat(now - 1m)
+  heat.add_ride("Kai", now + each(0us, 1us, 999us), now)
+  expect heat.add_ride("Leo", now + 1ms, now) fails error.Error { status: 409, .. }
+  expect heat.rides.size == 1
 }
 
-test "only the panel marks a ride, from 0 to 10 in hundredths" {
-  with_server(() => {
-    heat = running_heat()
-    ride = heat.ride("Kai")
-    for outsider in [heat.head, new_judge("Other"), Judge { id: "", client: organizer() }] {
-      expect refusal(outsider.send_mark(ride, "5")) == "403 not_allowed"
-    }
-
-    for mark in ["-0.01", "10.01", "5.005", "null", "1e99"] {
-      expect heat.panel[0].send_mark(ride, mark).status() == 400
-    }
-
-    expect heat.panel[0].send_mark(heat.ride_path(2), "5").status() == 404
-    expect organizer().get(ride).int_at("awaiting.size") == 3
-  })
-}
-
-test "when the panel marks at once, no mark is lost and only the last judge is shown them" {
-  with_server(() => {
-    heat = running_heat()
-    ride = heat.ride("Kai")
-    replies = simulate(
-      only: [],
-      () => tasks.map_index(3, seat => heat.panel[seat].send_mark(ride, "{seat + 4}")),
-    )
-    expect replies.all(reply => reply.status() == 200)
-    expect replies.count(reply => reply.json_at("marks") != "null") == 1
-    expect organizer().get(ride).json_at("score") == "5.00"
-  })
-}
-
-test "a ride that the head judge voids counts for nothing, and its sealed marks stay sealed" {
-  with_server(() => {
-    heat = running_heat()
-    (scored, open) = (heat.scored_ride("Kai", "9"), heat.ride("Leo"))
-    for judge in heat.panel[..2] {
-      expect judge.send_mark(open, "7").text_at("status") == "open"
-    }
-
-    for client in [organizer(), heat.panel[0].client] {
-      expect refusal(heat.send_void(scored, by: client)) == "403 not_allowed"
-    }
-
-    for ride in [scored, open] {
-      voided = heat.send_void(ride)
-      expect voided.text_at("status") == "void"
-      expect (voided.json_at("marks") == "null") == (ride == open)
-      expect voided.json_at("score") == if ride == open { "null" } else { "9.00" }
-    }
-
-    expect refusal(heat.panel[2].send_mark(open, "7")) == "409 ride_void"
-    expect heat.standings() == "1 Kai 0.00, 1 Leo 0.00"
-    wait(20m)
-    heat.break_ties(["Kai", "Leo"])
-    heat.finalize()
-  })
-}
-
-test "a mark that's on its way when its judge's token is replaced isn't saved" {
-  // The store's `check_caller` refuses a quick one. The library gives up on a slow one before its
-  // handler runs, and has the client try again.
-  (sending, expected) = each((200ms, "401 token_replaced"), (5s, "503 unavailable"))
-  with_server(() => {
-    heat = running_heat()
-    (ride, judge) = (heat.ride("Kai"), heat.panel[0])
-    (marked, _) = tasks.all(
-      () => judge.client.with_slow_body(sending).put("{ride}/mark", `{"mark":5}`),
-      () => {
-        wait(50ms)
-        organizer().post("/judges/{judge.id}/token", "")
-      },
-    )
-
-    expect refusal(marked) == expected
-    expect organizer().get(ride).int_at("awaiting.size") == 3
-  })
+test "a full heat says that it's full, even of a wave that's already logged" {
+  now = Moment.epoch()
+  var heat = started_heat(now - 1m)
+  for _ in 0..max_rides { heat.add_ride("Kai", none, now, is_another_wave: true) }
+  expect heat.add_ride("Kai", none, now, is_another_wave: each(false, true)) fails error.Error {
+    code: "too_many_rides",
+    ..,
+  }
 }

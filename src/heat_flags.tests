@@ -1,3 +1,4 @@
+// Flagging interference, ruling on it, and what it costs.
 import tasks
 import server/scenarios
 import ./contest {
