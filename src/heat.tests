@@ -38,3 +38,9 @@ pub const sample_plan = Plan {
   minutes: 20,
   penalty_percent: 50,
 }
+
+pub fn started_heat(started_at: Moment) -> Heat {
+  var heat = Heat(sample_plan)
+  heat.start(started_at)
+  heat
+}

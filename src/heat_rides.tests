@@ -150,12 +150,6 @@ test "a stop leaves every ride inside the heat, even if the clock has been set b
   })
 }
 
-fn started_heat(started_at: Moment) -> Heat {
-  var heat = Heat(sample_plan)
-  heat.start(started_at)
-  heat
-}
-
 // The store gives the time of a change in whole milliseconds, and many clients send microseconds.
 test "a wave can be logged in the millisecond that it was caught, but no sooner" {
   now = Moment.epoch()
