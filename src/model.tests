@@ -92,6 +92,10 @@ fn Model.new(surfer_count: SurferCount, panel_size: PanelSize, percent: Share) -
 fn Model.surfer(self, drawn: Surfer) -> Text { @surfers[drawn % @surfers.size] }
 fn Model.person(self, drawn: Person) -> Int { drawn % @people.size }
 
+// These are positions from 0, and are negative if there aren't that many.
+fn Model.picked_ride(self, pick: Pick) -> Int { @rides.size - 1 - pick }
+fn Model.picked_flag(self, pick: Pick) -> Int { @flags.size - 1 - pick }
+
 fn Model.has_ended(self) -> Bool { @is_stopped or @is_out_of_time }
 
 fn ModelRide.is_open(self) -> Bool { not @is_void and not @owed_by.is_empty() }
@@ -205,6 +209,9 @@ fn Model.holdup(self) -> Text? {
 
 fn decimal(hundredths: Int) -> Text { "{hundredths / 100}.{(hundredths % 100).zero_pad(2)}" }
 
+// ## The steps
+// Each sends its request, and changes the model if that's allowed.
+
 fn Model.ride_path(self, at: Int) -> Text { @heat.ride_path(at + 1) }
 fn Model.flag_path(self, at: Int) -> Text { @heat.flag_path(at + 1) }
 
@@ -220,141 +227,170 @@ fn Model.agrees(self, reply: Reply, is_allowed: Bool) -> Bool {
   false
 }
 
+fn Model.log_ride(edit self, surfer: Str, seconds_in: Int, is_another_wave: Bool) {
+  started_at = time_at(organizer().get(@heat.path), "started_at")
+  is_logged = @rides.any(ride => {
+    ride.surfer == surfer and not ride.is_void and -10 < ride.seconds_in - seconds_in < 10
+  })
+
+  // The wave was caught in the first minute, so it can be logged after the heat is stopped.
+  reply = @heat.send_ride(surfer, started_at + 1s * seconds_in, is_another_wave)
+  if @agrees(reply, is_another_wave or not is_logged) {
+    @rides.push(ModelRide { surfer, seconds_in, owed_by: @panel })
+  }
+}
+
+fn Model.log_live_ride(edit self, surfer: Str) {
+  if @agrees(@heat.send_ride(surfer, another_wave: true), not @has_ended()) {
+    // It's at least this far in, which is all that matters to the other waves.
+    @rides.push(ModelRide { surfer, seconds_in: 60, owed_by: @panel })
+  }
+}
+
+fn Model.mark(edit self, person: Int, at: Int, mark: Hundredths) {
+  may = @panel.has(person)
+    and @rides.get(at) is some(ride)
+    and ride.is_open()
+    and (ride.owed_by.has(person) or ride.marks.has(person))
+  if @agrees(@people[person].send_mark(@ride_path(at), decimal(mark)), may) {
+    @rides[at].marks[person] = mark
+    @rides[at].owed_by.retain(other => other != person)
+  }
+}
+
+fn Model.mark_owed(edit self, at: Int, marks: [Hundredths]) {
+  ride = @rides.get(at) else return
+  for turn, person in copy ride.owed_by { @mark(person, at, marks[turn]) }
+}
+
+fn Model.log_scored_ride(edit self, surfer: Str, marks: [Hundredths]) {
+  @log_ride(surfer, seconds_in: 0, is_another_wave: true)
+  @mark_owed(@picked_ride(0), marks)
+}
+
+fn Model.void(edit self, at: Int, reason: Reason?) {
+  if @agrees(@heat.send_void(@ride_path(at), reason), at >= 0) and not @rides[at].is_void {
+    @rides[at].is_void = true
+    @rides[at].void_reason = reason
+  }
+}
+
+fn Model.flag(edit self, person: Int, surfer: Str) {
+  may = @panel.has(person) or person == head
+  if @agrees(@heat.send_flag(surfer, by: @people[person].client), may) {
+    @flags.push(ModelFlag { surfer })
+  }
+}
+
+fn Model.uphold(edit self, at: Int, given: Incident?) {
+  reply = @heat.send_ruling(@flag_path(at), "upheld", given.map(number => "{number}"))
+  may = @flags.get(at) is some(flag)
+    and (given is not none or flag.incident is not none or @incidents(flag.surfer) == 0)
+  if @agrees(reply, may) {
+    @flags[at].is_ruled_on = true
+    @flags[at].incident = given else @flags[at].incident else 1
+  }
+}
+
+fn Model.dismiss(edit self, at: Int) {
+  if @agrees(@heat.send_ruling(@flag_path(at), "dismissed"), at >= 0) {
+    @flags[at].is_ruled_on = true
+    @flags[at].incident = none
+  }
+}
+
+fn Model.substitute(edit self, leaving: Int, joining: Int) {
+  may = @panel.has(leaving)
+    and not @panel.has(joining)
+    and not @rides.any(
+      ride => ride.is_open() and ride.owed_by.has(leaving) and ride.marks.has(joining)
+    )
+  if not @agrees(@heat.send_substitution(@people[leaving], @people[joining]), may) { return }
+  for edit person in @panel {
+    if person == leaving { person = joining }
+  }
+
+  for edit ride in @rides {
+    for edit person in ride.owed_by {
+      if person == leaving { person = joining }
+    }
+  }
+}
+
+fn Model.stop(edit self) {
+  if @agrees(@heat.send_stop(), not @has_ended()) { @is_stopped = true }
+}
+
+fn Model.resume(edit self) {
+  if @agrees(@heat.send_resume(), @is_stopped) { @undo_stop_and_tiebreak() }
+}
+
+fn Model.reset(edit self) {
+  if not @agrees(@heat.send_reset(), @rides.is_empty() and @flags.is_empty()) { return }
+  expect @heat.send_start().is_time_near("ends_at", 20m)
+  wait(1m)
+  @undo_stop_and_tiebreak()
+  @is_out_of_time = false
+}
+
 fn Model.undo_stop_and_tiebreak(edit self) {
   @is_stopped = false
   @tiebreak = []
   @cards_at_tiebreak = []
 }
 
+fn Model.run_out(edit self) {
+  wait(20m)
+  @is_out_of_time = true
+}
+
+fn Model.break_ties(edit self, keys: [Surfer]) {
+  keyed = List.filled_by(@surfers.size, at => (keys[at], @surfers[at]))
+  tiebreak = keyed.sorted().map(((_, name)) => name)
+  if @agrees(@heat.send_tiebreak(tiebreak), @has_ended()) {
+    @tiebreak = tiebreak
+    @cards_at_tiebreak = @cards()
+  }
+}
+
+fn Model.finalize(edit self) {
+  @stop()
+  reply = @heat.send_finalize()
+  if @holdup() is some(code) {
+    expect refusal(reply) == "409 {code}"
+  } else {
+    expect reply.status() == 200
+    @is_final = true
+  }
+}
+
 fn Model.take_step(edit self, step: Step) {
   match step {
-    :ride(drawn, wave_time, is_another_wave) => {
-      (surfer, seconds_in) = (@surfer(drawn), wave_time * 5)
-      started_at = time_at(organizer().get(@heat.path), "started_at")
-
-      is_logged = @rides.any(ride => {
-        ride.surfer == surfer and not ride.is_void and -10 < ride.seconds_in - seconds_in < 10
-      })
-
-      // The wave was caught in the first minute, so it can be logged after the heat is stopped.
-      reply = @heat.send_ride(surfer, started_at + 1s * seconds_in, is_another_wave)
-      if @agrees(reply, is_another_wave or not is_logged) {
-        @rides.push(ModelRide { surfer, seconds_in, owed_by: @panel })
-      }
-    }
-    :live_ride(drawn) => {
-      surfer = @surfer(drawn)
-      if @agrees(@heat.send_ride(surfer, another_wave: true), not @has_ended()) {
-        // It's at least this far in, which is all that matters to the other waves.
-        @rides.push(ModelRide { surfer, seconds_in: 60, owed_by: @panel })
-      }
-    }
-    :mark(drawn, pick, mark) => {
-      (person, at) = (@person(drawn), @rides.size - 1 - pick)
-      may = @panel.has(person)
-        and @rides.get(at) is some(ride)
-        and ride.is_open()
-        and (ride.owed_by.has(person) or ride.marks.has(person))
-      if @agrees(@people[person].send_mark(@ride_path(at), decimal(mark)), may) {
-        @rides[at].marks[person] = mark
-        @rides[at].owed_by.retain(other => other != person)
-      }
-    }
-    :mark_owed(pick, marks) => if @rides.get(@rides.size - 1 - pick) is some(ride) {
-      for at, person in copy ride.owed_by { @take_step(:mark(person, pick, marks[at])) }
-    }
-    :scored_ride(surfer, marks) => {
-      @take_step(:ride(surfer, 0, true))
-      @take_step(:mark_owed(0, marks))
-    }
-    :void(pick, reason) => {
-      at = @rides.size - 1 - pick
-      if @agrees(@heat.send_void(@ride_path(at), reason), at >= 0) and not @rides[at].is_void {
-        @rides[at].is_void = true
-        @rides[at].void_reason = reason
-      }
-    }
-    :flag(drawn_person, drawn_surfer) => {
-      (person, surfer) = (@person(drawn_person), @surfer(drawn_surfer))
-      may = @panel.has(person) or person == head
-      if @agrees(@heat.send_flag(surfer, by: @people[person].client), may) {
-        @flags.push(ModelFlag { surfer })
-      }
-    }
-    :uphold(pick, given) => {
-      at = @flags.size - 1 - pick
-      reply = @heat.send_ruling(@flag_path(at), "upheld", given.map(number => "{number}"))
-      may = @flags.get(at) is some(flag)
-        and (given is not none or flag.incident is not none or @incidents(flag.surfer) == 0)
-      if @agrees(reply, may) {
-        @flags[at].is_ruled_on = true
-        @flags[at].incident = given else @flags[at].incident else 1
-      }
-    }
-    :dismiss(pick) => {
-      at = @flags.size - 1 - pick
-      if @agrees(@heat.send_ruling(@flag_path(at), "dismissed"), at >= 0) {
-        @flags[at].is_ruled_on = true
-        @flags[at].incident = none
-      }
-    }
-    :substitute(drawn_leaving, drawn_joining) => {
-      (leaving, joining) = (@person(drawn_leaving), @person(drawn_joining))
-      may = @panel.has(leaving)
-        and not @panel.has(joining)
-        and not @rides.any(
-          ride => ride.is_open() and ride.owed_by.has(leaving) and ride.marks.has(joining)
-        )
-      if @agrees(@heat.send_substitution(@people[leaving], @people[joining]), may) {
-        for edit person in @panel {
-          if person == leaving { person = joining }
-        }
-
-        for edit ride in @rides {
-          for edit person in ride.owed_by {
-            if person == leaving { person = joining }
-          }
-        }
-      }
-    }
-    :stop => if @agrees(@heat.send_stop(), not @has_ended()) { @is_stopped = true }
-    :resume => if @agrees(@heat.send_resume(), @is_stopped) { @undo_stop_and_tiebreak() }
-    :reset => if @agrees(@heat.send_reset(), @rides.is_empty() and @flags.is_empty()) {
-      expect @heat.send_start().is_time_near("ends_at", 20m)
-      wait(1m)
-      @undo_stop_and_tiebreak()
-      @is_out_of_time = false
-    }
-    :run_out => {
-      wait(20m)
-      @is_out_of_time = true
-    }
-    :break_ties(keys) => {
-      tiebreak = List
-        .filled_by(@surfers.size, at => (keys[at], @surfers[at]))
-        .sorted()
-        .map(((_, name)) => name)
-      if @agrees(@heat.send_tiebreak(tiebreak), @has_ended()) {
-        @tiebreak = tiebreak
-        @cards_at_tiebreak = @cards()
-      }
-    }
-    :finalize => {
-      @take_step(:stop)
-      reply = @heat.send_finalize()
-      if @holdup() is some(code) {
-        expect refusal(reply) == "409 {code}"
-      } else {
-        expect reply.status() == 200
-        @is_final = true
-      }
-    }
+    :ride(surfer, wave_time, is_another_wave) =>
+      @log_ride(@surfer(surfer), wave_time * 5, is_another_wave)
+    :live_ride(surfer) => @log_live_ride(@surfer(surfer))
+    :mark(person, pick, mark) => @mark(@person(person), @picked_ride(pick), mark)
+    :mark_owed(pick, marks) => @mark_owed(@picked_ride(pick), marks)
+    :scored_ride(surfer, marks) => @log_scored_ride(@surfer(surfer), marks)
+    :void(pick, reason) => @void(@picked_ride(pick), reason)
+    :flag(person, surfer) => @flag(@person(person), @surfer(surfer))
+    :uphold(pick, given) => @uphold(@picked_flag(pick), given)
+    :dismiss(pick) => @dismiss(@picked_flag(pick))
+    :substitute(leaving, joining) => @substitute(@person(leaving), @person(joining))
+    :stop => @stop()
+    :resume => @resume()
+    :reset => @reset()
+    :run_out => @run_out()
+    :break_ties(keys) => @break_ties(keys)
+    :finalize => @finalize()
     :crash => {
       kill()
       start([])
     }
   }
 }
+
+// ## The tests
 
 fn Model.compare(self) {
   heat = organizer().get(@heat.path)

@@ -16,7 +16,7 @@ const data_v4 = embed "../test/data_v4/"  // from before a tiebreak kept its tie
 table SavedHeat        | at: Int {
   // In both, Kai has 8 and 6, logged a second apart, and Leo has 5 and 4.
   v1_final             | 0  // Three flags are against Kai: upheld, dismissed and upheld.
-  v1_unfinished        | 1  // At 25%. Flags 1, 3 and 4 are against Kai, and 2 Leo. Only 3 is pending.
+  v1_unfinished        | 1  // At 25%, with flags against Kai, Leo, Kai (pending) and Kai.
 
   v2_final             | 0  // Kai has 8 and 6, and Leo has 5 and 4.
   v2_final_tied        | 1  // Mia has a 3, and Kai and Leo have no rides.
