@@ -12,32 +12,32 @@ import ./standings { sole_holder, ties }
 // Who makes a change, and when.
 pub data Author { id: Text, is_organizer: Bool, time: Moment }
 
-pub table HeatRule       | title: Literal {
-  final_is_fixed         | "a final heat never changes"
-  final_has_ended        | "a heat isn't final before it has ended"
-  organizer_plans        | "only an organizer plans a heat"
-  format_stays           | "a heat's format stays as it was planned"
-  official_runs          | "only an official runs a heat"
-  on_time                | "a heat's clock is never moved"
-  start_stays            | "a start stands until the heat's head judge undoes it"
-  stop_stays             | "a stop stands until the heat's head judge undoes it"
-  undo_drops_tiebreak    | "an undo withdraws the heat's tiebreak"
-  rides_stay             | "a ride is never dropped or rewritten"
-  rides_in_time          | "a ride's wave is inside its heat"
-  head_judge_voids       | "only a heat's head judge voids a ride"
-  void_stays             | "a void ride never changes"
-  truly_voided           | "a ride is voided with just the marks that it showed"
-  scores_stand           | "a scored ride can only be voided"
-  truly_marked           | "a ride records just who has marked it"
-  truly_scored           | "a ride is scored only with its judges' marks"
-  flags_stay             | "a flag is never dropped or rewritten"
-  own_flags              | "only a heat's judges flag, each in their own name"
-  head_judge_rules       | "only a heat's head judge rules on its flags"
-  head_judge_breaks_ties | "only a heat's head judge breaks its ties, once it has ended"
-  truly_tied             | "a tiebreak is saved with just the ties that stood when it was given"
-  tiebreak_is_current    | "a tiebreak decides a final place only in a tie that it was given for"
-  final_is_decided       | "a heat isn't made final until each place that advances is held alone"
-  truly_qualified        | "a surfer advances only from a final heat, by a place that they hold alone"
+pub table HeatRule    | title: Literal {
+  final_is_fixed      | "a final heat never changes"
+  final_has_ended     | "a heat isn't final before it has ended"
+  organizer_plans     | "only an organizer plans a heat"
+  format_stays        | "a heat's format stays as it was planned"
+  official_runs       | "only an official runs a heat"
+  on_time             | "a heat's clock is never moved"
+  start_stays         | "a start stands until the heat's head judge undoes it"
+  stop_stays          | "a stop stands until the heat's head judge undoes it"
+  undo_drops_tiebreak | "an undo withdraws the heat's tiebreak"
+  rides_stay          | "a ride is never dropped or rewritten"
+  rides_in_time       | "a ride's wave is inside its heat"
+  head_judge_voids    | "only a heat's head judge voids a ride"
+  void_stays          | "a void ride never changes"
+  truly_voided        | "a ride is voided with just the marks that it showed"
+  scores_stand        | "a scored ride can only be voided"
+  truly_marked        | "a ride records just who has marked it"
+  truly_scored        | "a ride is scored only with its judges' marks"
+  flags_stay          | "a flag is never dropped or rewritten"
+  own_flags           | "only a heat's judges flag, each in their own name"
+  head_judge_rules    | "only a heat's head judge rules on its flags"
+  head_judge_tiebreak | "only a heat's head judge breaks its ties, once it has ended"
+  truly_tied          | "a tiebreak is saved with just the ties that stood when it was given"
+  tiebreak_is_current | "a tiebreak decides a final place only in a tie that it was given for"
+  final_is_decided    | "a heat isn't made final until each place that advances is held alone"
+  truly_qualified     | "a surfer advances only from a final heat, by a place that they hold alone"
 }
 
 // `saved_mark` is what a judge has given the ride with that number, after the change. `heats` is
@@ -73,7 +73,7 @@ pub fn HeatRule.allows(
     :flags_stay => keeps_flags(was, now)
     :own_flags => adds_only_own_flags(was, now, author.id)
     :head_judge_rules => is_head_judge or keeps_rulings(was, now)
-    :head_judge_breaks_ties => keeps_tiebreak(was, now)
+    :head_judge_tiebreak => keeps_tiebreak(was, now)
       or (is_head_judge and (has_ended(was, author.time) or is_reset(was, now)))
     :truly_tied => keeps_tiebreak(was, now) or records_ties(was, now)
     :tiebreak_is_current => not is_final(now) or splits_only_ruled_ties(now)

@@ -23,7 +23,7 @@ test "the head judge's latest tiebreak splits surfers who are tied" {
   })
 }
 
-test "only the head judge gives a tiebreak, once the heat has ended, and it names each surfer once" {
+test "only the head judge gives a tiebreak, after the end, and it names each surfer once" {
   with_server(() => {
     expect refusal(planned_heat().send_tiebreak(["Kai", "Leo"])) == "409 not_ended"
     heat = running_heat()
